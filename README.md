@@ -1,0 +1,3 @@
+# personnames
+
+A Stet package that splits bylines into people, and names into their parts. SPEC.md has the brief.

@@ -1,0 +1,4 @@
+// Splits bylines into people, and names into titles, given names, particles, family names and
+// suffixes.
+
+pub module
