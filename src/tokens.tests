@@ -1,0 +1,28 @@
+fn texts(text: Str) -> List<Str> { tokenize(text).map(token => token.text) }
+fn gaps(text: Str) -> List<Gap> { tokenize(text).map(token => token.gap) }
+
+test "tokens end at whitespace, commas and semicolons" {
+  expect texts(" Okoro,Ben;\tDr.\u{a0}Ana\n") == ["Okoro", "Ben", "Dr.", "Ana"]
+  expect texts("O'Neil-Díaz J.R.") == ["O'Neil-Díaz", "J.R."]
+  expect texts(each("", " ", ", ;")).is_empty()
+}
+
+test "a token knows its byte offset" {
+  expect tokenize("José  Martí").map(token => token.start) == [0, 7]
+}
+
+test "the strongest mark in a gap counts" {
+  expect gaps("a b , c,; d;, e") == [:space, :space, :comma, :semicolon, :semicolon]
+  expect gaps("王伟、李娜，张敏；刘洋") == [:space, :comma, :comma, :semicolon]
+}
+
+test "text in braces is never split" {
+  expect texts(`{Smith, Jones; and Co} x`) == [`{Smith, Jones; and Co}`, "x"]
+  expect texts(`M{\"u}ller {a {b c} d}e f`) == [`M{\"u}ller`, `{a {b c} d}e`, "f"]
+}
+
+test "a brace without a partner is refused" {
+  expect tokenize(`Ana {de {la} Vega`) fails UnpairedBrace { at: 4 }
+  expect tokenize(`{Ana} Vega}`) fails UnpairedBrace { at: 10 }
+  expect "{UnpairedBrace { at: 4 }}" == "the brace at byte 4 has no partner"
+}

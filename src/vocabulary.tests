@@ -1,0 +1,41 @@
+import ./tokens as tokenizer
+
+// The words of `text` that are on some list.
+fn found(text: Str, conventions: Conventions) -> Text {
+  terms = Vocabulary(conventions).look_up(tokenizer.tokenize(text))
+  terms.filter(term => term.listed != Listed {}).map(term => term.text).join(" ")
+}
+
+test "case, a final period and the encoding of an accent are ignored" {
+  conventions = Conventions { titles: ["Dr.", "prof", "Señor"] }
+  expect found("dr DR. Prof. Sen\u{303}or Senor D.R.", conventions) == "dr DR. Prof. Sen\u{303}or"
+}
+
+test "an entry of several words matches only as a whole, and not across a comma" {
+  conventions = Conventions { particles: ["de la"] }
+  expect found("la Ana de la Vega de", conventions) == "de la"
+  expect found("de, la", conventions) == ""
+}
+
+test "a word can be on several lists" {
+  vocabulary = Vocabulary(Conventions { titles: ["Sr."], suffixes: ["Sr."] })
+  terms = vocabulary.look_up(tokenizer.tokenize("Sr."))
+  expect terms[0].listed == Listed { title: true, suffix: true }
+}
+
+test "a single letter has to match in case" {
+  expect found("Y. y Y", Conventions { particles: ["y"] }) == "y"
+}
+
+test "a suffix in capitals doesn't match a word that's written as a name" {
+  expect found("Ma MA ma Phd", Conventions { suffixes: ["MA", "PhD"] }) == "MA ma Phd"
+}
+
+test "a separator that's written as a name needs a word after it" {
+  expect found("Ana And Ben", Conventions {}) == "And"
+  expect found(each("Metin And", "And, Metin"), Conventions {}) == ""
+}
+
+test "braces hide a word from the lists, and a blank entry matches nothing" {
+  expect found(`{van} {and} Gogh .`, Conventions { particles: ["van", "", " "] }) == ""
+}
