@@ -9,4 +9,7 @@ pub data Conventions {
 
   // These stand between names, and belong to none unless they're inside an organization's.
   separators: List<Text> = ["and", "&", "et al.", "and others"],
+
+  // Whether the sorting form is "de la Vega, Ana", and not "Vega, Ana de la".
+  sorts_under_particle: Bool = false,
 }

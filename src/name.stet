@@ -1,0 +1,64 @@
+// A name as the caller gets it, built from its terms and a part for each.
+
+import unicode
+import ./conventions { Conventions }
+import ./vocabulary { Term }
+
+pub type Part = title | given | particle | family | suffix | organization
+
+// `start` is a byte offset into the text that was parsed.
+pub data Word { text: Text, start: Size, part: Part }
+
+pub data Name {
+  // The name exactly as it was written, from its first word to its last, and its byte offset.
+  text: Text,
+  start: Size,
+
+  // In the order that they were written.
+  words: List<Word>,
+
+  // As in "Vega, Ana de la, Jr.". It leaves out titles and braces.
+  sort_form: Text,
+}
+
+// The words of one part, joined by spaces. It's empty if the name has none.
+pub fn Name.part(self, part: Part) -> Text { joined(@words, part) }
+
+pub fn Name.is_organization(self) -> Bool { @words.any(word => word.part == :organization) }
+
+pub fn build(source: Str, terms: [Term], parts: [Part], conventions: Conventions) -> Name {
+  require terms.size > 0, parts.size == terms.size
+
+  words = List.filled_by(terms.size, at => {
+    Word { text: terms[at].text, start: terms[at].start, part: parts[at] }
+  })
+
+  start = terms[0].start
+  last = terms[terms.size - 1]
+  text = source[start..last.start + last.text.size]
+  Name { text, start, sort_form: sort_form(text, words, conventions), words }
+}
+
+fn sort_form(text: Str, words: [Word], conventions: Conventions) -> Text {
+  family = joined(words, :family)
+  if family.is_empty() { return tidied(text) }
+
+  given = joined(words, :given)
+  particles = joined(words, :particle)
+  fields = if conventions.sorts_under_particle {
+    ["{particles} {family}", given, joined(words, :suffix)]
+  } else {
+    [family, "{given} {particles}", joined(words, :suffix)]
+  }
+
+  fields.map(field => tidied(field)).filter(field => not field.is_empty()).join(", ")
+}
+
+fn joined(words: [Word], part: Part) -> Text {
+  words.filter(word => word.part == part).map(word => word.text).join(" ")
+}
+
+// Drops braces, and leaves one space between words.
+fn tidied(text: Str) -> Text {
+  unicode.words(text.replace(`{`, "").replace(`}`, "")).join(" ")
+}
