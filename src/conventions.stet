@@ -1,7 +1,13 @@
 // What the caller says about how names are written.
 
+// The order of a name that has no comma to invert it.
+pub type Order = given_first | family_first
+
+pub type Frequency = never | possible | usual
+
 // An entry in a list may have several words, as "de la" does. Case and a final period are ignored.
 pub data Conventions {
+  order: Order = :given_first,
   titles: List<Text> = [],
   particles: List<Text> = [],
   suffixes: List<Text> = [],
@@ -9,6 +15,9 @@ pub data Conventions {
 
   // These stand between names, and belong to none unless they're inside an organization's.
   separators: List<Text> = ["and", "&", "et al.", "and others"],
+
+  // How often a family name has two words, as "García Márquez" does.
+  double_family_names: Frequency = :possible,
 
   // Whether the sorting form is "de la Vega, Ana", and not "Vega, Ana de la".
   sorts_under_particle: Bool = false,

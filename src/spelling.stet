@@ -18,3 +18,20 @@ pub fn has_lower_case(word: Str) -> Bool {
 
   false
 }
+
+const initial_marks = ascii_set(".-")
+
+// As in "J", "J.", "J.R." and "J.-P.".
+pub fn is_initials(word: Str) -> Bool {
+  letters = word.split_in(initial_marks).filter(letter => not letter.is_empty())
+  not letters.is_empty()
+    and letters.all(letter => starts_with_capital(letter) and unicode.grapheme_count(letter) == 1)
+}
+
+// A lone "O" may be a family name, but "O." is nothing but an initial.
+pub fn is_dotted_initials(word: Str) -> Bool { word.has('.') and is_initials(word) }
+
+// Adds runs such as "JA" and "JRR", which may also be short names in capitals.
+pub fn may_be_initials(word: Str) -> Bool {
+  is_initials(word) or (word.char_count() <= 3 and word.char_list().all(c => unicode.is_upper(c)))
+}

@@ -1,0 +1,178 @@
+// Divides the core of a name, which is what's left without its titles and suffixes, into given
+// names, particles and a family name.
+//
+// A division has one part for each term. A list of them has the likeliest first.
+
+import ./conventions { Conventions, Frequency }
+import ./name { Part }
+import ./spelling
+import ./vocabulary { Term }
+
+pub type Division = List<Part>
+
+// The divisions of a core that has no comma.
+pub fn divisions(core: [Term], conventions: Conventions) -> List<Division> {
+  require core.size > 0
+
+  if core.size == 1 { return [[:family]] }
+  found = by_order(core, conventions)
+
+  // No family name starts with an initial, unless that would leave no division at all.
+  plausible = found.filter(parts => {
+    not (parts.find(:family) is some(at) and spelling.is_dotted_initials(core[at].text))
+  })
+
+  if plausible.is_empty() { found } else { plausible }
+}
+
+fn by_order(core: [Term], conventions: Conventions) -> List<Division> {
+  require core.size > 1
+
+  doubles = conventions.double_family_names
+
+  // Initials are given names, so they show the order better than the conventions do.
+  if spelling.is_dotted_initials(core[0].text) { return given_first(core, doubles) }
+  match conventions.order {
+    :given_first => initials_last(core) + given_first(core, doubles)
+    :family_first => {
+      reversed = if spelling.is_initials(core[0].text) { given_first(core, doubles) } else { [] }
+      family_first(core, doubles) + reversed
+    }
+  }
+}
+
+// A family name and the particles before it. The last word is never a particle, so "Le" is a name.
+pub fn as_family(terms: [Term]) -> Division {
+  require terms.size > 0
+
+  particles = opening_particles(terms)
+  List.filled(particles, Part.particle) + List.filled(terms.size - particles, Part.family)
+}
+
+// Given names that follow their family name, and may end in its particles, as "Ana de la" does.
+pub fn as_given(terms: [Term]) -> List<Division> {
+  start = particles_start(terms, terms.size, 0)
+  all_given = List.filled(terms.size, Part.given)
+  if start == terms.size { return [all_given] }
+
+  with_particles = List.filled(start, Part.given) + List.filled(terms.size - start, Part.particle)
+  weigh_particles(terms[start..], [with_particles], [all_given])
+}
+
+// Whether the core is just one word and its particles, as "de la Vega" is.
+pub fn is_lone_family(core: [Term]) -> Bool {
+  require core.size > 0
+
+  opening_particles(core) == core.size - 1
+}
+
+fn given_first(core: [Term], doubles: Frequency) -> List<Division> {
+  require core.size > 1
+
+  as_names = family_starts(core, doubles)
+    .map(start => { List.filled(start, Part.given) + as_family(core[start..]) })
+
+  particles = opening_particles(core)
+  if particles == 0 { return as_names }
+  weigh_particles(core[..particles], [as_family(core)], as_names)
+}
+
+// Where the family name or its particles may start, when given names come before it.
+fn family_starts(core: [Term], doubles: Frequency) -> List<Size> {
+  require core.size > 1
+
+  last_word = core.size - 1
+  single = particles_start(core, last_word, 1)
+  var starts: List<Size> = [single]
+  if core[1..single].find_where(term => term.listed.particle) is some(at) {
+    starts.insert(0, at + 1)
+  }
+
+  // "Van" is a given name in "John Van Smith", if it isn't a particle.
+  if single == last_word - 1 and spelling.starts_with_capital(core[single].text) {
+    starts.push(last_word)
+  }
+
+  if single > 1 and not spelling.is_initials(core[single - 1].text) {
+    starts = with_double(starts, particles_start(core, single - 1, 1), doubles)
+  }
+
+  starts
+}
+
+fn family_first(core: [Term], doubles: Frequency) -> List<Division> {
+  require core.size > 1
+
+  particles = opening_particles(core)
+  single = particles + 1
+  var ends: List<Size> = [single]
+  if single < core.size and not spelling.is_initials(core[single].text) {
+    double = single + opening_particles(core[single..]) + 1
+    leaves_given = core[double..].any(term => not term.listed.particle)
+    if leaves_given { ends = with_double(ends, double, doubles) }
+  }
+
+  as_particles = ends.flat_map(end => family_then_given(core, end))
+  if particles == 0 { return as_particles }
+  weigh_particles(core[..particles], as_particles, family_then_given(core, 1))
+}
+
+fn family_then_given(core: [Term], end: Size) -> List<Division> {
+  require 0 < end <= core.size
+
+  family = as_family(core[..end])
+  as_given(core[end..]).map(given => family + given)
+}
+
+// The reading of "Smith JA" and "Smith J. A." in which the initials follow the family name.
+fn initials_last(core: [Term]) -> List<Division> {
+  // In a name that's all in capitals, a short word is no likelier to be initials than any other.
+  is_mixed_case = core.any(term => spelling.has_lower_case(term.text))
+  first = core.find_where(term => {
+    if is_mixed_case {
+      spelling.may_be_initials(term.text)
+    } else {
+      spelling.is_initials(term.text)
+    }
+  }) else return []
+
+  if first == 0 or not core[first..].all(term => spelling.may_be_initials(term.text)) { return [] }
+  [as_family(core[..first]) + List.filled(core.size - first, Part.given)]
+}
+
+// Adds the boundary that gives a family name of two words, as far up as the conventions put it.
+fn with_double(boundaries: [Size], double: Size, doubles: Frequency) -> List<Size> {
+  match doubles {
+    :never => boundaries
+    :possible => boundaries + [double]
+    :usual => [double] + boundaries
+  }
+}
+
+// With a capital, a particle may be a name, as in "Van Morrison". Two in a row seldom are.
+fn weigh_particles(
+  particles: [Term],
+  as_particles: [Division],
+  as_names: [Division],
+) -> List<Division> {
+  require particles.size > 0
+
+  if not spelling.starts_with_capital(particles[0].text) { return as_particles }
+  if particles.size > 1 { as_particles + as_names } else { as_names + as_particles }
+}
+
+// How many particles the terms start with, not counting the last term.
+fn opening_particles(terms: [Term]) -> Size {
+  require terms.size > 0
+
+  terms[..terms.size - 1].find_where(term => not term.listed.particle) else (terms.size - 1)
+}
+
+// Where the particles that end at `end` start, looking no further back than `lowest`.
+fn particles_start(terms: [Term], end: Size, lowest: Size) -> Size {
+  require lowest <= end <= terms.size
+
+  var start = end
+  while start > lowest and terms[start - 1].listed.particle { start -= 1 }
+  start
+}
