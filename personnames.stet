@@ -2,3 +2,45 @@
 // suffixes.
 
 pub module
+
+import ./src/conventions as stated
+import ./src/labels
+import ./src/name
+import ./src/tokens
+import ./src/vocabulary { Vocabulary }
+
+pub type Conventions = stated.Conventions
+pub type Order = stated.Order
+pub type Frequency = stated.Frequency
+
+pub type Name = name.Name
+pub type Word = name.Word
+pub type Part = name.Part
+pub type OtherReading = name.OtherReading
+pub type Doubt = name.Doubt
+
+pub type UnpairedBrace = tokens.UnpairedBrace
+
+// The text is empty, or the conventions can only read it as several names.
+pub data NotOneName {}
+
+NotOneName is Shown {
+  fn text(self) -> Text { "the text isn't exactly one name" }
+}
+
+// Make one and reuse it, since it indexes the lists.
+pub type Parser { conventions: Conventions, vocabulary: Vocabulary }
+
+pub fn Parser.new(take conventions: Conventions) -> Parser {
+  Parser { vocabulary: Vocabulary(conventions), conventions }
+}
+
+// Parses a text that's known to be one name, such as a field of a contact.
+pub fn Parser.parse_name(self, text: Str) -> Name fails UnpairedBrace | NotOneName {
+  terms = @vocabulary.look_up(tokens.tokenize(text))
+  if terms.is_empty() { fail NotOneName {} }
+
+  found = labels.labelings(terms, @conventions)
+  if found.is_empty() { fail NotOneName {} }
+  name.with_readings(text, terms, found.map(labeling => labeling.parts), @conventions)
+}

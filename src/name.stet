@@ -19,14 +19,59 @@ pub data Name {
 
   // As in "Vega, Ana de la, Jr.". It leaves out titles and braces.
   sort_form: Text,
+
+  // Whatever else the conventions allow.
+  other_readings: List<OtherReading> = [],
 }
+
+// What another reading disagrees about.
+pub type Doubt =
+  | title        // whether a word is a title, as in "Dean Martin"
+  | suffix       // whether a word is a suffix, as in "Smith MD"
+  | particle     // whether a word is a particle, as in "Van Morrison"
+  | family_name  // which words are the family name, as in "Gabriel García Márquez"
+
+pub data OtherReading { doubt: Doubt, names: List<Name> }
+
+pub fn Name.is_doubtful(self) -> Bool { not @other_readings.is_empty() }
 
 // The words of one part, joined by spaces. It's empty if the name has none.
 pub fn Name.part(self, part: Part) -> Text { joined(@words, part) }
 
 pub fn Name.is_organization(self) -> Bool { @words.any(word => word.part == :organization) }
 
-pub fn build(source: Str, terms: [Term], parts: [Part], conventions: Conventions) -> Name {
+// Builds the name from the first list of parts, and its other readings from the rest.
+pub fn with_readings(
+  source: Str,
+  terms: [Term],
+  readings: [List<Part>],
+  conventions: Conventions,
+) -> Name {
+  require terms.size > 0, readings.size > 0
+
+  other_readings = readings[1..].map(parts => OtherReading {
+    doubt: doubt_between(readings[0], parts),
+    names: [build(source, terms, parts, conventions)],
+  })
+
+  Name { ..build(source, terms, readings[0], conventions), other_readings }
+}
+
+fn doubt_between(first: [Part], other: [Part]) -> Doubt {
+  if differ_in(:title, first, other) { return :title }
+  if differ_in(:suffix, first, other) { return :suffix }
+  for at, part in first {
+    if (part, other[at]) is (:particle, :given) | (:given, :particle) { return :particle }
+  }
+
+  :family_name
+}
+
+fn differ_in(part: Part, first: [Part], other: [Part]) -> Bool {
+  first.count(each => each == part) != other.count(each => each == part)
+}
+
+fn build(source: Str, terms: [Term], parts: [Part], conventions: Conventions) -> Name {
   require terms.size > 0, parts.size == terms.size
 
   words = List.filled_by(terms.size, at => {

@@ -35,3 +35,10 @@ pub fn is_dotted_initials(word: Str) -> Bool { word.has('.') and is_initials(wor
 pub fn may_be_initials(word: Str) -> Bool {
   is_initials(word) or (word.char_count() <= 3 and word.char_list().all(c => unicode.is_upper(c)))
 }
+
+const consonants = ascii_set("bcdfghjklmnpqrstvwxzBCDFGHJKLMNPQRSTVWXZ")
+
+// As in "Prof.", "Mrs" and "PhD".
+pub fn is_abbreviation(word: Str) -> Bool {
+  word.ends_with(".") or word.bytes.all(byte => consonants.has(byte))
+}

@@ -1,0 +1,16 @@
+import personnames { Conventions, Name, Part }
+
+pub const usual = Conventions {
+  titles: ["Dr.", "Prof.", "Mr.", "Mrs.", "M.", "Sir", "Dean", "King", "Lord Justice"],
+  particles: ["de", "del", "la", "le", "van", "der", "y"],
+  suffixes: ["Jr.", "Junior", "III", "V", "PhD", "M.D.", "MD", "MA"],
+  organization_words: ["Inc.", "Co.", "Corp", "Church", "Ministry", "Organization", "University"],
+}
+
+// Writes a name's parts in their usual order, as in "given=Ben family=Okoro".
+pub fn described(name: Name) -> Text {
+  Part.all
+    .filter(part => not name.part(part).is_empty())
+    .map(part => "{part.name}={name.part(part)}")
+    .join(" ")
+}

@@ -1,0 +1,61 @@
+// One name at a time, as a caller sees it.
+
+import personnames { Conventions, NotOneName, Parser, UnpairedBrace }
+import ./helpers { described, usual }
+
+// The first reading, and then each other one after its doubt.
+fn readings(text: Str, conventions: Conventions = usual) -> List<Text> {
+  name = Parser(conventions).parse_name(text)
+  others = name.other_readings.map(other => "{other.doubt.name}? {described(other.names[0])}")
+  [described(name)] + others
+}
+
+test "each part is labeled" {
+  name = Parser(usual).parse_name("Dr. Ana de la Vega")
+  expect described(name) == "title=Dr. given=Ana particle=de la family=Vega"
+  expect name.sort_form == "Vega, Ana de la" and not name.is_doubtful()
+  expect readings("Prof. Dr. Ben Okoro Jr. PhD")
+    == ["title=Prof. Dr. given=Ben family=Okoro suffix=Jr. PhD"]
+  expect readings("Lord Justice Ben King") == ["title=Lord Justice given=Ben family=King"]
+}
+
+test "the family name comes first if the caller says so" {
+  expect readings("Dr. Mao Zedong Jr.", Conventions { ..usual, order: :family_first })
+    == ["title=Dr. given=Zedong family=Mao suffix=Jr."]
+}
+
+test "a single word is a name" {
+  expect readings("Plato") == ["family=Plato"]
+  expect readings("Dr Okoro Jr") == ["title=Dr family=Okoro suffix=Jr"]
+  expect readings("King Jr.")[0] == "family=King suffix=Jr."
+  expect readings("Mr.") == ["family=Mr.", "title? title=Mr."]
+}
+
+test "a title or a suffix that leaves no given name may be part of the name" {
+  expect readings("Dean Martin") == ["title=Dean family=Martin", "title? given=Dean family=Martin"]
+  expect readings("JACK MA") == ["family=JACK suffix=MA", "suffix? given=JACK family=MA"]
+  expect readings("Jack Ma") == ["given=Jack family=Ma"]
+}
+
+test "a title may be an initial" {
+  expect readings("M. J. Smith")
+    == ["title=M. given=J. family=Smith", "title? given=M. J. family=Smith"]
+}
+
+test "a doubtful particle or family name is marked" {
+  expect readings("Van Morrison")
+    == ["given=Van family=Morrison", "particle? particle=Van family=Morrison"]
+  expect readings("Gabriel García Márquez")
+    == ["given=Gabriel García family=Márquez", "family_name? given=Gabriel family=García Márquez"]
+}
+
+test "braces settle a doubt" {
+  expect readings(`{Van} Morrison`) == [`given={Van} family=Morrison`]
+  expect readings(`Gabriel {García Márquez}`) == [`given=Gabriel family={García Márquez}`]
+}
+
+test "what isn't one name is refused" {
+  parser = Parser(usual)
+  expect parser.parse_name(each("", " , ", "Ana and Ben", "Okoro; Ben")) fails NotOneName {}
+  expect parser.parse_name(`Ana {Vega`) fails UnpairedBrace { at: 4 }
+}
