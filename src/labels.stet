@@ -7,18 +7,96 @@ import ./spelling
 import ./vocabulary { Term }
 
 // It has one part for each term.
-pub data Labeling { parts: List<Part> }
+pub data Labeling { parts: List<Part>, is_inverted: Bool = false }
 
 // The likeliest comes first. There are none if the terms can't be one name.
 pub fn labelings(terms: [Term], conventions: Conventions) -> List<Labeling> {
   require terms.size > 0
 
   if terms.any(term => term.listed.separator) { return [] }
-  if terms[1..].any(term => term.gap != :space) { return [] }
+  if terms[1..].any(term => term.gap == :semicolon) { return [] }
 
   var distinct = List<Labeling>()
-  for parts in as_direct(terms, conventions) { distinct.push_unique(Labeling { parts }) }
+  for labeling in as_person(terms, conventions) { distinct.push_unique(labeling) }
   distinct
+}
+
+// The commas cut a name into pieces. After the first, one piece may hold given names, which inverts
+// the name. All the others have to be titles or suffixes.
+fn as_person(terms: [Term], conventions: Conventions) -> List<Labeling> {
+  require terms.size > 0
+
+  head = terms[..piece_end(terms, 0)]
+  tail = terms[head.size..]
+  if tail.find_where(term => not is_affix(term)) is some(at) {
+    given_start = tail[..at + 1].find_last_where(term => term.gap != :space) else 0
+    return as_inverted(head, tail, given_start)
+  }
+
+  affixes = as_affixes(tail)
+  direct = as_direct(head, conventions).map(parts => Labeling { parts: parts + affixes })
+  if tail.is_empty() { return direct }
+
+  // What's listed may still be a given name, as in "Smith, M.D." and "Martin, Dean".
+  piece = tail[..piece_end(tail, 0)]
+  word = piece[0].text
+  edges = Edges.of(head)
+  lacks_given = division.is_lone_family(edges.core(head))
+  looks_given = piece.all(term => spelling.is_initials(term.text))
+    or (piece.size == 1
+      and spelling.is_written_as_name(word)
+      and not spelling.is_abbreviation(word))
+
+  if not (looks_given or (lacks_given and piece.size == 1 and may_be_name(word))) { return direct }
+  inverted = as_inverted(head, tail, 0)
+  if looks_given and lacks_given and edges.titles == 0 {
+    inverted + direct
+  } else {
+    direct + inverted
+  }
+}
+
+// Where the piece that starts at `start` ends.
+fn piece_end(terms: [Term], start: Size) -> Size {
+  require start < terms.size
+
+  after = terms[start + 1..]
+  start + 1 + (after.find_where(term => term.gap != :space) else after.size)
+}
+
+// A name such as "Okoro, Ben, Jr." or "Okoro, Jr., Ben", whose given names are in the piece of the
+// tail that starts at `given_start`.
+fn as_inverted(head: [Term], tail: [Term], given_start: Size) -> List<Labeling> {
+  require head.size > 0, given_start < tail.size
+
+  given_end = piece_end(tail, given_start)
+  if not tail[given_end..].all(is_affix) { return [] }
+
+  family = family_piece(head) else return []
+  given_piece(tail[given_start..given_end]).map(given => Labeling {
+    parts: family + as_affixes(tail[..given_start]) + given + as_affixes(tail[given_end..]),
+    is_inverted: true,
+  })
+}
+
+// What comes before an inverting comma. It's none if there are initials, as in "J. Smith, K. Lee".
+fn family_piece(terms: [Term]) -> List<Part>? {
+  require terms.size > 0
+
+  edges = Edges.of(terms)
+  core = edges.core(terms)
+  if core.any(term => spelling.is_dotted_initials(term.text)) { return none }
+  if core.size > 1 and core.any(term => spelling.is_initials(term.text)) { return none }
+  edges.around(division.as_family(core))
+}
+
+// What comes after an inverting comma.
+fn given_piece(terms: [Term]) -> List<List<Part>> {
+  require terms.size > 0
+
+  Edges.of(terms).choices(terms, spelling.is_initials, spelling.is_initials).flat_map(choice => {
+    division.as_given(choice.core(terms)).map(core => choice.around(core))
+  })
 }
 
 // A name with no comma, such as "Dr. Ana de la Vega".

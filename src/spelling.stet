@@ -42,3 +42,9 @@ const consonants = ascii_set("bcdfghjklmnpqrstvwxzBCDFGHJKLMNPQRSTVWXZ")
 pub fn is_abbreviation(word: Str) -> Bool {
   word.ends_with(".") or word.bytes.all(byte => consonants.has(byte))
 }
+
+// As in "1835-1910" and "(1947-)", which catalogs put after a name.
+pub fn is_dates(word: Str) -> Bool {
+  word.bytes.any(byte => byte.is_digit())
+    and word.char_list().all(char => char is '0'..='9' | '-' | '\u{2013}' | '(' | ')' | '?' | '.')
+}

@@ -47,6 +47,8 @@ pub fn Vocabulary.look_up(self, tokens: [Token]) -> List<Term> {
   keys = tokens.map(token => key_of(token.text))
   var listed = List.filled(tokens.size, Listed {})
   for at, key in keys {
+    if spelling.is_dates(tokens[at].text) { listed[at].add(:suffix) }
+
     entries = @entries.get(key) else continue
     for entry in entries {
       if keys[at..].starts_with(entry.keys) and entry.fits(tokens[at..]) {

@@ -1,6 +1,6 @@
 // One name at a time, as a caller sees it.
 
-import personnames { Conventions, NotOneName, Parser, UnpairedBrace }
+import personnames { Conventions, NotOneName, Order, Parser, UnpairedBrace }
 import ./helpers { described, usual }
 
 // The first reading, and then each other one after its doubt.
@@ -58,4 +58,44 @@ test "what isn't one name is refused" {
   parser = Parser(usual)
   expect parser.parse_name(each("", " , ", "Ana and Ben", "Okoro; Ben")) fails NotOneName {}
   expect parser.parse_name(`Ana {Vega`) fails UnpairedBrace { at: 4 }
+}
+
+test "a comma inverts a name, whatever the order is" {
+  conventions = Conventions { ..usual, order: each(Order.all) }
+  expect readings("Okoro, Ben", conventions) == ["given=Ben family=Okoro"]
+  expect readings("García Márquez, Gabriel", conventions) == ["given=Gabriel family=García Márquez"]
+  expect readings(each("de la Vega, Dr. Ana", "Vega, Dr. Ana de la"), conventions)
+    == ["title=Dr. given=Ana particle=de la family=Vega"]
+  expect readings("García, María del Carmen") == ["given=María del Carmen family=García"]
+  expect readings("O, Sadaharu") == ["given=Sadaharu family=O"]
+}
+
+test "a suffix may stand in any of its usual places" {
+  text =
+    each("Okoro, Ben, Jr.", "Okoro, Jr., Ben", "Okoro Jr., Ben", "Okoro, Ben Jr.", "Ben Okoro, Jr.")
+  expect readings(text) == ["given=Ben family=Okoro suffix=Jr."]
+  expect Parser(usual).parse_name(text).sort_form == "Okoro, Ben, Jr."
+}
+
+test "a catalog may put a title or dates after a comma" {
+  expect readings("Newton, Isaac, Sir, 1642-1727")
+    == ["title=Sir given=Isaac family=Newton suffix=1642-1727"]
+  expect readings("Okoro, Dr.") == ["title=Dr. family=Okoro"]
+  expect readings("Okoro, Jr") == ["family=Okoro suffix=Jr"]
+}
+
+test "what's listed may be a given name after a comma" {
+  expect readings("Smith, M.D.") == ["given=M.D. family=Smith", "suffix? family=Smith suffix=M.D."]
+  expect readings("Smith, MD") == ["family=Smith suffix=MD", "suffix? given=MD family=Smith"]
+  expect readings("Martin, Dean") == ["given=Dean family=Martin", "title? title=Dean family=Martin"]
+  expect readings("Ana Vega, M.D.")
+    == ["given=Ana family=Vega suffix=M.D.", "suffix? given=M.D. family=Ana Vega"]
+  expect readings("Ana Vega, MD") == ["given=Ana family=Vega suffix=MD"]
+  expect readings("Smith, John V")
+    == ["given=John family=Smith suffix=V", "suffix? given=John V family=Smith"]
+}
+
+test "a name is inverted only once, and never after initials" {
+  text = each("Okoro, Ben, Ana", "J. Smith, K. Lee", "Smith J, Lee K")
+  expect Parser(usual).parse_name(text) fails NotOneName {}
 }
