@@ -13,12 +13,24 @@ pub data Labeling { parts: List<Part>, is_inverted: Bool = false }
 pub fn labelings(terms: [Term], conventions: Conventions) -> List<Labeling> {
   require terms.size > 0
 
-  if terms.any(term => term.listed.separator) { return [] }
   if terms[1..].any(term => term.gap == :semicolon) { return [] }
 
-  var distinct = List<Labeling>()
-  for labeling in as_person(terms, conventions) { distinct.push_unique(labeling) }
-  distinct
+  var found = List<Labeling>()
+  if terms.any(term => term.listed.organization_word) {
+    found.push(Labeling { parts: List.filled(terms.size, Part.organization) })
+
+    // "Dr. Charlotte Church" may be a person all the same.
+    if not terms.any(is_personal) { return found }
+  }
+
+  if terms.any(term => term.listed.separator) { return found }
+  for labeling in as_person(terms, conventions) { found.push_unique(labeling) }
+  found
+}
+
+// Whether a term suggests a person, and not an organization.
+pub fn is_personal(term: Term) -> Bool {
+  not term.listed.organization_word and (is_affix(term) or spelling.is_dotted_initials(term.text))
 }
 
 // The commas cut a name into pieces. After the first, one piece may hold given names, which inverts

@@ -26,17 +26,21 @@ pub data Name {
 
 // What another reading disagrees about.
 pub type Doubt =
-  | title        // whether a word is a title, as in "Dean Martin"
-  | suffix       // whether a word is a suffix, as in "Smith MD"
-  | particle     // whether a word is a particle, as in "Van Morrison"
-  | family_name  // which words are the family name, as in "Gabriel García Márquez"
+  | title         // whether a word is a title, as in "Dean Martin"
+  | suffix        // whether a word is a suffix, as in "Smith MD"
+  | particle      // whether a word is a particle, as in "Van Morrison"
+  | family_name   // which words are the family name, as in "Gabriel García Márquez"
+  | organization  // whether it's an organization or a person, as in "Dr. Charlotte Church"
 
 pub data OtherReading { doubt: Doubt, names: List<Name> }
 
 pub fn Name.is_doubtful(self) -> Bool { not @other_readings.is_empty() }
 
-// The words of one part, joined by spaces. It's empty if the name has none.
-pub fn Name.part(self, part: Part) -> Text { joined(@words, part) }
+// The words of one part, joined by spaces, or an organization's whole text with its commas. It's
+// empty if the name has no such part.
+pub fn Name.part(self, part: Part) -> Text {
+  if part == :organization and @is_organization() { @text } else { joined(@words, part) }
+}
 
 pub fn Name.is_organization(self) -> Bool { @words.any(word => word.part == :organization) }
 
@@ -58,6 +62,7 @@ pub fn with_readings(
 }
 
 fn doubt_between(first: [Part], other: [Part]) -> Doubt {
+  if differ_in(:organization, first, other) { return :organization }
   if differ_in(:title, first, other) { return :title }
   if differ_in(:suffix, first, other) { return :suffix }
   for at, part in first {

@@ -48,3 +48,5 @@ pub fn is_dates(word: Str) -> Bool {
   word.bytes.any(byte => byte.is_digit())
     and word.char_list().all(char => char is '0'..='9' | '-' | '\u{2013}' | '(' | ')' | '?' | '.')
 }
+
+pub fn is_braced(word: Str) -> Bool { word.starts_with(`{`) and word.ends_with(`}`) }

@@ -48,6 +48,7 @@ pub fn Vocabulary.look_up(self, tokens: [Token]) -> List<Term> {
   var listed = List.filled(tokens.size, Listed {})
   for at, key in keys {
     if spelling.is_dates(tokens[at].text) { listed[at].add(:suffix) }
+    if @is_braced_organization(tokens[at].text) { listed[at].add(:organization_word) }
 
     entries = @entries.get(key) else continue
     for entry in entries {
@@ -61,6 +62,26 @@ pub fn Vocabulary.look_up(self, tokens: [Token]) -> List<Term> {
     token = tokens[at]
     Term { text: token.text, start: token.start, gap: token.gap, listed: listed[at] }
   })
+}
+
+// Braces hide a word from the lists, as in "Charlotte {Church}". But several words in braces,
+// such as "{Smith and Co.}", are an organization if one of them is listed.
+fn Vocabulary.is_braced_organization(self, text: Str) -> Bool {
+  if not spelling.is_braced(text) { return false }
+
+  keys = unicode.words(text.replace(`{`, "").replace(`}`, "").replace(",", " "))
+    .map(word => key_of(word))
+  if keys.size < 2 { return false }
+  for start, key in keys {
+    entries = @entries.get(key) else continue
+    if entries.any(
+      entry => entry.role == :organization_word and keys[start..].starts_with(entry.keys)
+    ) {
+      return true
+    }
+  }
+
+  false
 }
 
 // A single letter keeps its case, so that the initial "Y." isn't taken for the particle "y".

@@ -99,3 +99,23 @@ test "a name is inverted only once, and never after initials" {
   text = each("Okoro, Ben, Ana", "J. Smith, K. Lee", "Smith J, Lee K")
   expect Parser(usual).parse_name(text) fails NotOneName {}
 }
+
+test "an organization word keeps a name whole" {
+  text = each("Acme, Inc.", "Food and Agriculture Organization", "University de la Paz", "IBM Corp")
+  name = Parser(usual).parse_name(text)
+  expect described(name) == "organization={text}" and name.sort_form == text
+  expect name.is_organization() and not name.is_doubtful()
+}
+
+test "an organization with a title or an initial may be a person" {
+  expect readings("Church, C.")
+    == ["organization=Church, C.", "organization? given=C. family=Church"]
+  expect readings("Dr. Charlotte Church")[1]
+    == "organization? title=Dr. given=Charlotte family=Church"
+}
+
+test "braces hide one organization word, but not an organization" {
+  expect readings(`Charlotte {Church}`) == [`given=Charlotte family={Church}`]
+  expect readings(`{Smith, Jones and Co.}`) == [`organization={Smith, Jones and Co.}`]
+  expect readings(`{Barnes and Noble}`) == [`family={Barnes and Noble}`]
+}
