@@ -9,6 +9,8 @@ import ./src/name
 import ./src/tokens
 import ./src/vocabulary { Vocabulary }
 
+pub type Commas = stated.Commas
+
 pub type Conventions = stated.Conventions
 pub type Order = stated.Order
 pub type Frequency = stated.Frequency

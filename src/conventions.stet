@@ -5,6 +5,12 @@ pub type Order = given_first | family_first
 
 pub type Frequency = never | possible | usual
 
+// What's known about a byline's commas, which rules out some readings.
+pub type Commas =
+  | unknown
+  | within_names   // what commas hold together is one name, if it can be read as one
+  | between_names  // a comma inverts a name only if initials follow it
+
 // An entry in a list may have several words, as "de la" does. Case and a final period are ignored.
 pub data Conventions {
   order: Order = :given_first,
@@ -15,6 +21,8 @@ pub data Conventions {
 
   // These stand between names, and belong to none unless they're inside an organization's.
   separators: List<Text> = ["and", "&", "et al.", "and others"],
+
+  commas: Commas = :unknown,
 
   // How often a family name has two words, as "García Márquez" does.
   double_family_names: Frequency = :possible,

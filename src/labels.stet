@@ -69,7 +69,7 @@ fn as_person(terms: [Term], conventions: Conventions) -> List<Labeling> {
 }
 
 // Where the piece that starts at `start` ends.
-fn piece_end(terms: [Term], start: Size) -> Size {
+pub fn piece_end(terms: [Term], start: Size) -> Size {
   require start < terms.size
 
   after = terms[start + 1..]

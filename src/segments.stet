@@ -1,0 +1,113 @@
+// Settles the commas that can only be read in one way.
+//
+// A segment is a run of terms that has to stay in one name, and that can be a name by itself. Only
+// separators lie between two segments.
+
+import ./conventions { Conventions }
+import ./labels
+import ./spelling
+import ./vocabulary { Term }
+
+// The indexes from `start` up to but not including `end`.
+pub data Span { start: Size, end: Size } where start < end
+
+pub fn segments(terms: [Term], conventions: Conventions) -> List<Span> {
+  trailed = with_trailers(terms, pieces(terms))
+  joined = if conventions.commas == :within_names {
+    with_whole_names(terms, trailed, conventions)
+  } else {
+    trailed
+  }
+
+  with_initials(terms, joined, conventions)
+}
+
+// The runs of terms between commas, semicolons and separators.
+fn pieces(terms: [Term]) -> List<Span> {
+  var found = List<Span>()
+  for at, term in terms {
+    if term.listed.separator { continue }
+    piece = Span { start: at, end: at + 1 }
+    is_joined = term.gap == :space and found.last() is some(last) and last.end == at
+    add(edit found, piece, is_joined)
+  }
+
+  found
+}
+
+// Joins what can't start a name to the piece before it, as in "Okoro, Jr." and "Smith & Co.".
+fn with_trailers(terms: [Term], pieces: [Span]) -> List<Span> {
+  var found = List<Span>()
+  for piece in pieces {
+    add(edit found, piece, found.last() is some(last) and is_trailer(terms, last, piece))
+  }
+
+  found
+}
+
+fn is_trailer(terms: [Term], before: Span, piece: Span) -> Bool {
+  words = terms[piece.start..piece.end]
+  if words.all(term => term.listed.organization_word and term.text.ends_with(".")) {
+    return terms[before.end..piece.start + 1].all(term => term.gap != :semicolon)
+  }
+
+  // A title that's a whole word is left open, since "King" may start "King, Stephen".
+  is_comma_between(terms, before, piece) and words.all(term => {
+    term.listed.suffix or (term.listed.title and spelling.is_abbreviation(term.text))
+  })
+}
+
+// Joins each run of spans that commas hold together, if it can be one name.
+fn with_whole_names(terms: [Term], spans: [Span], conventions: Conventions) -> List<Span> {
+  var found = List<Span>(), run_end = 0, is_one_name = false
+  for at, span in spans {
+    is_in_run = at < run_end
+    if not is_in_run {
+      run_end = comma_run_end(terms, spans, at)
+      run = terms[span.start..spans[run_end - 1].end]
+      is_one_name = not labels.labelings(run, conventions).is_empty()
+    }
+
+    add(edit found, span, is_in_run and is_one_name)
+  }
+
+  found
+}
+
+fn comma_run_end(terms: [Term], spans: [Span], start: Size) -> Size {
+  var end = start + 1
+  while end < spans.size and is_comma_between(terms, spans[end - 1], spans[end]) { end += 1 }
+  end
+}
+
+// Joins initials to the family name before them, as in "Okoro, B. C.".
+fn with_initials(terms: [Term], spans: [Span], conventions: Conventions) -> List<Span> {
+  var found = List<Span>()
+  for span in spans {
+    words = terms[span.start..span.end]
+    is_joined = words[..labels.piece_end(words, 0)].all(
+      term => spelling.is_dotted_initials(term.text)
+    )
+      and found.last() is some(last)
+      and is_comma_between(terms, last, span)
+      and labels.labelings(terms[last.start..span.end], conventions).any(each => each.is_inverted)
+
+    add(edit found, span, is_joined)
+  }
+
+  found
+}
+
+// Whether a comma, and no separator or semicolon, stands between two spans.
+fn is_comma_between(terms: [Term], before: Span, after: Span) -> Bool {
+  before.end == after.start and terms[after.start].gap == :comma
+}
+
+// Adds a span to the list, or else stretches the list's last span over it.
+fn add(edit spans: List<Span>, span: Span, is_joined: Bool) {
+  if is_joined and spans.pop() is some(last) {
+    spans.push(Span { start: last.start, end: span.end })
+  } else {
+    spans.push(span)
+  }
+}
