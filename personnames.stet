@@ -4,13 +4,13 @@
 pub module
 
 import ./src/conventions as stated
+import ./src/grouping
 import ./src/labels
 import ./src/name
 import ./src/tokens
 import ./src/vocabulary { Vocabulary }
 
 pub type Commas = stated.Commas
-
 pub type Conventions = stated.Conventions
 pub type Order = stated.Order
 pub type Frequency = stated.Frequency
@@ -35,6 +35,11 @@ pub type Parser { conventions: Conventions, vocabulary: Vocabulary }
 
 pub fn Parser.new(take conventions: Conventions) -> Parser {
   Parser { vocabulary: Vocabulary(conventions), conventions }
+}
+
+// Returns a byline's names in the order that they're written.
+pub fn Parser.parse(self, byline: Str) -> List<Name> fails UnpairedBrace {
+  grouping.names(byline, @vocabulary.look_up(tokens.tokenize(byline)), @conventions)
 }
 
 // Parses a text that's known to be one name, such as a field of a contact.

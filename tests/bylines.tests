@@ -1,0 +1,77 @@
+// Bylines with any number of names, as a caller sees them.
+
+import personnames { Conventions, Name, Parser, UnpairedBrace }
+import ./helpers { described, usual }
+
+fn barred(names: [Name]) -> Text { names.map(name => name.text).join(" | ") }
+
+fn split(byline: Str, conventions: Conventions = usual) -> Text {
+  barred(Parser(conventions).parse(byline))
+}
+
+test "each comma separates people, inverts a name or introduces a suffix" {
+  names = Parser(usual).parse("Dr. Ana de la Vega, Okoro, Ben, Jr.")
+  expect names.map(name => (name.text, name.start, described(name))) == [
+    ("Dr. Ana de la Vega", 0, "title=Dr. given=Ana particle=de la family=Vega"),
+    ("Okoro, Ben, Jr.", 20, "given=Ben family=Okoro suffix=Jr."),
+  ]
+}
+
+test "the usual styles of list are split into their names" {
+  names = each(
+    "Ana Vega, | Ben Okoro, and | Cy Tan",
+    "Ana Vega, PhD, | Ben Okoro, Jr., | Cy Tan",
+    "Okoro, Ben, | Ana Vega, and | Cy Tan",
+    "Okoro, Ben, | Vega, Ana de la, | King, Stephen",
+    "Okoro, B., | de la Vega, A. M., Jr., & | Tan, C.",
+    "Smith, M.D., | Jones, V., | Ma, Y.-Y.",
+    "Okoro BC, | de la Vega A, | Tan C",
+    "Okoro B., | Vega A.",
+    "B. Okoro, | A. Vega",
+    "Okoro, Jr., Ben and | van der Berg, Anna Maria",
+    "García Márquez, Gabriel J., | Ortega Ruiz, Ana de la",
+    "García Márquez, Gabriel José; | Okoro, Ben",
+    "Newton, Isaac, Sir, | Twain, Mark, 1835-1910",
+    "Dr. Vega, | Dr. Okoro and | Plato",
+    "王 伟、 | 李 娜",
+  )
+
+  expected = names.split_text(" | ").map(name => {
+    name.trim_suffix(" and").trim_suffix(" &").trim_suffix(",").trim_suffix(";").trim_suffix("、")
+  })
+
+  expect split(names.replace(" | ", " ")) == expected.join(" | ")
+}
+
+test "a byline may have no names, and stray marks belong to none" {
+  expect split(each("", " ", ",;", "et al.")) == ""
+  expect split(", Ana Vega,, Ben Okoro et al.;") == "Ana Vega | Ben Okoro"
+}
+
+test "an organization takes in a lone word beside it, but not a person" {
+  organization = each(
+    "Food and Agriculture Organization",
+    "Ministry of Agriculture, Fisheries and Food",
+    "University of California, Berkeley",
+    "Smith, Jones & Co.",
+    "J. P. Morgan, Corp",
+  )
+
+  expect split(organization) == organization
+  expect split("Okoro, Ben and Acme, Inc., Ana Vega") == "Okoro, Ben | Acme, Inc. | Ana Vega"
+  expect split("Dr. Okoro and Acme Corp; Plato") == "Dr. Okoro | Acme Corp | Plato"
+}
+
+test "text in braces is never split, and no organization takes it in" {
+  expect split(`{Barnes and Noble} and Acme Corp`) == `{Barnes and Noble} | Acme Corp`
+  expect split(`{Smith, Jones; and Co.}, Plato`) == `{Smith, Jones; and Co.} | Plato`
+  expect Parser(usual).parse(`Ana and Ben}`) fails UnpairedBrace { at: 11 }
+}
+
+test "the caller may say what commas do" {
+  within = Conventions { ..usual, commas: :within_names }
+  expect split("Lloyd Webber, Ana May and Plato", within) == "Lloyd Webber, Ana May | Plato"
+
+  between = Conventions { ..usual, commas: :between_names }
+  expect split("Plato, Homer, Jr., Okoro, B.", between) == "Plato | Homer, Jr. | Okoro, B."
+}
