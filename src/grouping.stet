@@ -1,11 +1,12 @@
 // Decides which of a byline's segments form one name.
 //
 // Every run of segments that can be a name has a cost, which is higher the less it looks like one.
-// The byline is read in the way that costs least in all.
+// The byline is read in the way that costs least in all, and each run that was passed over gives
+// another reading to the names that it overlaps.
 
 import ./conventions { Conventions }
 import ./labels { Labeling }
-import ./name { Name }
+import ./name { Name, OtherReading }
 import ./segments { Span }
 import ./spelling
 import ./vocabulary { Term }
@@ -40,7 +41,43 @@ pub fn names(source: Str, terms: [Term], conventions: Conventions) -> List<Name>
   }
 
   costs = byline.costs()
-  cheapest(costs, 0, costs.size).map(run => byline.name(run))
+  chosen = cheapest(costs, 0, costs.size)
+  List.filled_by(chosen.size, at => {
+    var found = byline.name(chosen[at])
+    for runs in regroupings(costs, chosen, at) {
+      found.other_readings.push(OtherReading {
+        doubt: :grouping,
+        names: runs.map(run => byline.name(run)),
+      })
+    }
+
+    found
+  })
+}
+
+// The other ways to group the segments of `chosen[at]`. Each is built around one run that wasn't
+// chosen, and covers exactly the chosen runs that this one overlaps. Doubts in different places
+// aren't combined, since a long byline has exponentially many readings.
+fn regroupings(costs: Costs, chosen: [Span], at: Size) -> List<List<Span>> {
+  require at < chosen.size
+
+  own = chosen[at]
+  var found = List<List<Span>>()
+  for start in max(own.start - (max_segments - 1), 0)..own.end {
+    for end in max(start, own.start) + 1..=min(start + max_segments, costs.size) {
+      run = Span { start, end }
+      if run == own or costs[start][end - start - 1] is none { continue }
+
+      var first = at, last = at
+      while chosen[first].start > start { first -= 1 }
+      while chosen[last].end < end { last += 1 }
+      found.push_unique(
+        cheapest(costs, chosen[first].start, start) + [run] + cheapest(costs, end, chosen[last].end)
+      )
+    }
+  }
+
+  found
 }
 
 // Cuts the segments from `start` to `end` into the runs that cost least. In a tie, the earlier name

@@ -31,8 +31,19 @@ pub type Doubt =
   | particle      // whether a word is a particle, as in "Van Morrison"
   | family_name   // which words are the family name, as in "Gabriel García Márquez"
   | organization  // whether it's an organization or a person, as in "Dr. Charlotte Church"
+  | grouping      // where one name ends and the next begins, as in "Plato, Homer"
 
+// If the doubt is about grouping, `names` may also cover the words of a neighboring name, and they
+// have their own other readings for doubts of every other kind. Otherwise it's one name.
 pub data OtherReading { doubt: Doubt, names: List<Name> }
+
+// Whether a name of the same byline has to make way, if this reading is the right one.
+pub fn OtherReading.replaces(self, name: Name) -> Bool {
+  @names.any(other => other.start < name.end() and name.start < other.end())
+}
+
+// The byte offset just after the name.
+pub fn Name.end(self) -> Int { @start + @text.size }
 
 pub fn Name.is_doubtful(self) -> Bool { not @other_readings.is_empty() }
 

@@ -75,3 +75,52 @@ test "the caller may say what commas do" {
   between = Conventions { ..usual, commas: :between_names }
   expect split("Plato, Homer, Jr., Okoro, B.", between) == "Plato | Homer, Jr. | Okoro, B."
 }
+
+// For each name, the other ways to group its words.
+fn regrouped(byline: Str, conventions: Conventions = usual) -> List<List<Text>> {
+  Parser(conventions).parse(byline).map(name => {
+    name.other_readings.filter(other => other.doubt == :grouping).map(other => barred(other.names))
+  })
+}
+
+test "a comma that may invert a name or separate two gives both readings" {
+  expect regrouped("Okoro, Ben, Jr.") == [["Okoro | Ben, Jr."]]
+  expect regrouped("Lloyd Webber, Ana May and Plato")
+    == [["Lloyd Webber, Ana May"], ["Lloyd Webber, Ana May"], []]
+}
+
+test "another reading covers each name that it disturbs, and no other" {
+  names = Parser(usual).parse("Okoro, Ben, Vega, Ana, and Cy Tan")
+  expect names[0].other_readings.map(other => barred(other.names))
+    == ["Okoro | Ben", "Okoro | Ben, Vega | Ana"]
+  expect names.map(name => names[0].other_readings[0].replaces(name)) == [true, false, false]
+  expect names.map(name => names[0].other_readings[1].replaces(name)) == [true, true, false]
+}
+
+test "the names of another reading have their own doubts" {
+  name = Parser(usual).parse("Plato, Van Morrison")[0]
+  expect described(name.other_readings[0].names[1].other_readings[0].names[0])
+    == "particle=Van family=Morrison"
+}
+
+test "an organization's extent is doubtful" {
+  expect regrouped("Food and Drug Organization") == [["Food | Drug Organization"]]
+  expect regrouped("Ministry of Health and Human Services")[1]
+    == ["Ministry of Health and Human Services"]
+}
+
+test "a byline that has one reading isn't marked" {
+  byline = each(
+    "Okoro, B., Vega, A. M., Jr., & Tan, C.",
+    "B. Okoro, A. de la Vega",
+    "Dr. Ana de la Vega, Dr. Ben Okoro, Jr.",
+    "Ana Vega and Ben Okoro; Acme, Inc.",
+  )
+
+  expect not Parser(usual).parse(byline).any(name => name.is_doubtful())
+}
+
+test "what the caller says about commas removes a doubt" {
+  expect regrouped("Okoro, Ben", Conventions { ..usual, commas: :within_names }) == [[]]
+  expect regrouped("Okoro, Ben", Conventions { ..usual, commas: :between_names }) == [[], []]
+}
