@@ -27,6 +27,7 @@ test "the sorting form starts with the family name, or with its particle on requ
 test "braces stay in a part, but not in the sorting form" {
   name = named(`Ana {Lloyd Webber}`, [:given, :family])
   expect name.part(:family) == `{Lloyd Webber}` and name.sort_form == "Lloyd Webber, Ana"
+  expect named("\{ Lloyd\u{85}Webber}", [:family]).sort_form == "Lloyd Webber"
 }
 
 test "an organization sorts as it's written" {

@@ -1,0 +1,196 @@
+// The rules in NOTES.md, on generated bylines and conventions.
+
+import personnames { Commas, Conventions, Frequency, Name, Order, Parser, UnpairedBrace }
+import unicode
+import ./helpers { usual }
+
+// One word of each kind that the parser tells apart.
+table Sample       | text: Str {
+  plain            | "Vega"
+  accented         | "Jose\u{301}"
+  caseless         | "王"
+  capitals         | "LEE"
+  letter           | "O"
+  initials         | "J.R."
+  short_title      | "Dr."
+  whole_title      | "Dean"
+  initial_title    | "M."
+  particle         | "de"
+  capital_particle | "Van"
+  short_suffix     | "Jr."
+  whole_suffix     | "Junior"
+  initials_suffix  | "M.D."
+  dates            | "1835-1910"
+  short_company    | "Inc."
+  whole_company    | "Church"
+  braced           | `{a, b and {c; d}}`
+  braced_company   | `{Acme Corp}`
+}
+
+table Joint    | text: Str {
+  space        | " "
+  wide_space   | "\u{a0}\n"
+  comma        | ", "
+  tight_comma  | ","
+  semicolon    | "; "
+  conjunction  | " and "
+  serial_comma | ", & "
+}
+
+data Style { order: Order, commas: Commas, doubles: Frequency, sorts_under_particle: Bool }
+
+fn Style.parser(self) -> Parser {
+  Parser(Conventions {
+    ..usual,
+    order: @order,
+    commas: @commas,
+    double_family_names: @doubles,
+    sorts_under_particle: @sorts_under_particle,
+  })
+}
+
+fn is_separator(word: Str) -> Bool { word == "and" or word == "&" }
+
+// The offset and text of each word that isn't a separator.
+fn placed_words(names: [Name]) -> List<(Int, Text)> {
+  names
+    .flat_map(name => name.words.map(word => (Int(word.start), word.text)))
+    .filter(((_, text)) => not is_separator(text))
+}
+
+fn expect_faithful(byline: Str, name: Name) {
+  expect byline.slice(name.start, name.end()) == name.text
+  expect name.start == name.words[0].start
+    and name.text.ends_with(name.words[name.words.size - 1].text)
+  for word in name.words {
+    expect byline.slice(word.start, word.start + word.text.size) == word.text
+    expect (word.part == :organization) == name.is_organization()
+    expect name.part(word.part).contains(word.text)
+    if word.part != :title {
+      // The sorting form leaves out braces, and evens out the whitespace inside them.
+      bare = unicode.words(word.text.replace(`{`, "").replace(`}`, "")).join(" ")
+      expect name.sort_form.contains(bare)
+    }
+  }
+
+  for other in name.other_readings {
+    for each in other.names { expect_faithful(byline, each) }
+    if other.doubt != :grouping {
+      expect other.names.size == 1 and placed_words(other.names) == placed_words([name])
+      expect other.names[0].words != name.words
+    }
+  }
+}
+
+fn expect_rules(parser: Parser, items: [(Joint, Sample)]) {
+  var byline = "", expected = List<(Int, Text)>()
+  for (joint, sample) in items {
+    byline.add(joint.text)
+    expected.push((byline.size, sample.text))
+    byline.add(sample.text)
+  }
+
+  names = parser.parse(byline)
+  expect placed_words(names) == expected
+  for name in names {
+    expect_faithful(byline, name)
+    expect name.is_organization() or name.words.any(word => word.part == :family)
+    expect name.is_organization() or not name.words.any(word => is_separator(word.text))
+    for other in name.other_readings {
+      // Taking another reading loses no word and repeats none, and all that it replaces are marked.
+      replaced = names.filter(each => other.replaces(each))
+      expect placed_words(other.names) == placed_words(replaced)
+      expect replaced.all(each => each.is_doubtful())
+      expect name.other_readings.count(each => each == other) == 1
+    }
+  }
+}
+
+test "every word comes back once, unchanged and unsplit" (
+  style: Style,
+  items: List<(Joint, Sample)>,
+) {
+  expect_rules(style.parser(), items)
+}
+
+test "that holds of long names too" (style: Style, items: List<(Bool, Sample)>) {
+  expect_rules(
+    style.parser(),
+    items.map(((is_comma, sample)) => {
+      (if is_comma { Joint.comma } else { Joint.space }, sample)
+    }),
+  )
+}
+
+test "that holds of every three words with spaces or commas between them" {
+  set_time_limit(120s)
+  parser = Parser(Conventions { ..usual, order: each(Order.all) })
+  (second_joint, third_joint) = (each(Joint.space, Joint.comma), each(Joint.space, Joint.comma))
+  for first in Sample.all {
+    for second in Sample.all {
+      for third in Sample.all {
+        expect_rules(parser, [(:space, first), (second_joint, second), (third_joint, third)])
+      }
+    }
+  }
+}
+
+test "any single word is a name" (style: Style, sample: Sample) {
+  name = style.parser().parse_name(sample.text)
+  expect name.text == sample.text and style.parser().parse(sample.text) == [name]
+}
+
+test "a byline is refused only for its braces" (style: Style, byline: Text) {
+  var depth = 0, is_paired = true
+  for char in byline.chars {
+    if char == '{' { depth += 1 }
+    if char == '}' { depth -= 1 }
+    if depth < 0 { is_paired = false }
+  }
+
+  if is_paired and depth == 0 {
+    for name in style.parser().parse(byline) { expect_faithful(byline, name) }
+  } else {
+    expect style.parser().parse(byline) fails UnpairedBrace { .. }
+  }
+}
+
+// In this model, a name is a piece by itself or two pieces with a comma between them. A piece that
+// has initials can't be the first of two.
+table Piece | text: Str  | has_initials: Bool {
+  one_word  | "Okoro"    | false
+  two_words | "Ana Vega" | false
+  particle  | "van Gogh" | false
+  suffixed  | "Tan, Jr." | false
+  initialed | "J. Smith" | true
+}
+
+test "every name that the conventions allow is returned, and no other" (
+  items: List<(Bool, Piece)>,
+) {
+  var byline = "", allowed = Set<(Int, Text)>(), previous_start = 0
+  for at, (is_comma, piece) in items {
+    if at > 0 {
+      byline.add(if is_comma { ", " } else { " and " })
+    }
+
+    start = byline.size
+    byline.add(piece.text)
+    allowed.add((start, piece.text))
+    if at > 0 and is_comma and not items[at - 1].1.has_initials {
+      allowed.add((previous_start, byline[previous_start..]))
+    }
+
+    previous_start = start
+  }
+
+  var returned = Set<(Int, Text)>()
+  for name in Parser(usual).parse(byline) {
+    returned.add((name.start, name.text))
+    for other in name.other_readings {
+      for each in other.names { returned.add((each.start, each.text)) }
+    }
+  }
+
+  expect returned == allowed
+}
