@@ -125,7 +125,7 @@ fn family_then_given(core: [Term], end: Size) -> List<Division> {
 }
 
 // The reading of "Smith JA" and "Smith J. A." in which the initials follow the family name.
-fn initials_last(core: [Term]) -> List<Division> {
+pub fn initials_last(core: [Term]) -> List<Division> {
   // In a name that's all in capitals, a short word is no likelier to be initials than any other.
   is_mixed_case = core.any(term => spelling.has_lower_case(term.text))
   first = core.find_where(term => {

@@ -99,6 +99,7 @@ fn family_piece(terms: [Term]) -> List<Part>? {
   core = edges.core(terms)
   if core.any(term => spelling.is_dotted_initials(term.text)) { return none }
   if core.size > 1 and core.any(term => spelling.is_initials(term.text)) { return none }
+  if not division.initials_last(core).is_empty() { return none }
   edges.around(division.as_family(core))
 }
 

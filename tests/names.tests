@@ -96,7 +96,7 @@ test "what's listed may be a given name after a comma" {
 }
 
 test "a name is inverted only once, and never after initials" {
-  text = each("Okoro, Ben, Ana", "J. Smith, K. Lee", "Smith J, Lee K")
+  text = each("Okoro, Ben, Ana", "J. Smith, K. Lee", "Smith J, Lee K", "Smith JA, Lee KB")
   expect Parser(usual).parse_name(text) fails NotOneName {}
 }
 
