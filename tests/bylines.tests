@@ -1,6 +1,6 @@
 // Bylines with any number of names, as a caller sees them.
 
-import personnames { Conventions, Name, Parser, UnpairedBrace }
+import personnames { Commas, Conventions, Name, Parser, UnpairedBrace }
 import ./helpers { described, usual }
 
 fn barred(names: [Name]) -> Text { names.map(name => name.text).join(" | ") }
@@ -123,4 +123,12 @@ test "a byline that has one reading isn't marked" {
 test "what the caller says about commas removes a doubt" {
   expect regrouped("Okoro, Ben", Conventions { ..usual, commas: :within_names }) == [[]]
   expect regrouped("Okoro, Ben", Conventions { ..usual, commas: :between_names }) == [[], []]
+}
+
+// These would run out of time if the work grew faster than the text does.
+test "a very long byline or name is parsed" {
+  set_time_limit(120s)
+  parser = Parser(Conventions { ..usual, commas: each(Commas.unknown, Commas.within_names) })
+  expect parser.parse("Okoro, Ben, ".repeat(10_000)).size == 10_000
+  expect parser.parse("Okoro" + each(", Jr.", " de Vega", " and Co.").repeat(20_000)).size == 1
 }
