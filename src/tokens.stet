@@ -18,8 +18,15 @@ UnpairedBrace is Shown {
 }
 
 pub fn tokenize(text: Str) -> List<Token> fails UnpairedBrace {
+  claim fails == not is_paired(text.bytes)
+  claim if succeeds { are_tokens(text, result, text.size) }
+
   var tokens = List<Token>(), gap = Gap.space, at = 0
   while text.bytes.decode_char(at) is some((char, size)) {
+    invariant text.is_boundary(at) and is_paired_up_to(text.bytes, at)
+    invariant are_tokens(text, tokens, at)
+
+    proof one_character(text, at)
     if gap_of(char) is some(found) {
       if found.strength > gap.strength { gap = found }
       at += size
@@ -31,12 +38,27 @@ pub fn tokenize(text: Str) -> List<Token> fails UnpairedBrace {
     }
   }
 
+  proof one_character(text, at)
   tokens
 }
 
 fn token_end(text: Str, start: Size) -> Size fails UnpairedBrace {
+  proved require text.is_boundary(start) and is_paired_up_to(text.bytes, start)
+  claim if fails { not is_paired(text.bytes) }
+  claim if succeeds {
+    start <= result and text.is_boundary(result) and is_paired_up_to(text.bytes, result)
+  }
+
+  claim if succeeds and text.bytes.decode_char(start) is some((char, _)) and not is_mark(char) {
+    start < result
+  }
+
   var at = start, depth = 0, opened_at = start
   while text.bytes.decode_char(at) is some((char, size)) {
+    invariant start <= at and text.is_boundary(at) and depth == depth_at(text.bytes, at)
+    invariant every i in 0..=at { depth_at(text.bytes, i) >= 0 }
+
+    proof one_character(text, at)
     if depth == 0 and gap_of(char) is not none { break }
     if text[at] == '{' {
       if depth == 0 { opened_at = at }
@@ -49,15 +71,89 @@ fn token_end(text: Str, start: Size) -> Size fails UnpairedBrace {
     at += size
   }
 
+  proof one_character(text, at)
   if depth > 0 { fail UnpairedBrace { at: opened_at } }
   at
 }
 
 // Besides ASCII's marks, these are the fullwidth, ideographic and Arabic ones.
 fn gap_of(char: Char) -> Gap? {
+  claim (result is not none) == is_mark(char)
+
   match char {
     ',' | '\u{ff0c}' | '\u{3001}' | '\u{60c}' => :comma
     ';' | '\u{ff1b}' | '\u{61b}' => :semicolon
     else => if char.is_space() { :space } else { none }
+  }
+}
+
+// The claims are written in terms of these definitions, which are never compiled.
+
+// How many braces are open at a byte offset.
+pub spec fn depth_at(text: [u8], at: Int) -> Int {
+  if at <= 0 or at > text.size { return 0 }
+  depth_at(text, at - 1)
+    + if text[at - 1] == '{' { 1 } else if text[at - 1] == '}' { -1 } else { 0 }
+}
+
+pub spec fn is_paired(text: [u8]) -> Bool { is_paired_up_to(text, text.size) }
+
+pub spec fn is_paired_up_to(text: [u8], end: Int) -> Bool {
+  depth_at(text, end) == 0 and every at in 0..=end { depth_at(text, at) >= 0 }
+}
+
+// Whether `word` is exactly what the text has at `start`, and neither of its ends is inside braces.
+pub spec fn is_whole_excerpt(text: Str, word: Str, start: Int) -> Bool {
+  word.size > 0
+    and 0 <= start <= text.size - word.size
+    and word.bytes == text.bytes[start..start + word.size]
+    and depth_at(text.bytes, start) == 0
+    and depth_at(text.bytes, start + word.size) == 0
+}
+
+// Whether the tokens are, in order, all that the text has before `end` apart from marks.
+pub spec fn are_tokens(text: Str, tokens: [Token], end: Int) -> Bool {
+  (every i, token in tokens {
+    is_whole_excerpt(text, token.text, token.start)
+      and has_only_marks(text, end_before(tokens, i), token.start)
+  }) and has_only_marks(text, end_before(tokens, tokens.size), end)
+}
+
+spec fn end_before(tokens: [Token], index: Int) -> Int {
+  if 0 < index <= tokens.size { tokens[index - 1].start + tokens[index - 1].text.size } else { 0 }
+}
+
+spec fn has_only_marks(text: Str, start: Int, end: Int) -> Bool {
+  start <= end and every at in start..end {
+    if text.bytes.decode_char(at) is some((char, _)) { is_mark(char) }
+  }
+}
+
+// Whitespace, a comma or a semicolon.
+spec fn is_mark(char: Char) -> Bool {
+  char.is_space() or char is ',' | ';' | '，' | '；' | '、' | '\u{60c}' | '\u{61b}'
+}
+
+// A whole character starts at each boundary. Only its first byte can be a brace or start another.
+proof fn one_character(text: Str, at: Int) {
+  require text.is_boundary(at)
+  claim at == text.size or text.bytes.decode_char(at) is not none
+  claim if text.bytes.decode_char(at) is some((char, size)) {
+    text.is_boundary(at + size)
+      and (every i in at + 1..at + size { text.bytes.decode_char(i) is none })
+      and (every i in at + 1..=at + size {
+        depth_at(text.bytes, i) == depth_at(text.bytes, at + 1)
+      })
+      and (not is_mark(char) or depth_at(text.bytes, at + 1) == depth_at(text.bytes, at))
+  }
+
+  if at < text.size {
+    utf8_chars_cut(text.bytes, at)
+    utf8_rest(text.bytes[at..])
+    width = utf8_width(text[at])
+    prove text.is_boundary(at + width)
+    prove if width > 1 { depth_at(text.bytes, at + 2) == depth_at(text.bytes, at + 1) }
+    prove if width > 2 { depth_at(text.bytes, at + 3) == depth_at(text.bytes, at + 2) }
+    prove if width > 3 { depth_at(text.bytes, at + 4) == depth_at(text.bytes, at + 3) }
   }
 }
