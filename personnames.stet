@@ -39,11 +39,20 @@ pub fn Parser.new(take conventions: Conventions) -> Parser {
 
 // Returns a byline's names in the order that they're written.
 pub fn Parser.parse(self, byline: Str) -> List<Name> fails UnpairedBrace {
+  claim fails == not tokens.is_paired(byline.bytes)
+  claim if succeeds {
+    grouping.is_reading(result, byline, @vocabulary.look_up(tokens.tokenize(byline)))
+  }
+
   grouping.names(byline, @vocabulary.look_up(tokens.tokenize(byline)), @conventions)
 }
 
 // Parses a text that's known to be one name, such as a field of a contact.
 pub fn Parser.parse_name(self, text: Str) -> Name fails UnpairedBrace | NotOneName {
+  claim if succeeds {
+    name.is_made_of(result, text, @vocabulary.look_up(tokens.tokenize(text)))
+  }
+
   terms = @vocabulary.look_up(tokens.tokenize(text))
   if terms.is_empty() { fail NotOneName {} }
 

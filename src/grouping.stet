@@ -31,7 +31,22 @@ type Byline {
 // that can't be a name has none.
 type Costs = List<[Int?; max_segments]>
 
+// Whether the names have each of the terms once and in order, leaving out only separators.
+pub spec fn is_reading(names: [Name], source: Str, terms: [Term]) -> Bool {
+  any spans: List<Span> { is_reading_at(names, source, terms, spans) }
+}
+
+spec fn is_reading_at(names: [Name], source: Str, terms: [Term], spans: [Span]) -> Bool {
+  segments.is_cover(terms, spans, 0, terms.size)
+    and names.size == spans.size
+    and every at, span in spans {
+      name.is_made_of(names[at], source, terms[span.start..span.end])
+    }
+}
+
 pub fn names(source: Str, terms: [Term], conventions: Conventions) -> List<Name> {
+  claim is_reading(result, source, terms)
+
   byline = Byline {
     source,
     terms,
@@ -42,17 +57,23 @@ pub fn names(source: Str, terms: [Term], conventions: Conventions) -> List<Name>
 
   costs = byline.costs()
   chosen = cheapest(costs, 0, costs.size)
-  List.filled_by(chosen.size, at => {
-    var found = byline.name(chosen[at])
-    for runs in regroupings(costs, chosen, at) {
-      found.other_readings.push(OtherReading {
-        doubt: :grouping,
-        names: runs.map(run => byline.name(run)),
-      })
-    }
+  found = List.filled_by(chosen.size, at => byline.name_with_regroupings(costs, chosen, at))
+  spec spans = chosen.map(run => byline.span_of(run))
+  prove segments.is_cover(terms, spans, 0, terms.size)
+  prove is_reading_at(found, source, terms, spans)
+  found
+}
 
-    found
-  })
+fn Byline.name_with_regroupings(self, costs: Costs, chosen: [Span], at: Size) -> Name {
+  require at < chosen.size
+  claim name.is_made_of(result, @source, @terms_of(chosen[at]))
+
+  var found = @name(chosen[at])
+  found.other_readings.append(regroupings(costs, chosen, at).map(runs => {
+    OtherReading { doubt: :grouping, names: runs.map(run => @name(run)) }
+  }))
+
+  found
 }
 
 // The other ways to group the segments of `chosen[at]`. Each is built around one run that wasn't
@@ -84,14 +105,19 @@ fn regroupings(costs: Costs, chosen: [Span], at: Size) -> List<List<Span>> {
 // is the longer.
 fn cheapest(costs: Costs, start: Size, end: Size) -> List<Span> {
   require start <= end <= costs.size
+  claim is_tiling(result, start, end)
 
   // The least cost of the segments from each one on, and the size of the first run that gives it.
   count = end - start
   var totals = List.filled(count + 1, 0), sizes = List.filled(count, 1)
   for at in reverse 0..count {
+    invariant sizes.size == count and every i, size in sizes { 1 <= size <= count - i }
+
     alone = costs[start + at][0] else panic("a segment can always be a name by itself")
     totals[at] = alone + totals[at + 1]
     for size in 2..=min(max_segments, count - at) {
+      invariant sizes.size == count and every i, each in sizes { 1 <= each <= count - i }
+
       if costs[start + at][size - 1] is some(cost) and cost + totals[at + size] <= totals[at] {
         totals[at] = cost + totals[at + size]
         sizes[at] = size
@@ -101,6 +127,8 @@ fn cheapest(costs: Costs, start: Size, end: Size) -> List<Span> {
 
   var runs = List<Span>(), next = start
   while next < end {
+    invariant start <= next <= end and is_tiling(runs, start, next)
+
     size = sizes[next - start]
     runs.push(Span { start: next, end: next + size })
     next += size
@@ -110,6 +138,8 @@ fn cheapest(costs: Costs, start: Size, end: Size) -> List<Span> {
 }
 
 fn Byline.name(self, run: Span) -> Name {
+  claim name.is_made_of(result, @source, @terms_of(run))
+
   terms = @terms_of(run)
   readings = labels.labelings(terms, @conventions).map(labeling => labeling.parts)
   name.with_readings(@source, terms, readings, @conventions)
@@ -117,10 +147,17 @@ fn Byline.name(self, run: Span) -> Name {
 
 // A run's terms, with any separators that lie inside it.
 fn Byline.terms_of(self, run: Span) -> [Term] {
-  @terms[@segments[run.start].start..@segments[run.end - 1].end]
+  span = @span_of(run)
+  @terms[span.start..span.end]
+}
+
+fn Byline.span_of(self, run: Span) -> Span {
+  Span { start: @segments[run.start].start, end: @segments[run.end - 1].end }
 }
 
 fn Byline.costs(self) -> Costs {
+  claim result.size == @segments.size
+
   var costs: Costs = List.filled(@segments.size, [none; max_segments])
   for start in 0..@segments.size {
     for size in 1..=min(max_segments, @segments.size - start) {
@@ -191,4 +228,11 @@ fn oddness_of(terms: [Term], labeling: Labeling) -> Int {
 
   has_comma = terms[1..].any(term => term.gap == :comma)
   if ends_oddly and not has_comma { odd_ending_cost } else { 0 }
+}
+
+// Whether the runs follow each other from `start` to `end`, with nothing between them.
+spec fn is_tiling(runs: [Span], start: Int, end: Int) -> Bool {
+  (every at, run in runs {
+    run.start == segments.end_before(runs, at, start) and run.end <= end
+  }) and segments.end_before(runs, runs.size, start) == end
 }

@@ -63,6 +63,7 @@ pub fn with_readings(
   conventions: Conventions,
 ) -> Name {
   require terms.size > 0, readings.size > 0
+  claim is_made_of(result, source, terms)
 
   other_readings = readings[1..].map(parts => OtherReading {
     doubt: doubt_between(readings[0], parts),
@@ -89,6 +90,7 @@ fn differ_in(part: Part, first: [Part], other: [Part]) -> Bool {
 
 fn build(source: Str, terms: [Term], parts: [Part], conventions: Conventions) -> Name {
   require terms.size > 0, parts.size == terms.size
+  claim has_words(result, source, terms) and result.other_readings.is_empty()
 
   words = List.filled_by(terms.size, at => {
     Word { text: terms[at].text, start: terms[at].start, part: parts[at] }
@@ -122,4 +124,23 @@ fn joined(words: [Word], part: Part) -> Text {
 // Drops braces, and leaves one space between words.
 fn tidied(text: Str) -> Text {
   unicode.words(text.replace(`{`, "").replace(`}`, "")).join(" ")
+}
+
+// Whether the name has exactly these terms as its words, and the source's own text for them.
+pub spec fn has_words(name: Name, source: Str, terms: [Term]) -> Bool {
+  last = terms.last() else return false
+  name.words.size == terms.size
+    and (every at, word in name.words {
+      word.text == terms[at].text and word.start == terms[at].start
+    })
+    and name.start == terms[0].start
+    and name.start <= last.start + last.text.size <= source.size
+    and name.text.bytes == source.bytes[name.start..last.start + last.text.size]
+}
+
+// Whether that's true of each other way to label the name, too.
+pub spec fn is_made_of(name: Name, source: Str, terms: [Term]) -> Bool {
+  has_words(name, source, terms) and every other in name.other_readings {
+    other.doubt == :grouping or (other.names.size == 1 and has_words(other.names[0], source, terms))
+  }
 }

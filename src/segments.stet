@@ -11,7 +11,24 @@ import ./vocabulary { Term }
 // The indexes from `start` up to but not including `end`.
 pub data Span { start: Size, end: Size } where start < end
 
+// Whether the spans lie in order between `start` and `end`, and leave out only separators there.
+pub spec fn is_cover(terms: [Term], spans: [Span], start: Int, end: Int) -> Bool {
+  (every at, span in spans {
+    span.end <= end and has_only_separators(terms, end_before(spans, at, start), span.start)
+  }) and has_only_separators(terms, end_before(spans, spans.size, start), end)
+}
+
+pub spec fn end_before(spans: [Span], index: Int, start: Int) -> Int {
+  if 0 < index <= spans.size { spans[index - 1].end } else { start }
+}
+
+pub spec fn has_only_separators(terms: [Term], start: Int, end: Int) -> Bool {
+  0 <= start <= end <= terms.size and every at in start..end { terms[at].listed.separator }
+}
+
 pub fn segments(terms: [Term], conventions: Conventions) -> List<Span> {
+  claim is_cover(terms, result, 0, terms.size)
+
   trailed = with_trailers(terms, pieces(terms))
   joined = if conventions.commas == :within_names {
     with_whole_names(terms, trailed, conventions)
@@ -24,8 +41,12 @@ pub fn segments(terms: [Term], conventions: Conventions) -> List<Span> {
 
 // The runs of terms between commas, semicolons and separators.
 fn pieces(terms: [Term]) -> List<Span> {
+  claim is_cover(terms, result, 0, terms.size)
+
   var found = List<Span>()
   for at, term in terms {
+    invariant is_cover(terms, found, 0, at)
+
     if term.listed.separator { continue }
     piece = Span { start: at, end: at + 1 }
     is_joined = term.gap == :space and found.last() is some(last) and last.end == at
@@ -37,8 +58,13 @@ fn pieces(terms: [Term]) -> List<Span> {
 
 // Joins what can't start a name to the piece before it, as in "Okoro, Jr." and "Smith & Co.".
 fn with_trailers(terms: [Term], pieces: [Span]) -> List<Span> {
+  proved require is_cover(terms, pieces, 0, terms.size)
+  claim is_cover(terms, result, 0, terms.size)
+
   var found = List<Span>()
-  for piece in pieces {
+  for at, piece in pieces {
+    invariant is_cover(terms, found, 0, end_before(pieces, at, 0))
+
     add(edit found, piece, found.last() is some(last) and is_trailer(terms, last, piece))
   }
 
@@ -59,8 +85,13 @@ fn is_trailer(terms: [Term], before: Span, piece: Span) -> Bool {
 
 // Joins each run of spans that commas hold together, if it can be one name.
 fn with_whole_names(terms: [Term], spans: [Span], conventions: Conventions) -> List<Span> {
+  proved require is_cover(terms, spans, 0, terms.size)
+  claim is_cover(terms, result, 0, terms.size)
+
   var found = List<Span>(), run_end = 0, is_one_name = false
   for at, span in spans {
+    invariant is_cover(terms, found, 0, end_before(spans, at, 0))
+
     is_in_run = at < run_end
     if not is_in_run {
       run_end = comma_run_end(terms, spans, at)
@@ -82,8 +113,13 @@ fn comma_run_end(terms: [Term], spans: [Span], start: Size) -> Size {
 
 // Joins initials to the family name before them, as in "Okoro, B. C.".
 fn with_initials(terms: [Term], spans: [Span], conventions: Conventions) -> List<Span> {
+  proved require is_cover(terms, spans, 0, terms.size)
+  claim is_cover(terms, result, 0, terms.size)
+
   var found = List<Span>()
-  for span in spans {
+  for at, span in spans {
+    invariant is_cover(terms, found, 0, end_before(spans, at, 0))
+
     words = terms[span.start..span.end]
     is_joined = words[..labels.piece_end(words, 0)].all(
       term => spelling.is_dotted_initials(term.text)

@@ -44,6 +44,11 @@ fn Vocabulary.add(edit self, role: Role, phrases: [Text]) {
 }
 
 pub fn Vocabulary.look_up(self, tokens: [Token]) -> List<Term> {
+  claim result.size == tokens.size
+  claim every at, term in result {
+    term.text == tokens[at].text and term.start == tokens[at].start
+  }
+
   keys = tokens.map(token => key_of(token.text))
   var listed = List.filled(tokens.size, Listed {})
   for at, key in keys {
