@@ -31,19 +31,6 @@ type Byline {
 // that can't be a name has none.
 type Costs = List<[Int?; max_segments]>
 
-// Whether the names have each of the terms once and in order, leaving out only separators.
-pub spec fn is_reading(names: [Name], source: Str, terms: [Term]) -> Bool {
-  any spans: List<Span> { is_reading_at(names, source, terms, spans) }
-}
-
-spec fn is_reading_at(names: [Name], source: Str, terms: [Term], spans: [Span]) -> Bool {
-  segments.is_cover(terms, spans, 0, terms.size)
-    and names.size == spans.size
-    and every at, span in spans {
-      name.is_made_of(names[at], source, terms[span.start..span.end])
-    }
-}
-
 pub fn names(source: Str, terms: [Term], conventions: Conventions) -> List<Name> {
   claim is_reading(result, source, terms)
 
@@ -57,22 +44,65 @@ pub fn names(source: Str, terms: [Term], conventions: Conventions) -> List<Name>
 
   costs = byline.costs()
   chosen = cheapest(costs, 0, costs.size)
-  found = List.filled_by(chosen.size, at => byline.name_with_regroupings(costs, chosen, at))
+  var found = List<Name>()
+  for at in 0..chosen.size { found.push(byline.name_with_regroupings(costs, chosen, at)) }
+
   spec spans = chosen.map(run => byline.span_of(run))
   prove segments.is_cover(terms, spans, 0, terms.size)
-  prove is_reading_at(found, source, terms, spans)
+  prove are_at(found, source, terms, spans)
+  prove regroupings_fit(found, source, terms, spans)
   found
 }
 
 fn Byline.name_with_regroupings(self, costs: Costs, chosen: [Span], at: Size) -> Name {
   require at < chosen.size
+  proved require segments.is_cover(@terms, @segments, 0, @terms.size)
+  proved require costs.size == @segments.size and is_tiling(chosen, 0, costs.size)
   claim name.is_made_of(result, @source, @terms_of(chosen[at]))
+  claim every other in result.other_readings {
+    other.doubt != :grouping or any first in 0..=at {
+      any last in at..chosen.size {
+        is_reading_between(
+          other.names,
+          @source,
+          @terms,
+          @segments[chosen[first].start].start,
+          @segments[chosen[last].end - 1].end,
+        )
+      }
+    }
+  }
 
   var found = @name(chosen[at])
-  found.other_readings.append(regroupings(costs, chosen, at).map(runs => {
-    OtherReading { doubt: :grouping, names: runs.map(run => @name(run)) }
-  }))
+  for runs in regroupings(costs, chosen, at) {
+    found.other_readings.push(OtherReading { doubt: :grouping, names: @names_of(runs) })
+  }
 
+  found
+}
+
+fn Byline.names_of(self, runs: [Span]) -> List<Name> {
+  proved require segments.is_cover(@terms, @segments, 0, @terms.size)
+  proved require runs.size > 0 and runs[runs.size - 1].end <= @segments.size
+  proved require is_tiling(runs, runs[0].start, runs[runs.size - 1].end)
+  claim is_reading_between(
+    result,
+    @source,
+    @terms,
+    @segments[runs[0].start].start,
+    @segments[runs[runs.size - 1].end - 1].end,
+  )
+
+  found = runs.map(run => @name(run))
+  spec spans = runs.map(run => @span_of(run))
+  proof ends_rise(@terms, @segments, runs[runs.size - 1].end - 1)
+  prove segments.is_cover(
+    @terms,
+    spans,
+    @segments[runs[0].start].start,
+    @segments[runs[runs.size - 1].end - 1].end,
+  )
+  prove are_at(found, @source, @terms, spans)
   found
 }
 
@@ -81,20 +111,28 @@ fn Byline.name_with_regroupings(self, costs: Costs, chosen: [Span], at: Size) ->
 // aren't combined, since a long byline has exponentially many readings.
 fn regroupings(costs: Costs, chosen: [Span], at: Size) -> List<List<Span>> {
   require at < chosen.size
+  proved require is_tiling(chosen, 0, costs.size)
+  claim every runs in result { is_regrouping(runs, chosen, at) }
 
   own = chosen[at]
   var found = List<List<Span>>()
   for start in max(own.start - (max_segments - 1), 0)..own.end {
+    invariant every runs in found { is_regrouping(runs, chosen, at) }
+
     for end in max(start, own.start) + 1..=min(start + max_segments, costs.size) {
+      invariant every runs in found { is_regrouping(runs, chosen, at) }
+
       run = Span { start, end }
       if run == own or costs[start][end - start - 1] is none { continue }
 
       var first = at, last = at
       while chosen[first].start > start { first -= 1 }
       while chosen[last].end < end { last += 1 }
-      found.push_unique(
-        cheapest(costs, chosen[first].start, start) + [run] + cheapest(costs, end, chosen[last].end)
-      )
+      before = cheapest(costs, chosen[first].start, start)
+      runs = before + [run] + cheapest(costs, end, chosen[last].end)
+      prove first <= at <= last and is_tiling(runs, chosen[first].start, chosen[last].end)
+      prove is_regrouping(runs, chosen, at)
+      found.push_unique(runs)
     }
   }
 
@@ -139,6 +177,7 @@ fn cheapest(costs: Costs, start: Size, end: Size) -> List<Span> {
 
 fn Byline.name(self, run: Span) -> Name {
   claim name.is_made_of(result, @source, @terms_of(run))
+  claim every other in result.other_readings { other.doubt != :grouping }
 
   terms = @terms_of(run)
   readings = labels.labelings(terms, @conventions).map(labeling => labeling.parts)
@@ -230,9 +269,67 @@ fn oddness_of(terms: [Term], labeling: Labeling) -> Int {
   if ends_oddly and not has_comma { odd_ending_cost } else { 0 }
 }
 
+// The claims are written in terms of these definitions, which are never compiled.
+
+// Whether the names have each of the terms once and in order, leaving out only separators, and
+// would still if any one of their other readings were taken.
+pub spec fn is_reading(names: [Name], source: Str, terms: [Term]) -> Bool {
+  any spans: List<Span> {
+    segments.is_cover(terms, spans, 0, terms.size)
+      and are_at(names, source, terms, spans)
+      and regroupings_fit(names, source, terms, spans)
+  }
+}
+
+spec fn are_at(names: [Name], source: Str, terms: [Term], spans: [Span]) -> Bool {
+  names.size == spans.size and every at, span in spans {
+    span.end <= terms.size and name.is_made_of(names[at], source, terms[span.start..span.end])
+  }
+}
+
+// Whether each other grouping reads the terms of its own name, and perhaps of whole neighbors.
+spec fn regroupings_fit(names: [Name], source: Str, terms: [Term], spans: [Span]) -> Bool {
+  names.size == spans.size and every at, own in names {
+    every other in own.other_readings {
+      other.doubt != :grouping or any first in 0..=at {
+        any last in at..spans.size {
+          is_reading_between(other.names, source, terms, spans[first].start, spans[last].end)
+        }
+      }
+    }
+  }
+}
+
+spec fn is_reading_between(
+  names: [Name],
+  source: Str,
+  terms: [Term],
+  start: Int,
+  end: Int,
+) -> Bool {
+  opaque
+  any spans: List<Span> {
+    segments.is_cover(terms, spans, start, end) and are_at(names, source, terms, spans)
+  }
+}
+
+spec fn is_regrouping(runs: [Span], chosen: [Span], at: Int) -> Bool {
+  0 <= at < chosen.size and runs.size > 0 and any first in 0..=at {
+    any last in at..chosen.size { is_tiling(runs, chosen[first].start, chosen[last].end) }
+  }
+}
+
 // Whether the runs follow each other from `start` to `end`, with nothing between them.
 spec fn is_tiling(runs: [Span], start: Int, end: Int) -> Bool {
   (every at, run in runs {
     run.start == segments.end_before(runs, at, start) and run.end <= end
   }) and segments.end_before(runs, runs.size, start) == end
+}
+
+// No segment ends after a later one does.
+proof fn ends_rise(terms: [Term], spans: [Span], last: Int) {
+  require segments.is_cover(terms, spans, 0, terms.size), 0 <= last < spans.size
+  claim every at in 0..=last { spans[at].end <= spans[last].end }
+
+  if last > 0 { ends_rise(terms, spans, last - 1) }
 }

@@ -64,6 +64,7 @@ pub fn with_readings(
 ) -> Name {
   require terms.size > 0, readings.size > 0
   claim is_made_of(result, source, terms)
+  claim every other in result.other_readings { other.doubt != :grouping }
 
   other_readings = readings[1..].map(parts => OtherReading {
     doubt: doubt_between(readings[0], parts),
