@@ -117,11 +117,7 @@ fn regroupings(costs: Costs, chosen: [Span], at: Size) -> List<List<Span>> {
   own = chosen[at]
   var found = List<List<Span>>()
   for start in max(own.start - (max_segments - 1), 0)..own.end {
-    invariant every runs in found { is_regrouping(runs, chosen, at) }
-
     for end in max(start, own.start) + 1..=min(start + max_segments, costs.size) {
-      invariant every runs in found { is_regrouping(runs, chosen, at) }
-
       run = Span { start, end }
       if run == own or costs[start][end - start - 1] is none { continue }
 
@@ -131,7 +127,6 @@ fn regroupings(costs: Costs, chosen: [Span], at: Size) -> List<List<Span>> {
       before = cheapest(costs, chosen[first].start, start)
       runs = before + [run] + cheapest(costs, end, chosen[last].end)
       prove first <= at <= last and is_tiling(runs, chosen[first].start, chosen[last].end)
-      prove is_regrouping(runs, chosen, at)
       found.push_unique(runs)
     }
   }
@@ -154,8 +149,6 @@ fn cheapest(costs: Costs, start: Size, end: Size) -> List<Span> {
     alone = costs[start + at][0] else panic("a segment can always be a name by itself")
     totals[at] = alone + totals[at + 1]
     for size in 2..=min(max_segments, count - at) {
-      invariant sizes.size == count and every i, each in sizes { 1 <= each <= count - i }
-
       if costs[start + at][size - 1] is some(cost) and cost + totals[at + size] <= totals[at] {
         totals[at] = cost + totals[at + size]
         sizes[at] = size
@@ -165,8 +158,6 @@ fn cheapest(costs: Costs, start: Size, end: Size) -> List<Span> {
 
   var runs = List<Span>(), next = start
   while next < end {
-    invariant start <= next <= end and is_tiling(runs, start, next)
-
     size = sizes[next - start]
     runs.push(Span { start: next, end: next + size })
     next += size

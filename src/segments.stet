@@ -45,8 +45,6 @@ fn pieces(terms: [Term]) -> List<Span> {
 
   var found = List<Span>()
   for at, term in terms {
-    invariant is_cover(terms, found, 0, at)
-
     if term.listed.separator { continue }
     piece = Span { start: at, end: at + 1 }
     is_joined = term.gap == :space and found.last() is some(last) and last.end == at

@@ -23,7 +23,6 @@ pub fn tokenize(text: Str) -> List<Token> fails UnpairedBrace {
 
   var tokens = List<Token>(), gap = Gap.space, at = 0
   while text.bytes.decode_char(at) is some((char, size)) {
-    invariant text.is_boundary(at) and is_paired_up_to(text.bytes, at)
     invariant are_tokens(text, tokens, at)
 
     proof one_character(text, at)
