@@ -1,3 +1,97 @@
 # personnames
 
-A Stet package that splits bylines into people, and names into their parts. SPEC.md has the brief.
+A Stet package that splits bylines into people, and names into titles, given names, particles, family names and suffixes. You supply the name order and the word lists. Where those allow more than one reading, you get the likeliest, with the others attached to it.
+
+Add it to a project with `stet add PATH_TO_THIS_FOLDER catalog/personnames`, and then:
+
+```stet
+import catalog/personnames { Conventions, Parser }
+
+fn main() {
+  parser = Parser(Conventions {
+    order: :given_first,
+    titles: ["Dr.", "Prof."],
+    particles: ["de", "la", "van"],
+    suffixes: ["Jr.", "PhD"],
+    organization_words: ["Inc.", "University"],
+  })
+
+  for name in parser.parse("Dr. Ana de la Vega and Okoro, Ben, Jr.") {
+    Console.print("{name.text} has the family name {name.part(:family)}")
+    Console.print("  and sorts as {name.sort_form}")
+    for other in name.other_readings {
+      Console.print("  or it may be {other.names.map(each => each.text).join(" + ")}")
+    }
+  }
+}
+```
+```text
+Dr. Ana de la Vega has the family name Vega
+  and sorts as Vega, Ana de la
+Okoro, Ben, Jr. has the family name Okoro
+  and sorts as Okoro, Ben, Jr.
+  or it may be Okoro + Ben, Jr.
+```
+
+demo/main.stet is a longer example, which reads bylines from standard input:
+
+    stet build demo/main.stet -o tmp/demo
+    echo "Okoro, B., van Gogh, V., & Acme, Inc." | tmp/demo
+
+## What you get
+`parser.parse(byline)` returns a list of names, and fails only with `UnpairedBrace`. `parser.parse_name(text)` is for a text that you know is one name, and fails with `NotOneName` if it can't be. Time and memory grow in step with the text.
+
+| A `Name` has | |
+|-|-|
+| `text`, `start`, `end()` | Its original text, and its byte offsets in the byline |
+| `words` | Each word's `text`, `start` and `part` |
+| `part(p)` | The text of `:title`, `:given`, `:particle`, `:family`, `:suffix` or `:organization` |
+| `sort_form` | "Family, Given particles, Suffixes", without titles or braces. It keeps case and accents, so fold or collate it to compare |
+| `other_readings` | Each has a `doubt`, which says what's in question, and the `names` that it reads |
+| `is_doubtful()`, `is_organization()` | |
+
+The doubts are `:title`, `:suffix`, `:particle`, `:family_name`, `:organization` and `:grouping`. The first five label the same words in another way. `:grouping` draws the lines between names elsewhere, so it may take in a neighbor, and `other.replaces(name)` says which names would make way for it. Doubts in different places of a byline are listed separately, and not in every combination.
+
+## The conventions
+| Field of `Conventions` | Default | |
+|-|-|-|
+| `order` | `:given_first` | Or `:family_first`. It's for names that no comma inverts |
+| `titles`, `particles`, `suffixes`, `organization_words` | empty | An entry may have several words, as "de la" does |
+| `separators` | and, &, et al., and others | Words between names, which belong to none |
+| `commas` | `:unknown` | With `:within_names`, what commas hold together is one name if it can be, as in BibTeX. With `:between_names`, only initials invert a name. Either removes most doubts about commas |
+| `double_family_names` | `:possible` | Or `:never`, or `:usual`, which prefers "García Márquez" to "Márquez" |
+| `sorts_under_particle` | `false` | If it's true, the sorting form is "de la Vega, Ana" |
+
+**Words** end at whitespace, commas and semicolons, including the Chinese and Arabic ones, so "d'Alembert" is one word. Nothing in braces is split, and braces hide a word from the lists: `Gabriel {García Márquez}` and `Charlotte {Church}` each have one reading.
+
+**Lists** match whatever the case, and with or without a final period. But a single letter has to match in case, a suffix in capitals ("MA") doesn't match a word that's written as a name ("Ma"), and "And" with no word after it is a name. Numbers and dates such as "1835-1910" count as suffixes.
+
+**Between names.** A semicolon always ends a name, and so does a separator outside an organization. A comma is read like this:
+
+| What's around the comma | Example | Reading |
+|-|-|-|
+| Suffixes or abbreviated titles follow it | Ben Okoro, Jr. | It introduces them |
+| Initials with periods follow a family name | Okoro, B. C. | It inverts |
+| Initials come before it, or both sides start with titles | B. Okoro, Ana Vega | It separates |
+| One side has no given name or title, or ends as "Ana de la" or "Gabriel J." does | Okoro, Ben | It inverts, or may separate |
+| Both sides are full names | Ana Vega, Ben Okoro | It separates, or may invert. In a byline with semicolons, inverting comes first |
+
+A name is inverted once at most. Where commas compete, the reading with the fewest incomplete names comes first.
+
+**Within a name.**
+- A single word is a family name.
+- Titles lead and suffixes trail, and either may follow a comma. One that could be a name gives a second reading if it leaves no given name ("Dean Martin", "Smith, MD") or stands where an initial could ("M. J. Smith", "Ana Vega, M.D.").
+- The family name is the last word, or runs from the first particle. With `:family_first`, it's the first word. Unless it's `:never`, a family name of two words is another reading.
+- A particle in lower case at either end of the given names is a particle. With a capital, it may also be a name ("Van Morrison").
+- Initials are given names on either side ("Smith J. A."). Without periods, they may also be a family name ("Malcolm X").
+
+**Organizations.** A name with an organization word is kept whole. If it has a title, a suffix or an initial, it may also be a person. It takes in a lone word across a comma or a separator ("Food and Agriculture Organization"), and may take in a longer neighbor, up to three such pieces in all. Put a longer one in braces. Several words in braces are an organization if one of them is listed.
+
+## What's proved, and what's tested
+These are proved for every text and every set of conventions, whenever the call returns:
+- Each word of a byline, apart from the separators, is in exactly one name, in its original order, and has one part. That still holds if you take any one of a name's other readings. Which words are separators is only tested.
+- Each name's `text` and each word's `text` are byte for byte what the input has at their offsets. Only whitespace, commas and semicolons lie between words.
+- No word starts or ends inside braces.
+- `parse` fails exactly when the braces don't pair up.
+
+The rest is tested, by examples and on generated bylines: which part each word gets, which reading comes first, `sort_form` and `part`, that a single word is a name, and that the parser doesn't panic. That every allowed grouping is returned is tested against a separate model, for lists of people.
