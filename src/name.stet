@@ -91,6 +91,7 @@ fn differ_in(part: Part, first: [Part], other: [Part]) -> Bool {
 
 fn build(source: Str, terms: [Term], parts: [Part], conventions: Conventions) -> Name {
   require terms.size > 0, parts.size == terms.size
+  require terms.all(term => source.slice(term.start, term.start + term.text.size) == term.text)
   claim has_words(result, source, terms) and result.other_readings.is_empty()
 
   words = List.filled_by(terms.size, at => {

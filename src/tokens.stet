@@ -20,9 +20,11 @@ UnpairedBrace is Shown {
 pub fn tokenize(text: Str) -> List<Token> fails UnpairedBrace {
   claim fails == not is_paired(text.bytes)
   claim if succeeds { are_tokens(text, result, text.size) }
+  claim terminates
 
   var tokens = List<Token>(), gap = Gap.space, at = 0
   while text.bytes.decode_char(at) is some((char, size)) {
+    decreases text.size - at
     invariant are_tokens(text, tokens, at)
 
     proof one_character(text, at)
