@@ -14,3 +14,11 @@ pub fn described(name: Name) -> Text {
     .map(part => "{part.name}={name.part(part)}")
     .join(" ")
 }
+
+// The first reading, and then each other way to label the same words, after its doubt.
+pub fn readings_of(name: Name) -> List<Text> {
+  others = name.other_readings
+    .filter(other => other.doubt != :grouping)
+    .map(other => "{other.doubt.name}? {described(other.names[0])}")
+  [described(name)] + others
+}

@@ -1,13 +1,10 @@
 // One name at a time, as a caller sees it.
 
 import personnames { Conventions, NotOneName, Order, Parser, UnpairedBrace }
-import ./helpers { described, usual }
+import ./helpers { described, readings_of, usual }
 
-// The first reading, and then each other one after its doubt.
 fn readings(text: Str, conventions: Conventions = usual) -> List<Text> {
-  name = Parser(conventions).parse_name(text)
-  others = name.other_readings.map(other => "{other.doubt.name}? {described(other.names[0])}")
-  [described(name)] + others
+  readings_of(Parser(conventions).parse_name(text))
 }
 
 test "each part is labeled" {

@@ -1,0 +1,99 @@
+// Names such as "Smith JR", whose initials may spell a listed word.
+
+import personnames { Conventions, Order, Parser }
+import ./helpers { described, readings_of }
+
+const medical = Conventions {
+  titles: ["Dr."],
+  particles: ["van", "der"],
+  suffixes: ["Jr.", "Sr.", "II", "MD", "PhD"],
+  organization_words: ["Co.", "Church"],
+}
+
+fn first_readings(byline: Str, conventions: Conventions = medical) -> List<Text> {
+  Parser(conventions).parse(byline).map(described)
+}
+
+fn split(byline: Str, conventions: Conventions = medical) -> Text {
+  Parser(conventions).parse(byline).map(name => name.text).join(" | ")
+}
+
+test "initials that spell a suffix are given names first" {
+  names = Parser(Conventions { ..medical, order: each(Order.all) }).parse("Smith JR, Lee KB")
+  expect names.map(described) == ["given=JR family=Smith", "given=KB family=Lee"]
+  expect names.map(name => name.sort_form) == ["Smith, JR", "Lee, KB"]
+  expect readings_of(names[0])[1] == "suffix? family=Smith suffix=JR"
+}
+
+test "no author of a citation drops out" {
+  expect first_readings("Smith JR, Jones MD") == ["given=JR family=Smith", "given=MD family=Jones"]
+  expect first_readings("Okoro BC, Jones MD, van der Berg SR, Tan C") == [
+    "given=BC family=Okoro",
+    "given=MD family=Jones",
+    "given=SR particle=van der family=Berg",
+    "given=C family=Tan",
+  ]
+
+  expect first_readings("Smith JR Jr, Lee KB; Tan C")
+    == ["given=JR family=Smith suffix=Jr", "given=KB family=Lee", "given=C family=Tan"]
+}
+
+test "a listed Roman numeral stays a suffix first" {
+  expect first_readings("Elizabeth II") == ["family=Elizabeth suffix=II"]
+  expect first_readings("Smith IV") == ["given=IV family=Smith"]
+
+  names = Parser(medical).parse("Smith II, Lee KB")
+  expect names.map(described) == ["family=Smith suffix=II", "given=KB family=Lee"]
+  expect readings_of(names[0])[1] == "suffix? given=II family=Smith"
+}
+
+test "a comma separates a short name from any name that ends in initials" {
+  next = each("Lee K. B.", "Lee J-P", "LEE KB", "Ana Vega MD", "Dr. Jones MD", "Lee KB, PhD")
+  expect split("Smith JR, {next}") == "Smith JR | {next}"
+  expect split("Smith JR, {next}; Plato") == "Smith JR | {next} | Plato"
+
+  // Nor does an organization reach across that comma for a lone word.
+  expect split("Church GM, Gao Y, Plato") == "Church GM | Gao Y | Plato"
+}
+
+test "that comma may still invert a name, and does if commas are within names" {
+  text = "Okoro JR, Ben A"
+  inverted = "given=Ben A family=Okoro suffix=JR"
+  names = Parser(medical).parse(text)
+  expect names.size == 2
+  expect names.all(
+    name => name.other_readings.any(other => other.names.map(described) == [inverted])
+  )
+  expect described(Parser(medical).parse_name(text)) == inverted
+  expect first_readings(text, Conventions { ..medical, commas: :within_names }) == [inverted]
+}
+
+test "any other comma beside such capitals inverts a name or introduces a suffix" {
+  expect first_readings("Okoro JR, Ben") == ["given=Ben family=Okoro suffix=JR"]
+  expect first_readings("Okoro Jr., Ben A") == ["given=Ben A family=Okoro suffix=Jr."]
+
+  text = each(
+    "Okoro JR, Ben Carl",
+    "Okoro JR, B. C.",
+    "Okoro JR, BC",
+    "Okoro JR, Dr. B.",
+    "Lloyd Webber, Andrew JR",
+    "Smith JA, MD",
+    "Smith JA, PhD MD",
+  )
+
+  expect split(text) == text
+}
+
+test "in a name that isn't short, the capitals are a suffix first" {
+  text =
+    each("Ana Vega MD", "Dr. Jones MD", "Smith, MD", "JONES MD", "Jones MD, Dr.", "Smith, Al MD")
+  expect Parser(medical).parse(text).map(name => name.part(:suffix)) == ["MD"]
+}
+
+test "a listed title is a short name's family name only where it couldn't be a title" {
+  conventions = Conventions { ..medical, titles: ["King", "Professor"] }
+  expect first_readings("King JR, Lee KB", conventions)
+    == ["given=JR family=King", "given=KB family=Lee"]
+  expect first_readings("Professor WU", conventions) == ["title=Professor family=WU"]
+}
