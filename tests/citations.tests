@@ -1,0 +1,111 @@
+// The rules about short names in NOTES.md, on generated citations and lists of suffixes.
+
+import personnames { Conventions, Frequency, Name, Order, Parser }
+import ./helpers { described }
+
+table Particles | text: Str {
+  bare          | ""
+  one           | "van"
+  two           | "van der"
+  capital       | "Van"
+}
+
+table Family | text: Str {
+  plain      | "Smith"
+  no_vowel   | "Ng"
+  particle   | "Le"
+  suffix     | "Senior"
+  braced     | `{García Márquez}`
+}
+
+table Initials | text: Str   | is_numeral: Bool {
+  one          | "C"         | false
+  two          | "JR"        | false
+  three        | "MBA"       | false
+  accented     | "E\u{301}M" | false
+  title        | "DR"        | false
+  particle     | "LE"        | false
+  one_numeral  | "V"         | true
+  two_numerals | "II"        | true
+  part_numeral | "VM"        | false
+}
+
+table Suffixes | text: Str {
+  bare         | ""
+  one          | "Jnr"
+  two          | "3rd PhD"
+}
+
+data Author { particles: Particles, family: Family, initials: Initials, suffixes: Suffixes }
+
+fn Author.text(self) -> Text {
+  [@particles.text, @family.text, @initials.text, @suffixes.text]
+    .filter(text => not text.is_empty())
+    .join(" ")
+}
+
+fn Author.is_read_in(self, name: Name) -> Bool {
+  name.part(:particle) == @particles.text
+    and name.part(:family) == @family.text
+    and name.part(:given) == @initials.text
+    and name.part(:suffix) == @suffixes.text
+}
+
+// Nothing is said about commas. Any of the initials may be listed as a suffix.
+data Style { order: Order, doubles: Frequency, unlisted: List<Initials> }
+
+fn Style.lists(self, initials: Initials) -> Bool { not @unlisted.has(initials) }
+
+fn Style.parser(self) -> Parser {
+  listed = Initials.all.filter(initials => @lists(initials)).map(initials => "{initials.text}")
+  Parser(Conventions {
+    order: @order,
+    double_family_names: @doubles,
+    titles: ["Dr."],
+    particles: ["van", "der", "le"],
+    suffixes: listed + ["Jnr", "3rd", "PhD", "Senior"],
+  })
+}
+
+test "a list of short names has the names that were written" (
+  style: Style,
+  authors: List<Author>,
+  has_semicolon: Bool,
+) {
+  written = authors.map(author => author.text())
+  byline = written.join(", ") + if has_semicolon { ";" } else { "" }
+  expect style.parser().parse(byline).map(name => name.text) == written
+}
+
+fn expect_person(style: Style, parser: Parser, author: Author) {
+  name = parser.parse_name(author.text())
+  expect parser.parse(author.text()) == [name]
+
+  readings = [name] + name.other_readings.map(other => other.names[0])
+  expect readings.count(reading => author.is_read_in(reading)) == 1
+
+  is_listed = style.lists(author.initials)
+  expect author.is_read_in(name) == not (is_listed and author.initials.is_numeral)
+  if is_listed {
+    expect readings.any(reading => reading.part(:suffix).starts_with(author.initials.text))
+  }
+}
+
+test "every short name has the person whose initials those capitals are" {
+  style = Style {
+    order: each(Order.all),
+    doubles: :possible,
+    unlisted: if each(true, false) { Initials.all } else { [] },
+  }
+
+  parser = style.parser()
+  for particles in Particles.all {
+    for family in Family.all {
+      for initials in Initials.all {
+        for suffixes in Suffixes.all {
+          expect_person(style, parser, Author { particles, family, initials, suffixes })
+        }
+      }
+    }
+  }
+}
