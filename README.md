@@ -72,6 +72,7 @@ The doubts are `:title`, `:suffix`, `:particle`, `:family_name`, `:organization`
 |-|-|-|
 | Suffixes or abbreviated titles follow it | Ben Okoro, Jr. | It introduces them |
 | Initials with periods follow a family name | Okoro, B. C. | It inverts |
+| A short name comes before it, and a name that ends in initials follows | Smith JR, Lee KB | It separates, and may invert if the capitals spell a suffix |
 | Initials come before it, or both sides start with titles | B. Okoro, Ana Vega | It separates |
 | One side has no given name or title, or ends as "Ana de la" or "Gabriel J." does | Okoro, Ben | It inverts, or may separate |
 | Both sides are full names | Ana Vega, Ben Okoro | It separates, or may invert. In a byline with semicolons, inverting comes first |
@@ -85,6 +86,12 @@ A name is inverted once at most. Where commas compete, the reading with the fewe
 - A particle in lower case at either end of the given names is a particle. With a capital, it may also be a name ("Van Morrison").
 - Initials are given names on either side ("Smith J. A."). Without periods, they may also be a family name ("Malcolm X").
 
+**Short names.** A name is *short* if it's a one-word family name that has a lower-case letter, with any particles before it, followed by one to three capitals without periods, and then perhaps by suffixes: "Smith JA", "van der Berg SR Jr". It has no title and no comma.
+- Its capitals are given names in the first reading, even if they spell a listed suffix, which is then another reading. But a listed suffix made only of I, V and X stays a suffix first ("Elizabeth II"), and the initials are another reading.
+- A comma between a short name and a piece that also ends in initials separates two people in the first reading, however the capitals are labeled, and with or without semicolons in the byline. With `:within_names`, what commas hold together is still one name if it can be.
+- Any other comma is read as if the capitals were the suffix that they spell, so "Okoro JR, Ben" and "Okoro JR, Ben Carl" are each one person.
+- The capitals stay a suffix first after a title ("Dr. Jones MD"), after two name words ("Ana Vega MD"), after a comma ("Smith, MD"), and in a name that's all in capitals ("JONES MD").
+
 **Organizations.** A name with an organization word is kept whole. If it has a title, a suffix or an initial, it may also be a person. It takes in a lone word across a comma or a separator ("Food and Agriculture Organization"), and may take in a longer neighbor, up to three such pieces in all. Put a longer one in braces. Several words in braces are an organization if one of them is listed.
 
 ## What's proved, and what's tested
@@ -94,4 +101,4 @@ These are proved for every text and every set of conventions, whenever the call 
 - No word starts or ends inside braces.
 - `parse` fails exactly when the braces don't pair up.
 
-The rest is tested, by examples and on generated bylines: which part each word gets, which reading comes first, `sort_form` and `part`, that a single word is a name, and that the parser doesn't panic. That every allowed grouping is returned is tested against a separate model, for lists of people.
+The rest is tested, by examples and on generated bylines: which part each word gets, which reading comes first, `sort_form` and `part`, that a single word is a name, and that the parser doesn't panic. That every allowed grouping is returned is tested against a separate model, for lists of people. The rules for short names are only tested, on generated citations and lists of suffixes.

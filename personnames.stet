@@ -56,7 +56,7 @@ pub fn Parser.parse_name(self, text: Str) -> Name fails UnpairedBrace | NotOneNa
   terms = @vocabulary.look_up(tokens.tokenize(text))
   if terms.is_empty() { fail NotOneName {} }
 
-  found = labels.labelings(terms, @conventions)
+  found = labels.readings(terms, @conventions)
   if found.is_empty() { fail NotOneName {} }
-  name.with_readings(text, terms, found.map(labeling => labeling.parts), @conventions)
+  name.with_readings(text, terms, found, @conventions)
 }

@@ -162,7 +162,7 @@ fn weigh_particles(
 }
 
 // How many particles the terms start with, not counting the last term.
-fn opening_particles(terms: [Term]) -> Size {
+pub fn opening_particles(terms: [Term]) -> Size {
   require terms.size > 0
 
   terms[..terms.size - 1].find_where(term => not term.listed.particle) else (terms.size - 1)

@@ -19,6 +19,9 @@ const join_cost = 2
 const odd_ending_cost = 3
 const lone_word_cost = 4
 
+// This is more than a run's segments can cost by themselves, so it's never in the first reading.
+const two_people_cost = max_segments * lone_word_cost + 1
+
 type Byline {
   source: Str,
   terms: [Term],
@@ -171,8 +174,7 @@ fn Byline.name(self, run: Span) -> Name {
   claim every other in result.other_readings { other.doubt != :grouping }
 
   terms = @terms_of(run)
-  readings = labels.labelings(terms, @conventions).map(labeling => labeling.parts)
-  name.with_readings(@source, terms, readings, @conventions)
+  name.with_readings(@source, terms, labels.readings(terms, @conventions), @conventions)
 }
 
 // A run's terms, with any separators that lie inside it.
@@ -215,6 +217,9 @@ fn Byline.cost(self, run: Span) -> Int? {
 
   found = labels.labelings(terms, @conventions)
   oddness = oddness_of(terms, try found.first())
+  for at in run.start + 1..run.end {
+    if segments.are_two_people(@terms, @segments[at - 1], @segments[at]) { return two_people_cost }
+  }
 
   // Whoever writes semicolons between names probably keeps commas for use inside them.
   if @has_semicolons and not is_organization { oddness } else { oddness + joins * join_cost }

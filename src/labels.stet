@@ -3,13 +3,28 @@
 import ./conventions { Conventions }
 import ./division { Division }
 import ./name { Part }
+import ./short_names { ShortName }
 import ./spelling
 import ./vocabulary { Term }
 
 // It has one part for each term.
 pub data Labeling { parts: List<Part>, is_inverted: Bool = false }
 
-// The likeliest comes first. There are none if the terms can't be one name.
+// The parts of each labeling, in the order for terms that are known to be a whole name. That lets
+// a short name's capitals be given names first.
+pub fn readings(terms: [Term], conventions: Conventions) -> List<List<Part>> {
+  require terms.size > 0
+
+  var found = labelings(terms, conventions).map(labeling => labeling.parts)
+  if ShortName.of(terms) is some(short) and not short.is_numbered {
+    found.sort_by(parts => not (parts.has(:organization) or parts == short.parts))
+  }
+
+  found
+}
+
+// The likeliest comes first, for terms that may yet be half of a name, as "Okoro JR" is of
+// "Okoro JR, Ben Carl". There are none if the terms can't be one name.
 pub fn labelings(terms: [Term], conventions: Conventions) -> List<Labeling> {
   require terms.size > 0
 
@@ -25,6 +40,7 @@ pub fn labelings(terms: [Term], conventions: Conventions) -> List<Labeling> {
 
   if terms.any(term => term.listed.separator) { return found }
   for labeling in as_person(terms, conventions) { found.push_unique(labeling) }
+  if ShortName.of(terms) is some(short) { found.push_unique(Labeling { parts: short.parts }) }
   found
 }
 

@@ -5,6 +5,7 @@
 
 import ./conventions { Conventions }
 import ./labels
+import ./short_names { ShortName }
 import ./spelling
 import ./vocabulary { Term }
 
@@ -76,9 +77,21 @@ fn is_trailer(terms: [Term], before: Span, piece: Span) -> Bool {
   }
 
   // A title that's a whole word is left open, since "King" may start "King, Stephen".
-  is_comma_between(terms, before, piece) and words.all(term => {
+  are_affixes = words.all(term => {
     term.listed.suffix or (term.listed.title and spelling.is_abbreviation(term.text))
   })
+
+  are_affixes
+    and is_comma_between(terms, before, piece)
+    and not are_two_people(terms, before, piece)
+}
+
+// Whether a comma stands between a short name and a piece that also ends in initials.
+pub fn are_two_people(terms: [Term], before: Span, after: Span) -> Bool {
+  words = terms[after.start..after.end]
+  is_comma_between(terms, before, after)
+    and ShortName.of(terms[before.start..before.end]) is not none
+    and short_names.ends_in_initials(words[..labels.piece_end(words, 0)])
 }
 
 // Joins each run of spans that commas hold together, if it can be one name.

@@ -36,6 +36,14 @@ pub fn may_be_initials(word: Str) -> Bool {
   is_initials(word) or (word.char_count() <= 3 and word.char_list().all(c => unicode.is_upper(c)))
 }
 
+// One to three capitals with no periods, as in "JR". An accent may be a character of its own.
+pub fn is_short_capitals(word: Str) -> Bool {
+  1 <= unicode.grapheme_count(word) <= 3 and unicode.graphemes(word).all(starts_with_capital)
+}
+
+// As in "II" and "XIV".
+pub fn is_numeral(word: Str) -> Bool { word.bytes.all(byte => byte is 'I' | 'V' | 'X') }
+
 const consonants = ascii_set("bcdfghjklmnpqrstvwxzBCDFGHJKLMNPQRSTVWXZ")
 
 // As in "Prof.", "Mrs" and "PhD".

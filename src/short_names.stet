@@ -1,0 +1,66 @@
+// Recognizes names as medical citations write them, such as "Smith JR" and "van der Berg SR Jr".
+//
+// A short name is any particles, a one-word family name with a lower-case letter, one to three
+// capitals, and any suffixes. It has no title and no comma. The capitals may spell a listed word.
+
+import ./division
+import ./name { Part }
+import ./spelling
+import ./vocabulary { Term }
+
+pub data ShortName {
+  // The reading in which the capitals are given names.
+  parts: List<Part>,
+
+  // Whether they're likelier to be a suffix all the same, as in "Elizabeth II".
+  is_numbered: Bool,
+}
+
+pub fn ShortName.of(terms: [Term]) -> ShortName? {
+  require terms.size > 0
+
+  // This looks from the end, so that a name isn't read through again for each comma that it gains.
+  if terms[1..].find_last_where(term => term.gap != :space) is not none { return none }
+
+  particles = division.opening_particles(terms)
+  for at in max(suffixes_start(terms) - 1, 1)..min(particles + 2, terms.size) {
+    family = terms[at - 1]
+    capitals = terms[at]
+    if not (spelling.has_lower_case(family.text) and may_be_name_word(family)) { continue }
+    if not spelling.is_short_capitals(capitals.text) { continue }
+
+    // "Professor WU" has a title. "King JR" has none, since a title and a suffix aren't a name.
+    if terms[0].listed.title and not (at == 1 and capitals.listed.suffix) { return none }
+
+    suffixes = List.filled(terms.size - at - 1, Part.suffix)
+    return ShortName {
+      parts: division.as_family(terms[..at]) + [Part.given] + suffixes,
+      is_numbered: capitals.listed.suffix and spelling.is_numeral(capitals.text),
+    }
+  }
+
+  none
+}
+
+// Whether a piece has a word of a name, and ends in what may be initials, perhaps with suffixes
+// after them. "Lee K. B." and "Ana Vega MD" do, but "B. C." and "PhD MD" don't.
+pub fn ends_in_initials(piece: [Term]) -> Bool {
+  word = piece.find_where(may_be_name_word) else return false
+  piece[max(suffixes_start(piece) - 1, word + 1)..].any(term => {
+    spelling.is_initials(term.text) or spelling.is_short_capitals(term.text)
+  })
+}
+
+// A title or a suffix counts only if it's spelled out, as "Senior" is and "PhD" and "MBA" aren't.
+fn may_be_name_word(term: Term) -> Bool {
+  if term.listed.title or term.listed.suffix {
+    spelling.has_lower_case(term.text) and not spelling.is_abbreviation(term.text)
+  } else {
+    not spelling.is_initials(term.text)
+  }
+}
+
+// Where the listed suffixes that the terms end with start.
+fn suffixes_start(terms: [Term]) -> Size {
+  if terms.find_last_where(term => not term.listed.suffix) is some(at) { at + 1 } else { 0 }
+}
