@@ -97,3 +97,16 @@ test "a listed title is a short name's family name only where it couldn't be a t
     == ["given=JR family=King", "given=KB family=Lee"]
   expect first_readings("Professor WU", conventions) == ["title=Professor family=WU"]
 }
+
+test "a short name with an organization word may be a person" {
+  names = Parser(medical).parse("Church GM, Gao Y")
+  expect names.map(described) == ["organization=Church GM", "given=Y family=Gao"]
+  expect readings_of(names[0]).get(1) == "organization? given=GM family=Church"
+  expect readings_of(Parser(medical).parse_name("Silva CO")).first_items(2)
+    == ["organization=Silva CO", "organization? given=CO family=Silva"]
+}
+
+test "an organization whose name isn't short isn't marked" {
+  text = each("Free Church UK", "CHURCH GM", "Silva Co", "Silva CO.", "Silva, CO")
+  expect readings_of(Parser(medical).parse_name(text)) == ["organization={text}"]
+}
