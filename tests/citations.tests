@@ -15,6 +15,7 @@ table Family | text: Str {
   no_vowel   | "Ng"
   particle   | "Le"
   suffix     | "Senior"
+  company    | "Church"
   braced     | `{García Márquez}`
 }
 
@@ -25,6 +26,7 @@ table Initials | text: Str   | is_numeral: Bool {
   accented     | "E\u{301}M" | false
   title        | "DR"        | false
   particle     | "LE"        | false
+  company      | "CO"        | false
   one_numeral  | "V"         | true
   two_numerals | "II"        | true
   part_numeral | "VM"        | false
@@ -64,6 +66,7 @@ fn Style.parser(self) -> Parser {
     titles: ["Dr."],
     particles: ["van", "der", "le"],
     suffixes: listed + ["Jnr", "3rd", "PhD", "Senior"],
+    organization_words: ["Church", "Co."],
   })
 }
 
@@ -84,8 +87,12 @@ fn expect_person(style: Style, parser: Parser, author: Author) {
   readings = [name] + name.other_readings.map(other => other.names[0])
   expect readings.count(reading => author.is_read_in(reading)) == 1
 
+  is_organization = author.family == :company or author.initials == :company
+  expect name.is_organization() == is_organization
+
   is_listed = style.lists(author.initials)
-  expect author.is_read_in(name) == not (is_listed and author.initials.is_numeral)
+  first_person = readings[if is_organization { 1 } else { 0 }]
+  expect author.is_read_in(first_person) == not (is_listed and author.initials.is_numeral)
   if is_listed {
     expect readings.any(reading => reading.part(:suffix).starts_with(author.initials.text))
   }
