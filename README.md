@@ -89,10 +89,11 @@ A name is inverted once at most. Where commas compete, the reading with the fewe
 **Short names.** A name is *short* if it's a one-word family name that has a lower-case letter, with any particles before it, followed by one to three capitals without periods, and then perhaps by suffixes: "Smith JA", "van der Berg SR Jr". It has no title and no comma.
 - Its capitals are given names in the first reading, even if they spell a listed suffix, which is then another reading. But a listed suffix made only of I, V and X stays a suffix first ("Elizabeth II"), and the initials are another reading.
 - A comma between a short name and a piece that also ends in initials separates two people in the first reading, however the capitals are labeled, and with or without semicolons in the byline. With `:within_names`, what commas hold together is still one name if it can be.
+- With an organization word, it stays an organization first, and has the person as another reading ("Church GM", "Silva CO").
 - Any other comma is read as if the capitals were the suffix that they spell, so "Okoro JR, Ben" and "Okoro JR, Ben Carl" are each one person.
 - The capitals stay a suffix first after a title ("Dr. Jones MD"), after two name words ("Ana Vega MD"), after a comma ("Smith, MD"), and in a name that's all in capitals ("JONES MD").
 
-**Organizations.** A name with an organization word is kept whole. If it has a title, a suffix or an initial, it may also be a person. It takes in a lone word across a comma or a separator ("Food and Agriculture Organization"), and may take in a longer neighbor, up to three such pieces in all. Put a longer one in braces. Several words in braces are an organization if one of them is listed.
+**Organizations.** A name with an organization word is kept whole. If it has a title, a suffix or an initial with a period, or is a short name, it may also be a person. It takes in a lone word across a comma or a separator ("Food and Agriculture Organization"), and may take in a longer neighbor, up to three such pieces in all. Put a longer one in braces. Several words in braces are an organization if one of them is listed.
 
 ## What's proved, and what's tested
 These are proved for every text and every set of conventions, whenever the call returns:

@@ -30,17 +30,18 @@ pub fn labelings(terms: [Term], conventions: Conventions) -> List<Labeling> {
 
   if terms[1..].any(term => term.gap == :semicolon) { return [] }
 
+  short = ShortName.of(terms)
   var found = List<Labeling>()
   if terms.any(term => term.listed.organization_word) {
     found.push(Labeling { parts: List.filled(terms.size, Part.organization) })
 
-    // "Dr. Charlotte Church" may be a person all the same.
-    if not terms.any(is_personal) { return found }
+    // "Dr. Charlotte Church" and "Church GM" may be people all the same.
+    if short is none and not terms.any(is_personal) { return found }
   }
 
   if terms.any(term => term.listed.separator) { return found }
   for labeling in as_person(terms, conventions) { found.push_unique(labeling) }
-  if ShortName.of(terms) is some(short) { found.push_unique(Labeling { parts: short.parts }) }
+  if short is some(person) { found.push_unique(Labeling { parts: person.parts }) }
   found
 }
 
