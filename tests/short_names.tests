@@ -110,3 +110,13 @@ test "an organization whose name isn't short isn't marked" {
   text = each("Free Church UK", "CHURCH GM", "Silva Co", "Silva CO.", "Silva, CO")
   expect readings_of(Parser(medical).parse_name(text)) == ["organization={text}"]
 }
+
+test "initials that spell a separator are kept, if only suffixes follow them" {
+  conventions = Conventions { ..medical, separators: ["and", "et", "et al."] }
+  expect first_readings("Smith AND, Lee KB and van der Berg ET", conventions)
+    == ["given=AND family=Smith", "given=KB family=Lee", "given=ET particle=van der family=Berg"]
+
+  expect split("Smith AND Lee", conventions) == "Smith | Lee"
+  expect split(each("Smith ET AL", "Smith et AL", "Smith and"), conventions) == "Smith"
+  expect split("Ana Vega AND, SMITH AND", conventions) == "Ana Vega | SMITH"
+}
