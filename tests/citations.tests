@@ -27,6 +27,7 @@ table Initials | text: Str   | is_numeral: Bool {
   title        | "DR"        | false
   particle     | "LE"        | false
   company      | "CO"        | false
+  separator    | "AND"       | false
   one_numeral  | "V"         | true
   two_numerals | "II"        | true
   part_numeral | "VM"        | false
