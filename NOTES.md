@@ -11,6 +11,7 @@
 - **Is "Smith JR, PhD" short?** No, since it has a comma. So JR is a suffix first, and "Smith JR, PhD, Lee KB" is one person first, with two as another reading.
 - **Is "King JA" short, if "King" is a listed title?** No, since it can't be told from "Professor WU". It has a title first, and the initials as another reading. "King JR" is short if JR is a listed suffix, since a title and a suffix aren't a name.
 - **Is "PhD MD" short?** No. A listed title or suffix that ends in a period or has no vowel is never a short name's family name, so "Smith JA, PhD MD" is one person. One that's spelled out may be, as in "Senior MD".
+- **Is "Smith ET" short in "Smith ET and Lee KB", if "et" is a separator?** No. Before another separator, it can't be told from "Smith ET AL" or "Smith AND others", so it separates.
 
 ## What must always hold
 1. No word of a name is lost or repeated: each lands in exactly one part of exactly one name.

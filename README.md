@@ -90,6 +90,7 @@ A name is inverted once at most. Where commas compete, the reading with the fewe
 - Its capitals are given names in the first reading, even if they spell a listed suffix, which is then another reading. But a listed suffix made only of I, V and X stays a suffix first ("Elizabeth II"), and the initials are another reading.
 - A comma between a short name and a piece that also ends in initials separates two people in the first reading, however the capitals are labeled, and with or without semicolons in the byline. With `:within_names`, what commas hold together is still one name if it can be.
 - With an organization word, it stays an organization first, and has the person as another reading ("Church GM", "Silva CO").
+- Capitals that spell a separator are initials if the short name then ends at a comma, a semicolon or the end of the text ("Smith AND, Lee KB"). Elsewhere they separate ("Smith AND Lee").
 - Any other comma is read as if the capitals were the suffix that they spell, so "Okoro JR, Ben" and "Okoro JR, Ben Carl" are each one person.
 - The capitals stay a suffix first after a title ("Dr. Jones MD"), after two name words ("Ana Vega MD"), after a comma ("Smith, MD"), and in a name that's all in capitals ("JONES MD").
 

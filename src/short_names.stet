@@ -51,6 +51,27 @@ pub fn ends_in_initials(piece: [Term]) -> Bool {
   })
 }
 
+// Finds the separators that are really initials, as in "Smith AND, Lee KB". A short name has to
+// end at a comma, a semicolon or the end of the text for that, so "Smith AND Lee" has none.
+pub fn separators_as_initials(terms: [Term]) -> List<Size> {
+  var found = List<Size>(), start = 0
+  for end in 1..=terms.size {
+    if end < terms.size and terms[end].gap == :space { continue }
+    if separator_as_initials(terms[start..end]) is some(at) { found.push(start + at) }
+    start = end
+  }
+
+  found
+}
+
+fn separator_as_initials(piece: [Term]) -> Size? {
+  at = try piece.find_last_where(term => term.listed.separator)
+  start =
+    piece[..at].find_last_where(term => term.listed.separator).map(before => before + 1) else 0
+  short = try ShortName.of(piece[start..])
+  if short.parts[at - start] == :given { at } else { none }
+}
+
 // A title or a suffix counts only if it's spelled out, as "Senior" is and "PhD" and "MBA" aren't.
 fn may_be_name_word(term: Term) -> Bool {
   if term.listed.title or term.listed.suffix {

@@ -2,6 +2,7 @@
 
 import unicode
 import ./conventions { Conventions }
+import ./short_names
 import ./spelling
 import ./tokens { Gap, Token }
 
@@ -63,10 +64,13 @@ pub fn Vocabulary.look_up(self, tokens: [Token]) -> List<Term> {
     }
   }
 
-  List.filled_by(tokens.size, at => {
+  var terms = List.filled_by(tokens.size, at => {
     token = tokens[at]
     Term { text: token.text, start: token.start, gap: token.gap, listed: listed[at] }
   })
+
+  for at in short_names.separators_as_initials(terms) { terms[at].listed.separator = false }
+  terms
 }
 
 // Braces hide a word from the lists, as in "Charlotte {Church}". But several words in braces,
