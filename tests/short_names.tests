@@ -120,3 +120,11 @@ test "initials that spell a separator are kept, if only suffixes follow them" {
   expect split(each("Smith ET AL", "Smith et AL", "Smith and"), conventions) == "Smith"
   expect split("Ana Vega AND, SMITH AND", conventions) == "Ana Vega | SMITH"
 }
+
+// These would run out of time if the work grew faster than the text does.
+test "a very long citation or short name is parsed" {
+  set_time_limit(120s)
+  parser = Parser(medical)
+  expect parser.parse("Smith JR, Lee AND, ".repeat(5_000)).size == 10_000
+  expect parser.parse("Smith JR" + " Jr".repeat(20_000) + ", Jr".repeat(20_000)).size == 1
+}
