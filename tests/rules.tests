@@ -1,6 +1,8 @@
 // The rules in NOTES.md, on generated bylines and conventions.
 
-import personnames { Commas, Conventions, Frequency, Name, Order, Parser, UnpairedBrace }
+import personnames {
+  Commas, Conventions, Frequency, Name, NotOneName, Order, Parser, UnpairedBrace,
+}
 import unicode
 import ./helpers { usual }
 
@@ -64,6 +66,7 @@ fn expect_faithful(byline: Str, name: Name) {
     and name.text.ends_with(name.words[name.words.size - 1].text)
   for word in name.words {
     expect byline.slice(word.start, word.start + word.text.size) == word.text
+    expect not byline[word.start + word.text.size..].starts_with(".")
     expect (word.part == :organization) == name.is_organization()
     expect name.part(word.part).contains(word.text)
     if word.part != :title {
@@ -152,6 +155,72 @@ test "a byline is refused only for its braces" (style: Style, byline: Text) {
     for name in style.parser().parse(byline) { expect_faithful(byline, name) }
   } else {
     expect style.parser().parse(byline) fails UnpairedBrace { .. }
+  }
+}
+
+// Words that may take a closing period. Between them, they're on each of the usual lists.
+table Capitals | text: Str {
+  two          | "KB"
+  three        | "SRK"
+  accented     | "E\u{301}ØM"
+  title        | "DR"
+  particle     | "LE"
+  suffix       | "MD"
+  numeral      | "III"
+  company      | "CO"
+  separator    | "AND"
+}
+
+// Each name's words and parts and then its other readings, leaving out the words' final periods.
+fn outline(names: [Name]) -> Text {
+  names
+    .map(name => {
+      words = name.words.map(word => "{word.part.name}={word.text.trim_suffix(".")}")
+      others = name.other_readings.map(other => "({other.doubt.name}? {outline(other.names)})")
+      (words + others).join(" ")
+    })
+    .join(" | ")
+}
+
+fn as_one_name(parser: Parser, text: Str) -> List<Name> {
+  [parser.parse_name(text)] catch NotOneName(_) { [] }
+}
+
+fn expect_read_alike(parser: Parser, closed: Str, open: Str) {
+  names = parser.parse(closed)
+  expect outline(names) == outline(parser.parse(open))
+
+  one = as_one_name(parser, closed)
+  expect outline(one) == outline(as_one_name(parser, open))
+  for name in names + one { expect_faithful(closed, name) }
+}
+
+// What ends at a semicolon or the end of a byline. Its last two words are `word` and `capitals`.
+data Clause { items: List<(Sample, Joint)>, word: Sample, capitals: Capitals, has_period: Bool }
+
+test "closing periods never change how a byline is read" (style: Style, clauses: List<Clause>) {
+  var closed = List<Text>(), open = List<Text>()
+  for clause in clauses {
+    opening = clause.items.map(((sample, joint)) => "{sample.text}{joint.text}").join("")
+    text = "{opening}{clause.word.text} {clause.capitals.text}"
+    closed.push(text + if clause.has_period { "." } else { "" })
+    open.push(text)
+  }
+
+  expect_read_alike(style.parser(), closed.join("; "), open.join("; "))
+}
+
+test "that holds of every word and capitals, in each place that they may close" {
+  set_time_limit(120s)
+  parser = Parser(Conventions { ..usual, order: each(Order.all), commas: each(Commas.all) })
+  opening = each("", "Dr. ", "van ", "Ana ", "Okoro, ", "Smith JR, ", "Acme Corp and ")
+  for ending in ["", " ; Gao Y"] {
+    for word in Sample.all {
+      for capitals in Capitals.all {
+        text = "{opening}{word.text} {capitals.text}"
+        expect_read_alike(parser, "{text}.{ending}", "{text}{ending}")
+      }
+    }
   }
 }
 
