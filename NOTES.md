@@ -1,7 +1,8 @@
 # Notes
 
 ## Open questions about the spec
-None.
+- **Should a closing period count in "Acme Tools, Co. INC."?** It doesn't, since such a period never changes a reading. So that's two names first, as "Acme Tools, Co. INC" is, with the one organization as another reading.
+- **Does "KB." have a closing period in "Smith JR, Lee KB. et al."?** No, since it isn't last. So that's one person first.
 
 ## What must always hold
 1. No word of a name is lost or repeated: each lands in exactly one part of exactly one name.
@@ -12,6 +13,8 @@ None.
 6. A byline is refused only if its braces don't pair up.
 7. A list of short names of people, with commas between them and nothing said about commas, has as many names as were written, whichever suffixes are listed. README.md says what a short name is.
 8. A short name always has, among its readings, the person whose initials those capitals are.
+9. Adding a closing period to a text never changes how many names it has, which part a word gets, or which other readings there are. README.md says what a closing period is.
+10. A closing period is never dropped from its word, or moved.
 
 ## Other rules
 - "Okoro, Ben" is doubtful, since a single-word name is valid. It's one person first, with two as another reading.
@@ -27,7 +30,8 @@ None.
 - If "et" is a separator, "ET" separates in "Smith ET and Lee KB". Before another separator, it can't be told from "Smith ET AL" or "Smith AND others".
 - A person's first reading always has a family name. So "Mr." in "Mr. and Mrs. Okoro" is a family name, with a title as its other reading.
 - A particle inside a family name, as in "Ortega y Gasset, José", is part of the family name. One inside the given names, as in "García, María del Carmen", is a given name.
-- An abbreviated organization word such as "Inc." always belongs to the name before its comma or separator.
+- An abbreviated organization word such as "Inc." always belongs to the name before its comma or separator. A closing period doesn't make a word abbreviated.
 - The piece after a short name's comma ends in initials whether or not they have periods, and whether or not suffixes follow them. But it needs another word before them, so "Okoro JR, B. C." is one person.
+- Capitals that separate, as in "Ana Vega AND.", are in no name, and nor is their period. Those that are initials aren't a separator, so "Smith AND MD." has a closing period.
 - Repeated and stray commas, semicolons and separators are skipped. A byline that has nothing else has no names.
 - The sorting form has single spaces between its words, even inside braces.

@@ -94,13 +94,21 @@ A name is inverted once at most. Where commas compete, the reading with the fewe
 - Any other comma is read as if the capitals were the suffix that they spell, so "Okoro JR, Ben" and "Okoro JR, Ben Carl" are each one person.
 - The capitals stay a suffix first after a title ("Dr. Jones MD"), after two name words ("Ana Vega MD"), after a comma ("Smith, MD"), and in a name that's all in capitals ("JONES MD").
 
+**Closing periods.** A citation ends its authors with a period, as in "Smith JA, Lee KB.". A word of two or three capitals and one final period has a *closing period* if:
+- it follows a word that isn't a separator, with only whitespace between them, and
+- it comes last in the text or directly before a semicolon, whitespace aside.
+
+The text is then read just as it is without that period, by `parse` and `parse_name` and under any conventions: the same names, the same parts, and the same other readings in the same order. So "Lee KB." is a short name. The period stays in its word, and so in the name's text, its part and its sorting form ("Lee, KB.").
+
+Every other period counts as it's written. That includes one on such a word after a comma ("Acme Tools, INC."), after a separator ("Smith & CO."), before a comma ("Okoro JR., Ben A") or before another word ("Lee KB. et al."), and one after any other word ("Ben Okoro.", "Tan C.").
+
 **Organizations.** A name with an organization word is kept whole. If it has a title, a suffix or an initial with a period, or is a short name, it may also be a person. It takes in a lone word across a comma or a separator ("Food and Agriculture Organization"), and may take in a longer neighbor, up to three such pieces in all. Put a longer one in braces. Several words in braces are an organization if one of them is listed.
 
 ## What's proved, and what's tested
 These are proved for every text and every set of conventions, whenever the call returns:
 - Each word of a byline, apart from the separators, is in exactly one name, in its original order, and has one part. That still holds if you take any one of a name's other readings. Which words are separators is only tested.
-- Each name's `text` and each word's `text` are byte for byte what the input has at their offsets. Only whitespace, commas and semicolons lie between words.
+- Each name's `text` and each word's `text` are byte for byte what the input has at their offsets, with any closing period. Only whitespace, commas and semicolons lie between words.
 - No word starts or ends inside braces.
 - `parse` fails exactly when the braces don't pair up.
 
-The rest is tested, by examples and on generated bylines: which part each word gets, which reading comes first, `sort_form` and `part`, that a single word is a name, and that the parser doesn't panic. That every allowed grouping is returned is tested against a separate model, for lists of people. The rules for short names are only tested, on generated citations and lists of suffixes.
+The rest is tested, by examples and on generated bylines: which part each word gets, which reading comes first, `sort_form` and `part`, that a single word is a name, and that the parser doesn't panic. That every allowed grouping is returned is tested against a separate model, for lists of people. The rules for short names are only tested, on generated citations and lists of suffixes. That a closing period changes no reading is only tested too, by reading generated bylines with and without it.

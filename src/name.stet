@@ -91,16 +91,18 @@ fn differ_in(part: Part, first: [Part], other: [Part]) -> Bool {
 
 fn build(source: Str, terms: [Term], parts: [Part], conventions: Conventions) -> Name {
   require terms.size > 0, parts.size == terms.size
-  require terms.all(term => source.slice(term.start, term.start + term.text.size) == term.text)
+  require terms.all(
+    term => source.slice(term.start, term.start + term.written.size) == term.written
+  )
   claim has_words(result, source, terms) and result.other_readings.is_empty()
 
   words = List.filled_by(terms.size, at => {
-    Word { text: terms[at].text, start: terms[at].start, part: parts[at] }
+    Word { text: terms[at].written, start: terms[at].start, part: parts[at] }
   })
 
   start = terms[0].start
   last = terms[terms.size - 1]
-  text = source[start..last.start + last.text.size]
+  text = source[start..last.start + last.written.size]
   Name { text, start, sort_form: sort_form(text, words, conventions), words }
 }
 
@@ -133,11 +135,11 @@ pub spec fn has_words(name: Name, source: Str, terms: [Term]) -> Bool {
   last = terms.last() else return false
   name.words.size == terms.size
     and (every at, word in name.words {
-      word.text == terms[at].text and word.start == terms[at].start
+      word.text == terms[at].written and word.start == terms[at].start
     })
     and name.start == terms[0].start
-    and name.start <= last.start + last.text.size <= source.size
-    and name.text.bytes == source.bytes[name.start..last.start + last.text.size]
+    and name.start <= last.start + last.written.size <= source.size
+    and name.text.bytes == source.bytes[name.start..last.start + last.written.size]
 }
 
 // Whether that's true of each other way to label the name, too.

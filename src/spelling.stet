@@ -41,6 +41,13 @@ pub fn is_short_capitals(word: Str) -> Bool {
   1 <= unicode.grapheme_count(word) <= 3 and unicode.graphemes(word).all(starts_with_capital)
 }
 
+// Two or three capitals and one final period, as in "KB.".
+pub fn is_capitals_with_period(word: Str) -> Bool {
+  word.strip_suffix(".") is some(capitals)
+    and is_short_capitals(capitals)
+    and unicode.grapheme_count(capitals) > 1
+}
+
 // As in "II" and "XIV".
 pub fn is_numeral(word: Str) -> Bool { word.bytes.all(byte => byte is 'I' | 'V' | 'X') }
 

@@ -7,8 +7,9 @@ pub table Gap | strength: Int {
   semicolon   | 2
 }
 
-// `start` is a byte offset.
-pub data Token { text: Str, start: Size, gap: Gap }
+// `start` is a byte offset. A token is closing if only whitespace lies between it and a semicolon
+// or the end of the text.
+pub data Token { text: Str, start: Size, gap: Gap, is_closing: Bool }
 
 // The brace at this byte offset has no partner. Guessing at one could split protected text.
 pub data UnpairedBrace { at: Size }
@@ -33,7 +34,7 @@ pub fn tokenize(text: Str) -> List<Token> fails UnpairedBrace {
       at += size
     } else {
       end = token_end(text, at)
-      tokens.push(Token { text: text[at..end], start: at, gap })
+      tokens.push(Token { text: text[at..end], start: at, gap, is_closing: closes(text[end..]) })
       gap = :space
       at = end
     }
@@ -75,6 +76,15 @@ fn token_end(text: Str, start: Size) -> Size fails UnpairedBrace {
   proof one_character(text, at)
   if depth > 0 { fail UnpairedBrace { at: opened_at } }
   at
+}
+
+// Whether the rest of a text is empty or starts with a semicolon, whitespace aside.
+fn closes(rest: Str) -> Bool {
+  for char in rest.chars {
+    if not char.is_space() { return gap_of(char) == :semicolon }
+  }
+
+  true
 }
 
 // Besides ASCII's marks, these are the fullwidth, ideographic and Arabic ones.

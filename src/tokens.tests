@@ -26,3 +26,8 @@ test "a brace without a partner is refused" {
   expect tokenize(`{Ana} Vega}`) fails UnpairedBrace { at: 10 }
   expect "{UnpairedBrace { at: 4 }}" == "the brace at byte 4 has no partner"
 }
+
+test "a token is closing before a semicolon or the end of the text, whitespace aside" {
+  closing = tokenize(`a b; c, d,; e ;, {f;} g ； h ` + "\u{a0}\n").filter(token => token.is_closing)
+  expect closing.map(token => token.text) == ["b", "e", "g", "h"]
+}

@@ -17,8 +17,9 @@ pub data Listed {
   separator: Bool = false,
 }
 
-// A token that has been looked up.
-pub data Term { text: Str, start: Size, gap: Gap, listed: Listed }
+// A token that has been looked up. Every decision goes by `text`, which leaves out a closing
+// period, as in "Lee KB.". `written` keeps it, and is only for what the caller gets back.
+pub data Term { text: Str, written: Str, start: Size, gap: Gap, listed: Listed }
 
 type Entry { role: Role, keys: List<Text>, is_in_capitals: Bool }
 
@@ -47,30 +48,50 @@ fn Vocabulary.add(edit self, role: Role, phrases: [Text]) {
 pub fn Vocabulary.look_up(self, tokens: [Token]) -> List<Term> {
   claim result.size == tokens.size
   claim every at, term in result {
-    term.text == tokens[at].text and term.start == tokens[at].start
-  }
-
-  keys = tokens.map(token => key_of(token.text))
-  var listed = List.filled(tokens.size, Listed {})
-  for at, key in keys {
-    if spelling.is_dates(tokens[at].text) { listed[at].add(:suffix) }
-    if @is_braced_organization(tokens[at].text) { listed[at].add(:organization_word) }
-
-    entries = @entries.get(key) else continue
-    for entry in entries {
-      if keys[at..].starts_with(entry.keys) and entry.fits(tokens[at..]) {
-        for index in at..at + entry.keys.size { listed[index].add(entry.role) }
-      }
-    }
+    term.written == tokens[at].text and term.start == tokens[at].start
   }
 
   var terms = List.filled_by(tokens.size, at => {
     token = tokens[at]
-    Term { text: token.text, start: token.start, gap: token.gap, listed: listed[at] }
+    text = if may_have_closing_period(tokens, at) {
+      token.text.trim_suffix(".")
+    } else {
+      token.text
+    }
+
+    Term { text, written: token.text, start: token.start, gap: token.gap, listed: Listed {} }
   })
 
+  keys = terms.map(term => key_of(term.text))
+  for at, key in keys {
+    if spelling.is_dates(terms[at].text) { terms[at].listed.add(:suffix) }
+    if @is_braced_organization(terms[at].text) { terms[at].listed.add(:organization_word) }
+
+    entries = @entries.get(key) else continue
+    for entry in entries {
+      if keys[at..].starts_with(entry.keys) and entry.fits(terms[at..]) {
+        for index in at..at + entry.keys.size { terms[index].listed.add(entry.role) }
+      }
+    }
+  }
+
   for at in short_names.separators_as_initials(terms) { terms[at].listed.separator = false }
+
+  // Only now are the separators known. A period after one is the word's own, as in "Smith & CO.".
+  for at in 1..terms.size {
+    if terms[at - 1].listed.separator { terms[at].text = terms[at].written }
+  }
+
   terms
+}
+
+// Whether the token has a closing period, provided that the word before it isn't a separator.
+fn may_have_closing_period(tokens: [Token], at: Size) -> Bool {
+  token = tokens[at]
+  at > 0
+    and token.gap == :space
+    and token.is_closing
+    and spelling.is_capitals_with_period(token.text)
 }
 
 // Braces hide a word from the lists, as in "Charlotte {Church}". But several words in braces,
@@ -99,18 +120,18 @@ fn key_of(word: Str) -> Text {
   if unicode.grapheme_count(bare) == 1 { unicode.nfc(bare) } else { unicode.name_key(bare) }
 }
 
-// Whether the entry applies to the start of `tokens`, given that their keys match.
-fn Entry.fits(self, tokens: [Token]) -> Bool {
+// Whether the entry applies to the start of `terms`, given that their keys match.
+fn Entry.fits(self, terms: [Term]) -> Bool {
   size = @keys.size
-  if tokens[1..size].any(token => token.gap != :space) { return false }
-  if not spelling.is_written_as_name(tokens[size - 1].text) { return true }
+  if terms[1..size].any(term => term.gap != :space) { return false }
+  if not spelling.is_written_as_name(terms[size - 1].text) { return true }
 
   match @role {
     // The names "Ma" and "Do" aren't the degrees "MA" and "DO".
     :suffix => not @is_in_capitals
 
     // With no word after it, "And" is the family name in "Metin And".
-    :separator => tokens.get(size) is some(next) and next.gap == :space
+    :separator => terms.get(size) is some(next) and next.gap == :space
     :title | :particle | :organization_word => true
   }
 }

@@ -39,3 +39,10 @@ test "a separator that's written as a name needs a word after it" {
 test "braces hide a word from the lists, and a blank entry matches nothing" {
   expect found(`{van} {and} Gogh .`, Conventions { particles: ["van", "", " "] }) == ""
 }
+
+test "a term's text leaves out a closing period, and no other" {
+  text = "KB.; Lee KB.; Lee, KB.; Lee & KB.; Lee KB.,; Lee KB. K.; KB."
+  terms = Vocabulary(Conventions {}).look_up(tokenizer.tokenize(text))
+  expect terms.filter(term => term.text != term.written).map(term => (term.start, term.text))
+    == [(9, "KB")]
+}

@@ -40,6 +40,14 @@ test "a text that's known to be one name may have a closing period" {
   expect readings("Lee KB.")[0] == "given=KB. family=Lee"
   expect readings("Church GM.").first_items(2)
     == ["organization=Church GM.", "organization? given=GM. family=Church"]
+  expect readings("Silva CO.").first_items(2)
+    == ["organization=Silva CO.", "organization? given=CO. family=Silva"]
+}
+
+test "initials that spell a separator may have a closing period, or come before one" {
+  expect first_readings("Lee KB, Smith AND.")[1] == "given=AND. family=Smith"
+  expect readings("Van AND MD.").has("suffix? given=AND MD. family=Van")
+  expect first_readings("Ana Vega AND.") == ["given=Ana family=Vega"]
 }
 
 test "a suffix with a closing period is as doubtful as it is without one" {
@@ -48,6 +56,13 @@ test "a suffix with a closing period is as doubtful as it is without one" {
 
   names = Parser(medical).parse("Ana Vega MD.")
   expect names.map(described) == ["given=Ana family=Vega suffix=MD."] and not names[0].is_doubtful()
+}
+
+test "a closing period doesn't make an organization word abbreviated" {
+  names = Parser(medical).parse("Acme Tools, Co. INC.")
+  expect names.map(name => name.text) == ["Acme Tools", "Co. INC."]
+  expect names[0].other_readings.map(other => other.names.map(described))
+    == [["organization=Acme Tools, Co. INC."]]
 }
 
 test "a period counts after a comma or a separator" {

@@ -107,7 +107,7 @@ test "a short name with an organization word may be a person" {
 }
 
 test "an organization whose name isn't short isn't marked" {
-  text = each("Free Church UK", "CHURCH GM", "Silva Co", "Silva CO.", "Silva, CO")
+  text = each("Free Church UK", "CHURCH GM", "Silva Co", "Silva Co.", "Silva, CO")
   expect readings_of(Parser(medical).parse_name(text)) == ["organization={text}"]
 }
 
