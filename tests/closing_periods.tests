@@ -87,3 +87,12 @@ test "a period counts after any other word" {
   word = each("KBCD.", "Kb.", "KB..", "K2.", `{KB}.`, `{KB.}`)
   expect readings("Lee {word}") == ["given=Lee family={word}"]
 }
+
+// These would run out of time if the work grew faster than the text does.
+test "a very long text with closing periods is parsed" {
+  set_time_limit(120s)
+  parser = Parser(medical)
+  expect parser.parse("Smith JR, Lee KB.; ".repeat(5_000)).size == 10_000
+  expect parser.parse("Lee KB." + " ".repeat(200_000) + ";").map(name => name.sort_form)
+    == ["Lee, KB."]
+}
