@@ -21,12 +21,31 @@ UnpairedBrace is Shown {
 pub fn tokenize(text: Str) -> List<Token> fails UnpairedBrace {
   claim fails == not is_paired(text.bytes)
   claim if succeeds { are_tokens(text, result, text.size) }
+  claim if succeeds {
+    every token in result { is_one_word(text, token.start, token.end()) }
+  }
+
+  claim if succeeds {
+    every token in result { token.is_closing == closes_at(text, token.end()) }
+  }
+
+  claim if succeeds {
+    every i, token in result { is_gap(text, end_before(result, i), token.start, token.gap) }
+  }
+
   claim terminates
 
   var tokens = List<Token>(), gap = Gap.space, at = 0
   while text.bytes.decode_char(at) is some((char, size)) {
     decreases text.size - at
     invariant are_tokens(text, tokens, at)
+    invariant every token in tokens { is_one_word(text, token.start, token.end()) }
+    invariant every token in tokens { token.is_closing == closes_at(text, token.end()) }
+    invariant every i, token in tokens {
+      is_gap(text, end_before(tokens, i), token.start, token.gap)
+    }
+
+    invariant is_gap(text, end_before(tokens, tokens.size), at, gap)
 
     proof one_character(text, at)
     if gap_of(char) is some(found) {
@@ -34,7 +53,7 @@ pub fn tokenize(text: Str) -> List<Token> fails UnpairedBrace {
       at += size
     } else {
       end = token_end(text, at)
-      tokens.push(Token { text: text[at..end], start: at, gap, is_closing: closes(text[end..]) })
+      tokens.push(Token { text: text[at..end], start: at, gap, is_closing: closes(text, end) })
       gap = :space
       at = end
     }
@@ -55,8 +74,12 @@ fn token_end(text: Str, start: Size) -> Size fails UnpairedBrace {
     start < result
   }
 
+  claim if succeeds { is_one_word(text, start, result) }
+
   var at = start, depth = 0, opened_at = start
   while text.bytes.decode_char(at) is some((char, size)) {
+    decreases text.size - at
+    invariant every i in start..at { not is_break(text, i) }
     invariant start <= at and text.is_boundary(at) and depth == depth_at(text.bytes, at)
     invariant every i in 0..=at { depth_at(text.bytes, i) >= 0 }
 
@@ -78,18 +101,29 @@ fn token_end(text: Str, start: Size) -> Size fails UnpairedBrace {
   at
 }
 
-// Whether the rest of a text is empty or starts with a semicolon, whitespace aside.
-fn closes(rest: Str) -> Bool {
-  for char in rest.chars {
+// Whether the text ends at `start` or has a semicolon there, whitespace aside.
+fn closes(text: Str, start: Size) -> Bool {
+  proved require text.is_boundary(start)
+  claim result == closes_at(text, start)
+
+  var at = start
+  while text.bytes.decode_char(at) is some((char, size)) {
+    decreases text.size - at
+    invariant start <= at and text.is_boundary(at) and has_only_spaces(text, start, at)
+
+    proof one_character(text, at)
     if not char.is_space() { return gap_of(char) == :semicolon }
+    at += size
   }
 
+  proof one_character(text, at)
   true
 }
 
 // Besides ASCII's marks, these are the fullwidth, ideographic and Arabic ones.
 fn gap_of(char: Char) -> Gap? {
   claim (result is not none) == is_mark(char)
+  claim (result == :comma) == is_comma(char) and (result == :semicolon) == is_semicolon(char)
 
   match char {
     ',' | '\u{ff0c}' | '\u{3001}' | '\u{60c}' => :comma
@@ -122,6 +156,8 @@ pub spec fn is_whole_excerpt(text: Str, word: Str, start: Int) -> Bool {
     and depth_at(text.bytes, start + word.size) == 0
 }
 
+pub spec fn Token.end(self) -> Int { @start + @text.size }
+
 // Whether the tokens are, in order, all that the text has before `end` apart from marks.
 pub spec fn are_tokens(text: Str, tokens: [Token], end: Int) -> Bool {
   (every i, token in tokens {
@@ -131,7 +167,7 @@ pub spec fn are_tokens(text: Str, tokens: [Token], end: Int) -> Bool {
 }
 
 spec fn end_before(tokens: [Token], index: Int) -> Int {
-  if 0 < index <= tokens.size { tokens[index - 1].start + tokens[index - 1].text.size } else { 0 }
+  if 0 < index <= tokens.size { tokens[index - 1].end() } else { 0 }
 }
 
 spec fn has_only_marks(text: Str, start: Int, end: Int) -> Bool {
@@ -140,10 +176,48 @@ spec fn has_only_marks(text: Str, start: Int, end: Int) -> Bool {
   }
 }
 
-// Whitespace, a comma or a semicolon.
-spec fn is_mark(char: Char) -> Bool {
-  char.is_space() or char is ',' | ';' | '，' | '；' | '、' | '\u{60c}' | '\u{61b}'
+// Whether a word that starts at `start` runs to `end`, and no further.
+spec fn is_one_word(text: Str, start: Int, end: Int) -> Bool {
+  (every at in start..end { not is_break(text, at) }) and (end == text.size or is_break(text, end))
 }
+
+// Whether a mark starts at this offset, outside braces.
+pub spec fn is_break(text: Str, at: Int) -> Bool {
+  text.bytes.decode_char(at) is some((char, _)) and is_mark(char) and depth_at(text.bytes, at) == 0
+}
+
+// Whether `gap` is the strongest mark between the offsets.
+spec fn is_gap(text: Str, start: Int, end: Int, gap: Gap) -> Bool {
+  has_comma = any at in start..end { is_comma_at(text, at) }
+  has_semicolon = any at in start..end { is_semicolon_at(text, at) }
+  (gap == :semicolon) == has_semicolon and (gap == :space) == not (has_comma or has_semicolon)
+}
+
+// Whether only whitespace lies between the offset and a semicolon or the end of the text.
+spec fn closes_at(text: Str, start: Int) -> Bool {
+  any end in start..=text.size {
+    has_only_spaces(text, start, end) and (end == text.size or is_semicolon_at(text, end))
+  }
+}
+
+spec fn has_only_spaces(text: Str, start: Int, end: Int) -> Bool {
+  every at in start..end {
+    if text.bytes.decode_char(at) is some((char, _)) { char.is_space() }
+  }
+}
+
+spec fn is_comma_at(text: Str, at: Int) -> Bool {
+  text.bytes.decode_char(at) is some((char, _)) and is_comma(char)
+}
+
+spec fn is_semicolon_at(text: Str, at: Int) -> Bool {
+  text.bytes.decode_char(at) is some((char, _)) and is_semicolon(char)
+}
+
+// Whitespace, a comma or a semicolon.
+spec fn is_mark(char: Char) -> Bool { char.is_space() or is_comma(char) or is_semicolon(char) }
+spec fn is_comma(char: Char) -> Bool { char is ',' | '，' | '、' | '\u{60c}' }
+spec fn is_semicolon(char: Char) -> Bool { char is ';' | '；' | '\u{61b}' }
 
 // A whole character starts at each boundary. Only its first byte can be a brace or start another.
 proof fn one_character(text: Str, at: Int) {
