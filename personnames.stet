@@ -7,7 +7,7 @@ import ./src/conventions as stated
 import ./src/grouping
 import ./src/labels
 import ./src/name
-import ./src/tokens
+import ./src/tokens { is_paired, tokenize }
 import ./src/vocabulary { Vocabulary }
 
 pub type Commas = stated.Commas
@@ -39,24 +39,24 @@ pub fn Parser.new(take conventions: Conventions) -> Parser {
 
 // Returns a byline's names in the order that they're written.
 pub fn Parser.parse(self, byline: Str) -> List<Name> fails UnpairedBrace {
-  claim fails == not tokens.is_paired(byline.bytes)
+  claim fails == not is_paired(byline.bytes)
   claim if succeeds {
-    grouping.is_reading(result, byline, @vocabulary.look_up(tokens.tokenize(byline)))
+    grouping.is_reading(result, byline, tokenize(byline), @vocabulary.look_up(tokenize(byline)))
   }
 
-  grouping.names(byline, @vocabulary.look_up(tokens.tokenize(byline)), @conventions)
+  words = tokenize(byline)
+  grouping.names(byline, words, @vocabulary.look_up(words), @conventions)
 }
 
 // Parses a text that's known to be one name, such as a field of a contact.
 pub fn Parser.parse_name(self, text: Str) -> Name fails UnpairedBrace | NotOneName {
-  claim if succeeds {
-    name.is_made_of(result, text, @vocabulary.look_up(tokens.tokenize(text)))
-  }
+  claim if succeeds { name.is_made_of(result, text, tokenize(text)) }
 
-  terms = @vocabulary.look_up(tokens.tokenize(text))
+  words = tokenize(text)
+  terms = @vocabulary.look_up(words)
   if terms.is_empty() { fail NotOneName {} }
 
   found = labels.readings(terms, @conventions)
   if found.is_empty() { fail NotOneName {} }
-  name.with_readings(text, terms, found, @conventions)
+  name.with_readings(text, words, found, @conventions)
 }

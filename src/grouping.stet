@@ -9,14 +9,28 @@ import ./costs { Costs, cheapest, costs_of, is_tiling, max_segments }
 import ./labels
 import ./name { Name, OtherReading }
 import ./segments { Span }
+import ./tokens { Token }
 import ./vocabulary { Term }
 
-type Byline { source: Str, terms: [Term], conventions: read Conventions, segments: List<Span> }
+type Byline {
+  source: Str,
+  tokens: [Token],
+  terms: [Term],
+  conventions: read Conventions,
+  segments: List<Span>,
+}
 
-pub fn names(source: Str, terms: [Term], conventions: Conventions) -> List<Name> {
-  claim is_reading(result, source, terms)
+pub fn names(source: Str, tokens: [Token], terms: [Term], conventions: Conventions) -> List<Name> {
+  require tokens.size == terms.size
+  claim is_reading(result, source, tokens, terms)
 
-  byline = Byline { source, terms, conventions, segments: segments.segments(terms, conventions) }
+  byline = Byline {
+    source,
+    tokens,
+    terms,
+    conventions,
+    segments: segments.segments(terms, conventions),
+  }
 
   costs = costs_of(terms, byline.segments, conventions)
   chosen = cheapest(costs, 0, costs.size)
@@ -25,8 +39,8 @@ pub fn names(source: Str, terms: [Term], conventions: Conventions) -> List<Name>
 
   spec spans = chosen.map(run => byline.span_of(run))
   prove segments.is_cover(terms, spans, 0, terms.size)
-  prove are_at(found, source, terms, spans)
-  prove regroupings_fit(found, source, terms, spans)
+  prove are_at(found, source, tokens, spans)
+  prove regroupings_fit(found, source, tokens, terms, spans)
   found
 }
 
@@ -34,13 +48,14 @@ fn Byline.name_with_regroupings(self, costs: Costs, chosen: [Span], at: Size) ->
   require at < chosen.size
   proved require segments.is_cover(@terms, @segments, 0, @terms.size)
   proved require costs.size == @segments.size and is_tiling(chosen, 0, costs.size)
-  claim name.is_made_of(result, @source, @terms_of(chosen[at]))
+  claim name.is_made_of(result, @source, @tokens_of(chosen[at]))
   claim every other in result.other_readings {
     other.doubt != :grouping or any first in 0..=at {
       any last in at..chosen.size {
         is_reading_between(
           other.names,
           @source,
+          @tokens,
           @terms,
           @segments[chosen[first].start].start,
           @segments[chosen[last].end - 1].end,
@@ -64,6 +79,7 @@ fn Byline.names_of(self, runs: [Span]) -> List<Name> {
   claim is_reading_between(
     result,
     @source,
+    @tokens,
     @terms,
     @segments[runs[0].start].start,
     @segments[runs[runs.size - 1].end - 1].end,
@@ -78,7 +94,7 @@ fn Byline.names_of(self, runs: [Span]) -> List<Name> {
     @segments[runs[0].start].start,
     @segments[runs[runs.size - 1].end - 1].end,
   )
-  prove are_at(found, @source, @terms, spans)
+  prove are_at(found, @source, @tokens, spans)
   found
 }
 
@@ -111,17 +127,18 @@ fn regroupings(costs: Costs, chosen: [Span], at: Size) -> List<List<Span>> {
 }
 
 fn Byline.name(self, run: Span) -> Name {
-  claim name.is_made_of(result, @source, @terms_of(run))
+  claim name.is_made_of(result, @source, @tokens_of(run))
   claim every other in result.other_readings { other.doubt != :grouping }
 
-  terms = @terms_of(run)
-  name.with_readings(@source, terms, labels.readings(terms, @conventions), @conventions)
+  span = @span_of(run)
+  readings = labels.readings(@terms[span.start..span.end], @conventions)
+  name.with_readings(@source, @tokens_of(run), readings, @conventions)
 }
 
-// A run's terms, with any separators that lie inside it.
-fn Byline.terms_of(self, run: Span) -> [Term] {
+// A run's tokens, with any separators that lie inside it.
+fn Byline.tokens_of(self, run: Span) -> [Token] {
   span = @span_of(run)
-  @terms[span.start..span.end]
+  @tokens[span.start..span.end]
 }
 
 fn Byline.span_of(self, run: Span) -> Span {
@@ -130,29 +147,42 @@ fn Byline.span_of(self, run: Span) -> Span {
 
 // The claims are written in terms of these definitions, which are never compiled.
 
-// Whether the names have each of the terms once and in order, leaving out only separators, and
+// Whether the names have each of the tokens once and in order, leaving out only separators, and
 // would still if any one of their other readings were taken.
-pub spec fn is_reading(names: [Name], source: Str, terms: [Term]) -> Bool {
+pub spec fn is_reading(names: [Name], source: Str, tokens: [Token], terms: [Term]) -> Bool {
   any spans: List<Span> {
     segments.is_cover(terms, spans, 0, terms.size)
-      and are_at(names, source, terms, spans)
-      and regroupings_fit(names, source, terms, spans)
+      and are_at(names, source, tokens, spans)
+      and regroupings_fit(names, source, tokens, terms, spans)
   }
 }
 
-spec fn are_at(names: [Name], source: Str, terms: [Term], spans: [Span]) -> Bool {
+spec fn are_at(names: [Name], source: Str, tokens: [Token], spans: [Span]) -> Bool {
   names.size == spans.size and every at, span in spans {
-    span.end <= terms.size and name.is_made_of(names[at], source, terms[span.start..span.end])
+    span.end <= tokens.size and name.is_made_of(names[at], source, tokens[span.start..span.end])
   }
 }
 
 // Whether each other grouping reads the terms of its own name, and perhaps of whole neighbors.
-spec fn regroupings_fit(names: [Name], source: Str, terms: [Term], spans: [Span]) -> Bool {
+spec fn regroupings_fit(
+  names: [Name],
+  source: Str,
+  tokens: [Token],
+  terms: [Term],
+  spans: [Span],
+) -> Bool {
   names.size == spans.size and every at, own in names {
     every other in own.other_readings {
       other.doubt != :grouping or any first in 0..=at {
         any last in at..spans.size {
-          is_reading_between(other.names, source, terms, spans[first].start, spans[last].end)
+          is_reading_between(
+            other.names,
+            source,
+            tokens,
+            terms,
+            spans[first].start,
+            spans[last].end,
+          )
         }
       }
     }
@@ -162,13 +192,14 @@ spec fn regroupings_fit(names: [Name], source: Str, terms: [Term], spans: [Span]
 spec fn is_reading_between(
   names: [Name],
   source: Str,
+  tokens: [Token],
   terms: [Term],
   start: Int,
   end: Int,
 ) -> Bool {
   opaque
   any spans: List<Span> {
-    segments.is_cover(terms, spans, start, end) and are_at(names, source, terms, spans)
+    segments.is_cover(terms, spans, start, end) and are_at(names, source, tokens, spans)
   }
 }
 

@@ -1,8 +1,8 @@
-// A name as the caller gets it, built from its terms and a part for each.
+// A name as the caller gets it, built from its tokens and a part for each.
 
 import unicode
 import ./conventions { Conventions }
-import ./vocabulary { Term }
+import ./tokens { Token }
 
 pub type Part = title | given | particle | family | suffix | organization
 
@@ -58,20 +58,20 @@ pub fn Name.is_organization(self) -> Bool { @words.any(word => word.part == :org
 // Builds the name from the first list of parts, and its other readings from the rest.
 pub fn with_readings(
   source: Str,
-  terms: [Term],
+  tokens: [Token],
   readings: [List<Part>],
   conventions: Conventions,
 ) -> Name {
-  require terms.size > 0, readings.size > 0
-  claim is_made_of(result, source, terms)
+  require tokens.size > 0, readings.size > 0
+  claim is_made_of(result, source, tokens)
   claim every other in result.other_readings { other.doubt != :grouping }
 
   other_readings = readings[1..].map(parts => OtherReading {
     doubt: doubt_between(readings[0], parts),
-    names: [build(source, terms, parts, conventions)],
+    names: [build(source, tokens, parts, conventions)],
   })
 
-  Name { ..build(source, terms, readings[0], conventions), other_readings }
+  Name { ..build(source, tokens, readings[0], conventions), other_readings }
 }
 
 fn doubt_between(first: [Part], other: [Part]) -> Doubt {
@@ -89,20 +89,20 @@ fn differ_in(part: Part, first: [Part], other: [Part]) -> Bool {
   first.count(each => each == part) != other.count(each => each == part)
 }
 
-fn build(source: Str, terms: [Term], parts: [Part], conventions: Conventions) -> Name {
-  require terms.size > 0, parts.size == terms.size
-  require terms.all(
-    term => source.slice(term.start, term.start + term.written.size) == term.written
+fn build(source: Str, tokens: [Token], parts: [Part], conventions: Conventions) -> Name {
+  require tokens.size > 0, parts.size == tokens.size
+  require tokens.all(
+    token => source.slice(token.start, token.start + token.text.size) == token.text
   )
-  claim has_words(result, source, terms) and result.other_readings.is_empty()
+  claim has_words(result, source, tokens) and result.other_readings.is_empty()
 
-  words = List.filled_by(terms.size, at => {
-    Word { text: terms[at].written, start: terms[at].start, part: parts[at] }
+  words = List.filled_by(tokens.size, at => {
+    Word { text: tokens[at].text, start: tokens[at].start, part: parts[at] }
   })
 
-  start = terms[0].start
-  last = terms[terms.size - 1]
-  text = source[start..last.start + last.written.size]
+  start = tokens[0].start
+  last = tokens[tokens.size - 1]
+  text = source[start..last.start + last.text.size]
   Name { text, start, sort_form: sort_form(text, words, conventions), words }
 }
 
@@ -130,21 +130,22 @@ fn tidied(text: Str) -> Text {
   unicode.words(text.replace(`{`, "").replace(`}`, "")).join(" ")
 }
 
-// Whether the name has exactly these terms as its words, and the source's own text for them.
-pub spec fn has_words(name: Name, source: Str, terms: [Term]) -> Bool {
-  last = terms.last() else return false
-  name.words.size == terms.size
+// Whether the name has exactly these tokens as its words, and the source's own text for them.
+pub spec fn has_words(name: Name, source: Str, tokens: [Token]) -> Bool {
+  last = tokens.last() else return false
+  name.words.size == tokens.size
     and (every at, word in name.words {
-      word.text == terms[at].written and word.start == terms[at].start
+      word.text == tokens[at].text and word.start == tokens[at].start
     })
-    and name.start == terms[0].start
-    and name.start <= last.start + last.written.size <= source.size
-    and name.text.bytes == source.bytes[name.start..last.start + last.written.size]
+    and name.start == tokens[0].start
+    and name.start <= last.start + last.text.size <= source.size
+    and name.text.bytes == source.bytes[name.start..last.start + last.text.size]
 }
 
 // Whether that's true of each other way to label the name, too.
-pub spec fn is_made_of(name: Name, source: Str, terms: [Term]) -> Bool {
-  has_words(name, source, terms) and every other in name.other_readings {
-    other.doubt == :grouping or (other.names.size == 1 and has_words(other.names[0], source, terms))
+pub spec fn is_made_of(name: Name, source: Str, tokens: [Token]) -> Bool {
+  has_words(name, source, tokens) and every other in name.other_readings {
+    other.doubt == :grouping
+      or (other.names.size == 1 and has_words(other.names[0], source, tokens))
   }
 }

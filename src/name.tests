@@ -1,8 +1,7 @@
-import ./tokens
-import ./vocabulary { Vocabulary }
+import ./tokens { tokenize }
 
 fn named(text: Str, parts: [Part], conventions: Conventions = Conventions {}) -> Name {
-  build(text, Vocabulary(conventions).look_up(tokens.tokenize(text)), parts, conventions)
+  build(text, tokenize(text), parts, conventions)
 }
 
 const vega: List<Part> = [:title, :given, :particle, :particle, :family, :suffix]

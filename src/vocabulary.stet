@@ -17,9 +17,9 @@ pub data Listed {
   separator: Bool = false,
 }
 
-// A token that has been looked up. Every decision goes by `text`, which leaves out a closing
-// period, as in "Lee KB.". `written` keeps it, and is only for what the caller gets back.
-pub data Term { text: Str, written: Str, start: Size, gap: Gap, listed: Listed }
+// All that a decision may know of a token. `text` leaves out a closing period, as in "Lee KB.".
+// The written word and its offset stay in the token, where no decision can see them.
+pub data Term { text: Str, gap: Gap, listed: Listed }
 
 type Entry { role: Role, keys: List<Text>, is_in_capitals: Bool }
 
@@ -48,10 +48,22 @@ fn Vocabulary.add(edit self, role: Role, phrases: [Text]) {
 pub fn Vocabulary.look_up(self, tokens: [Token]) -> List<Term> {
   claim result.size == tokens.size
   claim every at, term in result {
-    term.written == tokens[at].text and term.start == tokens[at].start
+    period = if has_closing_period(tokens, result, at) { "." } else { "" }
+    tokens[at].text.bytes == term.text.bytes + period.bytes and term.gap == tokens[at].gap
   }
 
-  var terms = List.filled_by(tokens.size, at => {
+  var terms = @with_lists(unlisted_terms(tokens))
+
+  // Only now are the separators known. A period after one is the word's own, as in "Smith & CO.".
+  for at in 1..terms.size {
+    if terms[at - 1].listed.separator { terms[at].text = tokens[at].text }
+  }
+
+  terms
+}
+
+fn unlisted_terms(tokens: [Token]) -> List<Term> {
+  List.filled_by(tokens.size, at => {
     token = tokens[at]
     text = if may_have_closing_period(tokens, at) {
       token.text.trim_suffix(".")
@@ -59,8 +71,16 @@ pub fn Vocabulary.look_up(self, tokens: [Token]) -> List<Term> {
       token.text
     }
 
-    Term { text, written: token.text, start: token.start, gap: token.gap, listed: Listed {} }
+    Term { text, gap: token.gap, listed: Listed {} }
   })
+}
+
+fn Vocabulary.with_lists(self, take terms: List<Term>) -> List<Term> {
+  from terms
+  claim result.size == old terms.size
+  claim every at, term in result {
+    term.text == (old terms)[at].text and term.gap == (old terms)[at].gap
+  }
 
   keys = terms.map(term => key_of(term.text))
   for at, key in keys {
@@ -76,17 +96,13 @@ pub fn Vocabulary.look_up(self, tokens: [Token]) -> List<Term> {
   }
 
   for at in short_names.separators_as_initials(terms) { terms[at].listed.separator = false }
-
-  // Only now are the separators known. A period after one is the word's own, as in "Smith & CO.".
-  for at in 1..terms.size {
-    if terms[at - 1].listed.separator { terms[at].text = terms[at].written }
-  }
-
   terms
 }
 
 // Whether the token has a closing period, provided that the word before it isn't a separator.
 fn may_have_closing_period(tokens: [Token], at: Size) -> Bool {
+  require at < tokens.size
+
   token = tokens[at]
   at > 0
     and token.gap == :space
@@ -144,4 +160,16 @@ fn Listed.add(edit self, role: Role) {
     :organization_word => @organization_word = true
     :separator => @separator = true
   }
+}
+
+// The claims are written in terms of these definitions, which are never compiled.
+
+// Whether the token at `at` has a closing period, as README.md defines one.
+pub spec fn has_closing_period(tokens: [Token], terms: [Term], at: Int) -> Bool {
+  0 < at < tokens.size
+    and at < terms.size
+    and spelling.is_capitals_with_period(tokens[at].text)
+    and not terms[at - 1].listed.separator
+    and tokens[at].gap == :space
+    and tokens[at].is_closing
 }

@@ -42,7 +42,11 @@ test "braces hide a word from the lists, and a blank entry matches nothing" {
 
 test "a term's text leaves out a closing period, and no other" {
   text = "KB.; Lee KB.; Lee, KB.; Lee & KB.; Lee KB.,; Lee KB. K.; KB."
-  terms = Vocabulary(Conventions {}).look_up(tokenizer.tokenize(text))
-  expect terms.filter(term => term.text != term.written).map(term => (term.start, term.text))
+  tokens = tokenizer.tokenize(text)
+  terms = Vocabulary(Conventions {}).look_up(tokens)
+  texts = List.filled_by(terms.size, at => (tokens[at], terms[at].text))
+  expect texts
+      .filter(((token, bare)) => bare != token.text)
+      .map(((token, bare)) => (token.start, bare))
     == [(9, "KB")]
 }
