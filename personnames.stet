@@ -32,8 +32,11 @@ NotOneName is Shown {
 
 // Make one and reuse it, since it indexes the lists.
 pub type Parser { conventions: Conventions, vocabulary: Vocabulary }
+  claim @vocabulary.conventions == @conventions
 
 pub fn Parser.new(take conventions: Conventions) -> Parser {
+  claim result.conventions == conventions
+
   Parser { vocabulary: Vocabulary(conventions), conventions }
 }
 
@@ -42,6 +45,14 @@ pub fn Parser.parse(self, byline: Str) -> List<Name> fails UnpairedBrace {
   claim fails == not is_paired(byline.bytes)
   claim if succeeds {
     grouping.is_reading(result, byline, tokenize(byline), @vocabulary.look_up(tokenize(byline)))
+  }
+
+  // A word that's in no name is part of a separator that the caller listed.
+  claim if succeeds {
+    every at, token in tokenize(byline) {
+      (any found in result { name.has_word(found, token) })
+        or vocabulary.is_in_phrase(tokenize(byline), at, @conventions.separators)
+    }
   }
 
   words = tokenize(byline)

@@ -23,6 +23,9 @@ type Byline {
 pub fn names(source: Str, tokens: [Token], terms: [Term], conventions: Conventions) -> List<Name> {
   require tokens.size == terms.size
   claim is_reading(result, source, tokens, terms)
+  claim every at, token in tokens {
+    terms[at].listed.separator or any found in result { name.has_word(found, token) }
+  }
 
   byline = Byline {
     source,
@@ -41,6 +44,7 @@ pub fn names(source: Str, tokens: [Token], terms: [Term], conventions: Conventio
   prove segments.is_cover(terms, spans, 0, terms.size)
   prove are_at(found, source, tokens, spans)
   prove regroupings_fit(found, source, tokens, terms, spans)
+  proof no_word_is_left_out(found, source, tokens, terms, spans)
   found
 }
 
@@ -215,4 +219,39 @@ proof fn ends_rise(terms: [Term], spans: [Span], last: Int) {
   claim every at in 0..=last { spans[at].end <= spans[last].end }
 
   if last > 0 { ends_rise(terms, spans, last - 1) }
+}
+
+proof fn no_word_is_left_out(
+  names: [Name],
+  source: Str,
+  tokens: [Token],
+  terms: [Term],
+  spans: [Span],
+) {
+  require tokens.size == terms.size,
+    segments.is_cover(terms, spans, 0, terms.size),
+    are_at(names, source, tokens, spans)
+  claim every at, token in tokens {
+    terms[at].listed.separator or any found in names { name.has_word(found, token) }
+  }
+
+  prove every at, token in tokens {
+    terms[at].listed.separator or any found in names { name.has_word(found, token) }
+  } by {
+    if not terms[at].listed.separator {
+      index = span_around(terms, spans, at, spans.size)
+      prove names[index].words[at - spans[index].start].text == token.text
+      prove name.has_word(names[index], token)
+    }
+  }
+}
+
+// Which of the first `count` spans has the term at `at`.
+spec fn span_around(terms: [Term], spans: [Span], at: Int, count: Int) -> Int {
+  require segments.is_cover(terms, spans, 0, terms.size), 0 <= count <= spans.size
+  require 0 <= at < terms.size and not terms[at].listed.separator
+  require count == spans.size or at < spans[count].start
+  claim 0 <= result < count and spans[result].start <= at < spans[result].end
+
+  if spans[count - 1].start <= at { count - 1 } else { span_around(terms, spans, at, count - 1) }
 }

@@ -149,3 +149,7 @@ pub spec fn is_made_of(name: Name, source: Str, tokens: [Token]) -> Bool {
       or (other.names.size == 1 and has_words(other.names[0], source, tokens))
   }
 }
+
+pub spec fn has_word(name: Name, token: Token) -> Bool {
+  any word in name.words { word.text == token.text and word.start == token.start }
+}

@@ -21,13 +21,26 @@ pub data Listed {
 // The written word and its offset stay in the token, where no decision can see them.
 pub data Term { text: Str, gap: Gap, listed: Listed }
 
-type Entry { role: Role, keys: List<Text>, is_in_capitals: Bool }
+type Entry { role: Role, keys: List<Text>, is_in_capitals: Bool } where keys.size > 0
 
 // Each entry is filed under the key of its first word.
-pub type Vocabulary { entries: Map<Text, List<Entry>> }
+pub type Vocabulary {
+  entries: Map<Text, List<Entry>>,
+  pub readonly conventions: ProofOnly<Conventions>,
+}
+  // It has no separator that the caller didn't list.
+  claim every _, entries in @entries {
+    every entry in entries {
+      if entry.role == :separator {
+        any phrase in @conventions.separators { entry.keys == keys_of(phrase) }
+      }
+    }
+  }
 
 pub fn Vocabulary.new(conventions: Conventions) -> Vocabulary {
-  var vocabulary = Vocabulary { entries: Map() }
+  claim result.conventions == conventions
+
+  var vocabulary = Vocabulary { entries: Map(), conventions: proof_only(conventions) }
   vocabulary.add(:title, conventions.titles)
   vocabulary.add(:particle, conventions.particles)
   vocabulary.add(:suffix, conventions.suffixes)
@@ -37,8 +50,10 @@ pub fn Vocabulary.new(conventions: Conventions) -> Vocabulary {
 }
 
 fn Vocabulary.add(edit self, role: Role, phrases: [Text]) {
+  proved require role != :separator or phrases == @conventions.separators
+
   for phrase in phrases {
-    keys = unicode.words(phrase).map(word => key_of(word))
+    keys = keys_of(phrase)
     first = keys.first() else continue
     entry = Entry { role, keys, is_in_capitals: not spelling.has_lower_case(phrase) }
     @entries.get_or_insert(first, []).push(entry)
@@ -52,6 +67,11 @@ pub fn Vocabulary.look_up(self, tokens: [Token]) -> List<Term> {
     tokens[at].text.bytes == term.text.bytes + period.bytes and term.gap == tokens[at].gap
   }
 
+  // Only a word of a listed phrase is a separator, and so may be left out of every name.
+  claim every at, term in result {
+    if term.listed.separator { is_in_phrase(tokens, at, @conventions.separators) }
+  }
+
   var terms = @with_lists(unlisted_terms(tokens))
 
   // Only now are the separators known. A period after one is the word's own, as in "Smith & CO.".
@@ -63,6 +83,11 @@ pub fn Vocabulary.look_up(self, tokens: [Token]) -> List<Term> {
 }
 
 fn unlisted_terms(tokens: [Token]) -> List<Term> {
+  claim result.size == tokens.size
+  claim every at, term in result {
+    term.text == tokens[at].text or term.text.bytes + ".".bytes == tokens[at].text.bytes
+  }
+
   List.filled_by(tokens.size, at => {
     token = tokens[at]
     text = if may_have_closing_period(tokens, at) {
@@ -77,13 +102,24 @@ fn unlisted_terms(tokens: [Token]) -> List<Term> {
 
 fn Vocabulary.with_lists(self, take terms: List<Term>) -> List<Term> {
   from terms
+  proved require every term in terms { not term.listed.separator }
   claim result.size == old terms.size
   claim every at, term in result {
     term.text == (old terms)[at].text and term.gap == (old terms)[at].gap
   }
 
+  claim every at, term in result {
+    if term.listed.separator {
+      is_key_of_phrase((old terms).map(each => key_of(each.text)), at, @conventions.separators)
+    }
+  }
+
   keys = terms.map(term => key_of(term.text))
   for at, key in keys {
+    invariant every i, term in terms {
+      if term.listed.separator { is_key_of_phrase(keys, i, @conventions.separators) }
+    }
+
     if spelling.is_dates(terms[at].text) { terms[at].listed.add(:suffix) }
     if @is_braced_organization(terms[at].text) { terms[at].listed.add(:organization_word) }
 
@@ -115,8 +151,7 @@ fn may_have_closing_period(tokens: [Token], at: Size) -> Bool {
 fn Vocabulary.is_braced_organization(self, text: Str) -> Bool {
   if not spelling.is_braced(text) { return false }
 
-  keys = unicode.words(text.replace(`{`, "").replace(`}`, "").replace(",", " "))
-    .map(word => key_of(word))
+  keys = keys_of(text.replace(`{`, "").replace(`}`, "").replace(",", " "))
   if keys.size < 2 { return false }
   for start, key in keys {
     entries = @entries.get(key) else continue
@@ -130,14 +165,22 @@ fn Vocabulary.is_braced_organization(self, text: Str) -> Bool {
   false
 }
 
+fn keys_of(phrase: Str) -> List<Text> { unicode.words(phrase).map(word => key_of(word)) }
+
 // A single letter keeps its case, so that the initial "Y." isn't taken for the particle "y".
 fn key_of(word: Str) -> Text {
+  // Two words have the same key only if little more than case or a final period tells them apart.
+  claim result == unicode.name_key(word.trim_suffix("."))
+    or result == unicode.nfc(word.trim_suffix("."))
+
   bare = word.trim_suffix(".")
   if unicode.grapheme_count(bare) == 1 { unicode.nfc(bare) } else { unicode.name_key(bare) }
 }
 
 // Whether the entry applies to the start of `terms`, given that their keys match.
 fn Entry.fits(self, terms: [Term]) -> Bool {
+  require @keys.size <= terms.size
+
   size = @keys.size
   if terms[1..size].any(term => term.gap != :space) { return false }
   if not spelling.is_written_as_name(terms[size - 1].text) { return true }
@@ -172,4 +215,18 @@ pub spec fn has_closing_period(tokens: [Token], terms: [Term], at: Int) -> Bool 
     and not terms[at - 1].listed.separator
     and tokens[at].gap == :space
     and tokens[at].is_closing
+}
+
+// Whether the token at `at` is one of a run that spells one of the phrases.
+pub spec fn is_in_phrase(tokens: [Token], at: Int, phrases: [Text]) -> Bool {
+  is_key_of_phrase(unlisted_terms(tokens).map(term => key_of(term.text)), at, phrases)
+}
+
+spec fn is_key_of_phrase(keys: [Text], at: Int, phrases: [Text]) -> Bool {
+  any phrase in phrases {
+    any start in 0..=at {
+      end = start + keys_of(phrase).size
+      at < end <= keys.size and keys[start..end] == keys_of(phrase)
+    }
+  }
 }
