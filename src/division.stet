@@ -13,6 +13,7 @@ pub type Division = List<Part>
 // The divisions of a core that has no comma.
 pub fn divisions(core: [Term], conventions: Conventions) -> List<Division> {
   require core.size > 0
+  claim result.size > 0 and result.all(parts => parts.size == core.size)
 
   if core.size == 1 { return [[:family]] }
   found = by_order(core, conventions)
@@ -27,6 +28,7 @@ pub fn divisions(core: [Term], conventions: Conventions) -> List<Division> {
 
 fn by_order(core: [Term], conventions: Conventions) -> List<Division> {
   require core.size > 1
+  claim result.size > 0 and result.all(parts => parts.size == core.size)
 
   doubles = conventions.double_family_names
 
@@ -44,6 +46,7 @@ fn by_order(core: [Term], conventions: Conventions) -> List<Division> {
 // A family name and the particles before it. The last word is never a particle, so "Le" is a name.
 pub fn as_family(terms: [Term]) -> Division {
   require terms.size > 0
+  claim result.size == terms.size
 
   particles = opening_particles(terms)
   List.filled(particles, Part.particle) + List.filled(terms.size - particles, Part.family)
@@ -51,6 +54,8 @@ pub fn as_family(terms: [Term]) -> Division {
 
 // Given names that follow their family name, and may end in its particles, as "Ana de la" does.
 pub fn as_given(terms: [Term]) -> List<Division> {
+  claim result.size > 0 and result.all(parts => parts.size == terms.size)
+
   start = particles_start(terms, terms.size, 0)
   all_given = List.filled(terms.size, Part.given)
   if start == terms.size { return [all_given] }
@@ -68,6 +73,7 @@ pub fn is_lone_family(core: [Term]) -> Bool {
 
 fn given_first(core: [Term], doubles: Frequency) -> List<Division> {
   require core.size > 1
+  claim result.size > 0 and result.all(parts => parts.size == core.size)
 
   as_names = family_starts(core, doubles)
     .map(start => { List.filled(start, Part.given) + as_family(core[start..]) })
@@ -80,6 +86,7 @@ fn given_first(core: [Term], doubles: Frequency) -> List<Division> {
 // Where the family name or its particles may start, when given names come before it.
 fn family_starts(core: [Term], doubles: Frequency) -> List<Size> {
   require core.size > 1
+  claim result.size > 0 and result.all(start => start < core.size)
 
   last_word = core.size - 1
   single = particles_start(core, last_word, 1)
@@ -102,6 +109,7 @@ fn family_starts(core: [Term], doubles: Frequency) -> List<Size> {
 
 fn family_first(core: [Term], doubles: Frequency) -> List<Division> {
   require core.size > 1
+  claim result.size > 0 and result.all(parts => parts.size == core.size)
 
   particles = opening_particles(core)
   single = particles + 1
@@ -119,6 +127,7 @@ fn family_first(core: [Term], doubles: Frequency) -> List<Division> {
 
 fn family_then_given(core: [Term], end: Size) -> List<Division> {
   require 0 < end <= core.size
+  claim result.size > 0 and result.all(parts => parts.size == core.size)
 
   family = as_family(core[..end])
   as_given(core[end..]).map(given => family + given)
@@ -126,6 +135,8 @@ fn family_then_given(core: [Term], end: Size) -> List<Division> {
 
 // The reading of "Smith JA" and "Smith J. A." in which the initials follow the family name.
 pub fn initials_last(core: [Term]) -> List<Division> {
+  claim result.all(parts => parts.size == core.size)
+
   // In a name that's all in capitals, a short word is no likelier to be initials than any other.
   is_mixed_case = core.any(term => spelling.has_lower_case(term.text))
   first = core.find_where(term => {
@@ -164,6 +175,7 @@ fn weigh_particles(
 // How many particles the terms start with, not counting the last term.
 pub fn opening_particles(terms: [Term]) -> Size {
   require terms.size > 0
+  claim result < terms.size
 
   terms[..terms.size - 1].find_where(term => not term.listed.particle) else (terms.size - 1)
 }
@@ -171,6 +183,7 @@ pub fn opening_particles(terms: [Term]) -> Size {
 // Where the particles that end at `end` start, looking no further back than `lowest`.
 fn particles_start(terms: [Term], end: Size, lowest: Size) -> Size {
   require lowest <= end <= terms.size
+  claim lowest <= result <= end
 
   var start = end
   while start > lowest and terms[start - 1].listed.particle { start -= 1 }

@@ -14,6 +14,8 @@ pub data Labeling { parts: List<Part>, is_inverted: Bool = false }
 // a short name's capitals be given names first.
 pub fn readings(terms: [Term], conventions: Conventions) -> List<List<Part>> {
   require terms.size > 0
+  claim result.size == labelings(terms, conventions).size
+  claim result.all(parts => parts.size == terms.size)
 
   var found = labelings(terms, conventions).map(labeling => labeling.parts)
   if ShortName.of(terms) is some(short) and not short.is_numbered {
@@ -27,6 +29,8 @@ pub fn readings(terms: [Term], conventions: Conventions) -> List<List<Part>> {
 // "Okoro JR, Ben Carl". There are none if the terms can't be one name.
 pub fn labelings(terms: [Term], conventions: Conventions) -> List<Labeling> {
   require terms.size > 0
+  claim result.all(labeling => labeling.parts.size == terms.size)
+  claim if is_plain_name(terms) { result.size > 0 }
 
   if terms[1..].any(term => term.gap == :semicolon) { return [] }
 
@@ -54,6 +58,8 @@ pub fn is_personal(term: Term) -> Bool {
 // the name. All the others have to be titles or suffixes.
 fn as_person(terms: [Term], conventions: Conventions) -> List<Labeling> {
   require terms.size > 0
+  claim result.all(labeling => labeling.parts.size == terms.size)
+  claim if has_only_trailers(terms) { result.size > 0 }
 
   head = terms[..piece_end(terms, 0)]
   tail = terms[head.size..]
@@ -89,6 +95,9 @@ fn as_person(terms: [Term], conventions: Conventions) -> List<Labeling> {
 // Where the piece that starts at `start` ends.
 pub fn piece_end(terms: [Term], start: Size) -> Size {
   require start < terms.size
+  claim start < result <= terms.size
+  claim result == terms.size or terms[result].gap != :space
+  claim every at in start + 1..result { terms[at].gap == :space }
 
   after = terms[start + 1..]
   start + 1 + (after.find_where(term => term.gap != :space) else after.size)
@@ -98,6 +107,7 @@ pub fn piece_end(terms: [Term], start: Size) -> Size {
 // tail that starts at `given_start`.
 fn as_inverted(head: [Term], tail: [Term], given_start: Size) -> List<Labeling> {
   require head.size > 0, given_start < tail.size
+  claim result.all(labeling => labeling.parts.size == head.size + tail.size)
 
   given_end = piece_end(tail, given_start)
   if not tail[given_end..].all(is_affix) { return [] }
@@ -112,6 +122,7 @@ fn as_inverted(head: [Term], tail: [Term], given_start: Size) -> List<Labeling> 
 // What comes before an inverting comma. It's none if there are initials, as in "J. Smith, K. Lee".
 fn family_piece(terms: [Term]) -> List<Part>? {
   require terms.size > 0
+  claim if result is some(parts) { parts.size == terms.size }
 
   edges = Edges.of(terms)
   core = edges.core(terms)
@@ -124,6 +135,7 @@ fn family_piece(terms: [Term]) -> List<Part>? {
 // What comes after an inverting comma.
 fn given_piece(terms: [Term]) -> List<List<Part>> {
   require terms.size > 0
+  claim result.all(parts => parts.size == terms.size)
 
   Edges.of(terms).choices(terms, spelling.is_initials, spelling.is_initials).flat_map(choice => {
     division.as_given(choice.core(terms)).map(core => choice.around(core))
@@ -133,6 +145,7 @@ fn given_piece(terms: [Term]) -> List<List<Part>> {
 // A name with no comma, such as "Dr. Ana de la Vega".
 fn as_direct(terms: [Term], conventions: Conventions) -> List<List<Part>> {
   require terms.size > 0
+  claim result.size > 0 and result.all(parts => parts.size == terms.size)
 
   edges = Edges.of(terms)
   lacks_given = division.is_lone_family(edges.core(terms))
@@ -169,6 +182,7 @@ data Edges { titles: Size, suffixes: Size }
 // Takes as many as it can, but leaves at least one term for the core.
 fn Edges.of(terms: [Term]) -> Edges {
   require terms.size > 0
+  claim result.titles + result.suffixes < terms.size
 
   last = terms.size - 1
   var titles = terms[..last].find_where(term => not term.listed.title) else last
@@ -192,6 +206,7 @@ fn Edges.choices(
   doubts_suffix: fn(Str) -> Bool,
 ) -> List<Edges> {
   require @titles + @suffixes < terms.size
+  claim result.size > 0 and result.all(edges => edges.titles + edges.suffixes < terms.size)
 
   var choices: List<Edges> = [self]
   if @titles > 0 and doubts_title(terms[@titles - 1].text) {
@@ -214,4 +229,19 @@ fn Edges.core(self, terms: [Term]) -> [Term] {
 
 fn Edges.around(self, core: Division) -> List<Part> {
   List.filled(@titles, Part.title) + core + List.filled(@suffixes, Part.suffix)
+}
+
+// The claims are written in terms of these definitions, which are never compiled.
+
+// Whether the terms are an organization, or a person with only titles and suffixes after any comma.
+pub spec fn is_plain_name(terms: [Term]) -> Bool {
+  (every at in 1..terms.size { terms[at].gap != :semicolon })
+    and ((any term in terms { term.listed.organization_word })
+      or (has_only_trailers(terms) and every term in terms { not term.listed.separator }))
+}
+
+spec fn has_only_trailers(terms: [Term]) -> Bool {
+  every comma in 1..terms.size {
+    every at in comma..terms.size { terms[comma].gap == :space or is_affix(terms[at]) }
+  }
 }

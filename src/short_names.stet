@@ -18,6 +18,7 @@ pub data ShortName {
 
 pub fn ShortName.of(terms: [Term]) -> ShortName? {
   require terms.size > 0
+  claim if result is some(short) { short.parts.size == terms.size }
 
   // This looks from the end, so that a name isn't read through again for each comma that it gains.
   if terms[1..].find_last_where(term => term.gap != :space) is not none { return none }
@@ -54,6 +55,8 @@ pub fn ends_in_initials(piece: [Term]) -> Bool {
 // Finds the separators that are really initials, as in "Smith AND, Lee KB". A short name has to
 // end at a comma, a semicolon or the end of the text for that, so "Smith AND Lee" has none.
 pub fn separators_as_initials(terms: [Term]) -> List<Size> {
+  claim result.all(at => at < terms.size)
+
   var found = List<Size>(), start = 0
   for end in 1..=terms.size {
     if end < terms.size and terms[end].gap == :space { continue }
@@ -65,6 +68,8 @@ pub fn separators_as_initials(terms: [Term]) -> List<Size> {
 }
 
 fn separator_as_initials(piece: [Term]) -> Size? {
+  claim if result is some(at) { at < piece.size }
+
   at = try piece.find_last_where(term => term.listed.separator)
   start =
     piece[..at].find_last_where(term => term.listed.separator).map(before => before + 1) else 0
@@ -83,5 +88,7 @@ fn may_be_name_word(term: Term) -> Bool {
 
 // Where the listed suffixes that the terms end with start.
 fn suffixes_start(terms: [Term]) -> Size {
+  claim result <= terms.size
+
   if terms.find_last_where(term => not term.listed.suffix) is some(at) { at + 1 } else { 0 }
 }
