@@ -233,6 +233,10 @@ fn Edges.around(self, core: Division) -> List<Part> {
 
 // The claims are written in terms of these definitions, which are never compiled.
 
+pub spec fn has_labeling(terms: [Term], conventions: Conventions) -> Bool {
+  terms.size > 0 and if labelings(terms, conventions) returns found { found.size > 0 }
+}
+
 // Whether the terms are an organization, or a person with only titles and suffixes after any comma.
 pub spec fn is_plain_name(terms: [Term]) -> Bool {
   (every at in 1..terms.size { terms[at].gap != :semicolon })

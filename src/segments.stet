@@ -27,8 +27,25 @@ pub spec fn has_only_separators(terms: [Term], start: Int, end: Int) -> Bool {
   0 <= start <= end <= terms.size and every at in start..end { terms[at].listed.separator }
 }
 
+// Whether the terms from `start` to `end` can be read as one name.
+pub spec fn is_name(terms: [Term], start: Int, end: Int, conventions: Conventions) -> Bool {
+  0 <= start < end <= terms.size and labels.has_labeling(terms[start..end], conventions)
+}
+
+spec fn is_plain_name(terms: [Term], span: Span) -> Bool {
+  span.end <= terms.size and labels.is_plain_name(terms[span.start..span.end])
+}
+
+// Whether the span has no separator, and only whitespace between its terms.
+pub spec fn is_piece(terms: [Term], span: Span) -> Bool {
+  span.end <= terms.size and every at in span.start..span.end {
+    not terms[at].listed.separator and (at == span.start or terms[at].gap == :space)
+  }
+}
+
 pub fn segments(terms: [Term], conventions: Conventions) -> List<Span> {
   claim is_cover(terms, result, 0, terms.size)
+  claim every span in result { is_name(terms, span.start, span.end, conventions) }
 
   trailed = with_trailers(terms, pieces(terms))
   joined = if conventions.commas == :within_names {
@@ -43,9 +60,13 @@ pub fn segments(terms: [Term], conventions: Conventions) -> List<Span> {
 // The runs of terms between commas, semicolons and separators.
 fn pieces(terms: [Term]) -> List<Span> {
   claim is_cover(terms, result, 0, terms.size)
+  claim every span in result { is_piece(terms, span) }
 
   var found = List<Span>()
   for at, term in terms {
+    invariant is_cover(terms, found, 0, at)
+    invariant every span in found { is_piece(terms, span) }
+
     if term.listed.separator { continue }
     piece = Span { start: at, end: at + 1 }
     is_joined = term.gap == :space and found.last() is some(last) and last.end == at
@@ -58,11 +79,14 @@ fn pieces(terms: [Term]) -> List<Span> {
 // Joins what can't start a name to the piece before it, as in "Okoro, Jr." and "Smith & Co.".
 fn with_trailers(terms: [Term], pieces: [Span]) -> List<Span> {
   proved require is_cover(terms, pieces, 0, terms.size)
+  proved require every piece in pieces { is_piece(terms, piece) }
   claim is_cover(terms, result, 0, terms.size)
+  claim every span in result { is_plain_name(terms, span) }
 
   var found = List<Span>()
   for at, piece in pieces {
     invariant is_cover(terms, found, 0, end_before(pieces, at, 0))
+    invariant every span in found { is_plain_name(terms, span) }
 
     add(edit found, piece, found.last() is some(last) and is_trailer(terms, last, piece))
   }
@@ -71,6 +95,11 @@ fn with_trailers(terms: [Term], pieces: [Span]) -> List<Span> {
 }
 
 fn is_trailer(terms: [Term], before: Span, piece: Span) -> Bool {
+  require before.end <= piece.start, piece.end <= terms.size
+  claim if result and is_plain_name(terms, before) and is_piece(terms, piece) {
+    is_plain_name(terms, Span { start: before.start, end: piece.end })
+  }
+
   words = terms[piece.start..piece.end]
   if words.all(term => term.listed.organization_word and term.text.ends_with(".")) {
     return terms[before.end..piece.start + 1].all(term => term.gap != :semicolon)
@@ -88,6 +117,8 @@ fn is_trailer(terms: [Term], before: Span, piece: Span) -> Bool {
 
 // Whether a comma stands between a short name and a piece that also ends in initials.
 pub fn are_two_people(terms: [Term], before: Span, after: Span) -> Bool {
+  require after.end <= terms.size
+
   words = terms[after.start..after.end]
   is_comma_between(terms, before, after)
     and ShortName.of(terms[before.start..before.end]) is not none
@@ -97,11 +128,22 @@ pub fn are_two_people(terms: [Term], before: Span, after: Span) -> Bool {
 // Joins each run of spans that commas hold together, if it can be one name.
 fn with_whole_names(terms: [Term], spans: [Span], conventions: Conventions) -> List<Span> {
   proved require is_cover(terms, spans, 0, terms.size)
+  proved require every span in spans { is_name(terms, span.start, span.end, conventions) }
   claim is_cover(terms, result, 0, terms.size)
+  claim every span in result { is_name(terms, span.start, span.end, conventions) }
 
   var found = List<Span>(), run_end = 0, is_one_name = false
   for at, span in spans {
     invariant is_cover(terms, found, 0, end_before(spans, at, 0))
+    invariant run_end <= spans.size and (at > 0 or run_end == 0)
+    invariant every i in 0..found.size - 1 {
+      is_name(terms, found[i].start, found[i].end, conventions)
+    }
+
+    invariant if found.last() is some(last) {
+      end = if at < run_end and is_one_name { spans[run_end - 1].end } else { last.end }
+      is_name(terms, last.start, end, conventions)
+    }
 
     is_in_run = at < run_end
     if not is_in_run {
@@ -117,6 +159,10 @@ fn with_whole_names(terms: [Term], spans: [Span], conventions: Conventions) -> L
 }
 
 fn comma_run_end(terms: [Term], spans: [Span], start: Size) -> Size {
+  require start < spans.size
+  proved require is_cover(terms, spans, 0, terms.size)
+  claim start < result <= spans.size and spans[start].start < spans[result - 1].end
+
   var end = start + 1
   while end < spans.size and is_comma_between(terms, spans[end - 1], spans[end]) { end += 1 }
   end
@@ -125,11 +171,14 @@ fn comma_run_end(terms: [Term], spans: [Span], start: Size) -> Size {
 // Joins initials to the family name before them, as in "Okoro, B. C.".
 fn with_initials(terms: [Term], spans: [Span], conventions: Conventions) -> List<Span> {
   proved require is_cover(terms, spans, 0, terms.size)
+  proved require every span in spans { is_name(terms, span.start, span.end, conventions) }
   claim is_cover(terms, result, 0, terms.size)
+  claim every span in result { is_name(terms, span.start, span.end, conventions) }
 
   var found = List<Span>()
   for at, span in spans {
     invariant is_cover(terms, found, 0, end_before(spans, at, 0))
+    invariant every each in found { is_name(terms, each.start, each.end, conventions) }
 
     words = terms[span.start..span.end]
     is_joined = words[..labels.piece_end(words, 0)].all(
@@ -147,11 +196,15 @@ fn with_initials(terms: [Term], spans: [Span], conventions: Conventions) -> List
 
 // Whether a comma, and no separator or semicolon, stands between two spans.
 fn is_comma_between(terms: [Term], before: Span, after: Span) -> Bool {
+  require after.end <= terms.size
+
   before.end == after.start and terms[after.start].gap == :comma
 }
 
 // Adds a span to the list, or else stretches the list's last span over it.
 fn add(edit spans: List<Span>, span: Span, is_joined: Bool) {
+  require spans.is_empty() or spans[spans.size - 1].end <= span.start
+
   if is_joined and spans.pop() is some(last) {
     spans.push(Span { start: last.start, end: span.end })
   } else {
