@@ -3,6 +3,8 @@
 
 pub module
 
+must not panic
+
 import ./src/conventions as stated
 import ./src/grouping
 import ./src/labels
@@ -43,6 +45,7 @@ pub fn Parser.new(take conventions: Conventions) -> Parser {
 // Returns a byline's names in the order that they're written.
 pub fn Parser.parse(self, byline: Str) -> List<Name> fails UnpairedBrace {
   claim fails == not is_paired(byline.bytes)
+  claim terminates
   claim if succeeds {
     grouping.is_reading(result, byline, tokenize(byline), @vocabulary.look_up(tokenize(byline)))
   }
@@ -61,6 +64,7 @@ pub fn Parser.parse(self, byline: Str) -> List<Name> fails UnpairedBrace {
 
 // Parses a text that's known to be one name, such as a field of a contact.
 pub fn Parser.parse_name(self, text: Str) -> Name fails UnpairedBrace | NotOneName {
+  claim terminates
   claim if succeeds { name.is_made_of(result, text, tokenize(text)) }
 
   words = tokenize(text)

@@ -17,21 +17,39 @@ const lone_word_cost = 4
 // This is more than a run's segments can cost by themselves, so it's never in the first reading.
 const two_people_cost = max_segments * lone_word_cost + 1
 
+type Cost = Int where 0 <= it <= two_people_cost
+
 // For each segment, the costs of the runs of one, two and three segments that start there. A run
 // that can't be a name has none.
-pub type Costs = List<[Int?; max_segments]>
+pub type Costs = List<[Cost?; max_segments]>
 
 // All that a cost may depend on.
 type Facts { terms: [Term], segments: [Span], conventions: read Conventions, has_semicolons: Bool }
+  claim segments.are_segments(@terms, @segments, @conventions)
 
-pub fn costs_of(terms: [Term], segments: [Span], conventions: Conventions) -> Costs {
-  claim result.size == segments.size
+pub fn costs_of(terms: [Term], spans: [Span], conventions: Conventions) -> Costs {
+  proved require segments.are_segments(terms, spans, conventions)
+  claim result.size == spans.size and every row in result { row[0] is not none }
+  claim every run: Span {
+    if is_allowed(result, run) { is_name(terms, spans, run, conventions) }
+  }
 
   has_semicolons = terms.any(term => term.gap == :semicolon)
-  facts = Facts { terms, segments, conventions, has_semicolons }
-  var costs: Costs = List.filled(segments.size, [none; max_segments])
-  for start in 0..segments.size {
-    for size in 1..=min(max_segments, segments.size - start) {
+  facts = Facts { terms, segments: spans, conventions, has_semicolons }
+  var costs: Costs = List.filled(spans.size, [none; max_segments])
+  for start in 0..spans.size {
+    invariant costs.size == spans.size and every i in 0..start { costs[i][0] is not none }
+    invariant every run: Span {
+      if is_allowed(costs, run) { is_name(terms, spans, run, conventions) }
+    }
+
+    for size in 1..min(max_segments, spans.size - start) + 1 {
+      invariant costs.size == spans.size and every i in 0..start { costs[i][0] is not none }
+      invariant size == 1 or costs[start][0] is not none
+      invariant every run: Span {
+        if is_allowed(costs, run) { is_name(terms, spans, run, conventions) }
+      }
+
       costs[start][size - 1] = facts.cost(Span { start, end: start + size })
     }
   }
@@ -39,7 +57,12 @@ pub fn costs_of(terms: [Term], segments: [Span], conventions: Conventions) -> Co
   costs
 }
 
-fn Facts.cost(self, run: Span) -> Int? {
+fn Facts.cost(self, run: Span) -> Cost? {
+  require run.end <= @segments.size, run.end - run.start <= max_segments
+  claim if run.end == run.start + 1 { result is not none }
+  claim if result is not none { is_name(@terms, @segments, run, @conventions) }
+
+  proof segments.spans_rise(@terms, @segments, run.end - 1)
   terms = @terms[@segments[run.start].start..@segments[run.end - 1].end]
   is_organization = terms.any(term => term.listed.organization_word)
   joins = run.end - run.start - 1
@@ -66,6 +89,8 @@ fn Facts.cost(self, run: Span) -> Int? {
 
 // "Dr. Vega, Dr. Okoro" is never one person.
 fn may_join_person(segments: [[Term]]) -> Bool {
+  proved require every terms in segments { terms.size > 0 }
+
   segments.count(terms => terms[0].listed.title and not terms.all(labels.is_affix)) <= 1
 }
 
@@ -108,15 +133,22 @@ fn oddness_of(terms: [Term], labeling: Labeling) -> Int {
 // is the longer.
 pub fn cheapest(costs: Costs, start: Size, end: Size) -> List<Span> {
   require start <= end <= costs.size
-  claim is_tiling(result, start, end)
+  proved require every row in costs { row[0] is not none }
+  claim is_tiling(result, start, end) and every run in result { is_allowed(costs, run) }
 
   // The least cost of the segments from each one on, and the size of the first run that gives it.
   count = end - start
   var totals = List.filled(count + 1, 0), sizes = List.filled(count, 1)
   for at in reverse 0..count {
     invariant sizes.size == count and every i, size in sizes { 1 <= size <= count - i }
+    invariant every i, size in sizes {
+      size <= max_segments and costs[start + i][size - 1] is not none
+    }
 
-    alone = costs[start + at][0] else panic("a segment can always be a name by itself")
+    invariant totals.size == count + 1
+      and every i, total in totals { 0 <= total <= (count - i) * two_people_cost }
+
+    alone = costs[start + at][0] else never
     totals[at] = alone + totals[at + 1]
     for size in 2..=min(max_segments, count - at) {
       if costs[start + at][size - 1] is some(cost) and cost + totals[at + size] <= totals[at] {
@@ -128,12 +160,28 @@ pub fn cheapest(costs: Costs, start: Size, end: Size) -> List<Span> {
 
   var runs = List<Span>(), next = start
   while next < end {
+    decreases end - next
+
     size = sizes[next - start]
     runs.push(Span { start: next, end: next + size })
     next += size
   }
 
   runs
+}
+
+// The claims are written in terms of these definitions, which are never compiled.
+
+pub spec fn is_allowed(costs: Costs, run: Span) -> Bool {
+  run.end <= costs.size
+    and run.end - run.start <= max_segments
+    and costs[run.start][run.end - run.start - 1] is not none
+}
+
+// Whether a run of the spans can be read as one name.
+pub spec fn is_name(terms: [Term], spans: [Span], run: Span, conventions: Conventions) -> Bool {
+  run.end <= spans.size
+    and segments.is_name(terms, spans[run.start].start, spans[run.end - 1].end, conventions)
 }
 
 // Whether the runs follow each other from `start` to `end`, with nothing between them.

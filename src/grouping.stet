@@ -5,11 +5,11 @@
 // another reading to the names that it overlaps.
 
 import ./conventions { Conventions }
-import ./costs { Costs, cheapest, costs_of, is_tiling, max_segments }
+import ./costs { Costs, cheapest, costs_of, is_allowed, is_name, is_tiling, max_segments }
 import ./labels
 import ./name { Name, OtherReading }
 import ./segments { Span }
-import ./tokens { Token }
+import ./tokens { Token, are_excerpts }
 import ./vocabulary { Term }
 
 type Byline {
@@ -19,9 +19,12 @@ type Byline {
   conventions: read Conventions,
   segments: List<Span>,
 }
+  claim @tokens.size == @terms.size and are_excerpts(@source, @tokens)
+  claim segments.is_cover(@terms, @segments, 0, @terms.size)
 
 pub fn names(source: Str, tokens: [Token], terms: [Term], conventions: Conventions) -> List<Name> {
   require tokens.size == terms.size
+  proved require are_excerpts(source, tokens)
   claim is_reading(result, source, tokens, terms)
   claim every at, token in tokens {
     terms[at].listed.separator or any found in result { name.has_word(found, token) }
@@ -50,8 +53,12 @@ pub fn names(source: Str, tokens: [Token], terms: [Term], conventions: Conventio
 
 fn Byline.name_with_regroupings(self, costs: Costs, chosen: [Span], at: Size) -> Name {
   require at < chosen.size
-  proved require segments.is_cover(@terms, @segments, 0, @terms.size)
   proved require costs.size == @segments.size and is_tiling(chosen, 0, costs.size)
+  proved require is_allowed(costs, chosen[at]) and every row in costs { row[0] is not none }
+  proved require every run: Span {
+    if is_allowed(costs, run) { @is_name(run) }
+  }
+
   claim name.is_made_of(result, @source, @tokens_of(chosen[at]))
   claim every other in result.other_readings {
     other.doubt != :grouping or any first in 0..=at {
@@ -77,9 +84,9 @@ fn Byline.name_with_regroupings(self, costs: Costs, chosen: [Span], at: Size) ->
 }
 
 fn Byline.names_of(self, runs: [Span]) -> List<Name> {
-  proved require segments.is_cover(@terms, @segments, 0, @terms.size)
   proved require runs.size > 0 and runs[runs.size - 1].end <= @segments.size
   proved require is_tiling(runs, runs[0].start, runs[runs.size - 1].end)
+  proved require every run in runs { @is_name(run) }
   claim is_reading_between(
     result,
     @source,
@@ -91,7 +98,7 @@ fn Byline.names_of(self, runs: [Span]) -> List<Name> {
 
   found = runs.map(run => @name(run))
   spec spans = runs.map(run => @span_of(run))
-  proof ends_rise(@terms, @segments, runs[runs.size - 1].end - 1)
+  proof segments.spans_rise(@terms, @segments, runs[runs.size - 1].end - 1)
   prove segments.is_cover(
     @terms,
     spans,
@@ -108,7 +115,11 @@ fn Byline.names_of(self, runs: [Span]) -> List<Name> {
 fn regroupings(costs: Costs, chosen: [Span], at: Size) -> List<List<Span>> {
   require at < chosen.size
   proved require is_tiling(chosen, 0, costs.size)
+  proved require every row in costs { row[0] is not none }
   claim every runs in result { is_regrouping(runs, chosen, at) }
+  claim every runs in result {
+    every run in runs { is_allowed(costs, run) }
+  }
 
   own = chosen[at]
   var found = List<List<Span>>()
@@ -131,6 +142,7 @@ fn regroupings(costs: Costs, chosen: [Span], at: Size) -> List<List<Span>> {
 }
 
 fn Byline.name(self, run: Span) -> Name {
+  proved require @is_name(run)
   claim name.is_made_of(result, @source, @tokens_of(run))
   claim every other in result.other_readings { other.doubt != :grouping }
 
@@ -141,15 +153,22 @@ fn Byline.name(self, run: Span) -> Name {
 
 // A run's tokens, with any separators that lie inside it.
 fn Byline.tokens_of(self, run: Span) -> [Token] {
+  require run.end <= @segments.size
+
   span = @span_of(run)
   @tokens[span.start..span.end]
 }
 
 fn Byline.span_of(self, run: Span) -> Span {
+  require run.end <= @segments.size
+
+  proof segments.spans_rise(@terms, @segments, run.end - 1)
   Span { start: @segments[run.start].start, end: @segments[run.end - 1].end }
 }
 
 // The claims are written in terms of these definitions, which are never compiled.
+
+spec fn Byline.is_name(self, run: Span) -> Bool { is_name(@terms, @segments, run, @conventions) }
 
 // Whether the names have each of the tokens once and in order, leaving out only separators, and
 // would still if any one of their other readings were taken.
@@ -211,14 +230,6 @@ spec fn is_regrouping(runs: [Span], chosen: [Span], at: Int) -> Bool {
   0 <= at < chosen.size and runs.size > 0 and any first in 0..=at {
     any last in at..chosen.size { is_tiling(runs, chosen[first].start, chosen[last].end) }
   }
-}
-
-// No segment ends after a later one does.
-proof fn ends_rise(terms: [Term], spans: [Span], last: Int) {
-  require segments.is_cover(terms, spans, 0, terms.size), 0 <= last < spans.size
-  claim every at in 0..=last { spans[at].end <= spans[last].end }
-
-  if last > 0 { ends_rise(terms, spans, last - 1) }
 }
 
 proof fn no_word_is_left_out(

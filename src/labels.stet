@@ -65,7 +65,7 @@ fn as_person(terms: [Term], conventions: Conventions) -> List<Labeling> {
   tail = terms[head.size..]
   if tail.find_where(term => not is_affix(term)) is some(at) {
     given_start = tail[..at + 1].find_last_where(term => term.gap != :space)
-      else panic("the tail starts after a comma")
+      else never  // The tail starts after a comma.
     return as_inverted(head, tail, given_start)
   }
 

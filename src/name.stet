@@ -2,7 +2,7 @@
 
 import unicode
 import ./conventions { Conventions }
-import ./tokens { Token }
+import ./tokens { Token, are_excerpts }
 
 pub type Part = title | given | particle | family | suffix | organization
 
@@ -63,6 +63,8 @@ pub fn with_readings(
   conventions: Conventions,
 ) -> Name {
   require tokens.size > 0, readings.size > 0
+  proved require are_excerpts(source, tokens)
+    and every parts in readings { parts.size == tokens.size }
   claim is_made_of(result, source, tokens)
   claim every other in result.other_readings { other.doubt != :grouping }
 
@@ -75,6 +77,8 @@ pub fn with_readings(
 }
 
 fn doubt_between(first: [Part], other: [Part]) -> Doubt {
+  require first.size == other.size
+
   if differ_in(:organization, first, other) { return :organization }
   if differ_in(:title, first, other) { return :title }
   if differ_in(:suffix, first, other) { return :suffix }
@@ -91,9 +95,7 @@ fn differ_in(part: Part, first: [Part], other: [Part]) -> Bool {
 
 fn build(source: Str, tokens: [Token], parts: [Part], conventions: Conventions) -> Name {
   require tokens.size > 0, parts.size == tokens.size
-  require tokens.all(
-    token => source.slice(token.start, token.start + token.text.size) == token.text
-  )
+  proved require are_excerpts(source, tokens)
   claim has_words(result, source, tokens) and result.other_readings.is_empty()
 
   words = List.filled_by(tokens.size, at => {

@@ -29,6 +29,10 @@ pub spec fn has_only_separators(terms: [Term], start: Int, end: Int) -> Bool {
 
 // Whether the terms from `start` to `end` can be read as one name.
 pub spec fn is_name(terms: [Term], start: Int, end: Int, conventions: Conventions) -> Bool {
+  opaque
+
+  claim if result { 0 <= start < end <= terms.size }
+
   0 <= start < end <= terms.size and labels.has_labeling(terms[start..end], conventions)
 }
 
@@ -43,9 +47,14 @@ pub spec fn is_piece(terms: [Term], span: Span) -> Bool {
   }
 }
 
+// Whether the spans cover the terms, and each can be read as one name.
+pub spec fn are_segments(terms: [Term], spans: [Span], conventions: Conventions) -> Bool {
+  is_cover(terms, spans, 0, terms.size)
+    and every span in spans { is_name(terms, span.start, span.end, conventions) }
+}
+
 pub fn segments(terms: [Term], conventions: Conventions) -> List<Span> {
-  claim is_cover(terms, result, 0, terms.size)
-  claim every span in result { is_name(terms, span.start, span.end, conventions) }
+  claim are_segments(terms, result, conventions)
 
   trailed = with_trailers(terms, pieces(terms))
   joined = if conventions.commas == :within_names {
@@ -127,10 +136,8 @@ pub fn are_two_people(terms: [Term], before: Span, after: Span) -> Bool {
 
 // Joins each run of spans that commas hold together, if it can be one name.
 fn with_whole_names(terms: [Term], spans: [Span], conventions: Conventions) -> List<Span> {
-  proved require is_cover(terms, spans, 0, terms.size)
-  proved require every span in spans { is_name(terms, span.start, span.end, conventions) }
-  claim is_cover(terms, result, 0, terms.size)
-  claim every span in result { is_name(terms, span.start, span.end, conventions) }
+  proved require are_segments(terms, spans, conventions)
+  claim are_segments(terms, result, conventions)
 
   var found = List<Span>(), run_end = 0, is_one_name = false
   for at, span in spans {
@@ -150,6 +157,9 @@ fn with_whole_names(terms: [Term], spans: [Span], conventions: Conventions) -> L
       run_end = comma_run_end(terms, spans, at)
       run = terms[span.start..spans[run_end - 1].end]
       is_one_name = not labels.labelings(run, conventions).is_empty()
+      prove if is_one_name {
+        is_name(terms, span.start, spans[run_end - 1].end, conventions)
+      }
     }
 
     add(edit found, span, is_in_run and is_one_name)
@@ -170,10 +180,8 @@ fn comma_run_end(terms: [Term], spans: [Span], start: Size) -> Size {
 
 // Joins initials to the family name before them, as in "Okoro, B. C.".
 fn with_initials(terms: [Term], spans: [Span], conventions: Conventions) -> List<Span> {
-  proved require is_cover(terms, spans, 0, terms.size)
-  proved require every span in spans { is_name(terms, span.start, span.end, conventions) }
-  claim is_cover(terms, result, 0, terms.size)
-  claim every span in result { is_name(terms, span.start, span.end, conventions) }
+  proved require are_segments(terms, spans, conventions)
+  claim are_segments(terms, result, conventions)
 
   var found = List<Span>()
   for at, span in spans {
@@ -210,4 +218,12 @@ fn add(edit spans: List<Span>, span: Span, is_joined: Bool) {
   } else {
     spans.push(span)
   }
+}
+
+// No span ends after a later one does.
+pub proof fn spans_rise(terms: [Term], spans: [Span], last: Int) {
+  require is_cover(terms, spans, 0, terms.size), 0 <= last < spans.size
+  claim every at in 0..=last { spans[at].end <= spans[last].end }
+
+  if last > 0 { spans_rise(terms, spans, last - 1) }
 }

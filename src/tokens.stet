@@ -20,7 +20,10 @@ UnpairedBrace is Shown {
 
 pub fn tokenize(text: Str) -> List<Token> fails UnpairedBrace {
   claim fails == not is_paired(text.bytes)
-  claim if succeeds { are_tokens(text, result, text.size) }
+  claim if succeeds {
+    are_tokens(text, result, text.size) and are_excerpts(text, result)
+  }
+
   claim if succeeds {
     every token in result { is_one_word(text, token.start, token.end()) }
   }
@@ -38,7 +41,8 @@ pub fn tokenize(text: Str) -> List<Token> fails UnpairedBrace {
   var tokens = List<Token>(), gap = Gap.space, at = 0
   while text.bytes.decode_char(at) is some((char, size)) {
     decreases text.size - at
-    invariant are_tokens(text, tokens, at)
+    invariant are_tokens(text, tokens, at) and are_excerpts(text, tokens)
+    invariant every token in tokens { token.start <= at }
     invariant every token in tokens { is_one_word(text, token.start, token.end()) }
     invariant every token in tokens { token.is_closing == closes_at(text, token.end()) }
     invariant every i, token in tokens {
@@ -65,13 +69,11 @@ pub fn tokenize(text: Str) -> List<Token> fails UnpairedBrace {
 
 fn token_end(text: Str, start: Size) -> Size fails UnpairedBrace {
   proved require text.is_boundary(start) and is_paired_up_to(text.bytes, start)
+  require text.bytes.decode_char(start) is some((char, _)) and gap_of(char) is none
   claim if fails { not is_paired(text.bytes) }
+  claim if succeeds { start < result <= text.size }
   claim if succeeds {
-    start <= result and text.is_boundary(result) and is_paired_up_to(text.bytes, result)
-  }
-
-  claim if succeeds and text.bytes.decode_char(start) is some((char, _)) and not is_mark(char) {
-    start < result
+    text.is_boundary(result) and is_paired_up_to(text.bytes, result)
   }
 
   claim if succeeds { is_one_word(text, start, result) }
@@ -164,6 +166,16 @@ pub spec fn are_tokens(text: Str, tokens: [Token], end: Int) -> Bool {
     is_whole_excerpt(text, token.text, token.start)
       and has_only_marks(text, end_before(tokens, i), token.start)
   }) and has_only_marks(text, end_before(tokens, tokens.size), end)
+}
+
+// Whether the tokens are in order, and each is what the text has between two characters.
+pub spec fn are_excerpts(text: Str, tokens: [Token]) -> Bool {
+  every at, token in tokens {
+    is_whole_excerpt(text, token.text, token.start)
+      and text.is_boundary(token.start)
+      and text.is_boundary(token.end())
+      and every earlier in 0..at { tokens[earlier].start <= token.start }
+  }
 }
 
 spec fn end_before(tokens: [Token], index: Int) -> Int {
