@@ -6,6 +6,7 @@ pub module
 must not panic
 
 import ./src/conventions as stated
+import ./src/costs { Plan }
 import ./src/grouping
 import ./src/labels
 import ./src/name
@@ -50,6 +51,18 @@ pub fn Parser.parse(self, byline: Str) -> List<Name> fails UnpairedBrace {
     grouping.is_reading(result, byline, tokenize(byline), @vocabulary.look_up(tokenize(byline)))
   }
 
+  claim if succeeds {
+    terms = @vocabulary.look_up(tokenize(byline))
+    grouping.follow_plan(
+      result,
+      byline,
+      tokenize(byline),
+      terms,
+      @conventions,
+      Plan.of(terms, @conventions),
+    )
+  }
+
   // A word that's in no name is part of a separator that the caller listed.
   claim if succeeds {
     every at, token in tokenize(byline) {
@@ -66,6 +79,9 @@ pub fn Parser.parse(self, byline: Str) -> List<Name> fails UnpairedBrace {
 pub fn Parser.parse_name(self, text: Str) -> Name fails UnpairedBrace | NotOneName {
   claim terminates
   claim if succeeds { name.is_made_of(result, text, tokenize(text)) }
+  claim if succeeds {
+    labels.is_labeled(result, @vocabulary.look_up(tokenize(text)), @conventions)
+  }
 
   words = tokenize(text)
   terms = @vocabulary.look_up(words)

@@ -23,11 +23,20 @@ type Cost = Int where 0 <= it <= two_people_cost
 // that can't be a name has none.
 pub type Costs = List<[Cost?; max_segments]>
 
+// How a byline is first read: each of the runs is one name.
+pub data Plan { segments: List<Span>, costs: Costs, runs: List<Span> }
+
+pub fn Plan.of(terms: [Term], conventions: Conventions) -> Plan {
+  spans = segments.segments(terms, conventions)
+  costs = costs_of(terms, spans, conventions)
+  Plan { runs: cheapest(costs, 0, costs.size), segments: spans, costs }
+}
+
 // All that a cost may depend on.
 type Facts { terms: [Term], segments: [Span], conventions: read Conventions, has_semicolons: Bool }
   claim segments.are_segments(@terms, @segments, @conventions)
 
-pub fn costs_of(terms: [Term], spans: [Span], conventions: Conventions) -> Costs {
+fn costs_of(terms: [Term], spans: [Span], conventions: Conventions) -> Costs {
   proved require segments.are_segments(terms, spans, conventions)
   claim result.size == spans.size and every row in result { row[0] is not none }
   claim every run: Span {

@@ -5,7 +5,7 @@
 // another reading to the names that it overlaps.
 
 import ./conventions { Conventions }
-import ./costs { Costs, cheapest, costs_of, is_allowed, is_name, is_tiling, max_segments }
+import ./costs { Costs, Plan, cheapest, is_allowed, is_name, is_tiling, max_segments }
 import ./labels
 import ./name { Name, OtherReading }
 import ./segments { Span }
@@ -17,7 +17,7 @@ type Byline {
   tokens: [Token],
   terms: [Term],
   conventions: read Conventions,
-  segments: List<Span>,
+  segments: [Span],
 }
   claim @tokens.size == @terms.size and are_excerpts(@source, @tokens)
   claim segments.is_cover(@terms, @segments, 0, @terms.size)
@@ -30,16 +30,12 @@ pub fn names(source: Str, tokens: [Token], terms: [Term], conventions: Conventio
     terms[at].listed.separator or any found in result { name.has_word(found, token) }
   }
 
-  byline = Byline {
-    source,
-    tokens,
-    terms,
-    conventions,
-    segments: segments.segments(terms, conventions),
-  }
+  claim follow_plan(result, source, tokens, terms, conventions, Plan.of(terms, conventions))
 
-  costs = costs_of(terms, byline.segments, conventions)
-  chosen = cheapest(costs, 0, costs.size)
+  plan = Plan.of(terms, conventions)
+  byline = Byline { source, tokens, terms, conventions, segments: plan.segments }
+  costs = plan.costs
+  chosen = plan.runs
   var found = List<Name>()
   for at in 0..chosen.size { found.push(byline.name_with_regroupings(costs, chosen, at)) }
 
@@ -60,6 +56,7 @@ fn Byline.name_with_regroupings(self, costs: Costs, chosen: [Span], at: Size) ->
   }
 
   claim name.is_made_of(result, @source, @tokens_of(chosen[at]))
+  claim labels.is_labeled(result, @terms_of(chosen[at]), @conventions)
   claim every other in result.other_readings {
     other.doubt != :grouping or any first in 0..=at {
       any last in at..chosen.size {
@@ -144,10 +141,10 @@ fn regroupings(costs: Costs, chosen: [Span], at: Size) -> List<List<Span>> {
 fn Byline.name(self, run: Span) -> Name {
   proved require @is_name(run)
   claim name.is_made_of(result, @source, @tokens_of(run))
+  claim labels.is_labeled(result, @terms_of(run), @conventions)
   claim every other in result.other_readings { other.doubt != :grouping }
 
-  span = @span_of(run)
-  readings = labels.readings(@terms[span.start..span.end], @conventions)
+  readings = labels.readings(@terms_of(run), @conventions)
   name.with_readings(@source, @tokens_of(run), readings, @conventions)
 }
 
@@ -157,6 +154,13 @@ fn Byline.tokens_of(self, run: Span) -> [Token] {
 
   span = @span_of(run)
   @tokens[span.start..span.end]
+}
+
+fn Byline.terms_of(self, run: Span) -> [Term] {
+  require run.end <= @segments.size
+
+  span = @span_of(run)
+  @terms[span.start..span.end]
 }
 
 fn Byline.span_of(self, run: Span) -> Span {
@@ -178,6 +182,44 @@ pub spec fn is_reading(names: [Name], source: Str, tokens: [Token], terms: [Term
       and are_at(names, source, tokens, spans)
       and regroupings_fit(names, source, tokens, terms, spans)
   }
+}
+
+// Whether each name has the words of its run, and all of their labelings.
+pub spec fn follow_plan(
+  names: [Name],
+  source: Str,
+  tokens: [Token],
+  terms: [Term],
+  conventions: Conventions,
+  plan: Plan,
+) -> Bool {
+  names.size == plan.runs.size and every at, run in plan.runs {
+    run.end <= plan.segments.size
+      and is_read_from(
+        names[at],
+        source,
+        tokens,
+        terms,
+        conventions,
+        plan.segments[run.start].start,
+        plan.segments[run.end - 1].end,
+      )
+  }
+}
+
+pub spec fn is_read_from(
+  found: Name,
+  source: Str,
+  tokens: [Token],
+  terms: [Term],
+  conventions: Conventions,
+  start: Int,
+  end: Int,
+) -> Bool {
+  0 <= start < end <= terms.size
+    and end <= tokens.size
+    and name.is_made_of(found, source, tokens[start..end])
+    and labels.is_labeled(found, terms[start..end], conventions)
 }
 
 spec fn are_at(names: [Name], source: Str, tokens: [Token], spans: [Span]) -> Bool {

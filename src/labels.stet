@@ -2,7 +2,7 @@
 
 import ./conventions { Conventions }
 import ./division { Division }
-import ./name { Part }
+import ./name { Name, Part }
 import ./short_names { ShortName }
 import ./spelling
 import ./vocabulary { Term }
@@ -235,6 +235,11 @@ fn Edges.around(self, core: Division) -> List<Part> {
 
 pub spec fn has_labeling(terms: [Term], conventions: Conventions) -> Bool {
   terms.size > 0 and if labelings(terms, conventions) returns found { found.size > 0 }
+}
+
+// Whether the name has each of the terms' readings, in order.
+pub spec fn is_labeled(found: Name, terms: [Term], conventions: Conventions) -> Bool {
+  terms.size > 0 and name.has_readings(found, readings(terms, conventions))
 }
 
 // Whether the terms are an organization, or a person with only titles and suffixes after any comma.

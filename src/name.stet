@@ -66,6 +66,7 @@ pub fn with_readings(
   proved require are_excerpts(source, tokens)
     and every parts in readings { parts.size == tokens.size }
   claim is_made_of(result, source, tokens)
+  claim has_readings(result, readings) and result.other_readings.size == readings.size - 1
   claim every other in result.other_readings { other.doubt != :grouping }
 
   other_readings = readings[1..].map(parts => OtherReading {
@@ -96,7 +97,9 @@ fn differ_in(part: Part, first: [Part], other: [Part]) -> Bool {
 fn build(source: Str, tokens: [Token], parts: [Part], conventions: Conventions) -> Name {
   require tokens.size > 0, parts.size == tokens.size
   proved require are_excerpts(source, tokens)
-  claim has_words(result, source, tokens) and result.other_readings.is_empty()
+  claim has_words(result, source, tokens)
+    and has_parts(result, parts)
+    and result.other_readings.is_empty()
 
   words = List.filled_by(tokens.size, at => {
     Word { text: tokens[at].text, start: tokens[at].start, part: parts[at] }
@@ -154,4 +157,24 @@ pub spec fn is_made_of(name: Name, source: Str, tokens: [Token]) -> Bool {
 
 pub spec fn has_word(name: Name, token: Token) -> Bool {
   any word in name.words { word.text == token.text and word.start == token.start }
+}
+
+pub spec fn has_parts(name: Name, parts: [Part]) -> Bool {
+  name.words.size == parts.size and every at, word in name.words { word.part == parts[at] }
+}
+
+// Whether the name is labeled as the first of the readings, and has the rest attached in order.
+// Any other reading that it has is about grouping.
+pub spec fn has_readings(name: Name, readings: [List<Part>]) -> Bool {
+  0 < readings.size <= name.other_readings.size + 1
+    and has_parts(name, readings[0])
+    and every at, other in name.other_readings {
+      if at + 1 < readings.size {
+        other.doubt != :grouping
+          and other.names.size == 1
+          and has_parts(other.names[0], readings[at + 1])
+      } else {
+        other.doubt == :grouping
+      }
+    }
 }
