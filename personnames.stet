@@ -78,6 +78,11 @@ pub fn Parser.parse(self, byline: Str) -> List<Name> fails UnpairedBrace {
 // Parses a text that's known to be one name, such as a field of a contact.
 pub fn Parser.parse_name(self, text: Str) -> Name fails UnpairedBrace | NotOneName {
   claim terminates
+  claim if is_paired(text.bytes) { never fails UnpairedBrace } else { fails UnpairedBrace }
+  claim if is_paired(text.bytes) and labels.is_plain_name(@vocabulary.look_up(tokenize(text))) {
+    succeeds
+  }
+
   claim if succeeds { name.is_made_of(result, text, tokenize(text)) }
   claim if succeeds {
     labels.is_labeled(result, @vocabulary.look_up(tokenize(text)), @conventions)

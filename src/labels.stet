@@ -16,6 +16,9 @@ pub fn readings(terms: [Term], conventions: Conventions) -> List<List<Part>> {
   require terms.size > 0
   claim result.size == labelings(terms, conventions).size
   claim result.all(parts => parts.size == terms.size)
+  claim if terms is [only] and not only.listed.separator {
+    result.size > 0 and result[0][0] is :family | :organization
+  }
 
   var found = labelings(terms, conventions).map(labeling => labeling.parts)
   if ShortName.of(terms) is some(short) and not short.is_numbered {
@@ -31,6 +34,7 @@ pub fn labelings(terms: [Term], conventions: Conventions) -> List<Labeling> {
   require terms.size > 0
   claim result.all(labeling => labeling.parts.size == terms.size)
   claim if is_plain_name(terms) { result.size > 0 }
+  claim if terms.size == 1 and result.size > 0 { result[0].parts[0] is :family | :organization }
 
   if terms[1..].any(term => term.gap == :semicolon) { return [] }
 
@@ -60,6 +64,7 @@ fn as_person(terms: [Term], conventions: Conventions) -> List<Labeling> {
   require terms.size > 0
   claim result.all(labeling => labeling.parts.size == terms.size)
   claim if has_only_trailers(terms) { result.size > 0 }
+  claim if terms.size == 1 { result[0].parts[0] == :family }
 
   head = terms[..piece_end(terms, 0)]
   tail = terms[head.size..]
@@ -146,6 +151,7 @@ fn given_piece(terms: [Term]) -> List<List<Part>> {
 fn as_direct(terms: [Term], conventions: Conventions) -> List<List<Part>> {
   require terms.size > 0
   claim result.size > 0 and result.all(parts => parts.size == terms.size)
+  claim if terms.size == 1 { result[0][0] == :family }
 
   edges = Edges.of(terms)
   lacks_given = division.is_lone_family(edges.core(terms))
@@ -244,7 +250,8 @@ pub spec fn is_labeled(found: Name, terms: [Term], conventions: Conventions) -> 
 
 // Whether the terms are an organization, or a person with only titles and suffixes after any comma.
 pub spec fn is_plain_name(terms: [Term]) -> Bool {
-  (every at in 1..terms.size { terms[at].gap != :semicolon })
+  terms.size > 0
+    and (every at in 1..terms.size { terms[at].gap != :semicolon })
     and ((any term in terms { term.listed.organization_word })
       or (has_only_trailers(terms) and every term in terms { not term.listed.separator }))
 }

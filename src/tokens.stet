@@ -254,3 +254,13 @@ proof fn one_character(text: Str, at: Int) {
     prove if width > 3 { depth_at(text.bytes, at + 4) == depth_at(text.bytes, at + 3) }
   }
 }
+
+pub proof fn one_word_is_one_token(word: Str) {
+  require word.size > 0, is_paired(word.bytes), every at in 0..word.size { not is_break(word, at) }
+  claim tokenize(word) is [only] and only.start == 0 and only.text == word
+
+  one_character(word, 0)
+  prove tokenize(word).size > 0
+  prove tokenize(word)[0].start == 0
+  prove tokenize(word)[0].end() == word.size
+}
