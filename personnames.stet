@@ -48,7 +48,13 @@ pub fn Parser.parse(self, byline: Str) -> List<Name> fails UnpairedBrace {
   claim fails == not is_paired(byline.bytes)
   claim terminates
   claim if succeeds {
-    grouping.is_reading(result, byline, tokenize(byline), @vocabulary.look_up(tokenize(byline)))
+    grouping.is_reading(
+      result,
+      byline,
+      tokenize(byline),
+      @vocabulary.look_up(tokenize(byline)),
+      @conventions,
+    )
   }
 
   claim if succeeds {
@@ -83,7 +89,7 @@ pub fn Parser.parse_name(self, text: Str) -> Name fails UnpairedBrace | NotOneNa
     succeeds
   }
 
-  claim if succeeds { name.is_made_of(result, text, tokenize(text)) }
+  claim if succeeds { name.is_made_of(result, text, tokenize(text), @conventions) }
   claim if succeeds {
     labels.is_labeled(result, @vocabulary.look_up(tokenize(text)), @conventions)
   }

@@ -14,6 +14,7 @@ pub type Division = List<Part>
 pub fn divisions(core: [Term], conventions: Conventions) -> List<Division> {
   require core.size > 0
   claim result.size > 0 and result.all(parts => parts.size == core.size)
+  claim every parts in result { name.is_person(parts) }
 
   if core.size == 1 { return [[:family]] }
   found = by_order(core, conventions)
@@ -29,6 +30,7 @@ pub fn divisions(core: [Term], conventions: Conventions) -> List<Division> {
 fn by_order(core: [Term], conventions: Conventions) -> List<Division> {
   require core.size > 1
   claim result.size > 0 and result.all(parts => parts.size == core.size)
+  claim every parts in result { name.is_person(parts) }
 
   doubles = conventions.double_family_names
 
@@ -46,7 +48,7 @@ fn by_order(core: [Term], conventions: Conventions) -> List<Division> {
 // A family name and the particles before it. The last word is never a particle, so "Le" is a name.
 pub fn as_family(terms: [Term]) -> Division {
   require terms.size > 0
-  claim result.size == terms.size
+  claim result.size == terms.size and name.is_person(result)
 
   particles = opening_particles(terms)
   List.filled(particles, Part.particle) + List.filled(terms.size - particles, Part.family)
@@ -55,6 +57,7 @@ pub fn as_family(terms: [Term]) -> Division {
 // Given names that follow their family name, and may end in its particles, as "Ana de la" does.
 pub fn as_given(terms: [Term]) -> List<Division> {
   claim result.size > 0 and result.all(parts => parts.size == terms.size)
+  claim every parts in result { name.is_person(parts) }
 
   start = particles_start(terms, terms.size, 0)
   all_given = List.filled(terms.size, Part.given)
@@ -74,6 +77,7 @@ pub fn is_lone_family(core: [Term]) -> Bool {
 fn given_first(core: [Term], doubles: Frequency) -> List<Division> {
   require core.size > 1
   claim result.size > 0 and result.all(parts => parts.size == core.size)
+  claim every parts in result { name.is_person(parts) }
 
   as_names = family_starts(core, doubles)
     .map(start => { List.filled(start, Part.given) + as_family(core[start..]) })
@@ -110,6 +114,7 @@ fn family_starts(core: [Term], doubles: Frequency) -> List<Size> {
 fn family_first(core: [Term], doubles: Frequency) -> List<Division> {
   require core.size > 1
   claim result.size > 0 and result.all(parts => parts.size == core.size)
+  claim every parts in result { name.is_person(parts) }
 
   particles = opening_particles(core)
   single = particles + 1
@@ -128,6 +133,7 @@ fn family_first(core: [Term], doubles: Frequency) -> List<Division> {
 fn family_then_given(core: [Term], end: Size) -> List<Division> {
   require 0 < end <= core.size
   claim result.size > 0 and result.all(parts => parts.size == core.size)
+  claim every parts in result { name.is_person(parts) }
 
   family = as_family(core[..end])
   as_given(core[end..]).map(given => family + given)
@@ -136,6 +142,7 @@ fn family_then_given(core: [Term], end: Size) -> List<Division> {
 // The reading of "Smith JA" and "Smith J. A." in which the initials follow the family name.
 pub fn initials_last(core: [Term]) -> List<Division> {
   claim result.all(parts => parts.size == core.size)
+  claim every parts in result { name.is_person(parts) }
 
   // In a name that's all in capitals, a short word is no likelier to be initials than any other.
   is_mixed_case = core.any(term => spelling.has_lower_case(term.text))

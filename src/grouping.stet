@@ -25,7 +25,7 @@ type Byline {
 pub fn names(source: Str, tokens: [Token], terms: [Term], conventions: Conventions) -> List<Name> {
   require tokens.size == terms.size
   proved require are_excerpts(source, tokens)
-  claim is_reading(result, source, tokens, terms)
+  claim is_reading(result, source, tokens, terms, conventions)
   claim every at, token in tokens {
     terms[at].listed.separator or any found in result { name.has_word(found, token) }
   }
@@ -41,9 +41,9 @@ pub fn names(source: Str, tokens: [Token], terms: [Term], conventions: Conventio
 
   spec spans = chosen.map(run => byline.span_of(run))
   prove segments.is_cover(terms, spans, 0, terms.size)
-  prove are_at(found, source, tokens, spans)
-  prove regroupings_fit(found, source, tokens, terms, spans)
-  proof no_word_is_left_out(found, source, tokens, terms, spans)
+  prove are_at(found, source, tokens, spans, conventions)
+  prove regroupings_fit(found, source, tokens, terms, spans, conventions)
+  proof no_word_is_left_out(found, source, tokens, terms, spans, conventions)
   found
 }
 
@@ -55,7 +55,7 @@ fn Byline.name_with_regroupings(self, costs: Costs, chosen: [Span], at: Size) ->
     if is_allowed(costs, run) { @is_name(run) }
   }
 
-  claim name.is_made_of(result, @source, @tokens_of(chosen[at]))
+  claim name.is_made_of(result, @source, @tokens_of(chosen[at]), @conventions)
   claim labels.is_labeled(result, @terms_of(chosen[at]), @conventions)
   claim every other in result.other_readings {
     other.doubt != :grouping or any first in 0..=at {
@@ -67,6 +67,7 @@ fn Byline.name_with_regroupings(self, costs: Costs, chosen: [Span], at: Size) ->
           @terms,
           @segments[chosen[first].start].start,
           @segments[chosen[last].end - 1].end,
+          @conventions,
         )
       }
     }
@@ -91,6 +92,7 @@ fn Byline.names_of(self, runs: [Span]) -> List<Name> {
     @terms,
     @segments[runs[0].start].start,
     @segments[runs[runs.size - 1].end - 1].end,
+    @conventions,
   )
 
   found = runs.map(run => @name(run))
@@ -102,7 +104,7 @@ fn Byline.names_of(self, runs: [Span]) -> List<Name> {
     @segments[runs[0].start].start,
     @segments[runs[runs.size - 1].end - 1].end,
   )
-  prove are_at(found, @source, @tokens, spans)
+  prove are_at(found, @source, @tokens, spans, @conventions)
   found
 }
 
@@ -140,7 +142,7 @@ fn regroupings(costs: Costs, chosen: [Span], at: Size) -> List<List<Span>> {
 
 fn Byline.name(self, run: Span) -> Name {
   proved require @is_name(run)
-  claim name.is_made_of(result, @source, @tokens_of(run))
+  claim name.is_made_of(result, @source, @tokens_of(run), @conventions)
   claim labels.is_labeled(result, @terms_of(run), @conventions)
   claim every other in result.other_readings { other.doubt != :grouping }
 
@@ -176,11 +178,17 @@ spec fn Byline.is_name(self, run: Span) -> Bool { is_name(@terms, @segments, run
 
 // Whether the names have each of the tokens once and in order, leaving out only separators, and
 // would still if any one of their other readings were taken.
-pub spec fn is_reading(names: [Name], source: Str, tokens: [Token], terms: [Term]) -> Bool {
+pub spec fn is_reading(
+  names: [Name],
+  source: Str,
+  tokens: [Token],
+  terms: [Term],
+  conventions: Conventions,
+) -> Bool {
   any spans: List<Span> {
     segments.is_cover(terms, spans, 0, terms.size)
-      and are_at(names, source, tokens, spans)
-      and regroupings_fit(names, source, tokens, terms, spans)
+      and are_at(names, source, tokens, spans, conventions)
+      and regroupings_fit(names, source, tokens, terms, spans, conventions)
   }
 }
 
@@ -218,13 +226,20 @@ pub spec fn is_read_from(
 ) -> Bool {
   0 <= start < end <= terms.size
     and end <= tokens.size
-    and name.is_made_of(found, source, tokens[start..end])
+    and name.is_made_of(found, source, tokens[start..end], conventions)
     and labels.is_labeled(found, terms[start..end], conventions)
 }
 
-spec fn are_at(names: [Name], source: Str, tokens: [Token], spans: [Span]) -> Bool {
+spec fn are_at(
+  names: [Name],
+  source: Str,
+  tokens: [Token],
+  spans: [Span],
+  conventions: Conventions,
+) -> Bool {
   names.size == spans.size and every at, span in spans {
-    span.end <= tokens.size and name.is_made_of(names[at], source, tokens[span.start..span.end])
+    span.end <= tokens.size
+      and name.is_made_of(names[at], source, tokens[span.start..span.end], conventions)
   }
 }
 
@@ -235,6 +250,7 @@ spec fn regroupings_fit(
   tokens: [Token],
   terms: [Term],
   spans: [Span],
+  conventions: Conventions,
 ) -> Bool {
   names.size == spans.size and every at, own in names {
     every other in own.other_readings {
@@ -247,6 +263,7 @@ spec fn regroupings_fit(
             terms,
             spans[first].start,
             spans[last].end,
+            conventions,
           )
         }
       }
@@ -261,10 +278,12 @@ spec fn is_reading_between(
   terms: [Term],
   start: Int,
   end: Int,
+  conventions: Conventions,
 ) -> Bool {
   opaque
   any spans: List<Span> {
-    segments.is_cover(terms, spans, start, end) and are_at(names, source, tokens, spans)
+    segments.is_cover(terms, spans, start, end)
+      and are_at(names, source, tokens, spans, conventions)
   }
 }
 
@@ -280,10 +299,11 @@ proof fn no_word_is_left_out(
   tokens: [Token],
   terms: [Term],
   spans: [Span],
+  conventions: Conventions,
 ) {
   require tokens.size == terms.size,
     segments.is_cover(terms, spans, 0, terms.size),
-    are_at(names, source, tokens, spans)
+    are_at(names, source, tokens, spans, conventions)
   claim every at, token in tokens {
     terms[at].listed.separator or any found in names { name.has_word(found, token) }
   }

@@ -16,6 +16,7 @@ pub fn readings(terms: [Term], conventions: Conventions) -> List<List<Part>> {
   require terms.size > 0
   claim result.size == labelings(terms, conventions).size
   claim result.all(parts => parts.size == terms.size)
+  claim every parts in result { name.is_unmixed(parts) }
   claim if terms is [only] and not only.listed.separator {
     result.size > 0 and result[0][0] is :family | :organization
   }
@@ -33,6 +34,7 @@ pub fn readings(terms: [Term], conventions: Conventions) -> List<List<Part>> {
 pub fn labelings(terms: [Term], conventions: Conventions) -> List<Labeling> {
   require terms.size > 0
   claim result.all(labeling => labeling.parts.size == terms.size)
+  claim every labeling in result { name.is_unmixed(labeling.parts) }
   claim if is_plain_name(terms) { result.size > 0 }
   claim if terms.size == 1 and result.size > 0 { result[0].parts[0] is :family | :organization }
 
@@ -63,6 +65,7 @@ pub fn is_personal(term: Term) -> Bool {
 fn as_person(terms: [Term], conventions: Conventions) -> List<Labeling> {
   require terms.size > 0
   claim result.all(labeling => labeling.parts.size == terms.size)
+  claim every labeling in result { name.is_person(labeling.parts) }
   claim if has_only_trailers(terms) { result.size > 0 }
   claim if terms.size == 1 { result[0].parts[0] == :family }
 
@@ -113,6 +116,7 @@ pub fn piece_end(terms: [Term], start: Size) -> Size {
 fn as_inverted(head: [Term], tail: [Term], given_start: Size) -> List<Labeling> {
   require head.size > 0, given_start < tail.size
   claim result.all(labeling => labeling.parts.size == head.size + tail.size)
+  claim every labeling in result { name.is_person(labeling.parts) }
 
   given_end = piece_end(tail, given_start)
   if not tail[given_end..].all(is_affix) { return [] }
@@ -127,7 +131,7 @@ fn as_inverted(head: [Term], tail: [Term], given_start: Size) -> List<Labeling> 
 // What comes before an inverting comma. It's none if there are initials, as in "J. Smith, K. Lee".
 fn family_piece(terms: [Term]) -> List<Part>? {
   require terms.size > 0
-  claim if result is some(parts) { parts.size == terms.size }
+  claim if result is some(parts) { parts.size == terms.size and name.is_person(parts) }
 
   edges = Edges.of(terms)
   core = edges.core(terms)
@@ -141,6 +145,7 @@ fn family_piece(terms: [Term]) -> List<Part>? {
 fn given_piece(terms: [Term]) -> List<List<Part>> {
   require terms.size > 0
   claim result.all(parts => parts.size == terms.size)
+  claim every parts in result { name.is_person(parts) }
 
   Edges.of(terms).choices(terms, spelling.is_initials, spelling.is_initials).flat_map(choice => {
     division.as_given(choice.core(terms)).map(core => choice.around(core))
@@ -151,6 +156,7 @@ fn given_piece(terms: [Term]) -> List<List<Part>> {
 fn as_direct(terms: [Term], conventions: Conventions) -> List<List<Part>> {
   require terms.size > 0
   claim result.size > 0 and result.all(parts => parts.size == terms.size)
+  claim every parts in result { name.is_person(parts) }
   claim if terms.size == 1 { result[0][0] == :family }
 
   edges = Edges.of(terms)
@@ -171,6 +177,8 @@ fn as_direct(terms: [Term], conventions: Conventions) -> List<List<Part>> {
 }
 
 fn as_affixes(terms: [Term]) -> List<Part> {
+  claim result.size == terms.size and name.is_person(result)
+
   terms.map(term => if term.listed.suffix { Part.suffix } else { Part.title })
 }
 

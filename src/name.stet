@@ -50,6 +50,12 @@ pub fn Name.is_doubtful(self) -> Bool { not @other_readings.is_empty() }
 // The words of one part, joined by spaces, or an organization's whole text with its commas. It's
 // empty if the name has no such part.
 pub fn Name.part(self, part: Part) -> Text {
+  claim if part == :organization and any word in @words { word.part == part } {
+    result == @text
+  } else {
+    result.bytes == words_of(@words, part)
+  }
+
   if part == :organization and @is_organization() { @text } else { joined(@words, part) }
 }
 
@@ -64,8 +70,8 @@ pub fn with_readings(
 ) -> Name {
   require tokens.size > 0, readings.size > 0
   proved require are_excerpts(source, tokens)
-    and every parts in readings { parts.size == tokens.size }
-  claim is_made_of(result, source, tokens)
+    and every parts in readings { parts.size == tokens.size and is_unmixed(parts) }
+  claim is_made_of(result, source, tokens, conventions)
   claim has_readings(result, readings) and result.other_readings.size == readings.size - 1
   claim every other in result.other_readings { other.doubt != :grouping }
 
@@ -96,10 +102,9 @@ fn differ_in(part: Part, first: [Part], other: [Part]) -> Bool {
 
 fn build(source: Str, tokens: [Token], parts: [Part], conventions: Conventions) -> Name {
   require tokens.size > 0, parts.size == tokens.size
-  proved require are_excerpts(source, tokens)
-  claim has_words(result, source, tokens)
-    and has_parts(result, parts)
-    and result.other_readings.is_empty()
+  proved require are_excerpts(source, tokens) and is_unmixed(parts)
+  claim is_built_from(result, source, tokens, conventions)
+  claim has_parts(result, parts) and result.other_readings.is_empty()
 
   words = List.filled_by(tokens.size, at => {
     Word { text: tokens[at].text, start: tokens[at].start, part: parts[at] }
@@ -112,6 +117,8 @@ fn build(source: Str, tokens: [Token], parts: [Part], conventions: Conventions) 
 }
 
 fn sort_form(text: Str, words: [Word], conventions: Conventions) -> Text {
+  claim is_sort_form(result, text, words, conventions)
+
   family = joined(words, :family)
   if family.is_empty() { return tidied(text) }
 
@@ -123,10 +130,15 @@ fn sort_form(text: Str, words: [Word], conventions: Conventions) -> Text {
     [family, "{given} {particles}", joined(words, :suffix)]
   }
 
+  spec three = (fields[0], fields[1], fields[2])
+  prove three.2.bytes == words_of(words, :suffix)
   fields.map(field => tidied(field)).filter(field => not field.is_empty()).join(", ")
 }
 
 fn joined(words: [Word], part: Part) -> Text {
+  claim result.bytes == words_of(words, part)
+
+  proof words_are_joined(words, part)
   words.filter(word => word.part == part).map(word => word.text).join(" ")
 }
 
@@ -147,12 +159,30 @@ pub spec fn has_words(name: Name, source: Str, tokens: [Token]) -> Bool {
     and name.text.bytes == source.bytes[name.start..last.start + last.text.size]
 }
 
+// Whether it also has the right sorting form, and is all organization or all person. Otherwise
+// `part` would give a word twice.
+spec fn is_built_from(name: Name, source: Str, tokens: [Token], conventions: Conventions) -> Bool {
+  has_words(name, source, tokens)
+    and is_sort_form(name.sort_form, name.text, name.words, conventions)
+    and every word in name.words {
+      (word.part == :organization) == (name.words[0].part == :organization)
+    }
+}
+
 // Whether that's true of each other way to label the name, too.
-pub spec fn is_made_of(name: Name, source: Str, tokens: [Token]) -> Bool {
-  has_words(name, source, tokens) and every other in name.other_readings {
+pub spec fn is_made_of(name: Name, source: Str, tokens: [Token], conventions: Conventions) -> Bool {
+  is_built_from(name, source, tokens, conventions) and every other in name.other_readings {
     other.doubt == :grouping
-      or (other.names.size == 1 and has_words(other.names[0], source, tokens))
+      or (other.names.size == 1 and is_built_from(other.names[0], source, tokens, conventions))
   }
+}
+
+pub spec fn is_unmixed(parts: [Part]) -> Bool {
+  (every part in parts { part == :organization }) or is_person(parts)
+}
+
+pub spec fn is_person(parts: [Part]) -> Bool {
+  every part in parts { part != :organization }
 }
 
 pub spec fn has_word(name: Name, token: Token) -> Bool {
@@ -177,4 +207,46 @@ pub spec fn has_readings(name: Name, readings: [List<Part>]) -> Bool {
         other.doubt == :grouping
       }
     }
+}
+
+// Each word that has this part, once and in order, with a space between each two.
+pub spec fn words_of(words: [Word], part: Part) -> [u8] {
+  last = words.last() else return []
+  earlier = words[..words.size - 1]
+  if last.part != part { return words_of(earlier, part) }
+  if earlier.any(word => word.part == part) {
+    words_of(earlier, part) + " " + last.text.bytes
+  } else {
+    last.text.bytes
+  }
+}
+
+// Whether `form` is "Family, Given particles, Suffixes" or "particles Family, Given, Suffixes", as
+// the conventions ask. With no family name, it's the name's whole text.
+spec fn is_sort_form(form: Str, text: Str, words: [Word], conventions: Conventions) -> Bool {
+  opaque
+  family = words_of(words, :family)
+  given = words_of(words, :given)
+  particles = words_of(words, :particle)
+  if family.is_empty() { return form == tidied(text) }
+
+  first = if conventions.sorts_under_particle { particles + " " + family } else { family }
+  second = if conventions.sorts_under_particle { given } else { given + " " + particles }
+  any fields: (Text, Text, Text) {
+    fields.0.bytes == first
+      and fields.1.bytes == second
+      and fields.2.bytes == words_of(words, :suffix)
+      and form.bytes == with_comma(with_comma(tidied(fields.0), tidied(fields.1)), tidied(fields.2))
+  }
+}
+
+spec fn with_comma(before: [u8], after: [u8]) -> [u8] {
+  if before.is_empty() or after.is_empty() { before + after } else { before + ", " + after }
+}
+
+proof fn words_are_joined(words: [Word], part: Part) {
+  claim words_of(words, part)
+    == words.filter(word => word.part == part).map(word => word.text.bytes).join(" ")
+
+  if words.size > 0 { words_are_joined(words[..words.size - 1], part) }
 }

@@ -33,3 +33,8 @@ test "an organization sorts as it's written" {
   name = named("Acme,\n Inc.", [:organization, :organization])
   expect name.is_organization() and name.sort_form == "Acme, Inc."
 }
+
+test "tidying drops only braces and whitespace" (text: Text) {
+  letters = text.char_list().filter(char => not char.is_space() and char is not '{' | '}')
+  expect tidied(text).char_list().filter(char => char != ' ') == letters
+}

@@ -18,7 +18,9 @@ pub data ShortName {
 
 pub fn ShortName.of(terms: [Term]) -> ShortName? {
   require terms.size > 0
-  claim if result is some(short) { short.parts.size == terms.size }
+  claim if result is some(short) {
+    short.parts.size == terms.size and name.is_person(short.parts)
+  }
 
   // This looks from the end, so that a name isn't read through again for each comma that it gains.
   if terms[1..].find_last_where(term => term.gap != :space) is not none { return none }

@@ -1,7 +1,6 @@
 // The rules about short names in NOTES.md, on generated citations and lists of suffixes.
 
 import personnames { Conventions, Frequency, Name, Order, Parser }
-import ./helpers { described }
 
 table Particles | text: Str {
   bare          | ""

@@ -1,9 +1,8 @@
 // The rules in NOTES.md, on generated bylines and conventions.
 
 import personnames {
-  Commas, Conventions, Frequency, Name, NotOneName, Order, Parser, UnpairedBrace,
+  Commas, Conventions, Frequency, Name, NotOneName, Order, Parser, Part, UnpairedBrace,
 }
-import unicode
 import ./helpers { usual }
 
 // One word of each kind that the parser tells apart.
@@ -60,6 +59,52 @@ fn placed_words(names: [Name]) -> List<(Int, Text)> {
     .filter(((_, text)) => not is_separator(text))
 }
 
+// The text of each part, found by dealing the words out one at a time.
+fn expected_parts(name: Name) -> List<Text> {
+  var texts = Part.all.map(_ => "".repeat(0))
+  for word in name.words {
+    edit text = texts[Int(word.part)]
+    text.add(if text.is_empty() { word.text } else { " {word.text}" })
+  }
+
+  if name.is_organization() { texts[Int(Part.organization)] = name.text }
+  texts
+}
+
+// The text without its braces, and with one space between its words.
+fn evened(text: Str) -> Text {
+  var out = "", is_after_space = false
+  for char in text.chars {
+    if char.is_space() {
+      is_after_space = not out.is_empty()
+    } else if char is not '{' | '}' {
+      if is_after_space { out.add(" ") }
+      out.push_char(char)
+      is_after_space = false
+    }
+  }
+
+  out
+}
+
+fn expect_sort_forms(names: [Name], sorts_under_particle: Bool) {
+  for name in names {
+    [_, given, particles, family, suffixes, _] =
+      expected_parts(name)[..] else panic("there are six parts")
+    fields: List<Text> = if family.is_empty() {
+      [name.text]
+    } else if sorts_under_particle {
+      ["{particles} {family}", given, suffixes]
+    } else {
+      [family, "{given} {particles}", suffixes]
+    }
+
+    expect name.sort_form
+      == fields.map(field => evened(field)).filter(field => field != "").join(", ")
+    for other in name.other_readings { expect_sort_forms(other.names, sorts_under_particle) }
+  }
+}
+
 fn expect_faithful(byline: Str, name: Name) {
   expect byline.slice(name.start, name.end()) == name.text
   expect name.start == name.words[0].start
@@ -68,13 +113,9 @@ fn expect_faithful(byline: Str, name: Name) {
     expect byline.slice(word.start, word.start + word.text.size) == word.text
     expect not byline[word.start + word.text.size..].starts_with(".")
     expect (word.part == :organization) == name.is_organization()
-    expect name.part(word.part).contains(word.text)
-    if word.part != :title {
-      // The sorting form leaves out braces, and evens out the whitespace inside them.
-      bare = unicode.words(word.text.replace(`{`, "").replace(`}`, "")).join(" ")
-      expect name.sort_form.contains(bare)
-    }
   }
+
+  expect Part.all.map(part => name.part(part)) == expected_parts(name)
 
   for other in name.other_readings {
     for each in other.names { expect_faithful(byline, each) }
@@ -85,7 +126,7 @@ fn expect_faithful(byline: Str, name: Name) {
   }
 }
 
-fn expect_rules(parser: Parser, items: [(Joint, Sample)]) {
+fn expect_rules(parser: Parser, items: [(Joint, Sample)], sorts_under_particle: Bool = false) {
   var byline = "", expected = List<(Int, Text)>()
   for (joint, sample) in items {
     byline.add(joint.text)
@@ -95,6 +136,7 @@ fn expect_rules(parser: Parser, items: [(Joint, Sample)]) {
 
   names = parser.parse(byline)
   expect placed_words(names) == expected
+  expect_sort_forms(names, sorts_under_particle)
   for name in names {
     expect_faithful(byline, name)
     expect name.is_organization() or name.words.any(word => word.part == :family)
@@ -113,7 +155,7 @@ test "every word comes back once, unchanged and unsplit" (
   style: Style,
   items: List<(Joint, Sample)>,
 ) {
-  expect_rules(style.parser(), items)
+  expect_rules(style.parser(), items, style.sorts_under_particle)
 }
 
 test "that holds of long names too" (style: Style, items: List<(Bool, Sample)>) {
@@ -122,6 +164,7 @@ test "that holds of long names too" (style: Style, items: List<(Bool, Sample)>) 
     items.map(((is_comma, sample)) => {
       (if is_comma { Joint.comma } else { Joint.space }, sample)
     }),
+    style.sorts_under_particle,
   )
 }
 
@@ -152,7 +195,9 @@ test "a byline is refused only for its braces" (style: Style, byline: Text) {
   }
 
   if is_paired and depth == 0 {
-    for name in style.parser().parse(byline) { expect_faithful(byline, name) }
+    names = style.parser().parse(byline)
+    for name in names { expect_faithful(byline, name) }
+    expect_sort_forms(names, style.sorts_under_particle)
   } else {
     expect style.parser().parse(byline) fails UnpairedBrace { .. }
   }
@@ -186,13 +231,14 @@ fn as_one_name(parser: Parser, text: Str) -> List<Name> {
   [parser.parse_name(text)] catch NotOneName(_) { [] }
 }
 
-fn expect_read_alike(parser: Parser, closed: Str, open: Str) {
+fn expect_read_alike(parser: Parser, closed: Str, open: Str, sorts_under_particle: Bool = false) {
   names = parser.parse(closed)
   expect outline(names) == outline(parser.parse(open))
 
   one = as_one_name(parser, closed)
   expect outline(one) == outline(as_one_name(parser, open))
   for name in names + one { expect_faithful(closed, name) }
+  expect_sort_forms(names + one, sorts_under_particle)
 }
 
 // What ends at a semicolon or the end of a byline. Its last two words are `word` and `capitals`.
@@ -207,7 +253,7 @@ test "closing periods never change how a byline is read" (style: Style, clauses:
     open.push(text)
   }
 
-  expect_read_alike(style.parser(), closed.join("; "), open.join("; "))
+  expect_read_alike(style.parser(), closed.join("; "), open.join("; "), style.sorts_under_particle)
 }
 
 test "that holds of every word and capitals, in each place that they may close" {
