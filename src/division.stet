@@ -182,7 +182,8 @@ fn weigh_particles(
 // How many particles the terms start with, not counting the last term.
 pub fn opening_particles(terms: [Term]) -> Size {
   require terms.size > 0
-  claim result < terms.size
+  claim result < terms.size and every at in 0..result { terms[at].listed.particle }
+  claim result == terms.size - 1 or not terms[result].listed.particle
 
   terms[..terms.size - 1].find_where(term => not term.listed.particle) else (terms.size - 1)
 }

@@ -3,7 +3,7 @@
 import ./conventions { Conventions }
 import ./division { Division }
 import ./name { Name, Part }
-import ./short_names { ShortName }
+import ./short_names { ShortName, has_initials_at, is_short_name }
 import ./spelling
 import ./vocabulary { Term }
 
@@ -19,6 +19,12 @@ pub fn readings(terms: [Term], conventions: Conventions) -> List<List<Part>> {
   claim every parts in result { name.is_unmixed(parts) }
   claim if terms is [only] and not only.listed.separator {
     result.size > 0 and result[0][0] is :family | :organization
+  }
+
+  claim every at in 1..terms.size {
+    if is_short_name(terms, at) {
+      any parts in result { has_initials_at(parts, at) }
+    }
   }
 
   var found = labelings(terms, conventions).map(labeling => labeling.parts)
@@ -37,6 +43,11 @@ pub fn labelings(terms: [Term], conventions: Conventions) -> List<Labeling> {
   claim every labeling in result { name.is_unmixed(labeling.parts) }
   claim if is_plain_name(terms) { result.size > 0 }
   claim if terms.size == 1 and result.size > 0 { result[0].parts[0] is :family | :organization }
+  claim every at in 1..terms.size {
+    if is_short_name(terms, at) {
+      any labeling in result { has_initials_at(labeling.parts, at) }
+    }
+  }
 
   if terms[1..].any(term => term.gap == :semicolon) { return [] }
 

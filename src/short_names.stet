@@ -19,7 +19,11 @@ pub data ShortName {
 pub fn ShortName.of(terms: [Term]) -> ShortName? {
   require terms.size > 0
   claim if result is some(short) {
-    short.parts.size == terms.size and name.is_person(short.parts)
+    short.parts.size == terms.size > 1 and name.is_person(short.parts)
+  }
+
+  claim every at in 1..terms.size {
+    if is_short_name(terms, at) { result is some(short) and has_initials_at(short.parts, at) }
   }
 
   // This looks from the end, so that a name isn't read through again for each comma that it gains.
@@ -27,6 +31,8 @@ pub fn ShortName.of(terms: [Term]) -> ShortName? {
 
   particles = division.opening_particles(terms)
   for at in max(suffixes_start(terms) - 1, 1)..min(particles + 2, terms.size) {
+    invariant every earlier in 1..at { not has_short_form(terms, earlier) }
+
     family = terms[at - 1]
     capitals = terms[at]
     if not (spelling.has_lower_case(family.text) and may_be_name_word(family)) { continue }
@@ -90,7 +96,39 @@ fn may_be_name_word(term: Term) -> Bool {
 
 // Where the listed suffixes that the terms end with start.
 fn suffixes_start(terms: [Term]) -> Size {
-  claim result <= terms.size
+  claim result <= terms.size and every at in result..terms.size { terms[at].listed.suffix }
+  claim result == 0 or not terms[result - 1].listed.suffix
 
   if terms.find_last_where(term => not term.listed.suffix) is some(at) { at + 1 } else { 0 }
+}
+
+// The claims are written in terms of these definitions, which are never compiled.
+
+// Whether the terms are a short name whose capitals are at `at`, as README.md defines one.
+pub spec fn is_short_name(terms: [Term], at: Int) -> Bool {
+  has_short_form(terms, at)
+    and (every earlier in 1..at { not has_short_form(terms, earlier) })
+    and (every i in 1..terms.size { terms[i].gap == :space })
+    and (every term in terms { not term.listed.separator })
+    and not terms[at].text.has('.')
+    and (not terms[0].listed.title or (at == 1 and terms[at].listed.suffix))
+}
+
+// Any particles, a family name, the capitals at `at`, and any suffixes.
+spec fn has_short_form(terms: [Term], at: Int) -> Bool {
+  0 < at < terms.size
+    and (every i in 0..at - 1 { terms[i].listed.particle })
+    and spelling.has_lower_case(terms[at - 1].text)
+    and may_be_name_word(terms[at - 1])
+    and spelling.is_short_capitals(terms[at].text)
+    and every i in at + 1..terms.size { terms[i].listed.suffix }
+}
+
+// Whether these are the parts of the person whose initials are at `at`.
+pub spec fn has_initials_at(parts: [Part], at: Int) -> Bool {
+  0 < at < parts.size
+    and (every i in 0..at - 1 { parts[i] == :particle })
+    and parts[at - 1] == :family
+    and parts[at] == :given
+    and every i in at + 1..parts.size { parts[i] == :suffix }
 }
