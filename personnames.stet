@@ -58,6 +58,10 @@ pub fn Parser.parse(self, byline: Str) -> List<Name> fails UnpairedBrace {
   }
 
   claim if succeeds {
+    Plan.of(@vocabulary.look_up(tokenize(byline)), @conventions) returns _
+  }
+
+  claim if succeeds {
     terms = @vocabulary.look_up(tokenize(byline))
     grouping.follow_plan(
       result,

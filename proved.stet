@@ -1,10 +1,12 @@
 // The rules in NOTES.md that are about a kind of text, or that compare two calls.
 
 import ./personnames { Conventions, Name, Parser, Part }
+import ./src/costs { Plan, is_tiling }
 import ./src/labels
 import ./src/name { has_parts }
+import ./src/segments { Span, is_citation }
 import ./src/short_names { has_initials_at, is_short_name }
-import ./src/tokens { is_break, is_paired, tokenize }
+import ./src/tokens { Token, is_break, is_paired, tokenize }
 import ./src/vocabulary { Term, Vocabulary, is_in_phrase }
 
 // Rule 4. A text with no whitespace, comma or semicolon outside braces is one name, unless it's a
@@ -25,6 +27,50 @@ spec fn is_just(name: Name, word: Str) -> Bool {
     and only.part is :family | :organization
 }
 
+// Rule 7. There's one more name than there are commas.
+pub proof fn no_cited_author_vanishes(conventions: Conventions, byline: Str) {
+  require is_paired(byline.bytes), conventions.commas != :within_names
+  require is_citation(Vocabulary(conventions).look_up(tokenize(byline))), tokenize(byline).size > 0
+  claim Parser(conventions).parse(byline).size
+    == 1 + tokenize(byline)[1..].count(token => token.gap == :comma)
+
+  words = tokenize(byline)
+  terms = Vocabulary(conventions).look_up(words)
+  plan = Plan.of(terms, conventions)
+  prove Parser(conventions).parse(byline).size == plan.runs.size
+  prove every at, run in plan.runs { run.start == at } by {
+    runs_are_segments(plan.runs, plan.segments.size, at)
+  }
+
+  prove plan.runs.size == plan.segments.size
+  commas_are_counted(words, terms, plan.segments, plan.segments.size - 1)
+}
+
+proof fn runs_are_segments(runs: [Span], count: Int, at: Int) {
+  require is_tiling(runs, 0, count),
+    0 <= at < runs.size,
+    every run in runs { run.end == run.start + 1 }
+  claim runs[at].start == at
+
+  if at > 0 { runs_are_segments(runs, count, at - 1) }
+}
+
+proof fn commas_are_counted(words: [Token], terms: [Term], spans: [Span], last: Int) {
+  require words.size == terms.size, every at, term in terms { term.gap == words[at].gap }
+  require every term in terms { not term.listed.separator and term.gap != :semicolon }
+  require segments.is_cover(terms, spans, 0, terms.size),
+    segments.are_between_commas(terms, spans),
+    0 <= last < spans.size
+  claim words[1..spans[last].end].count(token => token.gap == :comma) == last
+
+  span = spans[last]
+  prove words[span.start + 1..span.end].count(token => token.gap == :comma) == 0
+  if last > 0 {
+    commas_are_counted(words, terms, spans, last - 1)
+    prove spans[last - 1].end == span.start
+  }
+}
+
 // Rule 8.
 pub proof fn a_short_name_may_be_a_person(conventions: Conventions, text: Str, at: Int) {
   require is_paired(text.bytes), is_short_name(Vocabulary(conventions).look_up(tokenize(text)), at)
@@ -33,6 +79,29 @@ pub proof fn a_short_name_may_be_a_person(conventions: Conventions, text: Str, a
   terms = Vocabulary(conventions).look_up(tokenize(text))
   prove labels.is_plain_name(terms)
   initials_are_returned(Parser(conventions).parse_name(text), terms, conventions, at)
+}
+
+// Rule 8, for each of a citation's names.
+pub proof fn each_cited_author_may_be_a_person(conventions: Conventions, byline: Str, index: Int) {
+  require is_paired(byline.bytes), conventions.commas != :within_names
+  require is_citation(Vocabulary(conventions).look_up(tokenize(byline)))
+  require 0 <= index < Parser(conventions).parse(byline).size
+  claim any at: Size {
+    may_have_initials_at(Parser(conventions).parse(byline)[index], at)
+  }
+
+  terms = Vocabulary(conventions).look_up(tokenize(byline))
+  plan = Plan.of(terms, conventions)
+  name = Parser(conventions).parse(byline)[index]
+  span = plan.segments[plan.runs[index].start]
+  prove segments.is_between_commas(terms, span.start, span.end)
+  short = terms[span.start..span.end]
+  prove short_names.is_short(short) and labels.is_labeled(name, short, conventions)
+  prove every at in 1..short.size {
+    if is_short_name(short, at) { may_have_initials_at(name, at) }
+  } by {
+    initials_are_returned(name, short, conventions, at)
+  }
 }
 
 // Whether one of the name's readings is the person whose initials are the word at `at`.

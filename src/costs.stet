@@ -27,6 +27,11 @@ pub type Costs = List<[Cost?; max_segments]>
 pub data Plan { segments: List<Span>, costs: Costs, runs: List<Span> }
 
 pub fn Plan.of(terms: [Term], conventions: Conventions) -> Plan {
+  claim if segments.is_citation(terms) and conventions.commas != :within_names {
+    segments.are_between_commas(terms, result.segments)
+      and every run in result.runs { run.end == run.start + 1 }
+  }
+
   spans = segments.segments(terms, conventions)
   costs = costs_of(terms, spans, conventions)
   Plan { runs: cheapest(costs, 0, costs.size), segments: spans, costs }
@@ -43,6 +48,10 @@ fn costs_of(terms: [Term], spans: [Span], conventions: Conventions) -> Costs {
     if is_allowed(result, run) { is_name(terms, spans, run, conventions) }
   }
 
+  claim if is_cited(terms, spans) {
+    every row in result { keeps_apart(row) }
+  }
+
   has_semicolons = terms.any(term => term.gap == :semicolon)
   facts = Facts { terms, segments: spans, conventions, has_semicolons }
   var costs: Costs = List.filled(spans.size, [none; max_segments])
@@ -52,11 +61,19 @@ fn costs_of(terms: [Term], spans: [Span], conventions: Conventions) -> Costs {
       if is_allowed(costs, run) { is_name(terms, spans, run, conventions) }
     }
 
+    invariant if is_cited(terms, spans) {
+      every row in costs { keeps_apart(row) }
+    }
+
     for size in 1..min(max_segments, spans.size - start) + 1 {
       invariant costs.size == spans.size and every i in 0..start { costs[i][0] is not none }
       invariant size == 1 or costs[start][0] is not none
       invariant every run: Span {
         if is_allowed(costs, run) { is_name(terms, spans, run, conventions) }
+      }
+
+      invariant if is_cited(terms, spans) {
+        every row in costs { keeps_apart(row) }
       }
 
       costs[start][size - 1] = facts.cost(Span { start, end: start + size })
@@ -70,6 +87,10 @@ fn Facts.cost(self, run: Span) -> Cost? {
   require run.end <= @segments.size, run.end - run.start <= max_segments
   claim if run.end == run.start + 1 { result is not none }
   claim if result is not none { is_name(@terms, @segments, run, @conventions) }
+  claim if result is some(cost) and run.end == run.start + 1 { cost <= lone_word_cost }
+  claim if result is some(cost) and run.end > run.start + 1 and is_cited(@terms, @segments) {
+    cost == two_people_cost
+  }
 
   proof segments.spans_rise(@terms, @segments, run.end - 1)
   terms = @terms[@segments[run.start].start..@segments[run.end - 1].end]
@@ -84,6 +105,10 @@ fn Facts.cost(self, run: Span) -> Cost? {
     }
 
     if not may_join { return none }
+  }
+
+  prove if joins > 0 and is_cited(@terms, @segments) {
+    segments.are_cited(@terms, @segments[run.start], @segments[run.start + 1])
   }
 
   found = labels.labelings(terms, @conventions)
@@ -144,6 +169,9 @@ pub fn cheapest(costs: Costs, start: Size, end: Size) -> List<Span> {
   require start <= end <= costs.size
   proved require every row in costs { row[0] is not none }
   claim is_tiling(result, start, end) and every run in result { is_allowed(costs, run) }
+  claim if (every row in costs { keeps_apart(row) }) {
+    every run in result { run.end == run.start + 1 }
+  }
 
   // The least cost of the segments from each one on, and the size of the first run that gives it.
   count = end - start
@@ -156,6 +184,10 @@ pub fn cheapest(costs: Costs, start: Size, end: Size) -> List<Span> {
 
     invariant totals.size == count + 1
       and every i, total in totals { 0 <= total <= (count - i) * two_people_cost }
+    invariant if (every row in costs { keeps_apart(row) }) {
+      (every size in sizes { size == 1 })
+        and every i in at..count { totals[i] <= totals[i + 1] + lone_word_cost }
+    }
 
     alone = costs[start + at][0] else never
     totals[at] = alone + totals[at + 1]
@@ -185,6 +217,20 @@ pub spec fn is_allowed(costs: Costs, run: Span) -> Bool {
   run.end <= costs.size
     and run.end - run.start <= max_segments
     and costs[run.start][run.end - run.start - 1] is not none
+}
+
+// Whether the spans are the short names of a citation.
+spec fn is_cited(terms: [Term], spans: [Span]) -> Bool {
+  segments.is_citation(terms) and segments.are_between_commas(terms, spans)
+}
+
+// Whether each run that starts at a segment costs more than its segments could by themselves.
+spec fn keeps_apart(row: [Cost?; max_segments]) -> Bool {
+  every at, entry in row {
+    if entry is some(cost) {
+      if at == 0 { cost <= lone_word_cost } else { cost == two_people_cost }
+    }
+  }
 }
 
 // Whether a run of the spans can be read as one name.

@@ -30,6 +30,7 @@ pub fn names(source: Str, tokens: [Token], terms: [Term], conventions: Conventio
     terms[at].listed.separator or any found in result { name.has_word(found, token) }
   }
 
+  claim Plan.of(terms, conventions) returns _
   claim follow_plan(result, source, tokens, terms, conventions, Plan.of(terms, conventions))
 
   plan = Plan.of(terms, conventions)

@@ -53,8 +53,42 @@ pub spec fn are_segments(terms: [Term], spans: [Span], conventions: Conventions)
     and every span in spans { is_name(terms, span.start, span.end, conventions) }
 }
 
+// Whether the terms are short names, with a comma between each two.
+pub spec fn is_citation(terms: [Term]) -> Bool {
+  (every term in terms { not term.listed.separator and term.gap != :semicolon })
+    and every start in 0..terms.size {
+      every end in start + 1..=terms.size {
+        if is_between_commas(terms, start, end) { short_names.is_short(terms[start..end]) }
+      }
+    }
+}
+
+// Whether the terms from `start` to `end` are all that two marks, or the text's ends, enclose.
+pub spec fn is_between_commas(terms: [Term], start: Int, end: Int) -> Bool {
+  0 <= start < end <= terms.size
+    and (start == 0 or terms[start].gap != :space)
+    and (end == terms.size or terms[end].gap != :space)
+    and every at in start + 1..end { terms[at].gap == :space }
+}
+
+pub spec fn are_between_commas(terms: [Term], spans: [Span]) -> Bool {
+  every span in spans { is_between_commas(terms, span.start, span.end) }
+}
+
+// Whether the spans are two short names, with a comma between them.
+pub spec fn are_cited(terms: [Term], before: Span, after: Span) -> Bool {
+  before.end == after.start
+    and after.end <= terms.size
+    and terms[after.start].gap == :comma
+    and short_names.is_short(terms[before.start..before.end])
+    and short_names.is_short(terms[after.start..after.end])
+}
+
 pub fn segments(terms: [Term], conventions: Conventions) -> List<Span> {
   claim are_segments(terms, result, conventions)
+  claim if is_citation(terms) and conventions.commas != :within_names {
+    are_between_commas(terms, result)
+  }
 
   trailed = with_trailers(terms, pieces(terms))
   joined = if conventions.commas == :within_names {
@@ -70,11 +104,18 @@ pub fn segments(terms: [Term], conventions: Conventions) -> List<Span> {
 fn pieces(terms: [Term]) -> List<Span> {
   claim is_cover(terms, result, 0, terms.size)
   claim every span in result { is_piece(terms, span) }
+  claim if (every term in terms { not term.listed.separator }) { are_between_commas(terms, result) }
 
   var found = List<Span>()
   for at, term in terms {
     invariant is_cover(terms, found, 0, at)
     invariant every span in found { is_piece(terms, span) }
+    invariant if (every each in terms { not each.listed.separator }) {
+      every span in found {
+        (span.start == 0 or terms[span.start].gap != :space)
+          and (span.end == at or terms[span.end].gap != :space)
+      }
+    }
 
     if term.listed.separator { continue }
     piece = Span { start: at, end: at + 1 }
@@ -91,11 +132,15 @@ fn with_trailers(terms: [Term], pieces: [Span]) -> List<Span> {
   proved require every piece in pieces { is_piece(terms, piece) }
   claim is_cover(terms, result, 0, terms.size)
   claim every span in result { is_plain_name(terms, span) }
+  claim if is_citation(terms) and are_between_commas(terms, pieces) {
+    are_between_commas(terms, result)
+  }
 
   var found = List<Span>()
   for at, piece in pieces {
     invariant is_cover(terms, found, 0, end_before(pieces, at, 0))
     invariant every span in found { is_plain_name(terms, span) }
+    invariant if is_citation(terms) and are_between_commas(terms, pieces) { found == pieces[..at] }
 
     add(edit found, piece, found.last() is some(last) and is_trailer(terms, last, piece))
   }
@@ -108,6 +153,8 @@ fn is_trailer(terms: [Term], before: Span, piece: Span) -> Bool {
   claim if result and is_plain_name(terms, before) and is_piece(terms, piece) {
     is_plain_name(terms, Span { start: before.start, end: piece.end })
   }
+
+  claim if are_cited(terms, before, piece) { not result }
 
   words = terms[piece.start..piece.end]
   if words.all(term => term.listed.organization_word and term.text.ends_with(".")) {
@@ -127,6 +174,7 @@ fn is_trailer(terms: [Term], before: Span, piece: Span) -> Bool {
 // Whether a comma stands between a short name and a piece that also ends in initials.
 pub fn are_two_people(terms: [Term], before: Span, after: Span) -> Bool {
   require after.end <= terms.size
+  claim if are_cited(terms, before, after) { result }
 
   words = terms[after.start..after.end]
   is_comma_between(terms, before, after)
@@ -182,11 +230,15 @@ fn comma_run_end(terms: [Term], spans: [Span], start: Size) -> Size {
 fn with_initials(terms: [Term], spans: [Span], conventions: Conventions) -> List<Span> {
   proved require are_segments(terms, spans, conventions)
   claim are_segments(terms, result, conventions)
+  claim if is_citation(terms) and are_between_commas(terms, spans) {
+    are_between_commas(terms, result)
+  }
 
   var found = List<Span>()
   for at, span in spans {
     invariant is_cover(terms, found, 0, end_before(spans, at, 0))
     invariant every each in found { is_name(terms, each.start, each.end, conventions) }
+    invariant if is_citation(terms) and are_between_commas(terms, spans) { found == spans[..at] }
 
     words = terms[span.start..span.end]
     is_joined = words[..labels.piece_end(words, 0)].all(

@@ -54,6 +54,8 @@ pub fn ShortName.of(terms: [Term]) -> ShortName? {
 // Whether a piece has a word of a name, and ends in what may be initials, perhaps with suffixes
 // after them. "Lee K. B." and "Ana Vega MD" do, but "B. C." and "PhD MD" don't.
 pub fn ends_in_initials(piece: [Term]) -> Bool {
+  claim if is_short(piece) { result }
+
   word = piece.find_where(may_be_name_word) else return false
   piece[max(suffixes_start(piece) - 1, word + 1)..].any(term => {
     spelling.is_initials(term.text) or spelling.is_short_capitals(term.text)
@@ -103,6 +105,10 @@ fn suffixes_start(terms: [Term]) -> Size {
 }
 
 // The claims are written in terms of these definitions, which are never compiled.
+
+pub spec fn is_short(terms: [Term]) -> Bool {
+  any at in 1..terms.size { is_short_name(terms, at) }
+}
 
 // Whether the terms are a short name whose capitals are at `at`, as README.md defines one.
 pub spec fn is_short_name(terms: [Term], at: Int) -> Bool {
