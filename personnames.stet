@@ -93,6 +93,11 @@ pub fn Parser.parse_name(self, text: Str) -> Name fails UnpairedBrace | NotOneNa
     succeeds
   }
 
+  claim if is_paired(text.bytes) {
+    terms = @vocabulary.look_up(tokenize(text))
+    succeeds == (terms.size > 0 and labels.readings(terms, @conventions).size > 0)
+  }
+
   claim if succeeds { name.is_made_of(result, text, tokenize(text), @conventions) }
   claim if succeeds {
     labels.is_labeled(result, @vocabulary.look_up(tokenize(text)), @conventions)

@@ -3,11 +3,11 @@
 import ./personnames { Conventions, Name, Parser, Part }
 import ./src/costs { Plan, is_tiling }
 import ./src/labels
-import ./src/name { has_parts }
+import ./src/name { has_parts, has_readings }
 import ./src/segments { Span, is_citation }
 import ./src/short_names { has_initials_at, is_short_name }
 import ./src/tokens { Token, is_break, is_paired, tokenize }
-import ./src/vocabulary { Term, Vocabulary, is_in_phrase }
+import ./src/vocabulary { Term, Vocabulary, differ_in_closing_periods, is_in_phrase }
 
 // Rule 4. A text with no whitespace, comma or semicolon outside braces is one name, unless it's a
 // listed separator.
@@ -124,5 +124,39 @@ proof fn initials_are_returned(name: Name, terms: [Term], conventions: Conventio
     prove if index > 0 {
       has_parts(name.other_readings[index - 1].names[0], readings[index])
     }
+  }
+}
+
+// Rule 9, but for the other readings that are about grouping.
+pub proof fn closing_periods_change_no_label(conventions: Conventions, closed: Str, open: Str) {
+  require is_paired(closed.bytes), is_paired(open.bytes)
+  require differ_in_closing_periods(
+    tokenize(closed),
+    tokenize(open),
+    Vocabulary(conventions).look_up(tokenize(closed)),
+  )
+  claim Parser(conventions).parse(closed).size == Parser(conventions).parse(open).size
+  claim every at, name in Parser(conventions).parse(closed) {
+    are_labeled_alike(name, Parser(conventions).parse(open)[at])
+  }
+
+  claim if Parser(conventions).parse_name(closed) returns name {
+    are_labeled_alike(name, Parser(conventions).parse_name(open))
+  }
+
+  claim if Parser(conventions).parse_name(open) succeeds {
+    Parser(conventions).parse_name(closed) succeeds
+  }
+
+  vocabulary.closing_periods_change_no_term(
+    Vocabulary(conventions),
+    tokenize(closed),
+    tokenize(open),
+  )
+}
+
+spec fn are_labeled_alike(one: Name, other: Name) -> Bool {
+  any readings: List<List<Part>> {
+    has_readings(one, readings) and has_readings(other, readings)
   }
 }

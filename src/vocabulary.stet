@@ -67,6 +67,12 @@ pub fn Vocabulary.look_up(self, tokens: [Token]) -> List<Term> {
     tokens[at].text.bytes == term.text.bytes + period.bytes and term.gap == tokens[at].gap
   }
 
+  // The lists are matched without closing periods.
+  claim @with_lists(unlisted_terms(tokens)) returns _
+  claim every at, term in result {
+    term.listed == @with_lists(unlisted_terms(tokens))[at].listed
+  }
+
   // Only a word of a listed phrase is a separator, and so may be left out of every name.
   claim every at, term in result {
     if term.listed.separator { is_in_phrase(tokens, at, @conventions.separators) }
@@ -229,4 +235,29 @@ spec fn is_key_of_phrase(keys: [Text], at: Int, phrases: [Text]) -> Bool {
       at < end <= keys.size and keys[start..end] == keys_of(phrase)
     }
   }
+}
+
+// Whether `open` is `closed` without some of its closing periods, given the terms of `closed`.
+pub spec fn differ_in_closing_periods(closed: [Token], open: [Token], terms: [Term]) -> Bool {
+  closed.size == open.size and every at, token in closed {
+    token.gap == open[at].gap
+      and token.is_closing == open[at].is_closing
+      and (token.text == open[at].text
+        or (has_closing_period(closed, terms, at)
+          and token.text.bytes == open[at].text.bytes + "."
+          and not open[at].text.ends_with(".")))
+  }
+}
+
+pub proof fn closing_periods_change_no_term(lists: Vocabulary, closed: [Token], open: [Token]) {
+  require differ_in_closing_periods(closed, open, lists.look_up(closed))
+  claim lists.look_up(closed) == lists.look_up(open)
+
+  prove every at in 0..closed.size { unlisted_terms(closed)[at] == unlisted_terms(open)[at] }
+  prove unlisted_terms(closed) == unlisted_terms(open)
+  prove every at in 0..closed.size {
+    lists.look_up(closed)[at].listed == lists.look_up(open)[at].listed
+  }
+
+  prove every at in 0..closed.size { lists.look_up(closed)[at] == lists.look_up(open)[at] }
 }
