@@ -15,9 +15,9 @@ const odd_ending_cost = 3
 const lone_word_cost = 4
 
 // This is more than a run's segments can cost by themselves, so it's never in the first reading.
-const two_people_cost = max_segments * lone_word_cost + 1
+const unlikely_cost = max_segments * lone_word_cost + 1
 
-type Cost = Int where 0 <= it <= two_people_cost
+type Cost = Int where 0 <= it <= unlikely_cost
 
 // For each segment, the costs of the runs of one, two and three segments that start there. A run
 // that can't be a name has none.
@@ -89,7 +89,7 @@ fn Facts.cost(self, run: Span) -> Cost? {
   claim if result is not none { is_name(@terms, @segments, run, @conventions) }
   claim if result is some(cost) and run.end == run.start + 1 { cost <= lone_word_cost }
   claim if result is some(cost) and run.end > run.start + 1 and is_cited(@terms, @segments) {
-    cost == two_people_cost
+    cost == unlikely_cost
   }
 
   proof segments.spans_rise(@terms, @segments, run.end - 1)
@@ -98,13 +98,19 @@ fn Facts.cost(self, run: Span) -> Cost? {
   joins = run.end - run.start - 1
   if joins > 0 {
     parts = @segments[run.start..run.end].map(segment => @terms[segment.start..segment.end])
-    may_join = if is_organization {
-      may_join_organization(parts)
-    } else {
-      @conventions.commas != :between_names and may_join_person(parts)
-    }
+    if not (is_organization and may_join_organization(parts)) {
+      if @conventions.commas == :between_names or not may_join_person(parts) { return none }
 
-    if not may_join { return none }
+      // "Church, George M." is unlikely to be one organization, but it may be one person.
+      if is_organization {
+        labelings = labels.labelings(terms, @conventions)
+        return if labelings.any(each => not each.parts.has(:organization)) {
+          unlikely_cost
+        } else {
+          none
+        }
+      }
+    }
   }
 
   prove if joins > 0 and is_cited(@terms, @segments) {
@@ -114,7 +120,7 @@ fn Facts.cost(self, run: Span) -> Cost? {
   found = labels.labelings(terms, @conventions)
   oddness = oddness_of(terms, try found.first())
   for at in run.start + 1..run.end {
-    if segments.are_two_people(@terms, @segments[at - 1], @segments[at]) { return two_people_cost }
+    if segments.are_two_people(@terms, @segments[at - 1], @segments[at]) { return unlikely_cost }
   }
 
   // Whoever writes semicolons between names probably keeps commas for use inside them.
@@ -183,7 +189,7 @@ pub fn cheapest(costs: Costs, start: Size, end: Size) -> List<Span> {
     }
 
     invariant totals.size == count + 1
-      and every i, total in totals { 0 <= total <= (count - i) * two_people_cost }
+      and every i, total in totals { 0 <= total <= (count - i) * unlikely_cost }
     invariant if (every row in costs { keeps_apart(row) }) {
       (every size in sizes { size == 1 })
         and every i in at..count { totals[i] <= totals[i + 1] + lone_word_cost }
@@ -228,7 +234,7 @@ spec fn is_cited(terms: [Term], spans: [Span]) -> Bool {
 spec fn keeps_apart(row: [Cost?; max_segments]) -> Bool {
   every at, entry in row {
     if entry is some(cost) {
-      if at == 0 { cost <= lone_word_cost } else { cost == two_people_cost }
+      if at == 0 { cost <= lone_word_cost } else { cost == unlikely_cost }
     }
   }
 }

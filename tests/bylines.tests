@@ -109,6 +109,15 @@ test "an organization's extent is doubtful" {
     == ["Ministry of Health and Human Services"]
 }
 
+test "an inverted name with an organization word may be one person" {
+  byline = each("Church, George C.", "Church, Dr. George", "Church, George, Jr.")
+  names = Parser(usual).parse(byline)
+  one = Parser(usual).parse_name(byline)
+  expect one.other_readings.map(other => other.doubt) == [:organization]
+  expect names.size == 2
+  expect names.all(name => name.other_readings.any(other => other.names == [one]))
+}
+
 test "a byline that has one reading isn't marked" {
   byline = each(
     "Okoro, B., Vega, A. M., Jr., & Tan, C.",
