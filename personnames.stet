@@ -45,32 +45,13 @@ pub fn Parser.new(take conventions: Conventions) -> Parser {
 
 // Returns a byline's names in the order that they're written.
 pub fn Parser.parse(self, byline: Str) -> List<Name> fails UnpairedBrace {
-  claim fails == not is_paired(byline.bytes)
   claim terminates
-  claim if succeeds {
-    grouping.is_reading(
-      result,
-      byline,
-      tokenize(byline),
-      @vocabulary.look_up(tokenize(byline)),
-      @conventions,
-    )
-  }
+  claim fails == not is_paired(byline.bytes)
 
+  // Each word but a separator comes back once and unchanged, in any reading.
   claim if succeeds {
-    Plan.of(@vocabulary.look_up(tokenize(byline)), @conventions) returns _
-  }
-
-  claim if succeeds {
-    terms = @vocabulary.look_up(tokenize(byline))
-    grouping.follow_plan(
-      result,
-      byline,
-      tokenize(byline),
-      terms,
-      @conventions,
-      Plan.of(terms, @conventions),
-    )
+    words = tokenize(byline)
+    grouping.is_reading(result, byline, words, @vocabulary.look_up(words), @conventions)
   }
 
   // A word that's in no name is part of a separator that the caller listed.
@@ -81,6 +62,17 @@ pub fn Parser.parse(self, byline: Str) -> List<Name> fails UnpairedBrace {
     }
   }
 
+  // The names and their labelings depend on the terms alone. The rules in proved.stet rest on this.
+  claim if succeeds {
+    Plan.of(@vocabulary.look_up(tokenize(byline)), @conventions) returns _
+  }
+
+  claim if succeeds {
+    words = tokenize(byline)
+    terms = @vocabulary.look_up(words)
+    grouping.follow_plan(result, byline, words, terms, @conventions, Plan.of(terms, @conventions))
+  }
+
   words = tokenize(byline)
   grouping.names(byline, words, @vocabulary.look_up(words), @conventions)
 }
@@ -89,15 +81,18 @@ pub fn Parser.parse(self, byline: Str) -> List<Name> fails UnpairedBrace {
 pub fn Parser.parse_name(self, text: Str) -> Name fails UnpairedBrace | NotOneName {
   claim terminates
   claim if is_paired(text.bytes) { never fails UnpairedBrace } else { fails UnpairedBrace }
-  claim if is_paired(text.bytes) and labels.is_plain_name(@vocabulary.look_up(tokenize(text))) {
-    succeeds
-  }
 
+  // It's refused only if it has no labeling, and a name that needs no inverting always has one.
   claim if is_paired(text.bytes) {
     terms = @vocabulary.look_up(tokenize(text))
     succeeds == (terms.size > 0 and labels.readings(terms, @conventions).size > 0)
   }
 
+  claim if is_paired(text.bytes) and labels.is_plain_name(@vocabulary.look_up(tokenize(text))) {
+    succeeds
+  }
+
+  // Each word comes back once and unchanged, with each labeling that was found.
   claim if succeeds { name.is_made_of(result, text, tokenize(text), @conventions) }
   claim if succeeds {
     labels.is_labeled(result, @vocabulary.look_up(tokenize(text)), @conventions)

@@ -86,9 +86,7 @@ pub proof fn each_cited_author_may_be_a_person(conventions: Conventions, byline:
   require is_paired(byline.bytes), conventions.commas != :within_names
   require is_citation(Vocabulary(conventions).look_up(tokenize(byline)))
   require 0 <= index < Parser(conventions).parse(byline).size
-  claim any at: Size {
-    may_have_initials_at(Parser(conventions).parse(byline)[index], at)
-  }
+  claim may_have_initials(Parser(conventions).parse(byline)[index])
 
   terms = Vocabulary(conventions).look_up(tokenize(byline))
   plan = Plan.of(terms, conventions)
@@ -97,10 +95,23 @@ pub proof fn each_cited_author_may_be_a_person(conventions: Conventions, byline:
   prove segments.is_between_commas(terms, span.start, span.end)
   short = terms[span.start..span.end]
   prove short_names.is_short(short) and labels.is_labeled(name, short, conventions)
-  prove every at in 1..short.size {
-    if is_short_name(short, at) { may_have_initials_at(name, at) }
+  some_initials_are_returned(name, short, conventions)
+}
+
+spec fn may_have_initials(name: Name) -> Bool {
+  opaque
+  any at in 1..name.words.size { may_have_initials_at(name, at) }
+}
+
+proof fn some_initials_are_returned(name: Name, terms: [Term], conventions: Conventions) {
+  require labels.is_labeled(name, terms, conventions), short_names.is_short(terms)
+  claim may_have_initials(name)
+
+  prove name.words.size == terms.size
+  prove every at in 1..terms.size {
+    if is_short_name(terms, at) { may_have_initials_at(name, at) }
   } by {
-    initials_are_returned(name, short, conventions, at)
+    initials_are_returned(name, terms, conventions, at)
   }
 }
 
