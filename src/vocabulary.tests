@@ -50,3 +50,21 @@ test "a term's text leaves out a closing period, and no other" {
       .map(((token, bare)) => (token.start, bare))
     == [(9, "KB")]
 }
+
+test "several words in braces are an organization if any entry says so" {
+  conventions = Conventions {
+    particles: ["du"],
+    titles: ["Corp."],
+    organization_words: ["Corp", "Trust Fund"],
+  }
+
+  organization = each(`{Acme Corp}`, `{Acme,Corp.}`, `{Trust Fund}`, `{The Trust Fund of Ohio}`)
+  expect found(organization, conventions) == organization
+  expect found(each(`{Corp}`, `{Acme Trust}`, `{Acme du Corp}s`, `{du Bois}`), conventions) == ""
+}
+
+test "each word of a listed separator is one, wherever it stands" {
+  conventions = Conventions { separators: ["with", "as told to", "/"] }
+  expect found("with Ana as told to Ben / Cy, WITH Di as told and Ed as told to", conventions)
+    == "with as told to / WITH as told to"
+}
