@@ -65,10 +65,7 @@ proof fn commas_are_counted(words: [Token], terms: [Term], spans: [Span], last: 
 
   span = spans[last]
   prove words[span.start + 1..span.end].count(token => token.gap == :comma) == 0
-  if last > 0 {
-    commas_are_counted(words, terms, spans, last - 1)
-    prove spans[last - 1].end == span.start
-  }
+  if last > 0 { commas_are_counted(words, terms, spans, last - 1) }
 }
 
 // Rule 8.
@@ -94,7 +91,6 @@ pub proof fn each_cited_author_may_be_a_person(conventions: Conventions, byline:
   span = plan.segments[plan.runs[index].start]
   prove segments.is_between_commas(terms, span.start, span.end)
   short = terms[span.start..span.end]
-  prove short_names.is_short(short) and labels.is_labeled(name, short, conventions)
   some_initials_are_returned(name, short, conventions)
 }
 
@@ -106,13 +102,6 @@ spec fn may_have_initials(name: Name) -> Bool {
 proof fn some_initials_are_returned(name: Name, terms: [Term], conventions: Conventions) {
   require labels.is_labeled(name, terms, conventions), short_names.is_short(terms)
   claim may_have_initials(name)
-
-  prove name.words.size == terms.size
-  prove every at in 1..terms.size {
-    if is_short_name(terms, at) { may_have_initials_at(name, at) }
-  } by {
-    initials_are_returned(name, terms, conventions, at)
-  }
 }
 
 // Whether one of the name's readings is the person whose initials are the word at `at`.
@@ -128,14 +117,6 @@ spec fn may_have_initials_at(name: Name, at: Int) -> Bool {
 proof fn initials_are_returned(name: Name, terms: [Term], conventions: Conventions, at: Int) {
   require labels.is_labeled(name, terms, conventions), is_short_name(terms, at)
   claim may_have_initials_at(name, at)
-
-  readings = labels.readings(terms, conventions)
-  prove any parts in readings { has_initials_at(parts, at) }
-  if readings.find_where(parts => has_initials_at(parts, at)) is some(index) {
-    prove if index > 0 {
-      has_parts(name.other_readings[index - 1].names[0], readings[index])
-    }
-  }
 }
 
 // Rule 9, but for the other readings that are about grouping.

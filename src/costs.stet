@@ -56,22 +56,12 @@ fn costs_of(terms: [Term], spans: [Span], conventions: Conventions) -> Costs {
   facts = Facts { terms, segments: spans, conventions, has_semicolons }
   var costs: Costs = List.filled(spans.size, [none; max_segments])
   for start in 0..spans.size {
-    invariant costs.size == spans.size and every i in 0..start { costs[i][0] is not none }
     invariant every run: Span {
       if is_allowed(costs, run) { is_name(terms, spans, run, conventions) }
     }
 
-    invariant if is_cited(terms, spans) {
-      every row in costs { keeps_apart(row) }
-    }
-
     for size in 1..min(max_segments, spans.size - start) + 1 {
-      invariant costs.size == spans.size and every i in 0..start { costs[i][0] is not none }
       invariant size == 1 or costs[start][0] is not none
-      invariant every run: Span {
-        if is_allowed(costs, run) { is_name(terms, spans, run, conventions) }
-      }
-
       invariant if is_cited(terms, spans) {
         every row in costs { keeps_apart(row) }
       }
@@ -188,8 +178,11 @@ pub fn cheapest(costs: Costs, start: Size, end: Size) -> List<Span> {
       size <= max_segments and costs[start + i][size - 1] is not none
     }
 
+    // No total overflows.
     invariant totals.size == count + 1
       and every i, total in totals { 0 <= total <= (count - i) * unlikely_cost }
+
+    // Taking a segment by itself adds so little that no unlikely run can do better.
     invariant if (every row in costs { keeps_apart(row) }) {
       (every size in sizes { size == 1 })
         and every i in at..count { totals[i] <= totals[i + 1] + lone_word_cost }

@@ -42,7 +42,6 @@ pub fn names(source: Str, tokens: [Token], terms: [Term], conventions: Conventio
 
   spec spans = chosen.map(run => byline.span_of(run))
   prove segments.is_cover(terms, spans, 0, terms.size)
-  prove are_at(found, source, tokens, spans, conventions)
   prove regroupings_fit(found, source, tokens, terms, spans, conventions)
   proof no_word_is_left_out(found, source, tokens, terms, spans, conventions)
   found
@@ -169,7 +168,6 @@ fn Byline.terms_of(self, run: Span) -> [Term] {
 fn Byline.span_of(self, run: Span) -> Span {
   require run.end <= @segments.size
 
-  proof segments.spans_rise(@terms, @segments, run.end - 1)
   Span { start: @segments[run.start].start, end: @segments[run.end - 1].end }
 }
 

@@ -130,6 +130,7 @@ fn sort_form(text: Str, words: [Word], conventions: Conventions) -> Text {
     [family, "{given} {particles}", joined(words, :suffix)]
   }
 
+  // These are the fields that is_sort_form says exist.
   spec three = (fields[0], fields[1], fields[2])
   prove three.2.bytes == words_of(words, :suffix)
   fields.map(field => tidied(field)).filter(field => not field.is_empty()).join(", ")

@@ -108,15 +108,6 @@ fn pieces(terms: [Term]) -> List<Span> {
 
   var found = List<Span>()
   for at, term in terms {
-    invariant is_cover(terms, found, 0, at)
-    invariant every span in found { is_piece(terms, span) }
-    invariant if (every each in terms { not each.listed.separator }) {
-      every span in found {
-        (span.start == 0 or terms[span.start].gap != :space)
-          and (span.end == at or terms[span.end].gap != :space)
-      }
-    }
-
     if term.listed.separator { continue }
     piece = Span { start: at, end: at + 1 }
     is_joined = term.gap == :space and found.last() is some(last) and last.end == at
@@ -138,7 +129,6 @@ fn with_trailers(terms: [Term], pieces: [Span]) -> List<Span> {
 
   var found = List<Span>()
   for at, piece in pieces {
-    invariant is_cover(terms, found, 0, end_before(pieces, at, 0))
     invariant every span in found { is_plain_name(terms, span) }
     invariant if is_citation(terms) and are_between_commas(terms, pieces) { found == pieces[..at] }
 
@@ -190,7 +180,6 @@ fn with_whole_names(terms: [Term], spans: [Span], conventions: Conventions) -> L
   var found = List<Span>(), run_end = 0, is_one_name = false
   for at, span in spans {
     invariant is_cover(terms, found, 0, end_before(spans, at, 0))
-    invariant run_end <= spans.size and (at > 0 or run_end == 0)
     invariant every i in 0..found.size - 1 {
       is_name(terms, found[i].start, found[i].end, conventions)
     }
@@ -205,9 +194,6 @@ fn with_whole_names(terms: [Term], spans: [Span], conventions: Conventions) -> L
       run_end = comma_run_end(terms, spans, at)
       run = terms[span.start..spans[run_end - 1].end]
       is_one_name = not labels.labelings(run, conventions).is_empty()
-      prove if is_one_name {
-        is_name(terms, span.start, spans[run_end - 1].end, conventions)
-      }
     }
 
     add(edit found, span, is_in_run and is_one_name)

@@ -42,13 +42,6 @@ pub fn tokenize(text: Str) -> List<Token> fails UnpairedBrace {
   while text.bytes.decode_char(at) is some((char, size)) {
     decreases text.size - at
     invariant are_tokens(text, tokens, at) and are_excerpts(text, tokens)
-    invariant every token in tokens { token.start <= at }
-    invariant every token in tokens { is_one_word(text, token.start, token.end()) }
-    invariant every token in tokens { token.is_closing == closes_at(text, token.end()) }
-    invariant every i, token in tokens {
-      is_gap(text, end_before(tokens, i), token.start, token.gap)
-    }
-
     invariant is_gap(text, end_before(tokens, tokens.size), at, gap)
 
     proof one_character(text, at)
@@ -260,7 +253,4 @@ pub proof fn one_word_is_one_token(word: Str) {
   claim tokenize(word) is [only] and only.start == 0 and only.text == word
 
   one_character(word, 0)
-  prove tokenize(word).size > 0
-  prove tokenize(word)[0].start == 0
-  prove tokenize(word)[0].end() == word.size
 }

@@ -122,10 +122,6 @@ fn Vocabulary.with_lists(self, take terms: List<Term>) -> List<Term> {
 
   keys = terms.map(term => key_of(term.text))
   for at, key in keys {
-    invariant every i, term in terms {
-      if term.listed.separator { is_key_of_phrase(keys, i, @conventions.separators) }
-    }
-
     if spelling.is_dates(terms[at].text) { terms[at].listed.add(:suffix) }
     if @is_braced_organization(terms[at].text) { terms[at].listed.add(:organization_word) }
 
@@ -254,10 +250,4 @@ pub proof fn closing_periods_change_no_term(lists: Vocabulary, closed: [Token], 
   claim lists.look_up(closed) == lists.look_up(open)
 
   prove every at in 0..closed.size { unlisted_terms(closed)[at] == unlisted_terms(open)[at] }
-  prove unlisted_terms(closed) == unlisted_terms(open)
-  prove every at in 0..closed.size {
-    lists.look_up(closed)[at].listed == lists.look_up(open)[at].listed
-  }
-
-  prove every at in 0..closed.size { lists.look_up(closed)[at] == lists.look_up(open)[at] }
 }
