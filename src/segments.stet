@@ -12,78 +12,6 @@ import ./vocabulary { Term }
 // The indexes from `start` up to but not including `end`.
 pub data Span { start: Size, end: Size } where start < end
 
-// Whether the spans lie in order between `start` and `end`, and leave out only separators there.
-pub spec fn is_cover(terms: [Term], spans: [Span], start: Int, end: Int) -> Bool {
-  (every at, span in spans {
-    span.end <= end and has_only_separators(terms, end_before(spans, at, start), span.start)
-  }) and has_only_separators(terms, end_before(spans, spans.size, start), end)
-}
-
-pub spec fn end_before(spans: [Span], index: Int, start: Int) -> Int {
-  if 0 < index <= spans.size { spans[index - 1].end } else { start }
-}
-
-pub spec fn has_only_separators(terms: [Term], start: Int, end: Int) -> Bool {
-  0 <= start <= end <= terms.size and every at in start..end { terms[at].listed.separator }
-}
-
-// Whether the terms from `start` to `end` can be read as one name.
-pub spec fn is_name(terms: [Term], start: Int, end: Int, conventions: Conventions) -> Bool {
-  opaque
-
-  claim if result { 0 <= start < end <= terms.size }
-
-  0 <= start < end <= terms.size and labels.has_labeling(terms[start..end], conventions)
-}
-
-spec fn is_plain_name(terms: [Term], span: Span) -> Bool {
-  span.end <= terms.size and labels.is_plain_name(terms[span.start..span.end])
-}
-
-// Whether the span has no separator, and only whitespace between its terms.
-pub spec fn is_piece(terms: [Term], span: Span) -> Bool {
-  span.end <= terms.size and every at in span.start..span.end {
-    not terms[at].listed.separator and (at == span.start or terms[at].gap == :space)
-  }
-}
-
-// Whether the spans cover the terms, and each can be read as one name.
-pub spec fn are_segments(terms: [Term], spans: [Span], conventions: Conventions) -> Bool {
-  is_cover(terms, spans, 0, terms.size)
-    and every span in spans { is_name(terms, span.start, span.end, conventions) }
-}
-
-// Whether the terms are short names, with a comma between each two.
-pub spec fn is_citation(terms: [Term]) -> Bool {
-  (every term in terms { not term.listed.separator and term.gap != :semicolon })
-    and every start in 0..terms.size {
-      every end in start + 1..=terms.size {
-        if is_between_commas(terms, start, end) { short_names.is_short(terms[start..end]) }
-      }
-    }
-}
-
-// Whether the terms from `start` to `end` are all that two marks, or the text's ends, enclose.
-pub spec fn is_between_commas(terms: [Term], start: Int, end: Int) -> Bool {
-  0 <= start < end <= terms.size
-    and (start == 0 or terms[start].gap != :space)
-    and (end == terms.size or terms[end].gap != :space)
-    and every at in start + 1..end { terms[at].gap == :space }
-}
-
-pub spec fn are_between_commas(terms: [Term], spans: [Span]) -> Bool {
-  every span in spans { is_between_commas(terms, span.start, span.end) }
-}
-
-// Whether the spans are two short names, with a comma between them.
-pub spec fn are_cited(terms: [Term], before: Span, after: Span) -> Bool {
-  before.end == after.start
-    and after.end <= terms.size
-    and terms[after.start].gap == :comma
-    and short_names.is_short(terms[before.start..before.end])
-    and short_names.is_short(terms[after.start..after.end])
-}
-
 pub fn segments(terms: [Term], conventions: Conventions) -> List<Span> {
   claim are_segments(terms, result, conventions)
   claim if is_citation(terms) and conventions.commas != :within_names {
@@ -256,6 +184,80 @@ fn add(edit spans: List<Span>, span: Span, is_joined: Bool) {
   } else {
     spans.push(span)
   }
+}
+
+// The claims are written in terms of these definitions, which are never compiled.
+
+// Whether the spans lie in order between `start` and `end`, and leave out only separators there.
+pub spec fn is_cover(terms: [Term], spans: [Span], start: Int, end: Int) -> Bool {
+  (every at, span in spans {
+    span.end <= end and has_only_separators(terms, end_before(spans, at, start), span.start)
+  }) and has_only_separators(terms, end_before(spans, spans.size, start), end)
+}
+
+pub spec fn end_before(spans: [Span], index: Int, start: Int) -> Int {
+  if 0 < index <= spans.size { spans[index - 1].end } else { start }
+}
+
+pub spec fn has_only_separators(terms: [Term], start: Int, end: Int) -> Bool {
+  0 <= start <= end <= terms.size and every at in start..end { terms[at].listed.separator }
+}
+
+// Whether the terms from `start` to `end` can be read as one name.
+pub spec fn is_name(terms: [Term], start: Int, end: Int, conventions: Conventions) -> Bool {
+  opaque
+
+  claim if result { 0 <= start < end <= terms.size }
+
+  0 <= start < end <= terms.size and labels.has_labeling(terms[start..end], conventions)
+}
+
+spec fn is_plain_name(terms: [Term], span: Span) -> Bool {
+  span.end <= terms.size and labels.is_plain_name(terms[span.start..span.end])
+}
+
+// Whether the span has no separator, and only whitespace between its terms.
+pub spec fn is_piece(terms: [Term], span: Span) -> Bool {
+  span.end <= terms.size and every at in span.start..span.end {
+    not terms[at].listed.separator and (at == span.start or terms[at].gap == :space)
+  }
+}
+
+// Whether the spans cover the terms, and each can be read as one name.
+pub spec fn are_segments(terms: [Term], spans: [Span], conventions: Conventions) -> Bool {
+  is_cover(terms, spans, 0, terms.size)
+    and every span in spans { is_name(terms, span.start, span.end, conventions) }
+}
+
+// Whether the terms are short names, with a comma between each two.
+pub spec fn is_citation(terms: [Term]) -> Bool {
+  (every term in terms { not term.listed.separator and term.gap != :semicolon })
+    and every start in 0..terms.size {
+      every end in start + 1..=terms.size {
+        if is_between_commas(terms, start, end) { short_names.is_short(terms[start..end]) }
+      }
+    }
+}
+
+// Whether the terms from `start` to `end` are all that two marks, or the text's ends, enclose.
+pub spec fn is_between_commas(terms: [Term], start: Int, end: Int) -> Bool {
+  0 <= start < end <= terms.size
+    and (start == 0 or terms[start].gap != :space)
+    and (end == terms.size or terms[end].gap != :space)
+    and every at in start + 1..end { terms[at].gap == :space }
+}
+
+pub spec fn are_between_commas(terms: [Term], spans: [Span]) -> Bool {
+  every span in spans { is_between_commas(terms, span.start, span.end) }
+}
+
+// Whether the spans are two short names, with a comma between them.
+pub spec fn are_cited(terms: [Term], before: Span, after: Span) -> Bool {
+  before.end == after.start
+    and after.end <= terms.size
+    and terms[after.start].gap == :comma
+    and short_names.is_short(terms[before.start..before.end])
+    and short_names.is_short(terms[after.start..after.end])
 }
 
 // No span ends after a later one does.
