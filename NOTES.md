@@ -3,6 +3,9 @@
 ## Open questions about the spec
 - **Should a closing period count in "Acme Tools, Co. INC."?** It doesn't, since such a period never changes a reading. So that's two names first, as "Acme Tools, Co. INC" is, with the one organization as another reading.
 - **Does "KB." have a closing period in "Smith JR, Lee KB. et al."?** No, since it isn't last. So that's one person first.
+- **Should "Church, George M." be one name first, if "Church" is an organization word?** It's two, since it can't be told from an organization and a person, as in "Acme Corp, Okoro B.". The one name is another reading.
+- **May a person in a byline have more than three pieces, as "Newton, Isaac, Sir, Professor" does?** Not even as another reading, unless commas are within names. It takes two spelled-out titles that each follow a comma.
+- **Which are the capitals of a name that's short in two ways?** The earlier ones. If "de" is a particle, and "Senior" and "MD" are suffixes, "van DE Senior MD" has a reading with the initials DE, and none with MD.
 
 ## What must always hold
 1. No word of a name is lost or repeated: each lands in exactly one part of exactly one name.

@@ -77,13 +77,13 @@ The doubts are `:title`, `:suffix`, `:particle`, `:family_name`, `:organization`
 | One side has no given name or title, or ends as "Ana de la" or "Gabriel J." does | Okoro, Ben | It inverts, or may separate |
 | Both sides are full names | Ana Vega, Ben Okoro | It separates, or may invert. In a byline with semicolons, inverting comes first |
 
-A name is inverted once at most. Where commas compete, the reading with the fewest incomplete names comes first.
+A name is inverted once at most. In a byline it has three pieces at most, not counting suffixes, abbreviated titles and initials, so "Newton, Isaac, Sir, Professor" is one name only with `:within_names` or `parse_name`. Where commas compete, the reading with the fewest incomplete names comes first.
 
 **Within a name.**
 - A single word is a family name.
 - Titles lead and suffixes trail, and either may follow a comma. One that could be a name gives a second reading if it leaves no given name ("Dean Martin", "Smith, MD") or stands where an initial could ("M. J. Smith", "Ana Vega, M.D.").
 - The family name is the last word, or runs from the first particle. With `:family_first`, it's the first word. Unless it's `:never`, a family name of two words is another reading.
-- A particle in lower case at either end of the given names is a particle. With a capital, it may also be a name ("Van Morrison").
+- A particle in lower case at either end of the given names is a particle. With a capital, it may also be a name ("Van Morrison"), except in the two places that NOTES.md gives.
 - Initials are given names on either side ("Smith J. A."). Without periods, they may also be a family name ("Malcolm X").
 
 **Short names.** A name is *short* if it's a one-word family name that has a lower-case letter, with any particles before it, followed by one to three capitals without periods, and then perhaps by suffixes: "Smith JA", "van der Berg SR Jr". It has no title and no comma.
@@ -105,10 +105,26 @@ Every other period counts as it's written. That includes one on such a word afte
 **Organizations.** A name with an organization word is kept whole. If it has a title, a suffix or an initial with a period, or is a short name, it may also be a person. It takes in a lone word across a comma or a separator ("Food and Agriculture Organization"), and may take in a longer neighbor, up to three such pieces in all. Put a longer one in braces. It doesn't take in a neighbor that's in braces, or has a title, a suffix or an initial with a period, unless a lone organization word ends the name ("J. P. Morgan, Corp"). But where they could be one inverted person, as in "Church, George M.", that name is another reading. Several words in braces are an organization if one of them is listed.
 
 ## What's proved, and what's tested
-These are proved for every text and every set of conventions, whenever the call returns:
-- Each word of a byline, apart from the separators, is in exactly one name, in its original order, and has one part. That still holds if you take any one of a name's other readings. Which words are separators is only tested.
-- Each name's `text` and each word's `text` are byte for byte what the input has at their offsets, with any closing period. Only whitespace, commas and semicolons lie between words.
-- No word starts or ends inside braces.
-- `parse` fails exactly when the braces don't pair up.
+The proofs cover every text and every set of conventions. The claims are on `parse` and `parse_name` in personnames.stet, and in proved.stet.
 
-The rest is tested, by examples and on generated bylines: which part each word gets, which reading comes first, `sort_form` and `part`, that a single word is a name, and that the parser doesn't panic. That every allowed grouping is returned is tested against a separate model, for lists of people. The rules for short names are only tested, on generated citations and lists of suffixes. That a closing period changes no reading is only tested too, by reading generated bylines with and without it.
+**Proved**
+- No call panics, and `parse` and `parse_name` always end. Running out of memory isn't covered.
+- `parse` fails exactly when the braces don't pair up, and `parse_name` gives `UnpairedBrace` exactly then too.
+- Words end at the whitespace, commas and semicolons that are outside braces, and nowhere else. Nothing else lies between words.
+- Each word of a byline is in exactly one name, in its original order, and has one part, unless it's a separator. That still holds if you take any one of a name's other readings. Only a word of a phrase in `separators` can be left out.
+- Each name's `text` and each word's `text` are byte for byte what the input has at their offsets, with any closing period.
+- `part(p)` is each word that has that part, once and in order, with spaces between them. An organization's is its whole text, and it has no other part.
+- `sort_form` has the family name, given names, particles and suffixes, each once and in the order that the conventions ask for. With no family name, it's the name's text. Dropping its braces and extra whitespace is only tested.
+- A single word is one name, for `parse` and `parse_name`, unless it's a listed separator. It's a family name or an organization first.
+- A list of short names with commas between them has as many names as were written, unless `commas` is `:within_names`. Each of them has the person whose initials those capitals are among its readings, and so does a short name that's given to `parse_name`.
+- The parser decides by each word as it's written, less a closing period and nothing else. So two texts whose words differ only in closing periods have as many names, with the same labelings in the same order.
+
+**Where the proofs stop**
+- They take as given which words are on the lists, and what counts as lower case, capitals, initials or an abbreviation. All that is tested by examples. That includes finding each separator, keeping initials that spell one ("Smith AND"), and what matches a listed separator in another case, which Unicode's rules decide.
+- A name that's short in two ways is only proved to have the reading with the earlier capitals. See NOTES.md.
+- The proof about closing periods compares two texts' words and the marks around them. It leaves out the other groupings, and each reading's `doubt`. Those are tested by reading generated bylines with and without the periods, and the code that finds groupings isn't given the periods.
+
+**Only tested**
+- That every allowed reading is returned, and no other. Two separate models say what's allowed. tests/labelings.tests has one for the parts of a name of up to seven words, in either order and with each choice of `double_family_names`. tests/groupings.tests has one for where names begin and end, with organizations, listed words and each choice of `commas`. Both use one set of lists.
+- Which reading comes first, beyond what's above, each reading's `doubt`, and `replaces`. These are tested by examples and on generated bylines.
+- That time grows in step with the text, on a few very long ones. Memory was only measured by hand.

@@ -118,6 +118,13 @@ test "an inverted name with an organization word may be one person" {
   expect names.all(name => name.other_readings.any(other => other.names == [one]))
 }
 
+test "a person has three pieces at most, unless commas are within names" {
+  byline = "Newton, Isaac, Sir, Dean"
+  expect not regrouped(byline).any(others => others.has(byline)) and split(byline) != byline
+  expect split(byline, Conventions { ..usual, commas: :within_names }) == byline
+  expect described(Parser(usual).parse_name(byline)) == "title=Sir Dean given=Isaac family=Newton"
+}
+
 test "a byline that has one reading isn't marked" {
   byline = each(
     "Okoro, B., Vega, A. M., Jr., & Tan, C.",

@@ -106,6 +106,13 @@ test "a short name with an organization word may be a person" {
     == ["organization=Silva CO", "organization? given=CO family=Silva"]
 }
 
+test "a name that's short in two ways has the earlier capitals as its initials" {
+  conventions = Conventions { particles: ["van", "de"], suffixes: ["Senior", "MD"] }
+  readings = readings_of(Parser(conventions).parse_name("van DE Senior MD"))
+  expect readings[0] == "given=DE family=van suffix=Senior MD"
+  expect not readings.any(reading => reading.contains("given=MD"))
+}
+
 test "an organization whose name isn't short isn't marked" {
   text = each("Free Church UK", "CHURCH GM", "Silva Co", "Silva Co.", "Silva, CO")
   expect readings_of(Parser(medical).parse_name(text)) == ["organization={text}"]
