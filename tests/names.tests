@@ -111,6 +111,14 @@ test "an organization with a title or an initial may be a person" {
     == "organization? title=Dr. given=Charlotte family=Church"
 }
 
+test "so may one whose organization word is those initials or that suffix" {
+  conventions = Conventions { suffixes: ["PA"], organization_words: ["S.A.", "PA"] }
+  expect readings("Smith, S.A.", conventions)
+    == ["organization=Smith, S.A.", "organization? given=S.A. family=Smith"]
+  expect readings("Ana Vega, PA", conventions)
+    == ["organization=Ana Vega, PA", "organization? given=Ana family=Vega suffix=PA"]
+}
+
 test "braces hide one organization word, but not an organization" {
   expect readings(`Charlotte {Church}`) == [`given=Charlotte family={Church}`]
   expect readings(`{Smith, Jones and Co.}`) == [`organization={Smith, Jones and Co.}`]
