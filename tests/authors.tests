@@ -1,0 +1,91 @@
+// Rule 5 in NOTES.md, on bylines that are written out from known authors. Their names and initials
+// resemble what's on the lists, and each author still has to be among the readings.
+
+import personnames { Conventions, Name, Order, Parser, Part }
+
+const conventions = Conventions {
+  titles: ["Dr.", "King"],
+  particles: ["van", "der"],
+  suffixes: ["Jr."],
+  organization_words: ["Church", "S.A.", "N.V."],
+}
+
+table Family | particles: Str | text: Str {
+  plain      | ""             | "Smith"
+  double     | ""             | "García Márquez"
+  prefixed   | "van der"      | "Berg"
+  company    | ""             | "Church"
+}
+
+table Initials | text: Str {
+  one          | "J."
+  two          | "K. B."
+  hyphenated   | "J.-P."
+  company      | "S.A."
+  with_company | "N.V. K."
+}
+
+type Form = inverted | initials_first | initials_last
+
+table Joint   | text: Str {
+  comma       | ", "
+  conjunction | " and "
+  semicolon   | "; "
+}
+
+data Author { family: Family, initials: Initials }
+
+fn Author.text(self, form: Form) -> Text {
+  family = "{@family.particles} {@family.text}"
+  match form {
+    :inverted => "{family.trim()}, {@initials.text}"
+    :initials_first => "{@initials.text} {family.trim()}"
+    :initials_last => "{family.trim()} {@initials.text}"
+  }
+}
+
+// In the order of `Part`.
+fn Author.parts(self) -> List<Text> {
+  ["", @initials.text, @family.particles, @family.text, "", ""]
+}
+
+// Each of the names, and each name of their other readings.
+fn unfolded(names: [Name]) -> List<Name> {
+  names.flat_map(name => [name] + name.other_readings.flat_map(other => unfolded(other.names)))
+}
+
+fn expect_authors(parser: Parser, form: Form, joint: Joint, authors: [Author]) {
+  byline = authors.map(author => author.text(form)).join(joint.text)
+  returned = unfolded(parser.parse(byline))
+  var start = 0
+  for author in authors {
+    text = author.text(form)
+    is_returned = returned.any(name => {
+      name.start == start
+        and name.text == text
+        and Part.all.map(part => name.part(part)) == author.parts()
+    })
+
+    expect (byline, text, is_returned) == (byline, text, true)
+    start += text.size + joint.text.size
+  }
+}
+
+test "each author of a byline is among its readings" (
+  order: Order,
+  form: Form,
+  joint: Joint,
+  authors: List<Author>,
+) {
+  expect_authors(Parser(Conventions { ..conventions, order }), form, joint, authors)
+}
+
+test "that holds of every two authors with a comma between them" {
+  set_time_limit(120s)
+  parser = Parser(Conventions { ..conventions, order: each(Order.all) })
+  form = each(Form.all)
+  authors = Family.all.flat_map(family => Initials.all.map(initials => Author { family, initials }))
+  for first in authors {
+    for second in authors { expect_authors(parser, form, :comma, [first, second]) }
+  }
+}
