@@ -102,7 +102,7 @@ The text is then read just as it is without that period, by `parse` and `parse_n
 
 Every other period counts as it's written. That includes one on such a word after a comma ("Acme Tools, INC."), after a separator ("Smith & CO."), before a comma ("Okoro JR., Ben A") or before another word ("Lee KB. et al."), and one after any other word ("Ben Okoro.", "Tan C.").
 
-**Organizations.** A name with an organization word is kept whole. If it has a title, a suffix or an initial with a period, or is a short name, it may also be a person. It takes in a lone word across a comma or a separator ("Food and Agriculture Organization"), and may take in a longer neighbor, up to three such pieces in all. Put a longer one in braces. It doesn't take in a neighbor that's in braces, or has a title, a suffix or an initial with a period, unless a lone organization word ends the name ("J. P. Morgan, Corp"). But where they could be one inverted person, as in "Church, George M.", that name is another reading. Several words in braces are an organization if one of them is listed.
+**Organizations.** A name with an organization word is kept whole. If it has a title, a suffix or an initial with a period, or is a short name, it may also be a person, even where that is the organization word ("Smith, S.A."). It takes in a lone word across a comma or a separator ("Food and Agriculture Organization"), and may take in a longer neighbor, up to three such pieces in all. Put a longer one in braces. It doesn't take in a neighbor that's in braces, or has a title, a suffix or an initial with a period, unless a lone organization word ends the name ("J. P. Morgan, Corp"). But where they could be one inverted person, as in "Church, George M.", that name is another reading. Several words in braces are an organization if one of them is listed.
 
 ## What's proved, and what's tested
 The proofs cover every text and every set of conventions. The claims are on `parse` and `parse_name` in personnames.stet, and in proved.stet.

@@ -66,10 +66,8 @@ pub fn labelings(terms: [Term], conventions: Conventions) -> List<Labeling> {
   found
 }
 
-// Whether a term suggests a person, and not an organization.
-pub fn is_personal(term: Term) -> Bool {
-  not term.listed.organization_word and (is_affix(term) or spelling.is_dotted_initials(term.text))
-}
+// Whether a term suggests a person. It may be an organization word too, as "S.A." is.
+pub fn is_personal(term: Term) -> Bool { is_affix(term) or spelling.is_dotted_initials(term.text) }
 
 // The commas cut a name into pieces. After the first, one piece may hold given names, which inverts
 // the name. All the others have to be titles or suffixes.
