@@ -39,6 +39,20 @@ test "a title may be an initial" {
     == ["title=M. given=J. family=Smith", "title? given=M. J. family=Smith"]
 }
 
+test "a suffix may be an initial, where given names may come last" {
+  expect readings("Smith J. V.")
+    == ["given=J. family=Smith suffix=V.", "suffix? given=J. V. family=Smith"]
+  expect readings("Ivanov Ivan V.", Conventions { ..usual, order: :family_first })
+    == ["given=Ivan family=Ivanov suffix=V.", "suffix? given=Ivan V. family=Ivanov"]
+  expect readings("J. Smith V") == ["given=J. family=Smith suffix=V"]
+}
+
+test "several titles or suffixes in a row may all be initials" {
+  expect readings("M. M. Smith").has("title? given=M. M. family=Smith")
+  expect readings("Ivanov V. V.").has("suffix? given=V. V. family=Ivanov")
+  expect readings("Smith, J. V. V.").has("suffix? given=J. V. V. family=Smith")
+}
+
 test "a doubtful particle or family name is marked" {
   expect readings("Van Morrison")
     == ["given=Van family=Morrison", "particle? particle=Van family=Morrison"]
