@@ -4,9 +4,9 @@
 import personnames { Conventions, Name, Order, Parser, Part }
 
 const conventions = Conventions {
-  titles: ["Dr.", "King"],
+  titles: ["Dr.", "M.", "King"],
   particles: ["van", "der"],
-  suffixes: ["Jr."],
+  suffixes: ["Jr.", "I", "V", "M.D."],
   organization_words: ["Church", "S.A.", "N.V."],
 }
 
@@ -23,6 +23,11 @@ table Initials | text: Str {
   hyphenated   | "J.-P."
   company      | "S.A."
   with_company | "N.V. K."
+  title        | "M."
+  titles       | "M. M."
+  suffix       | "M.D."
+  suffixes     | "I. V."
+  with_both    | "M. J. V."
 }
 
 type Form = inverted | initials_first | initials_last
