@@ -156,7 +156,7 @@ fn given_piece(terms: [Term]) -> List<List<Part>> {
   claim result.all(parts => parts.size == terms.size)
   claim every parts in result { name.is_person(parts) }
 
-  Edges.of(terms).choices(terms, spelling.is_initials, spelling.is_initials).flat_map(choice => {
+  Edges.of(terms).choices(terms, lacks_given: false).flat_map(choice => {
     division.as_given(choice.core(terms)).map(core => choice.around(core))
   })
 }
@@ -170,15 +170,15 @@ fn as_direct(terms: [Term], conventions: Conventions) -> List<List<Part>> {
 
   edges = Edges.of(terms)
   lacks_given = division.is_lone_family(edges.core(terms))
-  choices = edges.choices(
-    terms,
-    title => spelling.is_initials(title) or (lacks_given and may_be_name(title)),
-    suffix => lacks_given and may_be_name(suffix),
-  )
-
-  var found = choices.flat_map(choice => {
-    division.divisions(choice.core(terms), conventions).map(core => choice.around(core))
-  })
+  var found = division.divisions(edges.core(terms), conventions).map(core => edges.around(core))
+  for choice in edges.choices(terms, lacks_given)[1..] {
+    for core in division.divisions(choice.core(terms), conventions) {
+      // A suffix that's only doubted as an initial is no family name, as in "J. Smith V".
+      if lacks_given or not core.last_items(edges.suffixes - choice.suffixes).has(:family) {
+        found.push(choice.around(core))
+      }
+    }
+  }
 
   // The "Mr." of "Mr. and Mrs. Okoro" is a single word, but it may be no name at all.
   if terms.all(is_affix) { found.push(as_affixes(terms)) }
@@ -221,26 +221,31 @@ fn Edges.of(terms: [Term]) -> Edges {
   Edges { titles, suffixes: terms.size - end }
 }
 
-// These edges, and then those that give the innermost title or suffix back to the core.
-fn Edges.choices(
-  self,
-  terms: [Term],
-  doubts_title: fn(Str) -> Bool,
-  doubts_suffix: fn(Str) -> Bool,
-) -> List<Edges> {
+// These edges, and then those that give the innermost titles or suffixes back to the core.
+fn Edges.choices(self, terms: [Term], lacks_given: Bool) -> List<Edges> {
   require @titles + @suffixes < terms.size
-  claim result.size > 0 and result.all(edges => edges.titles + edges.suffixes < terms.size)
+  claim result.size > 0
+  claim every edges in result { edges.titles <= @titles and edges.suffixes <= @suffixes }
 
-  var choices: List<Edges> = [self]
-  if @titles > 0 and doubts_title(terms[@titles - 1].text) {
-    choices.push(Edges { ..self, titles: @titles - 1 })
+  titles = kept_counts(terms[..@titles].reversed(), lacks_given)
+  kept_counts(terms.last_items(@suffixes), lacks_given)
+    .flat_map(suffixes => { titles.map(count => Edges { titles: count, suffixes }) })
+}
+
+// How many of a run of titles or suffixes may stay so, given the innermost first. That one may be a
+// name, and so may all the initials in a row, as in "M. M. Smith". The counts in between are left
+// out, or a long name's readings would grow faster than it does.
+fn kept_counts(affixes: [Term], lacks_given: Bool) -> List<Size> {
+  claim result.size > 0 and result[0] == affixes.size and result.all(count => count <= affixes.size)
+
+  var counts: List<Size> = [affixes.size]
+  initials = affixes.find_where(term => not spelling.is_initials(term.text)) else affixes.size
+  if initials > 0 or (lacks_given and affixes.first() is some(term) and may_be_name(term.text)) {
+    counts.push(affixes.size - 1)
   }
 
-  if @suffixes > 0 and doubts_suffix(terms[terms.size - @suffixes].text) {
-    choices.append(choices.map(edges => Edges { ..edges, suffixes: @suffixes - 1 }))
-  }
-
-  choices
+  if initials > 1 { counts.push(affixes.size - initials) }
+  counts
 }
 
 fn Edges.core(self, terms: [Term]) -> [Term] {

@@ -168,7 +168,7 @@ fn lacks_given(words: [Word]) -> Bool {
 }
 
 // Whether the titles lead, the suffixes trail, and `is_inside` holds of the rest. The innermost of
-// each may count as a name, if `is_doubtful` says so.
+// each may count as a name if `is_doubtful` says so, and so may the whole of a row of initials.
 fn has_edges(
   words: [Word],
   parts: [Part],
@@ -178,8 +178,14 @@ fn has_edges(
   (start, end) = core_of(words)
   first = leading(parts, :title)
   stop = parts.size - leading(parts.reversed(), :suffix)
-  (first == start or (first == start - 1 and is_doubtful(words[first])))
-    and (stop == end or (stop == end + 1 and is_doubtful(words[end])))
+  if first > start or stop < end { return false }
+
+  are_first_initials = words[first..start].all(word => word.is_initials())
+    and (first == 0 or not words[first - 1].is_initials())
+  are_last_initials = words[end..stop].all(word => word.is_initials())
+    and (stop == words.size or not words[stop].is_initials())
+  (first == start or are_first_initials or (first == start - 1 and is_doubtful(words[first])))
+    and (stop == end or are_last_initials or (stop == end + 1 and is_doubtful(words[end])))
     and is_inside(words[first..stop], parts[first..stop])
 }
 
@@ -188,12 +194,13 @@ fn are_affixes(words: [Word], parts: [Part]) -> Bool {
 }
 
 fn Style.is_direct(self, words: [Word], parts: [Part]) -> Bool {
+  if not lacks_given(words) and parts[core_of(words).1..].has(:family) { return false }
+
   are_affixes(words, parts)
     or has_edges(
       words,
       parts,
-      word => (word.listed == :title and word.is_initials())
-        or (lacks_given(words) and word.form != :abbreviated),
+      word => word.is_initials() or (lacks_given(words) and word.form != :abbreviated),
       (core, inside) => @is_core(core, inside),
     )
 }
@@ -206,16 +213,14 @@ fn may_be_given(piece: [Word], head: [Word]) -> Bool {
 }
 
 fn is_before_comma(words: [Word], parts: [Part]) -> Bool {
-  has_edges(
-    words,
-    parts,
-    _ => false,
-    (core, inside) => {
-      has_initials = initials_start(core) is not none
-        or core.any(word => word.form == :dotted or (core.size > 1 and word.is_initials()))
-      is_family(core, inside) and not has_initials
-    },
-  )
+  (start, end) = core_of(words)
+  core = words[start..end]
+  has_initials = initials_start(core) is not none
+    or core.any(word => word.form == :dotted or (core.size > 1 and word.is_initials()))
+  is_just(parts[..start], :title)
+    and is_family(core, parts[start..end])
+    and is_just(parts[end..], :suffix)
+    and not has_initials
 }
 
 // `starts` has the start of each piece between commas, and then the end of the last.

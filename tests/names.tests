@@ -42,8 +42,11 @@ test "a title may be an initial" {
 test "a suffix may be an initial, where given names may come last" {
   expect readings("Smith J. V.")
     == ["given=J. family=Smith suffix=V.", "suffix? given=J. V. family=Smith"]
-  expect readings("Ivanov Ivan V.", Conventions { ..usual, order: :family_first })
-    == ["given=Ivan family=Ivanov suffix=V.", "suffix? given=Ivan V. family=Ivanov"]
+  expect readings("Ivanov Ivan V.", Conventions { ..usual, order: :family_first }) == [
+    "given=Ivan family=Ivanov suffix=V.",
+    "suffix? given=Ivan V. family=Ivanov",
+    "suffix? given=V. family=Ivanov Ivan",
+  ]
   expect readings("J. Smith V") == ["given=J. family=Smith suffix=V"]
 }
 
