@@ -43,6 +43,15 @@ test "the usual styles of list are split into their names" {
   expect split(names.replace(" | ", " ")) == expected.join(" | ")
 }
 
+test "a suffix between two sets of initials is the next author's family name" {
+  conventions = Conventions { ..usual, commas: each(Commas.all) }
+  expect split("Smith, J., Junior, A., Lee, K.", conventions) == "Smith, J. | Junior, A. | Lee, K."
+  expect split("SMITH, J., MA, Y., LEE, K.", conventions) == "SMITH, J. | MA, Y. | LEE, K."
+
+  byline = each("Okoro, Junior, B.", "Okoro, III, B.", "J. Smith, MA, M.D.", "Smith, J., Junior")
+  expect split(byline, conventions) == byline
+}
+
 test "a byline may have no names, and stray marks belong to none" {
   expect split(each("", " ", ",;", "et al.")) == ""
   expect split(", Ana Vega,, Ben Okoro et al.;") == "Ana Vega | Ben Okoro"
