@@ -6,7 +6,7 @@ import personnames { Conventions, Name, Order, Parser, Part }
 const conventions = Conventions {
   titles: ["Dr.", "M.", "King"],
   particles: ["van", "der"],
-  suffixes: ["Jr.", "I", "V", "M.D."],
+  suffixes: ["Jr.", "I", "V", "M.D.", "Senior", "MA"],
   organization_words: ["Church", "S.A.", "N.V."],
 }
 
@@ -15,6 +15,9 @@ table Family | particles: Str | text: Str {
   double     | ""             | "García Márquez"
   prefixed   | "van der"      | "Berg"
   company    | ""             | "Church"
+  title      | ""             | "King"
+  suffix     | ""             | "Senior"
+  degree     | ""             | "MA"
 }
 
 table Initials | text: Str {
@@ -54,25 +57,38 @@ fn Author.parts(self) -> List<Text> {
   ["", @initials.text, @family.particles, @family.text, "", ""]
 }
 
+// A comma introduces titles and suffixes, so an author who has no other word needs a stronger mark.
+fn Author.may_follow_comma(self) -> Bool {
+  not (@family is :suffix | :degree and @initials is :title | :titles | :suffix | :suffixes)
+}
+
 // Each of the names, and each name of their other readings.
 fn unfolded(names: [Name]) -> List<Name> {
   names.flat_map(name => [name] + name.other_readings.flat_map(other => unfolded(other.names)))
 }
 
 fn expect_authors(parser: Parser, form: Form, joint: Joint, authors: [Author]) {
-  byline = authors.map(author => author.text(form)).join(joint.text)
+  var byline = "", starts = List<Size>()
+  for at, author in authors {
+    if at > 0 {
+      byline.add(if author.may_follow_comma() { joint.text } else { " and " })
+    }
+
+    starts.push(byline.size)
+    byline.add(author.text(form))
+  }
+
   returned = unfolded(parser.parse(byline))
-  var start = 0
-  for author in authors {
+  for at, author in authors {
     text = author.text(form)
     is_returned = returned.any(name => {
-      name.start == start
+      name.start == starts[at]
         and name.text == text
         and Part.all.map(part => name.part(part)) == author.parts()
     })
 
-    expect (byline, text, is_returned) == (byline, text, true)
-    start += text.size + joint.text.size
+    missing = if is_returned { "" } else { "{text} in {byline}" }
+    expect missing == ""
   }
 }
 
