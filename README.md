@@ -70,7 +70,7 @@ The doubts are `:title`, `:suffix`, `:particle`, `:family_name`, `:organization`
 
 | What's around the comma | Example | Reading |
 |-|-|-|
-| Suffixes or abbreviated titles follow it | Ben Okoro, Jr. | It introduces them |
+| Suffixes or abbreviated titles follow it | Ben Okoro, Jr. | It introduces them, unless a suffix that could be a name stands between two sets of initials ("Smith, J., Senior, A.") |
 | Initials with periods follow a family name | Okoro, B. C. | It inverts |
 | A short name comes before it, and a name that ends in initials follows | Smith JR, Lee KB | It separates, and may invert if the capitals spell a suffix |
 | Initials come before it, or both sides start with titles | B. Okoro, Ana Vega | It separates |

@@ -195,7 +195,7 @@ fn as_affixes(terms: [Term]) -> List<Part> {
 pub fn is_affix(term: Term) -> Bool { term.listed.title or term.listed.suffix }
 
 // Whether a title or a suffix could also be part of a name, as "Dean" and "MD" could.
-fn may_be_name(word: Str) -> Bool {
+pub fn may_be_name(word: Str) -> Bool {
   spelling.may_be_initials(word) or not spelling.is_abbreviation(word)
 }
 

@@ -60,7 +60,11 @@ fn with_trailers(terms: [Term], pieces: [Span]) -> List<Span> {
     invariant every span in found { is_plain_name(terms, span) }
     invariant if is_citation(terms) and are_between_commas(terms, pieces) { found == pieces[..at] }
 
-    add(edit found, piece, found.last() is some(last) and is_trailer(terms, last, piece))
+    is_joined = found.last() is some(last)
+      and is_trailer(terms, last, piece)
+      and not (pieces.get(at + 1) is some(next) and is_next_family_name(terms, last, piece, next))
+
+    add(edit found, piece, is_joined)
   }
 
   found
@@ -87,6 +91,22 @@ fn is_trailer(terms: [Term], before: Span, piece: Span) -> Bool {
   are_affixes
     and is_comma_between(terms, before, piece)
     and not are_two_people(terms, before, piece)
+}
+
+// Whether a piece that could trail is the next author's family name, as in "Smith, J., Senior, A.".
+// The name before it has its initials already, so those after it would be left with no name.
+fn is_next_family_name(terms: [Term], before: Span, piece: Span, after: Span) -> Bool {
+  require before.end <= terms.size, piece.end <= terms.size, after.end <= terms.size
+
+  first = terms[piece.start]
+  initials = terms[after.start..after.end]
+  first.listed.suffix
+    and labels.may_be_name(first.text)
+    and not spelling.is_dotted_initials(first.text)
+    and is_comma_between(terms, piece, after)
+    and initials.all(term => spelling.is_dotted_initials(term.text))
+    and not initials.all(labels.is_affix)
+    and terms[before.start..before.end].any(term => spelling.is_dotted_initials(term.text))
 }
 
 // Whether a comma stands between a short name and a piece that also ends in initials.
