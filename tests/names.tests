@@ -34,6 +34,13 @@ test "a title or a suffix that leaves no given name may be part of the name" {
   expect readings("Jack Ma") == ["given=Jack family=Ma"]
 }
 
+test "so may one that leaves only initials, or has only initials between it and one name" {
+  expect readings("K. B. Junior").has("suffix? given=K. B. family=Junior")
+  expect readings("King J. A.").has("title? given=J. A. family=King")
+  expect readings("Dean M. Smith").has("title? given=Dean M. family=Smith")
+  expect readings("John V. Junior").has("suffix? given=John V. family=Junior")
+}
+
 test "a title may be an initial" {
   expect readings("M. J. Smith")
     == ["title=M. given=J. family=Smith", "title? given=M. J. family=Smith"]
