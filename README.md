@@ -81,7 +81,7 @@ A name is inverted once at most. In a byline it has three pieces at most, not co
 
 **Within a name.**
 - A single word is a family name.
-- Titles lead and suffixes trail, and either may follow a comma. One that could be a name gives a second reading if it leaves no given name ("Dean Martin", "Smith, MD") or stands where an initial could ("M. J. Smith", "Smith J. V.", "Ana Vega, M.D.").
+- Titles lead and suffixes trail, and either may follow a comma. One that could be a name gives a second reading if it leaves no given name ("Dean Martin", "Smith, MD"), leaves only initials ("King J. A."), or stands where an initial could ("M. J. Smith", "Smith J. V.", "Ana Vega, M.D.").
 - The family name is the last word, or runs from the first particle. With `:family_first`, it's the first word. Unless it's `:never`, a family name of two words is another reading.
 - A particle in lower case at either end of the given names is a particle. With a capital, it may also be a name ("Van Morrison"), except in the two places that NOTES.md gives.
 - Initials are given names on either side ("Smith J. A."). Without periods, they may also be a family name ("Malcolm X").

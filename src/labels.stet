@@ -156,7 +156,7 @@ fn given_piece(terms: [Term]) -> List<List<Part>> {
   claim result.all(parts => parts.size == terms.size)
   claim every parts in result { name.is_person(parts) }
 
-  Edges.of(terms).choices(terms, lacks_given: false).flat_map(choice => {
+  Edges.of(terms).choices(terms, is_incomplete: false).flat_map(choice => {
     division.as_given(choice.core(terms)).map(core => choice.around(core))
   })
 }
@@ -169,12 +169,14 @@ fn as_direct(terms: [Term], conventions: Conventions) -> List<List<Part>> {
   claim if terms.size == 1 { result[0][0] == :family }
 
   edges = Edges.of(terms)
-  lacks_given = division.is_lone_family(edges.core(terms))
+  is_incomplete = division.is_lone_family(edges.core(terms))
+    or edges.core(terms).all(term => spelling.is_initials(term.text))
+
   var found = division.divisions(edges.core(terms), conventions).map(core => edges.around(core))
-  for choice in edges.choices(terms, lacks_given)[1..] {
+  for choice in edges.choices(terms, is_incomplete)[1..] {
     for core in division.divisions(choice.core(terms), conventions) {
       // A suffix that's only doubted as an initial is no family name, as in "J. Smith V".
-      if lacks_given or not core.last_items(edges.suffixes - choice.suffixes).has(:family) {
+      if is_incomplete or not core.last_items(edges.suffixes - choice.suffixes).has(:family) {
         found.push(choice.around(core))
       }
     }
@@ -222,29 +224,32 @@ fn Edges.of(terms: [Term]) -> Edges {
 }
 
 // These edges, and then those that give the innermost titles or suffixes back to the core.
-fn Edges.choices(self, terms: [Term], lacks_given: Bool) -> List<Edges> {
+fn Edges.choices(self, terms: [Term], is_incomplete: Bool) -> List<Edges> {
   require @titles + @suffixes < terms.size
   claim result.size > 0
   claim every edges in result { edges.titles <= @titles and edges.suffixes <= @suffixes }
 
-  titles = kept_counts(terms[..@titles].reversed(), lacks_given)
-  kept_counts(terms.last_items(@suffixes), lacks_given)
+  titles = kept_counts(terms[..@titles].reversed(), is_incomplete)
+  kept_counts(terms.last_items(@suffixes), is_incomplete)
     .flat_map(suffixes => { titles.map(count => Edges { titles: count, suffixes }) })
 }
 
-// How many of a run of titles or suffixes may stay so, given the innermost first. That one may be a
-// name, and so may all the initials in a row, as in "M. M. Smith". The counts in between are left
-// out, or a long name's readings would grow faster than it does.
-fn kept_counts(affixes: [Term], lacks_given: Bool) -> List<Size> {
-  claim result.size > 0 and result[0] == affixes.size and result.all(count => count <= affixes.size)
+// How many of a run of titles or suffixes may stay so, given the innermost first. That one may be
+// an initial, and so may all the initials in a row, as in "M. M. Smith". The counts in between are
+// left out, or a long name's readings would grow faster than it does.
+fn kept_counts(affixes: [Term], is_incomplete: Bool) -> List<Size> {
+  claim result.size > 0 and result.all(count => count <= affixes.size)
 
   var counts: List<Size> = [affixes.size]
   initials = affixes.find_where(term => not spelling.is_initials(term.text)) else affixes.size
-  if initials > 0 or (lacks_given and affixes.first() is some(term) and may_be_name(term.text)) {
-    counts.push(affixes.size - 1)
+  if initials > 0 { counts.push(affixes.size - 1) }
+  if initials > 1 { counts.push(affixes.size - initials) }
+
+  // The word beyond any initials may be the name that the core lacks, as in "Dean M. Smith".
+  if is_incomplete and affixes.get(initials) is some(term) and may_be_name(term.text) {
+    counts.push(affixes.size - initials - 1)
   }
 
-  if initials > 1 { counts.push(affixes.size - initials) }
   counts
 }
 

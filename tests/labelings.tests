@@ -167,25 +167,35 @@ fn lacks_given(words: [Word]) -> Bool {
   are_all(words[start..end - 1], :particle)
 }
 
-// Whether the titles lead, the suffixes trail, and `is_inside` holds of the rest. The innermost of
-// each may count as a name if `is_doubtful` says so, and so may the whole of a row of initials.
+// Whether it lacks a given name, or has nothing but initials.
+fn is_incomplete(words: [Word]) -> Bool {
+  (start, end) = core_of(words)
+  lacks_given(words) or words[start..end].all(word => word.is_initials())
+}
+
+// Whether the first `count` of some titles or suffixes, from the name outward, may be part of it.
+// That's one initial or a whole row of them, and then one word if the name `needs_word`.
+fn may_be_names(affixes: [Word], count: Int, needs_word: Bool) -> Bool {
+  if count == 0 { return true }
+  if count < 0 or not affixes[..count - 1].all(word => word.is_initials()) { return false }
+
+  last = affixes[count - 1]
+  if not last.is_initials() { return needs_word and last.form != :abbreviated }
+  count == 1 or count == affixes.size or not affixes[count].is_initials()
+}
+
+// Whether the titles lead, the suffixes trail, and `is_inside` holds of the rest.
 fn has_edges(
   words: [Word],
   parts: [Part],
-  is_doubtful: fn(Word) -> Bool,
+  needs_word: Bool,
   is_inside: fn([Word], [Part]) -> Bool,
 ) -> Bool {
   (start, end) = core_of(words)
   first = leading(parts, :title)
   stop = parts.size - leading(parts.reversed(), :suffix)
-  if first > start or stop < end { return false }
-
-  are_first_initials = words[first..start].all(word => word.is_initials())
-    and (first == 0 or not words[first - 1].is_initials())
-  are_last_initials = words[end..stop].all(word => word.is_initials())
-    and (stop == words.size or not words[stop].is_initials())
-  (first == start or are_first_initials or (first == start - 1 and is_doubtful(words[first])))
-    and (stop == end or are_last_initials or (stop == end + 1 and is_doubtful(words[end])))
+  may_be_names(words[..start].reversed(), start - first, needs_word)
+    and may_be_names(words[end..], stop - end, needs_word)
     and is_inside(words[first..stop], parts[first..stop])
 }
 
@@ -194,15 +204,10 @@ fn are_affixes(words: [Word], parts: [Part]) -> Bool {
 }
 
 fn Style.is_direct(self, words: [Word], parts: [Part]) -> Bool {
-  if not lacks_given(words) and parts[core_of(words).1..].has(:family) { return false }
+  if not is_incomplete(words) and parts[core_of(words).1..].has(:family) { return false }
 
   are_affixes(words, parts)
-    or has_edges(
-      words,
-      parts,
-      word => word.is_initials() or (lacks_given(words) and word.form != :abbreviated),
-      (core, inside) => @is_core(core, inside),
-    )
+    or has_edges(words, parts, is_incomplete(words), (core, inside) => @is_core(core, inside))
 }
 
 // Whether what's listed may be the given names of `head`, as in "Smith, MD" and "Ana Vega, M.D.".
@@ -235,7 +240,7 @@ fn Style.is_person(self, words: [Word], parts: [Part], starts: [Int]) -> Bool {
     given = words[start..end]
     are_affixes(words[head.size..start], parts[head.size..start])
       and are_affixes(words[end..], parts[end..])
-      and has_edges(given, parts[start..end], word => word.is_initials(), is_given)
+      and has_edges(given, parts[start..end], false, is_given)
       and (not given.all(word => word.is_affix()) or (piece == 1 and may_be_given(given, head)))
   }
 }
