@@ -121,6 +121,16 @@ test "a name is inverted only once, and never after initials" {
   expect Parser(usual).parse_name(text) fails NotOneName {}
 }
 
+test "a listed particle in capitals isn't an initial that comes before the comma" {
+  conventions = Conventions { particles: ["Ó", "Y", "de"] }
+  expect readings("Ó Briain, Seán", conventions) == ["given=Seán particle=Ó family=Briain"]
+  expect readings("ORTEGA Y GASSET, José", conventions) == ["given=José family=ORTEGA Y GASSET"]
+  expect readings("DE Vries J.", conventions)[0] == "given=J. particle=DE family=Vries"
+
+  text = each("Ó. Gunnarsson, Ana", "Ó Briain JA, Lee KB", "Gao Y, Lee K")
+  expect Parser(conventions).parse_name(text) fails NotOneName {}
+}
+
 test "an organization word keeps a name whole" {
   text = each("Acme, Inc.", "Food and Agriculture Organization", "University de la Paz", "IBM Corp")
   name = Parser(usual).parse_name(text)
