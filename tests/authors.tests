@@ -5,7 +5,7 @@ import personnames { Conventions, Name, Order, Parser, Part }
 
 const conventions = Conventions {
   titles: ["Dr.", "M.", "King"],
-  particles: ["van", "der"],
+  particles: ["van", "der", "de", "Ó"],
   suffixes: ["Jr.", "I", "V", "M.D.", "Senior", "MA"],
   organization_words: ["Church", "S.A.", "N.V."],
 }
@@ -14,6 +14,8 @@ table Family | particles: Str | text: Str {
   plain      | ""             | "Smith"
   double     | ""             | "García Márquez"
   prefixed   | "van der"      | "Berg"
+  capitals   | "DE"           | "Vries"
+  letter     | "Ó"            | "Briain"
   company    | ""             | "Church"
   title      | ""             | "King"
   suffix     | ""             | "Senior"
