@@ -141,12 +141,16 @@ fn family_then_given(core: [Term], end: Size) -> List<Division> {
 
 // The reading of "Smith JA" and "Smith J. A." in which the initials follow the family name.
 pub fn initials_last(core: [Term]) -> List<Division> {
+  require core.size > 0
   claim result.all(parts => parts.size == core.size)
   claim every parts in result { name.is_person(parts) }
 
   // In a name that's all in capitals, a short word is no likelier to be initials than any other.
   is_mixed_case = core.any(term => spelling.has_lower_case(term.text))
-  first = core.find_where(term => {
+
+  // The particles that start it aren't initials, even in "DE Vries J.".
+  particles = opening_particles(core)
+  offset = core[particles..].find_where(term => {
     if is_mixed_case {
       spelling.may_be_initials(term.text)
     } else {
@@ -154,6 +158,7 @@ pub fn initials_last(core: [Term]) -> List<Division> {
     }
   }) else return []
 
+  first = particles + offset
   if first == 0 or not core[first..].all(term => spelling.may_be_initials(term.text)) { return [] }
   [as_family(core[..first]) + List.filled(core.size - first, Part.given)]
 }
