@@ -52,6 +52,12 @@ test "a suffix between two sets of initials is the next author's family name" {
   expect split(byline, conventions) == byline
 }
 
+test "initials may have an accent that's a character of its own, or a typeset hyphen" {
+  initials = each("E\u{301}M", "J.\u{2010}P.", "J\u{2011}P")
+  expect Parser(usual).parse("García Márquez {initials}, Lee K.").map(described)
+    == ["given={initials} family=García Márquez", "given=K. family=Lee"]
+}
+
 test "a byline may have no names, and stray marks belong to none" {
   expect split(each("", " ", ",;", "et al.")) == ""
   expect split(", Ana Vega,, Ben Okoro et al.;") == "Ana Vega | Ben Okoro"
