@@ -1,5 +1,6 @@
 // The rules in NOTES.md, on generated bylines and conventions.
 
+import unicode
 import personnames {
   Commas, Conventions, Frequency, Name, NotOneName, Order, Parser, Part, UnpairedBrace,
 }
@@ -268,6 +269,32 @@ test "that holds of every word and capitals, in each place that they may close" 
       }
     }
   }
+}
+
+// Words that can be encoded in more than one way.
+table Encoded | text: Str {
+  name        | "García"
+  lower_case  | "à"
+  letter      | "É"
+  dotted      | "Ž."
+  capitals    | "ÉM"
+  three       | "ÅÉÖ"
+  closed      | "ÉM."
+  hyphenated  | "J.-É."
+  undotted    | "J-P"
+  double      | "Vega-Núñez"
+  dates       | "1835-1910"
+}
+
+test "the encoding of accents and hyphens never changes how a byline is read" (
+  style: Style,
+  items: List<(Sample, Joint, Encoded, Joint)>,
+) {
+  hyphen = each("-", "\u{2010}", "\u{2011}")
+  byline = items.map(((a, b, c, d)) => "{a.text}{b.text}{c.text}{d.text}").join("")
+  recoded = style.parser().parse(unicode.nfd(byline).replace("-", hyphen))
+  expect unicode.nfc(outline(recoded)).replace(hyphen, "-")
+    == outline(style.parser().parse(unicode.nfc(byline)))
 }
 
 // In this model, a name is a piece by itself or two pieces with a comma between them. A piece that
