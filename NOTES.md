@@ -40,3 +40,4 @@
 - Capitals that separate, as in "Ana Vega AND.", are in no name, and nor is their period. Those that are initials aren't a separator, so "Smith AND MD." has a closing period.
 - Repeated and stray commas, semicolons and separators are skipped. A byline that has nothing else has no names.
 - The sorting form has single spaces between its words, even inside braces.
+- An accent may be a character of its own anywhere. A hyphen in initials or dates may be U+2010 or U+2011, but one in a listed word has to be the entry's own.

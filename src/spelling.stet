@@ -19,11 +19,14 @@ pub fn has_lower_case(word: Str) -> Bool {
   false
 }
 
-const initial_marks = ascii_set(".-")
+// Publishers often set the second or the third.
+fn is_hyphen(char: Char) -> Bool { char is '-' | '\u{2010}' | '\u{2011}' }
 
 // As in "J", "J.", "J.R." and "J.-P.".
 pub fn is_initials(word: Str) -> Bool {
-  letters = word.split_in(initial_marks).filter(letter => not letter.is_empty())
+  letters = unicode
+    .split_where(word, char => char == '.' or is_hyphen(char))
+    .filter(letter => not letter.is_empty())
   not letters.is_empty()
     and letters.all(letter => starts_with_capital(letter) and unicode.grapheme_count(letter) == 1)
 }
@@ -32,9 +35,7 @@ pub fn is_initials(word: Str) -> Bool {
 pub fn is_dotted_initials(word: Str) -> Bool { word.has('.') and is_initials(word) }
 
 // Adds runs such as "JA" and "JRR", which may also be short names in capitals.
-pub fn may_be_initials(word: Str) -> Bool {
-  is_initials(word) or (word.char_count() <= 3 and word.char_list().all(c => unicode.is_upper(c)))
-}
+pub fn may_be_initials(word: Str) -> Bool { is_initials(word) or is_short_capitals(word) }
 
 // One to three capitals with no periods, as in "JR". An accent may be a character of its own.
 pub fn is_short_capitals(word: Str) -> Bool {
@@ -61,7 +62,8 @@ pub fn is_abbreviation(word: Str) -> Bool {
 // As in "1835-1910" and "(1947-)", which catalogs put after a name.
 pub fn is_dates(word: Str) -> Bool {
   word.bytes.any(byte => byte.is_digit())
-    and word.char_list().all(char => char is '0'..='9' | '-' | '\u{2013}' | '(' | ')' | '?' | '.')
+    and word.char_list()
+      .all(char => is_hyphen(char) or char is '0'..='9' | '\u{2013}' | '(' | ')' | '?' | '.')
 }
 
 pub fn is_braced(word: Str) -> Bool { word.starts_with(`{`) and word.ends_with(`}`) }
