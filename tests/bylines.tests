@@ -63,6 +63,15 @@ test "a byline may have no names, and stray marks belong to none" {
   expect split(", Ana Vega,, Ben Okoro et al.;") == "Ana Vega | Ben Okoro"
 }
 
+test "a separator of several words is one in any case" {
+  expect split("Ana Vega " + each("and Others", "And Others", "Et Al", "et Al")) == "Ana Vega"
+}
+
+test "a family name that spells a separator is kept before a real one" {
+  expect split("Metin And and Ana Vega") == "Metin And | Ana Vega"
+  expect split("Metin And " + each("et al.", "& Ana Vega")).starts_with("Metin And")
+}
+
 test "an organization takes in a lone word beside it, but not a person" {
   organization = each(
     "Food and Agriculture Organization",
