@@ -2,6 +2,7 @@
 // resemble what's on the lists, and each author still has to be among the readings.
 
 import personnames { Conventions, Name, Order, Parser, Part }
+import unicode
 
 const conventions = Conventions {
   titles: ["Dr.", "M.", "King"],
@@ -111,4 +112,42 @@ test "that holds of every two authors with a comma between them" {
   for first in authors {
     for second in authors { expect_authors(parser, form, :comma, [first, second]) }
   }
+}
+
+table Person | text: Str {
+  plain      | "Ana Vega"
+  inverted   | "Okoro, B."
+  ends_in    | "Metin And"
+  starts_in  | "And, Metin"
+  others     | "Ben Others"
+}
+
+table Separator | text: Str {
+  word          | "and"
+  sign          | "&"
+  abbreviated   | "et al."
+  no_period     | "et al"
+  two_words     | "and others"
+}
+
+type Case = lower | upper | each_word
+
+fn Case.of(self, text: Str) -> Text {
+  match self {
+    :lower => text
+    :upper => unicode.upper(text)
+    :each_word => text.words().map(word => "{unicode.upper(word[..1])}{word[1..]}").join(" ")
+  }
+}
+
+test "separators in any case add no author, and take no word from one" (
+  case: Case,
+  items: List<(Person, Separator)>,
+) {
+  byline = items.map(((person, separator)) => "{person.text} {case.of(separator.text)}").join(" ")
+
+  // A lone "And" at the very end would be a name.
+  closed = if items.last() is some((_, :word)) { "{byline} others" } else { byline }
+  expect Parser(conventions).parse(closed).map(name => name.text)
+    == items.map(((person, _)) => "{person.text}")
 }
