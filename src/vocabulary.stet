@@ -121,7 +121,9 @@ fn Vocabulary.with_lists(self, take terms: List<Term>) -> List<Term> {
   }
 
   keys = terms.map(term => key_of(term.text))
-  for at, key in keys {
+
+  // This goes backward, since whether an entry fits may depend on the word after it.
+  for at, key in reverse keys {
     if spelling.is_dates(terms[at].text) { terms[at].listed.add(:suffix) }
     if @is_braced_organization(terms[at].text) { terms[at].listed.add(:organization_word) }
 
@@ -191,8 +193,9 @@ fn Entry.fits(self, terms: [Term]) -> Bool {
     // The names "Ma" and "Do" aren't the degrees "MA" and "DO".
     :suffix => not @is_in_capitals
 
-    // With no word after it, "And" is the family name in "Metin And".
-    :separator => terms.get(size) is some(next) and next.gap == :space
+    // With no name right after it, a lone "And" is the family name in "Metin And".
+    :separator =>
+      size > 1 or (terms.get(1) is some(next) and next.gap == :space and not next.listed.separator)
     :title | :particle | :organization_word => true
   }
 }
