@@ -72,6 +72,21 @@ test "a family name that spells a separator is kept before a real one" {
   expect split("Metin And " + each("et al.", "& Ana Vega")).starts_with("Metin And")
 }
 
+test "a separator inside a listed phrase belongs to that phrase" {
+  conventions = Conventions {
+    particles: ["von und zu"],
+    organization_words: ["GmbH & Co. KG"],
+    separators: ["und", "&"],
+  }
+
+  names = Parser(conventions).parse("Karl von und zu Guttenberg und Ana Vega; Acme GmbH & Co. KG")
+  expect names.map(described) == [
+    "given=Karl particle=von und zu family=Guttenberg",
+    "given=Ana family=Vega",
+    "organization=Acme GmbH & Co. KG",
+  ]
+}
+
 test "an organization takes in a lone word beside it, but not a person" {
   organization = each(
     "Food and Agriculture Organization",
