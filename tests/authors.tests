@@ -151,3 +151,25 @@ test "separators in any case add no author, and take no word from one" (
   expect Parser(conventions).parse(closed).map(name => name.text)
     == items.map(((person, _)) => "{person.text}")
 }
+
+test "a listed phrase is in one part of one name, whichever separator is inside it" (
+  order: Order,
+  case: Case,
+  separator: Separator,
+  joint: Joint,
+) {
+  phrase = "uno {separator.text} due"
+  written = case.of(phrase)
+  base = Conventions { order }
+  part = each(Part.title, Part.particle, Part.suffix, Part.organization)
+  (listing, text) = match part {
+    :title => (Conventions { ..base, titles: [phrase] }, "{written} A. Vega")
+    :particle => (Conventions { ..base, particles: [phrase] }, "A. {written} Vega")
+    :suffix => (Conventions { ..base, suffixes: [phrase] }, "A. Vega {written}")
+    else => (Conventions { ..base, organization_words: [phrase] }, "Acme {written}")
+  }
+
+  names = Parser(listing).parse("B. Okoro{joint.text}{text}{joint.text}C. Tan")
+  expect names.map(name => name.text) == ["B. Okoro", text, "C. Tan"]
+  expect names[1].part(part).ends_with(written)
+}
