@@ -66,7 +66,7 @@ The doubts are `:title`, `:suffix`, `:particle`, `:family_name`, `:organization`
 
 **Lists** match whatever the case, and with or without a final period. But a single letter has to match in case, a suffix in capitals ("MA") doesn't match a word that's written as a name ("Ma"), and "And" is a name if no word follows it, or a separator does ("Metin And et al."). Numbers and dates such as "1835-1910" count as suffixes.
 
-**Between names.** A semicolon always ends a name, and so does a separator outside an organization. A comma is read like this:
+**Between names.** A semicolon always ends a name, and so does a separator, unless it's inside an organization or a listed phrase ("von und zu"). A comma is read like this:
 
 | What's around the comma | Example | Reading |
 |-|-|-|

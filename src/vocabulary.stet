@@ -122,7 +122,7 @@ fn Vocabulary.with_lists(self, take terms: List<Term>) -> List<Term> {
 
   keys = terms.map(term => key_of(term.text))
 
-  // This goes backward, since whether an entry fits may depend on the word after it.
+  // This goes backward, since an entry has to see the separators inside it and after it.
   for at, key in reverse keys {
     if spelling.is_dates(terms[at].text) { terms[at].listed.add(:suffix) }
     if @is_braced_organization(terms[at].text) { terms[at].listed.add(:organization_word) }
@@ -130,7 +130,13 @@ fn Vocabulary.with_lists(self, take terms: List<Term>) -> List<Term> {
     entries = @entries.get(key) else continue
     for entry in entries {
       if keys[at..].starts_with(entry.keys) and entry.fits(terms[at..]) {
-        for index in at..at + entry.keys.size { terms[index].listed.add(entry.role) }
+        end = at + entry.keys.size
+        for index in at..end { terms[index].listed.add(entry.role) }
+
+        // The "und" of the particle "von und zu" separates nothing.
+        if entry.role != :separator {
+          for index in at + 1..end - 1 { terms[index].listed.separator = false }
+        }
       }
     }
   }
