@@ -116,6 +116,12 @@ test "what's listed may be a given name after a comma" {
     == ["given=John family=Smith suffix=V", "suffix? given=John V family=Smith"]
 }
 
+test "a degree with a capital inside it isn't written as a name" {
+  conventions = Conventions { suffixes: ["PHD", "MPhil"] }
+  expect readings("Ben Okoro, PhD", conventions) == ["given=Ben family=Okoro suffix=PhD"]
+  expect readings("Okoro, MPhil", conventions)[0] == "family=Okoro suffix=MPhil"
+}
+
 test "a name is inverted only once, and never after initials" {
   text = each("Okoro, Ben, Ana", "J. Smith, K. Lee", "Smith J, Lee K", "Smith JA, Lee KB")
   expect Parser(usual).parse_name(text) fails NotOneName {}
