@@ -173,3 +173,20 @@ test "a listed phrase is in one part of one name, whichever separator is inside 
   expect names.map(name => name.text) == ["B. Okoro", text, "C. Tan"]
   expect names[1].part(part).ends_with(written)
 }
+
+table Degree | text: Str {
+  no_vowel   | "PhD"
+  vowel      | "MPhil"
+  long       | "PharmD"
+  dotted     | "Ph.D."
+  one_period | "Ph.D"
+  capitals   | "MBA"
+}
+
+test "a degree is a suffix first, in whichever case it's listed" {
+  (case, degree) = (each(Case.all), each(Degree.all))
+  parser = Parser(Conventions { suffixes: [case.of(unicode.lower(degree.text))] })
+  text = each("Ben Okoro ", "Ben Okoro, ", "Okoro, B., ", "Okoro, ") + degree.text
+  expect parser.parse(text).map(name => (name.part(:family), name.part(:suffix)))
+    == [("Okoro", degree.text)]
+}
