@@ -64,7 +64,7 @@ The doubts are `:title`, `:suffix`, `:particle`, `:family_name`, `:organization`
 
 **Words** end at whitespace, commas and semicolons, including the Chinese and Arabic ones, so "d'Alembert" is one word. Nothing in braces is split, and braces hide a word from the lists: `Gabriel {García Márquez}` and `Charlotte {Church}` each have one reading.
 
-**Lists** match whatever the case, and with or without a final period. But a single letter has to match in case, a suffix in capitals ("MA") doesn't match a word that's written as a name ("Ma"), and "And" is a name if no word follows it, or a separator does ("Metin And et al."). Numbers and dates such as "1835-1910" count as suffixes.
+**Lists** match whatever the case, and with or without a final period. But a single letter has to match in case, a suffix in capitals ("MA") doesn't match a word that's written as a name, with one capital and no period ("Ma"), and "And" is a name if no word follows it, or a separator does ("Metin And et al."). Numbers and dates such as "1835-1910" count as suffixes.
 
 **Between names.** A semicolon always ends a name, and so does a separator, unless it's inside an organization or a listed phrase ("von und zu"). A comma is read like this:
 

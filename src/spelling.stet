@@ -2,9 +2,12 @@
 
 import unicode
 
-// As in "Ma", and not "MA", "ma" or "Ma.".
+// As in "Ma", and not "MA", "ma", "Ma." or "PhD".
 pub fn is_written_as_name(word: Str) -> Bool {
-  starts_with_capital(word) and has_lower_case(word) and not word.ends_with(".")
+  starts_with_capital(word)
+    and has_lower_case(word)
+    and not word.ends_with(".")
+    and word.char_list().count(unicode.is_upper) == 1
 }
 
 pub fn starts_with_capital(word: Str) -> Bool {
