@@ -91,6 +91,15 @@ test "a comma inverts a name, whatever the order is" {
   expect readings("O, Sadaharu") == ["given=Sadaharu family=O"]
 }
 
+test "a particle may start the given names that follow a family name" {
+  expect readings("Berg, van der A.") == ["given=A. particle=van der family=Berg"]
+  expect Parser(usual).parse_name("Berg, van der A.").sort_form == "Berg, A. van der"
+  expect readings("Gogh van Vincent", Conventions { ..usual, order: :family_first })
+    == ["given=Vincent particle=van family=Gogh"]
+  expect readings("Nguyen, Van Anh")
+    == ["given=Van Anh family=Nguyen", "particle? given=Anh particle=Van family=Nguyen"]
+}
+
 test "a suffix may stand in any of its usual places" {
   text =
     each("Okoro, Ben, Jr.", "Okoro, Jr., Ben", "Okoro Jr., Ben", "Okoro, Ben Jr.", "Ben Okoro, Jr.")
