@@ -36,7 +36,7 @@ table Initials | text: Str {
   with_both    | "M. J. V."
 }
 
-type Form = inverted | initials_first | initials_last
+type Form = inverted | particles_inside | particles_last | initials_first | initials_last
 
 table Joint   | text: Str {
   comma       | ", "
@@ -50,6 +50,8 @@ fn Author.text(self, form: Form) -> Text {
   family = "{@family.particles} {@family.text}"
   match form {
     :inverted => "{family.trim()}, {@initials.text}"
+    :particles_inside => "{@family.text}, {"{@family.particles} {@initials.text}".trim()}"
+    :particles_last => "{@family.text}, {"{@initials.text} {@family.particles}".trim()}"
     :initials_first => "{@initials.text} {family.trim()}"
     :initials_last => "{family.trim()} {@initials.text}"
   }
