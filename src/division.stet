@@ -54,17 +54,28 @@ pub fn as_family(terms: [Term]) -> Division {
   List.filled(particles, Part.particle) + List.filled(terms.size - particles, Part.family)
 }
 
-// Given names that follow their family name, and may end in its particles, as "Ana de la" does.
+// Given names that follow their family name. They may start or end with its particles, as
+// "van der A." and "Ana de la" do.
 pub fn as_given(terms: [Term]) -> List<Division> {
   claim result.size > 0 and result.all(parts => parts.size == terms.size)
   claim every parts in result { name.is_person(parts) }
 
-  start = particles_start(terms, terms.size, 0)
-  all_given = List.filled(terms.size, Part.given)
-  if start == terms.size { return [all_given] }
+  end = particles_start(terms, terms.size, 0)
+  start = if end > 0 { opening_particles(terms[..end]) } else { 0 }
+  given = List.filled(end - start, Part.given)
+  endings = as_particles_or_given(terms[end..])
+  as_particles_or_given(terms[..start])
+    .flat_map(opening => { endings.map(ending => opening + given + ending) })
+}
 
-  with_particles = List.filled(start, Part.given) + List.filled(terms.size - start, Part.particle)
-  weigh_particles(terms[start..], [with_particles], [all_given])
+// The particles at one end of the given names, which may be none.
+fn as_particles_or_given(terms: [Term]) -> List<Division> {
+  claim result.size > 0 and result.all(parts => parts.size == terms.size)
+  claim every parts in result { name.is_person(parts) }
+
+  if terms.is_empty() { return [[]] }
+  particles = List.filled(terms.size, Part.particle)
+  weigh_particles(terms, [particles], [List.filled(terms.size, Part.given)])
 }
 
 // Whether the core is just one word and its particles, as "de la Vega" is.

@@ -138,7 +138,8 @@ test "another reading covers each name that it disturbs, and no other" {
 
 test "the names of another reading have their own doubts" {
   name = Parser(usual).parse("Plato, Van Morrison")[0]
-  expect described(name.other_readings[0].names[1].other_readings[0].names[0])
+  expect name.other_readings.map(other => other.doubt) == [:particle, :grouping]
+  expect described(name.other_readings[1].names[1].other_readings[0].names[0])
     == "particle=Van family=Morrison"
 }
 

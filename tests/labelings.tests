@@ -57,13 +57,19 @@ fn is_family(words: [Word], parts: [Part]) -> Bool {
     and (particles == words.size - 1 or words[particles].listed != :particle)
 }
 
-// Given names after the family name. The particles that end them may be names if they have a
-// capital.
+// Given names after the family name, with any particles at either end.
 fn is_given(words: [Word], parts: [Part]) -> Bool {
-  start = words.size - leading(words.reversed().map(word => word.listed else :given), :particle)
-  is_just(parts[..start], :given)
-    and (is_just(parts[start..], :particle)
-      or (is_just(parts, :given) and words[start].form == :name))
+  listed = words.map(word => word.listed else :given)
+  end = words.size - leading(listed.reversed(), :particle)
+  start = min(leading(listed, :particle), end)
+  are_particles(words[..start], parts[..start])
+    and is_just(parts[start..end], :given)
+    and are_particles(words[end..], parts[end..])
+}
+
+// They may be given names if they start with a capital.
+fn are_particles(words: [Word], parts: [Part]) -> Bool {
+  is_just(parts, :particle) or (is_just(parts, :given) and words[0].form == :name)
 }
 
 // Whether the word at `word`, with any particles before it, starts at `start`. The first is left
