@@ -61,6 +61,7 @@ test "initials may have an accent that's a character of its own, or a typeset hy
 test "a byline may have no names, and stray marks belong to none" {
   expect split(each("", " ", ",;", "et al.")) == ""
   expect split(", Ana Vega,, Ben Okoro et al.;") == "Ana Vega | Ben Okoro"
+  expect split(each("; ", "and; ") + "Ana Vega, Ben Okoro") == "Ana Vega | Ben Okoro"
 }
 
 test "a separator of several words is one in any case" {
