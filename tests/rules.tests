@@ -271,6 +271,16 @@ test "that holds of every word and capitals, in each place that they may close" 
   }
 }
 
+test "marks and separators before the first name never change how a byline is read" (
+  style: Style,
+  strays: List<Joint>,
+  items: List<(Sample, Joint)>,
+) {
+  byline = items.map(((sample, joint)) => "{sample.text}{joint.text}").join("")
+  opening = strays.map(joint => joint.text).join("")
+  expect outline(style.parser().parse(opening + byline)) == outline(style.parser().parse(byline))
+}
+
 // Words that can be encoded in more than one way.
 table Encoded | text: Str {
   name        | "García"
