@@ -52,7 +52,10 @@ fn costs_of(terms: [Term], spans: [Span], conventions: Conventions) -> Costs {
     every row in result { keeps_apart(row) }
   }
 
-  has_semicolons = terms.any(term => term.gap == :semicolon)
+  // One that comes before the first name is a stray.
+  has_semicolons =
+    spans.first() is some(first) and terms[first.start + 1..].any(term => term.gap == :semicolon)
+
   facts = Facts { terms, segments: spans, conventions, has_semicolons }
   var costs: Costs = List.filled(spans.size, [none; max_segments])
   for start in 0..spans.size {
