@@ -3,7 +3,7 @@
 import ./personnames { Conventions, Name, Parser, Part }
 import ./src/costs { Plan, is_tiling }
 import ./src/labels
-import ./src/name { has_parts, has_readings }
+import ./src/name { has_parts, has_readings, has_words }
 import ./src/segments { Span, is_citation }
 import ./src/short_names { has_initials_at, is_short_name }
 import ./src/tokens { Token, is_break, is_paired, tokenize }
@@ -83,25 +83,55 @@ pub proof fn each_cited_author_may_be_a_person(conventions: Conventions, byline:
   require is_paired(byline.bytes), conventions.commas != :within_names
   require is_citation(Vocabulary(conventions).look_up(tokenize(byline)))
   require 0 <= index < Parser(conventions).parse(byline).size
-  claim may_have_initials(Parser(conventions).parse(byline)[index])
+  claim any span: Span {
+    is_cited_author(
+      Parser(conventions).parse(byline)[index],
+      byline,
+      tokenize(byline),
+      Vocabulary(conventions).look_up(tokenize(byline)),
+      span,
+    )
+  }
 
   terms = Vocabulary(conventions).look_up(tokenize(byline))
   plan = Plan.of(terms, conventions)
   name = Parser(conventions).parse(byline)[index]
   span = plan.segments[plan.runs[index].start]
   prove segments.is_between_commas(terms, span.start, span.end)
-  short = terms[span.start..span.end]
-  some_initials_are_returned(name, short, conventions)
+  author_is_returned(name, byline, tokenize(byline), terms, span, conventions)
 }
 
-spec fn may_have_initials(name: Name) -> Bool {
+// Whether the name is just the words between two commas, and has the person whose initials their
+// capitals are.
+spec fn is_cited_author(
+  name: Name,
+  byline: Str,
+  words: [Token],
+  terms: [Term],
+  span: Span,
+) -> Bool {
   opaque
-  any at in 1..name.words.size { may_have_initials_at(name, at) }
+  span.end <= words.size
+    and segments.is_between_commas(terms, span.start, span.end)
+    and has_words(name, byline, words[span.start..span.end])
+    and any at in 1..span.end - span.start {
+      is_short_name(terms[span.start..span.end], at) and may_have_initials_at(name, at)
+    }
 }
 
-proof fn some_initials_are_returned(name: Name, terms: [Term], conventions: Conventions) {
-  require labels.is_labeled(name, terms, conventions), short_names.is_short(terms)
-  claim may_have_initials(name)
+proof fn author_is_returned(
+  name: Name,
+  byline: Str,
+  words: [Token],
+  terms: [Term],
+  span: Span,
+  conventions: Conventions,
+) {
+  require span.end <= words.size, segments.is_between_commas(terms, span.start, span.end)
+  require has_words(name, byline, words[span.start..span.end])
+  require labels.is_labeled(name, terms[span.start..span.end], conventions)
+  require short_names.is_short(terms[span.start..span.end])
+  claim is_cited_author(name, byline, words, terms, span)
 }
 
 // Whether one of the name's readings is the person whose initials are the word at `at`.
