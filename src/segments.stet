@@ -94,7 +94,7 @@ fn is_trailer(terms: [Term], before: Span, piece: Span) -> Bool {
 }
 
 // Whether a piece that could trail is the next author's family name, as in "Smith, J., Senior, A.".
-// The name before it has its initials already, so those after it would be left with no name.
+// The name before it ends in its own initials, so those after it would have no name.
 fn is_next_family_name(terms: [Term], before: Span, piece: Span, after: Span) -> Bool {
   require before.end <= terms.size, piece.end <= terms.size, after.end <= terms.size
 
@@ -106,7 +106,13 @@ fn is_next_family_name(terms: [Term], before: Span, piece: Span, after: Span) ->
     and is_comma_between(terms, piece, after)
     and initials.all(term => spelling.is_dotted_initials(term.text))
     and not initials.all(labels.is_affix)
-    and terms[before.start..before.end].any(term => spelling.is_dotted_initials(term.text))
+    and ends_in_dotted_initials(terms[before.start..before.end])
+}
+
+// Particles, titles and suffixes may follow them, as in "A. van der, Jr.".
+fn ends_in_dotted_initials(terms: [Term]) -> Bool {
+  start = terms.find_last_where(term => not (term.listed.particle or labels.is_affix(term))) else 0
+  terms[start..].any(term => spelling.is_dotted_initials(term.text))
 }
 
 // Whether a comma stands between a short name and a piece that also ends in initials.

@@ -52,6 +52,10 @@ test "a suffix between two sets of initials is the next author's family name" {
   expect split(byline, conventions) == byline
 }
 
+test "a suffix stays with a name that doesn't end in initials, whatever follows it" {
+  expect split("John A. Smith, MD, F.A.C.S.") == "John A. Smith, MD | F.A.C.S."
+}
+
 test "initials may have an accent that's a character of its own, or a typeset hyphen" {
   initials = each("E\u{301}M", "J.\u{2010}P.", "J\u{2011}P")
   expect Parser(usual).parse("García Márquez {initials}, Lee K.").map(described)
