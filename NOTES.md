@@ -1,6 +1,18 @@
 # Notes
 
 ## Open questions about the spec
+These give an answer that a reader would call wrong, and the right one isn't among the readings.
+- **Should a word of a separator ever be offered as a name?** It isn't if a name's word follows it, so "Lee K, And M" loses "And", and "Bill Clinton et Al Gore" loses "Al". They can't be told from "Lee K, And Plato" and "Smith et Al 2019". Keeping the word would take a new kind of doubt. The other way round, "Ana Vega And Et Al." has the family name "And", as "Metin And Et Al." does.
+- **Should a spelled-out title be doubted before a full name?** It isn't, so with the title "Dean", "Dean R. Koontz" sorts as "Koontz, R.". Doubting it would mark every "Sir Isaac Newton" too.
+- **Should a sentence's period be ignored after any word?** Only a closing period is. So with the suffix "MA", "Ben Okoro and Jack Ma." has the suffix "Ma.", and with the title "Dean", "Martin, Dean." has no given name.
+- **May capitals before a comma be part of a family name?** Not if they could be initials, so "de VOS, J." is two people, as "Le KB, J." is. So is "ORTEGA Y GASSET, José", unless "Y" is listed as a particle.
+- **Which words are initials?** Not four capitals ("Martin GRRM"), not "Yu.A.", and not a run of capitals in a name that has no lower case ("SMITH JA", like "BEN LEE"). Each is the family name there. After two name words, capitals that spell a suffix are only that ("Garcia Marquez JR").
+- **May a listed suffix after a comma be the next author's family name?** Only between two sets of initials, and only if the second aren't listed too. So with "Junior" and "V" listed, "Smith, John, Junior, Ana" and "Smith, J., Junior, V." have no author called Junior. Allowing it would mark every "J. Smith, MA, M.D.".
+- **Should particles between commas join the name beside them?** They don't, so "Berg, A., van der" is two people, one with the family name "der".
+- **Should the suffix "JR" match "Jr"?** It doesn't, just as "MD" doesn't match the given name "Md". Listing "Jr" matches both.
+- **Should a list's entry be allowed a comma?** One such as "Co., Ltd." never matches, and nothing says so. Its words have to be listed one by one.
+
+These are about which reading comes first, or about rare names.
 - **Should a closing period count in "Acme Tools, Co. INC."?** It doesn't, since such a period never changes a reading. So that's two names first, as "Acme Tools, Co. INC" is, with the one organization as another reading.
 - **Does "KB." have a closing period in "Smith JR, Lee KB. et al."?** No, since it isn't last. So that's one person first.
 - **Should "Church, George M." be one name first, if "Church" is an organization word?** It's two, since it can't be told from an organization and a person, as in "Acme Corp, Okoro B.". The one name is another reading.

@@ -58,7 +58,7 @@ The doubts are `:title`, `:suffix`, `:particle`, `:family_name`, `:organization`
 | `order` | `:given_first` | Or `:family_first`. It's for names that no comma inverts |
 | `titles`, `particles`, `suffixes`, `organization_words` | empty | An entry may have several words, as "de la" does |
 | `separators` | and, &, et al., and others | Words between names, which belong to none |
-| `commas` | `:unknown` | With `:within_names`, what commas hold together is one name if it can be, as in BibTeX. With `:between_names`, only initials invert a name. Either removes most doubts about commas |
+| `commas` | `:unknown` | With `:within_names`, what commas hold together is one name if it can be, as in BibTeX. With `:between_names`, only initials with periods invert a name ("Okoro, B.", but not "Okoro, B" or "Gogh, V. van"). Either removes most doubts about commas |
 | `double_family_names` | `:possible` | Or `:never`, or `:usual`, which prefers "García Márquez" to "Márquez" |
 | `sorts_under_particle` | `false` | If it's true, the sorting form is "de la Vega, Ana" |
 
@@ -116,15 +116,16 @@ The proofs cover every text and every set of conventions. The claims are on `par
 - `part(p)` is each word that has that part, once and in order, with spaces between them. An organization's is its whole text, and it has no other part.
 - `sort_form` has the family name, given names, particles and suffixes, each once and in the order that the conventions ask for. With no family name, it's the name's text. Dropping its braces and extra whitespace is only tested.
 - A single word is one name, for `parse` and `parse_name`, unless it's a listed separator. It's a family name or an organization first.
-- A list of short names with commas between them has as many names as were written, unless `commas` is `:within_names`. Each of them has the person whose initials those capitals are among its readings, and so does a short name that's given to `parse_name`.
+- A list of short names with commas between them has as many names as were written, unless `commas` is `:within_names`. Each is just the words between its commas, and has the person whose initials those capitals are among its readings, and so does a short name that's given to `parse_name`.
 - The parser decides by each word as it's written, less a closing period and nothing else. So two texts whose words differ only in closing periods have as many names, with the same labelings in the same order.
 
 **Where the proofs stop**
-- They take as given which words are on the lists, and what counts as lower case, capitals, initials or an abbreviation. All that is tested by examples. That includes finding each separator, keeping initials that spell one ("Smith AND"), and what matches a listed separator in another case, which Unicode's rules decide.
+- They don't say that a word has the right part, except in a single word or a short name.
+- They take as given which words are on the lists, and what counts as lower case, capitals, initials or an abbreviation. All that is tested by examples. That includes finding each separator, keeping a name or initials that spell one ("Metin And", "Smith AND"), and what matches a listed separator in another case, which Unicode's rules decide.
 - A name that's short in two ways is only proved to have the reading with the earlier capitals. See NOTES.md.
 - The proof about closing periods compares two texts' words and the marks around them. It leaves out the other groupings, and each reading's `doubt`. Those are tested by reading generated bylines with and without the periods, and the code that finds groupings isn't given the periods.
 
 **Only tested**
-- That every allowed reading is returned, and no other. Two separate models say what's allowed. tests/labelings.tests has one for the parts of a name of up to seven words, in either order and with each choice of `double_family_names`. tests/groupings.tests has one for where names begin and end, with organizations, listed words and each choice of `commas`. Both use one set of lists.
+- That every allowed reading is returned, and no other. Two separate models say what's allowed. tests/labelings.tests has one for the parts of a name of up to seven words, in either order and with each choice of `double_family_names`. tests/groupings.tests has one for where names begin and end, with organizations, listed words and each choice of `commas`. Both use one set of lists, and both restate the rules above. So tests/authors.tests also writes bylines out from known authors whose names resemble listed words, and looks for each author among the readings. NOTES.md lists the cases where a plausible reading isn't returned.
 - Which reading comes first, beyond what's above, each reading's `doubt`, and `replaces`. These are tested by examples and on generated bylines.
 - That time grows in step with the text, on a few very long ones. Memory was only measured by hand.

@@ -9,7 +9,7 @@ pub type Frequency = never | possible | usual
 pub type Commas =
   | unknown
   | within_names   // what commas hold together is one name, if it can be read as one
-  | between_names  // a comma inverts a name only if initials follow it
+  | between_names  // a comma inverts a name only if just initials with periods follow it
 
 // An entry in a list may have several words, as "de la" does. Case and a final period are ignored.
 pub data Conventions {
