@@ -1,7 +1,7 @@
 // Bylines with any number of names, as a caller sees them.
 
 import personnames { Commas, Conventions, Name, Parser, UnpairedBrace }
-import ./helpers { described, usual }
+import ./helpers { catalog, described, usual }
 
 fn barred(names: [Name]) -> Text { names.map(name => name.text).join(" | ") }
 
@@ -70,6 +70,18 @@ test "a byline may have no names, and stray marks belong to none" {
 
 test "a separator of several words is one in any case" {
   expect split("Ana Vega " + each("and Others", "And Others", "Et Al", "et Al")) == "Ana Vega"
+}
+
+test "a given name that spells a separator's last word is kept" {
+  expect Parser(catalog).parse("Bill Clinton et Al Gore").map(described)
+    == ["given=Bill family=Clinton", "given=Al family=Gore"]
+}
+
+test "that word is a separator's unless it's written as a name, and a name's word follows it" {
+  ending = each("Et Al;", "Et Al,", "et al", "et Al.", "ET AL", "Et Al And", "et Al &")
+  expect split("Ana Vega {ending} Ben Okoro", catalog) == "Ana Vega | Ben Okoro"
+  expect split("Smith et Al", catalog) == "Smith"
+  expect split("Smith et Al 2019", catalog) == "Smith | 2019"
 }
 
 test "a family name that spells a separator is kept before a real one" {

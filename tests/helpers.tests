@@ -7,6 +7,15 @@ pub const usual = Conventions {
   organization_words: ["Inc.", "Co.", "Corp", "Church", "Ministry", "Organization", "University"],
 }
 
+// A catalog's lists, with entries that are also names or have a comma.
+pub const catalog = Conventions {
+  titles: ["Dr.", "Prof.", "Sir", "Dean"],
+  particles: ["de", "der", "le", "van"],
+  suffixes: ["Jr.", "III", "MA", "MD", "PhD"],
+  organization_words: ["Inc.", "Co., Ltd."],
+  separators: ["and", "&", "et al.", "and others", "et"],
+}
+
 // Writes a name's parts in their usual order, as in "given=Ben family=Okoro".
 pub fn described(name: Name) -> Text {
   Part.all
