@@ -154,6 +154,28 @@ test "separators in any case add no author, and take no word from one" (
     == items.map(((person, _)) => "{person.text}")
 }
 
+table FullName | text: Str {
+  short        | "Al Gore"
+  accented     | "E\u{301}mile Éluard"
+  long         | "Anna Maria Louisa Vega"
+  initials     | "Okoro B."
+  cited        | "Lee KB"
+  ends_in      | "Metin And"
+}
+
+test "a name is whole after a separator, though a longer separator spells how it starts" {
+  (case, word, name) = (each(Case.all), each("and", "et", "&"), each(FullName.all))
+  words = name.text.words().list()
+  for count in 1..words.size {
+    longer = "{word} {unicode.lower(words[..count].join(" "))}{each("", ".")}"
+    parser = Parser(Conventions { separators: [word, longer, "and"] })
+    for ending in ["", "; Cy Tan", " and Cy Tan"] {
+      names = parser.parse("Bill Clinton {case.of(word)} {name.text}{ending}")
+      expect names.first_items(2).map(each => each.text) == ["Bill Clinton", name.text]
+    }
+  }
+}
+
 test "a listed phrase is in one part of one name, whichever separator is inside it" (
   order: Order,
   case: Case,
