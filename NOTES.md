@@ -2,7 +2,6 @@
 
 ## Open questions about the spec
 These give an answer that a reader would call wrong, and the right one isn't among the readings.
-- **Should a word of a separator ever be offered as a name?** It isn't if a name's word follows it, so "Lee K, And M" loses "And", and "Bill Clinton et Al Gore" loses "Al". They can't be told from "Lee K, And Plato" and "Smith et Al 2019". Keeping the word would take a new kind of doubt. The other way round, "Ana Vega And Et Al." has the family name "And", as "Metin And Et Al." does.
 - **Should a spelled-out title be doubted before a full name?** It isn't, so with the title "Dean", "Dean R. Koontz" sorts as "Koontz, R.". Doubting it would mark every "Sir Isaac Newton" too.
 - **Should a sentence's period be ignored after any word?** Only a closing period is. So with the suffix "MA", "Ben Okoro and Jack Ma." has the suffix "Ma.", and with the title "Dean", "Martin, Dean." has no given name.
 - **May capitals before a comma be part of a family name?** Not if they could be initials, so "de VOS, J." is two people, as "Le KB, J." is. So is "ORTEGA Y GASSET, José", unless "Y" is listed as a particle.
@@ -37,6 +36,7 @@ These are about which reading comes first, or about rare names.
 - A single-word name is a family name, since that's what it sorts under.
 - Names never share a word, so "Ana" in "Ana and Ben Okoro" is a single-word name.
 - By default "et al." is a separator, so it's in no name, and nothing in the result says that the byline was cut short.
+- "Ana Vega And Et Al." has the family name "And", since it can't be told from "Metin And Et Al.".
 - A text with a brace that has no partner is refused, since a guess could split what was meant to be protected.
 - "Smith JR, Ana Vega" is one person first, since it can't be told from "Okoro JR, Ben Carl". So is "Ana Vega, Smith JR". Each is marked, with two people as another reading.
 - "Smith JR, PhD" isn't short, since it has a comma. So JR is a suffix first, and "Smith JR, PhD, Lee KB" is one person first, with two as another reading.

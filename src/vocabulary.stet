@@ -199,9 +199,16 @@ fn Entry.fits(self, terms: [Term]) -> Bool {
     // The names "Ma" and "Do" aren't the degrees "MA" and "DO".
     :suffix => not @is_in_capitals
 
-    // With no name right after it, a lone "And" is the family name in "Metin And".
-    :separator =>
-      size > 1 or (terms.get(1) is some(next) and next.gap == :space and not next.listed.separator)
+    :separator => if terms.get(size) is some(next)
+        and next.gap == :space
+        and not next.listed.separator {
+      // The "Al" of "et Al Gore" starts a name.
+      size == 1 or not spelling.starts_with_capital(next.text)
+    } else {
+      // With no name right after it, a lone "And" is the family name in "Metin And".
+      size > 1
+    }
+
     :title | :particle | :organization_word => true
   }
 }

@@ -146,7 +146,13 @@ test "separators in any case add no author, and take no word from one" (
   case: Case,
   items: List<(Person, Separator)>,
 ) {
-  byline = items.map(((person, separator)) => "{person.text} {case.of(separator.text)}").join(" ")
+  byline = items
+    .map(((person, separator)) => {
+      // Without a comma, the last word of "Et Al" would start the next name.
+      comma = if case == :each_word and separator is :no_period | :two_words { "," } else { "" }
+      "{person.text} {case.of(separator.text)}{comma}"
+    })
+    .join(" ")
 
   // A lone "And" at the very end would be a name.
   closed = if items.last() is some((_, :word)) { "{byline} others" } else { byline }

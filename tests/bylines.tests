@@ -89,6 +89,14 @@ test "a family name that spells a separator is kept before a real one" {
   expect split("Metin And " + each("et al.", "& Ana Vega")).starts_with("Metin And")
 }
 
+test "a separator that matches is never a name, unless it's in braces" {
+  expect split("Lee K, And M", catalog) == "Lee K | M"
+  expect split("Bill Clinton " + each("et AL Gore", "et al Gore"), catalog) == "Bill Clinton | Gore"
+  expect split("Bill Clinton et Al de Gore", catalog) == "Bill Clinton | de Gore"
+  expect Parser(catalog).parse(`Lee K, {And} M`).map(described)
+    == ["given=K family=Lee", `given=M family={And}`]
+}
+
 test "a separator inside a listed phrase belongs to that phrase" {
   conventions = Conventions {
     particles: ["von und zu"],
