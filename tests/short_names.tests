@@ -1,7 +1,7 @@
 // Names such as "Smith JR", whose initials may spell a listed word.
 
 import personnames { Conventions, Order, Parser }
-import ./helpers { described, readings_of }
+import ./helpers { catalog, described, readings_of }
 
 const medical = Conventions {
   titles: ["Dr."],
@@ -126,6 +126,29 @@ test "initials that spell a separator are kept, if only suffixes follow them" {
   expect split("Smith AND Lee", conventions) == "Smith | Lee"
   expect split(each("Smith ET AL", "Smith et AL", "Smith and"), conventions) == "Smith"
   expect split("Ana Vega AND, SMITH AND", conventions) == "Ana Vega | SMITH"
+}
+
+test "unlisted capitals after particles in lower case are a family name" {
+  parser = Parser(catalog)
+  expect parser.parse("van der POL, B., de VOS, J.").map(name => name.sort_form)
+    == ["POL, B. van der", "VOS, J. de"]
+  expect readings_of(parser.parse_name("de VOS, Jan")) == ["given=Jan particle=de family=VOS"]
+  expect readings_of(parser.parse_name("Dr. de VOS")) == ["title=Dr. particle=de family=VOS"]
+}
+
+test "other capitals after a particle are initials first" {
+  expect first_readings("Le KB, van Berg JA", catalog)
+    == ["given=KB family=Le", "given=JA particle=van family=Berg"]
+  expect first_readings("de Le KB, Van der JA, le MD, de J.", catalog) == [
+    "given=KB particle=de family=Le",
+    "given=JA particle=Van family=der",
+    "given=MD family=le",
+    "given=J. family=de",
+  ]
+
+  expect first_readings("Berg, van der JA", catalog) == ["given=JA particle=van der family=Berg"]
+  expect readings_of(Parser(catalog).parse_name("Jan de VOS"))
+    == ["given=VOS family=Jan de", "family_name? given=Jan particle=de family=VOS"]
 }
 
 // These would run out of time if the work grew faster than the text does.
