@@ -16,6 +16,7 @@ table Family | particles: Str | text: Str {
   double     | ""             | "García Márquez"
   prefixed   | "van der"      | "Berg"
   capitals   | "DE"           | "Vries"
+  short      | "de"           | "VOS"
   letter     | "Ó"            | "Briain"
   company    | ""             | "Church"
   title      | ""             | "King"

@@ -281,6 +281,60 @@ test "marks and separators before the first name never change how a byline is re
   expect outline(style.parser().parse(opening + byline)) == outline(style.parser().parse(byline))
 }
 
+table Opening | text: Str {
+  one         | "de"
+  two         | "van der"
+  letter      | "y"
+  titled      | "Dr. de la"
+}
+
+table Unlisted | text: Str {
+  one          | "Q"
+  two          | "NG"
+  three        | "VOS"
+  accented     | "E\u{301}ØM"
+}
+
+// What follows a mark or a separator. It starts with `opening` and a family name in capitals.
+data Stretch { opening: Opening, rest: List<(Joint, Sample)>, has_comma: Bool }
+
+fn Stretch.text(self) -> Text {
+  rest = @rest.map(((joint, sample)) => "{joint.text}{sample.text}").join("")
+  "{@opening.text} VOSS{rest}{if @has_comma { ", " } else { " and " }}"
+}
+
+fn expect_read_as_longer(parser: Parser, text: Str, capitals: Unlisted) {
+  short = text.replace("VOSS", capitals.text)
+  expect outline(parser.parse(short)) == outline(parser.parse(text)).replace("VOSS", capitals.text)
+  expect outline(as_one_name(parser, short))
+    == outline(as_one_name(parser, text)).replace("VOSS", capitals.text)
+}
+
+test "after particles that start a name, the number of capitals changes nothing" (
+  style: Style,
+  stretches: List<Stretch>,
+  capitals: Unlisted,
+) {
+  text = stretches.map(stretch => stretch.text()).join("")
+  expect_read_as_longer(style.parser(), text, capitals)
+}
+
+test "that holds beside a short name, and before every word" {
+  set_time_limit(120s)
+  parser = Parser(Conventions { ..usual, order: each(Order.all), commas: each(Commas.all) })
+  before = each("", "Smith JR, ", "Jones MD, ", "Okoro, ", "Lee KB and ")
+  words = Sample.all.map(sample => sample.text) + ["JA", "MD", "AND", "Lee KB"]
+  endings = words.flat_map(word => [" {word}", ", {word}", " {word}, Lee KB"])
+  for opening in Opening.all {
+    for capitals in Unlisted.all {
+      expect_read_as_longer(parser, "{before}{opening.text} VOSS", capitals)
+      for ending in endings {
+        expect_read_as_longer(parser, "{before}{opening.text} VOSS{ending}", capitals)
+      }
+    }
+  }
+}
+
 // Words that can be encoded in more than one way.
 table Encoded | text: Str {
   name        | "García"
