@@ -4,7 +4,6 @@
 These give an answer that a reader would call wrong, and the right one isn't among the readings.
 - **Should a spelled-out title be doubted before a full name?** It isn't, so with the title "Dean", "Dean R. Koontz" sorts as "Koontz, R.". Doubting it would mark every "Sir Isaac Newton" too.
 - **Should a sentence's period be ignored after any word?** Only a closing period is. So with the suffix "MA", "Ben Okoro and Jack Ma." has the suffix "Ma.", and with the title "Dean", "Martin, Dean." has no given name.
-- **May capitals before a comma be part of a family name?** Not if they could be initials, so "de VOS, J." is two people, as "Le KB, J." is. So is "ORTEGA Y GASSET, José", unless "Y" is listed as a particle.
 - **Which words are initials?** Not four capitals ("Martin GRRM"), not "Yu.A.", and not a run of capitals in a name that has no lower case ("SMITH JA", like "BEN LEE"). Each is the family name there. After two name words, capitals that spell a suffix are only that ("Garcia Marquez JR").
 - **May a listed suffix after a comma be the next author's family name?** Only between two sets of initials, and only if the second aren't listed too. So with "Junior" and "V" listed, "Smith, John, Junior, Ana" and "Smith, J., Junior, V." have no author called Junior. Allowing it would mark every "J. Smith, MA, M.D.".
 - **Should particles between commas join the name beside them?** They don't, so "Berg, A., van der" is two people, one with the family name "der".
@@ -44,6 +43,7 @@ These are about which reading comes first, or about rare names.
 - A listed title or suffix that ends in a period or has no vowel is never a short name's family name, so "Smith JA, PhD MD" is one person. One that's spelled out may be, as in "Senior MD".
 - If "et" is a separator, "ET" separates in "Smith ET and Lee KB". Before another separator, it can't be told from "Smith ET AL" or "Smith AND others".
 - A person's first reading always has a family name. So "Mr." in "Mr. and Mrs. Okoro" is a family name, with a title as its other reading.
+- Capitals before a comma aren't part of a family name if they could be initials. So "Le KB, J." is two people, and so is "ORTEGA Y GASSET, José", unless "Y" is listed as a particle.
 - A particle inside a family name, as in "Ortega y Gasset, José", is part of the family name. One inside the given names, as in "García, María del Carmen", is a given name.
 - Particles with capitals aren't doubted where there are several between given names and a family name ("Ana De La Vega"), or where they start an inverted name ("Van Morrison, George").
 - Only the title or suffix that's nearest the name may be doubted, or the whole row of initials that it starts ("M. M. Smith") and the word beyond that row ("Dean M. Smith"), and after a comma only what comes first. So "Smith, Jr., M.D." has one labeling.

@@ -86,9 +86,10 @@ A name is inverted once at most. In a byline it has three pieces at most, not co
 - Titles lead and suffixes trail, and either may follow a comma. One that could be a name gives a second reading if it leaves no given name ("Dean Martin", "Smith, MD"), leaves only initials ("King J. A."), or stands where an initial could ("M. J. Smith", "Smith J. V.", "Ana Vega, M.D.").
 - The family name is the last word, or runs from the first particle. With `:family_first`, it's the first word. Unless it's `:never`, a family name of two words is another reading.
 - A particle in lower case at either end of the given names is a particle. With a capital, it may also be a name ("Van Morrison"), except in the two places that NOTES.md gives.
+- Where a name starts with particles in lower case, titles aside, one to three unlisted capitals directly after them are read as longer ones are. So "de VOS, J." and "Dr. de VOS" have the family name VOS. That doesn't apply if they're on any list ("le MD"), if a particle has a capital ("Le KB", "Van der POL"), or after a given name ("Jan de VOS").
 - Initials are given names on either side ("Smith J. A."). Without periods, they may also be a family name ("Malcolm X").
 
-**Short names.** A name is *short* if it's a one-word family name that has a lower-case letter, with any particles before it, followed by one to three capitals without periods, and then perhaps by suffixes: "Smith JA", "van der Berg SR Jr". It has no title and no comma.
+**Short names.** A name is *short* if it's a one-word family name that has a lower-case letter, with any particles before it, followed by one to three capitals without periods, and then perhaps by suffixes: "Smith JA", "van der Berg SR Jr". It has no title and no comma, and isn't particles in lower case with unlisted capitals after them ("de VOS").
 - Its capitals are given names in the first reading, even if they spell a listed suffix, which is then another reading. But a listed suffix made only of I, V and X stays a suffix first ("Elizabeth II"), and the initials are another reading.
 - A comma between a short name and a piece that also ends in initials separates two people in the first reading, however the capitals are labeled, and with or without semicolons in the byline. With `:within_names`, what commas hold together is still one name if it can be.
 - With an organization word, it stays an organization first, and has the person as another reading ("Church GM", "Silva CO").

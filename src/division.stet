@@ -6,7 +6,7 @@
 import ./conventions { Conventions, Frequency }
 import ./name { Part }
 import ./spelling
-import ./vocabulary { Term }
+import ./vocabulary { Listed, Term }
 
 pub type Division = List<Part>
 
@@ -159,9 +159,8 @@ pub fn initials_last(core: [Term]) -> List<Division> {
   // In a name that's all in capitals, a short word is no likelier to be initials than any other.
   is_mixed_case = core.any(term => spelling.has_lower_case(term.text))
 
-  // The particles that start it aren't initials, even in "DE Vries J.".
-  particles = opening_particles(core)
-  offset = core[particles..].find_where(term => {
+  earliest = earliest_initials(core)
+  offset = core[earliest..].find_where(term => {
     if is_mixed_case {
       spelling.may_be_initials(term.text)
     } else {
@@ -169,9 +168,31 @@ pub fn initials_last(core: [Term]) -> List<Division> {
     }
   }) else return []
 
-  first = particles + offset
+  first = earliest + offset
   if first == 0 or not core[first..].all(term => spelling.may_be_initials(term.text)) { return [] }
   [as_family(core[..first]) + List.filled(core.size - first, Part.given)]
+}
+
+// Where a core's initials could start. Its opening particles are none, even in "DE Vries J.".
+pub fn earliest_initials(core: [Term]) -> Size {
+  require core.size > 0
+  claim result <= core.size
+
+  if family_in_capitals(core) is some(at) { at + 1 } else { opening_particles(core) }
+}
+
+// Finds the capitals of a core that starts as "de VOS" does. They only look like initials, since a
+// word in lower case is no family name for them to follow.
+pub fn family_in_capitals(core: [Term]) -> Size? {
+  require core.size > 0
+
+  at = opening_particles(core)
+  is_family = at > 0
+    and core[..at].all(term => spelling.is_in_lower_case(term.text))
+    and core[at].listed == Listed {}
+    and spelling.is_short_capitals(core[at].text)
+
+  if is_family { at } else { none }
 }
 
 // Adds the boundary that gives a family name of two words, as far up as the conventions put it.

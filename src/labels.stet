@@ -147,7 +147,9 @@ fn family_piece(terms: [Term]) -> List<Part>? {
   if core.any(term => spelling.is_dotted_initials(term.text)) { return none }
 
   // A letter without a period may be a whole family name, or a particle as in "Ó Briain".
-  has_letter = core.any(term => spelling.is_initials(term.text) and not term.listed.particle)
+  has_letter = core[division.earliest_initials(core)..].any(
+    term => spelling.is_initials(term.text) and not term.listed.particle
+  )
   if core.size > 1 and has_letter { return none }
   if not division.initials_last(core).is_empty() { return none }
   edges.around(division.as_family(core))

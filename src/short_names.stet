@@ -1,12 +1,13 @@
 // Recognizes names as medical citations write them, such as "Smith JR" and "van der Berg SR Jr".
 //
 // A short name is any particles, a one-word family name with a lower-case letter, one to three
-// capitals, and any suffixes. It has no title and no comma. The capitals may spell a listed word.
+// capitals, and any suffixes. It has no title and no comma. The capitals may spell a listed word,
+// and have to if only particles in lower case come before them.
 
 import ./division
 import ./name { Part }
 import ./spelling
-import ./vocabulary { Term }
+import ./vocabulary { Listed, Term }
 
 pub data ShortName {
   // The reading in which the capitals are given names.
@@ -28,6 +29,7 @@ pub fn ShortName.of(terms: [Term]) -> ShortName? {
 
   // This looks from the end, so that a name isn't read through again for each comma that it gains.
   if terms[1..].find_last_where(term => term.gap != :space) is not none { return none }
+  if division.family_in_capitals(terms) is not none { return none }
 
   particles = division.opening_particles(terms)
   for at in max(suffixes_start(terms) - 1, 1)..min(particles + 2, terms.size) {
@@ -52,14 +54,20 @@ pub fn ShortName.of(terms: [Term]) -> ShortName? {
 }
 
 // Whether a piece has a word of a name, and ends in what may be initials, perhaps with suffixes
-// after them. "Lee K. B." and "Ana Vega MD" do, but "B. C." and "PhD MD" don't.
+// after them. "Lee K. B." and "Ana Vega MD" do, but "B. C.", "PhD MD" and "de VOS" don't.
 pub fn ends_in_initials(piece: [Term]) -> Bool {
   claim if is_short(piece) { result }
 
-  word = piece.find_where(may_be_name_word) else return false
+  word = family_after_titles(piece) else piece.find_where(may_be_name_word) else return false
   piece[max(suffixes_start(piece) - 1, word + 1)..].any(term => {
     spelling.is_initials(term.text) or spelling.is_short_capitals(term.text)
   })
+}
+
+// Finds the capitals of "de VOS" or "Dr. de VOS".
+fn family_after_titles(piece: [Term]) -> Size? {
+  titles = try piece.find_where(term => not term.listed.title)
+  division.family_in_capitals(piece[titles..]).map(at => titles + at)
 }
 
 // Finds the separators that are really initials, as in "Smith AND, Lee KB". A short name has to
@@ -118,6 +126,9 @@ pub spec fn is_short_name(terms: [Term], at: Int) -> Bool {
     and (every term in terms { not term.listed.separator })
     and not terms[at].text.has('.')
     and (not terms[0].listed.title or (at == 1 and terms[at].listed.suffix))
+    and (terms[at].listed != Listed {} or any term in terms[..at] {
+      not (term.listed.particle and spelling.is_in_lower_case(term.text))
+    })
 }
 
 // Any particles, a family name, the capitals at `at`, and any suffixes.

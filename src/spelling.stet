@@ -22,6 +22,11 @@ pub fn has_lower_case(word: Str) -> Bool {
   false
 }
 
+// As in "de" and "'t", and not "De" or "al-Din".
+pub fn is_in_lower_case(word: Str) -> Bool {
+  has_lower_case(word) and not word.char_list().any(unicode.is_upper)
+}
+
 // Publishers often set the second or the third.
 fn is_hyphen(char: Char) -> Bool { char is '-' | '\u{2010}' | '\u{2011}' }
 

@@ -22,6 +22,11 @@ test "a word has lower case if any of its letters does" {
   expect not has_lower_case(each("", "LEE", "J.-P.", "王", "1835"))
 }
 
+test "a word is in lower case if it has such a letter, and no capital" {
+  expect is_in_lower_case(each("de", "y", "'t", "a\u{300}", "фон"))
+  expect not is_in_lower_case(each("", "De", "DE", "'T", "al-Din", "بن"))
+}
+
 test "an abbreviation ends in a period or has no vowel" {
   expect is_abbreviation(each("Prof.", "Mrs", "PhD", "MD"))
   expect not is_abbreviation(each("Dean", "MBA", "Lynn", "Ph.D", "Señor"))

@@ -15,6 +15,9 @@ pub data Listed {
   suffix: Bool = false,
   organization_word: Bool = false,
   separator: Bool = false,
+
+  // It's on the list of separators, but is the initials of "Smith AND" and separates nothing.
+  separator_as_initials: Bool = false,
 }
 
 // All that a decision may know of a token. `text` leaves out a closing period, as in "Lee KB.".
@@ -141,7 +144,11 @@ fn Vocabulary.with_lists(self, take terms: List<Term>) -> List<Term> {
     }
   }
 
-  for at in short_names.separators_as_initials(terms) { terms[at].listed.separator = false }
+  for at in short_names.separators_as_initials(terms) {
+    terms[at].listed.separator = false
+    terms[at].listed.separator_as_initials = true
+  }
+
   terms
 }
 

@@ -118,8 +118,18 @@ fn is_family_first(words: [Word], parts: [Part], doubles: Frequency) -> Bool {
       and not are_all(words[end..], :particle))
 }
 
+// The words, with the capitals of "de KB" or "de O" taken for longer ones, which have no lower case
+// and aren't initials.
+fn with_longer_capitals(words: [Word]) -> List<Word> {
+  List.filled_by(words.size, at => {
+    follows_particles = at > 0 and words[..at].all(word => word == :particle)
+    if follows_particles and words[at] is :capitals | :letter { Word.caseless } else { words[at] }
+  })
+}
+
 // Where the initials of "Smith J. A." start. With no lower case, "KB" doesn't count as the first.
-fn initials_start(words: [Word]) -> Size? {
+fn initials_start(written: [Word]) -> Size? {
+  words = with_longer_capitals(written)
   is_mixed_case = words.any(word => word.has_lower_case())
   start =
     try words.find_where(word => word.is_initials() or (is_mixed_case and word.may_be_initials()))
@@ -225,7 +235,7 @@ fn may_be_given(piece: [Word], head: [Word]) -> Bool {
 
 fn is_before_comma(words: [Word], parts: [Part]) -> Bool {
   (start, end) = core_of(words)
-  core = words[start..end]
+  core = with_longer_capitals(words[start..end])
   has_initials = initials_start(core) is not none
     or core.any(word => word.form == :dotted or (core.size > 1 and word.is_initials()))
   is_just(parts[..start], :title)
@@ -258,7 +268,7 @@ fn is_short(words: [Word], parts: [Part]) -> Bool {
     and parts[at - 1..=at] == [:family, :given]
     and is_just(parts[at + 1..], :suffix)
     and words[at - 1].form is :name | :lower_case
-    and words[at].form is :capitals | :letter
+    and with_longer_capitals(words)[at].form is :capitals | :letter
     and (words[0].listed != :title or words[1].listed == :suffix)
 }
 

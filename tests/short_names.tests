@@ -146,6 +146,8 @@ test "other capitals after a particle are initials first" {
     "given=J. family=de",
   ]
 
+  expect first_readings("le AND, van der ET", catalog)
+    == ["given=AND family=le", "given=ET particle=van family=der"]
   expect first_readings("Berg, van der JA", catalog) == ["given=JA particle=van der family=Berg"]
   expect readings_of(Parser(catalog).parse_name("Jan de VOS"))
     == ["given=VOS family=Jan de", "family_name? given=Jan particle=de family=VOS"]
