@@ -1,7 +1,7 @@
 // The period that ends a citation's authors, as in "Smith JA, Lee KB.".
 
 import personnames { Conventions, Parser }
-import ./helpers { described, readings_of }
+import ./helpers { catalog, described, readings_of }
 
 const medical = Conventions {
   titles: ["Dr."],
@@ -86,6 +86,35 @@ test "a period counts after any other word" {
 
   word = each("KBCD.", "Kb.", "KB..", "K2.", `{KB}.`, `{KB.}`)
   expect readings("Lee {word}") == ["given=Lee family={word}"]
+}
+
+test "a name that spells a suffix may have a closing period" {
+  names = Parser(catalog).parse(each("Ana Vega, Jack Ma.", "Ben Okoro and Jack Ma.\n"))
+  expect names.size == 2
+  expect readings_of(names[1]) == ["given=Jack family=Ma."]
+
+  regrouped = names[1].other_readings.flat_map(other => other.names)
+  expect not regrouped.flat_map(readings_of).any(reading => reading.contains("suffix="))
+}
+
+test "so may one that spells a title" {
+  names = Parser(catalog).parse("Martin, Dean.; Lee, Ann")
+  expect readings_of(names[0]) == ["given=Dean. family=Martin", "title? title=Dean. family=Martin"]
+  expect names.map(name => name.sort_form) == ["Martin, Dean.", "Lee, Ann"]
+}
+
+test "a title's period is its own if a list has it, or if the title has no vowel" {
+  expect Parser(catalog).parse("Smith, Prof.").map(readings_of) == [["title=Prof. family=Smith"]]
+  expect not Parser(catalog).parse("Smith, Prof.")[0].is_doubtful()
+
+  title = each("Prof", "Mrs", "Esq")
+  parser = Parser(Conventions { titles: ["Prof", "PROF.", "Mrs", "Esq"] })
+  expect parser.parse("Smith, {title}.").map(readings_of) == [["title={title}. family=Smith"]]
+}
+
+test "such a name's period counts before a comma or a word" {
+  names = Parser(catalog).parse("Jack Ma." + each(",", ", Ana Vega", " and Ana Vega", " et al."))
+  expect names[0].part(:suffix) == "Ma."
 }
 
 // These would run out of time if the work grew faster than the text does.
