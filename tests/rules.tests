@@ -204,7 +204,7 @@ test "a byline is refused only for its braces" (style: Style, byline: Text) {
   }
 }
 
-// Words that may take a closing period. Between them, they're on each of the usual lists.
+// Capitals that may take a closing period. Between them, they're on each of the usual lists.
 table Capitals | text: Str {
   two          | "KB"
   three        | "SRK"
@@ -266,6 +266,58 @@ test "that holds of every word and capitals, in each place that they may close" 
       for capitals in Capitals.all {
         text = "{opening}{word.text} {capitals.text}"
         expect_read_alike(parser, "{text}.{ending}", "{text}{ending}")
+      }
+    }
+  }
+}
+
+// The other words that may take one. Each spells a title or a suffix of `closing_lists`.
+table Spelled | text: Str {
+  title       | "Dean"
+  suffix      | "Junior"
+  capitals    | "Ma"
+  lower_case  | "Lady"
+  accented    | "Sen\u{303}or"
+  particle    | "Van"
+  company     | "Church"
+  separator   | "And"
+  phrase_end  | "Al"
+}
+
+const closing_lists = Conventions {
+  ..usual,
+  titles: usual.titles + ["lady", "Señor", "Van", "Church"],
+  suffixes: usual.suffixes + ["AND", "AL"],
+}
+
+// What ends at a semicolon or the end of a byline, with anything or nothing before `word`.
+data Sentence { items: List<(Sample, Joint)>, word: Spelled, has_period: Bool }
+
+test "nor do closing periods after titles and suffixes that are spelled out" (
+  order: Order,
+  commas: Commas,
+  sentences: List<Sentence>,
+) {
+  var closed = List<Text>(), open = List<Text>()
+  for sentence in sentences {
+    opening = sentence.items.map(((sample, joint)) => "{sample.text}{joint.text}").join("")
+    text = opening + sentence.word.text
+    closed.push(text + if sentence.has_period { "." } else { "" })
+    open.push(text)
+  }
+
+  parser = Parser(Conventions { ..closing_lists, order, commas })
+  expect_read_alike(parser, closed.join("; "), open.join("; "))
+}
+
+test "that holds of every such word, after every word and mark" {
+  set_time_limit(120s)
+  parser = Parser(Conventions { ..closing_lists, order: each(Order.all), commas: each(Commas.all) })
+  words = Sample.all.flat_map(sample => Joint.all.map(joint => "{sample.text}{joint.text}"))
+  for opening in words + ["", "Ana Vega et ", "Ana Vega, Jack ", "Smith AND "] {
+    for word in Spelled.all {
+      for ending in ["", " ; Gao Y"] {
+        expect_read_alike(parser, "{opening}{word.text}.{ending}", "{opening}{word.text}{ending}")
       }
     }
   }
