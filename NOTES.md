@@ -3,7 +3,6 @@
 ## Open questions about the spec
 These give an answer that a reader would call wrong, and the right one isn't among the readings.
 - **Should a spelled-out title be doubted before a full name?** It isn't, so with the title "Dean", "Dean R. Koontz" sorts as "Koontz, R.". Doubting it would mark every "Sir Isaac Newton" too.
-- **Should a sentence's period be ignored after any word?** Only a closing period is. So with the suffix "MA", "Ben Okoro and Jack Ma." has the suffix "Ma.", and with the title "Dean", "Martin, Dean." has no given name.
 - **Which words are initials?** Not four capitals ("Martin GRRM"), not "Yu.A.", and not a run of capitals in a name that has no lower case ("SMITH JA", like "BEN LEE"). Each is the family name there. After two name words, capitals that spell a suffix are only that ("Garcia Marquez JR").
 - **May a listed suffix after a comma be the next author's family name?** Only between two sets of initials, and only if the second aren't listed too. So with "Junior" and "V" listed, "Smith, John, Junior, Ana" and "Smith, J., Junior, V." have no author called Junior. Allowing it would mark every "J. Smith, MA, M.D.".
 - **Should particles between commas join the name beside them?** They don't, so "Berg, A., van der" is two people, one with the family name "der".
@@ -26,7 +25,7 @@ These are about which reading comes first, or about rare names.
 6. A byline is refused only if its braces don't pair up.
 7. A list of short names of people, with commas between them and nothing said about commas, has as many names as were written, whichever suffixes are listed. README.md says what a short name is.
 8. A short name always has, among its readings, the person whose initials those capitals are.
-9. Adding a closing period to a text never changes how many names it has, which part a word gets, or which other readings there are. README.md says what a closing period is.
+9. Adding a closing period, of either kind, to a text never changes how many names it has, which part a word gets, or which other readings there are. README.md says what a closing period is.
 10. A closing period is never dropped from its word, or moved.
 
 ## Other rules

@@ -101,9 +101,16 @@ A name is inverted once at most. In a byline it has three pieces at most, not co
 - it follows a word that isn't a separator, with only whitespace between them, and
 - it comes last in the text or directly before a semicolon, whitespace aside.
 
-The text is then read just as it is without that period, by `parse` and `parse_name` and under any conventions: the same names, the same parts, and the same other readings in the same order. So "Lee KB." is a short name. The period stays in its word, and so in the name's text, its part and its sorting form ("Lee, KB.").
+A word such as "Ma." in "Ben Okoro and Jack Ma." also has one, whatever comes before it, if:
+- it comes last in the text or directly before a semicolon, whitespace aside,
+- it's one capital, then lower-case letters that include a vowel, then one period, and
+- it spells a listed title or suffix, whatever the case, but no list has it with a period.
 
-Every other period counts as it's written. That includes one on such a word after a comma ("Acme Tools, INC."), after a separator ("Smith & CO."), before a comma ("Okoro JR., Ben A") or before another word ("Lee KB. et al."), and one after any other word ("Ben Okoro.", "Tan C.").
+Only entries of one word count there. So list an abbreviation with its period ("Prof."), or it may be taken for a name. The capital is never the vowel, so the periods of "Esq." and "Al." count. Every letter counts as a vowel, y included, but the consonants of the English alphabet, with or without accents.
+
+With either kind, the text is read just as it is without that period, by `parse` and `parse_name` and under any conventions: the same names, the same parts, and the same other readings in the same order. So "Lee KB." is a short name. The period stays in its word, and so in the name's text, its part and its sorting form ("Lee, KB.").
+
+Every other period counts as it's written. That includes one on such capitals after a comma ("Acme Tools, INC.") or a separator ("Smith & CO."), one before a comma ("Okoro JR., Ben A", "Jack Ma., Ana Vega") or before another word ("Lee KB. et al."), and one after any other word ("Ben Okoro.", "Tan C.").
 
 **Organizations.** A name with an organization word is kept whole. If it has a title, a suffix or an initial with a period, or is a short name, it may also be a person, even where that is the organization word ("Smith, S.A."). It takes in a lone word across a comma or a separator ("Food and Agriculture Organization"), and may take in a longer neighbor, up to three such pieces in all. Put a longer one in braces. It doesn't take in a neighbor that's in braces, or has a title, a suffix or an initial with a period, unless a lone organization word ends the name ("J. P. Morgan, Corp"). But where they could be one inverted person, as in "Church, George M.", that name is another reading. Several words in braces are an organization if one of them is listed.
 

@@ -7,7 +7,7 @@ import ./src/name { has_parts, has_readings, has_words }
 import ./src/segments { Span, is_citation }
 import ./src/short_names { has_initials_at, is_short_name }
 import ./src/tokens { Token, is_break, is_paired, tokenize }
-import ./src/vocabulary { Term, Vocabulary, differ_in_closing_periods, is_in_phrase }
+import ./src/vocabulary { Term, Vocabulary, is_in_phrase }
 
 // Rule 4. A text with no whitespace, comma or semicolon outside braces is one name, unless it's a
 // listed separator.
@@ -152,7 +152,7 @@ proof fn initials_are_returned(name: Name, terms: [Term], conventions: Conventio
 // Rule 9, but for the other readings that are about grouping.
 pub proof fn closing_periods_change_no_label(conventions: Conventions, closed: Str, open: Str) {
   require is_paired(closed.bytes), is_paired(open.bytes)
-  require differ_in_closing_periods(
+  require Vocabulary(conventions).differ_in_closing_periods(
     tokenize(closed),
     tokenize(open),
     Vocabulary(conventions).look_up(tokenize(closed)),

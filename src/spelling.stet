@@ -57,10 +57,26 @@ pub fn is_capitals_with_period(word: Str) -> Bool {
     and unicode.grapheme_count(capitals) > 1
 }
 
+// One capital, then lower-case letters that include a vowel, then one period. "Dean." is, but
+// "Mrs." and "Esq." aren't.
+pub fn is_name_with_period(word: Str) -> Bool {
+  name = word.strip_suffix(".") else return false
+  letters = unicode.graphemes(name).list()
+  letters.size > 1
+    and starts_with_capital(name)
+    and letters[1..].all(is_in_lower_case)
+    and letters[1..].any(is_vowel)
+}
+
 // As in "II" and "XIV".
 pub fn is_numeral(word: Str) -> Bool { word.bytes.all(byte => byte is 'I' | 'V' | 'X') }
 
 const consonants = ascii_set("bcdfghjklmnpqrstvwxzBCDFGHJKLMNPQRSTVWXZ")
+
+// Any letter but one of those consonants, with or without an accent.
+fn is_vowel(letter: Str) -> Bool {
+  unicode.nfd(letter).get(0) is some(byte) and not consonants.has(byte)
+}
 
 // As in "Prof.", "Mrs" and "PhD".
 pub fn is_abbreviation(word: Str) -> Bool {

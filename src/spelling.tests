@@ -10,11 +10,17 @@ test "short capitals are one to three capitals, and nothing else" {
   expect not is_short_capitals(each("", "ABCD", "Jr", "jR", "JR.", "J-P", "K2", "王伟", `{A}`))
 }
 
-test "only two or three capitals may have a closing period" {
+test "capitals with a period are two or three, and have just that one" {
   expect is_capitals_with_period(each("KB.", "SRK.", "E\u{301}M.", "ЖЯ."))
   expect not is_capitals_with_period(
     each(".", "C.", "E\u{301}.", "KB", "KB..", "K.B.", "KBCD.", "Kb.")
   )
+}
+
+test "a name with a period has one capital, and a vowel after it" {
+  expect is_name_with_period(each("Ma.", "Dean.", "Lynn.", "Sen\u{303}or.", "Ére.", "Отец."))
+  expect not is_name_with_period(each("", ".", "A.", "Ma", "Ma..", "ma.", "MA.", "MPhil.", "Ma-e."))
+  expect not is_name_with_period(each("Jr.", "Esq.", "Inż.", "Inz\u{307}.", "Ph.de.", `{Ma}.`))
 }
 
 test "a word has lower case if any of its letters does" {

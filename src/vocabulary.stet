@@ -24,7 +24,8 @@ pub data Listed {
 // The written word and its offset stay in the token, where no decision can see them.
 pub data Term { text: Str, gap: Gap, listed: Listed }
 
-type Entry { role: Role, keys: List<Text>, is_in_capitals: Bool } where keys.size > 0
+type Entry { role: Role, keys: List<Text>, is_in_capitals: Bool, has_period: Bool }
+  where keys.size > 0
 
 // Each entry is filed under the key of its first word.
 pub type Vocabulary {
@@ -58,7 +59,13 @@ fn Vocabulary.add(edit self, role: Role, phrases: [Text]) {
   for phrase in phrases {
     keys = keys_of(phrase)
     first = keys.first() else continue
-    entry = Entry { role, keys, is_in_capitals: not spelling.has_lower_case(phrase) }
+    entry = Entry {
+      role,
+      keys,
+      is_in_capitals: not spelling.has_lower_case(phrase),
+      has_period: unicode.trim(phrase).ends_with("."),
+    }
+
     @entries.get_or_insert(first, []).push(entry)
   }
 }
@@ -66,14 +73,14 @@ fn Vocabulary.add(edit self, role: Role, phrases: [Text]) {
 pub fn Vocabulary.look_up(self, tokens: [Token]) -> List<Term> {
   claim result.size == tokens.size
   claim every at, term in result {
-    period = if has_closing_period(tokens, result, at) { "." } else { "" }
+    period = if @has_closing_period(tokens, result, at) { "." } else { "" }
     tokens[at].text.bytes == term.text.bytes + period.bytes and term.gap == tokens[at].gap
   }
 
   // The lists are matched without closing periods.
-  claim @with_lists(unlisted_terms(tokens)) returns _
+  claim @with_lists(@unlisted_terms(tokens)) returns _
   claim every at, term in result {
-    term.listed == @with_lists(unlisted_terms(tokens))[at].listed
+    term.listed == @with_lists(@unlisted_terms(tokens))[at].listed
   }
 
   // Only a word of a listed phrase is a separator, and so may be left out of every name.
@@ -81,17 +88,19 @@ pub fn Vocabulary.look_up(self, tokens: [Token]) -> List<Term> {
     if term.listed.separator { is_in_phrase(tokens, at, @conventions.separators) }
   }
 
-  var terms = @with_lists(unlisted_terms(tokens))
+  var terms = @with_lists(@unlisted_terms(tokens))
 
-  // Only now are the separators known. A period after one is the word's own, as in "Smith & CO.".
+  // Only now are the separators known. Capitals after one keep their period, as in "Smith & CO.".
   for at in 1..terms.size {
-    if terms[at - 1].listed.separator { terms[at].text = tokens[at].text }
+    if terms[at - 1].listed.separator and not @is_closed_name(tokens[at]) {
+      terms[at].text = tokens[at].text
+    }
   }
 
   terms
 }
 
-fn unlisted_terms(tokens: [Token]) -> List<Term> {
+fn Vocabulary.unlisted_terms(self, tokens: [Token]) -> List<Term> {
   claim result.size == tokens.size
   claim every at, term in result {
     term.text == tokens[at].text or term.text.bytes + ".".bytes == tokens[at].text.bytes
@@ -99,7 +108,7 @@ fn unlisted_terms(tokens: [Token]) -> List<Term> {
 
   List.filled_by(tokens.size, at => {
     token = tokens[at]
-    text = if may_have_closing_period(tokens, at) {
+    text = if are_closed_capitals(tokens, at) or @is_closed_name(token) {
       token.text.trim_suffix(".")
     } else {
       token.text
@@ -152,8 +161,9 @@ fn Vocabulary.with_lists(self, take terms: List<Term>) -> List<Term> {
   terms
 }
 
-// Whether the token has a closing period, provided that the word before it isn't a separator.
-fn may_have_closing_period(tokens: [Token], at: Size) -> Bool {
+// Whether the token has a closing period as "KB." does, provided that the word before it isn't a
+// separator.
+fn are_closed_capitals(tokens: [Token], at: Size) -> Bool {
   require at < tokens.size
 
   token = tokens[at]
@@ -161,6 +171,20 @@ fn may_have_closing_period(tokens: [Token], at: Size) -> Bool {
     and token.gap == :space
     and token.is_closing
     and spelling.is_capitals_with_period(token.text)
+}
+
+// Whether the token has a closing period as "Dean." does, whatever comes before it.
+fn Vocabulary.is_closed_name(self, token: Token) -> Bool {
+  token.is_closing
+    and spelling.is_name_with_period(token.text)
+    and @is_unabbreviated_affix(token.text)
+}
+
+// Whether the word by itself spells a title or a suffix, and no list has it with a period.
+fn Vocabulary.is_unabbreviated_affix(self, word: Str) -> Bool {
+  entries = @entries.get(key_of(word)) else return false
+  entries.any(entry => entry.keys.size == 1 and entry.role is :title | :suffix)
+    and not entries.any(entry => entry.keys.size == 1 and entry.has_period)
 }
 
 // Braces hide a word from the lists, as in "Charlotte {Church}". But several words in braces,
@@ -233,18 +257,20 @@ fn Listed.add(edit self, role: Role) {
 // The claims are written in terms of these definitions, which are never compiled.
 
 // Whether the token at `at` has a closing period, as README.md defines one.
-pub spec fn has_closing_period(tokens: [Token], terms: [Term], at: Int) -> Bool {
-  0 < at < tokens.size
-    and at < terms.size
-    and spelling.is_capitals_with_period(tokens[at].text)
+pub spec fn Vocabulary.has_closing_period(self, tokens: [Token], terms: [Term], at: Int) -> Bool {
+  token = tokens.get(at) else return false
+  is_capitals = 0 < at < terms.size
+    and spelling.is_capitals_with_period(token.text)
     and not terms[at - 1].listed.separator
-    and tokens[at].gap == :space
-    and tokens[at].is_closing
+    and token.gap == :space
+
+  is_name = spelling.is_name_with_period(token.text) and @is_unabbreviated_affix(token.text)
+  token.is_closing and (is_capitals or is_name)
 }
 
 // Whether the token at `at` is one of a run that spells one of the phrases.
 pub spec fn is_in_phrase(tokens: [Token], at: Int, phrases: [Text]) -> Bool {
-  is_key_of_phrase(unlisted_terms(tokens).map(term => key_of(term.text)), at, phrases)
+  is_key_of_phrase(tokens.map(token => key_of(token.text)), at, phrases)
 }
 
 spec fn is_key_of_phrase(keys: [Text], at: Int, phrases: [Text]) -> Bool {
@@ -257,20 +283,27 @@ spec fn is_key_of_phrase(keys: [Text], at: Int, phrases: [Text]) -> Bool {
 }
 
 // Whether `open` is `closed` without some of its closing periods, given the terms of `closed`.
-pub spec fn differ_in_closing_periods(closed: [Token], open: [Token], terms: [Term]) -> Bool {
+pub spec fn Vocabulary.differ_in_closing_periods(
+  self,
+  closed: [Token],
+  open: [Token],
+  terms: [Term],
+) -> Bool {
   closed.size == open.size and every at, token in closed {
     token.gap == open[at].gap
       and token.is_closing == open[at].is_closing
       and (token.text == open[at].text
-        or (has_closing_period(closed, terms, at)
+        or (@has_closing_period(closed, terms, at)
           and token.text.bytes == open[at].text.bytes + "."
           and not open[at].text.ends_with(".")))
   }
 }
 
 pub proof fn closing_periods_change_no_term(lists: Vocabulary, closed: [Token], open: [Token]) {
-  require differ_in_closing_periods(closed, open, lists.look_up(closed))
+  require lists.differ_in_closing_periods(closed, open, lists.look_up(closed))
   claim lists.look_up(closed) == lists.look_up(open)
 
-  prove every at in 0..closed.size { unlisted_terms(closed)[at] == unlisted_terms(open)[at] }
+  prove every at in 0..closed.size {
+    lists.unlisted_terms(closed)[at] == lists.unlisted_terms(open)[at]
+  }
 }

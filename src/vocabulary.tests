@@ -51,6 +51,19 @@ test "a term's text leaves out a closing period, and no other" {
     == [(9, "KB")]
 }
 
+test "a name's closing period needs an entry of that one word, and none with a period" {
+  vocabulary = Vocabulary(Conventions {
+    titles: ["dean", "Lord Justice", "Lieut. Col.", "Col", "Lieut", "Gen", "Rev"],
+    particles: ["van"],
+    suffixes: ["MA", "AL", " rev. "],
+    organization_words: ["GEN."],
+  })
+
+  text = "Dean.; & Ma.; Al.; Col.; Lieut.; Lord.; Lord Justice.; Van.; Gen.; Rev.; Ma. Ma., Vega."
+  expect vocabulary.look_up(tokenizer.tokenize(text)).map(term => term.text).join(" ")
+    == "Dean & Ma Al. Col Lieut Lord. Lord Justice. Van. Gen. Rev. Ma. Ma. Vega."
+}
+
 test "several words in braces are an organization if any entry says so" {
   conventions = Conventions {
     particles: ["du"],

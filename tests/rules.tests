@@ -280,14 +280,15 @@ table Spelled | text: Str {
   accented    | "Sen\u{303}or"
   particle    | "Van"
   company     | "Church"
-  separator   | "And"
-  phrase_end  | "Al"
+  separator   | "With"
+  phrase_end  | "Others"
 }
 
 const closing_lists = Conventions {
   ..usual,
   titles: usual.titles + ["lady", "Señor", "Van", "Church"],
-  suffixes: usual.suffixes + ["AND", "AL"],
+  suffixes: usual.suffixes + ["WITH", "OTHERS"],
+  separators: usual.separators + ["with"],
 }
 
 // What ends at a semicolon or the end of a byline, with anything or nothing before `word`.
@@ -314,7 +315,7 @@ test "that holds of every such word, after every word and mark" {
   set_time_limit(120s)
   parser = Parser(Conventions { ..closing_lists, order: each(Order.all), commas: each(Commas.all) })
   words = Sample.all.flat_map(sample => Joint.all.map(joint => "{sample.text}{joint.text}"))
-  for opening in words + ["", "Ana Vega et ", "Ana Vega, Jack ", "Smith AND "] {
+  for opening in words + ["", "Ana Vega, Jack ", "Smith AND "] {
     for word in Spelled.all {
       for ending in ["", " ; Gao Y"] {
         expect_read_alike(parser, "{opening}{word.text}.{ending}", "{opening}{word.text}{ending}")
