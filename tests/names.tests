@@ -1,7 +1,7 @@
 // One name at a time, as a caller sees it.
 
 import personnames { Conventions, NotOneName, Order, Parser, UnpairedBrace }
-import ./helpers { described, readings_of, usual }
+import ./helpers { catalog, described, readings_of, usual }
 
 fn readings(text: Str, conventions: Conventions = usual) -> List<Text> {
   readings_of(Parser(conventions).parse_name(text))
@@ -41,6 +41,31 @@ test "so may one that leaves only initials, or has only initials between it and 
   expect readings("John V. Junior").has("suffix? given=John V. family=Junior")
 }
 
+test "a title before given names that are all initials may be a given name" {
+  text = each("Dean R. Koontz", "Koontz, Dean R.")
+  conventions = Conventions { ..catalog, order: each(Order.all) }
+  name = Parser(conventions).parse(text)[0]
+  expect readings_of(name)
+    == ["title=Dean given=R. family=Koontz", "title? given=Dean R. family=Koontz"]
+  expect name.other_readings[0].names[0].sort_form == "Koontz, Dean R."
+
+  expect readings("Dr. Dean R. García Márquez", conventions).last()
+    == "title? title=Dr. given=Dean R. family=García Márquez"
+}
+
+test "an abbreviated title may not, nor one before a spelled-out name or a comma" {
+  text = each(
+    "Dr. R. Koontz",
+    "Sir Isaac Newton",
+    "Koontz, Dean R. Ray",
+    "DEAN RAY KOONTZ",
+    "Koontz, Dean, R.",
+    "Dean Koontz, R.",
+  )
+
+  expect not Parser(catalog).parse_name(text).is_doubtful()
+}
+
 test "a title may be an initial" {
   expect readings("M. J. Smith")
     == ["title=M. given=J. family=Smith", "title? given=M. J. family=Smith"]
@@ -72,6 +97,7 @@ test "a doubtful particle or family name is marked" {
 
 test "braces settle a doubt" {
   expect readings(`{Van} Morrison`) == [`given={Van} family=Morrison`]
+  expect readings(`{Dean} Ray Koontz`)[0] == `given={Dean} Ray family=Koontz`
   expect readings(`Gabriel {García Márquez}`) == [`given=Gabriel family={García Márquez}`]
 }
 
