@@ -117,6 +117,28 @@ test "that holds of every two authors with a comma between them" {
   }
 }
 
+test "an author whose first name is a title is among the readings, if initials follow it" {
+  order = each(Order.all)
+  parser = Parser(Conventions { ..conventions, order })
+  initials = each("R.", "R", "RJ", "K. B.", "J.-P.", "E\u{301}.", "M. J.", "S.A.")
+
+  // Where family names come first, "RJ Smith" starts with one.
+  if order == :family_first and initials == "RJ" { return }
+
+  given = "King {initials}"
+  for family in Family.all {
+    whole = "{family.particles} {family.text}".trim()
+    for text in ["{given} {whole}", "{whole}, {given}", "Dr. {given} {whole}, Jr."] {
+      is_returned = unfolded([parser.parse_name(text)]).any(name => {
+        name.part(:given) == given and name.part(:family) == family.text
+      })
+
+      missing = if is_returned { "" } else { text }
+      expect missing == ""
+    }
+  }
+}
+
 table Person | text: Str {
   plain      | "Ana Vega"
   inverted   | "Okoro, B."

@@ -261,6 +261,18 @@ fn Style.is_person(self, words: [Word], parts: [Part], starts: [Int]) -> Bool {
   }
 }
 
+// Whether the given names are a spelled-out title and then initials, as in "Dean J.R. Vega", and
+// the name may be read with that word as its title.
+fn Style.has_title_as_given(self, words: [Word], parts: [Part], starts: [Int]) -> Bool {
+  at = parts.find(:given) else return false
+  initials = words[at + 1..][..leading(parts[at + 1..], :given)]
+  words[at] == :whole_title
+    and initials.size > 0
+    and not starts.has(at + 1)
+    and initials.all(word => word.may_be_initials())
+    and @is_person(words, parts[..at] + [Part.title] + parts[at + 1..], starts)
+}
+
 // Whether the parts are those of a short name's person.
 fn is_short(words: [Word], parts: [Part]) -> Bool {
   at = leading(parts, :particle) + 1
@@ -279,6 +291,7 @@ fn Style.allowed(self, words: [Word], starts: [Int]) -> Set<List<Part>> {
   if words.has(:company) { found.add(List.filled(words.size, Part.organization)) }
   if is_personal or not words.has(:company) {
     found.extend(all.filter(parts => @is_person(words, parts, starts)))
+    found.extend(all.filter(parts => @has_title_as_given(words, parts, starts)))
   }
 
   found
