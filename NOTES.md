@@ -2,7 +2,6 @@
 
 ## Open questions about the spec
 These give an answer that a reader would call wrong, and the right one isn't among the readings.
-- **Should a spelled-out title be doubted before a full name?** It isn't, so with the title "Dean", "Dean R. Koontz" sorts as "Koontz, R.". Doubting it would mark every "Sir Isaac Newton" too.
 - **Which words are initials?** Not four capitals ("Martin GRRM"), not "Yu.A.", and not a run of capitals in a name that has no lower case ("SMITH JA", like "BEN LEE"). Each is the family name there. After two name words, capitals that spell a suffix are only that ("Garcia Marquez JR").
 - **May a listed suffix after a comma be the next author's family name?** Only between two sets of initials, and only if the second aren't listed too. So with "Junior" and "V" listed, "Smith, John, Junior, Ana" and "Smith, J., Junior, V." have no author called Junior. Allowing it would mark every "J. Smith, MA, M.D.".
 - **Should particles between commas join the name beside them?** They don't, so "Berg, A., van der" is two people, one with the family name "der".
@@ -46,6 +45,7 @@ These are about which reading comes first, or about rare names.
 - A particle inside a family name, as in "Ortega y Gasset, José", is part of the family name. One inside the given names, as in "García, María del Carmen", is a given name.
 - Particles with capitals aren't doubted where there are several between given names and a family name ("Ana De La Vega"), or where they start an inverted name ("Van Morrison, George").
 - Only the title or suffix that's nearest the name may be doubted, or the whole row of initials that it starts ("M. M. Smith") and the word beyond that row ("Dean M. Smith"), and after a comma only what comes first. So "Smith, Jr., M.D." has one labeling.
+- A title before initials is offered as a given name in each reading whose given names are just initials. So "Dean R. García Márquez" has "Dean R." with the family name "García Márquez", and no reading has "Dean R. García". If "V" is a suffix, "Koontz, Dean V." has no given name in any reading.
 - An abbreviated organization word such as "Inc." always belongs to the name before its comma or separator. A closing period doesn't make a word abbreviated.
 - The piece after a short name's comma ends in initials whether or not they have periods, and whether or not suffixes follow them. But it needs another word before them, so "Okoro JR, B. C." is one person.
 - Capitals that separate, as in "Ana Vega AND.", are in no name, and nor is their period. Those that are initials aren't a separator, so "Smith AND MD." has a closing period.

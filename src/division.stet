@@ -156,17 +156,11 @@ pub fn initials_last(core: [Term]) -> List<Division> {
   claim result.all(parts => parts.size == core.size)
   claim every parts in result { name.is_person(parts) }
 
-  // In a name that's all in capitals, a short word is no likelier to be initials than any other.
   is_mixed_case = core.any(term => spelling.has_lower_case(term.text))
-
   earliest = earliest_initials(core)
-  offset = core[earliest..].find_where(term => {
-    if is_mixed_case {
-      spelling.may_be_initials(term.text)
-    } else {
-      spelling.is_initials(term.text)
-    }
-  }) else return []
+  offset = core[earliest..].find_where(
+    term => spelling.counts_as_initials(term.text, is_mixed_case)
+  ) else return []
 
   first = earliest + offset
   if first == 0 or not core[first..].all(term => spelling.may_be_initials(term.text)) { return [] }

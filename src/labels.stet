@@ -61,7 +61,12 @@ pub fn labelings(terms: [Term], conventions: Conventions) -> List<Labeling> {
   }
 
   if terms.any(term => term.listed.separator) { return found }
-  for labeling in as_person(terms, conventions) { found.push_unique(labeling) }
+  people = as_person(terms, conventions)
+  for labeling in people { found.push_unique(labeling) }
+  for labeling in people {
+    if with_title_as_given(terms, labeling) is some(other) { found.push_unique(other) }
+  }
+
   if short is some(person) { found.push_unique(Labeling { parts: person.parts }) }
   found
 }
@@ -107,6 +112,33 @@ fn as_person(terms: [Term], conventions: Conventions) -> List<Labeling> {
   } else {
     direct + inverted
   }
+}
+
+// A title may be the first name if the given names after it are all initials, as in
+// "Dean R. Koontz". One that's an initial itself is left to `kept_counts`.
+fn with_title_as_given(terms: [Term], labeling: Labeling) -> Labeling? {
+  require labeling.parts.size == terms.size
+  claim if result is some(other) {
+    other.parts.size == terms.size
+      and (name.is_person(other.parts) or not name.is_person(labeling.parts))
+  }
+
+  start = try labeling.parts.find(:given)
+  if start == 0 or labeling.parts[start - 1] != :title or terms[start].gap != :space { return none }
+
+  title = terms[start - 1].text
+  if spelling.is_initials(title) or not may_be_name(title) { return none }
+
+  is_mixed_case = terms.any(term => spelling.has_lower_case(term.text))
+  for at, part in labeling.parts {
+    if part == :given and not spelling.counts_as_initials(terms[at].text, is_mixed_case) {
+      return none
+    }
+  }
+
+  var parts = labeling.parts
+  parts[start - 1] = :given
+  Labeling { ..labeling, parts }
 }
 
 // Where the piece that starts at `start` ends.

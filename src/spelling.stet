@@ -45,6 +45,11 @@ pub fn is_dotted_initials(word: Str) -> Bool { word.has('.') and is_initials(wor
 // Adds runs such as "JA" and "JRR", which may also be short names in capitals.
 pub fn may_be_initials(word: Str) -> Bool { is_initials(word) or is_short_capitals(word) }
 
+// In a name that's all in capitals, a short word is no likelier to be initials than any other.
+pub fn counts_as_initials(word: Str, is_mixed_case: Bool) -> Bool {
+  if is_mixed_case { may_be_initials(word) } else { is_initials(word) }
+}
+
 // One to three capitals with no periods, as in "JR". An accent may be a character of its own.
 pub fn is_short_capitals(word: Str) -> Bool {
   1 <= unicode.grapheme_count(word) <= 3 and unicode.graphemes(word).all(starts_with_capital)
