@@ -153,6 +153,34 @@ test "other capitals after a particle are initials first" {
     == ["given=VOS family=Jan de", "family_name? given=Jan particle=de family=VOS"]
 }
 
+test "capitals that spell a suffix may be the initials of a double family name" {
+  period = each("", ".")
+  name = Parser(catalog).parse("Lee KB, Martinez Gonzalez MA{period}")[1]
+  expect readings_of(name) == [
+    "given=Martinez family=Gonzalez suffix=MA{period}",
+    "suffix? given=MA{period} family=Martinez Gonzalez",
+  ]
+
+  expect name.other_readings[0].names[0].sort_form == "Martinez Gonzalez, MA{period}"
+}
+
+test "any other suffix after two words is only that" {
+  text = each(
+    "Ana Vega III",
+    "Ana Vega PhD",
+    "Dr. Ana Vega MD",
+    "Ana Vega, MD",
+    "Ana Vega MD PhD",
+    "Ana VEGA MD",
+    "Ana de Vega MD",
+  )
+
+  expect Parser(catalog).parse(text).map(name => name.is_doubtful()) == [false]
+
+  never_double = Parser(Conventions { ..catalog, double_family_names: :never })
+  expect not never_double.parse_name("Ana Vega MD").is_doubtful()
+}
+
 // These would run out of time if the work grew faster than the text does.
 test "a very long citation or short name is parsed" {
   set_time_limit(120s)
