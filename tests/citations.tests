@@ -116,3 +116,24 @@ test "every short name has the person whose initials those capitals are" {
     }
   }
 }
+
+test "a cited author with a double family name is a reading, though the initials are listed" {
+  style = Style { order: each(Order.all), doubles: each(:possible, :usual), unlisted: [] }
+  family = each("Martinez Gonzalez", "Ng McDonald", "Nu\u{301}ñez-Paz Жук", `{de la Vega} Ruiz`)
+  (before, after) = (each("", "Lee KB, "), each("", ", Smith JR", "; Gao Y"))
+  for initials in Initials.all {
+    // These separate, or are only a suffix.
+    if initials is :separator | :two_numerals { continue }
+
+    text = "{family} {initials.text}"
+    names = style.parser().parse("{before}{text}{after}")
+    whole = names + names.flat_map(name => name.other_readings.flat_map(other => other.names))
+    readings = whole + whole.flat_map(name => name.other_readings.flat_map(other => other.names))
+    is_returned = readings.any(name => {
+      name.text == text and name.part(:family) == family and name.part(:given) == initials.text
+    })
+
+    missing = if is_returned { "" } else { text }
+    expect missing == ""
+  }
+}

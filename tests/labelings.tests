@@ -287,6 +287,10 @@ fn is_short(words: [Word], parts: [Part]) -> Bool {
 fn Style.allowed(self, words: [Word], starts: [Int]) -> Set<List<Part>> {
   all = candidates(words)
   var found = Set.of(all.filter(parts => starts.size == 2 and is_short(words, parts)))
+  if starts.size == 2 and words == [:plain, :plain, :capitals_suffix] and @doubles != :never {
+    found.add([:family, :family, :given])
+  }
+
   is_personal = not found.is_empty() or words.any(word => word.is_affix() or word.form == :dotted)
   if words.has(:company) { found.add(List.filled(words.size, Part.organization)) }
   if is_personal or not words.has(:company) {
