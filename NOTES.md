@@ -2,7 +2,6 @@
 
 ## Open questions about the spec
 These give an answer that a reader would call wrong, and the right one isn't among the readings.
-- **Which words are initials?** Not four capitals ("Martin GRRM"), not "Yu.A.", and not a run of capitals in a name that has no lower case ("SMITH JA", like "BEN LEE"). Each is the family name there. After two name words, capitals that spell a suffix are only that ("Garcia Marquez JR").
 - **May a listed suffix after a comma be the next author's family name?** Only between two sets of initials, and only if the second aren't listed too. So with "Junior" and "V" listed, "Smith, John, Junior, Ana" and "Smith, J., Junior, V." have no author called Junior. Allowing it would mark every "J. Smith, MA, M.D.".
 - **Should particles between commas join the name beside them?** They don't, so "Berg, A., van der" is two people, one with the family name "der".
 - **Should the suffix "JR" match "Jr"?** It doesn't, just as "MD" doesn't match the given name "Md". Listing "Jr" matches both.
@@ -42,6 +41,7 @@ These are about which reading comes first, or about rare names.
 - If "et" is a separator, "ET" separates in "Smith ET and Lee KB". Before another separator, it can't be told from "Smith ET AL" or "Smith AND others".
 - A person's first reading always has a family name. So "Mr." in "Mr. and Mrs. Okoro" is a family name, with a title as its other reading.
 - Capitals before a comma aren't part of a family name if they could be initials. So "Le KB, J." is two people, and so is "ORTEGA Y GASSET, José", unless "Y" is listed as a particle.
+- Four capitals ("Martin GRRM") and "Yu.A." aren't initials, so each is the family name where given names come first.
 - A particle inside a family name, as in "Ortega y Gasset, José", is part of the family name. One inside the given names, as in "García, María del Carmen", is a given name.
 - Particles with capitals aren't doubted where there are several between given names and a family name ("Ana De La Vega"), or where they start an inverted name ("Van Morrison, George").
 - Only the title or suffix that's nearest the name may be doubted, or the whole row of initials that it starts ("M. M. Smith") and the word beyond that row ("Dean M. Smith"), and after a comma only what comes first. So "Smith, Jr., M.D." has one labeling.

@@ -97,6 +97,9 @@ A name is inverted once at most. In a byline it has three pieces at most, not co
 - Capitals that spell a separator are initials if the short name then ends at a comma, a semicolon or the end of the text ("Smith AND, Lee KB"). Elsewhere they separate ("Smith AND Lee").
 - Any other comma is read as if the capitals were the suffix that they spell, so "Okoro JR, Ben" and "Okoro JR, Ben Carl" are each one person.
 - The capitals stay a suffix first after a title ("Dr. Jones MD"), after two name words ("Ana Vega MD"), after a comma ("Smith, MD"), and in a name that's all in capitals ("JONES MD").
+- A name that's just two unlisted words with lower-case letters, and then two or three capitals that spell a listed suffix, isn't short. But it has another reading, with the capitals as given names and both words as the family name: "Martinez Gonzalez MA", and so also "Ana Vega MD". There's none for capitals made only of I, V and X, if `double_family_names` is `:never`, or with a title, a comma, a particle or a second suffix.
+
+In a name that has no lower case, a run of capitals isn't initials, since "SMITH JA" can't be told from "BEN LEE". With `:family_first`, "SMITH JA" is read rightly.
 
 **Closing periods.** A citation ends its authors with a period, as in "Smith JA, Lee KB.". A word of two or three capitals and one final period has a *closing period* if:
 - it follows a word that isn't a separator, with only whitespace between them, and

@@ -67,6 +67,10 @@ pub fn labelings(terms: [Term], conventions: Conventions) -> List<Labeling> {
     if with_title_as_given(terms, labeling) is some(other) { found.push_unique(other) }
   }
 
+  if conventions.double_family_names != :never and short_names.is_double_with_initials(terms) {
+    found.push_unique(Labeling { parts: [:family, :family, :given] })
+  }
+
   if short is some(person) { found.push_unique(Labeling { parts: person.parts }) }
   found
 }

@@ -53,6 +53,20 @@ pub fn ShortName.of(terms: [Term]) -> ShortName? {
   none
 }
 
+// Whether a name's suffix may be the initials of a double family name, as in "Martinez Gonzalez
+// MA".
+pub fn is_double_with_initials(terms: [Term]) -> Bool {
+  claim if result { terms.size == 3 }
+
+  [_, second, capitals] = terms else return false
+  terms[..2].all(term => term.listed == Listed {} and spelling.has_lower_case(term.text))
+    and second.gap == :space
+    and capitals.gap == :space
+    and capitals.listed.suffix
+    and spelling.is_short_capitals(capitals.text)
+    and not spelling.is_numeral(capitals.text)
+}
+
 // Whether a piece has a word of a name, and ends in what may be initials, perhaps with suffixes
 // after them. "Lee K. B." and "Ana Vega MD" do, but "B. C.", "PhD MD" and "de VOS" don't.
 pub fn ends_in_initials(piece: [Term]) -> Bool {

@@ -55,7 +55,9 @@ test "a suffix with a closing period is as doubtful as it is without one" {
     == ["family=Elizabeth suffix=II.", "suffix? given=II. family=Elizabeth"]
 
   names = Parser(medical).parse("Ana Vega MD.")
-  expect names.map(described) == ["given=Ana family=Vega suffix=MD."] and not names[0].is_doubtful()
+  expect names.map(readings_of)
+    == [["given=Ana family=Vega suffix=MD.", "suffix? given=MD. family=Ana Vega"]]
+  expect not Parser(medical).parse("Dr. Ana Vega MD.")[0].is_doubtful()
 }
 
 test "a closing period doesn't make an organization word abbreviated" {

@@ -91,6 +91,12 @@ test "in a name that isn't short, the capitals are a suffix first" {
   expect Parser(medical).parse(text).map(name => name.part(:suffix)) == ["MD"]
 }
 
+test "a run of capitals in a name that has no lower case follows the order" {
+  expect first_readings("SMITH JA") == ["given=SMITH family=JA"]
+  expect first_readings("SMITH JA", Conventions { ..medical, order: :family_first })
+    == ["given=JA family=SMITH"]
+}
+
 test "a listed title is a short name's family name only where it couldn't be a title" {
   conventions = Conventions { ..medical, titles: ["King", "Professor"] }
   expect first_readings("King JR, Lee KB", conventions)
