@@ -112,6 +112,21 @@ test "a separator inside a listed phrase belongs to that phrase" {
   ]
 }
 
+test "an entry's comma matches a comma, and its words don't match singly" {
+  expect Parser(catalog).parse("Samsung Electronics Co., Ltd.; Ana Co").map(described)
+    == ["organization=Samsung Electronics Co., Ltd.", "given=Ana family=Co"]
+  expect Parser(catalog).parse_name(`{Samsung Co., Ltd.}`).is_organization()
+
+  text = each("Acme Co. Ltd.", "Acme Co.; Ltd.", "Acme, Ltd.", `{Acme Co. Ltd.}`, `{Acme, Ltd.}`)
+  expect not Parser(catalog).parse(text).any(name => name.is_organization())
+}
+
+test "a comma at either end of an entry is ignored" {
+  conventions = Conventions { separators: [each(", and", "and,", ",and ,")] }
+  expect split(each("Ana Vega, and Ben Okoro", "Ana Vega and Ben Okoro"), conventions)
+    == "Ana Vega | Ben Okoro"
+}
+
 test "an organization takes in a lone word beside it, but not a person" {
   organization = each(
     "Food and Agriculture Organization",
