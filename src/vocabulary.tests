@@ -81,3 +81,47 @@ test "each word of a listed separator is one, wherever it stands" {
   expect found("with Ana as told to Ben / Cy, WITH Di as told and Ed as told to", conventions)
     == "with as told to / WITH as told to"
 }
+
+table Mark   | text: Str  | is_comma: Bool {
+  space      | " "        | false
+  wide_space | "\u{a0}\t" | false
+  comma      | ", "       | true
+  tight      | ","        | true
+  doubled    | " , , "    | true
+  fullwidth  | "\u{ff0c}" | true
+  arabic     | "\u{60c} " | true
+}
+
+// The marks between an entry's words, as they're listed and as a text has them.
+type Marks = List<(Mark, Mark)> where it.size <= 3
+
+test "an entry of any list matches just where the text has its commas" (
+  role: Role,
+  marks: Marks,
+  opening: Mark?,
+  ending: Mark?,
+) {
+  var entry = "{opening?.text else ""}Uno.", text = "uno", words = "uno"
+  for at, (listed, written) in marks {
+    entry.add("{listed.text}Word{at}")
+    text.add("{written.text}word{at}")
+    words.add(" word{at}")
+  }
+
+  list = [entry + (ending?.text else "")]
+  conventions = match role {
+    :title => Conventions { titles: list }
+    :particle => Conventions { particles: list }
+    :suffix => Conventions { suffixes: list }
+    :organization_word => Conventions { organization_words: list }
+    :separator => Conventions { separators: list }
+  }
+
+  is_match = marks.all(((listed, written)) => listed.is_comma == written.is_comma)
+  expect found("Ana {text} Vega", conventions) == if is_match { words } else { "" }
+
+  // In braces, a comma that the entry lacks doesn't matter.
+  braced = "\{Ana {text} Vega}"
+  has_commas = marks.all(((listed, written)) => written.is_comma or not listed.is_comma)
+  expect (found(braced, conventions) == braced) == (has_commas and role == :organization_word)
+}
