@@ -5,7 +5,6 @@ These give an answer that a reader would call wrong, and the right one isn't amo
 - **May a listed suffix after a comma be the next author's family name?** Only between two sets of initials, and only if the second aren't listed too. So with "Junior" and "V" listed, "Smith, John, Junior, Ana" and "Smith, J., Junior, V." have no author called Junior. Allowing it would mark every "J. Smith, MA, M.D.".
 - **Should particles between commas join the name beside them?** They don't, so "Berg, A., van der" is two people, one with the family name "der".
 - **Should the suffix "JR" match "Jr"?** It doesn't, just as "MD" doesn't match the given name "Md". Listing "Jr" matches both.
-- **Should a list's entry be allowed a comma?** One such as "Co., Ltd." never matches, and nothing says so. Its words have to be listed one by one.
 
 These are about which reading comes first, or about rare names.
 - **Should a closing period count in "Acme Tools, Co. INC."?** It doesn't, since such a period never changes a reading. So that's two names first, as "Acme Tools, Co. INC" is, with the one organization as another reading.

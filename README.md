@@ -66,6 +66,8 @@ The doubts are `:title`, `:suffix`, `:particle`, `:family_name`, `:organization`
 
 **Lists** match whatever the case, and with or without a final period. But a single letter has to match in case, a suffix in capitals ("MA") doesn't match a word that's written as a name, with one capital and no period ("Ma"), and "And" is a name if no word follows it, or a separator does ("Metin And et al."). Numbers and dates such as "1835-1910" count as suffixes.
 
+A comma between two words of an entry matches a comma in that place, and those words then count as listed. They don't match singly or without the comma, so "Co., Ltd." matches neither "Ana Co" nor "Acme Co. Ltd.". The comma is still read by the table below, so "Acme Co., Ltd. Japan" is two organizations first. A comma at either end of an entry is ignored.
+
 **Separators.** One of several words doesn't match if its last word is written as a name, and is followed, across whitespace alone, by a word that starts with a capital and isn't a separator. So if "et" is a separator too, "Bill Clinton et Al Gore" keeps "Al". But "Ana Vega Et Al Ben Okoro" keeps it as well, and "et Al de Gore" and "et AL GORE" don't. A separator that does match is never offered as a name, so "Lee K, And M" has no "And". Braces keep a name that spells a separator, as in `{And} M`.
 
 **Between names.** A semicolon always ends a name, and so does a separator, unless it's inside an organization or a listed phrase ("von und zu"). A comma is read like this:

@@ -11,7 +11,8 @@ pub type Commas =
   | within_names   // what commas hold together is one name, if it can be read as one
   | between_names  // a comma inverts a name only if just initials with periods follow it
 
-// An entry in a list may have several words, as "de la" does. Case and a final period are ignored.
+// An entry in a list may have several words, as "de la" does, and commas between them, as
+// "Co., Ltd." does. Case and a final period are ignored.
 pub data Conventions {
   order: Order = :given_first,
   titles: List<Text> = [],

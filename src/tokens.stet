@@ -116,7 +116,7 @@ fn closes(text: Str, start: Size) -> Bool {
 }
 
 // Besides ASCII's marks, these are the fullwidth, ideographic and Arabic ones.
-fn gap_of(char: Char) -> Gap? {
+pub fn gap_of(char: Char) -> Gap? {
   claim (result is not none) == is_mark(char)
   claim (result == :comma) == is_comma(char) and (result == :semicolon) == is_semicolon(char)
 

@@ -4,7 +4,7 @@ import unicode
 import ./conventions { Conventions }
 import ./short_names
 import ./spelling
-import ./tokens { Gap, Token }
+import ./tokens { Gap, Token, gap_of }
 
 type Role = title | particle | suffix | organization_word | separator
 
@@ -24,8 +24,9 @@ pub data Listed {
 // The written word and its offset stay in the token, where no decision can see them.
 pub data Term { text: Str, gap: Gap, listed: Listed }
 
-type Entry { role: Role, keys: List<Text>, is_in_capitals: Bool, has_period: Bool }
-  where keys.size > 0
+// Each word has a key, and the gap that comes before it. The first word's gap doesn't count.
+type Entry { role: Role, keys: List<Text>, gaps: List<Gap>, is_in_capitals: Bool, has_period: Bool }
+  where keys.size > 0 and gaps.size == keys.size
 
 // Each entry is filed under the key of its first word.
 pub type Vocabulary {
@@ -57,13 +58,15 @@ fn Vocabulary.add(edit self, role: Role, phrases: [Text]) {
   proved require role != :separator or phrases == @conventions.separators
 
   for phrase in phrases {
+    words = words_of(phrase)
     keys = keys_of(phrase)
     first = keys.first() else continue
     entry = Entry {
       role,
       keys,
+      gaps: words.map(word => word.gap),
       is_in_capitals: not spelling.has_lower_case(phrase),
-      has_period: unicode.trim(phrase).ends_with("."),
+      has_period: words[words.size - 1].text.ends_with("."),
     }
 
     @entries.get_or_insert(first, []).push(entry)
@@ -192,21 +195,50 @@ fn Vocabulary.is_unabbreviated_affix(self, word: Str) -> Bool {
 fn Vocabulary.is_braced_organization(self, text: Str) -> Bool {
   if not spelling.is_braced(text) { return false }
 
-  keys = keys_of(text.replace(`{`, "").replace(`}`, "").replace(",", " "))
+  inside = text.replace(`{`, "").replace(`}`, "")
+  words = words_of(inside)
+  keys = words.map(word => key_of(word.text))
   if keys.size < 2 { return false }
   for start, key in keys {
     entries = @entries.get(key) else continue
-    if entries.any(
-      entry => entry.role == :organization_word and keys[start..].starts_with(entry.keys)
-    ) {
-      return true
+    for entry in entries {
+      if entry.role == :organization_word
+          and keys[start..].starts_with(entry.keys)
+          and entry.has_commas_in(words[start..]) {
+        return true
+      }
     }
   }
 
   false
 }
 
-fn keys_of(phrase: Str) -> List<Text> { unicode.words(phrase).map(word => key_of(word)) }
+// Whether the words have each comma that the entry has. They may have others too.
+fn Entry.has_commas_in(self, words: [PhraseWord]) -> Bool {
+  require @keys.size <= words.size
+
+  for at in 1..@keys.size {
+    if @gaps[at] == :comma and words[at].gap != :comma { return false }
+  }
+
+  true
+}
+
+type PhraseWord { text: Str, gap: Gap }
+
+// Cuts a phrase at its whitespace and commas.
+fn words_of(phrase: Str) -> List<PhraseWord> {
+  var found = List<PhraseWord>()
+  for piece in unicode.split_where(phrase, char => gap_of(char) == :comma) {
+    for at, text in unicode.words(piece) {
+      found.push(PhraseWord { text, gap: if at == 0 { :comma } else { :space } })
+    }
+  }
+
+  found
+}
+
+fn keys_of(phrase: Str) -> List<Text> { words_of(phrase).map(word => key_of(word.text)) }
 
 // A single letter keeps its case, so that the initial "Y." isn't taken for the particle "y".
 fn key_of(word: Str) -> Text {
@@ -223,7 +255,10 @@ fn Entry.fits(self, terms: [Term]) -> Bool {
   require @keys.size <= terms.size
 
   size = @keys.size
-  if terms[1..size].any(term => term.gap != :space) { return false }
+  for at in 1..size {
+    if terms[at].gap != @gaps[at] { return false }
+  }
+
   if not spelling.is_written_as_name(terms[size - 1].text) { return true }
 
   match @role {

@@ -55,7 +55,7 @@ test "a name's closing period needs an entry of that one word, and none with a p
   vocabulary = Vocabulary(Conventions {
     titles: ["dean", "Lord Justice", "Lieut. Col.", "Col", "Lieut", "Gen", "Rev"],
     particles: ["van"],
-    suffixes: ["MA", "AL", " rev. "],
+    suffixes: ["MA", "AL", " rev., "],
     organization_words: ["GEN."],
   })
 
