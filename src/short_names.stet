@@ -29,7 +29,6 @@ pub fn ShortName.of(terms: [Term]) -> ShortName? {
 
   // This looks from the end, so that a name isn't read through again for each comma that it gains.
   if terms[1..].find_last_where(term => term.gap != :space) is not none { return none }
-  if division.family_in_capitals(terms) is not none { return none }
 
   particles = division.opening_particles(terms)
   for at in max(suffixes_start(terms) - 1, 1)..min(particles + 2, terms.size) {
@@ -39,10 +38,18 @@ pub fn ShortName.of(terms: [Term]) -> ShortName? {
     capitals = terms[at]
     if not (spelling.has_lower_case(family.text) and may_be_name_word(family)) { continue }
     if not spelling.is_short_capitals(capitals.text) { continue }
+    if division.family_in_capitals(terms) == at { return none }
 
     // "Professor WU" has a title. "King JR" has none, since a title and a suffix aren't a name.
     if terms[0].listed.title and not (at == 1 and capitals.listed.suffix) { return none }
 
+    prove has_short_form(terms, at)
+    prove has_initials_at(
+      division.as_family(terms[..at])
+        + [Part.given]
+        + List.filled(terms.size - at - 1, Part.suffix),
+      at,
+    )
     suffixes = List.filled(terms.size - at - 1, Part.suffix)
     return ShortName {
       parts: division.as_family(terms[..at]) + [Part.given] + suffixes,

@@ -57,7 +57,7 @@ pub fn is_short_capitals(word: Str) -> Bool {
 
 // Two or three capitals and one final period, as in "KB.".
 pub fn is_capitals_with_period(word: Str) -> Bool {
-  word.strip_suffix(".") is some(capitals)
+  before_period(word) is some(capitals)
     and is_short_capitals(capitals)
     and unicode.grapheme_count(capitals) > 1
 }
@@ -65,12 +65,18 @@ pub fn is_capitals_with_period(word: Str) -> Bool {
 // One capital, then lower-case letters that include a vowel, then one period. "Dean." is, but
 // "Mrs." and "Esq." aren't.
 pub fn is_name_with_period(word: Str) -> Bool {
-  name = word.strip_suffix(".") else return false
+  name = before_period(word) else return false
   letters = unicode.graphemes(name).list()
   letters.size > 1
     and starts_with_capital(name)
     and letters[1..].all(is_in_lower_case)
     and letters[1..].any(is_vowel)
+}
+
+// The rest of a word that ends in exactly one period.
+fn before_period(word: Str) -> Str? {
+  rest = try word.strip_suffix(".")
+  if rest.ends_with(".") { none } else { rest }
 }
 
 // As in "II" and "XIV".

@@ -81,6 +81,7 @@ pub fn Vocabulary.look_up(self, tokens: [Token]) -> List<Term> {
   }
 
   // The lists are matched without closing periods.
+  claim @unlisted_terms(tokens) returns _
   claim @with_lists(@unlisted_terms(tokens)) returns _
   claim every at, term in result {
     term.listed == @with_lists(@unlisted_terms(tokens))[at].listed
@@ -91,7 +92,17 @@ pub fn Vocabulary.look_up(self, tokens: [Token]) -> List<Term> {
     if term.listed.separator { is_in_phrase(tokens, at, @conventions.separators) }
   }
 
-  var terms = @with_lists(@unlisted_terms(tokens))
+  unlisted = @unlisted_terms(tokens)
+  spec keys = unlisted.map(term => key_of(term.text))
+  prove keys == tokens.map(token => key_of(token.text))
+  var terms = @with_lists(unlisted)
+  prove every at, term in terms {
+    if term.listed.separator { is_key_of_phrase(keys, at, @conventions.separators) }
+  }
+
+  prove every at, term in terms {
+    if term.listed.separator { is_in_phrase(tokens, at, @conventions.separators) }
+  }
 
   // Only now are the separators known. Capitals after one keep their period, as in "Smith & CO.".
   for at in 1..terms.size {
@@ -108,6 +119,8 @@ fn Vocabulary.unlisted_terms(self, tokens: [Token]) -> List<Term> {
   claim every at, term in result {
     term.text == tokens[at].text or term.text.bytes + ".".bytes == tokens[at].text.bytes
   }
+
+  claim result.map(term => key_of(term.text)) == tokens.map(token => key_of(token.text))
 
   List.filled_by(tokens.size, at => {
     token = tokens[at]
@@ -309,6 +322,7 @@ pub spec fn is_in_phrase(tokens: [Token], at: Int, phrases: [Text]) -> Bool {
 }
 
 spec fn is_key_of_phrase(keys: [Text], at: Int, phrases: [Text]) -> Bool {
+  opaque
   any phrase in phrases {
     any start in 0..=at {
       end = start + keys_of(phrase).size
@@ -329,8 +343,7 @@ pub spec fn Vocabulary.differ_in_closing_periods(
       and token.is_closing == open[at].is_closing
       and (token.text == open[at].text
         or (@has_closing_period(closed, terms, at)
-          and token.text.bytes == open[at].text.bytes + "."
-          and not open[at].text.ends_with(".")))
+          and token.text.bytes == open[at].text.bytes + "."))
   }
 }
 
@@ -341,4 +354,18 @@ pub proof fn closing_periods_change_no_term(lists: Vocabulary, closed: [Token], 
   prove every at in 0..closed.size {
     lists.unlisted_terms(closed)[at] == lists.unlisted_terms(open)[at]
   }
+
+  prove lists.unlisted_terms(closed) == lists.unlisted_terms(open)
+
+  spec (one, other) = (lists.look_up(closed), lists.look_up(open))
+  prove every at in 0..closed.size { one[at].listed == other[at].listed }
+  prove every at in 0..closed.size {
+    if closed[at].text == open[at].text {
+      lists.has_closing_period(closed, one, at) == lists.has_closing_period(open, other, at)
+    } else {
+      not lists.has_closing_period(open, other, at)
+    }
+  }
+
+  prove every at in 0..closed.size { one[at].text == other[at].text }
 }
