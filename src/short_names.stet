@@ -43,16 +43,11 @@ pub fn ShortName.of(terms: [Term]) -> ShortName? {
     // "Professor WU" has a title. "King JR" has none, since a title and a suffix aren't a name.
     if terms[0].listed.title and not (at == 1 and capitals.listed.suffix) { return none }
 
-    prove has_short_form(terms, at)
-    prove has_initials_at(
-      division.as_family(terms[..at])
-        + [Part.given]
-        + List.filled(terms.size - at - 1, Part.suffix),
-      at,
-    )
     suffixes = List.filled(terms.size - at - 1, Part.suffix)
+    parts = division.as_family(terms[..at]) + [Part.given] + suffixes
+    prove has_short_form(terms, at) and has_initials_at(parts, at)
     return ShortName {
-      parts: division.as_family(terms[..at]) + [Part.given] + suffixes,
+      parts,
       is_numbered: capitals.listed.suffix and spelling.is_numeral(capitals.text),
     }
   }
@@ -60,8 +55,7 @@ pub fn ShortName.of(terms: [Term]) -> ShortName? {
   none
 }
 
-// Whether a name's suffix may be the initials of a double family name, as in "Martinez Gonzalez
-// MA".
+// Whether the suffix may be initials after a double family name, as in "Martinez Gonzalez MA".
 pub fn is_double_with_initials(terms: [Term]) -> Bool {
   claim if result { terms.size == 3 }
 

@@ -92,17 +92,7 @@ pub fn Vocabulary.look_up(self, tokens: [Token]) -> List<Term> {
     if term.listed.separator { is_in_phrase(tokens, at, @conventions.separators) }
   }
 
-  unlisted = @unlisted_terms(tokens)
-  spec keys = unlisted.map(term => key_of(term.text))
-  prove keys == tokens.map(token => key_of(token.text))
-  var terms = @with_lists(unlisted)
-  prove every at, term in terms {
-    if term.listed.separator { is_key_of_phrase(keys, at, @conventions.separators) }
-  }
-
-  prove every at, term in terms {
-    if term.listed.separator { is_in_phrase(tokens, at, @conventions.separators) }
-  }
+  var terms = @with_lists(@unlisted_terms(tokens))
 
   // Only now are the separators known. Capitals after one keep their period, as in "Smith & CO.".
   for at in 1..terms.size {
@@ -354,18 +344,4 @@ pub proof fn closing_periods_change_no_term(lists: Vocabulary, closed: [Token], 
   prove every at in 0..closed.size {
     lists.unlisted_terms(closed)[at] == lists.unlisted_terms(open)[at]
   }
-
-  prove lists.unlisted_terms(closed) == lists.unlisted_terms(open)
-
-  spec (one, other) = (lists.look_up(closed), lists.look_up(open))
-  prove every at in 0..closed.size { one[at].listed == other[at].listed }
-  prove every at in 0..closed.size {
-    if closed[at].text == open[at].text {
-      lists.has_closing_period(closed, one, at) == lists.has_closing_period(open, other, at)
-    } else {
-      not lists.has_closing_period(open, other, at)
-    }
-  }
-
-  prove every at in 0..closed.size { one[at].text == other[at].text }
 }
