@@ -1,17 +1,7 @@
 # Notes
 
 ## Open questions about the spec
-These give an answer that a reader would call wrong, and the right one isn't among the readings.
-- **May a listed suffix after a comma be the next author's family name?** Only between two sets of initials, and only if the second aren't listed too. So with "Junior" and "V" listed, "Smith, John, Junior, Ana" and "Smith, J., Junior, V." have no author called Junior. Allowing it would mark every "J. Smith, MA, M.D.".
-- **Should particles between commas join the name beside them?** They don't, so "Berg, A., van der" is two people, one with the family name "der".
-- **Should the suffix "JR" match "Jr"?** It doesn't, just as "MD" doesn't match the given name "Md". Listing "Jr" matches both.
-
-These are about which reading comes first, or about rare names.
-- **Should a closing period count in "Acme Tools, Co. INC."?** It doesn't, since such a period never changes a reading. So that's two names first, as "Acme Tools, Co. INC" is, with the one organization as another reading.
-- **Does "KB." have a closing period in "Smith JR, Lee KB. et al."?** No, since it isn't last. So that's one person first.
-- **Should "Church, George M." be one name first, if "Church" is an organization word?** It's two, since it can't be told from an organization and a person, as in "Acme Corp, Okoro B.". The one name is another reading.
-- **May a person in a byline have more than three pieces, as "Newton, Isaac, Sir, Professor" does?** Not even as another reading, unless commas are within names. It takes two spelled-out titles that each follow a comma.
-- **Which are the capitals of a name that's short in two ways?** The earlier ones. If "de" is a particle, and "Senior" and "MD" are suffixes, "van DE Senior MD" has a reading with the initials DE, and none with MD.
+None.
 
 ## What must always hold
 1. No word of a name is lost or repeated: each lands in exactly one part of exactly one name.
@@ -31,23 +21,32 @@ These are about which reading comes first, or about rare names.
 - A single-word name is a family name, since that's what it sorts under.
 - Names never share a word, so "Ana" in "Ana and Ben Okoro" is a single-word name.
 - By default "et al." is a separator, so it's in no name, and nothing in the result says that the byline was cut short.
+- A word of a separator that matches is never offered as a name, since "Lee K, And M" can't be told from "Lee K, And Plato".
 - "Ana Vega And Et Al." has the family name "And", since it can't be told from "Metin And Et Al.".
 - A text with a brace that has no partner is refused, since a guess could split what was meant to be protected.
 - "Smith JR, Ana Vega" is one person first, since it can't be told from "Okoro JR, Ben Carl". So is "Ana Vega, Smith JR". Each is marked, with two people as another reading.
 - "Smith JR, PhD" isn't short, since it has a comma. So JR is a suffix first, and "Smith JR, PhD, Lee KB" is one person first, with two as another reading.
+- "Smith JR, Lee KB. et al." is one person first, since "KB." isn't last and so has no closing period. So is "Smith JR, de VOS", since "de VOS" doesn't end in initials.
+- A name that's short in two ways has the earlier capitals as its initials. If "de" is a particle, and "Senior" and "MD" are suffixes, "van DE Senior MD" has a reading with the initials DE, and none with MD.
 - If "King" is a listed title, "King JA" isn't short, since it can't be told from "Professor WU". It has a title first, and the initials as another reading. "King JR" is short if JR is a listed suffix, since a title and a suffix aren't a name.
 - A listed title or suffix that ends in a period or has no vowel is never a short name's family name, so "Smith JA, PhD MD" is one person. One that's spelled out may be, as in "Senior MD".
+- A listed suffix after a comma is the next author's family name only between two sets of initials, and only if the second aren't listed too. So with "Junior" and "V" listed, "Smith, John, Junior, Ana" and "Smith, J., Junior, V." have no author called Junior. Allowing it would mark every "J. Smith, MA, M.D.".
+- The suffix "JR" doesn't match "Jr", just as "MD" doesn't match the given name "Md". Listing "Jr" matches both.
 - If "et" is a separator, "ET" separates in "Smith ET and Lee KB". Before another separator, it can't be told from "Smith ET AL" or "Smith AND others".
 - A person's first reading always has a family name. So "Mr." in "Mr. and Mrs. Okoro" is a family name, with a title as its other reading.
 - Capitals before a comma aren't part of a family name if they could be initials. So "Le KB, J." is two people, and so is "ORTEGA Y GASSET, José", unless "Y" is listed as a particle.
 - Four capitals ("Martin GRRM") and "Yu.A." aren't initials, so each is the family name where given names come first.
 - A particle inside a family name, as in "Ortega y Gasset, José", is part of the family name. One inside the given names, as in "García, María del Carmen", is a given name.
+- Particles between commas don't join the name beside them, so "Berg, A., van der" is two people, one with the family name "der".
 - Particles with capitals aren't doubted where there are several between given names and a family name ("Ana De La Vega"), or where they start an inverted name ("Van Morrison, George").
 - Only the title or suffix that's nearest the name may be doubted, or the whole row of initials that it starts ("M. M. Smith") and the word beyond that row ("Dean M. Smith"), and after a comma only what comes first. So "Smith, Jr., M.D." has one labeling.
 - A title before initials is offered as a given name in each reading whose given names are just initials. So "Dean R. García Márquez" has "Dean R." with the family name "García Márquez", and no reading has "Dean R. García". If "V" is a suffix, "Koontz, Dean V." has no given name in any reading.
-- An abbreviated organization word such as "Inc." always belongs to the name before its comma or separator. A closing period doesn't make a word abbreviated.
+- A person in a byline has no more than three pieces in any reading, unless commas are within names. So "Newton, Isaac, Sir, Professor" is never one name there.
+- If "Church" is an organization word, "Church, George M." is two names first, since it can't be told from "Acme Corp, Okoro B.". The one name is another reading.
+- An abbreviated organization word such as "Inc." always belongs to the name before its comma or separator. A closing period doesn't make a word abbreviated, so "Acme Tools, Co. INC." is two names first, with the one organization as another reading.
 - The piece after a short name's comma ends in initials whether or not they have periods, and whether or not suffixes follow them. But it needs another word before them, so "Okoro JR, B. C." is one person.
 - Capitals that separate, as in "Ana Vega AND.", are in no name, and nor is their period. Those that are initials aren't a separator, so "Smith AND MD." has a closing period.
 - Repeated and stray commas, semicolons and separators are skipped. A byline that has nothing else has no names.
+- In braces, an organization's entry needs each of its own commas, and other commas don't matter.
 - The sorting form has single spaces between its words, even inside braces.
 - An accent may be a character of its own anywhere. A hyphen in initials or dates may be U+2010 or U+2011, but one in a listed word has to be the entry's own.

@@ -68,7 +68,7 @@ The doubts are `:title`, `:suffix`, `:particle`, `:family_name`, `:organization`
 
 A comma between two words of an entry matches a comma in that place, and those words then count as listed. They don't match singly or without the comma, so "Co., Ltd." matches neither "Ana Co" nor "Acme Co. Ltd.". The comma is still read by the table below, so "Acme Co., Ltd. Japan" is two organizations first. A comma at either end of an entry is ignored.
 
-**Separators.** One of several words doesn't match if its last word is written as a name, and is followed, across whitespace alone, by a word that starts with a capital and isn't a separator. So if "et" is a separator too, "Bill Clinton et Al Gore" keeps "Al". But "Ana Vega Et Al Ben Okoro" keeps it as well, and "et Al de Gore" and "et AL GORE" don't. A separator that does match is never offered as a name, so "Lee K, And M" has no "And". Braces keep a name that spells a separator, as in `{And} M`.
+**Separators.** A separator of several words doesn't match if its last word is written as a name, and is followed, across whitespace alone, by a word that starts with a capital and isn't a separator. So if "et" is a separator too, "Bill Clinton et Al Gore" keeps "Al". But "Ana Vega Et Al Ben Okoro" keeps it as well, and "et Al de Gore" and "et AL GORE" don't. One that does match is never offered as a name, so "Lee K, And M" has no "And". Braces keep a name that spells a separator, as in `{And} M`.
 
 **Between names.** A semicolon always ends a name, and so does a separator, unless it's inside an organization or a listed phrase ("von und zu"). A comma is read like this:
 
@@ -112,7 +112,7 @@ A word such as "Ma." in "Ben Okoro and Jack Ma." also has one, whatever comes be
 - it's one capital, then lower-case letters that include a vowel, then one period, and
 - it spells a listed title or suffix, whatever the case, but no list has it with a period.
 
-Only entries of one word count there. So list an abbreviation with its period ("Prof."), or it may be taken for a name. The capital is never the vowel, so the periods of "Esq." and "Al." count. Every letter counts as a vowel, y included, but the consonants of the English alphabet, with or without accents.
+Only entries of one word count there. So list an abbreviation with its period ("Prof."), or it may be taken for a name. The capital is never the vowel, so the periods of "Esq." and "Al." count. A vowel is any letter, y included, that isn't an English consonant with or without an accent.
 
 With either kind, the text is read just as it is without that period, by `parse` and `parse_name` and under any conventions: the same names, the same parts, and the same other readings in the same order. So "Lee KB." is a short name. The period stays in its word, and so in the name's text, its part and its sorting form ("Lee, KB.").
 
@@ -133,15 +133,15 @@ The proofs cover every text and every set of conventions. The claims are on `par
 - `sort_form` has the family name, given names, particles and suffixes, each once and in the order that the conventions ask for. With no family name, it's the name's text. Dropping its braces and extra whitespace is only tested.
 - A single word is one name, for `parse` and `parse_name`, unless it's a listed separator. It's a family name or an organization first.
 - A list of short names with commas between them has as many names as were written, unless `commas` is `:within_names`. Each is just the words between its commas, and has the person whose initials those capitals are among its readings, and so does a short name that's given to `parse_name`.
-- The parser decides by each word as it's written, less a closing period and nothing else. So two texts whose words differ only in closing periods have as many names, with the same labelings in the same order.
+- The parser decides by each word as it's written, less a closing period of either kind and nothing else. So two texts whose words differ only in closing periods have as many names, with the same labelings in the same order.
 
 **Where the proofs stop**
 - They don't say that a word has the right part, except in a single word or a short name.
-- They take as given which words are on the lists, and what counts as lower case, capitals, initials or an abbreviation. All that is tested by examples. That includes finding each separator, keeping a name or initials that spell one ("Metin And", "Smith AND"), and what matches a listed separator in another case, which Unicode's rules decide.
+- They take as given which words are on the lists, how an entry is cut into words, whether a list has a word with a period, and what counts as lower case, capitals, initials, a vowel or an abbreviation. All that is tested by examples. That includes finding each separator, keeping a name or initials that spell one ("Metin And", "Smith AND", "et Al Gore"), and what matches a listed separator in another case, which Unicode's rules decide.
 - A name that's short in two ways is only proved to have the reading with the earlier capitals. See NOTES.md.
 - The proof about closing periods compares two texts' words and the marks around them. It leaves out the other groupings, and each reading's `doubt`. Those are tested by reading generated bylines with and without the periods, and the code that finds groupings isn't given the periods.
 
 **Only tested**
-- That every allowed reading is returned, and no other. Two separate models say what's allowed. tests/labelings.tests has one for the parts of a name of up to seven words, in either order and with each choice of `double_family_names`. tests/groupings.tests has one for where names begin and end, with organizations, listed words and each choice of `commas`. Both use one set of lists, and both restate the rules above. So tests/authors.tests also writes bylines out from known authors whose names resemble listed words, and looks for each author among the readings. NOTES.md lists the cases where a plausible reading isn't returned.
+- That every allowed reading is returned, and no other. Two separate models say what's allowed. tests/labelings.tests has one for the parts of a name of up to seven words, in either order and with each choice of `double_family_names`. tests/groupings.tests has one for where names begin and end, with organizations, listed words and each choice of `commas`. Both use one set of lists, and both restate the rules above. So tests/authors.tests also writes bylines out from known authors whose names resemble listed words, and looks for each author among the readings. The limits above, and the rules in NOTES.md, say where a plausible reading isn't returned.
 - Which reading comes first, beyond what's above, each reading's `doubt`, and `replaces`. These are tested by examples and on generated bylines.
 - That time grows in step with the text, on a few very long ones. Memory was only measured by hand.
