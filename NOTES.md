@@ -1,19 +1,24 @@
 # Notes
 
 ## Open questions about the spec
-None.
+- Is "By KB" a short name, if "by" is a leading role? Rules 7 and 8 would keep it as a person, but the ticket says that a role which matches is never offered as a name. So it's the role "By" and the name "KB", as "And M" has no "And".
+- Whose note is "(Bob)" in "Ana Vega; illustrated by (Bob) Smith"? Ana is the last name that starts before it, but then the credit wouldn't be read as it is alone. So a note never reaches back past a leading role, and the name is "(Bob) Smith".
+- Is a note the word that a leading role needs after it? Here it isn't, or adding one to the name "By" would break rule 12. So "By [Anonymous]" is the name "By" with a note. An address may be that word, so "By <ana@example>" has a role.
 
 ## What must always hold
-1. No word of a name is lost or repeated: each lands in exactly one part of exactly one name.
+1. No word is lost or repeated: each but a separator lands in exactly one part, role or note. Several names may share a role, and nothing else.
 2. Spelling, accents and capitalization come back as they went in.
 3. Text in braces is never split.
 4. A single word is a valid name, unless it's a separator.
-5. If the conventions allow another reading, it's returned too.
+5. If the conventions allow another reading, it's returned too. But a role that matches is never offered as a name.
 6. A byline is refused only if its braces don't pair up.
 7. A list of short names of people, with commas between them and nothing said about commas, has as many names as were written, whichever suffixes are listed. README.md says what a short name is.
 8. A short name always has, among its readings, the person whose initials those capitals are.
 9. Adding a closing period, of either kind, to a text never changes how many names it has, which part a word gets, or which other readings there are. README.md says what a closing period is.
 10. A closing period is never dropped from its word, or moved.
+11. A credit has the same names, parts and other readings as it has alone.
+12. Adding a round or square note after a name's word changes no other word's part or name, in any reading.
+13. Time grows in step with the text.
 
 ## Other rules
 - "Okoro, Ben" is doubtful, since a single-word name is valid. It's one person first, with two as another reading.
@@ -50,3 +55,13 @@ None.
 - In braces, an organization's entry needs each of its own commas, and other commas don't matter.
 - The sorting form has single spaces between its words, even inside braces.
 - An accent may be a character of its own anywhere. A hyphen in initials or dates may be U+2010 or U+2011, but one in a listed word has to be the entry's own.
+- Only brackets of the same kind are counted to find the matching one, so "(a < b)" is a note. It may be empty.
+- A note after a separator goes to the name before that, even across a role: "Ana Vega (ed.) et al. (MIT)".
+- Brackets that are ordinary text may have notes and roles inside them.
+- A role in brackets needs no word directly before it, so "Ana Vega, (ed.)" has one. It may have whitespace inside its brackets, and one period after them.
+- A role's words have no note between them. A single or group role that isn't in brackets needs a comma even before another role, so "Ana Vega, editor (translator)" has only the second.
+- A comma beside a semicolon counts as a semicolon, so "Ana Vega;, editor" has no role.
+- Where roles overlap, the one that starts first wins. Of entries with as many words, one with the text's final period beats one without, then a single role beats a group role, and then the earlier entry wins.
+- Roles are in a row if only marks and notes lie between them. A sixth is ordinary text, and so starts a name.
+- A text with no role or address keeps the commas at its ends, so "Lee KB.," has no closing period, whichever roles are listed.
+- A separator is never dropped from a text that's given as one name, so "Ana Vega (ed.) et al." is refused, as "Ana Vega et al." is.
