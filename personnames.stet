@@ -7,9 +7,11 @@ must not panic
 
 import ./src/conventions as stated
 import ./src/costs { Plan }
+import ./src/credits { Credits }
 import ./src/grouping
 import ./src/labels
 import ./src/name
+import ./src/source { Source }
 import ./src/tokens { is_paired, tokenize }
 import ./src/vocabulary { Vocabulary }
 
@@ -21,6 +23,7 @@ pub type Frequency = stated.Frequency
 pub type Name = name.Name
 pub type Word = name.Word
 pub type Part = name.Part
+pub type Note = source.Note
 pub type OtherReading = name.OtherReading
 pub type Doubt = name.Doubt
 
@@ -51,7 +54,13 @@ pub fn Parser.parse(self, byline: Str) -> List<Name> fails UnpairedBrace {
   // Each word but a separator comes back once and unchanged, in any reading.
   claim if succeeds {
     words = tokenize(byline)
-    grouping.is_reading(result, byline, words, @vocabulary.look_up(words), @conventions)
+    grouping.is_reading(
+      result,
+      Source { text: byline },
+      words,
+      @vocabulary.look_up(words),
+      @conventions,
+    )
   }
 
   // A word that's in no name is part of a separator that the caller listed.
@@ -70,11 +79,20 @@ pub fn Parser.parse(self, byline: Str) -> List<Name> fails UnpairedBrace {
   claim if succeeds {
     words = tokenize(byline)
     terms = @vocabulary.look_up(words)
-    grouping.follow_plan(result, byline, words, terms, @conventions, Plan.of(terms, @conventions))
+    grouping.follow_plan(
+      result,
+      Source { text: byline },
+      words,
+      terms,
+      @conventions,
+      Plan.of(terms, @conventions),
+    )
   }
 
-  words = tokenize(byline)
-  grouping.names(byline, words, @vocabulary.look_up(words), @conventions)
+  credits = Credits.of(byline, tokenize(byline), @vocabulary, @conventions)
+  credits.passages.flat_map(passage => {
+    grouping.names(credits.source, passage.tokens, passage.terms, @conventions)
+  })
 }
 
 // Parses a text that's known to be one name, such as a field of a contact.
@@ -93,16 +111,19 @@ pub fn Parser.parse_name(self, text: Str) -> Name fails UnpairedBrace | NotOneNa
   }
 
   // Each word comes back once and unchanged, with each labeling that was found.
-  claim if succeeds { name.is_made_of(result, text, tokenize(text), @conventions) }
+  claim if succeeds {
+    name.is_made_of(result, Source { text }, tokenize(text), @conventions)
+  }
+
   claim if succeeds {
     labels.is_labeled(result, @vocabulary.look_up(tokenize(text)), @conventions)
   }
 
-  words = tokenize(text)
-  terms = @vocabulary.look_up(words)
-  if terms.is_empty() { fail NotOneName {} }
+  credits = Credits.of(text, tokenize(text), @vocabulary, @conventions)
+  [passage] = credits.passages else fail NotOneName {}
+  if passage.terms.is_empty() { fail NotOneName {} }
 
-  found = labels.readings(terms, @conventions)
+  found = labels.readings(passage.terms, @conventions)
   if found.is_empty() { fail NotOneName {} }
-  name.with_readings(text, words, found, @conventions)
+  name.with_readings(credits.source, passage.tokens, found, @conventions)
 }

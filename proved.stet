@@ -6,6 +6,7 @@ import ./src/labels
 import ./src/name { has_parts, has_readings, has_words }
 import ./src/segments { Span, is_citation }
 import ./src/short_names { has_initials_at, is_short_name }
+import ./src/source { Source }
 import ./src/tokens { Token, is_break, is_paired, tokenize }
 import ./src/vocabulary { Term, Vocabulary, is_in_phrase }
 
@@ -113,7 +114,7 @@ spec fn is_cited_author(
   opaque
   span.end <= words.size
     and segments.is_between_commas(terms, span.start, span.end)
-    and has_words(name, byline, words[span.start..span.end])
+    and has_words(name, Source { text: byline }, words[span.start..span.end])
     and any at in 1..span.end - span.start {
       is_short_name(terms[span.start..span.end], at) and may_have_initials_at(name, at)
     }
@@ -128,7 +129,7 @@ proof fn author_is_returned(
   conventions: Conventions,
 ) {
   require span.end <= words.size, segments.is_between_commas(terms, span.start, span.end)
-  require has_words(name, byline, words[span.start..span.end])
+  require has_words(name, Source { text: byline }, words[span.start..span.end])
   require labels.is_labeled(name, terms[span.start..span.end], conventions)
   require short_names.is_short(terms[span.start..span.end])
   claim is_cited_author(name, byline, words, terms, span)

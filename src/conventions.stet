@@ -30,4 +30,7 @@ pub data Conventions {
 
   // Whether the sorting form is "de la Vega, Ana", and not "Vega, Ana de la".
   sorts_under_particle: Bool = false,
+
+  // Whether text in brackets after a word is a note, and not part of a name.
+  reads_notes: Bool = false,
 }

@@ -9,22 +9,28 @@ import ./costs { Costs, Plan, cheapest, is_allowed, is_name, is_tiling, max_segm
 import ./labels
 import ./name { Name, OtherReading }
 import ./segments { Span }
+import ./source { Source }
 import ./tokens { Token, are_excerpts }
 import ./vocabulary { Term }
 
 type Byline {
-  source: Str,
+  source: read Source,
   tokens: [Token],
   terms: [Term],
   conventions: read Conventions,
   segments: [Span],
 }
-  claim @tokens.size == @terms.size and are_excerpts(@source, @tokens)
+  claim @tokens.size == @terms.size and are_excerpts(@source.text, @tokens)
   claim segments.is_cover(@terms, @segments, 0, @terms.size)
 
-pub fn names(source: Str, tokens: [Token], terms: [Term], conventions: Conventions) -> List<Name> {
+pub fn names(
+  source: Source,
+  tokens: [Token],
+  terms: [Term],
+  conventions: Conventions,
+) -> List<Name> {
   require tokens.size == terms.size
-  proved require are_excerpts(source, tokens)
+  proved require are_excerpts(source.text, tokens)
   claim is_reading(result, source, tokens, terms, conventions)
   claim every at, token in tokens {
     terms[at].listed.separator or any found in result { name.has_word(found, token) }
@@ -179,7 +185,7 @@ spec fn Byline.is_name(self, run: Span) -> Bool { is_name(@terms, @segments, run
 // would still if any one of their other readings were taken.
 pub spec fn is_reading(
   names: [Name],
-  source: Str,
+  source: Source,
   tokens: [Token],
   terms: [Term],
   conventions: Conventions,
@@ -194,7 +200,7 @@ pub spec fn is_reading(
 // Whether each name has the words of its run, and all of their labelings.
 pub spec fn follow_plan(
   names: [Name],
-  source: Str,
+  source: Source,
   tokens: [Token],
   terms: [Term],
   conventions: Conventions,
@@ -216,7 +222,7 @@ pub spec fn follow_plan(
 
 pub spec fn is_read_from(
   found: Name,
-  source: Str,
+  source: Source,
   tokens: [Token],
   terms: [Term],
   conventions: Conventions,
@@ -231,7 +237,7 @@ pub spec fn is_read_from(
 
 spec fn are_at(
   names: [Name],
-  source: Str,
+  source: Source,
   tokens: [Token],
   spans: [Span],
   conventions: Conventions,
@@ -245,7 +251,7 @@ spec fn are_at(
 // Whether each other grouping reads the terms of its own name, and perhaps of whole neighbors.
 spec fn regroupings_fit(
   names: [Name],
-  source: Str,
+  source: Source,
   tokens: [Token],
   terms: [Term],
   spans: [Span],
@@ -272,7 +278,7 @@ spec fn regroupings_fit(
 
 spec fn is_reading_between(
   names: [Name],
-  source: Str,
+  source: Source,
   tokens: [Token],
   terms: [Term],
   start: Int,
@@ -294,7 +300,7 @@ spec fn is_regrouping(runs: [Span], chosen: [Span], at: Int) -> Bool {
 
 proof fn no_word_is_left_out(
   names: [Name],
-  source: Str,
+  source: Source,
   tokens: [Token],
   terms: [Term],
   spans: [Span],

@@ -2,7 +2,8 @@
 
 import unicode
 import ./conventions { Conventions }
-import ./tokens { Token, are_excerpts }
+import ./source { Note, Source }
+import ./tokens { Token, are_excerpts, gap_of }
 
 pub type Part = title | given | particle | family | suffix | organization
 
@@ -17,8 +18,11 @@ pub data Name {
   // In the order that they were written.
   words: List<Word>,
 
-  // As in "Vega, Ana de la, Jr.". It leaves out titles and braces.
+  // As in "Vega, Ana de la, Jr.". It leaves out titles, braces and notes.
   sort_form: Text,
+
+  // In the order that they were written.
+  notes: List<Note> = [],
 
   // Whatever else the conventions allow.
   other_readings: List<OtherReading> = [],
@@ -63,13 +67,13 @@ pub fn Name.is_organization(self) -> Bool { @words.any(word => word.part == :org
 
 // Builds the name from the first list of parts, and its other readings from the rest.
 pub fn with_readings(
-  source: Str,
+  source: Source,
   tokens: [Token],
   readings: [List<Part>],
   conventions: Conventions,
 ) -> Name {
   require tokens.size > 0, readings.size > 0
-  proved require are_excerpts(source, tokens)
+  proved require are_excerpts(source.text, tokens)
     and every parts in readings { parts.size == tokens.size and is_unmixed(parts) }
   claim is_made_of(result, source, tokens, conventions)
   claim has_readings(result, readings) and result.other_readings.size == readings.size - 1
@@ -100,20 +104,48 @@ fn differ_in(part: Part, first: [Part], other: [Part]) -> Bool {
   first.count(each => each == part) != other.count(each => each == part)
 }
 
-fn build(source: Str, tokens: [Token], parts: [Part], conventions: Conventions) -> Name {
+fn build(source: Source, tokens: [Token], parts: [Part], conventions: Conventions) -> Name {
   require tokens.size > 0, parts.size == tokens.size
-  proved require are_excerpts(source, tokens) and is_unmixed(parts)
+  proved require are_excerpts(source.text, tokens) and is_unmixed(parts)
   claim is_built_from(result, source, tokens, conventions)
   claim has_parts(result, parts) and result.other_readings.is_empty()
 
-  words = List.filled_by(tokens.size, at => {
-    Word { text: tokens[at].text, start: tokens[at].start, part: parts[at] }
-  })
-
+  var words = List.filled_by(tokens.size, at => word_of(tokens[at], parts[at]))
   start = tokens[0].start
   last = tokens[tokens.size - 1]
-  text = source[start..last.start + last.text.size]
-  Name { text, start, sort_form: sort_form(text, words, conventions), words }
+  text = source.text[start..last.start + last.text.size]
+  var notes = source.notes_of(tokens)
+
+  // An organization stays whole, so what would be a note between its words is part of its name.
+  is_organization = parts[0] == :organization
+  if is_organization and not notes.is_empty() {
+    inner = notes.filter(each => each.note.start < last.start).flat_map(each => each.tokens)
+    words.append(inner.map(token => word_of(token, :organization)))
+    words.sort_by(word => word.start)
+    notes.retain(each => each.note.start >= last.start)
+  }
+
+  form = if is_organization or notes.is_empty() {
+    sort_form(text, words, conventions)
+  } else {
+    sort_form(without_notes(source.text, tokens), words, conventions)
+  }
+
+  Name { text, start, words, sort_form: form, notes: notes.map(each => each.note) }
+}
+
+fn word_of(token: Token, part: Part) -> Word { Word { text: token.text, start: token.start, part } }
+
+// The tokens, with the marks that stand directly before each but the first.
+fn without_notes(text: Str, tokens: [Token]) -> Text {
+  var found = ""
+  for at, token in tokens {
+    (_, marks) = unicode.split_suffix_where(text[..token.start], char => gap_of(char) is not none)
+    if at > 0 { found.add(marks) }
+    found.add(token.text)
+  }
+
+  found
 }
 
 fn sort_form(text: Str, words: [Word], conventions: Conventions) -> Text {
@@ -149,20 +181,25 @@ fn tidied(text: Str) -> Text {
 }
 
 // Whether the name has exactly these tokens as its words, and the source's own text for them.
-pub spec fn has_words(name: Name, source: Str, tokens: [Token]) -> Bool {
+pub spec fn has_words(name: Name, source: Source, tokens: [Token]) -> Bool {
   last = tokens.last() else return false
   name.words.size == tokens.size
     and (every at, word in name.words {
       word.text == tokens[at].text and word.start == tokens[at].start
     })
     and name.start == tokens[0].start
-    and name.start <= last.start + last.text.size <= source.size
-    and name.text.bytes == source.bytes[name.start..last.start + last.text.size]
+    and name.start <= last.start + last.text.size <= source.text.size
+    and name.text.bytes == source.text.bytes[name.start..last.start + last.text.size]
 }
 
 // Whether it also has the right sorting form, and is all organization or all person. Otherwise
 // `part` would give a word twice.
-spec fn is_built_from(name: Name, source: Str, tokens: [Token], conventions: Conventions) -> Bool {
+spec fn is_built_from(
+  name: Name,
+  source: Source,
+  tokens: [Token],
+  conventions: Conventions,
+) -> Bool {
   has_words(name, source, tokens)
     and is_sort_form(name.sort_form, name.text, name.words, conventions)
     and every word in name.words {
@@ -171,7 +208,12 @@ spec fn is_built_from(name: Name, source: Str, tokens: [Token], conventions: Con
 }
 
 // Whether that's true of each other way to label the name, too.
-pub spec fn is_made_of(name: Name, source: Str, tokens: [Token], conventions: Conventions) -> Bool {
+pub spec fn is_made_of(
+  name: Name,
+  source: Source,
+  tokens: [Token],
+  conventions: Conventions,
+) -> Bool {
   is_built_from(name, source, tokens, conventions) and every other in name.other_readings {
     other.doubt == :grouping
       or (other.names.size == 1 and is_built_from(other.names[0], source, tokens, conventions))

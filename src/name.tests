@@ -1,7 +1,7 @@
 import ./tokens { tokenize }
 
 fn named(text: Str, parts: [Part], conventions: Conventions = Conventions {}) -> Name {
-  build(text, tokenize(text), parts, conventions)
+  build(Source { text }, tokenize(text), parts, conventions)
 }
 
 const vega: List<Part> = [:title, :given, :particle, :particle, :family, :suffix]

@@ -31,6 +31,7 @@ type Entry { role: Role, keys: List<Text>, gaps: List<Gap>, is_in_capitals: Bool
 // Each entry is filed under the key of its first word.
 pub type Vocabulary {
   entries: Map<Text, List<Entry>>,
+  separator_keys: Set<Text>,
   pub readonly conventions: ProofOnly<Conventions>,
 }
   // It has no separator that the caller didn't list.
@@ -45,7 +46,12 @@ pub type Vocabulary {
 pub fn Vocabulary.new(conventions: Conventions) -> Vocabulary {
   claim result.conventions == conventions
 
-  var vocabulary = Vocabulary { entries: Map(), conventions: proof_only(conventions) }
+  var vocabulary = Vocabulary {
+    entries: Map(),
+    separator_keys: Set.of(conventions.separators.flat_map(keys_of)),
+    conventions: proof_only(conventions),
+  }
+
   vocabulary.add(:title, conventions.titles)
   vocabulary.add(:particle, conventions.particles)
   vocabulary.add(:suffix, conventions.suffixes)
@@ -103,6 +109,9 @@ pub fn Vocabulary.look_up(self, tokens: [Token]) -> List<Term> {
 
   terms
 }
+
+// Whether any separator has this word. If none does, it's a name's word wherever it stands.
+pub fn Vocabulary.may_separate(self, word: Str) -> Bool { @separator_keys.has(key_of(word)) }
 
 fn Vocabulary.unlisted_terms(self, tokens: [Token]) -> List<Term> {
   claim result.size == tokens.size

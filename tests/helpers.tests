@@ -31,3 +31,22 @@ pub fn readings_of(name: Name) -> List<Text> {
     .map(other => "{other.doubt.name}? {described(other.names[0])}")
   [described(name)] + others
 }
+
+// A publisher's lists, with roles and notes.
+pub const publisher = Conventions {
+  titles: ["Dr."],
+  particles: ["de", "la"],
+  suffixes: ["Jr."],
+  organization_words: ["Ltd.", "Institute", "University"],
+  reads_notes: true,
+}
+
+// Each name's sorting form and then what's beside it, as in "Vega, Ana note=(MIT) | Okoro, Ben".
+pub fn credited(names: [Name]) -> Text {
+  names
+    .map(name => {
+      notes = name.notes.map(note => " note={note.text}")
+      name.sort_form + notes.join("")
+    })
+    .join(" | ")
+}

@@ -1,0 +1,97 @@
+// Notes in brackets, as a caller sees them.
+
+import personnames { Conventions, Note, Parser, UnpairedBrace }
+import ./helpers { credited, described, publisher }
+
+fn read(byline: Str) -> Text { credited(Parser(publisher).parse(byline)) }
+
+test "a note is set aside, and nothing inside it separates names" {
+  names =
+    Parser(publisher).parse("Ana Vega (University of Lima, Peru) and Robert (Bob) Smith [MIT]")
+  expect names.map(name => name.text) == ["Ana Vega", "Robert (Bob) Smith"]
+  expect names[0].notes == [Note { text: "(University of Lima, Peru)", start: 9 }]
+  expect credited(names[1..]) == "Smith, Robert note=(Bob) note=[MIT]"
+  expect not names.any(name => name.is_doubtful())
+
+  expect read("Tolkien, J. R. R. (John Ronald Reuel), 1892-1973")
+    == "Tolkien, J. R. R., 1892-1973 note=(John Ronald Reuel)"
+  expect read("Ana Vega (a; b and (c)).\n[]") == "Vega, Ana note=(a; b and (c)). note=[]"
+}
+
+test "notes are off by default" {
+  expect described(Parser(Conventions {}).parse_name("Jane Smith (MIT)"))
+    == "given=Jane Smith family=(MIT)"
+}
+
+test "other brackets are ordinary characters" {
+  text = each(
+    "Ana (Vega",
+    `{Ana (Vega)}`,
+    `Ana {(Vega)}`,
+    "(Ana) Vega",
+    "Vega, (Ana)",
+    "Ana(Vega)",
+    "Ana (de)Vega",
+    "Ana (Vega)..",
+    "Ana (Vega]",
+  )
+
+  expect Parser(publisher).parse(text)
+    == Parser(Conventions { ..publisher, reads_notes: false }).parse(text)
+}
+
+test "a brace without a partner is refused in a note too" {
+  expect Parser(publisher).parse(`Ana ({)`) fails UnpairedBrace { at: 5 }
+}
+
+test "a note belongs to the last name that starts before it, in each reading" {
+  expect read("Ana Vega et al. (MIT) and (UCL) Ben Okoro")
+    == "Vega, Ana note=(MIT) note=(UCL) | Okoro, Ben"
+
+  [name] = Parser(publisher).parse("Okoro (a), Ben (b)") else panic("it's one person first")
+  expect credited([name]) == "Okoro, Ben note=(a) note=(b)"
+  expect name.other_readings.map(other => credited(other.names))
+    == ["Okoro note=(a) | Ben note=(b)"]
+}
+
+test "a note that would belong to no name is ordinary text, which may have notes" {
+  expect read("et al. (MIT) (UCL)") == "(MIT) note=(UCL)"
+  expect read("and (Ana (x) Vega)") == "Vega), (Ana note=(x)"
+  expect read("And (Bob) Smith") == "Smith, (Bob)"
+  expect read("et (x) al.") == "al., et (x)"
+}
+
+test "a name that could be a separator's word keeps its note" {
+  expect read("And (x)") == "And note=(x)"
+  expect read("Al (x) Gore") == "Gore, Al note=(x)"
+  expect read("et Al (x) Gore") == "Gore, et Al note=(x)"
+}
+
+test "an organization keeps what's between its words" {
+  [name] = Parser(publisher).parse("Acme (UK) Ltd. (London)") else panic("it's one organization")
+  expect name.part(:organization) == "Acme (UK) Ltd."
+  expect credited([name]) == "Acme (UK) Ltd. note=(London)"
+
+  whole = Parser(publisher).parse("Food (a, b) and [c] Drug Institute")[0]
+  expect whole.words.map(word => word.text)
+    == ["Food", "(a", "b)", "and", "[c]", "Drug", "Institute"]
+  expect whole.notes.is_empty() and whole.words.all(word => word.part == :organization)
+  expect credited(whole.other_readings[0].names) == "Food note=(a, b) note=[c] | Drug Institute"
+}
+
+test "it's a note where the organization is read as a person" {
+  name = Parser(publisher).parse_name("Dr. Ana (Annie) Institute")
+  expect credited([name]) == "Dr. Ana (Annie) Institute"
+  expect credited(name.other_readings[0].names) == "Institute, Ana note=(Annie)"
+}
+
+test "a reading that has no family name sorts without its notes" {
+  name = Parser(publisher).parse_name("Dr. (x) [y], Jr. (z)")
+  expect credited(name.other_readings[0].names) == "Dr., Jr. note=(x) note=[y] note=(z)"
+}
+
+test "a note doesn't keep a period from closing" {
+  conventions = Conventions { ..publisher, suffixes: ["JR"] }
+  expect credited(Parser(conventions).parse("Smith JR, Lee (x) KB. (y); Ito T"))
+    == "Smith, JR | Lee, KB. note=(x) note=(y) | Ito, T"
+}
