@@ -5,7 +5,8 @@ import ./brackets
 import ./tokens { Token }
 import ./vocabulary { Term, Vocabulary }
 
-pub type Kind = note
+// An address is a note in angle brackets.
+pub type Kind = note | address
 
 // `end` is the index just after its last token.
 pub data Aside { kind: Kind, end: Size }
@@ -28,6 +29,7 @@ pub type Survey {
 pub fn Survey.new(text: Str, tokens: [Token], vocabulary: Vocabulary) -> Survey {
   round = brackets.ends(tokens, :round)
   square = brackets.ends(tokens, :square)
+  angle = brackets.ends(tokens, :angle)
   var survey = Survey {
     text,
     tokens,
@@ -37,8 +39,9 @@ pub fn Survey.new(text: Str, tokens: [Token], vocabulary: Vocabulary) -> Survey 
   }
 
   for at in reverse 0..tokens.size {
-    if at > 0 and tokens[at].gap == :space and (round[at] else square[at]) is some(end) {
-      survey.asides[at] = Aside { kind: :note, end }
+    end = round[at] else square[at] else angle[at] else continue
+    if at > 0 and tokens[at].gap == :space {
+      survey.asides[at] = Aside { kind: if angle[at] is none { :note } else { :address }, end }
       survey.after_notes[at] = survey.after_notes[end]
     }
   }
@@ -53,15 +56,20 @@ pub fn Survey.word(self, at: Size) -> Token {
   Token { ..@tokens[at], is_closing: @tokens[@after_notes[at + 1] - 1].is_closing }
 }
 
-pub fn Survey.passage(self, take words: List<Token>) -> Passage {
+// The passage of these words, which are all but the notes from `start` to `end`.
+pub fn Survey.passage(self, take words: List<Token>, start: Size, end: Size) -> Passage {
+  // Once a text is cut, the marks at the end of each passage are dropped.
+  is_cut = start > 0 or end < @tokens.size
+  if is_cut and edit words.last() is some(last) { last.is_closing = true }
   Passage { terms: @vocabulary.look_up(words), tokens: words }
 }
 
-// The offset of the first word from `start` on that's no separator, notes aside.
+// The offset of the first word that's no separator in the passage that starts here, notes aside.
 pub fn Survey.first_name_word(self, start: Size) -> Size? {
   var words = List<Token>(), at = start
   while at < @tokens.size {
     if @asides[at] is some(aside) {
+      if aside.kind != :note { break }
       at = aside.end
     } else {
       words.push(@word(at))
@@ -72,7 +80,7 @@ pub fn Survey.first_name_word(self, start: Size) -> Size? {
     }
   }
 
-  @passage(words).first_name_word()
+  @passage(words, start, at).first_name_word()
 }
 
 pub fn Passage.first_name_word(self) -> Size? {

@@ -28,10 +28,16 @@ type Credit { passages: List<Passage> = [], notes: List<SetAside> = [] }
 fn Credit.of(survey: Survey) -> Credit {
   tokens = survey.tokens
   first_name_word = survey.first_name_word(0)
-  var credit = Credit {}, words = List<Token>(), has_name = false, at = 0
+  var credit = Credit {}, has_name = false, at = 0
+  var words = List<Token>(), words_start = 0
   while at < tokens.size {
     if has_name and survey.asides[at] is some(aside) {
       credit.notes.push(set_aside(survey.text, tokens[at..aside.end]))
+      if aside.kind != :note {
+        credit.add(survey.passage(replace(edit words, []), words_start, at))
+        words_start = aside.end
+      }
+
       at = aside.end
     } else {
       word = survey.word(at)
@@ -43,8 +49,12 @@ fn Credit.of(survey: Survey) -> Credit {
     }
   }
 
-  credit.passages.push(survey.passage(words))
+  credit.add(survey.passage(words, words_start, at))
   credit
+}
+
+fn Credit.add(edit self, take passage: Passage) {
+  if not passage.tokens.is_empty() { @passages.push(passage) }
 }
 
 fn set_aside(text: Str, tokens: [Token]) -> SetAside {

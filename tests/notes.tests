@@ -1,6 +1,6 @@
 // Notes in brackets, as a caller sees them.
 
-import personnames { Conventions, Note, Parser, UnpairedBrace }
+import personnames { Conventions, NotOneName, Note, Parser, UnpairedBrace }
 import ./helpers { credited, described, publisher }
 
 fn read(byline: Str) -> Text { credited(Parser(publisher).parse(byline)) }
@@ -94,4 +94,38 @@ test "a note doesn't keep a period from closing" {
   conventions = Conventions { ..publisher, suffixes: ["JR"] }
   expect credited(Parser(conventions).parse("Smith JR, Lee (x) KB. (y); Ito T"))
     == "Smith, JR | Lee, KB. note=(x) note=(y) | Ito, T"
+}
+
+test "an address ends a name" {
+  names = Parser(publisher).parse("Ana <ana@example>, Okoro, Ben <ben@example>, <info@example>")
+  expect credited(names)
+    == "Ana note=<ana@example> | Okoro, Ben note=<ben@example> | <info@example>"
+
+  expect read("Ana Vega <a> (MIT) <b>. Ben Okoro")
+    == "Vega, Ana note=<a> note=(MIT) note=<b>. | Okoro, Ben"
+  expect read("Acme <a> Ltd.") == "Acme note=<a> | Ltd."
+  expect read("And <a> Ben et al. <b>") == "And note=<a> | Ben note=<b>"
+  expect read("<a> <b>") == "<a> note=<b>"
+}
+
+test "each side of an address is read without the other, or the marks at its ends" {
+  expect read("Ana Vega, Ben Okoro <b>; Cy Tan; Di Ito")
+    == "Vega, Ana | Okoro, Ben note=<b> | Tan, Cy | Ito, Di"
+
+  conventions = Conventions { ..publisher, suffixes: ["JR"] }
+  expect credited(Parser(conventions).parse("Smith JR, Lee KB. <a>, Ito JR, Tan CY.,"))
+    == "Smith, JR | Lee, KB. note=<a> | Ito, JR | Tan, CY."
+}
+
+test "a text that has no address keeps the marks at its ends" {
+  conventions = Conventions { ..publisher, suffixes: ["JR"] }
+  expect Parser(conventions).parse("Smith JR, Lee KB." + each(",", " (x),")).size == 1
+}
+
+test "a text is refused as one name if an address divides it" {
+  parser = Parser(publisher)
+  expect credited([parser.parse_name("Vega, Ana <a> (b),")]) == "Vega, Ana note=<a> note=(b)"
+  expect parser.parse_name(
+    each("Ana <a> Vega", "Vega <a>, Ana", "Ana <a> et al.")
+  ) fails NotOneName {}
 }
