@@ -6,7 +6,7 @@ import ./short_names
 import ./spelling
 import ./tokens { Gap, Token, gap_of }
 
-type Role = title | particle | suffix | organization_word | separator
+type Kind = title | particle | suffix | organization_word | separator
 
 // The lists that a token is on. Its place in a name decides which of them counts.
 pub data Listed {
@@ -25,7 +25,7 @@ pub data Listed {
 pub data Term { text: Str, gap: Gap, listed: Listed }
 
 // Each word has a key, and the gap that comes before it. The first word's gap doesn't count.
-type Entry { role: Role, keys: List<Text>, gaps: List<Gap>, is_in_capitals: Bool, has_period: Bool }
+type Entry { kind: Kind, keys: List<Text>, gaps: List<Gap>, is_in_capitals: Bool, has_period: Bool }
   where keys.size > 0 and gaps.size == keys.size
 
 // Each entry is filed under the key of its first word.
@@ -37,7 +37,7 @@ pub type Vocabulary {
   // It has no separator that the caller didn't list.
   claim every _, entries in @entries {
     every entry in entries {
-      if entry.role == :separator {
+      if entry.kind == :separator {
         any phrase in @conventions.separators { entry.keys == keys_of(phrase) }
       }
     }
@@ -60,15 +60,15 @@ pub fn Vocabulary.new(conventions: Conventions) -> Vocabulary {
   vocabulary
 }
 
-fn Vocabulary.add(edit self, role: Role, phrases: [Text]) {
-  proved require role != :separator or phrases == @conventions.separators
+fn Vocabulary.add(edit self, kind: Kind, phrases: [Text]) {
+  proved require kind != :separator or phrases == @conventions.separators
 
   for phrase in phrases {
     words = words_of(phrase)
     keys = keys_of(phrase)
     first = keys.first() else continue
     entry = Entry {
-      role,
+      kind,
       keys,
       gaps: words.map(word => word.gap),
       is_in_capitals: not spelling.has_lower_case(phrase),
@@ -158,10 +158,10 @@ fn Vocabulary.with_lists(self, take terms: List<Term>) -> List<Term> {
     for entry in entries {
       if keys[at..].starts_with(entry.keys) and entry.fits(terms[at..]) {
         end = at + entry.keys.size
-        for index in at..end { terms[index].listed.add(entry.role) }
+        for index in at..end { terms[index].listed.add(entry.kind) }
 
         // The "und" of the particle "von und zu" separates nothing.
-        if entry.role != :separator {
+        if entry.kind != :separator {
           for index in at + 1..end - 1 { terms[index].listed.separator = false }
         }
       }
@@ -198,7 +198,7 @@ fn Vocabulary.is_closed_name(self, token: Token) -> Bool {
 // Whether the word by itself spells a title or a suffix, and no list has it with a period.
 fn Vocabulary.is_unabbreviated_affix(self, word: Str) -> Bool {
   entries = @entries.get(key_of(word)) else return false
-  entries.any(entry => entry.keys.size == 1 and entry.role is :title | :suffix)
+  entries.any(entry => entry.keys.size == 1 and entry.kind is :title | :suffix)
     and not entries.any(entry => entry.keys.size == 1 and entry.has_period)
 }
 
@@ -214,7 +214,7 @@ fn Vocabulary.is_braced_organization(self, text: Str) -> Bool {
   for start, key in keys {
     entries = @entries.get(key) else continue
     for entry in entries {
-      if entry.role == :organization_word
+      if entry.kind == :organization_word
           and keys[start..].starts_with(entry.keys)
           and entry.has_commas_in(words[start..]) {
         return true
@@ -273,7 +273,7 @@ fn Entry.fits(self, terms: [Term]) -> Bool {
 
   if not spelling.is_written_as_name(terms[size - 1].text) { return true }
 
-  match @role {
+  match @kind {
     // The names "Ma" and "Do" aren't the degrees "MA" and "DO".
     :suffix => not @is_in_capitals
 
@@ -291,8 +291,8 @@ fn Entry.fits(self, terms: [Term]) -> Bool {
   }
 }
 
-fn Listed.add(edit self, role: Role) {
-  match role {
+fn Listed.add(edit self, kind: Kind) {
+  match kind {
     :title => @title = true
     :particle => @particle = true
     :suffix => @suffix = true

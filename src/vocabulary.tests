@@ -96,7 +96,7 @@ table Mark   | text: Str  | is_comma: Bool {
 type Marks = List<(Mark, Mark)> where it.size <= 3
 
 test "an entry of any list matches just where the text has its commas" (
-  role: Role,
+  kind: Kind,
   marks: Marks,
   opening: Mark?,
   ending: Mark?,
@@ -109,7 +109,7 @@ test "an entry of any list matches just where the text has its commas" (
   }
 
   list = [entry + (ending?.text else "")]
-  conventions = match role {
+  conventions = match kind {
     :title => Conventions { titles: list }
     :particle => Conventions { particles: list }
     :suffix => Conventions { suffixes: list }
@@ -123,5 +123,5 @@ test "an entry of any list matches just where the text has its commas" (
   // In braces, a comma that the entry lacks doesn't matter.
   braced = "\{Ana {text} Vega}"
   has_commas = marks.all(((listed, written)) => written.is_comma or not listed.is_comma)
-  expect (found(braced, conventions) == braced) == (has_commas and role == :organization_word)
+  expect (found(braced, conventions) == braced) == (has_commas and kind == :organization_word)
 }
