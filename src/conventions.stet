@@ -31,6 +31,13 @@ pub data Conventions {
   // Whether the sorting form is "de la Vega, Ana", and not "Vega, Ana de la".
   sorts_under_particle: Bool = false,
 
+  // Roles come before names ("edited by"), after one ("editor") or after several ("editors"). Here
+  // case and periods count, though a word may gain a first capital, and the last two kinds a
+  // period.
+  leading_roles: List<Text> = [],
+  single_roles: List<Text> = [],
+  group_roles: List<Text> = [],
+
   // Whether text in brackets after a word is a note, and not part of a name.
   reads_notes: Bool = false,
 }

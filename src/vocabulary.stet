@@ -236,10 +236,10 @@ fn Entry.has_commas_in(self, words: [PhraseWord]) -> Bool {
   true
 }
 
-type PhraseWord { text: Str, gap: Gap }
+pub data PhraseWord { text: Str, gap: Gap }
 
 // Cuts a phrase at its whitespace and commas.
-fn words_of(phrase: Str) -> List<PhraseWord> {
+pub fn words_of(phrase: Str) -> List<PhraseWord> {
   var found = List<PhraseWord>()
   for piece in unicode.split_where(phrase, char => gap_of(char) == :comma) {
     for at, text in unicode.words(piece) {
