@@ -23,6 +23,7 @@ pub type Frequency = stated.Frequency
 pub type Name = name.Name
 pub type Word = name.Word
 pub type Part = name.Part
+pub type Role = source.Role
 pub type Note = source.Note
 pub type OtherReading = name.OtherReading
 pub type Doubt = name.Doubt

@@ -1,15 +1,17 @@
-// Finds the runs of tokens that have the form and the place of a note. Whether one has a name to
-// belong to is left to credits.stet.
+// Finds the runs of tokens that have the form and the place of a role or a note. Whether one has a
+// name to belong to is left to credits.stet.
 
+import unicode
 import ./brackets
-import ./tokens { Token }
-import ./vocabulary { Term, Vocabulary }
+import ./roles { Entry, Reach }
+import ./tokens { Token, excerpt, gap_of }
+import ./vocabulary { PhraseWord, Term, Vocabulary, words_of }
 
 // An address is a note in angle brackets.
-pub type Kind = note | address
+pub type Kind = note | address | role(Reach)
 
-// `end` is the index just after its last token.
-pub data Aside { kind: Kind, end: Size }
+// `end` is the index just after its last token. Only a role has an entry.
+pub data Aside { kind: Kind, end: Size, entry: Str = "" }
 
 // Words that are read as a byline of their own.
 pub data Passage { tokens: List<Token>, terms: List<Term> }
@@ -26,7 +28,7 @@ pub type Survey {
   after_notes: List<Size>,
 }
 
-pub fn Survey.new(text: Str, tokens: [Token], vocabulary: Vocabulary) -> Survey {
+pub fn Survey.new(text: Str, tokens: [Token], vocabulary: Vocabulary, reads_notes: Bool) -> Survey {
   round = brackets.ends(tokens, :round)
   square = brackets.ends(tokens, :square)
   angle = brackets.ends(tokens, :angle)
@@ -38,15 +40,63 @@ pub fn Survey.new(text: Str, tokens: [Token], vocabulary: Vocabulary) -> Survey 
     after_notes: List.filled_by(tokens.size + 1, at => at),
   }
 
+  // This goes backward, since a role depends on what follows it.
   for at in reverse 0..tokens.size {
-    end = round[at] else square[at] else angle[at] else continue
-    if at > 0 and tokens[at].gap == :space {
-      survey.asides[at] = Aside { kind: if angle[at] is none { :note } else { :address }, end }
+    bracketed = round[at] else square[at]
+    may_be_note = reads_notes and at > 0 and tokens[at].gap == :space
+    if bracketed is some(end) and survey.role_in_brackets(at, end) is some(role) {
+      survey.asides[at] = role
+    } else if may_be_note and (bracketed else angle[at]) is some(end) {
+      survey.asides[at] = Aside { kind: if bracketed is none { :address } else { :note }, end }
       survey.after_notes[at] = survey.after_notes[end]
+    } else {
+      survey.asides[at] = survey.bare_role(at)
     }
   }
 
   survey
+}
+
+// The single or group role that stands alone in the brackets around these tokens.
+fn Survey.role_in_brackets(self, start: Size, end: Size) -> Aside? {
+  require start < end <= @tokens.size
+
+  // Each bracket may be a token. Reading longer runs would take too long where brackets nest.
+  if end - start > @vocabulary.roles.max_words + 2 { return none }
+
+  whole = excerpt(@text, @tokens[start..end]).trim_suffix(".")
+  inside = unicode.trim(try whole.slice(1, whole.size - 1))
+  if inside != unicode.trim_where(inside, char => gap_of(char) is not none) { return none }
+
+  words = words_of(inside)
+  for entry in @vocabulary.roles.starting_with((try words.first()).text) {
+    if entry.reach != :leading and entry.matches(words) { return role(entry, end) }
+  }
+
+  none
+}
+
+// The longest role without brackets that starts at `start`, and may stand there.
+fn Survey.bare_role(self, start: Size) -> Aside? {
+  require start < @tokens.size
+
+  if @tokens[start].gap != :comma { return none }
+  for entry in @vocabulary.roles.starting_with(@tokens[start].text) {
+    end = start + entry.size()
+    if end > @tokens.size or entry.reach == :leading { continue }
+
+    words = @tokens[start..end].map(token => PhraseWord { text: token.text, gap: token.gap })
+    if entry.matches(words) and not @has_word_at(@after_notes[end]) { return role(entry, end) }
+  }
+
+  none
+}
+
+// Whether there's a token here, with only whitespace before it.
+fn Survey.has_word_at(self, at: Size) -> Bool { @tokens.get(at)?.gap == :space }
+
+fn role(entry: Entry, end: Size) -> Aside {
+  Aside { kind: :role(entry.reach), end, entry: entry.text }
 }
 
 // The token at `at`, as it would be without the notes after it.

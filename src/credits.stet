@@ -1,10 +1,14 @@
-// Takes the notes out of a text, and leaves the passages that its names are read from.
+// Cuts a text into credits at its roles, and leaves the passages that its names are read from.
 
-import ./asides { Passage, Survey }
+import ./asides { Aside, Passage, Survey }
 import ./conventions { Conventions }
-import ./source { Note, SetAside, Source }
-import ./tokens { Token }
+import ./roles { Reach }
+import ./source { Note, Role, SetAside, Source }
+import ./tokens { Token, excerpt }
 import ./vocabulary { Vocabulary }
+
+// How many single and group roles in a row may end a credit.
+const max_endings = 5
 
 pub data Credits { source: Source, passages: List<Passage> }
 
@@ -14,32 +18,60 @@ pub fn Credits.of(
   vocabulary: Vocabulary,
   conventions: Conventions,
 ) -> Credits {
-  if not conventions.reads_notes {
+  if vocabulary.roles.is_empty() and not conventions.reads_notes {
     passage = Passage { terms: vocabulary.look_up(tokens), tokens }
     return Credits { source: Source { text }, passages: [passage] }
   }
 
-  Credit { passages, notes } = Credit.of(Survey(text, tokens, vocabulary))
-  Credits { source: Source { text, notes: filed(notes, passages) }, passages }
+  survey = Survey(text, tokens, vocabulary, conventions.reads_notes)
+  var source = Source { text }, passages = List<Passage>(), notes = List<SetAside>()
+  var at = 0, follows_name = false
+  while at < tokens.size {
+    credit = Credit.at(survey, at, follows_name)
+    credit.file_roles(edit source.roles)
+    follows_name = follows_name or credit.first_name_word() is not none
+    at = credit.end
+    passages.append(take credit.passages)
+    notes.append(take credit.notes)
+  }
+
+  source.notes = filed(notes, passages)
+  Credits { source, passages }
 }
 
-type Credit { passages: List<Passage> = [], notes: List<SetAside> = [] }
+type Credit {
+  // It has more than one passage only if it has addresses.
+  passages: List<Passage> = [],
+  roles: List<(Reach, Frozen<Role>)> = [],
+  notes: List<SetAside> = [],
 
-fn Credit.of(survey: Survey) -> Credit {
+  // The index just after its last token.
+  end: Size = 0,
+}
+
+// Reads the credit that starts at `start`. A note before its first name needs an earlier name.
+fn Credit.at(survey: Survey, start: Size, follows_name: Bool) -> Credit {
   tokens = survey.tokens
-  first_name_word = survey.first_name_word(0)
-  var credit = Credit {}, has_name = false, at = 0
-  var words = List<Token>(), words_start = 0
+  var credit = Credit {}, at = start, endings = 0
+  var words = List<Token>(), words_start = at
+  var has_name = false, first_name_word = survey.first_name_word(at)
   while at < tokens.size {
-    if has_name and survey.asides[at] is some(aside) {
-      credit.notes.push(set_aside(survey.text, tokens[at..aside.end]))
+    takes_note = has_name or follows_name
+    takes_role = has_name and endings < max_endings
+    if survey.asides[at] is some(aside)
+        and if aside.kind is :role(_) { takes_role } else { takes_note } {
+      credit.set_aside(survey, at, aside)
+      if aside.kind is :role(_) { endings += 1 }
       if aside.kind != :note {
         credit.add(survey.passage(replace(edit words, []), words_start, at))
         words_start = aside.end
+        if not has_name { first_name_word = survey.first_name_word(aside.end) }
       }
 
       at = aside.end
     } else {
+      if endings > 0 { break }
+
       word = survey.word(at)
       has_name =
         has_name or first_name_word == word.start or not survey.vocabulary.may_separate(word.text)
@@ -50,6 +82,7 @@ fn Credit.of(survey: Survey) -> Credit {
   }
 
   credit.add(survey.passage(words, words_start, at))
+  credit.end = at
   credit
 }
 
@@ -57,12 +90,34 @@ fn Credit.add(edit self, take passage: Passage) {
   if not passage.tokens.is_empty() { @passages.push(passage) }
 }
 
-fn set_aside(text: Str, tokens: [Token]) -> SetAside {
-  require tokens.size > 0
+fn Credit.set_aside(edit self, survey: Survey, at: Size, aside: Aside) {
+  require at < aside.end <= survey.tokens.size
+  from survey
 
-  start = tokens[0].start
-  last = tokens[tokens.size - 1]
-  SetAside { note: Note { text: text[start..last.start + last.text.size], start }, tokens }
+  tokens = survey.tokens[at..aside.end]
+  (text, start) = (excerpt(survey.text, tokens), tokens[0].start)
+  match aside.kind {
+    :role(reach) => @roles.push((reach, Frozen.of(Role { text, start, entry: aside.entry })))
+    :note | :address => @notes.push(SetAside { note: Note { text, start }, tokens })
+  }
+}
+
+fn Credit.first_name_word(self) -> Size? {
+  @passages.filter_map(passage => passage.first_name_word()).first()
+}
+
+// Files the roles under each word. A single role goes only with the last that's no separator, and
+// with the separators after it, which an organization that's given as one name may end with.
+fn Credit.file_roles(self, edit found: Map<Size, List<Frozen<Role>>>) {
+  if @roles.is_empty() { return }
+
+  var roles = @roles
+  for passage in reverse @passages {
+    for at, word in reverse passage.tokens {
+      found[word.start] = roles.map(((_, role)) => role)
+      if not passage.terms[at].listed.separator { roles.retain(((reach, _)) => reach != :single) }
+    }
+  }
 }
 
 // Files each note under the last word before it that's no separator.

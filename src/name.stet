@@ -2,8 +2,8 @@
 
 import unicode
 import ./conventions { Conventions }
-import ./source { Note, Source }
-import ./tokens { Token, are_excerpts, gap_of }
+import ./source { Note, Role, Source }
+import ./tokens { Token, are_excerpts, excerpt, gap_of }
 
 pub type Part = title | given | particle | family | suffix | organization
 
@@ -18,10 +18,12 @@ pub data Name {
   // In the order that they were written.
   words: List<Word>,
 
-  // As in "Vega, Ana de la, Jr.". It leaves out titles, braces and notes.
+  // As in "Vega, Ana de la, Jr.". It leaves out titles, braces, roles and notes.
   sort_form: Text,
 
-  // In the order that they were written.
+  // In the order that they were written. A role is shared and not copied, since any number of names
+  // may have it and any amount of whitespace may lie inside it.
+  roles: List<Frozen<Role>> = [],
   notes: List<Note> = [],
 
   // Whatever else the conventions allow.
@@ -113,7 +115,7 @@ fn build(source: Source, tokens: [Token], parts: [Part], conventions: Convention
   var words = List.filled_by(tokens.size, at => word_of(tokens[at], parts[at]))
   start = tokens[0].start
   last = tokens[tokens.size - 1]
-  text = source.text[start..last.start + last.text.size]
+  text = excerpt(source.text, tokens)
   var notes = source.notes_of(tokens)
 
   // An organization stays whole, so what would be a note between its words is part of its name.
@@ -131,7 +133,8 @@ fn build(source: Source, tokens: [Token], parts: [Part], conventions: Convention
     sort_form(without_notes(source.text, tokens), words, conventions)
   }
 
-  Name { text, start, words, sort_form: form, notes: notes.map(each => each.note) }
+  roles = source.roles.get(last.start) else []
+  Name { text, start, words, sort_form: form, roles, notes: notes.map(each => each.note) }
 }
 
 fn word_of(token: Token, part: Part) -> Word { Word { text: token.text, start: token.start, part } }

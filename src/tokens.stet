@@ -115,6 +115,15 @@ fn closes(text: Str, start: Size) -> Bool {
   true
 }
 
+// The text from the first of the tokens to the last.
+pub fn excerpt(text: Str, tokens: [Token]) -> Str {
+  from text
+  require tokens.size > 0
+
+  last = tokens[tokens.size - 1]
+  text[tokens[0].start..last.start + last.text.size]
+}
+
 // Besides ASCII's marks, these are the fullwidth, ideographic and Arabic ones.
 pub fn gap_of(char: Char) -> Gap? {
   claim (result is not none) == is_mark(char)

@@ -2,6 +2,7 @@
 
 import unicode
 import ./conventions { Conventions }
+import ./roles { Roles }
 import ./short_names
 import ./spelling
 import ./tokens { Gap, Token, gap_of }
@@ -32,6 +33,7 @@ type Entry { kind: Kind, keys: List<Text>, gaps: List<Gap>, is_in_capitals: Bool
 pub type Vocabulary {
   entries: Map<Text, List<Entry>>,
   separator_keys: Set<Text>,
+  pub readonly roles: Roles,
   pub readonly conventions: ProofOnly<Conventions>,
 }
   // It has no separator that the caller didn't list.
@@ -49,6 +51,7 @@ pub fn Vocabulary.new(conventions: Conventions) -> Vocabulary {
   var vocabulary = Vocabulary {
     entries: Map(),
     separator_keys: Set.of(conventions.separators.flat_map(keys_of)),
+    roles: Roles(conventions),
     conventions: proof_only(conventions),
   }
 

@@ -38,6 +38,8 @@ pub const publisher = Conventions {
   particles: ["de", "la"],
   suffixes: ["Jr."],
   organization_words: ["Ltd.", "Institute", "University"],
+  single_roles: ["ed.", "author", "editor", "illustrator", "translator"],
+  group_roles: ["eds.", "editors"],
   reads_notes: true,
 }
 
@@ -45,8 +47,9 @@ pub const publisher = Conventions {
 pub fn credited(names: [Name]) -> Text {
   names
     .map(name => {
+      roles = name.roles.map(role => " role={role.text}")
       notes = name.notes.map(note => " note={note.text}")
-      name.sort_form + notes.join("")
+      name.sort_form + (roles + notes).join("")
     })
     .join(" | ")
 }

@@ -1,0 +1,138 @@
+// Roles and credits, as a caller sees them.
+
+import personnames { Conventions, Name, NotOneName, Parser }
+import ./helpers { credited, described, publisher }
+
+fn read(byline: Str, conventions: Conventions = publisher) -> Text {
+  credited(Parser(conventions).parse(byline))
+}
+
+// The text, the offset and the entry of each of a name's roles.
+fn roles_of(name: Name) -> List<(Text, Int, Text)> {
+  name.roles.map(role => (role.text, Int(role.start), role.entry))
+}
+
+test "a group role belongs to every name of its credit, and a single role to the last" {
+  names = Parser(publisher).parse("Smith JR, Lee KB, et al., editors.")
+  expect names.map(described) == ["given=JR family=Smith", "given=KB family=Lee"]
+  expect names.all(name => roles_of(name) == [("editors.", 26, "editors")])
+
+  cited = Parser(publisher).parse("Vega, A.; Okoro, B. (Eds.).")
+  expect cited.map(name => name.text) == ["Vega, A.", "Okoro, B."]
+  expect cited.all(name => roles_of(name) == [("(Eds.).", 20, "eds.")] and name.notes.is_empty())
+
+  expect read("Vega, A., & Okoro, B. (Ed.)") == "Vega, A. | Okoro, B. role=(Ed.)"
+  expect read("Ana <a>, Ben <b> et al. [eds.] (author)")
+    == "Ana role=[eds.] note=<a> | Ben role=[eds.] role=(author) note=<b>"
+}
+
+test "a single role goes to the last name of each reading" {
+  [name] = Parser(publisher).parse("Twain, Mark, 1835-1910, author, illustrator.")
+    else panic("it's one person first")
+
+  expect credited([name]) == "Twain, Mark, 1835-1910 role=author role=illustrator."
+  expect name.other_readings.map(other => credited(other.names))
+    == ["Twain | Mark, 1835-1910 role=author role=illustrator."]
+}
+
+test "a role ends a credit" {
+  names = Parser(publisher).parse("Ana Vega, editor, Ben Okoro")
+  expect credited(names) == "Vega, Ana role=editor | Okoro, Ben"
+  expect not names.any(name => name.is_doubtful())
+
+  expect read("Vega (ed.) Ana, Ben (eds.)") == "Vega role=(ed.) | Ana, Ben role=(eds.)"
+  expect read("Acme (ed.) Ltd.") == "Acme role=(ed.) | Ltd."
+  expect read("Metin And, editor") == "And, Metin role=editor"
+}
+
+test "a credit is read without the marks at its ends" {
+  conventions = Conventions { ..publisher, suffixes: ["JR"] }
+  expect read("Smith JR, Lee KB., editor; Ito JR, Tan CY.,", conventions)
+    == "Smith, JR | Lee, KB. role=editor | Ito, JR | Tan, CY."
+  expect read("Tom Ito, editor; Ana Vega, Ben Okoro; (ed.)")
+    == "Ito, Tom role=editor | Vega, Ana | Okoro, Ben role=(ed.)"
+}
+
+test "a role stands alone in round or square brackets, whether notes are on or off" {
+  role = each("(ed.)", "[Editor]", "(editor.).", "( ed.\n)")
+  conventions = Conventions { ..publisher, reads_notes: each(true, false) }
+  expect read("Jane Smith{each(" ", ", ")}{role}", conventions) == "Smith, Jane role={role}"
+}
+
+test "anything else in brackets is a note, if notes are on" {
+  note = each("(MIT)", "<ed.>", "(ed., author)", "(ed.,)", "(Ed)", "((ed.))", "(a, editor, b)")
+  expect read("Jane Smith {note}") == "Smith, Jane note={note}"
+  expect Parser(Conventions { ..publisher, reads_notes: false })
+      .parse_name("Jane Smith (MIT)")
+      .part(:family)
+    == "(MIT)"
+
+  expect read("Jane Smith (ed.)", Conventions { reads_notes: true }) == "Smith, Jane note=(ed.)"
+}
+
+test "without brackets it needs a comma before it, and no word after it but notes" {
+  expect read("Ana Vega (a), editor (b) <c>; Ben")
+    == "Vega, Ana role=editor note=(a) note=(b) note=<c> | Ben"
+  expect read("Ana Vega, editor (translator)") == "Ana Vega, editor role=(translator)"
+
+  text =
+    each("Ana editor", "Ana; editor", "Ana;, editor", "Ana, editor and Ben", "Ana, editor (x) Ben")
+  expect Parser(publisher).parse(text).all(name => name.roles.is_empty())
+}
+
+test "the longest entry that may stand there wins" {
+  conventions = Conventions { single_roles: ["editor", "editor, translator"] }
+  expect read("Ana, editor, translator", conventions) == "Ana role=editor, translator"
+  expect read("Ana, editor, translator Ben", conventions) == "Ana role=editor | Ben, translator"
+}
+
+test "five roles in a row may end a credit, and a sixth is ordinary text" {
+  five = " role=author".repeat(5)
+  expect read("Ana" + ", author".repeat(5)) == "Ana{five}"
+  expect read("Ana" + ", author".repeat(5) + " (x), editor, translator")
+    == "Ana{five} note=(x) | editor role=translator"
+}
+
+test "a role that would belong to no name is ordinary text" {
+  expect read("(ed.) Smith") == "Smith, (ed.)"
+  expect read("et al., editors") == "editors"
+  expect read("Ana (ed.) and (author) (translator)")
+    == "Ana role=(ed.) | (author) role=(translator)"
+  expect read("Ana (ed.) et al. (MIT) <a> Al, author")
+    == "Ana role=(ed.) note=(MIT) note=<a> | Al role=author"
+}
+
+test "a role that matches is never offered as a name, and other texts are read as before" {
+  [name] = Parser(publisher).parse("Smith, Ed.") else panic("it's one person")
+  expect credited([name]) == "Smith role=Ed." and not name.is_doubtful()
+
+  before = Conventions {
+    titles: publisher.titles,
+    particles: publisher.particles,
+    suffixes: publisher.suffixes,
+    organization_words: publisher.organization_words,
+  }
+
+  text = each(
+    "Smith, Ed",
+    `Smith, {Ed.}`,
+    "Smith ED, Lee BY",
+    "Learning by Doing Institute",
+    "Editor",
+    "Ana (Vega",
+    `{Ana (Vega)}`,
+  )
+
+  expect Parser(publisher).parse(text) == Parser(before).parse(text)
+}
+
+test "one name has its roles, and is refused if a role divides it" {
+  parser = Parser(publisher)
+  expect credited([parser.parse_name("Dr. Ana de la Vega (translator) <ana@example>")])
+    == "Vega, Ana de la role=(translator) note=<ana@example>"
+  expect credited([parser.parse_name("Acme Ltd. and (x), editor")])
+    == "Acme Ltd. and role=editor note=(x)"
+
+  text = each("Ana Vega, editor, Ben Okoro", "Ana (ed.) Vega", "Ana Vega (ed.) et al.")
+  expect parser.parse_name(text) fails NotOneName {}
+}
