@@ -1,5 +1,5 @@
 // Finds the runs of tokens that have the form and the place of a role or a note. Whether one has a
-// name to belong to is left to credits.stet.
+// name before it to belong to is left to credits.stet.
 
 import unicode
 import ./brackets
@@ -80,17 +80,37 @@ fn Survey.role_in_brackets(self, start: Size, end: Size) -> Aside? {
 fn Survey.bare_role(self, start: Size) -> Aside? {
   require start < @tokens.size
 
-  if @tokens[start].gap != :comma { return none }
   for entry in @vocabulary.roles.starting_with(@tokens[start].text) {
     end = start + entry.size()
-    if end > @tokens.size or entry.reach == :leading { continue }
+    if end > @tokens.size or not @is_place_for(entry.reach, start, end) { continue }
 
     words = @tokens[start..end].map(token => PhraseWord { text: token.text, gap: token.gap })
-    if entry.matches(words) and not @has_word_at(@after_notes[end]) { return role(entry, end) }
+    if entry.matches(words) {
+      return if entry.reach != :leading or @starts_credit(end) { role(entry, end) } else { none }
+    }
   }
 
   none
 }
+
+fn Survey.is_place_for(self, reach: Reach, start: Size, end: Size) -> Bool {
+  require start < end <= @tokens.size
+
+  gap = @tokens[start].gap
+  is_before_word = @has_word_at(@after_notes[end])
+  match reach {
+    :single | :group => gap == :comma and not is_before_word
+    :leading => (end > start + 1 or start == 0 or gap != :space)
+      and (is_before_word or @kind_at(end) == :address)
+  }
+}
+
+// Whether a leading role that ends here would have a name. An address there becomes one.
+fn Survey.starts_credit(self, at: Size) -> Bool {
+  @kind_at(at) == :address or @first_name_word(at, is_led: true) is not none
+}
+
+pub fn Survey.kind_at(self, at: Size) -> Kind? { (try try @asides.get(at)).kind }
 
 // Whether there's a token here, with only whitespace before it.
 fn Survey.has_word_at(self, at: Size) -> Bool { @tokens.get(at)?.gap == :space }
@@ -111,13 +131,24 @@ pub fn Survey.passage(self, take words: List<Token>, start: Size, end: Size) -> 
   // Once a text is cut, the marks at the end of each passage are dropped.
   is_cut = start > 0 or end < @tokens.size
   if is_cut and edit words.last() is some(last) { last.is_closing = true }
-  Passage { terms: @vocabulary.look_up(words), tokens: words }
+
+  is_before_role = @kind_at(end) == :role(:leading)
+    and @has_word_at(end)
+    and words.last()?.start == @tokens.get(end - 1)?.start
+
+  terms = if is_before_role {
+    @vocabulary.look_up_before_role(words)
+  } else {
+    @vocabulary.look_up(words)
+  }
+
+  Passage { tokens: words, terms }
 }
 
 // The offset of the first word that's no separator in the passage that starts here, notes aside.
-pub fn Survey.first_name_word(self, start: Size) -> Size? {
+pub fn Survey.first_name_word(self, start: Size, is_led: Bool) -> Size? {
   var words = List<Token>(), at = start
-  while at < @tokens.size {
+  while at < @tokens.size and not (is_led and @tokens[at].gap == :semicolon) {
     if @asides[at] is some(aside) {
       if aside.kind != :note { break }
       at = aside.end

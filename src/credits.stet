@@ -49,14 +49,23 @@ type Credit {
   end: Size = 0,
 }
 
-// Reads the credit that starts at `start`. A note before its first name needs an earlier name.
+// Reads the credit that starts at `start`. A note before its first name goes to an earlier name, if
+// there is one and no leading role lies between them.
 fn Credit.at(survey: Survey, start: Size, follows_name: Bool) -> Credit {
   tokens = survey.tokens
   var credit = Credit {}, at = start, endings = 0
+  is_led = survey.kind_at(start) == :role(:leading)
+  if is_led and survey.asides[start] is some(role) {
+    credit.set_aside(survey, start, role)
+    at = role.end
+  }
+
   var words = List<Token>(), words_start = at
-  var has_name = false, first_name_word = survey.first_name_word(at)
+  var has_name = false, first_name_word = survey.first_name_word(at, is_led)
   while at < tokens.size {
-    takes_note = has_name or follows_name
+    if survey.kind_at(at) == :role(:leading) or (is_led and tokens[at].gap == :semicolon) { break }
+
+    takes_note = has_name or (follows_name and not is_led)
     takes_role = has_name and endings < max_endings
     if survey.asides[at] is some(aside)
         and if aside.kind is :role(_) { takes_role } else { takes_note } {
@@ -65,7 +74,7 @@ fn Credit.at(survey: Survey, start: Size, follows_name: Bool) -> Credit {
       if aside.kind != :note {
         credit.add(survey.passage(replace(edit words, []), words_start, at))
         words_start = aside.end
-        if not has_name { first_name_word = survey.first_name_word(aside.end) }
+        if not has_name { first_name_word = survey.first_name_word(aside.end, is_led) }
       }
 
       at = aside.end

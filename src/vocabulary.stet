@@ -113,6 +113,21 @@ pub fn Vocabulary.look_up(self, tokens: [Token]) -> List<Term> {
   terms
 }
 
+// For the words directly before a leading role. A separator that they end with stays one, though
+// "And" and "AND" would be part of a name at the end of a text.
+pub fn Vocabulary.look_up_before_role(self, tokens: [Token]) -> List<Term> {
+  terms = @look_up(tokens)
+  last = terms.last() else return terms
+  if last.listed.separator or not @is_separator(last.text) { return terms }
+  @look_up(tokens[..tokens.size - 1]) + [Term { ..last, listed: Listed { separator: true } }]
+}
+
+// Whether the word by itself spells a separator.
+fn Vocabulary.is_separator(self, word: Str) -> Bool {
+  entries = @entries.get(key_of(word)) else return false
+  entries.any(entry => entry.keys.size == 1 and entry.kind == :separator)
+}
+
 // Whether any separator has this word. If none does, it's a name's word wherever it stands.
 pub fn Vocabulary.may_separate(self, word: Str) -> Bool { @separator_keys.has(key_of(word)) }
 

@@ -38,6 +38,7 @@ pub const publisher = Conventions {
   particles: ["de", "la"],
   suffixes: ["Jr."],
   organization_words: ["Ltd.", "Institute", "University"],
+  leading_roles: ["by", "written by", "illustrated by", "edited and translated by"],
   single_roles: ["ed.", "author", "editor", "illustrator", "translator"],
   group_roles: ["eds.", "editors"],
   reads_notes: true,

@@ -136,3 +136,76 @@ test "one name has its roles, and is refused if a role divides it" {
   text = each("Ana Vega, editor, Ben Okoro", "Ana (ed.) Vega", "Ana Vega (ed.) et al.")
   expect parser.parse_name(text) fails NotOneName {}
 }
+
+test "a leading role belongs to every name of the credit that it starts" {
+  byline = "Written by Ana Vega, Ben Okoro; illustrated by Ann Lee; Tom Ito, editor"
+  expect Parser(publisher).parse(byline).map(name => (name.text, roles_of(name))) == [
+    ("Ana Vega", [("Written by", 0, "written by")]),
+    ("Ben Okoro", [("Written by", 0, "written by")]),
+    ("Ann Lee", [("illustrated by", 32, "illustrated by")]),
+    ("Tom Ito", [("editor", 65, "editor")]),
+  ]
+
+  expect read("Edited and translated by Ana Vega") == "Vega, Ana role=Edited and translated by"
+  expect read("By Ana <ana@example> and Ben <ben@example>")
+    == "Ana role=By note=<ana@example> | Ben role=By note=<ben@example>"
+}
+
+test "that credit ends at the next role, or at a semicolon outside its notes" {
+  expect read("By Ana (a; b) and Ben; Cy") == "Ana role=By note=(a; b) | Ben role=By | Cy"
+  expect read("By Ana & Ben (ed.) & Cy") == "Ana role=By | Ben role=By role=(ed.) | Cy"
+  expect read("By Ana illustrated by Ben") == "Ana role=By | Ben role=illustrated by"
+  expect read("By Ana; (ed.)") == "Ana role=By | (ed.)"
+}
+
+test "a leading role of one word starts the text, or follows a comma or a semicolon" {
+  expect read("Ana{each(",", ";")} by Ben") == "Ana | Ben role=by"
+  text = each("Ana by Ben", "Ana and by Ben", "By, Ana", "Ana, By", "By. Ana", "written, by")
+  expect Parser(publisher).parse(text).all(name => name.roles.is_empty())
+}
+
+test "the longest leading role wins" {
+  conventions = Conventions {
+    leading_roles: ["editor", "edited", "edited by"],
+    single_roles: ["editor in chief"],
+  }
+
+  expect read("Edited by Ana, editor in chief, editor Ben", conventions)
+    == "Ana role=Edited by role=editor in chief | Ben role=editor"
+}
+
+test "a separator directly before a leading role stays a separator" {
+  names = Parser(publisher).parse("Written By Ana Vega And Illustrated By Ben Okoro")
+  expect names.map(name => name.part(:family)) == ["Vega", "Okoro"]
+
+  separator = each("and", "And", "AND", "AND.", "&", "Et Al", "And Others", ", And")
+  expect read("Smith {separator} Illustrated By Ben") == "Smith | Ben role=Illustrated By"
+  expect read("Metin And{each(" And", " and", ",")} illustrated by Ben")
+    == "And, Metin | Ben role=illustrated by"
+}
+
+test "a leading role that would belong to no name is ordinary text" {
+  expect read("By et al.; Ana") == "By | Ana"
+  expect read("Written by And illustrated by Ana") == "by, Written | Ana role=illustrated by"
+  expect read("By And") == "And role=By"
+}
+
+test "a note never reaches back past a leading role, or makes one of a name" {
+  expect read("Ana; illustrated by (Bob) Smith") == "Ana | Smith, (Bob) role=illustrated by"
+  expect read("By <ana@example>") == "<ana@example> role=By"
+  expect read("By [Anonymous]") == "By note=[Anonymous]"
+  expect read("By (x); Ana") == "By note=(x) | Ana"
+}
+
+test "braces keep a name that spells a leading role" {
+  expect read("Lee K, By M") == "Lee, K | M role=By"
+  expect read(`Lee K, {By} M`) == "Lee, K | By, M"
+}
+
+test "one name may have a leading role" {
+  parser = Parser(publisher)
+  expect credited([parser.parse_name("by Vega, Ana, editor;")]) == "Vega, Ana role=by role=editor"
+  expect parser.parse_name(
+    each("Vega, by Ana", "By Ana; Ben", "And Written By Ana")
+  ) fails NotOneName {}
+}
