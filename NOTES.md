@@ -62,6 +62,7 @@
 - A role's words have no note between them. A single or group role that isn't in brackets needs a comma even before another role, so "Ana Vega, editor (translator)" has only the second.
 - A comma beside a semicolon counts as a semicolon, so "Ana Vega;, editor" has no role.
 - Where roles overlap, the one that starts first wins. Of entries with as many words, one with the text's final period beats one without, then a single role beats a group role, and then the earlier entry wins.
+- A closing period never makes a role, by rule 9. So the entry "series ED." matches "Ana, series ED., Ben" but not "Ana, series ED.". List it without its period to match both.
 - Roles are in a row if only marks and notes lie between them. A sixth is ordinary text, and so starts a name.
 - A text with no role or address keeps the commas at its ends, so "Lee KB.," has no closing period, whichever roles are listed.
 - A separator is never dropped from a text that's given as one name, so "Ana Vega (ed.) et al." is refused, as "Ana Vega et al." is.

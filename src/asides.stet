@@ -84,8 +84,9 @@ fn Survey.bare_role(self, start: Size) -> Aside? {
     end = start + entry.size()
     if end > @tokens.size or not @is_place_for(entry.reach, start, end) { continue }
 
-    words = @tokens[start..end].map(token => PhraseWord { text: token.text, gap: token.gap })
-    if entry.matches(words) {
+    // Terms have no closing period, so adding one to a text never makes a role.
+    terms = @vocabulary.look_up(List.filled_by(entry.size(), at => @word(start + at)))
+    if entry.matches(terms.map(term => PhraseWord { text: term.text, gap: term.gap })) {
       return if entry.reach != :leading or @starts_credit(end) { role(entry, end) } else { none }
     }
   }

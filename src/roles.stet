@@ -63,7 +63,7 @@ pub fn Entry.size(self) -> Size {
   @words.size
 }
 
-fn Entry.has_period(self) -> Bool { @words[@words.size - 1].listed.ends_with(".") }
+pub fn Entry.has_period(self) -> Bool { @words[@words.size - 1].listed.ends_with(".") }
 
 // Whether the entry is exactly these words. The gap before the first doesn't count.
 pub fn Entry.matches(self, words: [PhraseWord]) -> Bool {

@@ -218,6 +218,7 @@ fn Vocabulary.is_unabbreviated_affix(self, word: Str) -> Bool {
   entries = @entries.get(key_of(word)) else return false
   entries.any(entry => entry.keys.size == 1 and entry.kind is :title | :suffix)
     and not entries.any(entry => entry.keys.size == 1 and entry.has_period)
+    and not @roles.starting_with(word).any(entry => entry.size() == 1 and entry.has_period())
 }
 
 // Braces hide a word from the lists, as in "Charlotte {Church}". But several words in braces,
