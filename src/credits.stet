@@ -92,7 +92,17 @@ fn Credit.at(survey: Survey, start: Size, follows_name: Bool) -> Credit {
 
   credit.add(survey.passage(words, words_start, at))
   credit.end = at
-  credit
+  if credit.has_owners(follows_name) { return credit }
+
+  // A note that became ordinary text may hide the name that was expected, if it spells separators.
+  Credit { passages: [survey.passage(tokens[start..at], start, at)], end: at }
+}
+
+// Whether each role and note has a name to belong to.
+fn Credit.has_owners(self, follows_name: Bool) -> Bool {
+  first = @first_name_word()
+  (@roles.is_empty() or first is not none)
+    and (follows_name or @notes.all(each => first is some(start) and start < each.note.start))
 }
 
 fn Credit.add(edit self, take passage: Passage) {

@@ -223,3 +223,8 @@ test "a role may add one, and a period that a role of one word is listed with is
   conventions = Conventions { titles: ["Dean"], single_roles: [each("dean", "dean.")] }
   expect read("Ana, Dean.", conventions) == "Ana role=Dean."
 }
+
+test "a role is ordinary text if its credit turns out to have only separators" {
+  conventions = Conventions { ..publisher, separators: ["(", ")"] }
+  expect read("by ( ; ) Smith", conventions) == "by | Smith"
+}
