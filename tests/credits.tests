@@ -1,6 +1,6 @@
 // The rules in NOTES.md about roles and notes, on generated bylines.
 
-import personnames { Commas, Conventions, Name, NotOneName, Order, Parser }
+import personnames { Commas, Conventions, Name, NotOneName, Note, Order, Parser }
 import unicode
 import ./helpers { publisher }
 
@@ -184,4 +184,141 @@ test "a closing period changes nothing beside roles and notes" (
   ending = each("", " (x)", " (ed.)", "; Ana")
   expect outline(parser.parse("{open}.{ending}")).replace(".", "")
     == outline(parser.parse("{open}{ending}")).replace(".", "")
+}
+
+// In this model, a byline is written out from its credits. Each has to be read as its words are by
+// a parser that knows of no roles or notes.
+table Written | text: Str {
+  plain       | "Vega"
+  given       | "Ana"
+  initials    | "J.R."
+  capitals    | "MD"
+  closed      | "KB."
+  title       | "Dean"
+  particle    | "de"
+  suffix      | "Jr."
+  company     | "Ltd."
+  half_phrase | "Al"
+}
+
+table Link    | text: Str {
+  space       | " "
+  comma       | ", "
+  semicolon   | "; "
+  conjunction | " and "
+}
+
+table Ending | text: Str  | is_shared: Bool {
+  single     | ", editor" | false
+  group      | ", Eds."   | true
+  round      | " (Ed.)."  | false
+  square     | " [eds.]"  | true
+}
+
+type Endings = List<Ending> where 1 <= it.size <= 5
+
+data Item { word: Written, has_note: Bool, link: Link }
+data Credit { is_led: Bool, items: List<Item>, last: Written, endings: Endings }
+
+// A credit's text, what's left of it without roles and notes, and its notes.
+data Draft { text: Text = "", bare: Text = "", notes: List<Note> = [] }
+
+fn Credit.draft(self, start: Int) -> Draft {
+  var draft = Draft { text: if @is_led { "Written by " } else { "" } }
+  for item in @items {
+    draft.text.add(item.word.text)
+    if item.has_note {
+      note = Note { text: "(a, by b; and c)", start: start + draft.text.size + 1 }
+      draft.text.add(" {note.text}")
+      draft.notes.push(note)
+    }
+
+    // A semicolon would end a credit that a leading role starts.
+    link = if @is_led and item.link == :semicolon { Link.comma } else { item.link }
+    draft.text.add(link.text)
+    draft.bare.add(item.word.text + link.text)
+  }
+
+  draft.text.add(@last.text)
+  draft.bare.add(@last.text)
+  draft
+}
+
+fn Credit.roles(self, is_last_name: Bool) -> List<Text> {
+  leading: List<Text> = if @is_led { ["Written by"] } else { [] }
+  leading + @endings
+    .filter(ending => ending.is_shared or is_last_name)
+    .map(ending => copy ending.text.trim_chars(ascii_set(", ")))
+}
+
+// Checks the roles and notes in every reading, and returns the names as they'd be without notes.
+fn checked(names: [Name], credit: Credit, draft: Draft, end: Int) -> List<Name> {
+  names.map(name => {
+    expect name.roles.map(role => role.text) == credit.roles(name.end() == end)
+
+    own = draft.notes.filter(note => name.start < note.start <= name.end() + 1)
+    expect name.notes == own.filter(note => not name.is_organization() or note.start > name.end())
+
+    var bare = name
+    bare.words.retain(word => {
+      not own.any(note => note.start <= word.start < note.start + note.text.size)
+    })
+
+    for edit other in bare.other_readings { other.names = checked(other.names, credit, draft, end) }
+    bare
+  })
+}
+
+test "each credit is read as it is alone, with its own roles and notes" (
+  style: Style,
+  credits: List<(Credit, Bool)>,
+) {
+  var byline = "", drafts = List<(Credit, Draft, Int, Int)>()
+  for (credit, has_semicolon) in credits {
+    start = byline.size
+    draft = credit.draft(start)
+    byline.add(draft.text)
+    drafts.push((credit, draft, start, byline.size))
+
+    // A role without brackets needs a comma after it, even before another role.
+    endings = credit.endings.map(ending => ending.text).join("")
+    byline.add(endings.replace("editor ", "editor, ").replace("Eds. ", "Eds., "))
+    byline.add(if has_semicolon { "; " } else { ", " })
+  }
+
+  names = Parser(style.conventions()).parse(byline)
+  alone = Parser(Conventions {
+    ..style.conventions(),
+    leading_roles: [],
+    single_roles: [],
+    group_roles: [],
+    reads_notes: false,
+  })
+
+  for (credit, draft, start, end) in drafts {
+    own = names.filter(name => start <= name.start < end)
+    expect outline(checked(own, credit, draft, end)) == outline(alone.parse(draft.bare))
+  }
+}
+
+// These would run out of time if the work grew faster than the text does.
+test "a very long byline with roles and notes is parsed" {
+  set_time_limit(120s)
+  parser = Parser(Conventions { ..publisher, separators: ["and", "[et al.]"] })
+  count = 10_000
+  expect parser.parse("By Ana (a) <b>, editor; ".repeat(count)).size == count
+  expect parser.parse("Ana" + each(" (a)", " <a>", " and (a)").repeat(count))[0].notes.size == count
+  expect parser.parse("Acme" + " (a) Ltd.".repeat(count))[0].words.size == 2 * count + 1
+  expect parser.parse("Ana" + ", editor".repeat(6 * count)).size == count + 1
+  expect parser.parse("by (a; ".repeat(count) + "b) ".repeat(count) + "Ana").size == count + 1
+  expect parser.parse("[et al.] ".repeat(count) + "and ".repeat(count)).is_empty()
+}
+
+test "so is one with many brackets, or with a long role that many names share" {
+  set_time_limit(120s)
+  parser = Parser(Conventions { ..publisher, reads_notes: false })
+  expect parser.parse_name("( ".repeat(20_000) + each("", ") ").repeat(20_000)).roles.is_empty()
+
+  names = parser.parse("Written" + " ".repeat(1_000_000) + "by " + "Ana and ".repeat(20_000))
+  expect names.size == 20_000 and names.all(name => name.roles.size == 1)
 }
