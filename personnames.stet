@@ -7,7 +7,7 @@ must not panic
 
 import ./src/conventions as stated
 import ./src/costs { Plan }
-import ./src/credits { Credits }
+import ./src/credits { Credits, is_plain }
 import ./src/grouping
 import ./src/labels
 import ./src/name
@@ -52,8 +52,26 @@ pub fn Parser.parse(self, byline: Str) -> List<Name> fails UnpairedBrace {
   claim terminates
   claim fails == not is_paired(byline.bytes)
 
-  // Each word but a separator comes back once and unchanged, in any reading.
+  // No word is lost: each is in a name's words, roles or notes, or is part of a listed separator.
   claim if succeeds {
+    credits = Credits.of(byline, tokenize(byline), @vocabulary, @conventions)
+    every token in tokenize(byline) {
+      credits.has_as_separator(token, @conventions)
+        or any found in result { name.has_token(found, token, byline) }
+    }
+  }
+
+  // Each passage's words but its separators come back once and unchanged, in any reading.
+  claim if succeeds {
+    grouping.are_read_from(
+      result,
+      Credits.of(byline, tokenize(byline), @vocabulary, @conventions),
+      @conventions,
+    )
+  }
+
+  // A plain text is all one passage.
+  claim if succeeds and is_plain(tokenize(byline), @vocabulary, @conventions) {
     words = tokenize(byline)
     grouping.is_reading(
       result,
@@ -64,20 +82,20 @@ pub fn Parser.parse(self, byline: Str) -> List<Name> fails UnpairedBrace {
     )
   }
 
-  // A word that's in no name is part of a separator that the caller listed.
-  claim if succeeds {
+  // There, a word that's in no name is part of a separator that the caller listed.
+  claim if succeeds and is_plain(tokenize(byline), @vocabulary, @conventions) {
     every at, token in tokenize(byline) {
       (any found in result { name.has_word(found, token) })
         or vocabulary.is_in_phrase(tokenize(byline), at, @conventions.separators)
     }
   }
 
-  // The names and their labelings depend on the terms alone. The rules in proved.stet rest on this.
-  claim if succeeds {
+  // Its names and their labelings depend on the terms alone. The rules in proved.stet rest on this.
+  claim if succeeds and is_plain(tokenize(byline), @vocabulary, @conventions) {
     Plan.of(@vocabulary.look_up(tokenize(byline)), @conventions) returns _
   }
 
-  claim if succeeds {
+  claim if succeeds and is_plain(tokenize(byline), @vocabulary, @conventions) {
     words = tokenize(byline)
     terms = @vocabulary.look_up(words)
     grouping.follow_plan(
@@ -91,9 +109,15 @@ pub fn Parser.parse(self, byline: Str) -> List<Name> fails UnpairedBrace {
   }
 
   credits = Credits.of(byline, tokenize(byline), @vocabulary, @conventions)
-  credits.passages.flat_map(passage => {
-    grouping.names(credits.source, passage.tokens, passage.terms, @conventions)
-  })
+  names = grouping.names_in(credits, @conventions)
+  prove every token in tokenize(byline) {
+    credits.has_as_separator(token, @conventions)
+      or any found in names { name.has_token(found, token, byline) }
+  } by {
+    grouping.no_token_is_lost(names, credits, @conventions, token)
+  }
+
+  names
 }
 
 // Parses a text that's known to be one name, such as a field of a contact.
@@ -101,23 +125,37 @@ pub fn Parser.parse_name(self, text: Str) -> Name fails UnpairedBrace | NotOneNa
   claim terminates
   claim if is_paired(text.bytes) { never fails UnpairedBrace } else { fails UnpairedBrace }
 
-  // It's refused only if it has no labeling, and a name that needs no inverting always has one.
+  // It's refused only if it isn't one passage, or has no labeling.
   claim if is_paired(text.bytes) {
+    succeeds
+      == (Credits.of(text, tokenize(text), @vocabulary, @conventions).passages is [passage]
+        and passage.terms.size > 0
+        and labels.readings(passage.terms, @conventions).size > 0)
+  }
+
+  // No word is lost: each is in the name's words, roles or notes.
+  claim if succeeds {
+    every token in tokenize(text) { name.has_token(result, token, text) }
+  }
+
+  // Each of the passage's words comes back once and unchanged, with each labeling that was found.
+  claim if succeeds {
+    credits = Credits.of(text, tokenize(text), @vocabulary, @conventions)
+    credits.passages is [passage]
+      and name.is_made_of(result, credits.source, passage.tokens, @conventions)
+      and labels.is_labeled(result, passage.terms, @conventions)
+  }
+
+  // A plain text is all one passage, and a name that needs no inverting always has a labeling.
+  claim if is_paired(text.bytes) and is_plain(tokenize(text), @vocabulary, @conventions) {
     terms = @vocabulary.look_up(tokenize(text))
     succeeds == (terms.size > 0 and labels.readings(terms, @conventions).size > 0)
+      and (succeeds or not labels.is_plain_name(terms))
   }
 
-  claim if is_paired(text.bytes) and labels.is_plain_name(@vocabulary.look_up(tokenize(text))) {
-    succeeds
-  }
-
-  // Each word comes back once and unchanged, with each labeling that was found.
-  claim if succeeds {
+  claim if succeeds and is_plain(tokenize(text), @vocabulary, @conventions) {
     name.is_made_of(result, Source { text }, tokenize(text), @conventions)
-  }
-
-  claim if succeeds {
-    labels.is_labeled(result, @vocabulary.look_up(tokenize(text)), @conventions)
+      and labels.is_labeled(result, @vocabulary.look_up(tokenize(text)), @conventions)
   }
 
   credits = Credits.of(text, tokenize(text), @vocabulary, @conventions)
@@ -126,5 +164,10 @@ pub fn Parser.parse_name(self, text: Str) -> Name fails UnpairedBrace | NotOneNa
 
   found = labels.readings(passage.terms, @conventions)
   if found.is_empty() { fail NotOneName {} }
-  name.with_readings(credits.source, passage.tokens, found, @conventions)
+  whole = name.with_readings(credits.source, passage.tokens, found, @conventions)
+  prove every token in tokenize(text) { name.has_token(whole, token, text) } by {
+    name.has_what_is_given(whole, credits.source, passage.tokens, token)
+  }
+
+  whole
 }

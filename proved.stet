@@ -2,13 +2,21 @@
 
 import ./personnames { Conventions, Name, Parser, Part }
 import ./src/costs { Plan, is_tiling }
+import ./src/credits
 import ./src/labels
 import ./src/name { has_parts, has_readings, has_words }
+import ./src/roles
 import ./src/segments { Span, is_citation }
 import ./src/short_names { has_initials_at, is_short_name }
 import ./src/source { Source }
 import ./src/tokens { Token, is_break, is_paired, tokenize }
 import ./src/vocabulary { Term, Vocabulary, is_in_phrase }
+
+// The rules below are about plain texts, which is all of them unless roles or notes are asked for.
+pub proof fn every_text_is_plain_by_default(conventions: Conventions, text: Str) {
+  require is_paired(text.bytes), roles.are_unlisted(conventions), not conventions.reads_notes
+  claim credits.is_plain(tokenize(text), Vocabulary(conventions), conventions)
+}
 
 // Rule 4. A text with no whitespace, comma or semicolon outside braces is one name, unless it's a
 // listed separator.
@@ -31,6 +39,7 @@ spec fn is_just(name: Name, word: Str) -> Bool {
 // Rule 7. There's one more name than there are commas.
 pub proof fn no_cited_author_vanishes(conventions: Conventions, byline: Str) {
   require is_paired(byline.bytes), conventions.commas != :within_names
+  require credits.is_plain(tokenize(byline), Vocabulary(conventions), conventions)
   require is_citation(Vocabulary(conventions).look_up(tokenize(byline))), tokenize(byline).size > 0
   claim Parser(conventions).parse(byline).size
     == 1 + tokenize(byline)[1..].count(token => token.gap == :comma)
@@ -72,6 +81,7 @@ proof fn commas_are_counted(words: [Token], terms: [Term], spans: [Span], last: 
 // Rule 8.
 pub proof fn a_short_name_may_be_a_person(conventions: Conventions, text: Str, at: Int) {
   require is_paired(text.bytes), is_short_name(Vocabulary(conventions).look_up(tokenize(text)), at)
+  require credits.is_plain(tokenize(text), Vocabulary(conventions), conventions)
   claim may_have_initials_at(Parser(conventions).parse_name(text), at)
 
   terms = Vocabulary(conventions).look_up(tokenize(text))
@@ -82,6 +92,7 @@ pub proof fn a_short_name_may_be_a_person(conventions: Conventions, text: Str, a
 // Rule 8, for each of a citation's names.
 pub proof fn each_cited_author_may_be_a_person(conventions: Conventions, byline: Str, index: Int) {
   require is_paired(byline.bytes), conventions.commas != :within_names
+  require credits.is_plain(tokenize(byline), Vocabulary(conventions), conventions)
   require is_citation(Vocabulary(conventions).look_up(tokenize(byline)))
   require 0 <= index < Parser(conventions).parse(byline).size
   claim any span: Span {
@@ -153,6 +164,8 @@ proof fn initials_are_returned(name: Name, terms: [Term], conventions: Conventio
 // Rule 9, but for the other readings that are about grouping.
 pub proof fn closing_periods_change_no_label(conventions: Conventions, closed: Str, open: Str) {
   require is_paired(closed.bytes), is_paired(open.bytes)
+  require credits.is_plain(tokenize(closed), Vocabulary(conventions), conventions)
+  require credits.is_plain(tokenize(open), Vocabulary(conventions), conventions)
   require Vocabulary(conventions).differ_in_closing_periods(
     tokenize(closed),
     tokenize(open),
@@ -179,7 +192,7 @@ pub proof fn closing_periods_change_no_label(conventions: Conventions, closed: S
 }
 
 spec fn are_labeled_alike(one: Name, other: Name) -> Bool {
-  any readings: List<List<Part>> {
+  one.words.size == other.words.size and any readings: List<List<Part>> {
     has_readings(one, readings) and has_readings(other, readings)
   }
 }

@@ -3,9 +3,11 @@
 
 import unicode
 import ./brackets
+import ./conventions { Conventions }
 import ./roles { Entry, Reach }
-import ./tokens { Token, excerpt, gap_of }
-import ./vocabulary { PhraseWord, Term, Vocabulary, words_of }
+import ./source { Source }
+import ./tokens { Token, are_excerpts, excerpt, gap_of }
+import ./vocabulary { PhraseWord, Term, Vocabulary, is_in_phrase, words_of }
 
 // An address is a note in angle brackets.
 pub type Kind = note | address | role(Reach)
@@ -14,7 +16,7 @@ pub type Kind = note | address | role(Reach)
 pub data Aside { kind: Kind, end: Size, entry: Str = "" }
 
 // Words that are read as a byline of their own.
-pub data Passage { tokens: List<Token>, terms: List<Term> }
+pub data Passage { tokens: List<Token>, terms: List<Term> } where terms.size == tokens.size
 
 pub type Survey {
   pub readonly text: Str,
@@ -27,8 +29,19 @@ pub type Survey {
   // For each index up to the last token's end, where the notes that start there end.
   after_notes: List<Size>,
 }
+  claim are_excerpts(@text, @tokens)
+  claim @asides.size == @tokens.size and @after_notes.size == @tokens.size + 1
+  claim every at, found in @asides {
+    if found is some(aside) { at < aside.end <= @tokens.size }
+  }
+
+  claim every at, end in @after_notes { at <= end <= @tokens.size }
 
 pub fn Survey.new(text: Str, tokens: [Token], vocabulary: Vocabulary, reads_notes: Bool) -> Survey {
+  proved require are_excerpts(text, tokens)
+  claim result.text == text and result.tokens == tokens
+  claim result.vocabulary.conventions == vocabulary.conventions
+
   round = brackets.ends(tokens, :round)
   square = brackets.ends(tokens, :square)
   angle = brackets.ends(tokens, :angle)
@@ -60,6 +73,7 @@ pub fn Survey.new(text: Str, tokens: [Token], vocabulary: Vocabulary, reads_note
 // The single or group role that stands alone in the brackets around these tokens.
 fn Survey.role_in_brackets(self, start: Size, end: Size) -> Aside? {
   require start < end <= @tokens.size
+  claim if result is some(aside) { aside.end == end }
 
   // Each bracket may be a token. Reading longer runs would take too long where brackets nest.
   if end - start > @vocabulary.roles.max_words + 2 { return none }
@@ -79,6 +93,7 @@ fn Survey.role_in_brackets(self, start: Size, end: Size) -> Aside? {
 // The longest role without brackets that starts at `start`, and may stand there.
 fn Survey.bare_role(self, start: Size) -> Aside? {
   require start < @tokens.size
+  claim if result is some(aside) { start < aside.end <= @tokens.size }
 
   for entry in @vocabulary.roles.starting_with(@tokens[start].text) {
     end = start + entry.size()
@@ -129,6 +144,10 @@ pub fn Survey.word(self, at: Size) -> Token {
 
 // The passage of these words, which are all but the notes from `start` to `end`.
 pub fn Survey.passage(self, take words: List<Token>, start: Size, end: Size) -> Passage {
+  claim result.tokens.size == old words.size
+    and result.has_listed_separators(@vocabulary.conventions)
+  claim every at, word in result.tokens { word.is_same_word((old words)[at]) }
+
   // Once a text is cut, the marks at the end of each passage are dropped.
   is_cut = start > 0 or end < @tokens.size
   if is_cut and edit words.last() is some(last) { last.is_closing = true }
@@ -150,6 +169,8 @@ pub fn Survey.passage(self, take words: List<Token>, start: Size, end: Size) -> 
 pub fn Survey.first_name_word(self, start: Size, is_led: Bool) -> Size? {
   var words = List<Token>(), at = start
   while at < @tokens.size and not (is_led and @tokens[at].gap == :semicolon) {
+    decreases @tokens.size - at
+
     if @asides[at] is some(aside) {
       if aside.kind != :note { break }
       at = aside.end
@@ -162,9 +183,43 @@ pub fn Survey.first_name_word(self, start: Size, is_led: Bool) -> Size? {
     }
   }
 
-  @passage(words, start, at).first_name_word()
+  @passage(words, start, at).name_words().first()
 }
 
-pub fn Passage.first_name_word(self) -> Size? {
-  @terms.find_where(term => not term.listed.separator).map(at => @tokens[at].start)
+// The offset of each word that's no separator.
+pub fn Passage.name_words(self) -> List<Size> {
+  claim every offset in result { @has_name_word(offset) }
+  claim every offset: Size {
+    if @has_name_word(offset) { result.has(offset) }
+  }
+
+  var found = List<Size>()
+  for at, term in @terms {
+    invariant every offset in found { @has_name_word(offset) }
+    invariant every i in 0..at { @terms[i].listed.separator or found.has(@tokens[i].start) }
+
+    if not term.listed.separator { found.push(@tokens[at].start) }
+  }
+
+  found
+}
+
+// The claims are written in terms of these definitions, which are never compiled.
+
+pub spec fn Passage.has_name_word(self, offset: Int) -> Bool {
+  any at, term in @terms { not term.listed.separator and @tokens[at].start == offset }
+}
+
+// Whether each of its separators is a word of a phrase that the caller listed as one.
+pub spec fn Passage.has_listed_separators(self, conventions: Conventions) -> Bool {
+  every at, term in @terms {
+    if term.listed.separator { is_in_phrase(@tokens, at, conventions.separators) }
+  }
+}
+
+// Whether the token is the word at `at`, or goes to the name that has that word.
+pub spec fn Passage.gives(self, source: Source, at: Int, token: Token) -> Bool {
+  0 <= at < @tokens.size
+    and (@tokens[at].is_same_word(token)
+      or (not @terms[at].listed.separator and source.brings(@tokens, at, token)))
 }

@@ -4,8 +4,10 @@
 // The byline is read in the way that costs least in all, and each run that was passed over gives
 // another reading to the names that it overlaps.
 
+import ./asides { Passage }
 import ./conventions { Conventions }
 import ./costs { Costs, Plan, cheapest, is_allowed, is_name, is_tiling, max_segments }
+import ./credits { Credits, are_passages }
 import ./labels
 import ./name { Name, OtherReading }
 import ./segments { Span }
@@ -22,6 +24,20 @@ type Byline {
 }
   claim @tokens.size == @terms.size and are_excerpts(@source.text, @tokens)
   claim segments.is_cover(@terms, @segments, 0, @terms.size)
+
+// The names of each passage in turn.
+pub fn names_in(credits: Credits, conventions: Conventions) -> List<Name> {
+  proved require are_passages(credits.passages, credits.source.text, conventions)
+  claim are_read_from(result, credits, conventions)
+  claim if credits.passages is [only] {
+    result == names(credits.source, only.tokens, only.terms, conventions)
+  }
+
+  groups = credits.passages.map(
+    passage => names(credits.source, passage.tokens, passage.terms, conventions)
+  )
+  groups.flat_map(group => group)
+}
 
 pub fn names(
   source: Source,
@@ -181,6 +197,19 @@ fn Byline.span_of(self, run: Span) -> Span {
 
 spec fn Byline.is_name(self, run: Span) -> Bool { is_name(@terms, @segments, run, @conventions) }
 
+// Whether the names are a reading of each passage in turn.
+pub spec fn are_read_from(names: [Name], credits: Credits, conventions: Conventions) -> Bool {
+  any groups: List<List<Name>> {
+    are_groups(groups, credits, conventions) and names == groups.flat_map(group => group)
+  }
+}
+
+spec fn are_groups(groups: [List<Name>], credits: Credits, conventions: Conventions) -> Bool {
+  groups.size == credits.passages.size and every at, passage in credits.passages {
+    is_reading(groups[at], credits.source, passage.tokens, passage.terms, conventions)
+  }
+}
+
 // Whether the names have each of the tokens once and in order, leaving out only separators, and
 // would still if any one of their other readings were taken.
 pub spec fn is_reading(
@@ -318,9 +347,72 @@ proof fn no_word_is_left_out(
   } by {
     if not terms[at].listed.separator {
       index = span_around(terms, spans, at, spans.size)
-      prove names[index].words[at - spans[index].start].text == token.text
+      name.has_each_word(
+        names[index],
+        source,
+        tokens[spans[index].start..spans[index].end],
+        at - spans[index].start,
+      )
       prove name.has_word(names[index], token)
     }
+  }
+}
+
+// What the credits account for is in one of the names, unless it's a listed separator.
+pub proof fn no_token_is_lost(
+  names: [Name],
+  credits: Credits,
+  conventions: Conventions,
+  token: Token,
+) {
+  require are_read_from(names, credits, conventions), credits.account_for(token)
+  require are_passages(credits.passages, credits.source.text, conventions)
+  claim credits.has_as_separator(token, conventions)
+    or any found in names { name.has_token(found, token, credits.source.text) }
+
+  prove every groups: List<List<Name>> {
+    if are_groups(groups, credits, conventions) and names == groups.flat_map(group => group) {
+      credits.has_as_separator(token, conventions)
+        or any found in names { name.has_token(found, token, credits.source.text) }
+    }
+  } by {
+    prove every index, passage in credits.passages {
+      every at, term in passage.terms {
+        if passage.gives(credits.source, at, token) and not term.listed.separator {
+          any found in names { name.has_token(found, token, credits.source.text) }
+        }
+      }
+    } by {
+      token_is_given(groups[index], credits.source, passage, conventions, at, token)
+      prove every found in groups[index] { names.has(found) }
+    }
+  }
+}
+
+proof fn token_is_given(
+  names: [Name],
+  source: Source,
+  passage: Passage,
+  conventions: Conventions,
+  at: Int,
+  token: Token,
+) {
+  require is_reading(names, source, passage.tokens, passage.terms, conventions)
+  require passage.gives(source, at, token), not passage.terms[at].listed.separator
+  claim any found in names { name.has_token(found, token, source.text) }
+
+  prove every spans: List<Span> {
+    if segments.is_cover(passage.terms, spans, 0, passage.terms.size)
+        and are_at(names, source, passage.tokens, spans, conventions) {
+      any found in names { name.has_token(found, token, source.text) }
+    }
+  } by {
+    index = span_around(passage.terms, spans, at, spans.size)
+    words = passage.tokens[spans[index].start..spans[index].end]
+    own = at - spans[index].start
+    prove words[own].is_same_word(token) or source.brings(words, own, token)
+    name.has_what_is_given(names[index], source, words, token)
+    prove name.has_token(names[index], token, source.text)
   }
 }
 

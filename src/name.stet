@@ -2,7 +2,7 @@
 
 import unicode
 import ./conventions { Conventions }
-import ./source { Note, Role, Source }
+import ./source { Note, Role, Source, lies_in }
 import ./tokens { Token, are_excerpts, excerpt, gap_of }
 
 pub type Part = title | given | particle | family | suffix | organization
@@ -112,21 +112,20 @@ fn build(source: Source, tokens: [Token], parts: [Part], conventions: Convention
   claim is_built_from(result, source, tokens, conventions)
   claim has_parts(result, parts) and result.other_readings.is_empty()
 
-  var words = List.filled_by(tokens.size, at => word_of(tokens[at], parts[at]))
-  start = tokens[0].start
-  last = tokens[tokens.size - 1]
-  text = excerpt(source.text, tokens)
-  var notes = source.notes_of(tokens)
-
   // An organization stays whole, so what would be a note between its words is part of its name.
   is_organization = parts[0] == :organization
-  if is_organization and not notes.is_empty() {
-    inner = notes.filter(each => each.note.start < last.start).flat_map(each => each.tokens)
-    words.append(inner.map(token => word_of(token, :organization)))
-    words.sort_by(word => word.start)
-    notes.retain(each => each.note.start >= last.start)
+  words = if is_organization {
+    source.with_inner_notes(tokens).map(token => word_of(token, :organization))
+  } else {
+    List.filled_by(tokens.size, at => word_of(tokens[at], parts[at]))
   }
 
+  last = tokens[tokens.size - 1]
+  notes = source.notes_of(tokens)
+    .map(each => each.note)
+    .filter(note => not is_organization or note.start >= last.start)
+
+  text = excerpt(source.text, tokens)
   form = if is_organization or notes.is_empty() {
     sort_form(text, words, conventions)
   } else {
@@ -134,13 +133,15 @@ fn build(source: Source, tokens: [Token], parts: [Part], conventions: Convention
   }
 
   roles = source.roles.get(last.start) else []
-  Name { text, start, words, sort_form: form, roles, notes: notes.map(each => each.note) }
+  Name { text, start: tokens[0].start, words, sort_form: form, roles, notes }
 }
 
 fn word_of(token: Token, part: Part) -> Word { Word { text: token.text, start: token.start, part } }
 
 // The tokens, with the marks that stand directly before each but the first.
 fn without_notes(text: Str, tokens: [Token]) -> Text {
+  proved require are_excerpts(text, tokens)
+
   var found = ""
   for at, token in tokens {
     (_, marks) = unicode.split_suffix_where(text[..token.start], char => gap_of(char) is not none)
@@ -183,20 +184,49 @@ fn tidied(text: Str) -> Text {
   unicode.words(text.replace(`{`, "").replace(`}`, "")).join(" ")
 }
 
-// Whether the name has exactly these tokens as its words, and the source's own text for them.
+// Whether the name has exactly these tokens as its words, and the source's own text for them. An
+// organization also has those of any notes between them.
 pub spec fn has_words(name: Name, source: Source, tokens: [Token]) -> Bool {
   last = tokens.last() else return false
-  name.words.size == tokens.size
-    and (every at, word in name.words {
-      word.text == tokens[at].text and word.start == tokens[at].start
-    })
+  has_inner_notes =
+    name.words.first()?.part == :organization and source.inner_tokens(tokens).size > 0
+  (if has_inner_notes {
+    is_kept_whole(name, source, tokens)
+  } else {
+    are_words(name.words, tokens)
+  })
     and name.start == tokens[0].start
     and name.start <= last.start + last.text.size <= source.text.size
     and name.text.bytes == source.text.bytes[name.start..last.start + last.text.size]
 }
 
-// Whether it also has the right sorting form, and is all organization or all person. Otherwise
-// `part` would give a word twice.
+spec fn is_kept_whole(name: Name, source: Source, tokens: [Token]) -> Bool {
+  opaque
+  any all: List<Token> {
+    source.is_with_inner_notes(all, tokens) and are_words(name.words, all)
+  }
+}
+
+spec fn are_words(words: [Word], tokens: [Token]) -> Bool {
+  words.size == tokens.size and every at, word in words {
+    word.text == tokens[at].text and word.start == tokens[at].start
+  }
+}
+
+// Whether it has the roles and the notes that are filed under the tokens, but for the notes that
+// an organization takes in.
+pub spec fn has_asides(name: Name, source: Source, tokens: [Token]) -> Bool {
+  opaque
+  last = tokens.last() else return false
+  is_organization = name.words.first()?.part == :organization
+  name.roles == (source.roles.get(last.start) else [])
+    and name.notes == source.filed_under(tokens)
+      .map(each => each.note)
+      .filter(note => not is_organization or note.start >= last.start)
+}
+
+// Whether it has both, and the right sorting form, and is all organization or all person. Otherwise
+// `part` would give a word twice. With no family name, only a name without notes sorts as its text.
 spec fn is_built_from(
   name: Name,
   source: Source,
@@ -204,10 +234,20 @@ spec fn is_built_from(
   conventions: Conventions,
 ) -> Bool {
   has_words(name, source, tokens)
-    and is_sort_form(name.sort_form, name.text, name.words, conventions)
+    and has_asides(name, source, tokens)
+    and has_sort_form(name, conventions)
     and every word in name.words {
       (word.part == :organization) == (name.words[0].part == :organization)
     }
+}
+
+spec fn has_sort_form(name: Name, conventions: Conventions) -> Bool {
+  opaque
+  if name.notes.is_empty() or name.words.first()?.part == :organization {
+    is_sort_form(name.sort_form, name.text, name.words, conventions)
+  } else {
+    any bare: Text { is_sort_form(name.sort_form, bare, name.words, conventions) }
+  }
 }
 
 // Whether that's true of each other way to label the name, too.
@@ -235,8 +275,19 @@ pub spec fn has_word(name: Name, token: Token) -> Bool {
   any word in name.words { word.text == token.text and word.start == token.start }
 }
 
+// Whether the token is one of the name's words, or lies in one of its roles or notes.
+pub spec fn has_token(name: Name, token: Token, text: Str) -> Bool {
+  opaque
+  has_word(name, token)
+    or (any role in name.roles { lies_in(token, text, role.text, role.start) })
+    or any note in name.notes { lies_in(token, text, note.text, note.start) }
+}
+
+// An organization may have more words than parts, from the notes between them.
 pub spec fn has_parts(name: Name, parts: [Part]) -> Bool {
-  name.words.size == parts.size and every at, word in name.words { word.part == parts[at] }
+  (name.words.size == parts.size
+      or (name.words.size > parts.size and parts.first() == :organization))
+    and every at, part in parts { name.words[at].part == part }
 }
 
 // Whether the name is labeled as the first of the readings, and has the rest attached in order.
@@ -295,4 +346,58 @@ proof fn words_are_joined(words: [Word], part: Part) {
     == words.filter(word => word.part == part).map(word => word.text.bytes).join(" ")
 
   if words.size > 0 { words_are_joined(words[..words.size - 1], part) }
+}
+
+pub proof fn has_each_word(name: Name, source: Source, tokens: [Token], at: Int) {
+  require has_words(name, source, tokens), 0 <= at < tokens.size
+  claim has_word(name, tokens[at])
+  claim if name.words[0].part == :organization {
+    every token in source.inner_tokens(tokens) { has_word(name, token) }
+  }
+
+  inner = source.inner_tokens(tokens)
+  prove (tokens + inner)[at] == tokens[at]
+  prove every all: List<Token> {
+    if source.is_with_inner_notes(all, tokens) and are_words(name.words, all) {
+      has_word(name, tokens[at]) and every token in inner { has_word(name, token) }
+    }
+  } by {
+    prove all.has(tokens[at]) and every token in inner { all.has(token) }
+    prove every token in all { has_word(name, token) }
+  }
+}
+
+proof fn has_what_is_brought(name: Name, source: Source, tokens: [Token], at: Int, token: Token) {
+  require has_words(name, source, tokens), has_asides(name, source, tokens)
+  require source.brings(tokens, at, token)
+  claim has_token(name, token, source.text)
+
+  has_each_word(name, source, tokens, at)
+  last = tokens[tokens.size - 1]
+  if (source.notes.get(tokens[at].start) else []).first_where(each => each.has(token, source.text))
+      is some(each) {
+    prove source.filed_under(tokens).has(each)
+    if name.words[0].part == :organization and each.note.start < last.start {
+      prove source.filed_under(tokens).filter(other => other.note.start < last.start).has(each)
+      prove every inner in each.tokens { source.inner_tokens(tokens).has(inner) }
+    } else {
+      prove source.filed_under(tokens).map(other => other.note).has(each.note)
+      prove name.notes.has(each.note)
+    }
+  }
+}
+
+pub proof fn has_what_is_given(name: Name, source: Source, tokens: [Token], token: Token) {
+  require has_words(name, source, tokens), has_asides(name, source, tokens)
+  require any at, word in tokens { word.is_same_word(token) or source.brings(tokens, at, token) }
+  claim has_token(name, token, source.text)
+
+  prove every at, word in tokens {
+    if word.is_same_word(token) or source.brings(tokens, at, token) {
+      has_token(name, token, source.text)
+    }
+  } by {
+    has_each_word(name, source, tokens, at)
+    if source.brings(tokens, at, token) { has_what_is_brought(name, source, tokens, at, token) }
+  }
 }

@@ -19,6 +19,8 @@ type Spellings { listed: Text, capitalized: Text, gap: Gap }
 pub type Roles { entries: Map<Text, List<Entry>>, pub readonly max_words: Size }
 
 pub fn Roles.new(conventions: Conventions) -> Roles {
+  claim if are_unlisted(conventions) { result.max_words == 0 }
+
   var roles = Roles { entries: Map(), max_words: 0 }
   roles.add(:single, conventions.single_roles)
   roles.add(:group, conventions.group_roles)
@@ -31,6 +33,8 @@ pub fn Roles.new(conventions: Conventions) -> Roles {
 }
 
 fn Roles.add(edit self, reach: Reach, phrases: [Text]) {
+  claim if phrases.is_empty() { @max_words == old @max_words }
+
   for phrase in phrases {
     words = words_of(phrase).map(word => {
       Spellings {
@@ -94,4 +98,10 @@ fn capitalized(word: Str) -> Text {
   }
 
   found
+}
+
+pub spec fn are_unlisted(conventions: Conventions) -> Bool {
+  conventions.leading_roles.is_empty()
+    and conventions.single_roles.is_empty()
+    and conventions.group_roles.is_empty()
 }

@@ -12,23 +12,80 @@ pub data Role { text: Text, start: Size, entry: Text }
 // A note's tokens are needed if it turns out to lie inside an organization's name.
 pub data SetAside { note: Note, tokens: List<Token> }
 
-// Both maps are keyed by a word's offset, so that they serve for any reading.
+// These are keyed by a word's offset, so that they serve for any reading.
+pub type NotesByWord = Map<Size, List<SetAside>>
+pub type RolesByWord = Map<Size, List<Frozen<Role>>>
+
 pub data Source {
   text: Str,
 
   // The notes that go to whichever name has the word.
-  notes: Map<Size, List<SetAside>> = Map(),
+  notes: NotesByWord = Map(),
 
   // The roles of a name that ends with the word.
-  roles: Map<Size, List<Frozen<Role>>> = Map(),
+  roles: RolesByWord = Map(),
 }
 
 // The notes that are filed under any of the words, in order.
 pub fn Source.notes_of(self, words: [Token]) -> List<SetAside> {
-  var found = List<SetAside>()
-  for word in words {
-    if @notes.get(word.start) is some(notes) { found.extend(notes) }
-  }
+  claim result == @filed_under(words)
 
-  found
+  words.flat_map(word => @notes.get(word.start) else [])
+}
+
+// The words, and the tokens of the notes between them, in order.
+pub fn Source.with_inner_notes(self, words: [Token]) -> List<Token> {
+  require words.size > 0
+  claim @is_with_inner_notes(result, words)
+
+  last = words[words.size - 1]
+  inner =
+    @notes_of(words).filter(each => each.note.start < last.start).flat_map(each => each.tokens)
+  if inner.is_empty() { words } else { (words + inner).sorted_by(token => token.start) }
+}
+
+// The claims are written in terms of these definitions, which are never compiled.
+
+pub spec fn Source.filed_under(self, words: [Token]) -> [SetAside] {
+  words.flat_map(word => @notes.get(word.start) else [])
+}
+
+pub spec fn Source.inner_tokens(self, words: [Token]) -> [Token] {
+  claim if @notes.is_empty() { result.is_empty() }
+
+  last = words.last() else return []
+  @filed_under(words).filter(each => each.note.start < last.start).flat_map(each => each.tokens)
+}
+
+pub spec fn Source.is_with_inner_notes(self, all: [Token], words: [Token]) -> Bool {
+  inner = @inner_tokens(words)
+  if inner.is_empty() { return all == words }
+  all.size == words.size + inner.size
+    and is_permutation(all, words + inner)
+    and every at in 1..all.size { all[at - 1].start <= all[at].start }
+}
+
+// Whether the token lies in an excerpt that's exactly what the text has at `start`.
+pub spec fn lies_in(token: Token, text: Str, excerpt: Str, start: Int) -> Bool {
+  opaque
+  0 <= start <= token.start < start + excerpt.size <= text.size
+    and excerpt.bytes == text.bytes[start..start + excerpt.size]
+}
+
+pub spec fn SetAside.has(self, token: Token, text: Str) -> Bool {
+  lies_in(token, text, @note.text, @note.start) and any each in @tokens { each.is_same_word(token) }
+}
+
+// Whether the token is in a note or a role that goes to whichever name has the word at `at`.
+pub spec fn Source.brings(self, words: [Token], at: Int, token: Token) -> Bool {
+  0 <= at < words.size
+    and (is_role_of_each(token, @text, words[at..], @roles)
+      or any each in (@notes.get(words[at].start) else []) { each.has(token, @text) })
+}
+
+// Whether the token lies in a role of a name that ends with any of the words.
+pub spec fn is_role_of_each(token: Token, text: Str, words: [Token], roles: RolesByWord) -> Bool {
+  every word in words {
+    any role in (roles.get(word.start) else []) { lies_in(token, text, role.text, role.start) }
+  }
 }

@@ -119,6 +119,8 @@ fn closes(text: Str, start: Size) -> Bool {
 pub fn excerpt(text: Str, tokens: [Token]) -> Str {
   from text
   require tokens.size > 0
+  proved require are_excerpts(text, tokens)
+  claim result.bytes == text.bytes[tokens[0].start..tokens[tokens.size - 1].end()]
 
   last = tokens[tokens.size - 1]
   text[tokens[0].start..last.start + last.text.size]
@@ -161,6 +163,10 @@ pub spec fn is_whole_excerpt(text: Str, word: Str, start: Int) -> Bool {
 }
 
 pub spec fn Token.end(self) -> Int { @start + @text.size }
+
+pub spec fn Token.is_same_word(self, other: Token) -> Bool {
+  @text == other.text and @start == other.start
+}
 
 // Whether the tokens are, in order, all that the text has before `end` apart from marks.
 pub spec fn are_tokens(text: Str, tokens: [Token], end: Int) -> Bool {

@@ -36,7 +36,8 @@ pub type Vocabulary {
   pub readonly roles: Roles,
   pub readonly conventions: ProofOnly<Conventions>,
 }
-  // It has no separator that the caller didn't list.
+  // It has no role or separator that the caller didn't list.
+  claim if roles.are_unlisted(@conventions) { @roles.max_words == 0 }
   claim every _, entries in @entries {
     every entry in entries {
       if entry.kind == :separator {
@@ -116,16 +117,28 @@ pub fn Vocabulary.look_up(self, tokens: [Token]) -> List<Term> {
 // For the words directly before a leading role. A separator that they end with stays one, though
 // "And" and "AND" would be part of a name at the end of a text.
 pub fn Vocabulary.look_up_before_role(self, tokens: [Token]) -> List<Term> {
+  claim result.size == tokens.size
+  claim every at, term in result {
+    if term.listed.separator { is_in_phrase(tokens, at, @conventions.separators) }
+  }
+
   terms = @look_up(tokens)
   last = terms.last() else return terms
-  if last.listed.separator or not @is_separator(last.text) { return terms }
+  if last.listed.separator or not @is_separator(tokens[tokens.size - 1].text) { return terms }
+
+  proof phrases_are_kept(tokens, @conventions.separators)
   @look_up(tokens[..tokens.size - 1]) + [Term { ..last, listed: Listed { separator: true } }]
 }
 
 // Whether the word by itself spells a separator.
 fn Vocabulary.is_separator(self, word: Str) -> Bool {
-  entries = @entries.get(key_of(word)) else return false
-  entries.any(entry => entry.keys.size == 1 and entry.kind == :separator)
+  claim if result {
+    any phrase in @conventions.separators { keys_of(phrase) == [key_of(word)] }
+  }
+
+  key = key_of(word)
+  entries = @entries.get(key) else return false
+  entries.any(entry => entry.kind == :separator and entry.keys == [key])
 }
 
 // Whether any separator has this word. If none does, it's a name's word wherever it stands.
@@ -347,6 +360,24 @@ spec fn is_key_of_phrase(keys: [Text], at: Int, phrases: [Text]) -> Bool {
       at < end <= keys.size and keys[start..end] == keys_of(phrase)
     }
   }
+}
+
+// A phrase that ends before the last token, or is just that token, is a phrase of them all.
+proof fn phrases_are_kept(tokens: [Token], phrases: [Text]) {
+  require tokens.size > 0
+
+  spec last = tokens.size - 1
+
+  require any phrase in phrases { keys_of(phrase) == [key_of(tokens[last].text)] }
+
+  claim is_in_phrase(tokens, last, phrases)
+  claim every at in 0..last {
+    if is_in_phrase(tokens[..last], at, phrases) { is_in_phrase(tokens, at, phrases) }
+  }
+
+  keys = tokens.map(token => key_of(token.text))
+  prove keys[last..last + 1] == [key_of(tokens[last].text)]
+  prove tokens[..last].map(token => key_of(token.text)) == keys[..last]
 }
 
 // Whether `open` is `closed` without some of its closing periods, given the terms of `closed`.
