@@ -195,9 +195,6 @@ pub fn Passage.name_words(self) -> List<Size> {
 
   var found = List<Size>()
   for at, term in @terms {
-    invariant every offset in found { @has_name_word(offset) }
-    invariant every i in 0..at { @terms[i].listed.separator or found.has(@tokens[i].start) }
-
     if not term.listed.separator { found.push(@tokens[at].start) }
   }
 

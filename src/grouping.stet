@@ -353,7 +353,6 @@ proof fn no_word_is_left_out(
         tokens[spans[index].start..spans[index].end],
         at - spans[index].start,
       )
-      prove name.has_word(names[index], token)
     }
   }
 }
@@ -409,10 +408,7 @@ proof fn token_is_given(
   } by {
     index = span_around(passage.terms, spans, at, spans.size)
     words = passage.tokens[spans[index].start..spans[index].end]
-    own = at - spans[index].start
-    prove words[own].is_same_word(token) or source.brings(words, own, token)
     name.has_what_is_given(names[index], source, words, token)
-    prove name.has_token(names[index], token, source.text)
   }
 }
 

@@ -356,14 +356,12 @@ pub proof fn has_each_word(name: Name, source: Source, tokens: [Token], at: Int)
   }
 
   inner = source.inner_tokens(tokens)
-  prove (tokens + inner)[at] == tokens[at]
   prove every all: List<Token> {
     if source.is_with_inner_notes(all, tokens) and are_words(name.words, all) {
       has_word(name, tokens[at]) and every token in inner { has_word(name, token) }
     }
   } by {
     prove all.has(tokens[at]) and every token in inner { all.has(token) }
-    prove every token in all { has_word(name, token) }
   }
 }
 
@@ -378,11 +376,7 @@ proof fn has_what_is_brought(name: Name, source: Source, tokens: [Token], at: In
       is some(each) {
     prove source.filed_under(tokens).has(each)
     if name.words[0].part == :organization and each.note.start < last.start {
-      prove source.filed_under(tokens).filter(other => other.note.start < last.start).has(each)
       prove every inner in each.tokens { source.inner_tokens(tokens).has(inner) }
-    } else {
-      prove source.filed_under(tokens).map(other => other.note).has(each.note)
-      prove name.notes.has(each.note)
     }
   }
 }

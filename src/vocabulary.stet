@@ -374,10 +374,6 @@ proof fn phrases_are_kept(tokens: [Token], phrases: [Text]) {
   claim every at in 0..last {
     if is_in_phrase(tokens[..last], at, phrases) { is_in_phrase(tokens, at, phrases) }
   }
-
-  keys = tokens.map(token => key_of(token.text))
-  prove keys[last..last + 1] == [key_of(tokens[last].text)]
-  prove tokens[..last].map(token => key_of(token.text)) == keys[..last]
 }
 
 // Whether `open` is `closed` without some of its closing periods, given the terms of `closed`.
