@@ -46,7 +46,9 @@ demo/main.stet is a longer example, which reads bylines from standard input:
 | `text`, `start`, `end()` | Its original text, and its byte offsets in the byline |
 | `words` | Each word's `text`, `start` and `part` |
 | `part(p)` | The text of `:title`, `:given`, `:particle`, `:family`, `:suffix` or `:organization` |
-| `sort_form` | "Family, Given particles, Suffixes", without titles or braces. It keeps case and accents, so fold or collate it to compare |
+| `sort_form` | "Family, Given particles, Suffixes", without titles, braces, roles or notes. It keeps case and accents, so fold or collate it to compare |
+| `roles` | In order, each role's `text` and `start`, and the `entry` that it matched. Names share them, so each is a `Frozen<Role>`, whose fields you read as usual |
+| `notes` | In order, each note's `text` and `start` |
 | `other_readings` | Each has a `doubt`, which says what's in question, and the `names` that it reads |
 | `is_doubtful()`, `is_organization()` | |
 
@@ -61,10 +63,12 @@ The doubts are `:title`, `:suffix`, `:particle`, `:family_name`, `:organization`
 | `commas` | `:unknown` | With `:within_names`, what commas hold together is one name if it can be, as in BibTeX. With `:between_names`, only initials with periods invert a name ("Okoro, B.", but not "Okoro, B" or "Gogh, V. van"). Either removes most doubts about commas |
 | `double_family_names` | `:possible` | Or `:never`, or `:usual`, which prefers "García Márquez" to "Márquez" |
 | `sorts_under_particle` | `false` | If it's true, the sorting form is "de la Vega, Ana" |
+| `leading_roles`, `single_roles`, `group_roles` | empty | Such as "edited by", "editor" and "editors". See [Roles and notes](#roles-and-notes) |
+| `reads_notes` | `false` | If it's true, text in brackets after a word is a note |
 
 **Words** end at whitespace, commas and semicolons, including the Chinese and Arabic ones, so "d'Alembert" is one word. Nothing in braces is split, and braces hide a word from the lists: `Gabriel {García Márquez}` and `Charlotte {Church}` each have one reading.
 
-**Lists** match whatever the case, and with or without a final period. But a single letter has to match in case, a suffix in capitals ("MA") doesn't match a word that's written as a name, with one capital and no period ("Ma"), and "And" is a name if no word follows it, or a separator does ("Metin And et al."). Numbers and dates such as "1835-1910" count as suffixes.
+**Lists**, other than those of roles, match whatever the case, and with or without a final period. But a single letter has to match in case, a suffix in capitals ("MA") doesn't match a word that's written as a name, with one capital and no period ("Ma"), and "And" is a name if no word follows it, or a separator does ("Metin And et al."). Numbers and dates such as "1835-1910" count as suffixes.
 
 A comma between two words of an entry matches a comma in that place, and those words then count as listed. They don't match singly or without the comma, so "Co., Ltd." matches neither "Ana Co" nor "Acme Co. Ltd.". The comma is still read by the table below, so "Acme Co., Ltd. Japan" is two organizations first. A comma at either end of an entry is ignored.
 
@@ -92,7 +96,7 @@ A name is inverted once at most. In a byline it has three pieces at most, not co
 - Where a name starts with particles in lower case, titles aside, one to three unlisted capitals directly after them are read as longer ones are. So "de VOS, J." and "Dr. de VOS" have the family name VOS. That doesn't apply if they're on any list ("le MD"), if a particle has a capital ("Le KB", "Van der POL"), or after a given name ("Jan de VOS").
 - Initials are given names on either side ("Smith J. A."). Without periods, they may also be a family name ("Malcolm X").
 
-**Short names.** A name is *short* if it's a one-word family name that has a lower-case letter, with any particles before it, followed by one to three capitals without periods, and then perhaps by suffixes: "Smith JA", "van der Berg SR Jr". It has no title and no comma, and isn't particles in lower case with unlisted capitals after them ("de VOS").
+**Short names.** A name is *short* if it's a one-word family name that has a lower-case letter, with any particles before it, followed by one to three capitals without periods, and then perhaps by suffixes: "Smith JA", "van der Berg SR Jr". It has no title, role or comma, and isn't particles in lower case with unlisted capitals after them ("de VOS").
 - Its capitals are given names in the first reading, even if they spell a listed suffix, which is then another reading. But a listed suffix made only of I, V and X stays a suffix first ("Elizabeth II"), and the initials are another reading.
 - A comma between a short name and a piece that also ends in initials separates two people in the first reading, however the capitals are labeled, and with or without semicolons in the byline. With `:within_names`, what commas hold together is still one name if it can be.
 - With an organization word, it stays an organization first, and has the person as another reading ("Church GM", "Silva CO").
@@ -116,22 +120,77 @@ Only entries of one word count there. So list an abbreviation with its period ("
 
 With either kind, the text is read just as it is without that period, by `parse` and `parse_name` and under any conventions: the same names, the same parts, and the same other readings in the same order. So "Lee KB." is a short name. The period stays in its word, and so in the name's text, its part and its sorting form ("Lee, KB.").
 
+In a text with roles or notes, each credit is such a text, without its notes. So "Lee KB. (MIT)" and "Lee KB., editor" have a closing period.
+
 Every other period counts as it's written. That includes one on such capitals after a comma ("Acme Tools, INC.") or a separator ("Smith & CO."), one before a comma ("Okoro JR., Ben A", "Jack Ma., Ana Vega") or before another word ("Lee KB. et al."), and one after any other word ("Ben Okoro.", "Tan C.").
 
 **Organizations.** A name with an organization word is kept whole. If it has a title, a suffix or an initial with a period, or is a short name, it may also be a person, even where that is the organization word ("Smith, S.A."). It takes in a lone word across a comma or a separator ("Food and Agriculture Organization"), and may take in a longer neighbor, up to three such pieces in all. Put a longer one in braces. It doesn't take in a neighbor that's in braces, or has a title, a suffix or an initial with a period, unless a lone organization word ends the name ("J. P. Morgan, Corp"). But where they could be one inverted person, as in "Church, George M.", that name is another reading. Several words in braces are an organization if one of them is listed.
 
-## What's proved, and what's tested
-The proofs cover every text and every set of conventions. The claims are on `parse` and `parse_name` in personnames.stet, and in proved.stet.
+## Roles and notes
+```stet
+parser = Parser(Conventions {
+  leading_roles: ["by", "illustrated by"],
+  single_roles: ["ed.", "editor"],
+  group_roles: ["eds.", "editors"],
+  reads_notes: true,
+})
 
-**Proved**
+for name in parser.parse("By Ana Vega (MIT) and Ben Okoro <ben@example>; Ito, Tom (Ed.)") {
+  Console.print(name.sort_form)
+  for role in name.roles { Console.print("  role {role.text} at {role.start}, from {role.entry}") }
+  for note in name.notes { Console.print("  note {note.text} at {note.start}") }
+}
+```
+```text
+Vega, Ana
+  role By at 0, from by
+  note (MIT) at 12
+Okoro, Ben
+  role By at 0, from by
+  note <ben@example> at 32
+Ito, Tom
+  role (Ed.) at 56, from ed.
+```
+
+Each name, in every reading, has its own roles and notes, as they were written and with their brackets. They're in no part or sorting form, though a name's text still runs from its first word to its last ("Robert (Bob) Smith"). But an organization stays whole, so "Acme (UK) Ltd. (London)" has the word "(UK)" and the note "(London)".
+
+**A note** is text in round, square or angle brackets that follows a word or another note, across whitespace alone. It runs to its matching bracket, which has to end a word, though one period may follow as part of the note. Nothing inside it separates names, and it belongs to the last name that starts before it. Other brackets, and any in braces, are ordinary characters. A note in angle brackets is an *address*.
+
+**A role** matches if each word is as listed, or has a capital as its first letter. So "ed." matches "Ed.", but not "Ed" or "ED". A single or group role may add a final period, and the longest entry wins.
+
+| Role | Where it stands | Whose it is |
+|-|-|-|
+| Leading | Before a word, across whitespace alone. An entry of one word also has to start the text, or follow a comma or a semicolon | Every name of the credit that it starts |
+| Group | Alone in round or square brackets, whether notes are on or off. Or, notes aside, after a comma and before a comma, a semicolon or the end | Every name of the credit that it ends |
+| Single | As a group role does | The last name of the credit that it ends |
+
+**Credits.** Roles cut a byline into credits, and one that a leading role starts also ends at a semicolon. Each credit is read as a byline of its own, without its notes or the commas and semicolons at its ends. So are the two sides of an address, though they stay one credit. A separator directly before a leading role stays a separator ("Ana Vega And Illustrated By Ben"). `parse_name` treats its text in the same way, and refuses it if a role or an address divides it.
+
+**Limits**
+- A role that matches is never offered as a name. So "Smith, Ed." is just Smith, and "Lee K, By M" has no "By". Braces keep such a name, as in `Smith, {Ed.}` and `{By} M`.
+- Nor is a note, even if it's a nickname, dates or a separator ("(Bob)", "(1947-)", "[et al.]"). Braces keep that too.
+- Up to five single or group roles in a row may end one credit. A sixth is ordinary text, and so is read as a name.
+- So is any role or note that would belong to no name, as in "(ed.) Jane Smith", and the last address of "Ana <ana@example>, <info@example>" is a name since it follows a comma.
+- Roles aren't combined. "(ed., author)" is a note, and "Written and illustrated by Ana" starts with the name "Written", unless you list the whole phrase.
+- Without brackets, a single or group role needs a comma before it and no word after it, so "Ana editor" and "Ana, editor and Ben" have none.
+- A role in brackets or an address always ends a name, even in "Jane (ed.) Smith" and "Acme <info@example> Ltd.".
+
+## What's proved, and what's tested
+The claims are on `parse` and `parse_name` in personnames.stet, and in proved.stet. A *passage* is what's read as a byline of its own: the words of a credit, or of one side of an address. A text is *plain* if it's a single word, or if no word of it starts with a bracket or could be a role's first word. With no roles listed and notes off, every text is plain.
+
+**Proved for every text and every set of conventions**
 - No call panics, and `parse` and `parse_name` always end. Running out of memory isn't covered.
 - `parse` fails exactly when the braces don't pair up, and `parse_name` gives `UnpairedBrace` exactly then too.
 - Words end at the whitespace, commas and semicolons that are outside braces, and nowhere else. Nothing else lies between words.
-- Each word of a byline is in exactly one name, in its original order, and has one part, unless it's a separator. That still holds if you take any one of a name's other readings. Only a word of a phrase in `separators` can be left out.
-- Each name's `text` and each word's `text` are byte for byte what the input has at their offsets, with any closing period.
+- No word is lost from the first reading. Each is a word of a name, or lies in a role or a note that a name has, and comes back byte for byte. Only a word of a phrase in `separators` can be left out, and `parse_name` leaves out none.
+- Each word of a passage is in exactly one of its names, and has one part, unless it's a separator. That still holds if you take any one of a name's other readings.
+- Each name's `text` is byte for byte what the input has at its offset, and so is each word that it has from its passage, with any closing period.
 - `part(p)` is each word that has that part, once and in order, with spaces between them. An organization's is its whole text, and it has no other part.
-- `sort_form` has the family name, given names, particles and suffixes, each once and in the order that the conventions ask for. With no family name, it's the name's text. Dropping its braces and extra whitespace is only tested.
+- `sort_form` has the family name, given names, particles and suffixes, each once and in the order that the conventions ask for. With no family name, it's the name's text, unless it's a person with notes. That case is only tested, and so is dropping braces and extra whitespace.
 - A single word is one name, for `parse` and `parse_name`, unless it's a listed separator. It's a family name or an organization first.
+
+**Proved for every plain text**
+- The whole text is one passage. So each word but a separator is in exactly one name, in its original order, in any reading.
 - A list of short names with commas between them has as many names as were written, unless `commas` is `:within_names`. Each is just the words between its commas, and has the person whose initials those capitals are among its readings, and so does a short name that's given to `parse_name`.
 - The parser decides by each word as it's written, less a closing period of either kind and nothing else. So two texts whose words differ only in closing periods have as many names, with the same labelings in the same order.
 
@@ -142,6 +201,7 @@ The proofs cover every text and every set of conventions. The claims are on `par
 - The proof about closing periods compares two texts' words and the marks around them. It leaves out the other groupings, and each reading's `doubt`. Those are tested by reading generated bylines with and without the periods, and the code that finds groupings isn't given the periods.
 
 **Only tested**
+- Which words are roles and notes, where credits begin and end, and which names get each role and note. So is that no word is both in a role or a note and somewhere else, and that the other readings keep them. tests/credits.tests checks those on generated bylines. It also checks that each credit is read as it is alone, and that an added note or closing period changes no reading.
 - That every allowed reading is returned, and no other. Two separate models say what's allowed. tests/labelings.tests has one for the parts of a name of up to seven words, in either order and with each choice of `double_family_names`. tests/groupings.tests has one for where names begin and end, with organizations, listed words and each choice of `commas`. Both use one set of lists, and both restate the rules above. So tests/authors.tests also writes bylines out from known authors whose names resemble listed words, and looks for each author among the readings. The limits above, and the rules in NOTES.md, say where a plausible reading isn't returned.
 - Which reading comes first, beyond what's above, each reading's `doubt`, and `replaces`. These are tested by examples and on generated bylines.
 - That time grows in step with the text, on a few very long ones. Memory was only measured by hand.

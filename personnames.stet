@@ -1,5 +1,5 @@
 // Splits bylines into people, and names into titles, given names, particles, family names and
-// suffixes.
+// suffixes, with the roles and notes beside them.
 
 pub module
 

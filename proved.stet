@@ -12,7 +12,7 @@ import ./src/source { Source }
 import ./src/tokens { Token, is_break, is_paired, tokenize }
 import ./src/vocabulary { Term, Vocabulary, is_in_phrase }
 
-// The rules below are about plain texts, which is all of them unless roles or notes are asked for.
+// Rules 7 to 9 are proved of plain texts, which is all of them unless roles or notes are asked for.
 pub proof fn every_text_is_plain_by_default(conventions: Conventions, text: Str) {
   require is_paired(text.bytes), roles.are_unlisted(conventions), not conventions.reads_notes
   claim credits.is_plain(tokenize(text), Vocabulary(conventions), conventions)
