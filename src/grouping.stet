@@ -30,13 +30,28 @@ pub fn names_in(credits: Credits, conventions: Conventions) -> List<Name> {
   proved require are_passages(credits.passages, credits.source.text, conventions)
   claim are_read_from(result, credits, conventions)
   claim if credits.passages is [only] {
+    names(credits.source, only.tokens, only.terms, conventions) returns _
+  }
+
+  claim if credits.passages is [only] {
     result == names(credits.source, only.tokens, only.terms, conventions)
   }
 
-  groups = credits.passages.map(
-    passage => names(credits.source, passage.tokens, passage.terms, conventions)
-  )
-  groups.flat_map(group => group)
+  var found = List<Name>()
+  spec var groups = List<List<Name>>()
+  for at, passage in credits.passages {
+    invariant groups.size == at and found == groups.flat_map(group => group)
+    invariant are_groups(groups, credits.passages[..at], credits.source, conventions)
+    invariant if at > 0 and credits.passages is [only] {
+      names(credits.source, only.tokens, only.terms, conventions) returns _
+    }
+
+    own = names(credits.source, passage.tokens, passage.terms, conventions)
+    spec groups = groups + [own]
+    found.append(own)
+  }
+
+  found
 }
 
 pub fn names(
@@ -200,13 +215,19 @@ spec fn Byline.is_name(self, run: Span) -> Bool { is_name(@terms, @segments, run
 // Whether the names are a reading of each passage in turn.
 pub spec fn are_read_from(names: [Name], credits: Credits, conventions: Conventions) -> Bool {
   any groups: List<List<Name>> {
-    are_groups(groups, credits, conventions) and names == groups.flat_map(group => group)
+    are_groups(groups, credits.passages, credits.source, conventions)
+      and names == groups.flat_map(group => group)
   }
 }
 
-spec fn are_groups(groups: [List<Name>], credits: Credits, conventions: Conventions) -> Bool {
-  groups.size == credits.passages.size and every at, passage in credits.passages {
-    is_reading(groups[at], credits.source, passage.tokens, passage.terms, conventions)
+spec fn are_groups(
+  groups: [List<Name>],
+  passages: [Passage],
+  source: Source,
+  conventions: Conventions,
+) -> Bool {
+  groups.size == passages.size and every at, passage in passages {
+    is_reading(groups[at], source, passage.tokens, passage.terms, conventions)
   }
 }
 
@@ -370,7 +391,8 @@ pub proof fn no_token_is_lost(
     or any found in names { name.has_token(found, token, credits.source.text) }
 
   prove every groups: List<List<Name>> {
-    if are_groups(groups, credits, conventions) and names == groups.flat_map(group => group) {
+    if are_groups(groups, credits.passages, credits.source, conventions)
+        and names == groups.flat_map(group => group) {
       credits.has_as_separator(token, conventions)
         or any found in names { name.has_token(found, token, credits.source.text) }
     }
