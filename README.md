@@ -170,10 +170,11 @@ Each name, in every reading, has its own roles and notes, as they were written a
 - A role that matches is never offered as a name. So "Smith, Ed." is just Smith, and "Lee K, By M" has no "By". Braces keep such a name, as in `Smith, {Ed.}` and `{By} M`.
 - Nor is a note, even if it's a nickname, dates or a separator ("(Bob)", "(1947-)", "[et al.]"). Braces keep that too.
 - Up to five single or group roles in a row may end one credit. A sixth is ordinary text, and so is read as a name.
-- So is any role or note that would belong to no name, as in "(ed.) Jane Smith", and the last address of "Ana <ana@example>, <info@example>" is a name since it follows a comma.
+- So is any role or note that would belong to no name, as in "(ed.) Jane Smith".
+- Brackets after a comma or a semicolon are no note, so the second address of `Ana <ana@example>, <info@example>` is a name.
 - Roles aren't combined. "(ed., author)" is a note, and "Written and illustrated by Ana" starts with the name "Written", unless you list the whole phrase.
 - Without brackets, a single or group role needs a comma before it and no word after it, so "Ana editor" and "Ana, editor and Ben" have none.
-- A role in brackets or an address always ends a name, even in "Jane (ed.) Smith" and "Acme <info@example> Ltd.".
+- A role in brackets or an address always ends a name, even in "Jane (ed.) Smith" and `Acme <info@example> Ltd.`.
 
 ## What's proved, and what's tested
 The claims are on `parse` and `parse_name` in personnames.stet, and in proved.stet. A *passage* is what's read as a byline of its own: the words of a credit, or of one side of an address. A text is *plain* if it's a single word, or if no word of it starts with a bracket or could be a role's first word. With no roles listed and notes off, every text is plain.
