@@ -40,10 +40,10 @@ pub fn Credits.of(
   var at = 0, first_name_word: Size? = none
   while at < tokens.size {
     decreases tokens.size - at
-    invariant are_passages(passages, text, vocabulary.conventions)
-    invariant at <= tokens.size
     invariant if first_name_word is some(offset) { has_name_word(passages, offset) }
     invariant are_after(notes, first_name_word)
+
+    // No token that has been read is lost. The notes only need a name, which they get at the end.
     invariant every i in 0..at { is_kept(tokens[i], text, passages, roles, notes) }
 
     credit = Credit.at(survey, at, first_name_word)

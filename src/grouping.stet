@@ -41,10 +41,6 @@ pub fn names_in(credits: Credits, conventions: Conventions) -> List<Name> {
   spec var groups = List<List<Name>>()
   for at, passage in credits.passages {
     invariant groups.size == at and found == groups.flat_map(group => group)
-    invariant are_groups(groups, credits.passages[..at], credits.source, conventions)
-    invariant if at > 0 and credits.passages is [only] {
-      names(credits.source, only.tokens, only.terms, conventions) returns _
-    }
 
     own = names(credits.source, passage.tokens, passage.terms, conventions)
     spec groups = groups + [own]

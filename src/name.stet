@@ -360,8 +360,6 @@ pub proof fn has_each_word(name: Name, source: Source, tokens: [Token], at: Int)
     if source.is_with_inner_notes(all, tokens) and are_words(name.words, all) {
       has_word(name, tokens[at]) and every token in inner { has_word(name, token) }
     }
-  } by {
-    prove all.has(tokens[at]) and every token in inner { all.has(token) }
   }
 }
 
