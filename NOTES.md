@@ -1,9 +1,8 @@
 # Notes
 
 ## Open questions about the spec
-- Is "By KB" a short name, if "by" is a leading role? Rules 7 and 8 would keep it as a person, but the ticket says that a role which matches is never offered as a name. So it's the role "By" and the name "KB", as "And M" has no "And".
-- Whose note is "(Bob)" in "Ana Vega; illustrated by (Bob) Smith"? Ana is the last name that starts before it, but then the credit wouldn't be read as it is alone. So a note never reaches back past a leading role, and the name is "(Bob) Smith".
-- Is a note the word that a leading role needs after it? Here it isn't, or adding one to the name "By" would break rule 12. So "By [Anonymous]" is the name "By" with a note. An address may be that word, so "By <ana@example>" has a role.
+- Is a period a sentence's if a role or a note follows it, as in "Ben Okoro. (MIT)" or "Ben Okoro. Illustrated by Ana Vega"? The ticket speaks only of the byline's last word, and says that every other period stays. So these still sort as "Okoro., Ben", though the credit alone sorts as "Okoro, Ben". I take rule 11 to be about words and parts.
+- Should a space before a closing brace go with the period, as in "Gabriel {García Márquez }."? Rule 14 lets only the period go, so it sorts as "García Márquez , Gabriel".
 
 ## What must always hold
 1. No word is lost or repeated: each but a separator lands in exactly one part, role or note. Several names may share a role, and nothing else.
@@ -15,10 +14,11 @@
 7. A list of short names of people, with commas between them and nothing said about commas, has as many names as were written, whichever suffixes are listed. README.md says what a short name is.
 8. A short name always has, among its readings, the person whose initials those capitals are.
 9. Adding a closing period, of either kind, to a text never changes how many names it has, which part a word gets, or which other readings there are. README.md says what a closing period is.
-10. A closing period is never dropped from its word, or moved.
+10. A closing period or a sentence's period is never moved, or dropped from a name's text, words or parts.
 11. A credit has the same names, parts and other readings as it has alone.
 12. Adding a round or square note after a name's word changes no other word's part or name, in any reading.
 13. Time grows in step with the text.
+14. A sorting form may leave out a sentence's period, but no other period, and nothing else changes with it. README.md says what a sentence's period is.
 
 ## Other rules
 - "Okoro, Ben" is doubtful, since a single-word name is valid. It's one person first, with two as another reading.
@@ -54,8 +54,13 @@
 - Repeated and stray commas, semicolons and separators are skipped. A byline that has nothing else has no names.
 - In braces, an organization's entry needs each of its own commas, and other commas don't matter.
 - The sorting form has single spaces between its words, even inside braces.
+- A sentence's period is left out in every reading, unless its word ends a matching title, particle, suffix or organization word that's listed with a final period, and isn't a given name in that reading. One such entry is enough, even if another has no period.
+- The two letters or digits before a sentence's period may be of any script. A letter is what a reader sees as one, so a Hangul syllable counts once however it's encoded.
 - An accent may be a character of its own anywhere. A hyphen in initials or dates may be U+2010 or U+2011, but one in a listed word has to be the entry's own.
 - Only brackets of the same kind are counted to find the matching one, so "(a < b)" is a note. It may be empty.
+- A leading role is never a short name's family name. So if "by" is one, "By KB" is the role "By" and the name "KB", and rules 7 and 8 don't apply to it.
+- A note never reaches back past a leading role. So "Ana Vega; illustrated by (Bob) Smith" has the name "(Bob) Smith", as that credit does alone.
+- A round or square note isn't the word that a leading role needs after it, so "By [Anonymous]" is the name "By" with a note. An address may be that word, so "By <ana@example>" has a role.
 - A note after a separator goes to the name before that, even across a role: "Ana Vega (ed.) et al. (MIT)".
 - Brackets that are ordinary text may have notes and roles inside them.
 - A role in brackets needs no word directly before it, so "Ana Vega, (ed.)" has one. It may have whitespace inside its brackets, and one period after them.
