@@ -197,6 +197,11 @@ test "a note never reaches back past a leading role, or makes one of a name" {
   expect read("By (x); Ana") == "By note=(x) | Ana"
 }
 
+test "a leading role is never a short name's family name" {
+  expect read("By KB") == "KB role=By"
+  expect not Parser(publisher).parse("By KB")[0].is_doubtful()
+}
+
 test "braces keep a name that spells a leading role" {
   expect read("Lee K, By M") == "Lee, K | M role=By"
   expect read(`Lee K, {By} M`) == "Lee, K | By, M"
