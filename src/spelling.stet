@@ -73,6 +73,19 @@ pub fn is_name_with_period(word: Str) -> Bool {
     and letters[1..].any(is_vowel)
 }
 
+// Whether the word ends in a period that directly follows two letters, two digits or a closing
+// brace. On a text's last word, that's a sentence's period.
+pub fn may_end_sentence(word: Str) -> Bool {
+  rest = before_period(word) else return false
+  if rest.ends_with(`}`) { return true }
+
+  [.., first, second] = unicode.graphemes(rest).filter_map(first_char) else return false
+  (unicode.is_letter(first) and unicode.is_letter(second))
+    or (unicode.is_digit(first) and unicode.is_digit(second))
+}
+
+fn first_char(text: Str) -> Char? { (try text.bytes.decode_char(0)).0 }
+
 // The rest of a word that ends in exactly one period.
 fn before_period(word: Str) -> Str? {
   rest = try word.strip_suffix(".")

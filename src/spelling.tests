@@ -23,6 +23,19 @@ test "a name with a period has one capital, and a vowel after it" {
   expect not is_name_with_period(each("Jr.", "Esq.", "Inż.", "Inz\u{307}.", "Ph.de.", `{Ma}.`))
 }
 
+test "a sentence may end with a period after two letters, two digits or a closing brace" {
+  expect may_end_sentence(each("Okoro.", "KB.", "Jr.", "J.-Ph.", "Жя.", "王伟.", "d'Or."))
+  expect may_end_sentence(each("1835-1910.", "10.", "\u{661}\u{669}.", `{A}.`, `{A.}.`, `{}.`))
+  expect not may_end_sentence(each("", ".", "Okoro", "Okoro..", "Okoro。", `{Chas.}`, `{A}..`))
+  expect not may_end_sentence(each("B.", "J.-P.", "Ph.D.", "8.", "K2.", "2K.", "(1947-).", `{A}b.`))
+}
+
+test "an accent is part of its letter there" {
+  expect may_end_sentence(each("José.", "Jose\u{301}.", "E\u{301}M.", "Le\u{323}\u{302}."))
+  expect not may_end_sentence(each("É.", "E\u{301}.", "J.-E\u{323}\u{302}.", "\u{301}E."))
+  expect not may_end_sentence(each("김.", unicode.nfd("김.")))
+}
+
 test "a word has lower case if any of its letters does" {
   expect has_lower_case(each("Ng", "dE", "McDONALD", "Жя", `{García}`))
   expect not has_lower_case(each("", "LEE", "J.-P.", "王", "1835"))
