@@ -19,6 +19,9 @@ pub data Listed {
 
   // It's on the list of separators, but is the initials of "Smith AND" and separates nothing.
   separator_as_initials: Bool = false,
+
+  // It ends a title, particle, suffix or organization word that's listed with a final period.
+  with_period: Bool = false,
 }
 
 // All that a decision may know of a token. `text` leaves out a closing period, as in "Lee KB.".
@@ -191,8 +194,10 @@ fn Vocabulary.with_lists(self, take terms: List<Term>) -> List<Term> {
         end = at + entry.keys.size
         for index in at..end { terms[index].listed.add(entry.kind) }
 
-        // The "und" of the particle "von und zu" separates nothing.
         if entry.kind != :separator {
+          if entry.has_period { terms[end - 1].listed.with_period = true }
+
+          // The "und" of the particle "von und zu" separates nothing.
           for index in at + 1..end - 1 { terms[index].listed.separator = false }
         }
       }

@@ -20,7 +20,21 @@ test "an entry of several words matches only as a whole, and not across a comma"
 test "a word can be on several lists" {
   vocabulary = Vocabulary(Conventions { titles: ["Sr."], suffixes: ["Sr."] })
   terms = vocabulary.look_up(tokenizer.tokenize("Sr."))
-  expect terms[0].listed == Listed { title: true, suffix: true }
+  expect terms[0].listed == Listed { title: true, suffix: true, with_period: true }
+}
+
+test "a word is listed with a period if it ends a matching entry that has one" {
+  vocabulary = Vocabulary(Conventions {
+    titles: ["Lieut. Col.", "Prof", "PROF.", "Rev.", "Rev"],
+    particles: ["St.", "de"],
+    suffixes: ["Jr.", "PhD"],
+    organization_words: ["Co., Ltd."],
+  })
+
+  text = "Lieut. Col. Col. Prof. Rev. st de. JR PhD. 1910. Co., Ltd. Co. Ltd. et al."
+  terms = vocabulary.look_up(tokenizer.tokenize(text))
+  expect terms.filter(term => term.listed.with_period).map(term => term.text).join(" ")
+    == "Col. Prof. Rev. st JR Ltd."
 }
 
 test "a single letter has to match in case" {
