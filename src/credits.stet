@@ -4,7 +4,9 @@ import ./asides { Aside, Passage, Survey }
 import ./brackets { Bracket }
 import ./conventions { Conventions }
 import ./roles { Reach }
-import ./source { Note, NotesByWord, Role, RolesByWord, SetAside, Source, is_role_of_each, lies_in }
+import ./source {
+  Note, NotesByWord, Role, RolesByWord, SentenceEnd, SetAside, Source, is_role_of_each, lies_in,
+}
 import ./tokens { Token, are_excerpts, excerpt }
 import ./vocabulary { Vocabulary, is_in_phrase }
 
@@ -32,7 +34,8 @@ pub fn Credits.of(
 
   if is_plain(tokens, vocabulary, conventions) {
     passage = Passage { terms: vocabulary.look_up(tokens), tokens }
-    return Credits { source: Source { text }, passages: [passage] }
+    sentence_end = SentenceEnd.of(tokens, passage.terms)
+    return Credits { source: Source { text, sentence_end }, passages: [passage] }
   }
 
   survey = Survey(text, tokens, vocabulary, conventions.reads_notes)
@@ -66,7 +69,17 @@ pub fn Credits.of(
   }
 
   spec all_notes = notes
-  credits = Credits { source: Source { text, roles, notes: filed(notes, passages) }, passages }
+  sentence_end = if passages.last() is some(last) {
+    SentenceEnd.of(tokens, last.terms)
+  } else {
+    none
+  }
+
+  credits = Credits {
+    source: Source { text, sentence_end, roles, notes: filed(notes, passages) },
+    passages,
+  }
+
   prove every token in tokens { credits.account_for(token) } by {
     kept_is_accounted_for(token, credits, all_notes)
   }

@@ -18,7 +18,8 @@ pub data Name {
   // In the order that they were written.
   words: List<Word>,
 
-  // As in "Vega, Ana de la, Jr.". It leaves out titles, braces, roles and notes.
+  // As in "Vega, Ana de la, Jr.". It leaves out titles, braces, roles, notes and the period that
+  // ends a sentence.
   sort_form: Text,
 
   // In the order that they were written. A role is shared and not copied, since any number of names
@@ -126,10 +127,11 @@ fn build(source: Source, tokens: [Token], parts: [Part], conventions: Convention
     .filter(note => not is_organization or note.start >= last.start)
 
   text = excerpt(source.text, tokens)
+  trimmed = part_to_trim(source, last, parts[parts.size - 1])
   form = if is_organization or notes.is_empty() {
-    sort_form(text, words, conventions)
+    sort_form(text, words, trimmed, conventions)
   } else {
-    sort_form(without_notes(source.text, tokens), words, conventions)
+    sort_form(without_notes(source.text, tokens), words, trimmed, conventions)
   }
 
   roles = source.roles.get(last.start) else []
@@ -152,24 +154,48 @@ fn without_notes(text: Str, tokens: [Token]) -> Text {
   found
 }
 
-fn sort_form(text: Str, words: [Word], conventions: Conventions) -> Text {
+// The part of a name's last word, if the sorting form leaves out that word's period. Initials that
+// spell an abbreviation, as in "Smith JR.", don't keep its period.
+fn part_to_trim(source: Source, last: Token, part: Part) -> Part? {
+  end = try source.sentence_end
+  if end.start == last.start and (part == :given or not end.is_listed_with_period) {
+    part
+  } else {
+    none
+  }
+}
+
+// `trimmed` is the part that loses its final period, if one does.
+fn sort_form(text: Str, words: [Word], trimmed: Part?, conventions: Conventions) -> Text {
   claim is_sort_form(result, text, words, conventions)
 
-  family = joined(words, :family)
-  if family.is_empty() { return tidied(text) }
-
-  given = joined(words, :given)
-  particles = joined(words, :particle)
-  fields = if conventions.sorts_under_particle {
-    ["{particles} {family}", given, joined(words, :suffix)]
-  } else {
-    [family, "{given} {particles}", joined(words, :suffix)]
+  if not words.any(word => word.part == :family) {
+    return if trimmed is none { tidied(text) } else { tidied(text).trim_suffix(".") }
   }
 
-  // These are the fields that is_sort_form says exist.
-  spec three = (fields[0], fields[1], fields[2])
-  prove three.2.bytes == words_of(words, :suffix)
-  fields.map(field => tidied(field)).filter(field => not field.is_empty()).join(", ")
+  family = piece(words, :family, trimmed)
+  given = piece(words, :given, trimmed)
+  particles = piece(words, :particle, trimmed)
+  name = if conventions.sorts_under_particle {
+    linked(linked(particles, " ", family), ", ", given)
+  } else {
+    linked(family, ", ", linked(given, " ", particles))
+  }
+
+  linked(name, ", ", piece(words, :suffix, trimmed)) else ""
+}
+
+// One part as the sorting form has it, or none if it has nothing to show. The period goes last, so
+// that no space or comma goes with it, even in "{Vega }.".
+fn piece(words: [Word], part: Part, trimmed: Part?) -> Text? {
+  text = tidied(joined(words, part))
+  if text.is_empty() { return none }
+  if trimmed == part { text.trim_suffix(".") } else { text }
+}
+
+fn linked(take before: Text?, mark: Str, take after: Text?) -> Text? {
+  first = take before else return after
+  if after is some(second) { first + mark + second } else { first }
 }
 
 fn joined(words: [Word], part: Part) -> Text {

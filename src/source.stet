@@ -1,6 +1,8 @@
 // The text that's being parsed, and what was set aside from the words of its names.
 
+import ./spelling
 import ./tokens { Token }
+import ./vocabulary { Term }
 
 // `text` is as it was written, with its brackets, and `start` is its byte offset.
 pub data Note { text: Text, start: Size }
@@ -16,8 +18,19 @@ pub data SetAside { note: Note, tokens: List<Token> }
 pub type NotesByWord = Map<Size, List<SetAside>>
 pub type RolesByWord = Map<Size, List<Frozen<Role>>>
 
+// The text's last word, if it ends in a sentence's period. `start` is the word's byte offset.
+pub data SentenceEnd { start: Size, is_listed_with_period: Bool }
+
+// `terms` are those of the last passage. They end with the text's last word if any name has it.
+pub fn SentenceEnd.of(tokens: [Token], terms: [Term]) -> SentenceEnd? {
+  last = try tokens.last()
+  if not spelling.may_end_sentence(last.text) { return none }
+  SentenceEnd { start: last.start, is_listed_with_period: (try terms.last()).listed.with_period }
+}
+
 pub data Source {
   text: Str,
+  sentence_end: SentenceEnd? = none,
 
   // The notes that go to whichever name has the word.
   notes: NotesByWord = Map(),

@@ -16,7 +16,7 @@ fn readings(text: Str) -> List<Text> { readings_of(Parser(medical).parse_name(te
 test "the last author's initials are given names, and keep their period" {
   names = Parser(medical).parse("Smith JA, Lee KB." + each("", "\n", "\r\n"))
   expect names.map(name => name.text) == ["Smith JA", "Lee KB."]
-  expect names[1].sort_form == "Lee, KB."
+  expect names[1].sort_form == "Lee, KB"
   expect names[1].other_readings.size == 1
   expect readings_of(names[1]) == ["given=KB. family=Lee", "family_name? given=Lee family=KB."]
 }
@@ -125,5 +125,5 @@ test "a very long text with closing periods is parsed" {
   parser = Parser(medical)
   expect parser.parse("Smith JR, Lee KB.; ".repeat(5_000)).size == 10_000
   expect parser.parse("Lee KB." + " ".repeat(200_000) + ";").map(name => name.sort_form)
-    == ["Lee, KB."]
+    == ["Lee, KB"]
 }

@@ -105,9 +105,11 @@ fn expect_faithful(byline: Str, name: Name) {
     expect note.start > if name.is_organization() { name.end() } else { name.start }
   }
 
-  // The sorting form has no word that the name hasn't.
+  // The sorting form has no word that the name hasn't. The byline's last may have lost its period.
+  is_last = byline[name.end()..].char_list().all(char => char.is_space() or char is ',' | ';')
   for (_, text) in placed_words(name.sort_form, 0) {
     expect name.words.any(word => word.text.trim_chars(ascii_set(`{}`)) == text)
+      or (is_last and last.text == "{text}.")
   }
 
   for other in name.other_readings {

@@ -58,7 +58,7 @@ test "a note that would belong to no name is ordinary text, which may have notes
   expect read("et al. (MIT) (UCL)") == "(MIT) note=(UCL)"
   expect read("and (Ana (x) Vega)") == "Vega), (Ana note=(x)"
   expect read("And (Bob) Smith") == "Smith, (Bob)"
-  expect read("et (x) al.") == "al., et (x)"
+  expect read("et (x) al.") == "al, et (x)"
 }
 
 test "a name that could be a separator's word keeps its note" {
@@ -114,7 +114,7 @@ test "each side of an address is read without the other, or the marks at its end
 
   conventions = Conventions { ..publisher, suffixes: ["JR"] }
   expect credited(Parser(conventions).parse("Smith JR, Lee KB. <a>, Ito JR, Tan CY.,"))
-    == "Smith, JR | Lee, KB. note=<a> | Ito, JR | Tan, CY."
+    == "Smith, JR | Lee, KB. note=<a> | Ito, JR | Tan, CY"
 }
 
 test "a text that has no address keeps the marks at its ends" {

@@ -2,7 +2,7 @@
 
 import unicode
 import personnames {
-  Commas, Conventions, Frequency, Name, NotOneName, Order, Parser, Part, UnpairedBrace,
+  Commas, Conventions, Frequency, Name, NotOneName, Order, Parser, Part, UnpairedBrace, Word,
 }
 import ./helpers { usual }
 
@@ -88,12 +88,43 @@ fn evened(text: Str) -> Text {
   out
 }
 
-fn expect_sort_forms(names: [Name], sorts_under_particle: Bool) {
+// Whether the word has the byline's sentence's period, and no right to keep it.
+fn loses_period(byline: Str, word: Word) -> Bool {
+  rest = byline[word.start + word.text.size..]
+  if not unicode
+      .trim_where(rest, char => char.is_space() or ",，、\u{60c};；\u{61b}".char_list().has(char))
+      .is_empty() {
+    return false
+  }
+
+  bare = word.text.strip_suffix(".") else return false
+  ending = unicode.graphemes(bare).map(each => each.char_list()[0]).reversed()
+  is_after_two =
+    ending.size >= 2 and (ending[..2].all(unicode.is_letter) or ending[..2].all(unicode.is_digit))
+
+  // Every parser here has the usual entries, and no other with a period.
+  entries = usual.titles + usual.particles + usual.suffixes + usual.organization_words
+  is_listed = entries.any(entry => unicode.name_key(entry) == unicode.name_key(word.text))
+  (is_after_two or bare.ends_with(`}`)) and (word.part == :given or not is_listed)
+}
+
+// It stands for a sentence's period until the sorting form has been put together.
+const stand_in = "<period>"
+
+fn expect_sort_forms(byline: Str, names: [Name], sorts_under_particle: Bool) {
   for name in names {
+    var marked = copy name
+    for edit word in marked.words {
+      if loses_period(byline, word) {
+        word.text = word.text.trim_suffix(".") + stand_in
+        marked.text = name.text.trim_suffix(".") + stand_in
+      }
+    }
+
     [_, given, particles, family, suffixes, _] =
-      expected_parts(name)[..] else panic("there are six parts")
+      expected_parts(marked)[..] else panic("there are six parts")
     fields: List<Text> = if family.is_empty() {
-      [name.text]
+      [marked.text]
     } else if sorts_under_particle {
       ["{particles} {family}", given, suffixes]
     } else {
@@ -101,8 +132,14 @@ fn expect_sort_forms(names: [Name], sorts_under_particle: Bool) {
     }
 
     expect name.sort_form
-      == fields.map(field => evened(field)).filter(field => field != "").join(", ")
-    for other in name.other_readings { expect_sort_forms(other.names, sorts_under_particle) }
+      == fields
+        .map(field => evened(field))
+        .filter(field => field != "")
+        .join(", ")
+        .replace(stand_in, "")
+    for other in name.other_readings {
+      expect_sort_forms(byline, other.names, sorts_under_particle)
+    }
   }
 }
 
@@ -137,7 +174,7 @@ fn expect_rules(parser: Parser, items: [(Joint, Sample)], sorts_under_particle: 
 
   names = parser.parse(byline)
   expect placed_words(names) == expected
-  expect_sort_forms(names, sorts_under_particle)
+  expect_sort_forms(byline, names, sorts_under_particle)
   for name in names {
     expect_faithful(byline, name)
     expect name.is_organization() or name.words.any(word => word.part == :family)
@@ -198,7 +235,7 @@ test "a byline is refused only for its braces" (style: Style, byline: Text) {
   if is_paired and depth == 0 {
     names = style.parser().parse(byline)
     for name in names { expect_faithful(byline, name) }
-    expect_sort_forms(names, style.sorts_under_particle)
+    expect_sort_forms(byline, names, style.sorts_under_particle)
   } else {
     expect style.parser().parse(byline) fails UnpairedBrace { .. }
   }
@@ -239,7 +276,7 @@ fn expect_read_alike(parser: Parser, closed: Str, open: Str, sorts_under_particl
   one = as_one_name(parser, closed)
   expect outline(one) == outline(as_one_name(parser, open))
   for name in names + one { expect_faithful(closed, name) }
-  expect_sort_forms(names + one, sorts_under_particle)
+  expect_sort_forms(closed, names + one, sorts_under_particle)
 }
 
 // What ends at a semicolon or the end of a byline. Its last two words are `word` and `capitals`.

@@ -167,7 +167,7 @@ test "capitals that spell a suffix may be the initials of a double family name" 
     "suffix? given=MA{period} family=Martinez Gonzalez",
   ]
 
-  expect name.other_readings[0].names[0].sort_form == "Martinez Gonzalez, MA{period}"
+  expect name.other_readings[0].names[0].sort_form == "Martinez Gonzalez, MA"
 }
 
 test "any other suffix after two words is only that" {
