@@ -1,7 +1,7 @@
 // The period that ends a byline, as in "Ana Vega and Ben Okoro.", which no sorting form has.
 
-import personnames { Conventions, Name, Parser }
-import ./helpers { described }
+import personnames { Commas, Conventions, Frequency, Name, Order, Parser, Part }
+import ./helpers { credited, described, publisher }
 
 const library = Conventions {
   titles: ["Dr."],
@@ -87,4 +87,135 @@ test "only the byline's last word loses a period" {
   expect forms("Okoro, Chas.; Vega, Ana.") == ["Okoro, Chas.", "Vega, Ana"]
   expect forms("Chas. Chas. Chas.") == ["Chas, Chas. Chas."]
   expect forms("Ben Okoro. et al.") == ["Okoro., Ben"]
+}
+
+test "whitespace, commas and semicolons after that word don't matter" {
+  text = "Ben Okoro." + each("\r\n", ",", " ;", ",;, ", "\u{a0}\u{ff0c}\u{61b}")
+  expect forms(text) == ["Okoro, Ben"]
+  expect Parser(library).parse_name(text).sort_form == "Okoro, Ben"
+}
+
+test "it's left out wherever its word stands in the form" {
+  under_particle = Conventions { ..library, sorts_under_particle: true }
+  expect forms("de la Vega, Jr., Ana.") == ["Vega, Ana de la, Jr."]
+  expect forms("Vega, Jr., Ana de la.") == ["Vega, Ana de la, Jr."]
+  expect forms("Vega, Jr., Ana de la.", under_particle) == ["de la Vega, Ana, Jr."]
+  expect forms("Okoro Ben.", Conventions { order: :family_first }) == ["Okoro, Ben"]
+}
+
+test "a title's period goes with the title, and takes no other's place" {
+  parser = Parser(Conventions { titles: ["Sir"] })
+  expect parser.parse_name("Newton, I., Sir.").sort_form == "Newton, I."
+
+  // A title sorts as itself in a reading that has no family name.
+  expect other_forms(parser.parse_name("Sir.")) == [["Sir"]]
+  expect other_forms(Parser(library).parse_name("Dr.")) == [["Dr."]]
+}
+
+test "a word keeps its period only where it ends a matching entry that has one" {
+  conventions = Conventions {
+    particles: ["St."],
+    suffixes: ["Esq", "Esq.", "Ret. Col."],
+    organization_words: ["Co., Ltd.", "Pty. Limited", "Inc"],
+  }
+
+  kept = each("Acme Co., Ltd.", "Okoro, Ben, Esq.", "Okoro, Ben, Ret. Col.", "St.")
+  expect forms(kept, conventions) == [kept]
+
+  lost = each("Acme Inc Ltd", "Acme Pty. Limited", "Acme Inc Pty", "Okoro, Col", "Acme Inc")
+  expect forms("{lost}.", conventions) == [lost]
+}
+
+test "a separator's entry keeps no period in an organization that's given as one name" {
+  expect Parser(library).parse_name("Acme Ltd. et al.").sort_form == "Acme Ltd. et al"
+}
+
+test "nothing but the period is left out, even after a space in braces" {
+  expect forms(`Gabriel {García Márquez }.`) == ["García Márquez , Gabriel"]
+  expect forms(`Ana {}.`) == [", Ana"]
+}
+
+test "a byline with roles and notes has one only if a name has its last word" {
+  parser = Parser(publisher)
+  expect credited(parser.parse("By Robert (Bob) Smith.")) == "Smith, Robert role=By note=(Bob)"
+  expect credited(parser.parse("Ana Vega. Illustrated by Ben Okoro."))
+    == "Vega., Ana | Okoro, Ben role=Illustrated by"
+  expect credited(parser.parse("Ben Okoro. (MIT).")) == "Okoro., Ben note=(MIT)."
+  expect credited(parser.parse("Ben Okoro., editor.")) == "Okoro., Ben role=editor."
+  expect forms("Ana <a> Acme (UK) Ltd.", publisher) == ["Ana", "Acme (UK) Ltd."]
+  expect forms("Acme Ltd. <a> Open (UK) University.", publisher)
+    == ["Acme Ltd.", "Open (UK) University"]
+}
+
+// A period after any of these is a sentence's, and no list has one with it.
+table Sample | text: Str {
+  plain      | "Vega"
+  accented   | "Jose\u{301}"
+  caseless   | "王伟"
+  capitals   | "OKORO"
+  particle   | "de"
+  suffix     | "PhD"
+  dates      | "1835-1910"
+  company    | "Organization"
+  braced     | `{St. John}`
+}
+
+table Link    | text: Str {
+  space       | " "
+  comma       | ", "
+  semicolon   | "; "
+  conjunction | " and "
+  initial     | " J. "
+  suffix      | ", Jr., "
+  note        | " (MIT). "
+  address     | " <a@b> "
+  ending      | ", editor; "
+  leading     | " illustrated by "
+}
+
+fn in_every_reading(names: [Name]) -> List<Name> {
+  names.flat_map(
+    name => [name] + name.other_readings.flat_map(other => in_every_reading(other.names))
+  )
+}
+
+fn placed_parts(name: Name) -> List<(Size, Part)> {
+  name.words.map(word => (word.start, word.part))
+}
+
+test "nobody is filed apart for ending a sentence" (
+  order: Order,
+  commas: Commas,
+  double_family_names: Frequency,
+  sorts_under_particle: Bool,
+  items: List<(Sample, Link)>,
+  last: Sample,
+) {
+  parser = Parser(Conventions {
+    ..publisher,
+    suffixes: library.suffixes,
+    organization_words: library.organization_words,
+    order,
+    commas,
+    double_family_names,
+    sorts_under_particle,
+  })
+
+  byline = items.map(((sample, link)) => "{sample.text}{link.text}").join("") + last.text
+  open =
+    Map.of(in_every_reading(parser.parse(byline)), name => (placed_parts(name), name.sort_form))
+
+  // The period may change which readings there are, since it makes a suffix look abbreviated.
+  for name in in_every_reading(parser.parse("{byline}.")) {
+    expect not name.sort_form.contains("{last.text.trim_chars(ascii_set(`{}`))}.")
+    if open.get(placed_parts(name)) is some(form) { expect name.sort_form == form }
+  }
+}
+
+// These would run out of time if the work grew faster than the text does.
+test "a very long text with a sentence's period is parsed" {
+  set_time_limit(120s)
+  word = each("Ab".repeat(100_000), "Ab" + "\u{301}".repeat(100_000))
+  expect forms("Ana {word}." + ", ".repeat(100_000)) == ["{word}, Ana"]
+  expect forms("Okoro, Ben.; ".repeat(5_000)).count(form => form == "Okoro, Ben.") == 4_999
 }
