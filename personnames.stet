@@ -75,7 +75,7 @@ pub fn Parser.parse(self, byline: Str) -> List<Name> fails UnpairedBrace {
     words = tokenize(byline)
     grouping.is_reading(
       result,
-      Source { text: byline },
+      Source.plain(byline, words, @vocabulary.look_up(words)),
       words,
       @vocabulary.look_up(words),
       @conventions,
@@ -100,7 +100,7 @@ pub fn Parser.parse(self, byline: Str) -> List<Name> fails UnpairedBrace {
     terms = @vocabulary.look_up(words)
     grouping.follow_plan(
       result,
-      Source { text: byline },
+      Source.plain(byline, words, terms),
       words,
       terms,
       @conventions,
@@ -154,8 +154,10 @@ pub fn Parser.parse_name(self, text: Str) -> Name fails UnpairedBrace | NotOneNa
   }
 
   claim if succeeds and is_plain(tokenize(text), @vocabulary, @conventions) {
-    name.is_made_of(result, Source { text }, tokenize(text), @conventions)
-      and labels.is_labeled(result, @vocabulary.look_up(tokenize(text)), @conventions)
+    words = tokenize(text)
+    terms = @vocabulary.look_up(words)
+    name.is_made_of(result, Source.plain(text, words, terms), words, @conventions)
+      and labels.is_labeled(result, terms, @conventions)
   }
 
   credits = Credits.of(text, tokenize(text), @vocabulary, @conventions)

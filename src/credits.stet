@@ -7,6 +7,7 @@ import ./roles { Reach }
 import ./source {
   Note, NotesByWord, Role, RolesByWord, SentenceEnd, SetAside, Source, is_role_of_each, lies_in,
 }
+import ./spelling
 import ./tokens { Token, are_excerpts, excerpt }
 import ./vocabulary { Vocabulary, is_in_phrase }
 
@@ -25,8 +26,14 @@ pub fn Credits.of(
   claim result.source.text == text
   claim are_passages(result.passages, text, vocabulary.conventions)
   claim every token in tokens { result.account_for(token) }
+
+  // No word but the text's last can lose its period.
+  claim if result.source.sentence_end is some(end) {
+    tokens.last() is some(last) and end.start == last.start and spelling.may_end_sentence(last.text)
+  }
+
   claim if is_plain(tokens, vocabulary, conventions) {
-    identical(result.source, Source { text })
+    identical(result.source, Source.plain(text, tokens, vocabulary.look_up(tokens)))
       and result.passages is [only]
       and only.tokens == tokens
       and only.terms == vocabulary.look_up(tokens)
@@ -34,8 +41,7 @@ pub fn Credits.of(
 
   if is_plain(tokens, vocabulary, conventions) {
     passage = Passage { terms: vocabulary.look_up(tokens), tokens }
-    sentence_end = SentenceEnd.of(tokens, passage.terms)
-    return Credits { source: Source { text, sentence_end }, passages: [passage] }
+    return Credits { source: Source.plain(text, tokens, passage.terms), passages: [passage] }
   }
 
   survey = Survey(text, tokens, vocabulary, conventions.reads_notes)

@@ -167,7 +167,7 @@ fn part_to_trim(source: Source, last: Token, part: Part) -> Part? {
 
 // `trimmed` is the part that loses its final period, if one does.
 fn sort_form(text: Str, words: [Word], trimmed: Part?, conventions: Conventions) -> Text {
-  claim is_sort_form(result, text, words, conventions)
+  claim is_sort_form(result, text, words, trimmed, conventions)
 
   if not words.any(word => word.part == :family) {
     return if trimmed is none { tidied(text) } else { tidied(text).trim_suffix(".") }
@@ -182,7 +182,27 @@ fn sort_form(text: Str, words: [Word], trimmed: Part?, conventions: Conventions)
     linked(family, ", ", linked(given, " ", particles))
   }
 
-  linked(name, ", ", piece(words, :suffix, trimmed)) else ""
+  form = linked(name, ", ", piece(words, :suffix, trimmed)) else ""
+
+  // These are the texts that is_sort_form says exist.
+  spec texts = (
+    joined(words, :family),
+    joined(words, :given),
+    joined(words, :particle),
+    joined(words, :suffix),
+  )
+  prove form.bytes == trimmed_form(
+    tidied(texts.0),
+    tidied(texts.1),
+    tidied(texts.2),
+    tidied(texts.3),
+    trimmed,
+    conventions.sorts_under_particle,
+  ) by {
+    cases trimmed
+  }
+
+  form
 }
 
 // One part as the sorting form has it, or none if it has nothing to show. The period goes last, so
@@ -261,18 +281,33 @@ spec fn is_built_from(
 ) -> Bool {
   has_words(name, source, tokens)
     and has_asides(name, source, tokens)
-    and has_sort_form(name, conventions)
+    and has_sort_form(name, source, tokens, conventions)
     and every word in name.words {
       (word.part == :organization) == (name.words[0].part == :organization)
     }
 }
 
-spec fn has_sort_form(name: Name, conventions: Conventions) -> Bool {
+// It loses a period only if it ends with the word that ends the sentence, and then always, unless
+// that word is listed with a period and is no given name.
+spec fn has_sort_form(
+  name: Name,
+  source: Source,
+  tokens: [Token],
+  conventions: Conventions,
+) -> Bool {
   opaque
+  last = tokens.last() else return false
+  part = name.words.last()?.part
+  is_trimmed = source.sentence_end is some(end)
+    and end.start == last.start
+    and not (end.is_listed_with_period and part != :given)
+  trimmed: Part? = if is_trimmed { part } else { none }
   if name.notes.is_empty() or name.words.first()?.part == :organization {
-    is_sort_form(name.sort_form, name.text, name.words, conventions)
+    is_sort_form(name.sort_form, name.text, name.words, trimmed, conventions)
   } else {
-    any bare: Text { is_sort_form(name.sort_form, bare, name.words, conventions) }
+    any bare: Text {
+      is_sort_form(name.sort_form, bare, name.words, trimmed, conventions)
+    }
   }
 }
 
@@ -345,26 +380,77 @@ pub spec fn words_of(words: [Word], part: Part) -> [u8] {
 }
 
 // Whether `form` is "Family, Given particles, Suffixes" or "particles Family, Given, Suffixes", as
-// the conventions ask. With no family name, it's the name's whole text.
-spec fn is_sort_form(form: Str, text: Str, words: [Word], conventions: Conventions) -> Bool {
+// the conventions ask, less just the period that ends the part `trimmed`. With no family name, it's
+// the name's whole text, less the period that ends that.
+spec fn is_sort_form(
+  form: Str,
+  text: Str,
+  words: [Word],
+  trimmed: Part?,
+  conventions: Conventions,
+) -> Bool {
   opaque
-  family = words_of(words, :family)
-  given = words_of(words, :given)
-  particles = words_of(words, :particle)
-  if family.is_empty() { return form == tidied(text) }
+  if (every word in words { word.part != :family }) {
+    whole = tidied(text).bytes
+    return form.bytes
+      == if trimmed is not none and whole.last() == '.' { whole[..whole.size - 1] } else { whole }
+  }
 
-  first = if conventions.sorts_under_particle { particles + " " + family } else { family }
-  second = if conventions.sorts_under_particle { given } else { given + " " + particles }
-  any fields: (Text, Text, Text) {
-    fields.0.bytes == first
-      and fields.1.bytes == second
-      and fields.2.bytes == words_of(words, :suffix)
-      and form.bytes == with_comma(with_comma(tidied(fields.0), tidied(fields.1)), tidied(fields.2))
+  any texts: (Text, Text, Text, Text) {
+    texts.0.bytes == words_of(words, :family)
+      and texts.1.bytes == words_of(words, :given)
+      and texts.2.bytes == words_of(words, :particle)
+      and texts.3.bytes == words_of(words, :suffix)
+      and form.bytes == trimmed_form(
+        tidied(texts.0),
+        tidied(texts.1),
+        tidied(texts.2),
+        tidied(texts.3),
+        trimmed,
+        conventions.sorts_under_particle,
+      )
   }
 }
 
-spec fn with_comma(before: [u8], after: [u8]) -> [u8] {
-  if before.is_empty() or after.is_empty() { before + after } else { before + ", " + after }
+spec fn trimmed_form(
+  family: [u8],
+  given: [u8],
+  particles: [u8],
+  suffixes: [u8],
+  trimmed: Part?,
+  is_under_particle: Bool,
+) -> [u8] {
+  whole = laid_out(family, given, particles, suffixes, is_under_particle)
+
+  // That part, and as much of the form as ends with it.
+  (own, head) = match (trimmed, is_under_particle) {
+    (some(:family), false) => (family, family)
+    (some(:given), false) => (given, laid_out(family, given, [], [], false))
+    (some(:particle), false) => (particles, laid_out(family, given, particles, [], false))
+    (some(:particle), true) => (particles, particles)
+    (some(:family), true) => (family, laid_out(family, [], particles, [], true))
+    (some(:given), true) => (given, laid_out(family, given, particles, [], true))
+    (some(:suffix), _) => (suffixes, whole)
+    else => return whole
+  }
+
+  if own.last() == '.' { whole[..head.size - 1] + whole[head.size..] } else { whole }
+}
+
+spec fn laid_out(
+  family: [u8],
+  given: [u8],
+  particles: [u8],
+  suffixes: [u8],
+  is_under_particle: Bool,
+) -> [u8] {
+  first = if is_under_particle { with_mark(particles, " ", family) } else { family }
+  second = if is_under_particle { given } else { with_mark(given, " ", particles) }
+  with_mark(with_mark(first, ", ", second), ", ", suffixes)
+}
+
+spec fn with_mark(before: [u8], mark: [u8], after: [u8]) -> [u8] {
+  if before.is_empty() or after.is_empty() { before + after } else { before + mark + after }
 }
 
 proof fn words_are_joined(words: [Word], part: Part) {

@@ -39,6 +39,13 @@ pub data Source {
   roles: RolesByWord = Map(),
 }
 
+// For a text that's all one passage.
+pub fn Source.plain(text: Str, tokens: [Token], terms: [Term]) -> Source {
+  from text
+
+  Source { text, sentence_end: SentenceEnd.of(tokens, terms) }
+}
+
 // The notes that are filed under any of the words, in order.
 pub fn Source.notes_of(self, words: [Token]) -> List<SetAside> {
   claim result == @filed_under(words)
