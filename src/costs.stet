@@ -59,6 +59,7 @@ fn costs_of(terms: [Term], spans: [Span], conventions: Conventions) -> Costs {
   facts = Facts { terms, segments: spans, conventions, has_semicolons }
   var costs: Costs = List.filled(spans.size, [none; max_segments])
   for start in 0..spans.size {
+    // Only a run that can be a name is ever given a cost.
     invariant every run: Span {
       if is_allowed(costs, run) { is_name(terms, spans, run, conventions) }
     }
@@ -85,6 +86,7 @@ fn Facts.cost(self, run: Span) -> Cost? {
     cost == unlikely_cost
   }
 
+  // The segments are in order, so the run's terms are a slice.
   proof segments.spans_rise(@terms, @segments, run.end - 1)
   terms = @terms[@segments[run.start].start..@segments[run.end - 1].end]
   is_organization = terms.any(term => term.listed.organization_word)
