@@ -46,7 +46,7 @@ demo/main.stet is a longer example, which reads bylines from standard input:
 | `text`, `start`, `end()` | Its original text, and its byte offsets in the byline |
 | `words` | Each word's `text`, `start` and `part` |
 | `part(p)` | The text of `:title`, `:given`, `:particle`, `:family`, `:suffix` or `:organization` |
-| `sort_form` | "Family, Given particles, Suffixes", without titles, braces, roles or notes. It keeps case and accents, so fold or collate it to compare |
+| `sort_form` | "Family, Given particles, Suffixes", without titles, braces, roles, notes or a [sentence's period](#a-sentences-period). It keeps case and accents, so fold or collate it to compare |
 | `roles` | In order, each role's `text` and `start`, and the `entry` that it matched. Names share them, so each is a `Frozen<Role>`, whose fields you read as usual |
 | `notes` | In order, each note's `text` and `start` |
 | `other_readings` | Each has a `doubt`, which says what's in question, and the `names` that it reads |
@@ -118,13 +118,30 @@ A word such as "Ma." in "Ben Okoro and Jack Ma." also has one, whatever comes be
 
 Only entries of one word count there. So list an abbreviation with its period ("Prof."), or it may be taken for a name. The capital is never the vowel, so the periods of "Esq." and "Al." count. A vowel is any letter, y included, that isn't an English consonant with or without an accent.
 
-With either kind, the text is read just as it is without that period, by `parse` and `parse_name` and under any conventions: the same names, the same parts, and the same other readings in the same order. So "Lee KB." is a short name. The period stays in its word, and so in the name's text, its part and its sorting form ("Lee, KB.").
+With either kind, the text is read just as it is without that period, by `parse` and `parse_name` and under any conventions: the same names, the same parts, and the same other readings in the same order. So "Lee KB." is a short name. The period stays in its word, and so in the name's text and its part. The sorting form has it too, unless it's left out as a [sentence's period](#a-sentences-period).
 
 In a text with roles or notes, each credit is such a text, without its notes. So "Lee KB. (MIT)" and "Lee KB., editor" have a closing period.
 
 Every other period counts as it's written. That includes one on such capitals after a comma ("Acme Tools, INC.") or a separator ("Smith & CO."), one before a comma ("Okoro JR., Ben A", "Jack Ma., Ana Vega") or before another word ("Lee KB. et al."), and one after any other word ("Ben Okoro.", "Tan C.").
 
 **Organizations.** A name with an organization word is kept whole. If it has a title, a suffix or an initial with a period, or is a short name, it may also be a person, even where that is the organization word ("Smith, S.A."). It takes in a lone word across a comma or a separator ("Food and Agriculture Organization"), and may take in a longer neighbor, up to three such pieces in all. Put a longer one in braces. It doesn't take in a neighbor that's in braces, or has a title, a suffix or an initial with a period, unless a lone organization word ends the name ("J. P. Morgan, Corp"). But where they could be one inverted person, as in "Church, George M.", that name is another reading. Several words in braces are an organization if one of them is listed.
+
+## A sentence's period
+A byline, or a text that's given as one name, ends in a *sentence's period* if its last word ends in a period that directly follows two letters, two digits or a closing brace. An accent is part of its letter. Whitespace, commas and semicolons after that word don't matter.
+
+The name that has this word sorts without that period, in every reading. Its text, words and parts keep it. There's one exception: the period stays if the word ends a matching title, particle, suffix or organization word that's listed with a final period, unless the word is a given name in that reading.
+
+| Text | Sorts as | |
+|-|-|-|
+| Ben Okoro. | Okoro, Ben | |
+| de la Vega, Ana. | Vega, Ana de la | The word may stand anywhere in the form |
+| Okoro, B. C. | Okoro, B. C. | The period follows only one letter |
+| Okoro, Ben, Jr. | Okoro, Ben, Jr. | If "Jr." is listed, and not just "Jr" |
+| Smith JR. | Smith, JR | Its reading with a suffix sorts as "Smith, JR." |
+
+**Limits**
+- An unlisted abbreviation can't be told from a name that ends a sentence, so "Okoro, Chas." sorts as "Okoro, Chas". Braces keep the period, as in `Okoro, {Chas.}`.
+- Every other period stays in the sorting form. That includes one before a semicolon and another name, or before a separator, a role or a note. So "Ben Okoro. (MIT)" sorts as "Okoro., Ben".
 
 ## Roles and notes
 ```stet
@@ -188,6 +205,7 @@ The claims are on `parse` and `parse_name` in personnames.stet, and in proved.st
 - Each name's `text` is byte for byte what the input has at its offset, and so is each word that it has from its passage, with any closing period.
 - `part(p)` is each word that has that part, once and in order, with spaces between them. An organization's is its whole text, and it has no other part.
 - `sort_form` has the family name, given names, particles and suffixes, each once and in the order that the conventions ask for. With no family name, it's the name's text, unless it's a person with notes. That case is only tested, and so is dropping braces and extra whitespace.
+- Those aside, a sorting form lacks one period of its parts at most, and only in a name that ends with the text's last word. It's the period that ends that word's part, or the whole form if there's no family name. Telling whether it's a sentence's period, and whether its word is listed with one, is only tested.
 - A single word is one name, for `parse` and `parse_name`, unless it's a listed separator. It's a family name or an organization first.
 
 **Proved for every plain text**
