@@ -108,10 +108,10 @@ fn loses_period(byline: Str, word: Word) -> Bool {
   (is_after_two or bare.ends_with(`}`)) and (word.part == :given or not is_listed)
 }
 
-// It stands for a sentence's period until the sorting form has been put together.
-const stand_in = "<period>"
-
 fn expect_sort_forms(byline: Str, names: [Name], sorts_under_particle: Bool) {
+  // This stands for a sentence's period until the form is put together. It's too long for the
+  // byline to have.
+  stand_in = "<{"x".repeat(byline.size)}>"
   for name in names {
     var marked = copy name
     for edit word in marked.words {
