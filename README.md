@@ -194,33 +194,35 @@ Each name, in every reading, has its own roles and notes, as they were written a
 - A role in brackets or an address always ends a name, even in "Jane (ed.) Smith" and `Acme <info@example> Ltd.`.
 
 ## What's proved, and what's tested
-The claims are on `parse` and `parse_name` in personnames.stet, and in proved.stet. A *passage* is what's read as a byline of its own: the words of a credit, or of one side of an address. A text is *plain* if it's a single word, or if no word of it starts with a bracket or could be a role's first word. With no roles listed and notes off, every text is plain.
+The claims are on `parse` and `parse_name` in personnames.stet, and in proved.stet. Roles and addresses cut a text into *passages*, and each is read as a byline of its own, without its notes. A text is *plain* if it's a single word, or if no word of it starts with a bracket or could be a role's first word. With no roles listed and notes off, every text is plain.
 
 **Proved for every text and every set of conventions**
 - No call panics, and `parse` and `parse_name` always end. Running out of memory isn't covered.
 - `parse` fails exactly when the braces don't pair up, and `parse_name` gives `UnpairedBrace` exactly then too.
 - Words end at the whitespace, commas and semicolons that are outside braces, and nowhere else. Nothing else lies between words.
-- No word is lost from the first reading. Each is a word of a name, or lies in a role or a note that a name has, and comes back byte for byte. Only a word of a phrase in `separators` can be left out, and `parse_name` leaves out none.
+- No word is lost from the first reading. Each comes back byte for byte as a word of a name, or starts inside one of a name's roles or notes. Only a word of a phrase in `separators` can be left out, and `parse_name` leaves out none.
 - Each word of a passage is in exactly one of its names, and has one part, unless it's a separator. That still holds if you take any one of a name's other readings.
-- Each name's `text` is byte for byte what the input has at its offset, and so is each word that it has from its passage, with any closing period.
+- Each name's `text` is byte for byte what the input has at its offset, and so is each word that it has from its passage. Neither loses a period.
 - `part(p)` is each word that has that part, once and in order, with spaces between them. An organization's is its whole text, and it has no other part.
-- `sort_form` has the family name, given names, particles and suffixes, each once and in the order that the conventions ask for. With no family name, it's the name's text, unless it's a person with notes. That case is only tested, and so is dropping braces and extra whitespace.
-- Those aside, a sorting form lacks one period of its parts at most, and only in a name that ends with the text's last word. It's the period that ends that word's part, or the whole form if there's no family name. Telling whether it's a sentence's period, and whether its word is listed with one, is only tested.
+- `sort_form` has the family name, given names, particles and suffixes, each once and in the order that the conventions ask for. A name with no family name, such as an organization, sorts as its text.
+- A sorting form drops one period at most from those words, and only the one that ends the text's last word.
 - A single word is one name, for `parse` and `parse_name`, unless it's a listed separator. It's a family name or an organization first.
 
 **Proved for every plain text**
 - The whole text is one passage. So each word but a separator is in exactly one name, in its original order, in any reading.
 - A list of short names with commas between them has as many names as were written, unless `commas` is `:within_names`. Each is just the words between its commas, and has the person whose initials those capitals are among its readings, and so does a short name that's given to `parse_name`.
-- The parser decides by each word as it's written, less a closing period of either kind and nothing else. So two texts whose words differ only in closing periods have as many names, with the same labelings in the same order.
+- Closing periods change neither how many names a text has, nor the ways to label each name's words, nor the order of those ways. A closing period is the only thing that's taken off a word before it's looked up and labeled.
 
 **Where the proofs stop**
-- They don't say that a word has the right part, except in a single word or a short name.
-- They take as given which words are on the lists, how an entry is cut into words, whether a list has a word with a period, and what counts as lower case, capitals, initials, a vowel or an abbreviation. All that is tested by examples. That includes finding each separator, keeping a name or initials that spell one ("Metin And", "Smith AND", "et Al Gore"), and what matches a listed separator in another case, which Unicode's rules decide.
+- They don't say that a word has the right part, except in a single word or a short name. Nor do they say that `parse_name` is right when it refuses a text as `NotOneName`.
+- They take as given which words match the lists, with or without a period, and what counts as lower case, capitals, initials, an abbreviation or a word that may have a closing period. All that is tested by examples. So a name or initials that spell a separator ("Metin And", "Smith AND", "et Al Gore") are only tested to be kept.
+- Three things about the sorting form are only tested: that dropping braces and extra whitespace changes nothing else, whether the last word's period should go, and the form of a person who has notes and no family name.
 - A name that's short in two ways is only proved to have the reading with the earlier capitals. See NOTES.md.
-- The proof about closing periods compares two texts' words and the marks around them. It leaves out the other groupings, and each reading's `doubt`. Those are tested by reading generated bylines with and without the periods, and the code that finds groupings isn't given the periods.
+- The proof about closing periods leaves out the other groupings, and each reading's `doubt`. Those are tested by reading generated bylines with and without the periods.
 
 **Only tested**
-- Which words are roles and notes, where credits begin and end, and which names get each role and note. So is that no word is both in a role or a note and somewhere else, and that the other readings keep them. tests/credits.tests checks those on generated bylines. It also checks that each credit is read as it is alone, and that an added note or closing period changes no reading.
-- That every allowed reading is returned, and no other. Two separate models say what's allowed. tests/labelings.tests has one for the parts of a name of up to seven words, in either order and with each choice of `double_family_names`. tests/groupings.tests has one for where names begin and end, with organizations, listed words and each choice of `commas`. Both use one set of lists, and both restate the rules above. So tests/authors.tests also writes bylines out from known authors whose names resemble listed words, and looks for each author among the readings. The limits above, and the rules in NOTES.md, say where a plausible reading isn't returned.
+- Which words are roles and notes, where credits begin and end, and which names get each role and note. Also that each credit is read as it is alone, and that an added note or closing period changes no reading.
+- In a text that isn't plain: that the names keep their order, that no word is repeated among passages, roles and notes, that the last word of a role or a note comes back whole, and that the other readings keep the roles and notes. tests/credits.tests checks this item and the one above on generated bylines.
+- That every allowed reading is returned, and no other. Two separate models say what's allowed. tests/labelings.tests has one for the parts of a name of up to seven words, in either order and with each choice of `double_family_names`. tests/groupings.tests has one for where names begin and end, with organizations, listed words and each choice of `commas`. Both use one set of lists, and both restate the rules above. So tests/authors.tests also writes bylines out from known authors whose names resemble listed words, and looks for each author among the readings. The limits above, and the rules in NOTES.md, say where a plausible reading isn't returned, and REVIEWS.md has the cases that a review found.
 - Which reading comes first, beyond what's above, each reading's `doubt`, and `replaces`. These are tested by examples and on generated bylines.
 - That time grows in step with the text, on a few very long ones. Memory was only measured by hand.
