@@ -51,3 +51,59 @@ Each of these follows from a rule or a limit in README.md or NOTES.md, but could
 - If "Sen." is a title, "Amartya Sen." sorts as "Sen., Amartya", though the word is his family name. The ticket's exception spares only given names.
 - "Ahmad Sa'd." and "Smith, John, 1950-." keep the period, since it doesn't follow two letters or digits.
 - A mail header's quotation marks stay, so `"Vega, Ana" <ana@example>` sorts under the mark.
+
+## 2027-01-07, second review, at 0b0eae9
+The code hasn't changed since the first review, so its bugs are still open, and aren't repeated here. I added the package to another project, which isn't committed, and tried:
+- About 300 texts by hand: organizations, braces, other scripts, invisible characters, and the conventions that aren't the defaults.
+- About 400,000 names and 90,000 bylines written out from known parts, in each order and with each choice of `commas`.
+- 120,000 random texts under 150 sets of conventions, changing one thing at a time. No answer depended on a list's order, repeated or empty entries, how accents are encoded, the kind of space or comma, or roles that don't match. Taking another reading by `replaces` never made names overlap or lost a role.
+- Long texts with a word that's on two lists, with overlapping brackets, and with piled-up accents. Nothing panicked.
+
+### Bugs, worst first
+Conventions are the defaults, except where they're given.
+
+**1. An organization in braces becomes a person if a sentence's period follows it.** List the organization words Organization and Group.
+
+| Input | The right answer, which it gives without the period | What it did |
+|-|-|-|
+| `{World Health Organization}.` | An organization | A person's family name, and it isn't marked. So does `parse_name` |
+| `Ana Vega, {World Health Organization}.` | A person and an organization | One person, with the family name "Ana Vega". The other reading is two people |
+| `ABC Group and {Barnes and Noble}.` | Two names, with no other reading | One organization first |
+
+README.md says that several words in braces are an organization if one of them is listed, and that an organization doesn't take in a neighbor that's in braces. It tells callers to put long organizations in braces, and expects a sentence's period after a closing brace.
+
+**2. A company that starts with initials is cut in two if it ends in two organization words.** List Company, Sons, Inc. and LLC. "W. W. Norton & Company, Inc." should be one organization in some reading. README.md says that an organization takes in a neighbor with initials if "a lone organization word ends the name", and "W. W. Norton & Company" and "W. W. Norton, Inc." are each one. But `parse` gave the person "W. W. Norton" and the organization "Company, Inc.", with neither marked and "&" in no name. It does so with each choice of `commas`, and for "J. Wiley & Sons, Inc.". "W. W. Norton & Company, LLC" is marked, but no reading has it whole.
+
+**3. An inverted name has no right reading if its given name spells a particle, and particles follow it.** List the particles ben, van, der and de. A reading of "Berg, Ben van der" should have the given name "Ben" and the particles "van der", as one of "Ben van der Berg" and of "van der Berg, Ben" does. README.md says that a particle in lower case at the end of the given names is a particle, and that one with a capital may be a name. But all three words are particles first, and all three are given names in the other reading. With `sorts_under_particle`, those sort as "Ben van der Berg" and "Berg, Ben van der", and never as "van der Berg, Ben". "Vries, Ben de" goes the same way, and so does "Berg Ben van der" with `:family_first`.
+
+**4. Turkish words in capitals don't match the lists.** README.md says that lists match "whatever the case", and gives no limit for i and İ, or ı and I.
+
+| Listed | Input | The right answer | What it did |
+|-|-|-|-|
+| The organization word Üniversitesi | ANKARA ÜNİVERSİTESİ | An organization | A person who sorts as "ÜNİVERSİTESİ, ANKARA", and isn't marked |
+| The organization word Vakfı | TEMA VAKFI | An organization | A person who sorts as "VAKFI, TEMA", and isn't marked |
+| The separator ile | ALİ KAYA İLE CAN DEMİR | Two people | One person in every reading |
+
+**5. Time grows with the square of the text, if a word is both a separator and a leading role.** It takes a hostile text. List the separators "and" and "with", and the leading role "with". Parse "Ana Vega" followed by ", with and" many times. By rule 13, twice the text should take twice as long. But 80 KB took 4.5 s, 160 KB took 18 s, and 320 KB took 74 s. Without the role, 320 KB took under 0.01 s.
+
+**6. With `:between_names`, a listed suffix can still invert a name.** Few users would meet this. List the suffixes V and Junior. README.md says that only initials with periods invert a name there, and "Okoro, B" isn't inverted. So "Okoro, V" and "Okoro, Junior" should have a suffix. But each is inverted first, with that word as its given name. The suffix is the other reading.
+
+### For the owner to decide
+As above, each follows from a rule or a limit, but could hurt a user. The lists have the words that each case needs. Unless a line says so, no reading is the right one.
+
+**An author is lost**
+- If UNESCO is an organization word, a sentence's period makes it count as abbreviated. So "Ana Vega and UNESCO." is one organization, and isn't marked, and "Smith JA, Lee KB, UNESCO." has no Lee. Without the period, the right reading is among the others.
+- If MA is a suffix, "LEE, Kim, MA, Yun" has no Yun MA.
+
+**An author is invented**
+- With `:between_names`, "Okoro, B. C. Jr." is Okoro and a person who sorts as "C., B., Jr.", and neither is marked. "Okoro, B. C., Jr." is read rightly.
+- The catalog headings "Smith, John, b. 1950" and "Smith, John, ca. 1400-1450" each have a second person, called "b." or "ca.".
+- Credits lose the semicolons between them, so `García Márquez, Gabriel José <g@x>; Vargas Llosa, Jorge Mario <m@x>` is four people first. The right reading is among the others, and comes first without the addresses.
+
+**A name has the wrong parts**
+- If Senior is a suffix, "Nassau W. Senior" has the family name "Nassau", and isn't marked.
+- "Malcolm X." and "Gogh V. van" sort as "Malcolm, X." and "van, Gogh V.", and aren't marked.
+- An unlisted degree inverts a name, so "Ana Vega, R.N." has the family name "Ana Vega", and isn't marked.
+- A byte-order mark or a direction mark is part of its word, and hides it from the lists. So "Dr." is a given name at the start of a file that has the first.
+- BibTeX's tie doesn't end a word, so "Leslie~Lamport" is a family name.
+- Greek drops its accents in capitals, so the organization word Πανεπιστήμιο doesn't match "ΠΑΝΕΠΙΣΤΗΜΙΟ ΚΡΗΤΗΣ".
