@@ -1,7 +1,7 @@
 // The period that ends a citation's authors, as in "Smith JA, Lee KB.".
 
 import personnames { Conventions, Parser }
-import ./helpers { catalog, described, readings_of }
+import ./helpers { catalog, credited, described, importer, readings_of }
 
 const medical = Conventions {
   titles: ["Dr."],
@@ -117,6 +117,28 @@ test "a title's period is its own if a list has it, or if the title has no vowel
 test "such a name's period counts before a comma or a word" {
   names = Parser(catalog).parse("Jack Ma." + each(",", ", Ana Vega", " and Ana Vega", " et al."))
   expect names[0].part(:suffix) == "Ma."
+}
+
+test "an organization in braces may have a closing period" {
+  parser = Parser(importer)
+  text = `{World Health Organization}.`
+  name = parser.parse_name(text)
+  expect parser.parse(text) == [name] and readings_of(name) == ["organization={text}"]
+  expect name.text == text and name.sort_form == "World Health Organization"
+
+  (person, organization) = ("given=Ana family=Vega", described(name))
+  expect parser.parse("Ana Vega, {text}").map(described) == [person, organization]
+  expect parser.parse("{text}; Ana Vega").map(described) == [organization, person]
+
+  noted = parser.parse("{text} (2020).")
+  expect noted.map(described) == [organization]
+  expect noted[0].notes.map(note => note.text) == ["(2020)."]
+}
+
+test "a closing period doesn't let an organization take in text in braces" {
+  names = Parser(importer).parse(`ABC Group and {Barnes and Noble}.`)
+  expect credited(names) == "ABC Group | Barnes and Noble"
+  expect not names.any(name => name.is_doubtful())
 }
 
 // These would run out of time if the work grew faster than the text does.

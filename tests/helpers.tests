@@ -54,3 +54,14 @@ pub fn credited(names: [Name]) -> Text {
     })
     .join(" | ")
 }
+
+// An importer's lists, with a title and suffixes that are also given names.
+pub const importer = Conventions {
+  titles: ["Dr.", "Dean"],
+  particles: ["le", "van", "der"],
+  suffixes: ["Jr.", "J.D.", "MD", "PhD", "V"],
+  organization_words: ["Organization", "Group", "Company", "Sons", "Inc.", "LLC"],
+  leading_roles: ["written by", "illustrated by"],
+  single_roles: ["editor"],
+  reads_notes: true,
+}
