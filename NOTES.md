@@ -13,7 +13,7 @@
 6. A byline is refused only if its braces don't pair up.
 7. A list of short names of people, with commas between them and nothing said about commas, has as many names as were written, whichever suffixes are listed. README.md says what a short name is.
 8. A short name always has, among its readings, the person whose initials those capitals are.
-9. Adding a closing period, of either kind, to a text never changes how many names it has, which part a word gets, or which other readings there are. README.md says what a closing period is.
+9. Adding a closing period, of any kind, to a text never changes how many names it has, which part a word gets, or which other readings there are. README.md says what a closing period is.
 10. A closing period or a sentence's period is never moved, or dropped from a name's text, words or parts.
 11. A credit has the same names, parts and other readings as it has alone.
 12. Adding a round or square note after a name's word changes no other word's part or name, in any reading.

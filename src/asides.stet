@@ -139,7 +139,8 @@ fn role(entry: Entry, end: Size) -> Aside {
 pub fn Survey.word(self, at: Size) -> Token {
   require at < @tokens.size
 
-  Token { ..@tokens[at], is_closing: @tokens[@after_notes[at + 1] - 1].is_closing }
+  end = @tokens[@after_notes[at + 1] - 1]
+  Token { ..@tokens[at], is_closing: end.is_closing, is_last: end.is_last }
 }
 
 // The passage of these words, which are all but the notes from `start` to `end`.

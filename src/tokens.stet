@@ -8,8 +8,8 @@ pub table Gap | strength: Int {
 }
 
 // `start` is a byte offset. A token is closing if only whitespace lies between it and a semicolon
-// or the end of the text.
-pub data Token { text: Str, start: Size, gap: Gap, is_closing: Bool }
+// or the end of the text. The last one may have commas after it too.
+pub data Token { text: Str, start: Size, gap: Gap, is_closing: Bool, is_last: Bool = false }
 
 // The brace at this byte offset has no partner. Guessing at one could split protected text.
 pub data UnpairedBrace { at: Size }
@@ -57,6 +57,7 @@ pub fn tokenize(text: Str) -> List<Token> fails UnpairedBrace {
   }
 
   proof one_character(text, at)
+  if edit tokens.last() is some(last) { last.is_last = true }
   tokens
 }
 

@@ -224,8 +224,12 @@ fn are_closed_capitals(tokens: [Token], at: Size) -> Bool {
     and spelling.is_capitals_with_period(token.text)
 }
 
-// Whether the token has a closing period as "Dean." does, whatever comes before it.
+// Whether the token has a closing period as "{Acme Corp}." or "Dean." does, whatever comes before
+// it.
 fn Vocabulary.is_closed_name(self, token: Token) -> Bool {
+  if not (token.is_closing or token.is_last) { return false }
+  if token.text.ends_with(`}.`) { return true }
+
   token.is_closing
     and spelling.is_name_with_period(token.text)
     and @is_unabbreviated_affix(token.text)
@@ -349,7 +353,8 @@ pub spec fn Vocabulary.has_closing_period(self, tokens: [Token], terms: [Term], 
     and token.gap == :space
 
   is_name = spelling.is_name_with_period(token.text) and @is_unabbreviated_affix(token.text)
-  token.is_closing and (is_capitals or is_name)
+  (token.is_closing and (is_capitals or is_name))
+    or ((token.is_closing or token.is_last) and token.text.ends_with(`}.`))
 }
 
 // Whether the token at `at` is one of a run that spells one of the phrases.
@@ -391,6 +396,7 @@ pub spec fn Vocabulary.differ_in_closing_periods(
   closed.size == open.size and every at, token in closed {
     token.gap == open[at].gap
       and token.is_closing == open[at].is_closing
+      and token.is_last == open[at].is_last
       and (token.text == open[at].text
         or (@has_closing_period(closed, terms, at)
           and token.text.bytes == open[at].text.bytes + "."))
