@@ -141,6 +141,24 @@ test "a closing period doesn't let an organization take in text in braces" {
   expect not names.any(name => name.is_doubtful())
 }
 
+test "a family name that spells a separator may have a closing period" {
+  parser = Parser(importer)
+  (vega, metin) = ("given=Ana family=Vega", "given=Metin family=And.")
+  names = parser.parse("Ana Vega and Metin And.")
+  expect names.map(described) == [vega, metin] and names[1].sort_form == "And, Metin"
+  expect described(parser.parse_name("Metin And.")) == metin
+  expect parser.parse("Metin And.; Ana Vega").map(described) == [metin, vega]
+}
+
+test "any other separator with a period still separates" {
+  expect credited(Parser(importer).parse("Ana Vega " + each("and.", "AND.", "Et Al.")))
+    == "Vega, Ana"
+  expect credited(Parser(importer).parse("Ana Vega And. Ben Okoro")) == "Vega, Ana | Okoro, Ben"
+
+  parser = Parser(Conventions { separators: ["etc.", each("etc", "and")] })
+  expect credited(parser.parse("Ana Vega Etc.")) == "Vega, Ana"
+}
+
 // These would run out of time if the work grew faster than the text does.
 test "a very long text with closing periods is parsed" {
   set_time_limit(120s)
