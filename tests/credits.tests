@@ -222,6 +222,17 @@ test "nor does a period after braces, wherever a credit ends" (
   }
 }
 
+test "nor does one after any name that spells a separator" (
+  style: Style,
+  items: List<(Scrap, Joint)>,
+) {
+  separators = publisher.separators + ["with", "UND", "Ve", "és", "al"]
+  parser = Parser(Conventions { ..style.conventions(), separators })
+  for word in ["And", "With", "Und", "Ve", "E\u{301}s", "Al"] {
+    expect_period_changes_nothing(parser, jumbled(items.first_items(12)) + word)
+  }
+}
+
 // In this model, a byline is written out from its credits. Each has to be read as its words are by
 // a parser that knows of no roles or notes.
 table Written | text: Str {
