@@ -3,6 +3,7 @@
 ## Open questions about the spec
 - Is a period a sentence's if a role or a note follows it, as in "Ben Okoro. (MIT)" or "Ben Okoro. Illustrated by Ana Vega"? The ticket speaks only of the byline's last word, and says that every other period stays. So these still sort as "Okoro., Ben", though the credit alone sorts as "Okoro, Ben". I take rule 11 to be about words and parts.
 - Should a space before a closing brace go with the period, as in "Gabriel {García Márquez }."? Rule 14 lets only the period go, so it sorts as "García Márquez , Gabriel".
+- Should "Metin And. Illustrated by Ben Okoro" keep the family name "And."? The credit alone does. But a closing period changes no reading (rule 9), and without it "And" is a separator directly before a leading role. So it's a separator here too, and only braces or a comma keep it.
 
 ## What must always hold
 1. No word is lost or repeated: each but a separator lands in exactly one part, role or note. Several names may share a role, and nothing else.

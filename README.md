@@ -118,7 +118,9 @@ A word such as "Ma." in "Ben Okoro and Jack Ma." also has one, whatever comes be
 
 Only entries of one word count there. So list an abbreviation with its period ("Prof."), or it may be taken for a name. The capital is never the vowel, so the periods of "Esq." and "Al." count. A vowel is any letter, y included, that isn't an English consonant with or without an accent.
 
-A word that ends in a closing brace and a period has one too, as in `{World Health Organization}.`, if it's the text's last word or stands directly before a semicolon. Here commas after the last word don't matter.
+Two more kinds of word have one if they stand directly before a semicolon, or are the text's last word, even with commas after it:
+- a word that ends in a closing brace and a period, as in `{World Health Organization}.`
+- a separator of one word that's only listed without a period, but is written as a name and followed by one. So "Metin And." has a closing period, and "and.", "AND." and "Et Al." still separate.
 
 With any kind, the text is read just as it is without that period, by `parse` and `parse_name` and under any conventions: the same names, the same parts, and the same other readings in the same order. So "Lee KB." is a short name. The period stays in its word, and so in the name's text and its part. The sorting form has it too, unless it's left out as a [sentence's period](#a-sentences-period).
 

@@ -224,15 +224,26 @@ fn are_closed_capitals(tokens: [Token], at: Size) -> Bool {
     and spelling.is_capitals_with_period(token.text)
 }
 
-// Whether the token has a closing period as "{Acme Corp}." or "Dean." does, whatever comes before
-// it.
+// Whether it has one as "{Acme Corp}.", "And." or "Dean." does, whatever comes before it.
 fn Vocabulary.is_closed_name(self, token: Token) -> Bool {
   if not (token.is_closing or token.is_last) { return false }
-  if token.text.ends_with(`}.`) { return true }
+  if token.text.ends_with(`}.`) or @is_separator_as_name(token.text) { return true }
 
   token.is_closing
     and spelling.is_name_with_period(token.text)
     and @is_unabbreviated_affix(token.text)
+}
+
+// Whether the word is a name and a period, and by itself spells a separator that's only listed
+// without one.
+fn Vocabulary.is_separator_as_name(self, word: Str) -> Bool {
+  name = word.strip_suffix(".") else return false
+  entries = @entries.get(key_of(word)) else return false
+  spelling.is_written_as_name(name)
+    and @is_separator(word)
+    and not entries.any(
+      entry => entry.kind == :separator and entry.keys.size == 1 and entry.has_period
+    )
 }
 
 // Whether the word by itself spells a title or a suffix, and no list has it with a period.
@@ -353,8 +364,9 @@ pub spec fn Vocabulary.has_closing_period(self, tokens: [Token], terms: [Term], 
     and token.gap == :space
 
   is_name = spelling.is_name_with_period(token.text) and @is_unabbreviated_affix(token.text)
+  may_have_commas = token.text.ends_with(`}.`) or @is_separator_as_name(token.text)
   (token.is_closing and (is_capitals or is_name))
-    or ((token.is_closing or token.is_last) and token.text.ends_with(`}.`))
+    or ((token.is_closing or token.is_last) and may_have_commas)
 }
 
 // Whether the token at `at` is one of a run that spells one of the phrases.
