@@ -1,6 +1,6 @@
 // What may follow a name without spoiling it: organization words, suffixes, dates and particles.
 
-import personnames { Name, Parser }
+import personnames { Commas, Conventions, Name, Parser }
 import ./helpers { described, importer }
 
 fn first_readings(byline: Str) -> List<Text> { Parser(importer).parse(byline).map(described) }
@@ -31,4 +31,37 @@ test "an organization has three pieces at most, however it ends" {
   parser = Parser(importer)
   expect texts(parser.parse("Smith, Jones & Company, LLC")) == ["Smith, Jones", "Company, LLC"]
   expect texts(parser.parse("J. Wiley & Sons, Group, LLC")) == ["J. Wiley & Sons", "Group, LLC"]
+}
+
+// Each way to write up to two of the pieces, with one of the joints after each.
+fn openings(pieces: [Str], joints: [Str]) -> List<Text> {
+  single = pieces.flat_map(piece => joints.map(joint => "{piece}{joint}"))
+  single.flat_map(first => single.map(second => first + second)) + single + [""]
+}
+
+// The first reading is that of the byline alone, and its last name has gained the ending.
+fn expect_same_names(parser: Parser, byline: Str, ending: Str, rest: Str) {
+  expected = parser.parse("{byline}{rest}")
+    .map(name => name.text + if name.end() == byline.size { ending } else { "" })
+  expect texts(parser.parse("{byline}{ending}{rest}")) == expected
+}
+
+test "more organization words never cut an organization that ends in a lone one" {
+  set_time_limit(120s)
+  parser = Parser(Conventions { ..importer, commas: each(Commas.all) })
+  rest = each("", "; Cy Tan")
+  pieces = ["Wiley", "John Wiley", "J. Wiley", "Dr. Tan", "Acme Group", "Group", `{Barnes}`]
+  for opening in openings(pieces, [", ", " & "]) {
+    byline = "{opening}Sons"
+    for ending in [" Inc.", ", Inc.", " & Inc.", " Inc., Inc."] {
+      expect_same_names(parser, byline, ending, rest)
+    }
+
+    // Each of these is another piece, and a name has three at most.
+    last = parser.parse(byline).last() else panic("Sons is in a name")
+    if last.text.count(",") + last.text.count("&") > 1 { continue }
+    for ending in [", LLC", ", LLC, Inc.", ", Inc., LLC", ", Group Inc."] {
+      expect_same_names(parser, byline, ending, rest)
+    }
+  }
 }

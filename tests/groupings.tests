@@ -23,10 +23,11 @@ table Piece   | text: Str            | personal: Bool | initials: Bool {
   company     | "Acme Corp"          | false          | false
   lone_group  | "Church"             | false          | false
   short_group | "Inc."               | false          | false
+  two_groups  | "Church Inc."        | false          | false
   braced      | `{Barnes and Noble}` | false          | false
 }
 
-fn Piece.is_company(self) -> Bool { self is :company | :lone_group | :short_group }
+fn Piece.is_company(self) -> Bool { self is :company | :lone_group | :short_group | :two_groups }
 fn Piece.is_affix(self) -> Bool { self is :suffix | :short_title | :whole_title }
 
 table Joint   | text: Str {
@@ -92,6 +93,12 @@ fn with_whole_names(units: [Run]) -> List<Run> {
   })
 }
 
+// A lone organization word, and then any that are abbreviated or follow a comma.
+fn may_end_any_name(run: [Item]) -> Bool {
+  run.all(item => item.piece.is_company() and item.piece != :company)
+    and run[1..].all(item => item.piece == :short_group or item.joint == :comma)
+}
+
 // Whether two or three units may be one name.
 fn may_join(units: [Run], commas: Commas) -> Bool {
   whole = units.flat_map(unit => unit)
@@ -103,7 +110,7 @@ fn may_join(units: [Run], commas: Commas) -> Bool {
   })
 
   if commas != :between_names and titled <= 1 and may_be_person(whole) { return true }
-  if units is [_, [last]] and last.piece.is_company() and last.piece != :company { return true }
+  if may_end_any_name(whole[units[0].size..]) { return true }
   has_company(whole) and units.all(unit => {
     (has_company(unit) or not is_personal(unit)) and not (unit is [only] and only.piece == :braced)
   })
