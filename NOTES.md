@@ -49,7 +49,7 @@
 - A title before initials is offered as a given name in each reading whose given names are just initials. So "Dean R. García Márquez" has "Dean R." with the family name "García Márquez", and no reading has "Dean R. García". If "V" is a suffix, "Koontz, Dean V." has no given name in any reading.
 - A person in a byline has no more than three pieces in any reading, unless commas are within names. So "Newton, Isaac, Sir, Professor" is never one name there.
 - If "Church" is an organization word, "Church, George M." is two names first, since it can't be told from "Acme Corp, Okoro B.". The one name is another reading.
-- An abbreviated organization word such as "Inc." always belongs to the name before its comma or separator. A closing period doesn't make a word abbreviated, so "Acme Tools, Co. INC." is two names first, with the one organization as another reading.
+- An abbreviated organization word such as "Inc." always belongs to the name before its comma or separator. A closing period doesn't make a word abbreviated, so "Acme Tools, Co. INC." is two names first, with the one organization as another reading. "W. W. Norton & Company LLC" and "W. W. NORTON & COMPANY INC." have neither a comma nor an abbreviated word, so each is two names.
 - The piece after a short name's comma ends in initials whether or not they have periods, and whether or not suffixes follow them. But it needs another word before them, so "Okoro JR, B. C." is one person.
 - Capitals that separate, as in "Ana Vega AND.", are in no name, and nor is their period. Those that are initials aren't a separator, so "Smith AND MD." has a closing period.
 - Repeated and stray commas, semicolons and separators are skipped. A byline that has nothing else has no names.

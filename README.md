@@ -130,6 +130,8 @@ Every other period counts as it's written. That includes one on such capitals af
 
 **Organizations.** A name with an organization word is kept whole. If it has a title, a suffix or an initial with a period, or is a short name, it may also be a person, even where that is the organization word ("Smith, S.A."). It takes in a lone word across a comma or a separator ("Food and Agriculture Organization"), and may take in a longer neighbor, up to three such pieces in all. Put a longer one in braces. It doesn't take in a neighbor that's in braces, or has a title, a suffix or an initial with a period, unless a lone organization word ends the name ("J. P. Morgan, Corp"). But where they could be one inverted person, as in "Church, George M.", that name is another reading. Several words in braces are an organization if one of them is listed.
 
+An organization that's one name first, and ends in a lone organization word, stays so if an abbreviated organization word follows ("John Wiley & Sons Inc."), or a comma and any lone one ("W. W. Norton & Company, LLC"). A word is abbreviated if it's written with a period that isn't a closing period. Any other counts toward the three pieces, so "Smith, Jones & Company, LLC" needs braces.
+
 ## A sentence's period
 A byline, or a text that's given as one name, ends in a *sentence's period* if its last word ends in a period that directly follows two letters, two digits or a closing brace. An accent is part of its letter. Whitespace, commas and semicolons after that word don't matter.
 

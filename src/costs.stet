@@ -17,7 +17,8 @@ const lone_word_cost = 4
 // This is more than a run's segments can cost by themselves, so it's never in the first reading.
 const unlikely_cost = max_segments * lone_word_cost + 1
 
-type Cost = Int where 0 <= it <= unlikely_cost
+// A run may cost less than nothing, if it takes in a segment whose ending hides how odd it is.
+type Cost = Int where -lone_word_cost <= it <= unlikely_cost
 
 // For each segment, the costs of the runs of one, two and three segments that start there. A run
 // that can't be a name has none.
@@ -86,14 +87,13 @@ fn Facts.cost(self, run: Span) -> Cost? {
     cost == unlikely_cost
   }
 
-  // The segments are in order, so the run's terms are a slice.
-  proof segments.spans_rise(@terms, @segments, run.end - 1)
-  terms = @terms[@segments[run.start].start..@segments[run.end - 1].end]
+  terms = @terms_of(run.start, run.end)
   is_organization = terms.any(term => term.listed.organization_word)
   joins = run.end - run.start - 1
   if joins > 0 {
     parts = @segments[run.start..run.end].map(segment => @terms[segment.start..segment.end])
-    if not (is_organization and may_join_organization(parts)) {
+    has_ending = is_organization_ending(@terms_of(run.start + 1, run.end))
+    if not (has_ending or (is_organization and may_join_organization(parts))) {
       if @conventions.commas == :between_names or not may_join_person(parts) { return none }
 
       // "Church, George M." is unlikely to be one organization, but it may be one person.
@@ -118,8 +118,46 @@ fn Facts.cost(self, run: Span) -> Cost? {
     if segments.are_two_people(@terms, @segments[at - 1], @segments[at]) { return unlikely_cost }
   }
 
+  if is_organization {
+    return oddness + joins * join_cost - @hidden_lone_words(run) * lone_word_cost
+  }
+
   // Whoever writes semicolons between names probably keeps commas for use inside them.
-  if @has_semicolons and not is_organization { oddness } else { oddness + joins * join_cost }
+  if @has_semicolons { oddness } else { oddness + joins * join_cost }
+}
+
+// How many of the run's later segments start an ending of several words. "Sons, Inc." needs the
+// name before it as much as "Sons" does. It costs nothing by itself, or it would also take in the
+// name after it.
+fn Facts.hidden_lone_words(self, run: Span) -> Size {
+  require run.end <= @segments.size
+  claim result < run.end - run.start
+
+  var count: Size = 0
+  for at in run.start + 1..run.end {
+    ending = @terms_of(at, run.end)
+    if ending.size == 1 or not is_organization_ending(ending) { continue }
+
+    // Part of a longer ending doesn't count, where that would only move the cut in a long name.
+    goes_on = run.end < @segments.size and is_organization_ending(@terms_of(at, run.end + 1))
+    leaves_no_room = run.end - (at - 1) == max_segments
+      and @terms_of(at - 1, at).size == 1
+      and is_organization_ending(@terms_of(at - 1, run.end))
+
+    if not (goes_on or leaves_no_room) { count += 1 }
+  }
+
+  count
+}
+
+// The terms of the segments from `start` to `end`, with any separators between them.
+fn Facts.terms_of(self, start: Size, end: Size) -> [Term] {
+  require start < end <= @segments.size
+  claim result.size > 0 and result == @terms[@segments[start].start..@segments[end - 1].end]
+
+  // The segments are in order, so their terms are a slice.
+  proof segments.spans_rise(@terms, @segments, end - 1)
+  @terms[@segments[start].start..@segments[end - 1].end]
 }
 
 // "Dr. Vega, Dr. Okoro" is never one person.
@@ -129,15 +167,23 @@ fn may_join_person(segments: [[Term]]) -> Bool {
   segments.count(terms => terms[0].listed.title and not terms.all(labels.is_affix)) <= 1
 }
 
-// An organization doesn't take in a neighbor that's in braces or is plainly a person. But a lone
-// word such as "LLC" may end any name.
-fn may_join_organization(segments: [[Term]]) -> Bool {
-  if segments is [_, [last]]
-      and last.listed.organization_word
-      and not spelling.is_braced(last.text) {
-    return true
+// Whether the terms may end any name, as "LLC", "Sons Inc." and "Company, LLC" may. They're a lone
+// organization word, and then any that are abbreviated or directly follow a comma.
+fn is_organization_ending(terms: [Term]) -> Bool {
+  for at, term in terms {
+    if at > 0 and term.gap == :semicolon { return false }
+    if term.listed.separator { continue }
+    if not term.listed.organization_word or spelling.is_braced(term.text) { return false }
+
+    is_lone = at == 0 or (term.gap == :comma and not terms[at - 1].listed.separator)
+    if not (is_lone or term.text.ends_with(".")) { return false }
   }
 
+  true
+}
+
+// Otherwise an organization doesn't take in a neighbor that's in braces or is plainly a person.
+fn may_join_organization(segments: [[Term]]) -> Bool {
   segments.all(terms => {
     is_person =
       terms.any(labels.is_personal) and not terms.any(term => term.listed.organization_word)
@@ -184,8 +230,9 @@ pub fn cheapest(costs: Costs, start: Size, end: Size) -> List<Span> {
     }
 
     // No total overflows.
-    invariant totals.size == count + 1
-      and every i, total in totals { 0 <= total <= (count - i) * unlikely_cost }
+    invariant totals.size == count + 1 and every i, total in totals {
+      (i - count) * lone_word_cost <= total <= (count - i) * unlikely_cost
+    }
 
     // Taking a segment by itself adds so little that no unlikely run can do better.
     invariant if (every row in costs { keeps_apart(row) }) {
