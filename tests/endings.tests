@@ -1,7 +1,7 @@
 // What may follow a name without spoiling it: organization words, suffixes, dates and particles.
 
 import personnames { Commas, Conventions, Name, Parser }
-import ./helpers { described, importer }
+import ./helpers { credited, described, importer, readings_of }
 
 fn first_readings(byline: Str) -> List<Text> { Parser(importer).parse(byline).map(described) }
 fn texts(names: [Name]) -> List<Text> { names.map(name => name.text) }
@@ -64,4 +64,28 @@ test "more organization words never cut an organization that ends in a lone one"
       expect_same_names(parser, byline, ending, rest)
     }
   }
+}
+
+// The readings of a text that's one name first, whether or not it's known to be one.
+fn readings(text: Str) -> List<Text> {
+  found = readings_of(Parser(importer).parse_name(text))
+  expect Parser(importer).parse(text).map(readings_of) == [found]
+  found
+}
+
+test "a title or a suffix may be a given name before suffixes or particles" {
+  expect readings("Salinger, J.D. Jr.")
+    == ["given=J.D. family=Salinger suffix=Jr.", "suffix? family=Salinger suffix=J.D. Jr."]
+  expect readings("Berg, Dean van der")[0] == "given=Dean particle=van der family=Berg"
+  expect readings("Koontz, Dean V.").first_items(2)
+    == ["given=Dean family=Koontz suffix=V.", "suffix? given=Dean V. family=Koontz"]
+  expect readings("Smith, MD PhD")
+    == ["family=Smith suffix=MD PhD", "suffix? given=MD family=Smith suffix=PhD"]
+}
+
+test "such a name sorts with its given name, and doesn't take in the next author" {
+  parser = Parser(importer)
+  expect credited(parser.parse("Martin, Dean Jr.")) == "Martin, Dean, Jr."
+  expect credited(parser.parse("Salinger, J.D. Jr., K. Lee, and A. Vega"))
+    == "Salinger, J.D., Jr. | Lee, K. | Vega, A."
 }
