@@ -1,6 +1,6 @@
 // What may follow a name without spoiling it: organization words, suffixes, dates and particles.
 
-import personnames { Commas, Conventions, Name, Parser }
+import personnames { Commas, Conventions, Name, Order, Parser, Part }
 import ./helpers { credited, described, importer, readings_of }
 
 fn first_readings(byline: Str) -> List<Text> { Parser(importer).parse(byline).map(described) }
@@ -88,4 +88,41 @@ test "such a name sorts with its given name, and doesn't take in the next author
   expect credited(parser.parse("Martin, Dean Jr.")) == "Martin, Dean, Jr."
   expect credited(parser.parse("Salinger, J.D. Jr., K. Lee, and A. Vega"))
     == "Salinger, J.D., Jr. | Lee, K. | Vega, A."
+}
+
+table Trailer | text: Str        | parts: List<Part> {
+  suffix      | " Jr."           | [:suffix]
+  numeral     | " V"             | [:suffix]
+  degrees     | " MD PhD"        | [:suffix, :suffix]
+  dates       | " 1919-2010"     | [:suffix]
+  particles   | " van der"       | [:particle, :particle]
+  both        | " le Jr., 1919-" | [:particle, :suffix, :suffix]
+}
+
+// The parts in each reading of the whole text as one name, in order.
+fn labelings_of(text: Str, names: [Name]) -> List<List<Part>> {
+  names.flat_map(name => {
+    own: List<List<Part>> = if name.text == text { [name.words.map(word => word.part)] } else { [] }
+    own + name.other_readings.flat_map(other => labelings_of(text, other.names))
+  })
+}
+
+test "what follows an inverted name's given name never takes that reading away, or its first place" {
+  set_time_limit(120s)
+  titles = importer.titles + ["M."]
+  parser = Parser(Conventions { ..importer, titles, order: each(Order.all) })
+  family = each("Berg", "van Gogh", "Lloyd Webber", "Dr. Berg", "Berg Jr.")
+  short = "{family}, {each("Ben", "Dean", "J.D.", "MD", "V", "M.", "M. V.", "M. M.", "J.D. V.")}"
+  before = labelings_of(short, [parser.parse_name(short)])
+  for trailer in Trailer.all {
+    long = short + trailer.text
+    as_one = labelings_of(long, [parser.parse_name(long)])
+    in_byline = labelings_of(long, parser.parse(long))
+    for parts in before.filter(parts => parts.has(:given)) {
+      is_kept = as_one.has(parts + trailer.parts) and in_byline.has(parts + trailer.parts)
+      expect (long, parts, is_kept) == (long, parts, true)
+    }
+
+    if before[0].find(:given) is some(at) { expect (long, as_one[0][at]) == (long, Part.given) }
+  }
 }

@@ -233,6 +233,23 @@ fn may_be_given(piece: [Word], head: [Word]) -> Bool {
       and (only.form == :name or (only.form != :abbreviated and lacks_given(head))))
 }
 
+// Whether the piece starts with such words, which have only suffixes and particles in lower case
+// after them, and has no more titles than they may have by themselves.
+fn starts_with_given(words: [Word], parts: [Part], head: [Word]) -> Bool {
+  first = leading(parts, :title)
+  stop = parts.size - leading(parts.reversed(), :suffix)
+  suffixes = leading(words.map(word => word.listed else :given).reversed(), :suffix)
+  first < stop and is_given(words[first..stop], parts[first..stop]) and any size in 1..words.size {
+    (start, _) = core_of(words[..size])
+    end = max(words.size - suffixes, start + 1)
+    words[..size].all(word => word.is_affix())
+      and may_be_given(words[..size], head)
+      and words[size..].all(word => word.listed == :suffix or word == :particle)
+      and may_be_names(words[..start].reversed(), start - first, false)
+      and may_be_names(words[end..], stop - end, false)
+  }
+}
+
 fn is_before_comma(words: [Word], parts: [Part]) -> Bool {
   (start, end) = core_of(words)
   core = with_longer_capitals(words[start..end])
@@ -254,10 +271,11 @@ fn Style.is_person(self, words: [Word], parts: [Part], starts: [Int]) -> Bool {
   is_before_comma(head, parts[..head.size]) and any piece in 1..starts.size - 1 {
     (start, end) = (starts[piece], starts[piece + 1])
     given = words[start..end]
+    is_whole = has_edges(given, parts[start..end], false, is_given)
+      and (not given.all(word => word.is_affix()) or (piece == 1 and may_be_given(given, head)))
     are_affixes(words[head.size..start], parts[head.size..start])
       and are_affixes(words[end..], parts[end..])
-      and has_edges(given, parts[start..end], false, is_given)
-      and (not given.all(word => word.is_affix()) or (piece == 1 and may_be_given(given, head)))
+      and (is_whole or (piece == 1 and starts_with_given(given, parts[start..end], head)))
   }
 }
 
