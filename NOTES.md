@@ -46,7 +46,8 @@
 - Particles between commas don't join the name beside them, so "Berg, A., van der" is two people, one with the family name "der".
 - Particles with capitals aren't doubted where there are several between given names and a family name ("Ana De La Vega"), or where they start an inverted name ("Van Morrison, George").
 - Only the title or suffix that's nearest the name may be doubted, or the whole row of initials that it starts ("M. M. Smith") and the word beyond that row ("Dean M. Smith"), and after a comma only what comes first. So "Smith, Jr., M.D." has one labeling.
-- A title before initials is offered as a given name in each reading whose given names are just initials. So "Dean R. García Márquez" has "Dean R." with the family name "García Márquez", and no reading has "Dean R. García". If "V" is a suffix, "Koontz, Dean V." has no given name in any reading.
+- A title before initials is offered as a given name in each reading whose given names are just initials. So "Dean R. García Márquez" has "Dean R." with the family name "García Márquez", and no reading has "Dean R. García".
+- "Dr. Berg, Dean van der" is two people first, since both sides start with titles. The one person is another reading.
 - A person in a byline has no more than three pieces in any reading, unless commas are within names. So "Newton, Isaac, Sir, Professor" is never one name there.
 - If "Church" is an organization word, "Church, George M." is two names first, since it can't be told from "Acme Corp, Okoro B.". The one name is another reading.
 - An abbreviated organization word such as "Inc." always belongs to the name before its comma or separator. A closing period doesn't make a word abbreviated, so "Acme Tools, Co. INC." is two names first, with the one organization as another reading. "W. W. Norton & Company LLC" and "W. W. NORTON & COMPANY INC." have neither a comma nor an abbreviated word, so each is two names.

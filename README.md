@@ -90,6 +90,7 @@ A name is inverted once at most. In a byline it has three pieces at most, not co
 **Within a name.**
 - A single word is a family name.
 - Titles lead and suffixes trail, and either may follow a comma. One that could be a name gives a second reading if it leaves no given name ("Dean Martin", "Smith, MD"), leaves only initials ("King J. A."), or stands where an initial could ("M. J. Smith", "Smith J. V.", "Ana Vega, M.D.").
+- A title or a suffix that can be an inverted name's given name still can if suffixes, dates or particles in lower case follow it without a comma. That reading comes first if it does without them, as in "Salinger, J.D. Jr." and "Berg, Dean van der", but not "Smith, MD PhD".
 - A title that could be a name is also offered as a given name, after the title's reading, if it stands directly before given names that are all initials: "Dean R. Koontz", "Koontz, Dean RJ". Before a spelled-out given name it's only a title ("Sir Isaac Newton"). Braces keep a name that spells a title, as in `{Dean} Ray Koontz`.
 - The family name is the last word, or runs from the first particle. With `:family_first`, it's the first word. Unless it's `:never`, a family name of two words is another reading.
 - A particle in lower case at either end of the given names is a particle. With a capital, it may also be a name ("Van Morrison"), except in the two places that NOTES.md gives.

@@ -1,7 +1,7 @@
 // Gives each run of segments a cost as one name, and finds the runs that cost least.
 
 import ./conventions { Conventions }
-import ./labels { Labeling }
+import ./labels { Labeling, ListedGiven }
 import ./segments { Span }
 import ./spelling
 import ./vocabulary { Term }
@@ -94,10 +94,13 @@ fn Facts.cost(self, run: Span) -> Cost? {
     parts = @segments[run.start..run.end].map(segment => @terms[segment.start..segment.end])
     has_ending = is_organization_ending(@terms_of(run.start + 1, run.end))
     if not (has_ending or (is_organization and may_join_organization(parts))) {
-      if @conventions.commas == :between_names or not may_join_person(parts) { return none }
+      if @conventions.commas == :between_names { return none }
 
-      // "Church, George M." is unlikely to be one organization, but it may be one person.
-      if is_organization {
+      is_titled_twice = has_two_titled(parts)
+      if is_titled_twice and ListedGiven.of(terms) is none { return none }
+
+      // "Church, George M." and "Dr. Berg, Dean van der" are two names first, but may be a person.
+      if is_organization or is_titled_twice {
         labelings = labels.labelings(terms, @conventions)
         return if labelings.any(each => not each.parts.has(:organization)) {
           unlikely_cost
@@ -160,11 +163,11 @@ fn Facts.terms_of(self, start: Size, end: Size) -> [Term] {
   @terms[@segments[start].start..@segments[end - 1].end]
 }
 
-// "Dr. Vega, Dr. Okoro" is never one person.
-fn may_join_person(segments: [[Term]]) -> Bool {
+// As in "Dr. Vega, Dr. Okoro", which is never one person.
+fn has_two_titled(segments: [[Term]]) -> Bool {
   proved require every terms in segments { terms.size > 0 }
 
-  segments.count(terms => terms[0].listed.title and not terms.all(labels.is_affix)) <= 1
+  segments.count(terms => terms[0].listed.title and not terms.all(labels.is_affix)) > 1
 }
 
 // Whether the terms may end any name, as "LLC", "Sons Inc." and "Company, LLC" may. They're a lone

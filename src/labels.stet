@@ -89,33 +89,63 @@ fn as_person(terms: [Term], conventions: Conventions) -> List<Labeling> {
 
   head = terms[..piece_end(terms, 0)]
   tail = terms[head.size..]
-  if tail.find_where(term => not is_affix(term)) is some(at) {
+  as_listed = if tail.find_where(term => not is_affix(term)) is some(at) {
     given_start = tail[..at + 1].find_last_where(term => term.gap != :space)
       else never  // The tail starts after a comma.
-    return as_inverted(head, tail, given_start)
+    as_inverted(head, tail, given_start, piece_end(tail, given_start))
+  } else {
+    affixes = as_affixes(tail)
+    as_direct(head, conventions).map(parts => Labeling { parts: parts + affixes })
   }
 
-  affixes = as_affixes(tail)
-  direct = as_direct(head, conventions).map(parts => Labeling { parts: parts + affixes })
-  if tail.is_empty() { return direct }
+  given = ListedGiven.of(terms) else return as_listed
+  if given.is_likely { given.labelings + as_listed } else { as_listed + given.labelings }
+}
 
-  // What's listed may still be a given name, as in "Smith, M.D." and "Martin, Dean".
+// The readings in which what's listed is a given name after the first comma, as in "Smith, M.D.",
+// "Martin, Dean Jr." and "Berg, Dean van der".
+pub type ListedGiven { labelings: List<Labeling>, is_likely: Bool }
+
+pub fn ListedGiven.of(terms: [Term]) -> ListedGiven? {
+  require terms.size > 0
+  claim if result is some(given) {
+    terms.size > 1 and every labeling in given.labelings {
+      labeling.parts.size == terms.size and name.is_person(labeling.parts)
+    }
+  }
+
+  head = terms[..piece_end(terms, 0)]
+  tail = terms[head.size..]
+  if tail.is_empty() or not is_affix(tail[0]) { return none }
+
+  // The words are judged without the suffixes and particles after them.
   piece = tail[..piece_end(tail, 0)]
-  word = piece[0].text
+  last =
+    piece.find_last_where(term => not (term.listed.suffix or is_lower_case_particle(term))) else 0
+  words = piece[..last + 1]
+  if not words.all(is_affix) { return none }
+
+  word = words[0].text
   edges = Edges.of(head)
   lacks_given = division.is_lone_family(edges.core(head))
-  looks_given = piece.all(term => spelling.is_initials(term.text))
-    or (piece.size == 1
+  looks_given = words.all(term => spelling.is_initials(term.text))
+    or (words.size == 1
       and spelling.is_written_as_name(word)
       and not spelling.is_abbreviation(word))
 
-  if not (looks_given or (lacks_given and piece.size == 1 and may_be_name(word))) { return direct }
-  inverted = as_inverted(head, tail, 0)
-  if looks_given and lacks_given and edges.titles == 0 {
-    inverted + direct
-  } else {
-    direct + inverted
-  }
+  if not (looks_given or (lacks_given and words.size == 1 and may_be_name(word))) { return none }
+  var found = as_inverted(head, tail, 0, words.size)
+
+  // A longer row of initials may be the given names too, as "M. V." is in "Smith, M. V. Jr.".
+  row = piece.find_where(term => not (is_affix(term) and spelling.is_initials(term.text)))
+    else piece.size
+  if row > words.size { found.append(as_inverted(head, tail, 0, row)) }
+  if found.is_empty() { return none }
+  ListedGiven { labelings: found, is_likely: looks_given and lacks_given and edges.titles == 0 }
+}
+
+fn is_lower_case_particle(term: Term) -> Bool {
+  term.listed.particle and spelling.is_in_lower_case(term.text)
 }
 
 // A title may be the first name if the given names after it are all initials, as in
@@ -157,9 +187,10 @@ pub fn piece_end(terms: [Term], start: Size) -> Size {
 }
 
 // A name such as "Okoro, Ben, Jr." or "Okoro, Jr., Ben", whose given names are in the piece of the
-// tail that starts at `given_start`.
-fn as_inverted(head: [Term], tail: [Term], given_start: Size) -> List<Labeling> {
-  require head.size > 0, given_start < tail.size
+// tail that starts at `given_start`. The piece has the titles that it would if it ended at `end`.
+fn as_inverted(head: [Term], tail: [Term], given_start: Size, end: Size) -> List<Labeling> {
+  require head.size > 0, given_start < end <= tail.size
+  proved require every at in given_start + 1..end { tail[at].gap == :space }
   claim result.all(labeling => labeling.parts.size == head.size + tail.size)
   claim every labeling in result { name.is_person(labeling.parts) }
 
@@ -167,7 +198,8 @@ fn as_inverted(head: [Term], tail: [Term], given_start: Size) -> List<Labeling> 
   if not tail[given_end..].all(is_affix) { return [] }
 
   family = family_piece(head) else return []
-  given_piece(tail[given_start..given_end]).map(given => Labeling {
+  titles = Edges.of(tail[given_start..end]).titles
+  given_piece(tail[given_start..given_end], titles).map(given => Labeling {
     parts: family + as_affixes(tail[..given_start]) + given + as_affixes(tail[given_end..]),
     is_inverted: true,
   })
@@ -192,12 +224,12 @@ fn family_piece(terms: [Term]) -> List<Part>? {
 }
 
 // What comes after an inverting comma.
-fn given_piece(terms: [Term]) -> List<List<Part>> {
-  require terms.size > 0
+fn given_piece(terms: [Term], titles: Size) -> List<List<Part>> {
+  require titles < terms.size
   claim result.all(parts => parts.size == terms.size)
   claim every parts in result { name.is_person(parts) }
 
-  Edges.of(terms).choices(terms, is_incomplete: false).flat_map(choice => {
+  Edges.with_titles(terms, titles).choices(terms, is_incomplete: false).flat_map(choice => {
     division.as_given(choice.core(terms)).map(core => choice.around(core))
   })
 }
@@ -258,6 +290,13 @@ fn Edges.of(terms: [Term]) -> Edges {
   if titles > 0 and is_rest_suffixes and not spelling.is_abbreviation(terms[titles - 1].text) {
     titles -= 1
   }
+
+  Edges.with_titles(terms, titles)
+}
+
+fn Edges.with_titles(terms: [Term], titles: Size) -> Edges {
+  require titles < terms.size
+  claim result.titles + result.suffixes < terms.size
 
   var end = terms.size
   while end > titles + 1 and terms[end - 1].listed.suffix { end -= 1 }

@@ -114,15 +114,22 @@ test "what follows an inverted name's given name never takes that reading away, 
   family = each("Berg", "van Gogh", "Lloyd Webber", "Dr. Berg", "Berg Jr.")
   short = "{family}, {each("Ben", "Dean", "J.D.", "MD", "V", "M.", "M. V.", "M. M.", "J.D. V.")}"
   before = labelings_of(short, [parser.parse_name(short)])
+  comma = family.words().count()
   for trailer in Trailer.all {
     long = short + trailer.text
     as_one = labelings_of(long, [parser.parse_name(long)])
     in_byline = labelings_of(long, parser.parse(long))
-    for parts in before.filter(parts => parts.has(:given)) {
-      is_kept = as_one.has(parts + trailer.parts) and in_byline.has(parts + trailer.parts)
+    for parts in before.filter(parts => parts[comma..].has(:given)) {
+      // Suffixes trail, so the "V." of "M. V." is only a given name before particles.
+      var expected = parts + trailer.parts
+      if trailer.parts[0] == :particle { expected[parts.size - 1] = :given }
+
+      is_kept = as_one.has(expected) and in_byline.has(expected)
       expect (long, parts, is_kept) == (long, parts, true)
     }
 
-    if before[0].find(:given) is some(at) { expect (long, as_one[0][at]) == (long, Part.given) }
+    if before[0].find(:given) is some(at) and at >= comma {
+      expect (long, as_one[0][at]) == (long, Part.given)
+    }
   }
 }
