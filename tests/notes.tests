@@ -114,7 +114,7 @@ test "each side of an address is read without the other, or the marks at its end
 
   conventions = Conventions { ..publisher, suffixes: ["JR"] }
   expect credited(Parser(conventions).parse("Smith JR, Lee KB. <a>, Ito JR, Tan CY.,"))
-    == "Smith, JR | Lee, KB. note=<a> | Ito, JR | Tan, CY"
+    == "Smith, JR | Lee, KB note=<a> | Ito, JR | Tan, CY"
 }
 
 test "a text that has no address keeps the marks at its ends" {

@@ -48,7 +48,7 @@ test "a role ends a credit" {
 test "a credit is read without the marks at its ends" {
   conventions = Conventions { ..publisher, suffixes: ["JR"] }
   expect read("Smith JR, Lee KB., editor; Ito JR, Tan CY.,", conventions)
-    == "Smith, JR | Lee, KB. role=editor | Ito, JR | Tan, CY"
+    == "Smith, JR | Lee, KB role=editor | Ito, JR | Tan, CY"
   expect read("Tom Ito, editor; Ana Vega, Ben Okoro; (ed.)")
     == "Ito, Tom role=editor | Vega, Ana | Okoro, Ben role=(ed.)"
 }

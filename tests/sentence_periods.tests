@@ -1,7 +1,7 @@
 // The period that ends a byline, as in "Ana Vega and Ben Okoro.", which no sorting form has.
 
 import personnames { Commas, Conventions, Frequency, Name, Order, Parser, Part }
-import ./helpers { credited, described, publisher }
+import ./helpers { credited, described, importer, publisher }
 
 const library = Conventions {
   titles: ["Dr."],
@@ -130,21 +130,37 @@ test "a separator's entry keeps no period in an organization that's given as one
   expect Parser(library).parse_name("Acme Ltd. et al.").sort_form == "Acme Ltd. et al"
 }
 
-test "nothing but the period is left out, even after a space in braces" {
-  expect forms(`Gabriel {García Márquez }.`) == ["García Márquez , Gabriel"]
-  expect forms(`Ana {}.`) == [", Ana"]
+test "a name sorts as it does without the period, even after a space in braces" {
+  expect forms(`Gabriel {García Márquez }.`) == ["García Márquez, Gabriel"]
+  expect forms(`{World Health Organization }.`) == ["World Health Organization"]
+  expect forms(`Ana {}.`) == ["Ana"]
 }
 
-test "a byline with roles and notes has one only if a name has its last word" {
+test "each credit, and each side of an address, may end in one" {
   parser = Parser(publisher)
   expect credited(parser.parse("By Robert (Bob) Smith.")) == "Smith, Robert role=By note=(Bob)"
   expect credited(parser.parse("Ana Vega. Illustrated by Ben Okoro."))
-    == "Vega., Ana | Okoro, Ben role=Illustrated by"
-  expect credited(parser.parse("Ben Okoro. (MIT).")) == "Okoro., Ben note=(MIT)."
-  expect credited(parser.parse("Ben Okoro., editor.")) == "Okoro., Ben role=editor."
+    == "Vega, Ana | Okoro, Ben role=Illustrated by"
+  expect credited(parser.parse("Ben Okoro. (MIT).")) == "Okoro, Ben note=(MIT)."
+  expect credited(parser.parse("Ben Okoro., editor.")) == "Okoro, Ben role=editor."
   expect forms("Ana <a> Acme (UK) Ltd.", publisher) == ["Ana", "Acme (UK) Ltd."]
   expect forms("Acme Ltd. <a> Open (UK) University.", publisher)
     == ["Acme Ltd.", "Open (UK) University"]
+}
+
+test "a role or a note after the period doesn't keep it" {
+  expect forms("Written by Ana Vega. Illustrated by Ben Okoro.", importer)
+    == ["Vega, Ana", "Okoro, Ben"]
+  expect forms(each("Ben Okoro., editor", "Ben Okoro. <ben@example>"), importer) == ["Okoro, Ben"]
+  expect forms("Lee KB. (MIT)", importer) == ["Lee, KB"]
+
+  names = Parser(importer).parse("Vega, Ana. (2020).")
+  expect forms_of(names) == ["Vega, Ana"] and other_forms(names[0]) == [["Vega", "Ana"]]
+}
+
+test "before a note, a listed period stays, and so does one that doesn't end the credit" {
+  expect forms("Okoro, Ben, Jr. (2020).", importer) == ["Okoro, Ben, Jr."]
+  expect forms("Chas. (Charlie) Okoro", importer) == ["Okoro, Chas."]
 }
 
 // A period after any of these is a sentence's, and no list has one with it.
