@@ -246,6 +246,8 @@ table Written | text: Str {
   suffix      | "Jr."
   company     | "Ltd."
   half_phrase | "Al"
+  sentence    | "Okoro."
+  braced      | `{de Vos }.`
 }
 
 table Link    | text: Str {
@@ -267,6 +269,8 @@ type Endings = List<Ending> where 1 <= it.size <= 5
 data Item { word: Written, has_note: Bool, link: Link }
 data Credit { is_led: Bool, items: List<Item>, last: Written, endings: Endings }
 
+const note_text = "(a, by b; and c)"
+
 // A credit's text, what's left of it without roles and notes, and its notes.
 data Draft { text: Text = "", bare: Text = "", notes: List<Note> = [] }
 
@@ -275,7 +279,7 @@ fn Credit.draft(self, start: Int) -> Draft {
   for item in @items {
     draft.text.add(item.word.text)
     if item.has_note {
-      note = Note { text: "(a, by b; and c)", start: start + draft.text.size + 1 }
+      note = Note { text: note_text, start: start + draft.text.size + 1 }
       draft.text.add(" {note.text}")
       draft.notes.push(note)
     }
@@ -316,7 +320,20 @@ fn checked(names: [Name], credit: Credit, draft: Draft, end: Int) -> List<Name> 
   })
 }
 
-test "each credit is read as it is alone, with its own roles and notes" (
+// The sorting forms in every reading, without the notes that an organization takes in.
+fn sort_forms(names: [Name]) -> List<Text> {
+  names.flat_map(name => {
+    own = if name.is_organization() {
+      name.sort_form.replace(" {note_text}", "")
+    } else {
+      name.sort_form
+    }
+
+    [own] + name.other_readings.flat_map(other => sort_forms(other.names))
+  })
+}
+
+test "each credit is read and sorted as it is alone, with its own roles and notes" (
   style: Style,
   credits: List<(Credit, Bool)>,
 ) {
@@ -345,7 +362,15 @@ test "each credit is read as it is alone, with its own roles and notes" (
   for (credit, draft, start, end) in drafts {
     own = names.filter(name => start <= name.start < end)
     expect outline(checked(own, credit, draft, end)) == outline(alone.parse(draft.bare))
+    expect sort_forms(own) == sort_forms(alone.parse(draft.bare))
   }
+}
+
+test "each side of an address sorts as it does alone" (style: Style, sides: List<Credit>) {
+  parser = Parser(style.conventions())
+  drafts = sides.map(side => Credit { ..side, is_led: false }.draft(0))
+  expect sort_forms(parser.parse(drafts.map(draft => draft.text).join(" <a@b> ")))
+    == drafts.flat_map(draft => sort_forms(parser.parse(draft.bare)))
 }
 
 // These would run out of time if the work grew faster than the text does.

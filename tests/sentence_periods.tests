@@ -174,6 +174,7 @@ table Sample | text: Str {
   dates      | "1835-1910"
   company    | "Organization"
   braced     | `{St. John}`
+  spaced     | `{St. John }`
 }
 
 table Link    | text: Str {
