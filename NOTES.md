@@ -1,8 +1,6 @@
 # Notes
 
 ## Open questions about the spec
-- Is a period a sentence's if a role or a note follows it, as in "Ben Okoro. (MIT)" or "Ben Okoro. Illustrated by Ana Vega"? The ticket speaks only of the byline's last word, and says that every other period stays. So these still sort as "Okoro., Ben", though the credit alone sorts as "Okoro, Ben". I take rule 11 to be about words and parts.
-- Should a space before a closing brace go with the period, as in "Gabriel {García Márquez }."? Rule 14 lets only the period go, so it sorts as "García Márquez , Gabriel".
 - Should "Metin And. Illustrated by Ben Okoro" keep the family name "And."? The credit alone does. But a closing period changes no reading (rule 9), and without it "And" is a separator directly before a leading role. So it's a separator here too, and only braces or a comma keep it.
 
 ## What must always hold
@@ -16,10 +14,10 @@
 8. A short name always has, among its readings, the person whose initials those capitals are.
 9. Adding a closing period, of any kind, to a text never changes how many names it has, which part a word gets, or which other readings there are. README.md says what a closing period is.
 10. A closing period or a sentence's period is never moved, or dropped from a name's text, words or parts.
-11. A credit has the same names, parts and other readings as it has alone.
+11. A credit has the same names, parts, other readings and sorting forms as it has alone.
 12. Adding a round or square note after a name's word changes no other word's part or name, in any reading.
 13. Time grows in step with the text.
-14. A sorting form may leave out a sentence's period, but no other period, and nothing else changes with it. README.md says what a sentence's period is.
+14. A sorting form may leave out a sentence's period, but no other period. It's then the form that the same parts have without that period. README.md says what a sentence's period is.
 
 ## Other rules
 - "Okoro, Ben" is doubtful, since a single-word name is valid. It's one person first, with two as another reading.

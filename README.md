@@ -134,21 +134,22 @@ Every other period counts as it's written. That includes one on such capitals af
 An organization that's one name first, and ends in a lone organization word, stays so if an abbreviated organization word follows ("John Wiley & Sons Inc."), or a comma and any lone one ("W. W. Norton & Company, LLC"). A word is abbreviated if it's written with a period that isn't a closing period. Any other counts toward the three pieces, so "Smith, Jones & Company, LLC" needs braces.
 
 ## A sentence's period
-A byline, or a text that's given as one name, ends in a *sentence's period* if its last word ends in a period that directly follows two letters, two digits or a closing brace. An accent is part of its letter. Whitespace, commas and semicolons after that word don't matter.
+A byline, or a text that's given as one name, ends in a *sentence's period* if its last word ends in a period that directly follows two letters, two digits or a closing brace. An accent is part of its letter. Whitespace, commas and semicolons after that word don't matter. Each credit, and each side of an address, sorts as it does alone and without its notes, so each may end in one.
 
-The name that has this word sorts without that period, in every reading. Its text, words and parts keep it. There's one exception: the period stays if the word ends a matching title, particle, suffix or organization word that's listed with a final period, unless the word is a given name in that reading.
+The name that has this word sorts as it would without that period, in every reading. Its text, words and parts keep it. There's one exception: the period stays if the word ends a matching title, particle, suffix or organization word that's listed with a final period, unless the word is a given name in that reading.
 
 | Text | Sorts as | |
 |-|-|-|
 | Ben Okoro. | Okoro, Ben | |
 | de la Vega, Ana. | Vega, Ana de la | The word may stand anywhere in the form |
+| Vega, Ana. (2020). | Vega, Ana | If notes are on |
 | Okoro, B. C. | Okoro, B. C. | The period follows only one letter |
 | Okoro, Ben, Jr. | Okoro, Ben, Jr. | If "Jr." is listed, and not just "Jr" |
 | Smith JR. | Smith, JR | Its reading with a suffix sorts as "Smith, JR." |
 
 **Limits**
 - An unlisted abbreviation can't be told from a name that ends a sentence, so "Okoro, Chas." sorts as "Okoro, Chas". Braces keep the period, as in `Okoro, {Chas.}`.
-- Every other period stays in the sorting form. That includes one before a semicolon and another name, or before a separator, a role or a note. So "Ben Okoro. (MIT)" sorts as "Okoro., Ben".
+- Every other period stays in the sorting form. That includes one before a separator, or before a semicolon and another name of the same credit. So "Ben Okoro. et al." sorts as "Okoro., Ben".
 
 ## Roles and notes
 ```stet

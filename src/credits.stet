@@ -5,7 +5,8 @@ import ./brackets { Bracket }
 import ./conventions { Conventions }
 import ./roles { Reach }
 import ./source {
-  Note, NotesByWord, Role, RolesByWord, SentenceEnd, SetAside, Source, is_role_of_each, lies_in,
+  Note, NotesByWord, Role, RolesByWord, SentenceEnds, SetAside, Source, add_sentence_end,
+  is_role_of_each, lies_in,
 }
 import ./spelling
 import ./tokens { Token, are_excerpts, excerpt }
@@ -27,10 +28,8 @@ pub fn Credits.of(
   claim are_passages(result.passages, text, vocabulary.conventions)
   claim every token in tokens { result.account_for(token) }
 
-  // No word but the text's last can lose its period.
-  claim if result.source.sentence_end is some(end) {
-    tokens.last() is some(last) and end.start == last.start and spelling.may_end_sentence(last.text)
-  }
+  // Each passage's last word may lose its period, and no other word can.
+  claim are_sentence_ends(result.source.sentence_ends, result.passages)
 
   claim if is_plain(tokens, vocabulary, conventions) {
     identical(result.source, Source.plain(text, tokens, vocabulary.look_up(tokens)))
@@ -75,14 +74,9 @@ pub fn Credits.of(
   }
 
   spec all_notes = notes
-  sentence_end = if passages.last() is some(last) {
-    SentenceEnd.of(tokens, last.terms)
-  } else {
-    none
-  }
-
+  sentence_ends = sentence_ends_of(passages)
   credits = Credits {
-    source: Source { text, sentence_end, roles, notes: filed(notes, passages) },
+    source: Source { text, sentence_ends, roles, notes: filed(notes, passages) },
     passages,
   }
 
@@ -268,11 +262,34 @@ fn filed(take notes: List<SetAside>, passages: [Passage]) -> NotesByWord {
   found
 }
 
+fn sentence_ends_of(passages: [Passage]) -> SentenceEnds {
+  claim are_sentence_ends(result, passages)
+
+  var found: SentenceEnds = Map()
+  for at, passage in passages {
+    invariant are_sentence_ends(found, passages[..at])
+
+    add_sentence_end(edit found, passage.tokens, passage.terms)
+  }
+
+  found
+}
+
 // The claims are written in terms of these definitions, which are never compiled.
 
 pub spec fn are_passages(passages: [Passage], text: Str, conventions: Conventions) -> Bool {
   every passage in passages {
     are_excerpts(text, passage.tokens) and passage.has_listed_separators(conventions)
+  }
+}
+
+spec fn are_sentence_ends(ends: SentenceEnds, passages: [Passage]) -> Bool {
+  every offset: Size {
+    ends.has(offset) == any passage in passages {
+      passage.tokens.last() is some(last)
+        and last.start == offset
+        and spelling.may_end_sentence(last.text)
+    }
   }
 }
 

@@ -157,12 +157,8 @@ fn without_notes(text: Str, tokens: [Token]) -> Text {
 // The part of a name's last word, if the sorting form leaves out that word's period. Initials that
 // spell an abbreviation, as in "Smith JR.", don't keep its period.
 fn part_to_trim(source: Source, last: Token, part: Part) -> Part? {
-  end = try source.sentence_end
-  if end.start == last.start and (part == :given or not end.is_listed_with_period) {
-    part
-  } else {
-    none
-  }
+  end = try source.sentence_ends.get(last.start)
+  if part == :given or not end.is_listed_with_period { part } else { none }
 }
 
 // `trimmed` is the part that loses its final period, if one does.
@@ -170,52 +166,52 @@ fn sort_form(text: Str, words: [Word], trimmed: Part?, conventions: Conventions)
   claim is_sort_form(result, text, words, trimmed, conventions)
 
   if not words.any(word => word.part == :family) {
-    return if trimmed is none { tidied(text) } else { tidied(text).trim_suffix(".") }
+    return tidied(if trimmed is none { text } else { text.trim_suffix(".") })
   }
 
-  family = piece(words, :family, trimmed)
-  given = piece(words, :given, trimmed)
-  particles = piece(words, :particle, trimmed)
+  family = tidied(piece(words, :family, trimmed))
+  given = tidied(piece(words, :given, trimmed))
+  particles = tidied(piece(words, :particle, trimmed))
+  suffixes = tidied(piece(words, :suffix, trimmed))
   name = if conventions.sorts_under_particle {
     linked(linked(particles, " ", family), ", ", given)
   } else {
     linked(family, ", ", linked(given, " ", particles))
   }
 
-  form = linked(name, ", ", piece(words, :suffix, trimmed)) else ""
+  form = linked(name, ", ", suffixes)
 
   // These are the texts that is_sort_form says exist.
   spec texts = (
-    joined(words, :family),
-    joined(words, :given),
-    joined(words, :particle),
-    joined(words, :suffix),
+    piece(words, :family, trimmed),
+    piece(words, :given, trimmed),
+    piece(words, :particle, trimmed),
+    piece(words, :suffix, trimmed),
   )
-  prove form.bytes == trimmed_form(
+  prove form.bytes == laid_out(
     tidied(texts.0),
     tidied(texts.1),
     tidied(texts.2),
     tidied(texts.3),
-    trimmed,
     conventions.sorts_under_particle,
-  ) by {
-    cases trimmed
-  }
+  )
 
   form
 }
 
-// One part as the sorting form has it, or none if it has nothing to show. The period goes last, so
-// that no space or comma goes with it, even in "{Vega }.".
-fn piece(words: [Word], part: Part, trimmed: Part?) -> Text? {
-  text = tidied(joined(words, part))
-  if text.is_empty() { return none }
+// One part, without its period if it's trimmed. It's tidied afterward, so that "{Vega }." leaves no
+// space behind.
+fn piece(words: [Word], part: Part, trimmed: Part?) -> Text {
+  claim result.bytes == kept_of(words, part, trimmed)
+
+  text = joined(words, part)
   if trimmed == part { text.trim_suffix(".") } else { text }
 }
 
-fn linked(take before: Text?, mark: Str, take after: Text?) -> Text? {
-  first = take before else return after
-  if after is some(second) { first + mark + second } else { first }
+fn linked(before: Str, mark: Str, after: Str) -> Text {
+  claim result.bytes == with_mark(before, mark, after)
+
+  if before.is_empty() or after.is_empty() { before + after } else { before + mark + after }
 }
 
 fn joined(words: [Word], part: Part) -> Text {
@@ -287,7 +283,7 @@ spec fn is_built_from(
     }
 }
 
-// It loses a period only if it ends with the word that ends the sentence, and then always, unless
+// It loses a period only if it ends with a word that ends a sentence, and then always, unless
 // that word is listed with a period and is no given name.
 spec fn has_sort_form(
   name: Name,
@@ -298,8 +294,7 @@ spec fn has_sort_form(
   opaque
   last = tokens.last() else return false
   part = name.words.last()?.part
-  is_trimmed = source.sentence_end is some(end)
-    and end.start == last.start
+  is_trimmed = source.sentence_ends.get(last.start) is some(end)
     and not (end.is_listed_with_period and part != :given)
   trimmed: Part? = if is_trimmed { part } else { none }
   if name.notes.is_empty() or name.words.first()?.part == :organization {
@@ -391,50 +386,27 @@ spec fn is_sort_form(
 ) -> Bool {
   opaque
   if (every word in words { word.part != :family }) {
-    whole = tidied(text).bytes
-    return form.bytes
-      == if trimmed is not none and whole.last() == '.' { whole[..whole.size - 1] } else { whole }
+    return form == if trimmed is none { tidied(text) } else { tidied(text.trim_suffix(".")) }
   }
 
   any texts: (Text, Text, Text, Text) {
-    texts.0.bytes == words_of(words, :family)
-      and texts.1.bytes == words_of(words, :given)
-      and texts.2.bytes == words_of(words, :particle)
-      and texts.3.bytes == words_of(words, :suffix)
-      and form.bytes == trimmed_form(
+    texts.0.bytes == kept_of(words, :family, trimmed)
+      and texts.1.bytes == kept_of(words, :given, trimmed)
+      and texts.2.bytes == kept_of(words, :particle, trimmed)
+      and texts.3.bytes == kept_of(words, :suffix, trimmed)
+      and form.bytes == laid_out(
         tidied(texts.0),
         tidied(texts.1),
         tidied(texts.2),
         tidied(texts.3),
-        trimmed,
         conventions.sorts_under_particle,
       )
   }
 }
 
-spec fn trimmed_form(
-  family: [u8],
-  given: [u8],
-  particles: [u8],
-  suffixes: [u8],
-  trimmed: Part?,
-  is_under_particle: Bool,
-) -> [u8] {
-  whole = laid_out(family, given, particles, suffixes, is_under_particle)
-
-  // That part, and as much of the form as ends with it.
-  (own, head) = match (trimmed, is_under_particle) {
-    (some(:family), false) => (family, family)
-    (some(:given), false) => (given, laid_out(family, given, [], [], false))
-    (some(:particle), false) => (particles, laid_out(family, given, particles, [], false))
-    (some(:particle), true) => (particles, particles)
-    (some(:family), true) => (family, laid_out(family, [], particles, [], true))
-    (some(:given), true) => (given, laid_out(family, given, particles, [], true))
-    (some(:suffix), _) => (suffixes, whole)
-    else => return whole
-  }
-
-  if own.last() == '.' { whole[..head.size - 1] + whole[head.size..] } else { whole }
+spec fn kept_of(words: [Word], part: Part, trimmed: Part?) -> [u8] {
+  whole = words_of(words, part)
+  if trimmed == part and whole.last() == '.' { whole[..whole.size - 1] } else { whole }
 }
 
 spec fn laid_out(

@@ -17,20 +17,23 @@ pub data SetAside { note: Note, tokens: List<Token> }
 // These are keyed by a word's offset, so that they serve for any reading.
 pub type NotesByWord = Map<Size, List<SetAside>>
 pub type RolesByWord = Map<Size, List<Frozen<Role>>>
+pub type SentenceEnds = Map<Size, SentenceEnd>
 
-// The text's last word, if it ends in a sentence's period. `start` is the word's byte offset.
-pub data SentenceEnd { start: Size, is_listed_with_period: Bool }
+// A word that ends in a sentence's period.
+pub data SentenceEnd { is_listed_with_period: Bool }
 
-// `terms` are those of the last passage. They end with the text's last word if any name has it.
-pub fn SentenceEnd.of(tokens: [Token], terms: [Term]) -> SentenceEnd? {
-  last = try tokens.last()
-  if not spelling.may_end_sentence(last.text) { return none }
-  SentenceEnd { start: last.start, is_listed_with_period: (try terms.last()).listed.with_period }
+// Files a passage's last word, if it ends in a sentence's period.
+pub fn add_sentence_end(edit ends: SentenceEnds, tokens: [Token], terms: [Term]) {
+  if tokens.last() is some(last)
+      and terms.last() is some(term)
+      and spelling.may_end_sentence(last.text) {
+    ends[last.start] = SentenceEnd { is_listed_with_period: term.listed.with_period }
+  }
 }
 
 pub data Source {
   text: Str,
-  sentence_end: SentenceEnd? = none,
+  sentence_ends: SentenceEnds = Map(),
 
   // The notes that go to whichever name has the word.
   notes: NotesByWord = Map(),
@@ -43,7 +46,9 @@ pub data Source {
 pub fn Source.plain(text: Str, tokens: [Token], terms: [Term]) -> Source {
   from text
 
-  Source { text, sentence_end: SentenceEnd.of(tokens, terms) }
+  var sentence_ends: SentenceEnds = Map()
+  add_sentence_end(edit sentence_ends, tokens, terms)
+  Source { text, sentence_ends }
 }
 
 // The notes that are filed under any of the words, in order.

@@ -105,8 +105,12 @@ fn expect_faithful(byline: Str, name: Name) {
     expect note.start > if name.is_organization() { name.end() } else { name.start }
   }
 
-  // The sorting form has no word that the name hasn't. The byline's last may have lost its period.
-  is_last = byline[name.end()..].char_list().all(char => char.is_space() or char is ',' | ';')
+  // The sorting form has no word that the name hasn't. Its last may have lost a period, if a
+  // credit could end there.
+  rest = unicode.trim_where(byline[name.end()..], char => char.is_space() or char is ',' | ';')
+  is_last = rest.is_empty()
+    or ["(", "[", "<", "By", "written by", "editor", "eds."].any(aside => rest.starts_with(aside))
+    or (not name.roles.is_empty() and byline[name.end()..].starts_with(";"))
   for (_, text) in placed_words(name.sort_form, 0) {
     expect name.words.any(word => word.text.trim_chars(ascii_set(`{}`)) == text)
       or (is_last and last.text == "{text}.")

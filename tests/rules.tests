@@ -109,15 +109,12 @@ fn loses_period(byline: Str, word: Word) -> Bool {
 }
 
 fn expect_sort_forms(byline: Str, names: [Name], sorts_under_particle: Bool) {
-  // This stands for a sentence's period until the form is put together. It's too long for the
-  // byline to have.
-  stand_in = "<{"x".repeat(byline.size)}>"
   for name in names {
     var marked = copy name
     for edit word in marked.words {
       if loses_period(byline, word) {
-        word.text = word.text.trim_suffix(".") + stand_in
-        marked.text = name.text.trim_suffix(".") + stand_in
+        word.text = word.text.trim_suffix(".")
+        marked.text = name.text.trim_suffix(".")
       }
     }
 
@@ -132,11 +129,7 @@ fn expect_sort_forms(byline: Str, names: [Name], sorts_under_particle: Bool) {
     }
 
     expect name.sort_form
-      == fields
-        .map(field => evened(field))
-        .filter(field => field != "")
-        .join(", ")
-        .replace(stand_in, "")
+      == fields.map(field => evened(field)).filter(field => field != "").join(", ")
     for other in name.other_readings {
       expect_sort_forms(byline, other.names, sorts_under_particle)
     }
