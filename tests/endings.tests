@@ -133,3 +133,24 @@ test "what follows an inverted name's given name never takes that reading away, 
     }
   }
 }
+
+test "suffixes or dates after an inverted name's initial add no author" {
+  expect first_readings("Le Guin, Ursula K., 1929-2018")[0].starts_with("given=Ursula K. ")
+
+  (text, form) = each(
+    ("Le Guin, Ursula K., 1929-2018", "Guin, Ursula K. Le, 1929-2018"),
+    ("Lloyd Webber, Andrew J., Jr.", "Lloyd Webber, Andrew J., Jr."),
+    ("Lloyd Webber, Andrew J. Jr.", "Lloyd Webber, Andrew J., Jr."),
+  )
+
+  names = Parser(importer).parse(text)
+  expect credited(names) == form
+  expect names[0].other_readings.map(other => other.names.size) == [2]
+}
+
+test "they don't join two people either" {
+  names =
+    each(["Smith JA", "Lee K., Jr."], ["Ana Vega", "Ben Okoro, Jr."], ["anh le, phd", "ben okoro"])
+
+  expect texts(Parser(importer).parse(names.join(", "))).join(" | ") == names.join(" | ")
+}
