@@ -154,3 +154,21 @@ test "they don't join two people either" {
 
   expect texts(Parser(importer).parse(names.join(", "))).join(" | ") == names.join(" | ")
 }
+
+test "a comma that inverts first for the ending after it still does before suffixes and dates" {
+  set_time_limit(120s)
+  suffixes = importer.suffixes + ["DER"]
+  parser = Parser(Conventions { ..importer, suffixes, order: each(Order.all) })
+  given = each("Andrew J.", "Dr. Ana J. K.", "A. J.", "Ana van", "Ana May van der", "Dean le")
+  for opening in openings(["Plato", "Ana Vega", "Okoro, Ben", "J. Smith"], [", ", " and "]) {
+    byline = "{opening}Lloyd Webber, {given}"
+    for rest in ["", ", Cy Tan", "; Cy Tan"] {
+      is_inverted = parser.parse(byline + rest).any(name => name.text == "Lloyd Webber, {given}")
+      if not is_inverted { continue }
+
+      for ending in [" Jr.", ", Jr.", " 1948-", ", 1929-2018", " Jr., MD PhD"] {
+        expect_same_names(parser, byline, ending, rest)
+      }
+    }
+  }
+}
