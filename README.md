@@ -83,6 +83,7 @@ A comma between two words of an entry matches a comma in that place, and those w
 | A short name comes before it, and a name that ends in initials follows | Smith JR, Lee KB | It separates, and may invert if the capitals spell a suffix |
 | Initials come before it, or both sides start with titles | B. Okoro, Ana Vega | It separates |
 | One side has no given name or title, or ends as "Ana de la" or "Gabriel J." does | Okoro, Ben | It inverts, or may separate |
+| What follows it has such an ending, and then suffixes or dates | Le Guin, Ursula K., 1929-2018 | It inverts, or may separate |
 | Both sides are full names | Ana Vega, Ben Okoro | It separates, or may invert. In a byline with semicolons, inverting comes first |
 
 A name is inverted once at most. In a byline it has three pieces at most, not counting suffixes, abbreviated titles and initials, so "Newton, Isaac, Sir, Professor" is one name only with `:within_names` or `parse_name`. Where commas compete, the reading with the fewest incomplete names comes first.

@@ -126,7 +126,12 @@ fn Facts.cost(self, run: Span) -> Cost? {
   }
 
   // Whoever writes semicolons between names probably keeps commas for use inside them.
-  if @has_semicolons { oddness } else { oddness + joins * join_cost }
+  plain = if @has_semicolons { oddness } else { oddness + joins * join_cost }
+  for at in run.start + 1..run.end {
+    if hides_odd_ending(@terms_of(at, at + 1), @conventions) { return plain - odd_ending_cost }
+  }
+
+  plain
 }
 
 // How many of the run's later segments start an ending of several words. "Sons, Inc." needs the
@@ -205,12 +210,26 @@ fn oddness_of(terms: [Term], labeling: Labeling) -> Int {
 
   if not labeling.parts.has(:given) and not labeling.parts.has(:title) { return lone_word_cost }
 
-  // These are the endings of "Ana de la" and "Gabriel J.".
-  ends_oddly = (last.listed.particle and not spelling.starts_with_capital(last.text))
-    or (spelling.is_dotted_initials(last.text) and not last.listed.suffix)
-
   has_comma = terms[1..].any(term => term.gap == :comma)
-  if ends_oddly and not has_comma { odd_ending_cost } else { 0 }
+  if is_odd_ending(last) and not has_comma { odd_ending_cost } else { 0 }
+}
+
+// These are the endings of "Ana de la" and "Gabriel J.".
+fn is_odd_ending(term: Term) -> Bool {
+  (term.listed.particle and not spelling.starts_with_capital(term.text))
+    or (spelling.is_dotted_initials(term.text) and not term.listed.suffix)
+}
+
+// Whether a segment would end oddly without its suffixes. "Gabriel J., Jr." needs the name before
+// it as much as "Gabriel J." does.
+fn hides_odd_ending(terms: [Term], conventions: Conventions) -> Bool {
+  last =
+    terms.find_last_where(term => not term.listed.suffix or is_odd_ending(term)) else return false
+  bare = terms[..last + 1]
+  bare.size < terms.size
+    and is_odd_ending(terms[last])
+    and labels.labelings(bare, conventions).first() is some(labeling)
+    and oddness_of(bare, labeling) == odd_ending_cost
 }
 
 // Cuts the segments from `start` to `end` into the runs that cost least. In a tie, the earlier name

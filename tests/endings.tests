@@ -163,8 +163,9 @@ test "a comma that inverts first for the ending after it still does before suffi
   for opening in openings(["Plato", "Ana Vega", "Okoro, Ben", "J. Smith"], [", ", " and "]) {
     byline = "{opening}Lloyd Webber, {given}"
     for rest in ["", ", Cy Tan", "; Cy Tan"] {
-      is_inverted = parser.parse(byline + rest).any(name => name.text == "Lloyd Webber, {given}")
-      if not is_inverted { continue }
+      // Initials by themselves invert by another rule, even where their ending wouldn't be enough.
+      spelled = "Lloyd Webber, {given.replace("A. ", "Andrew ")}"
+      if not texts(parser.parse(opening + spelled + rest)).has(spelled) { continue }
 
       for ending in [" Jr.", ", Jr.", " 1948-", ", 1929-2018", " Jr., MD PhD"] {
         expect_same_names(parser, byline, ending, rest)
