@@ -1,6 +1,6 @@
 // The list comma "、", which separates sooner than it inverts.
 
-import personnames { Commas, Conventions, Parser }
+import personnames { Commas, Conventions, Name, Order, Parser }
 import ./helpers { credited, importer }
 
 fn read(byline: Str, conventions: Conventions = importer) -> Text {
@@ -30,4 +30,39 @@ test "so is one where the caller says what commas do" {
   conventions = Conventions { ..importer, commas: each(Commas.within_names, Commas.between_names) }
   text = each("王伟、李娜", "王伟、李娜、张三、刘洋")
   expect read(text, conventions) == read(text.replace("、", ","), conventions)
+}
+
+table Author | text: Str {
+  caseless   | "王伟"
+  spaced     | "李 娜"
+  particle   | "van Gogh"
+  suffixed   | "Okoro、Jr."
+  initial    | "Andrew J."
+  dated      | "Andrew J.、1948-"
+  braced     | `{欧阳 修}`
+}
+
+table Joint | text: Str {
+  tight     | "、"
+  spaced    | " 、 "
+  doubled   | ",、"
+  noted     | " (MIT)、"
+  semicolon | "；"
+}
+
+// Where each name starts and ends, in any reading.
+fn extents(names: [Name]) -> Set<(Int, Int)> {
+  others = names.flat_map(name => name.other_readings.flat_map(other => other.names))
+  Set.of((names + others).map(name => (Int(name.start), name.end())))
+}
+
+test "list commas pair up no authors first, and lose no grouping" (
+  order: Order,
+  items: List<(Author, Joint)>,
+) {
+  parser = Parser(Conventions { ..importer, order })
+  byline = items.map(((author, joint)) => "{author.text}{joint.text}").join("")
+  names = parser.parse(byline)
+  expect names.map(name => name.text) == items.map(((author, _)) => "{author.text}")
+  expect extents(names) == extents(parser.parse(byline.replace("、", "，")))
 }
