@@ -51,6 +51,7 @@
 - An abbreviated organization word such as "Inc." always belongs to the name before its comma or separator. A closing period doesn't make a word abbreviated, so "Acme Tools, Co. INC." is two names first, with the one organization as another reading. "W. W. Norton & Company LLC" and "W. W. NORTON & COMPANY INC." have neither a comma nor an abbreviated word, so each is two names.
 - The piece after a short name's comma ends in initials whether or not they have periods, and whether or not suffixes follow them. But it needs another word before them, so "Okoro JR, B. C." is one person.
 - Capitals that separate, as in "Ana Vega AND.", are in no name, and nor is their period. Those that are initials aren't a separator, so "Smith AND MD." has a closing period.
+- A list comma counts as one even beside another comma. It's read as any other where it can't separate ("Okoro、B.") or can't invert ("Acme、LLC").
 - Repeated and stray commas, semicolons and separators are skipped. A byline that has nothing else has no names.
 - In braces, an organization's entry needs each of its own commas, and other commas don't matter.
 - The sorting form has single spaces between its words, even inside braces.

@@ -86,6 +86,8 @@ A comma between two words of an entry matches a comma in that place, and those w
 | What follows it has such an ending, and then suffixes or dates | Le Guin, Ursula K., 1929-2018 | It inverts, or may separate |
 | Both sides are full names | Ana Vega, Ben Okoro | It separates, or may invert. In a byline with semicolons, inverting comes first |
 
+With `:unknown`, wherever the list comma "、" could either separate or invert, it separates first, and inverting is another reading. So "王伟、李娜" is two people first, though `parse_name` reads it as one.
+
 A name is inverted once at most. In a byline it has three pieces at most, not counting suffixes, abbreviated titles and initials, so "Newton, Isaac, Sir, Professor" is one name only with `:within_names` or `parse_name`. Where commas compete, the reading with the fewest incomplete names comes first.
 
 **Within a name.**

@@ -119,6 +119,9 @@ fn Facts.cost(self, run: Span) -> Cost? {
   oddness = oddness_of(terms, try found.first())
   for at in run.start + 1..run.end {
     if segments.are_two_people(@terms, @segments[at - 1], @segments[at]) { return unlikely_cost }
+    if @conventions.commas == :unknown and inverts_at_list_comma(found, @terms_of(at, run.end)) {
+      return unlikely_cost
+    }
   }
 
   if is_organization {
@@ -166,6 +169,16 @@ fn Facts.terms_of(self, start: Size, end: Size) -> [Term] {
   // The segments are in order, so their terms are a slice.
   proof segments.spans_rise(@terms, @segments, end - 1)
   @terms[@segments[start].start..@segments[end - 1].end]
+}
+
+// Whether `rest`, which ends a name, follows a list comma and has the given names' piece in any of
+// the name's labelings.
+fn inverts_at_list_comma(labelings: [Labeling], rest: [Term]) -> Bool {
+  require rest.size > 0
+
+  rest[0].follows_list_comma and labelings.any(labeling => {
+    labeling.parts.last_items(rest.size).any(part => part is :given | :particle)
+  })
 }
 
 // As in "Dr. Vega, Dr. Okoro", which is never one person.

@@ -9,7 +9,17 @@ pub table Gap | strength: Int {
 
 // `start` is a byte offset. A token is closing if only whitespace lies between it and a semicolon
 // or the end of the text. The last one may have commas after it too.
-pub data Token { text: Str, start: Size, gap: Gap, is_closing: Bool, is_last: Bool = false }
+pub data Token {
+  text: Str,
+  start: Size,
+  gap: Gap,
+  follows_list_comma: Bool,
+  is_closing: Bool,
+  is_last: Bool = false,
+}
+
+// Chinese and Japanese put this comma between the items of a list.
+const list_comma: Char = '、'
 
 // The brace at this byte offset has no partner. Guessing at one could split protected text.
 pub data UnpairedBrace { at: Size }
@@ -38,7 +48,7 @@ pub fn tokenize(text: Str) -> List<Token> fails UnpairedBrace {
 
   claim terminates
 
-  var tokens = List<Token>(), gap = Gap.space, at = 0
+  var tokens = List<Token>(), gap = Gap.space, follows_list_comma = false, at = 0
   while text.bytes.decode_char(at) is some((char, size)) {
     decreases text.size - at
     invariant are_tokens(text, tokens, at) and are_excerpts(text, tokens)
@@ -47,11 +57,20 @@ pub fn tokenize(text: Str) -> List<Token> fails UnpairedBrace {
     proof one_character(text, at)
     if gap_of(char) is some(found) {
       if found.strength > gap.strength { gap = found }
+      if char == list_comma { follows_list_comma = true }
       at += size
     } else {
       end = token_end(text, at)
-      tokens.push(Token { text: text[at..end], start: at, gap, is_closing: closes(text, end) })
+      tokens.push(Token {
+        text: text[at..end],
+        start: at,
+        gap,
+        follows_list_comma,
+        is_closing: closes(text, end),
+      })
+
       gap = :space
+      follows_list_comma = false
       at = end
     }
   }

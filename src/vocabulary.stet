@@ -26,7 +26,7 @@ pub data Listed {
 
 // All that a decision may know of a token. `text` leaves out a closing period, as in "Lee KB.".
 // The written word and its offset stay in the token, where no decision can see them.
-pub data Term { text: Str, gap: Gap, listed: Listed }
+pub data Term { text: Str, gap: Gap, follows_list_comma: Bool, listed: Listed }
 
 // Each word has a key, and the gap that comes before it. The first word's gap doesn't count.
 type Entry { kind: Kind, keys: List<Text>, gaps: List<Gap>, is_in_capitals: Bool, has_period: Bool }
@@ -163,7 +163,7 @@ fn Vocabulary.unlisted_terms(self, tokens: [Token]) -> List<Term> {
       token.text
     }
 
-    Term { text, gap: token.gap, listed: Listed {} }
+    Term { text, gap: token.gap, follows_list_comma: token.follows_list_comma, listed: Listed {} }
   })
 }
 
@@ -407,6 +407,7 @@ pub spec fn Vocabulary.differ_in_closing_periods(
 ) -> Bool {
   closed.size == open.size and every at, token in closed {
     token.gap == open[at].gap
+      and token.follows_list_comma == open[at].follows_list_comma
       and token.is_closing == open[at].is_closing
       and token.is_last == open[at].is_last
       and (token.text == open[at].text
