@@ -4,6 +4,7 @@
 import unicode
 import ./brackets
 import ./conventions { Conventions }
+import ./lookahead { Lookahead }
 import ./roles { Entry, Reach }
 import ./source { Source }
 import ./tokens { Token, are_excerpts, excerpt, gap_of }
@@ -54,6 +55,7 @@ pub fn Survey.new(text: Str, tokens: [Token], vocabulary: Vocabulary, reads_note
   }
 
   // This goes backward, since a role depends on what follows it.
+  var ahead = Lookahead()
   for at in reverse 0..tokens.size {
     bracketed = round[at] else square[at]
     may_be_note = reads_notes and at > 0 and tokens[at].gap == :space
@@ -63,7 +65,7 @@ pub fn Survey.new(text: Str, tokens: [Token], vocabulary: Vocabulary, reads_note
       survey.asides[at] = Aside { kind: if bracketed is none { :address } else { :note }, end }
       survey.after_notes[at] = survey.after_notes[end]
     } else {
-      survey.asides[at] = survey.bare_role(at)
+      survey.asides[at] = survey.bare_role(at, edit ahead)
     }
   }
 
@@ -91,7 +93,7 @@ fn Survey.role_in_brackets(self, start: Size, end: Size) -> Aside? {
 }
 
 // The longest role without brackets that starts at `start`, and may stand there.
-fn Survey.bare_role(self, start: Size) -> Aside? {
+fn Survey.bare_role(self, start: Size, edit ahead: Lookahead) -> Aside? {
   require start < @tokens.size
   claim if result is some(aside) { start < aside.end <= @tokens.size }
 
@@ -102,7 +104,8 @@ fn Survey.bare_role(self, start: Size) -> Aside? {
     // Terms have no closing period, so adding one to a text never makes a role.
     terms = @vocabulary.look_up(List.filled_by(entry.size(), at => @word(start + at)))
     if entry.matches(terms.map(term => PhraseWord { text: term.text, gap: term.gap })) {
-      return if entry.reach != :leading or @starts_credit(end) { role(entry, end) } else { none }
+      if entry.reach == :leading and not @starts_credit(end, edit ahead) { return none }
+      return role(entry, end)
     }
   }
 
@@ -122,14 +125,19 @@ fn Survey.is_place_for(self, reach: Reach, start: Size, end: Size) -> Bool {
 }
 
 // Whether a leading role that ends here would have a name. An address there becomes one.
-fn Survey.starts_credit(self, at: Size) -> Bool {
-  @kind_at(at) == :address or @first_name_word(at, is_led: true) is not none
+fn Survey.starts_credit(self, at: Size, edit ahead: Lookahead) -> Bool {
+  @kind_at(at) == :address or ahead.first_name_word(self, at, is_led: true) is not none
 }
 
 pub fn Survey.kind_at(self, at: Size) -> Kind? { (try try @asides.get(at)).kind }
 
 // Whether there's a token here, with only whitespace before it.
 fn Survey.has_word_at(self, at: Size) -> Bool { @tokens.get(at)?.gap == :space }
+
+// Whether a leading role starts here, with only whitespace before it.
+pub fn Survey.has_leading_role_at(self, at: Size) -> Bool {
+  @kind_at(at) == :role(:leading) and @has_word_at(at)
+}
 
 fn role(entry: Entry, end: Size) -> Aside {
   Aside { kind: :role(entry.reach), end, entry: entry.text }
@@ -153,9 +161,7 @@ pub fn Survey.passage(self, take words: List<Token>, start: Size, end: Size) -> 
   is_cut = start > 0 or end < @tokens.size
   if is_cut and edit words.last() is some(last) { last.is_closing = true }
 
-  is_before_role = @kind_at(end) == :role(:leading)
-    and @has_word_at(end)
-    and words.last()?.start == @tokens.get(end - 1)?.start
+  is_before_role = @has_leading_role_at(end) and words.last()?.start == @tokens.get(end - 1)?.start
 
   terms = if is_before_role {
     @vocabulary.look_up_before_role(words)
@@ -164,27 +170,6 @@ pub fn Survey.passage(self, take words: List<Token>, start: Size, end: Size) -> 
   }
 
   Passage { tokens: words, terms }
-}
-
-// The offset of the first word that's no separator in the passage that starts here, notes aside.
-pub fn Survey.first_name_word(self, start: Size, is_led: Bool) -> Size? {
-  var words = List<Token>(), at = start
-  while at < @tokens.size and not (is_led and @tokens[at].gap == :semicolon) {
-    decreases @tokens.size - at
-
-    if @asides[at] is some(aside) {
-      if aside.kind != :note { break }
-      at = aside.end
-    } else {
-      words.push(@word(at))
-      at += 1
-
-      // Whether "And" or "et" separates depends on what follows, but only as far as such a word.
-      if not @vocabulary.may_separate(@tokens[at - 1].text) { break }
-    }
-  }
-
-  @passage(words, start, at).name_words().first()
 }
 
 // The offset of each word that's no separator.

@@ -3,6 +3,7 @@
 import ./asides { Aside, Passage, Survey }
 import ./brackets { Bracket }
 import ./conventions { Conventions }
+import ./lookahead { Lookahead }
 import ./roles { Reach }
 import ./source {
   Note, NotesByWord, Role, RolesByWord, SentenceEnds, SetAside, Source, add_sentence_end,
@@ -45,7 +46,7 @@ pub fn Credits.of(
 
   survey = Survey(text, tokens, vocabulary, conventions.reads_notes)
   var passages = List<Passage>(), roles: RolesByWord = Map(), notes = List<SetAside>()
-  var at = 0, first_name_word: Size? = none
+  var at = 0, first_name_word: Size? = none, ahead = Lookahead()
   while at < tokens.size {
     decreases tokens.size - at
     invariant if first_name_word is some(offset) { has_name_word(passages, offset) }
@@ -54,7 +55,7 @@ pub fn Credits.of(
     // No token that has been read is lost. The notes only need a name, which they get at the end.
     invariant every i in 0..at { is_kept(tokens[i], text, passages, roles, notes) }
 
-    credit = Credit.at(survey, at, first_name_word)
+    credit = Credit.at(survey, at, first_name_word, edit ahead)
     spec earlier_roles = roles
     credit.file_roles(edit roles)
     prove every i in 0..credit.end {
@@ -112,7 +113,8 @@ type Credit {
 // Reads the credit that starts at `start`. A note before its first name goes to an earlier name, if
 // there is one and no leading role lies between them. `earlier` is the offset of the first of
 // those.
-fn Credit.at(survey: Survey, start: Size, earlier: Size?) -> Credit {
+fn Credit.at(survey: Survey, start: Size, earlier: Size?, edit ahead: Lookahead) -> Credit {
+  from survey
   require start < survey.tokens.size
   claim start < result.end <= survey.tokens.size
   claim are_passages(result.passages, survey.text, survey.vocabulary.conventions)
@@ -129,7 +131,7 @@ fn Credit.at(survey: Survey, start: Size, earlier: Size?) -> Credit {
   }
 
   var words = List<Token>(), words_start = at
-  var has_name = false, first_name_word = survey.first_name_word(at, is_led)
+  var has_name = false, first_name_word = ahead.first_name_word(survey, at, is_led)
   while at < tokens.size {
     decreases tokens.size - at
     invariant start <= at <= tokens.size and (at > start or (endings == 0 and not is_led))
@@ -151,7 +153,9 @@ fn Credit.at(survey: Survey, start: Size, earlier: Size?) -> Credit {
       if aside.kind != :note {
         credit.add(survey.passage(replace(edit words, []), words_start, at))
         words_start = aside.end
-        if not has_name { first_name_word = survey.first_name_word(aside.end, is_led) }
+        if not has_name {
+          first_name_word = ahead.first_name_word(survey, aside.end, is_led)
+        }
       }
 
       at = aside.end

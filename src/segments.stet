@@ -174,21 +174,27 @@ fn with_initials(terms: [Term], spans: [Span], conventions: Conventions) -> List
     are_between_commas(terms, result)
   }
 
-  var found = List<Span>()
+  var found = List<Span>(), is_inverted = false
   for at, span in spans {
     invariant is_cover(terms, found, 0, end_before(spans, at, 0))
     invariant every each in found { is_name(terms, each.start, each.end, conventions) }
     invariant if is_citation(terms) and are_between_commas(terms, spans) { found == spans[..at] }
 
     words = terms[span.start..span.end]
+
+    // Titles and suffixes may follow any inverted name, so it isn't labeled again for each of them.
+    stays_inverted =
+      is_inverted and words.all(term => labels.is_affix(term) and not term.listed.separator)
     is_joined = words[..labels.piece_end(words, 0)].all(
       term => spelling.is_dotted_initials(term.text)
     )
       and found.last() is some(last)
       and is_comma_between(terms, last, span)
-      and labels.labelings(terms[last.start..span.end], conventions).any(each => each.is_inverted)
+      and (stays_inverted
+        or labels.labelings(terms[last.start..span.end], conventions).any(each => each.is_inverted))
 
     add(edit found, span, is_joined)
+    is_inverted = is_joined
   }
 
   found

@@ -36,6 +36,8 @@ type Entry { kind: Kind, keys: List<Text>, gaps: List<Gap>, is_in_capitals: Bool
 pub type Vocabulary {
   entries: Map<Text, List<Entry>>,
   separator_keys: Set<Text>,
+  pub readonly max_words: Size,
+  max_key_size: Size,
   pub readonly roles: Roles,
   pub readonly conventions: ProofOnly<Conventions>,
 }
@@ -55,6 +57,8 @@ pub fn Vocabulary.new(conventions: Conventions) -> Vocabulary {
   var vocabulary = Vocabulary {
     entries: Map(),
     separator_keys: Set.of(conventions.separators.flat_map(keys_of)),
+    max_words: 0,
+    max_key_size: 0,
     roles: Roles(conventions),
     conventions: proof_only(conventions),
   }
@@ -82,6 +86,8 @@ fn Vocabulary.add(edit self, kind: Kind, phrases: [Text]) {
       has_period: words[words.size - 1].text.ends_with("."),
     }
 
+    @max_words = max(@max_words, keys.size)
+    for key in keys { @max_key_size = max(@max_key_size, key.size) }
     @entries.get_or_insert(first, []).push(entry)
   }
 }
@@ -134,7 +140,7 @@ pub fn Vocabulary.look_up_before_role(self, tokens: [Token]) -> List<Term> {
 }
 
 // Whether the word by itself spells a separator.
-fn Vocabulary.is_separator(self, word: Str) -> Bool {
+pub fn Vocabulary.is_separator(self, word: Str) -> Bool {
   claim if result {
     any phrase in @conventions.separators { keys_of(phrase) == [key_of(word)] }
   }
@@ -147,7 +153,7 @@ fn Vocabulary.is_separator(self, word: Str) -> Bool {
 // Whether any separator has this word. If none does, it's a name's word wherever it stands.
 pub fn Vocabulary.may_separate(self, word: Str) -> Bool { @separator_keys.has(key_of(word)) }
 
-fn Vocabulary.unlisted_terms(self, tokens: [Token]) -> List<Term> {
+pub fn Vocabulary.unlisted_terms(self, tokens: [Token]) -> List<Term> {
   claim result.size == tokens.size
   claim every at, term in result {
     term.text == tokens[at].text or term.text.bytes + ".".bytes == tokens[at].text.bytes
@@ -184,25 +190,7 @@ fn Vocabulary.with_lists(self, take terms: List<Term>) -> List<Term> {
   keys = terms.map(term => key_of(term.text))
 
   // This goes backward, since an entry has to see the separators inside it and after it.
-  for at, key in reverse keys {
-    if spelling.is_dates(terms[at].text) { terms[at].listed.add(:suffix) }
-    if @is_braced_organization(terms[at].text) { terms[at].listed.add(:organization_word) }
-
-    entries = @entries.get(key) else continue
-    for entry in entries {
-      if keys[at..].starts_with(entry.keys) and entry.fits(terms[at..]) {
-        end = at + entry.keys.size
-        for index in at..end { terms[index].listed.add(entry.kind) }
-
-        if entry.kind != :separator {
-          if entry.has_period { terms[end - 1].listed.with_period = true }
-
-          // The "und" of the particle "von und zu" separates nothing.
-          for index in at + 1..end - 1 { terms[index].listed.separator = false }
-        }
-      }
-    }
-  }
+  for at in reverse 0..keys.size { @add_lists_at(edit terms, keys, at) }
 
   for at in short_names.separators_as_initials(terms) {
     terms[at].listed.separator = false
@@ -210,6 +198,39 @@ fn Vocabulary.with_lists(self, take terms: List<Term>) -> List<Term> {
   }
 
   terms
+}
+
+// Marks the words of each entry that starts at `at`, given the terms' keys.
+pub fn Vocabulary.add_lists_at(self, edit terms: List<Term>, keys: [Text], at: Size) {
+  require at < keys.size, terms.size == keys.size
+  claim terms.size == old terms.size
+  claim every index, term in terms {
+    term.text == (old terms)[index].text and term.gap == (old terms)[index].gap
+  }
+
+  claim every index, term in terms {
+    if term.listed.separator and not (old terms)[index].listed.separator {
+      is_key_of_phrase(keys, index, @conventions.separators)
+    }
+  }
+
+  if spelling.is_dates(terms[at].text) { terms[at].listed.add(:suffix) }
+  if @is_braced_organization(terms[at].text) { terms[at].listed.add(:organization_word) }
+
+  entries = @entries.get(keys[at]) else return
+  for entry in entries {
+    if keys[at..].starts_with(entry.keys) and entry.fits(terms[at..]) {
+      end = at + entry.keys.size
+      for index in at..end { terms[index].listed.add(entry.kind) }
+
+      if entry.kind != :separator {
+        if entry.has_period { terms[end - 1].listed.with_period = true }
+
+        // The "und" of the particle "von und zu" separates nothing.
+        for index in at + 1..end - 1 { terms[index].listed.separator = false }
+      }
+    }
+  }
 }
 
 // Whether the token has a closing period as "KB." does, provided that the word before it isn't a
@@ -312,6 +333,12 @@ fn key_of(word: Str) -> Text {
 
   bare = word.trim_suffix(".")
   if unicode.grapheme_count(bare) == 1 { unicode.nfc(bare) } else { unicode.name_key(bare) }
+}
+
+// The word's key, which is cut short a character after it's too long to match any entry.
+pub fn Vocabulary.short_key_of(self, word: Str) -> Text {
+  key = key_of(word)
+  if key.size > @max_key_size { key.first_chars(@max_key_size + 1) } else { key }
 }
 
 // Whether the entry applies to the start of `terms`, given that their keys match.

@@ -43,6 +43,7 @@ test "so is one with leading roles in notes that end in a separator's word" {
   parser =
     Parser(Conventions { ..listing("by", [:leading]), separators: ["and", "[et al.]", "(", ")"] })
   expect parser.parse("Ana" + " [a, by al.] and".repeat(40_000) + " Ben").size == 2
+  expect parser.parse("Ana" + " [a, by al.]".repeat(20_000) + " B" + "e".repeat(500_000)).size == 1
   expect parser.parse("by" + " ( , by ) and".repeat(40_000) + " Ben").size == 40_001
 }
 

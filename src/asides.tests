@@ -1,0 +1,69 @@
+import ./tokens as tokenizer
+
+// The slow way, which looks the whole passage up.
+fn Survey.reread_name_word(self, start: Size, is_led: Bool) -> Size? {
+  var words = List<Token>(), at = start
+  while at < @tokens.size and not (is_led and @tokens[at].gap == :semicolon) {
+    decreases @tokens.size - at
+
+    if @asides[at] is some(aside) {
+      if aside.kind != :note { break }
+      at = aside.end
+    } else {
+      words.push(@word(at))
+      at += 1
+      if not @vocabulary.may_separate(@tokens[at - 1].text) { break }
+    }
+  }
+
+  @passage(words, start, at).name_words().first()
+}
+
+const overlapping = Conventions {
+  particles: ["with and with"],
+  separators: ["and", "with", "et al.", "and, with et", "[et al.]"],
+  leading_roles: ["with", "et with"],
+  single_roles: ["ed."],
+  reads_notes: true,
+}
+
+table Scrap   | text: Str {
+  plain       | "Vega"
+  separator   | "and"
+  named       | "And"
+  closed      | "And."
+  initials    | "AND"
+  shared      | "with"
+  first_half  | "et"
+  second_half | "Al"
+  phrase      | "et Al"
+  bracketed   | "[et al.]"
+  note        | "(x)"
+  address     | "<a@b>"
+  role        | "(ed.)"
+}
+
+table Joint | text: Str {
+  space     | " "
+  tab       | "\t"
+  line      | "\n"
+  comma     | ", "
+  semicolon | "; "
+  both      | ",; "
+}
+
+test "a passage's first name word is the one that looking it all up finds" (
+  items: List<(Scrap, Joint)>,
+) {
+  text = items.map(((scrap, joint)) => "{scrap.text}{joint.text}").join("")
+  tokens = tokenizer.tokenize(text)
+  lists = Vocabulary(overlapping)
+  survey = Survey(text, tokens, lists, overlapping.reads_notes)
+  starts = List.filled_by(tokens.size + 1, at => at)
+  var ahead = Lookahead()
+  for start in each(starts, starts.reversed()) {
+    for is_led in [false, true] {
+      expect ahead.first_name_word(survey, start, is_led) == survey.reread_name_word(start, is_led)
+    }
+  }
+}
