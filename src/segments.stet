@@ -174,30 +174,56 @@ fn with_initials(terms: [Term], spans: [Span], conventions: Conventions) -> List
     are_between_commas(terms, result)
   }
 
-  var found = List<Span>(), is_inverted = false
-  for at, span in spans {
-    invariant is_cover(terms, found, 0, end_before(spans, at, 0))
+  var found = List<Span>(), at = 0, is_inverted = false
+  while at < spans.size {
+    decreases spans.size - at
+    invariant 0 <= at <= spans.size and is_cover(terms, found, 0, end_before(spans, at, 0))
     invariant every each in found { is_name(terms, each.start, each.end, conventions) }
     invariant if is_citation(terms) and are_between_commas(terms, spans) { found == spans[..at] }
 
-    words = terms[span.start..span.end]
-
-    // Titles and suffixes may follow any inverted name, so it isn't labeled again for each of them.
-    stays_inverted =
-      is_inverted and words.all(term => labels.is_affix(term) and not term.listed.separator)
-    is_joined = words[..labels.piece_end(words, 0)].all(
-      term => spelling.is_dotted_initials(term.text)
-    )
+    // Any number of titles may follow an inverted name, which is labeled just once for them all.
+    span = spans[at]
+    end = if is_inverted { affix_run_end(terms, spans, at) } else { at + 1 }
+    run = Span { start: span.start, end: spans[end - 1].end }
+    is_inverted = starts_with_initials(terms[span.start..span.end])
       and found.last() is some(last)
       and is_comma_between(terms, last, span)
-      and (stays_inverted
-        or labels.labelings(terms[last.start..span.end], conventions).any(each => each.is_inverted))
+      and labels.labelings(terms[last.start..run.end], conventions).any(each => each.is_inverted)
 
-    add(edit found, span, is_joined)
-    is_inverted = is_joined
+    add(edit found, if is_inverted { run } else { span }, is_inverted)
+    at = if is_inverted { end } else { at + 1 }
   }
 
   found
+}
+
+// Whether the first piece is just initials with periods.
+fn starts_with_initials(terms: [Term]) -> Bool {
+  require terms.size > 0
+
+  terms[..labels.piece_end(terms, 0)].all(term => spelling.is_dotted_initials(term.text))
+}
+
+// The end of a run of spans such as "H.E, H.E", which are listed but look like initials. It has at
+// least the span at `start`.
+fn affix_run_end(terms: [Term], spans: [Span], start: Size) -> Size {
+  require start < spans.size
+  proved require is_cover(terms, spans, 0, terms.size)
+  claim start < result <= spans.size and spans[start].start < spans[result - 1].end
+
+  var end = start
+  while end < spans.size {
+    decreases spans.size - end
+
+    words = terms[spans[end].start..spans[end].end]
+    are_affixes = words.all(term => labels.is_affix(term) and not term.listed.separator)
+    is_held = end == start or is_comma_between(terms, spans[end - 1], spans[end])
+    if not (are_affixes and is_held and starts_with_initials(words)) { break }
+    end += 1
+  }
+
+  proof spans_rise(terms, spans, max(end - 1, start))
+  max(end, start + 1)
 }
 
 // Whether a comma, and no separator or semicolon, stands between two spans.

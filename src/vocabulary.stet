@@ -96,7 +96,9 @@ pub fn Vocabulary.look_up(self, tokens: [Token]) -> List<Term> {
   claim result.size == tokens.size
   claim every at, term in result {
     period = if @has_closing_period(tokens, result, at) { "." } else { "" }
-    tokens[at].text.bytes == term.text.bytes + period.bytes and term.gap == tokens[at].gap
+    tokens[at].text.bytes == term.text.bytes + period.bytes
+      and term.gap == tokens[at].gap
+      and term.follows_list_comma == tokens[at].follows_list_comma
   }
 
   // The lists are matched without closing periods.
@@ -177,9 +179,7 @@ fn Vocabulary.with_lists(self, take terms: List<Term>) -> List<Term> {
   from terms
   proved require every term in terms { not term.listed.separator }
   claim result.size == old terms.size
-  claim every at, term in result {
-    term.text == (old terms)[at].text and term.gap == (old terms)[at].gap
-  }
+  claim every at, term in result { term == Term { ..(old terms)[at], listed: term.listed } }
 
   claim every at, term in result {
     if term.listed.separator {
@@ -204,9 +204,7 @@ fn Vocabulary.with_lists(self, take terms: List<Term>) -> List<Term> {
 pub fn Vocabulary.add_lists_at(self, edit terms: List<Term>, keys: [Text], at: Size) {
   require at < keys.size, terms.size == keys.size
   claim terms.size == old terms.size
-  claim every index, term in terms {
-    term.text == (old terms)[index].text and term.gap == (old terms)[index].gap
-  }
+  claim every index, term in terms { term == Term { ..(old terms)[index], listed: term.listed } }
 
   claim every index, term in terms {
     if term.listed.separator and not (old terms)[index].listed.separator {
