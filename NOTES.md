@@ -15,8 +15,8 @@
 9. Adding a closing period, of any kind, to a text never changes how many names it has, which part a word gets, or which other readings there are. README.md says what a closing period is.
 10. A closing period or a sentence's period is never moved, or dropped from a name's text, words or parts.
 11. A credit has the same names, parts, other readings and sorting forms as it has alone.
-12. Adding a round or square note after a name's word changes no other word's part or name, in any reading.
-13. Time grows in step with the text.
+12. Adding a round or square note after a name's word changes no other word's part or name, in any reading. README.md gives one limit, for `parse_name`.
+13. Time grows in step with the text, under any conventions.
 14. A sorting form may leave out a sentence's period, but no other period. It's then the form that the same parts have without that period. README.md says what a sentence's period is.
 
 ## Other rules

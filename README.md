@@ -136,6 +136,12 @@ Every other period counts as it's written. That includes one on such capitals af
 
 An organization that's one name first, and ends in a lone organization word, stays so if an abbreviated organization word follows ("John Wiley & Sons Inc."), or a comma and any lone one ("W. W. Norton & Company, LLC"). A word is abbreviated if it's written with a period that isn't a closing period. Any other counts toward the three pieces, so "Smith, Jones & Company, LLC" needs braces.
 
+**Limits**
+- Turkish capitals (İ for i, and I for ı) don't match their lower case, and nor do Greek capitals that drop an accent. List those spellings too: "ÜNİVERSİTESİ" beside "Üniversitesi", and "ΠΑΝΕΠΙΣΤΗΜΙΟ" beside "Πανεπιστήμιο".
+- A given name that spells a particle gets the same part as the particles after it. So if "ben" is listed, write `Berg, {Ben} van der`.
+- With `:between_names`, a listed suffix that could be a given name still inverts first, as in "Okoro, V". The suffix is another reading.
+- A note may change how `parse_name` reads an organization that starts with a separator, as in "et (x) al. S.A.".
+
 ## A sentence's period
 A byline, or a text that's given as one name, ends in a *sentence's period* if its last word ends in a period that directly follows two letters, two digits or a closing brace. An accent is part of its letter. Whitespace, commas and semicolons after that word don't matter. Each credit, and each side of an address, sorts as it does alone and without its notes, so each may end in one.
 
@@ -216,7 +222,7 @@ The claims are on `parse` and `parse_name` in personnames.stet, and in proved.st
 - Each name's `text` is byte for byte what the input has at its offset, and so is each word that it has from its passage. Neither loses a period.
 - `part(p)` is each word that has that part, once and in order, with spaces between them. An organization's is its whole text, and it has no other part.
 - `sort_form` has the family name, given names, particles and suffixes, each once and in the order that the conventions ask for. A name with no family name, such as an organization, sorts as its text.
-- A sorting form drops one period at most from those words, and only the one that ends the text's last word.
+- A sorting form drops one period at most from those words, and only the one that ends a passage's last word.
 - A single word is one name, for `parse` and `parse_name`, unless it's a listed separator. It's a family name or an organization first.
 
 **Proved for every plain text**
@@ -226,14 +232,14 @@ The claims are on `parse` and `parse_name` in personnames.stet, and in proved.st
 
 **Where the proofs stop**
 - They don't say that a word has the right part, except in a single word or a short name. Nor do they say that `parse_name` is right when it refuses a text as `NotOneName`.
-- They take as given which words match the lists, with or without a period, and what counts as lower case, capitals, initials, an abbreviation or a word that may have a closing period. All that is tested by examples. So a name or initials that spell a separator ("Metin And", "Smith AND", "et Al Gore") are only tested to be kept.
-- Three things about the sorting form are only tested: that dropping braces and extra whitespace changes nothing else, whether the last word's period should go, and the form of a person who has notes and no family name.
+- They take as given which words match the lists, with or without a period, and what counts as lower case, capitals, initials, an abbreviation, a list comma or a word that may have a closing period. All that is tested by examples. So a name or initials that spell a separator ("Metin And", "Smith AND", "et Al Gore") are only tested to be kept.
+- Three things about the sorting form are only tested: that dropping braces and extra whitespace changes nothing else, whether a passage's last period should go, and the form of a person who has notes and no family name.
 - A name that's short in two ways is only proved to have the reading with the earlier capitals. See NOTES.md.
 - The proof about closing periods leaves out the other groupings, and each reading's `doubt`. Those are tested by reading generated bylines with and without the periods.
 
 **Only tested**
-- Which words are roles and notes, where credits begin and end, and which names get each role and note. Also that each credit is read as it is alone, and that an added note or closing period changes no reading.
+- Which words are roles and notes, where credits begin and end, and which names get each role and note. Also that each credit is read and sorted as it is alone, and that an added note or closing period changes no reading.
 - In a text that isn't plain: that the names keep their order, that no word is repeated among passages, roles and notes, that the last word of a role or a note comes back whole, and that the other readings keep the roles and notes. tests/credits.tests checks this item and the one above on generated bylines.
 - That every allowed reading is returned, and no other. Two separate models say what's allowed. tests/labelings.tests has one for the parts of a name of up to seven words, in either order and with each choice of `double_family_names`. tests/groupings.tests has one for where names begin and end, with organizations, listed words and each choice of `commas`. Both use one set of lists, and both restate the rules above. So tests/authors.tests also writes bylines out from known authors whose names resemble listed words, and looks for each author among the readings. The limits above, and the rules in NOTES.md, say where a plausible reading isn't returned, and REVIEWS.md has the cases that a review found.
 - Which reading comes first, beyond what's above, each reading's `doubt`, and `replaces`. These are tested by examples and on generated bylines.
-- That time grows in step with the text, on a few very long ones. Memory was only measured by hand.
+- That time grows in step with the text, on very long ones, some with a word that two lists share. Memory was only measured by hand.

@@ -1,4 +1,5 @@
 # Reviews
+Each review describes the code at its commit. Its bugs have since been fixed, or are limits in README.md.
 
 ## 2027-01-07, at 19ea005
 I called `parse` and `parse_name` from a program that isn't committed, and tried:
