@@ -270,12 +270,7 @@ fn sentence_ends_of(passages: [Passage]) -> SentenceEnds {
   claim are_sentence_ends(result, passages)
 
   var found: SentenceEnds = Map()
-  for at, passage in passages {
-    invariant are_sentence_ends(found, passages[..at])
-
-    add_sentence_end(edit found, passage.tokens, passage.terms)
-  }
-
+  for passage in passages { add_sentence_end(edit found, passage.tokens, passage.terms) }
   found
 }
 

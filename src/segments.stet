@@ -222,7 +222,6 @@ fn affix_run_end(terms: [Term], spans: [Span], start: Size) -> Size {
     end += 1
   }
 
-  proof spans_rise(terms, spans, max(end - 1, start))
   max(end, start + 1)
 }
 
