@@ -1,8 +1,5 @@
 # Notes
 
-## Open questions about the spec
-- Should "Metin And. Illustrated by Ben Okoro" keep the family name "And."? The credit alone does. But a closing period changes no reading (rule 9), and without it "And" is a separator directly before a leading role. So it's a separator here too, and only braces or a comma keep it.
-
 ## What must always hold
 1. No word is lost or repeated: each but a separator lands in exactly one part, role or note. Several names may share a role, and nothing else.
 2. Spelling, accents and capitalization come back as they went in.
@@ -14,7 +11,7 @@
 8. A short name always has, among its readings, the person whose initials those capitals are.
 9. Adding a closing period, of any kind, to a text never changes how many names it has, which part a word gets, or which other readings there are. README.md says what a closing period is.
 10. A closing period or a sentence's period is never moved, or dropped from a name's text, words or parts.
-11. A credit has the same names, parts, other readings and sorting forms as it has alone.
+11. A credit has the same names, parts, other readings and sorting forms as it has alone. README.md gives one limit: a name that spells a separator is lost directly before a leading role, as in "Metin And. Illustrated by Ben Okoro".
 12. Adding a round or square note after a name's word changes no other word's part or name, in any reading. README.md gives one limit, for `parse_name`.
 13. Time grows in step with the text, under any conventions.
 14. A sorting form may leave out a sentence's period, but no other period. It's then the form that the same parts have without that period. README.md says what a sentence's period is.

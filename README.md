@@ -203,6 +203,7 @@ Each name, in every reading, has its own roles and notes, as they were written a
 **Limits**
 - A role that matches is never offered as a name. So "Smith, Ed." is just Smith, and "Lee K, By M" has no "By". Braces keep such a name, as in `Smith, {Ed.}` and `{By} M`.
 - Nor is a note, even if it's a nickname, dates or a separator ("(Bob)", "(1947-)", "[et al.]"). Braces keep that too.
+- A name that spells a separator is lost directly before a leading role, even with a period. So "Metin And. Illustrated by Ben Okoro" has no "And.". A comma or braces keep it: "Metin And., Illustrated by Ben Okoro" or `Metin {And}. Illustrated by Ben Okoro`.
 - Up to five single or group roles in a row may end one credit. A sixth is ordinary text, and so is read as a name.
 - So is any role or note that would belong to no name, as in "(ed.) Jane Smith".
 - Brackets after a comma or a semicolon are no note, so the second address of `Ana <ana@example>, <info@example>` is a name.
