@@ -9,15 +9,18 @@ import ./vocabulary { Term }
 // A person needs three at most, as in "Newton, Isaac, Sir". An organization with more needs braces.
 pub const max_segments = 3
 
-// Only the order of these matters much: two segments are joined if either would be odd by itself.
+// A name costs `join_cost` for each segment after its first, and more if it looks like half of one.
+// A join is cheaper than either kind of half, so "Okoro, Ben" and "Lloyd Webber, Andrew J." are one
+// name each, and "Ana Vega, Ben Okoro" is two. Costs are added up, so the amounts matter and not
+// just their order: two joins cost more than an odd ending, and tie with a lone word.
 const join_cost = 2
-const odd_ending_cost = 3
-const lone_word_cost = 4
+const odd_ending_cost = 3  // as in "Andrew J." and "Ana de la"
+const lone_word_cost = 4   // as in "Okoro", "van Gogh" and "Sons"
 
 // This is more than a run's segments can cost by themselves, so it's never in the first reading.
 const unlikely_cost = max_segments * lone_word_cost + 1
 
-// A run may cost less than nothing, if it takes in a segment whose ending hides how odd it is.
+// A run may cost less than nothing, once its `hidden_oddness` is taken off.
 type Cost = Int where -lone_word_cost <= it <= unlikely_cost
 
 // For each segment, the costs of the runs of one, two and three segments that start there. A run
@@ -78,6 +81,7 @@ fn costs_of(terms: [Term], spans: [Span], conventions: Conventions) -> Costs {
   costs
 }
 
+// It's none if the run can't be one name.
 fn Facts.cost(self, run: Span) -> Cost? {
   require run.end <= @segments.size, run.end - run.start <= max_segments
   claim if run.end == run.start + 1 { result is not none }
@@ -87,78 +91,11 @@ fn Facts.cost(self, run: Span) -> Cost? {
     cost == unlikely_cost
   }
 
-  terms = @terms_of(run.start, run.end)
-  is_organization = terms.any(term => term.listed.organization_word)
-  joins = run.end - run.start - 1
-  if joins > 0 {
-    parts = @segments[run.start..run.end].map(segment => @terms[segment.start..segment.end])
-    has_ending = is_organization_ending(@terms_of(run.start + 1, run.end))
-    if not (has_ending or (is_organization and may_join_organization(parts))) {
-      if @conventions.commas == :between_names { return none }
-
-      is_titled_twice = has_two_titled(parts)
-      if is_titled_twice and ListedGiven.of(terms) is none { return none }
-
-      // "Church, George M." and "Dr. Berg, Dean van der" are two names first, but may be a person.
-      if is_organization or is_titled_twice {
-        labelings = labels.labelings(terms, @conventions)
-        return if labelings.any(each => not each.parts.has(:organization)) {
-          unlikely_cost
-        } else {
-          none
-        }
-      }
-    }
-  }
-
-  prove if joins > 0 and is_cited(@terms, @segments) {
-    segments.are_cited(@terms, @segments[run.start], @segments[run.start + 1])
-  }
-
-  found = labels.labelings(terms, @conventions)
-  oddness = oddness_of(terms, try found.first())
-  for at in run.start + 1..run.end {
-    if segments.are_two_people(@terms, @segments[at - 1], @segments[at]) { return unlikely_cost }
-    if @conventions.commas == :unknown and inverts_at_list_comma(found, @terms_of(at, run.end)) {
-      return unlikely_cost
-    }
-  }
-
-  if is_organization {
-    return oddness + joins * join_cost - @hidden_lone_words(run) * lone_word_cost
-  }
-
-  // Whoever writes semicolons between names probably keeps commas for use inside them.
-  plain = if @has_semicolons { oddness } else { oddness + joins * join_cost }
-  for at in run.start + 1..run.end {
-    if hides_odd_ending(@terms_of(at, at + 1), @conventions) { return plain - odd_ending_cost }
-  }
-
-  plain
-}
-
-// How many of the run's later segments start an ending of several words. "Sons, Inc." needs the
-// name before it as much as "Sons" does. It costs nothing by itself, or it would also take in the
-// name after it.
-fn Facts.hidden_lone_words(self, run: Span) -> Size {
-  require run.end <= @segments.size
-  claim result < run.end - run.start
-
-  var count: Size = 0
-  for at in run.start + 1..run.end {
-    ending = @terms_of(at, run.end)
-    if ending.size == 1 or not is_organization_ending(ending) { continue }
-
-    // Part of a longer ending doesn't count, where that would only move the cut in a long name.
-    goes_on = run.end < @segments.size and is_organization_ending(@terms_of(at, run.end + 1))
-    leaves_no_room = run.end - (at - 1) == max_segments
-      and @terms_of(at - 1, at).size == 1
-      and is_organization_ending(@terms_of(at - 1, run.end))
-
-    if not (goes_on or leaves_no_room) { count += 1 }
-  }
-
-  count
+  bond = try @bond(run)
+  labelings = labels.labelings(@terms_of(run.start, run.end), @conventions)
+  first = try labelings.first_where(labeling => bond.allows(labeling))
+  is_unlikely = bond == :unlikely_person or @has_separating_comma(run, labelings)
+  if is_unlikely { unlikely_cost } else { @likely_cost(run, first) }
 }
 
 // The terms of the segments from `start` to `end`, with any separators between them.
@@ -171,21 +108,34 @@ fn Facts.terms_of(self, start: Size, end: Size) -> [Term] {
   @terms[@segments[start].start..@segments[end - 1].end]
 }
 
-// Whether `rest`, which ends a name, follows a list comma and has the given names' piece in any of
-// the name's labelings.
-fn inverts_at_list_comma(labelings: [Labeling], rest: [Term]) -> Bool {
-  require rest.size > 0
+// What a run's segments could be together, if their words have such a labeling.
+type Bond =
+  | name             // a person or an organization
+  | unlikely_person  // two names first, as "Church, George M." and "Dr. Berg, Dean van der" are
 
-  rest[0].follows_list_comma and labelings.any(labeling => {
-    labeling.parts.last_items(rest.size).any(part => part is :given | :particle)
-  })
+fn Bond.allows(self, labeling: Labeling) -> Bool {
+  self == :name or not labeling.parts.has(:organization)
 }
 
-// As in "Dr. Vega, Dr. Okoro", which is never one person.
-fn has_two_titled(segments: [[Term]]) -> Bool {
-  proved require every terms in segments { terms.size > 0 }
+// It's none if the segments have to stay apart, however their words could be labeled.
+fn Facts.bond(self, run: Span) -> Bond? {
+  require run.end <= @segments.size
 
-  segments.count(terms => terms[0].listed.title and not terms.all(labels.is_affix)) > 1
+  if run.end == run.start + 1 { return :name }
+  if is_organization_ending(@terms_of(run.start + 1, run.end)) { return :name }
+
+  terms = @terms_of(run.start, run.end)
+  members = @segments[run.start..run.end].map(segment => @terms[segment.start..segment.end])
+  has_organization_word = terms.any(term => term.listed.organization_word)
+  if has_organization_word and may_join_organization(members) { return :name }
+
+  // Any other run can only be a person with commas inside the name.
+  if @conventions.commas == :between_names { return none }
+  if has_two_titled(members) {
+    return if ListedGiven.of(terms) is none { none } else { :unlikely_person }
+  }
+
+  if has_organization_word { :unlikely_person } else { :name }
 }
 
 // Whether the terms may end any name, as "LLC", "Sons Inc." and "Company, LLC" may. They're a lone
@@ -203,13 +153,64 @@ fn is_organization_ending(terms: [Term]) -> Bool {
   true
 }
 
-// Otherwise an organization doesn't take in a neighbor that's in braces or is plainly a person.
+// Whether an organization may take in all of the segments. It leaves out one that's in braces, or
+// is plainly a person, as "Dr. Okoro" is.
 fn may_join_organization(segments: [[Term]]) -> Bool {
   segments.all(terms => {
     is_person =
       terms.any(labels.is_personal) and not terms.any(term => term.listed.organization_word)
     not is_person and not (terms is [only] and spelling.is_braced(only.text))
   })
+}
+
+// Whether several of the segments have a title before a name, as in "Dr. Vega, Dr. Okoro".
+fn has_two_titled(segments: [[Term]]) -> Bool {
+  proved require every terms in segments { terms.size > 0 }
+
+  segments.count(terms => terms[0].listed.title and not terms.all(labels.is_affix)) > 1
+}
+
+// Whether the run has a comma that separates first, as in "Okoro JR, Ben A" and "王伟、李娜".
+fn Facts.has_separating_comma(self, run: Span, labelings: [Labeling]) -> Bool {
+  require run.end <= @segments.size
+  claim if run.end > run.start + 1 and is_cited(@terms, @segments) { result }
+
+  prove if run.end > run.start + 1 and is_cited(@terms, @segments) {
+    segments.are_cited(@terms, @segments[run.start], @segments[run.start + 1])
+  }
+
+  for at in run.start + 1..run.end {
+    if segments.are_two_people(@terms, @segments[at - 1], @segments[at]) { return true }
+    if @conventions.commas == :unknown
+        and inverts_at_list_comma(labelings, @terms_of(at, run.end)) {
+      return true
+    }
+  }
+
+  false
+}
+
+// Whether `rest`, which ends a name, follows a list comma and has the given names' piece in any of
+// the name's labelings.
+fn inverts_at_list_comma(labelings: [Labeling], rest: [Term]) -> Bool {
+  require rest.size > 0
+
+  rest[0].follows_list_comma and labelings.any(labeling => {
+    labeling.parts.last_items(rest.size).any(part => part is :given | :particle)
+  })
+}
+
+// The cost of a run that may well be one name, given its likeliest labeling.
+fn Facts.likely_cost(self, run: Span, labeling: Labeling) -> Cost {
+  require run.end <= @segments.size, run.end - run.start <= max_segments
+  claim if run.end == run.start + 1 { result <= lone_word_cost }
+
+  is_organization = labeling.parts.has(:organization)
+  oddness = oddness_of(@terms_of(run.start, run.end), labeling)
+
+  // Whoever writes semicolons between names probably keeps commas for use inside a person's.
+  joins = if @has_semicolons and not is_organization { 0 } else { run.end - run.start - 1 }
+  oddness + joins * join_cost - @hidden_oddness(run, is_organization)
 }
 
 // The cost of a name that's valid, but is more often half of an inverted one.
@@ -233,8 +234,49 @@ fn is_odd_ending(term: Term) -> Bool {
     or (spelling.is_dotted_initials(term.text) and not term.listed.suffix)
 }
 
-// Whether a segment would end oddly without its suffixes. "Gabriel J., Jr." needs the name before
-// it as much as "Gabriel J." does.
+// "Sons, Inc." and "Gabriel J., Jr." need the name before them as much as "Sons" and "Gabriel J."
+// do, but their last words hide that. They cost nothing by themselves, or they'd be just as keen to
+// take in the name after them. So what they hide is taken off a run that gives them the one before.
+fn Facts.hidden_oddness(self, run: Span, is_organization: Bool) -> Int {
+  require run.end <= @segments.size, run.end - run.start <= max_segments
+  claim 0 <= result
+  claim result
+    <= if is_organization { (run.end - run.start - 1) * lone_word_cost } else { odd_ending_cost }
+
+  var hidden = 0
+  for at in run.start + 1..run.end {
+    if is_organization {
+      if @hides_lone_word(at, run.end) { hidden += lone_word_cost }
+    } else if hides_odd_ending(@terms_of(at, at + 1), @conventions) {
+      // A person has only one piece of given names, so no other counts.
+      return odd_ending_cost
+    }
+  }
+
+  hidden
+}
+
+// Whether the segments from `start` to `end` are an organization's ending of several words. Part of
+// a longer ending doesn't count where that would only move the cut in a name that's too long, such
+// as "J. Wiley & Sons, Group, LLC".
+fn Facts.hides_lone_word(self, start: Size, end: Size) -> Bool {
+  require 0 < start < end <= @segments.size
+
+  ending = @terms_of(start, end)
+  if ending.size == 1 or not is_organization_ending(ending) { return false }
+
+  // There "Sons, Group" stops short of the ending's end, and would leave "LLC" by itself.
+  stops_short = end < @segments.size and is_organization_ending(@terms_of(start, end + 1))
+
+  // And "Group, LLC" only gains "Sons", which fills the run and leaves no room for "J. Wiley".
+  gains_no_name = end - (start - 1) == max_segments
+    and @terms_of(start - 1, start).size == 1
+    and is_organization_ending(@terms_of(start - 1, end))
+
+  not (stops_short or gains_no_name)
+}
+
+// Whether a segment would end oddly without its suffixes, as "Gabriel J., Jr." would.
 fn hides_odd_ending(terms: [Term], conventions: Conventions) -> Bool {
   last =
     terms.find_last_where(term => not term.listed.suffix or is_odd_ending(term)) else return false
