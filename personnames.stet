@@ -11,6 +11,7 @@ import ./src/credits { Credits, is_plain }
 import ./src/grouping
 import ./src/labels
 import ./src/name
+import ./src/phrases { is_in_phrase }
 import ./src/source { Source }
 import ./src/tokens { is_paired, tokenize }
 import ./src/vocabulary { Vocabulary }
@@ -86,7 +87,7 @@ pub fn Parser.parse(self, byline: Str) -> List<Name> fails UnpairedBrace {
   claim if succeeds and is_plain(tokenize(byline), @vocabulary, @conventions) {
     every at, token in tokenize(byline) {
       (any found in result { name.has_word(found, token) })
-        or vocabulary.is_in_phrase(tokenize(byline), at, @conventions.separators)
+        or is_in_phrase(tokenize(byline), at, @conventions.separators)
     }
   }
 

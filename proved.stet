@@ -5,12 +5,14 @@ import ./src/costs { Plan, is_tiling }
 import ./src/credits
 import ./src/labels
 import ./src/name { has_parts, has_readings, has_words }
+import ./src/phrases { is_in_phrase }
 import ./src/roles
 import ./src/segments { Span, is_citation }
 import ./src/short_names { has_initials_at, is_short_name }
 import ./src/source { Source }
+import ./src/terms { Term }
 import ./src/tokens { Token, is_break, is_paired, tokenize }
-import ./src/vocabulary { Term, Vocabulary, is_in_phrase }
+import ./src/vocabulary { Vocabulary }
 
 // Rules 7 to 9 are proved of plain texts, which is all of them unless roles or notes are asked for.
 pub proof fn every_text_is_plain_by_default(conventions: Conventions, text: Str) {

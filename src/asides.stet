@@ -5,10 +5,12 @@ import unicode
 import ./brackets
 import ./conventions { Conventions }
 import ./lookahead { Lookahead }
+import ./phrases { PhraseWord, is_in_phrase, words_of }
 import ./roles { Entry, Reach }
 import ./source { Source }
+import ./terms { Term }
 import ./tokens { Token, are_excerpts, excerpt, gap_of }
-import ./vocabulary { PhraseWord, Term, Vocabulary, is_in_phrase, words_of }
+import ./vocabulary { Vocabulary }
 
 // An address is a note in angle brackets.
 pub type Kind = note | address | role(Reach)

@@ -4,7 +4,7 @@ import ./conventions { Conventions }
 import ./labels { Labeling, ListedGiven }
 import ./segments { Span }
 import ./spelling
-import ./vocabulary { Term }
+import ./terms { Term }
 
 // A person needs three at most, as in "Newton, Isaac, Sir". An organization with more needs braces.
 pub const max_segments = 3

@@ -4,6 +4,7 @@ import ./asides { Aside, Passage, Survey }
 import ./brackets { Bracket }
 import ./conventions { Conventions }
 import ./lookahead { Lookahead }
+import ./phrases { is_in_phrase }
 import ./roles { Reach }
 import ./source {
   Note, NotesByWord, Role, RolesByWord, SentenceEnds, SetAside, Source, add_sentence_end,
@@ -11,7 +12,7 @@ import ./source {
 }
 import ./spelling
 import ./tokens { Token, are_excerpts, excerpt }
-import ./vocabulary { Vocabulary, is_in_phrase }
+import ./vocabulary { Vocabulary }
 
 // How many single and group roles in a row may end a credit.
 const max_endings = 5

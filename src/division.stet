@@ -6,7 +6,7 @@
 import ./conventions { Conventions, Frequency }
 import ./name { Part }
 import ./spelling
-import ./vocabulary { Listed, Term }
+import ./terms { Listed, Term }
 
 pub type Division = List<Part>
 

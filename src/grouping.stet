@@ -12,8 +12,8 @@ import ./labels
 import ./name { Name, OtherReading }
 import ./segments { Span }
 import ./source { Source }
+import ./terms { Term }
 import ./tokens { Token, are_excerpts }
-import ./vocabulary { Term }
 
 type Byline {
   source: read Source,

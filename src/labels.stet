@@ -5,7 +5,7 @@ import ./division { Division }
 import ./name { Name, Part }
 import ./short_names { ShortName, has_initials_at, is_short_name }
 import ./spelling
-import ./vocabulary { Term }
+import ./terms { Term }
 
 // It has one part for each term.
 pub data Labeling { parts: List<Part>, is_inverted: Bool = false }

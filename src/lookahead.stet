@@ -2,8 +2,8 @@
 // passages may share a long run of separators, so what's learned of it is kept.
 
 import ./asides { Survey }
+import ./terms { Listed, Term }
 import ./tokens { Gap, Token }
-import ./vocabulary { Listed, Term }
 
 // It's for one survey. The key is where a passage starts, and whether a leading role is before it.
 pub type Lookahead { known: Map<(Size, Bool), Opening> }

@@ -2,8 +2,8 @@
 
 import unicode
 import ./conventions { Conventions }
+import ./phrases { PhraseWord, words_of }
 import ./tokens { Gap }
-import ./vocabulary { PhraseWord, words_of }
 
 // The list that an entry is on.
 pub type Reach = leading | single | group

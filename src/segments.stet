@@ -7,7 +7,7 @@ import ./conventions { Conventions }
 import ./labels
 import ./short_names { ShortName }
 import ./spelling
-import ./vocabulary { Term }
+import ./terms { Term }
 
 // The indexes from `start` up to but not including `end`.
 pub data Span { start: Size, end: Size } where start < end

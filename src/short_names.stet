@@ -7,7 +7,7 @@
 import ./division
 import ./name { Part }
 import ./spelling
-import ./vocabulary { Listed, Term }
+import ./terms { Listed, Term }
 
 pub data ShortName {
   // The reading in which the capitals are given names.

@@ -1,8 +1,8 @@
 // The text that's being parsed, and what was set aside from the words of its names.
 
 import ./spelling
+import ./terms { Term }
 import ./tokens { Token }
-import ./vocabulary { Term }
 
 // `text` is as it was written, with its brackets, and `start` is its byte offset.
 pub data Note { text: Text, start: Size }

@@ -1,32 +1,16 @@
 // Looks a text's tokens up in the caller's lists.
 
-import unicode
 import ./conventions { Conventions }
+import ./phrases {
+  PhraseWord, is_in_phrase, is_key_of_phrase, key_of, keys_of, phrases_are_kept, words_of,
+}
 import ./roles { Roles }
 import ./short_names
 import ./spelling
-import ./tokens { Gap, Token, gap_of }
+import ./terms { Listed, Term }
+import ./tokens { Gap, Token }
 
 type Kind = title | particle | suffix | organization_word | separator
-
-// The lists that a token is on. Its place in a name decides which of them counts.
-pub data Listed {
-  title: Bool = false,
-  particle: Bool = false,
-  suffix: Bool = false,
-  organization_word: Bool = false,
-  separator: Bool = false,
-
-  // It's on the list of separators, but is the initials of "Smith AND" and separates nothing.
-  separator_as_initials: Bool = false,
-
-  // It ends a title, particle, suffix or organization word that's listed with a final period.
-  with_period: Bool = false,
-}
-
-// All that a decision may know of a token. `text` leaves out a closing period, as in "Lee KB.".
-// The written word and its offset stay in the token, where no decision can see them.
-pub data Term { text: Str, gap: Gap, follows_list_comma: Bool, listed: Listed }
 
 // Each word has a key, and the gap that comes before it. The first word's gap doesn't count.
 type Entry { kind: Kind, keys: List<Text>, gaps: List<Gap>, is_in_capitals: Bool, has_period: Bool }
@@ -212,14 +196,14 @@ pub fn Vocabulary.add_lists_at(self, edit terms: List<Term>, keys: [Text], at: S
     }
   }
 
-  if spelling.is_dates(terms[at].text) { terms[at].listed.add(:suffix) }
-  if @is_braced_organization(terms[at].text) { terms[at].listed.add(:organization_word) }
+  if spelling.is_dates(terms[at].text) { mark(edit terms[at].listed, :suffix) }
+  if @is_braced_organization(terms[at].text) { mark(edit terms[at].listed, :organization_word) }
 
   entries = @entries.get(keys[at]) else return
   for entry in entries {
     if keys[at..].starts_with(entry.keys) and entry.fits(terms[at..]) {
       end = at + entry.keys.size
-      for index in at..end { terms[index].listed.add(entry.kind) }
+      for index in at..end { mark(edit terms[index].listed, entry.kind) }
 
       if entry.kind != :separator {
         if entry.has_period { terms[end - 1].listed.with_period = true }
@@ -307,32 +291,6 @@ fn Entry.has_commas_in(self, words: [PhraseWord]) -> Bool {
   true
 }
 
-pub data PhraseWord { text: Str, gap: Gap }
-
-// Cuts a phrase at its whitespace and commas.
-pub fn words_of(phrase: Str) -> List<PhraseWord> {
-  var found = List<PhraseWord>()
-  for piece in unicode.split_where(phrase, char => gap_of(char) == :comma) {
-    for at, text in unicode.words(piece) {
-      found.push(PhraseWord { text, gap: if at == 0 { :comma } else { :space } })
-    }
-  }
-
-  found
-}
-
-fn keys_of(phrase: Str) -> List<Text> { words_of(phrase).map(word => key_of(word.text)) }
-
-// A single letter keeps its case, so that the initial "Y." isn't taken for the particle "y".
-fn key_of(word: Str) -> Text {
-  // Two words have the same key only if little more than case or a final period tells them apart.
-  claim result == unicode.name_key(word.trim_suffix("."))
-    or result == unicode.nfc(word.trim_suffix("."))
-
-  bare = word.trim_suffix(".")
-  if unicode.grapheme_count(bare) == 1 { unicode.nfc(bare) } else { unicode.name_key(bare) }
-}
-
 // The word's key, which is cut short a character after it's too long to match any entry.
 pub fn Vocabulary.short_key_of(self, word: Str) -> Text {
   key = key_of(word)
@@ -368,13 +326,13 @@ fn Entry.fits(self, terms: [Term]) -> Bool {
   }
 }
 
-fn Listed.add(edit self, kind: Kind) {
+fn mark(edit listed: Listed, kind: Kind) {
   match kind {
-    :title => @title = true
-    :particle => @particle = true
-    :suffix => @suffix = true
-    :organization_word => @organization_word = true
-    :separator => @separator = true
+    :title => listed.title = true
+    :particle => listed.particle = true
+    :suffix => listed.suffix = true
+    :organization_word => listed.organization_word = true
+    :separator => listed.separator = true
   }
 }
 
@@ -392,35 +350,6 @@ pub spec fn Vocabulary.has_closing_period(self, tokens: [Token], terms: [Term], 
   may_have_commas = token.text.ends_with(`}.`) or @is_separator_as_name(token.text)
   (token.is_closing and (is_capitals or is_name))
     or ((token.is_closing or token.is_last) and may_have_commas)
-}
-
-// Whether the token at `at` is one of a run that spells one of the phrases.
-pub spec fn is_in_phrase(tokens: [Token], at: Int, phrases: [Text]) -> Bool {
-  is_key_of_phrase(tokens.map(token => key_of(token.text)), at, phrases)
-}
-
-spec fn is_key_of_phrase(keys: [Text], at: Int, phrases: [Text]) -> Bool {
-  opaque
-  any phrase in phrases {
-    any start in 0..=at {
-      end = start + keys_of(phrase).size
-      at < end <= keys.size and keys[start..end] == keys_of(phrase)
-    }
-  }
-}
-
-// A phrase that ends before the last token, or is just that token, is a phrase of them all.
-proof fn phrases_are_kept(tokens: [Token], phrases: [Text]) {
-  require tokens.size > 0
-
-  spec last = tokens.size - 1
-
-  require any phrase in phrases { keys_of(phrase) == [key_of(tokens[last].text)] }
-
-  claim is_in_phrase(tokens, last, phrases)
-  claim every at in 0..last {
-    if is_in_phrase(tokens[..last], at, phrases) { is_in_phrase(tokens, at, phrases) }
-  }
 }
 
 // Whether `open` is `closed` without some of its closing periods, given the terms of `closed`.
