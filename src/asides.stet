@@ -149,8 +149,7 @@ fn role(entry: Entry, end: Size) -> Aside {
 pub fn Survey.word(self, at: Size) -> Token {
   require at < @tokens.size
 
-  end = @tokens[@after_notes[at + 1] - 1]
-  Token { ..@tokens[at], is_closing: end.is_closing, is_last: end.is_last }
+  Token { ..@tokens[at], followed_by: @tokens[@after_notes[at + 1] - 1].followed_by }
 }
 
 // The passage of these words, which are all but the notes from `start` to `end`.
@@ -161,7 +160,7 @@ pub fn Survey.passage(self, take words: List<Token>, start: Size, end: Size) -> 
 
   // Once a text is cut, the marks at the end of each passage are dropped.
   is_cut = start > 0 or end < @tokens.size
-  if is_cut and edit words.last() is some(last) { last.is_closing = true }
+  if is_cut and edit words.last() is some(last) { last.followed_by = :stop }
 
   is_before_role = @has_leading_role_at(end) and words.last()?.start == @tokens.get(end - 1)?.start
 

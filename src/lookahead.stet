@@ -66,7 +66,7 @@ fn Opening.push_front(edit self, survey: Survey, at: Size) {
   word = survey.word(at)
   lists = survey.vocabulary
   text = lists.unlisted_terms([
-    Token { ..word, is_closing: word.is_closing or @near.is_empty() },
+    Token { ..word, followed_by: if @near.is_empty() { :stop } else { word.followed_by } },
   ])[0].text
   @near.insert(0, Word {
     text: Frozen.of(copy text),

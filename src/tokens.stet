@@ -7,16 +7,14 @@ pub table Gap | strength: Int {
   semicolon   | 2
 }
 
-// `start` is a byte offset. A token is closing if only whitespace lies between it and a semicolon
-// or the end of the text. The last one may have commas after it too.
-pub data Token {
-  text: Str,
-  start: Size,
-  gap: Gap,
-  follows_list_comma: Bool,
-  is_closing: Bool,
-  is_last: Bool = false,
-}
+// What comes after a token, whitespace aside. It says where a period may be a closing one.
+pub type Sequel =
+  | stop        // a semicolon, or the end of the text
+  | last_comma  // a comma, with no word anywhere after it
+  | more_words  // anything else
+
+// `start` is a byte offset.
+pub data Token { text: Str, start: Size, gap: Gap, follows_list_comma: Bool, followed_by: Sequel }
 
 // Chinese and Japanese put this comma between the items of a list.
 const list_comma: Char = '、'
@@ -39,7 +37,7 @@ pub fn tokenize(text: Str) -> List<Token> fails UnpairedBrace {
   }
 
   claim if succeeds {
-    every token in result { token.is_closing == closes_at(text, token.end()) }
+    every token in result { (token.followed_by == :stop) == stops_at(text, token.end()) }
   }
 
   claim if succeeds {
@@ -66,7 +64,7 @@ pub fn tokenize(text: Str) -> List<Token> fails UnpairedBrace {
         start: at,
         gap,
         follows_list_comma,
-        is_closing: closes(text, end),
+        followed_by: if stops(text, end) { :stop } else { :more_words },
       })
 
       gap = :space
@@ -76,7 +74,10 @@ pub fn tokenize(text: Str) -> List<Token> fails UnpairedBrace {
   }
 
   proof one_character(text, at)
-  if edit tokens.last() is some(last) { last.is_last = true }
+  if edit tokens.last() is some(last) and last.followed_by != :stop {
+    last.followed_by = :last_comma
+  }
+
   tokens
 }
 
@@ -117,9 +118,9 @@ fn token_end(text: Str, start: Size) -> Size fails UnpairedBrace {
 }
 
 // Whether the text ends at `start` or has a semicolon there, whitespace aside.
-fn closes(text: Str, start: Size) -> Bool {
+fn stops(text: Str, start: Size) -> Bool {
   proved require text.is_boundary(start)
-  claim result == closes_at(text, start)
+  claim result == stops_at(text, start)
 
   var at = start
   while text.bytes.decode_char(at) is some((char, size)) {
@@ -234,7 +235,7 @@ spec fn is_gap(text: Str, start: Int, end: Int, gap: Gap) -> Bool {
 }
 
 // Whether only whitespace lies between the offset and a semicolon or the end of the text.
-spec fn closes_at(text: Str, start: Int) -> Bool {
+spec fn stops_at(text: Str, start: Int) -> Bool {
   any end in start..=text.size {
     has_only_spaces(text, start, end) and (end == text.size or is_semicolon_at(text, end))
   }

@@ -27,7 +27,13 @@ test "a brace without a partner is refused" {
   expect "{UnpairedBrace { at: 4 }}" == "the brace at byte 4 has no partner"
 }
 
-test "a token is closing before a semicolon or the end of the text, whitespace aside" {
-  closing = tokenize(`a b; c, d,; e ;, {f;} g ； h ` + "\u{a0}\n").filter(token => token.is_closing)
-  expect closing.map(token => token.text) == ["b", "e", "g", "h"]
+test "a stop follows a token that's before a semicolon or the end of the text, whitespace aside" {
+  tokens = tokenize(`a b; c, d,; e ;, {f;} g ； h ` + "\u{a0}\n")
+  expect tokens.filter(token => token.followed_by == :stop).map(token => token.text)
+    == ["b", "e", "g", "h"]
+}
+
+test "only the last token is followed by the last comma" {
+  expect tokenize("a, b" + each(",", " ,;")).map(token => token.followed_by)
+    == [:more_words, :last_comma]
 }

@@ -223,16 +223,16 @@ fn are_closed_capitals(tokens: [Token], at: Size) -> Bool {
   token = tokens[at]
   at > 0
     and token.gap == :space
-    and token.is_closing
+    and token.followed_by == :stop
     and spelling.is_capitals_with_period(token.text)
 }
 
 // Whether it has one as "{Acme Corp}.", "And." or "Dean." does, whatever comes before it.
 fn Vocabulary.is_closed_name(self, token: Token) -> Bool {
-  if not (token.is_closing or token.is_last) { return false }
+  if token.followed_by == :more_words { return false }
   if token.text.ends_with(`}.`) or @is_separator_as_name(token.text) { return true }
 
-  token.is_closing
+  token.followed_by == :stop
     and spelling.is_name_with_period(token.text)
     and @is_unabbreviated_affix(token.text)
 }
@@ -348,8 +348,8 @@ pub spec fn Vocabulary.has_closing_period(self, tokens: [Token], terms: [Term], 
 
   is_name = spelling.is_name_with_period(token.text) and @is_unabbreviated_affix(token.text)
   may_have_commas = token.text.ends_with(`}.`) or @is_separator_as_name(token.text)
-  (token.is_closing and (is_capitals or is_name))
-    or ((token.is_closing or token.is_last) and may_have_commas)
+  (token.followed_by == :stop and (is_capitals or is_name))
+    or (token.followed_by != :more_words and may_have_commas)
 }
 
 // Whether `open` is `closed` without some of its closing periods, given the terms of `closed`.
@@ -362,8 +362,7 @@ pub spec fn Vocabulary.differ_in_closing_periods(
   closed.size == open.size and every at, token in closed {
     token.gap == open[at].gap
       and token.follows_list_comma == open[at].follows_list_comma
-      and token.is_closing == open[at].is_closing
-      and token.is_last == open[at].is_last
+      and token.followed_by == open[at].followed_by
       and (token.text == open[at].text
         or (@has_closing_period(closed, terms, at)
           and token.text.bytes == open[at].text.bytes + "."))
