@@ -10,6 +10,7 @@ import ./src/costs { Plan }
 import ./src/credits { Credits, is_plain }
 import ./src/grouping
 import ./src/labels
+import ./src/lookup { look_up }
 import ./src/name
 import ./src/phrases { is_in_phrase }
 import ./src/source { Source }
@@ -76,9 +77,9 @@ pub fn Parser.parse(self, byline: Str) -> List<Name> fails UnpairedBrace {
     words = tokenize(byline)
     grouping.is_reading(
       result,
-      Source.plain(byline, words, @vocabulary.look_up(words)),
+      Source.plain(byline, words, look_up(@vocabulary, words)),
       words,
-      @vocabulary.look_up(words),
+      look_up(@vocabulary, words),
       @conventions,
     )
   }
@@ -93,12 +94,12 @@ pub fn Parser.parse(self, byline: Str) -> List<Name> fails UnpairedBrace {
 
   // Its names and their labelings depend on the terms alone. The rules in proved.stet rest on this.
   claim if succeeds and is_plain(tokenize(byline), @vocabulary, @conventions) {
-    Plan.of(@vocabulary.look_up(tokenize(byline)), @conventions) returns _
+    Plan.of(look_up(@vocabulary, tokenize(byline)), @conventions) returns _
   }
 
   claim if succeeds and is_plain(tokenize(byline), @vocabulary, @conventions) {
     words = tokenize(byline)
-    terms = @vocabulary.look_up(words)
+    terms = look_up(@vocabulary, words)
     grouping.follow_plan(
       result,
       Source.plain(byline, words, terms),
@@ -149,14 +150,14 @@ pub fn Parser.parse_name(self, text: Str) -> Name fails UnpairedBrace | NotOneNa
 
   // A plain text is all one passage, and a name that needs no inverting always has a labeling.
   claim if is_paired(text.bytes) and is_plain(tokenize(text), @vocabulary, @conventions) {
-    terms = @vocabulary.look_up(tokenize(text))
+    terms = look_up(@vocabulary, tokenize(text))
     succeeds == (terms.size > 0 and labels.readings(terms, @conventions).size > 0)
       and (succeeds or not labels.is_plain_name(terms))
   }
 
   claim if succeeds and is_plain(tokenize(text), @vocabulary, @conventions) {
     words = tokenize(text)
-    terms = @vocabulary.look_up(words)
+    terms = look_up(@vocabulary, words)
     name.is_made_of(result, Source.plain(text, words, terms), words, @conventions)
       and labels.is_labeled(result, terms, @conventions)
   }

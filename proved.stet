@@ -1,9 +1,11 @@
 // The rules in NOTES.md that are about a kind of text, or that compare two calls.
 
 import ./personnames { Conventions, Name, Parser, Part }
+import ./src/closing_periods { differ_in_closing_periods }
 import ./src/costs { Plan, is_tiling }
 import ./src/credits
 import ./src/labels
+import ./src/lookup { look_up }
 import ./src/name { has_parts, has_readings, has_words }
 import ./src/phrases { is_in_phrase }
 import ./src/roles
@@ -42,12 +44,12 @@ spec fn is_just(name: Name, word: Str) -> Bool {
 pub proof fn no_cited_author_vanishes(conventions: Conventions, byline: Str) {
   require is_paired(byline.bytes), conventions.commas != :within_names
   require credits.is_plain(tokenize(byline), Vocabulary(conventions), conventions)
-  require is_citation(Vocabulary(conventions).look_up(tokenize(byline))), tokenize(byline).size > 0
+  require is_citation(look_up(Vocabulary(conventions), tokenize(byline))), tokenize(byline).size > 0
   claim Parser(conventions).parse(byline).size
     == 1 + tokenize(byline)[1..].count(token => token.gap == :comma)
 
   words = tokenize(byline)
-  terms = Vocabulary(conventions).look_up(words)
+  terms = look_up(Vocabulary(conventions), words)
   plan = Plan.of(terms, conventions)
   prove Parser(conventions).parse(byline).size == plan.runs.size
   prove every at, run in plan.runs { run.start == at } by {
@@ -82,11 +84,11 @@ proof fn commas_are_counted(words: [Token], terms: [Term], spans: [Span], last: 
 
 // Rule 8.
 pub proof fn a_short_name_may_be_a_person(conventions: Conventions, text: Str, at: Int) {
-  require is_paired(text.bytes), is_short_name(Vocabulary(conventions).look_up(tokenize(text)), at)
+  require is_paired(text.bytes), is_short_name(look_up(Vocabulary(conventions), tokenize(text)), at)
   require credits.is_plain(tokenize(text), Vocabulary(conventions), conventions)
   claim may_have_initials_at(Parser(conventions).parse_name(text), at)
 
-  terms = Vocabulary(conventions).look_up(tokenize(text))
+  terms = look_up(Vocabulary(conventions), tokenize(text))
   prove labels.is_plain_name(terms)
   initials_are_returned(Parser(conventions).parse_name(text), terms, conventions, at)
 }
@@ -95,19 +97,19 @@ pub proof fn a_short_name_may_be_a_person(conventions: Conventions, text: Str, a
 pub proof fn each_cited_author_may_be_a_person(conventions: Conventions, byline: Str, index: Int) {
   require is_paired(byline.bytes), conventions.commas != :within_names
   require credits.is_plain(tokenize(byline), Vocabulary(conventions), conventions)
-  require is_citation(Vocabulary(conventions).look_up(tokenize(byline)))
+  require is_citation(look_up(Vocabulary(conventions), tokenize(byline)))
   require 0 <= index < Parser(conventions).parse(byline).size
   claim any span: Span {
     is_cited_author(
       Parser(conventions).parse(byline)[index],
       byline,
       tokenize(byline),
-      Vocabulary(conventions).look_up(tokenize(byline)),
+      look_up(Vocabulary(conventions), tokenize(byline)),
       span,
     )
   }
 
-  terms = Vocabulary(conventions).look_up(tokenize(byline))
+  terms = look_up(Vocabulary(conventions), tokenize(byline))
   plan = Plan.of(terms, conventions)
   name = Parser(conventions).parse(byline)[index]
   span = plan.segments[plan.runs[index].start]
@@ -168,10 +170,11 @@ pub proof fn closing_periods_change_no_label(conventions: Conventions, closed: S
   require is_paired(closed.bytes), is_paired(open.bytes)
   require credits.is_plain(tokenize(closed), Vocabulary(conventions), conventions)
   require credits.is_plain(tokenize(open), Vocabulary(conventions), conventions)
-  require Vocabulary(conventions).differ_in_closing_periods(
+  require differ_in_closing_periods(
+    Vocabulary(conventions),
     tokenize(closed),
     tokenize(open),
-    Vocabulary(conventions).look_up(tokenize(closed)),
+    look_up(Vocabulary(conventions), tokenize(closed)),
   )
   claim Parser(conventions).parse(closed).size == Parser(conventions).parse(open).size
   claim every at, name in Parser(conventions).parse(closed) {
@@ -186,11 +189,7 @@ pub proof fn closing_periods_change_no_label(conventions: Conventions, closed: S
     Parser(conventions).parse_name(closed) succeeds
   }
 
-  vocabulary.closing_periods_change_no_term(
-    Vocabulary(conventions),
-    tokenize(closed),
-    tokenize(open),
-  )
+  lookup.closing_periods_change_no_term(Vocabulary(conventions), tokenize(closed), tokenize(open))
 }
 
 spec fn are_labeled_alike(one: Name, other: Name) -> Bool {

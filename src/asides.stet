@@ -3,8 +3,10 @@
 
 import unicode
 import ./brackets
+import ./closing_periods
 import ./conventions { Conventions }
 import ./lookahead { Lookahead }
+import ./lookup { look_up, look_up_before_role }
 import ./phrases { PhraseWord, is_in_phrase, words_of }
 import ./roles { Entry, Reach }
 import ./source { Source }
@@ -104,7 +106,7 @@ fn Survey.bare_role(self, start: Size, edit ahead: Lookahead) -> Aside? {
     if end > @tokens.size or not @is_place_for(entry.reach, start, end) { continue }
 
     // Terms have no closing period, so adding one to a text never makes a role.
-    terms = @vocabulary.look_up(List.filled_by(entry.size(), at => @word(start + at)))
+    terms = look_up(@vocabulary, List.filled_by(entry.size(), at => @word(start + at)))
     if entry.matches(terms.map(term => PhraseWord { text: term.text, gap: term.gap })) {
       if entry.reach == :leading and not @starts_credit(end, edit ahead) { return none }
       return role(entry, end)
@@ -149,7 +151,7 @@ fn role(entry: Entry, end: Size) -> Aside {
 pub fn Survey.word(self, at: Size) -> Token {
   require at < @tokens.size
 
-  Token { ..@tokens[at], followed_by: @tokens[@after_notes[at + 1] - 1].followed_by }
+  closing_periods.before_notes(@tokens[at], @tokens[@after_notes[at + 1] - 1])
 }
 
 // The passage of these words, which are all but the notes from `start` to `end`.
@@ -160,14 +162,14 @@ pub fn Survey.passage(self, take words: List<Token>, start: Size, end: Size) -> 
 
   // Once a text is cut, the marks at the end of each passage are dropped.
   is_cut = start > 0 or end < @tokens.size
-  if is_cut and edit words.last() is some(last) { last.followed_by = :stop }
+  if is_cut and edit words.last() is some(last) { last = closing_periods.at_passage_end(last) }
 
   is_before_role = @has_leading_role_at(end) and words.last()?.start == @tokens.get(end - 1)?.start
 
   terms = if is_before_role {
-    @vocabulary.look_up_before_role(words)
+    look_up_before_role(@vocabulary, words)
   } else {
-    @vocabulary.look_up(words)
+    look_up(@vocabulary, words)
   }
 
   Passage { tokens: words, terms }

@@ -4,6 +4,7 @@ import ./asides { Aside, Passage, Survey }
 import ./brackets { Bracket }
 import ./conventions { Conventions }
 import ./lookahead { Lookahead }
+import ./lookup { look_up }
 import ./phrases { is_in_phrase }
 import ./roles { Reach }
 import ./source {
@@ -34,14 +35,14 @@ pub fn Credits.of(
   claim are_sentence_ends(result.source.sentence_ends, result.passages)
 
   claim if is_plain(tokens, vocabulary, conventions) {
-    identical(result.source, Source.plain(text, tokens, vocabulary.look_up(tokens)))
+    identical(result.source, Source.plain(text, tokens, look_up(vocabulary, tokens)))
       and result.passages is [only]
       and only.tokens == tokens
-      and only.terms == vocabulary.look_up(tokens)
+      and only.terms == look_up(vocabulary, tokens)
   }
 
   if is_plain(tokens, vocabulary, conventions) {
-    passage = Passage { terms: vocabulary.look_up(tokens), tokens }
+    passage = Passage { terms: look_up(vocabulary, tokens), tokens }
     return Credits { source: Source.plain(text, tokens, passage.terms), passages: [passage] }
   }
 

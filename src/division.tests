@@ -1,3 +1,4 @@
+import ./lookup { look_up }
 import ./tokens
 import ./vocabulary { Vocabulary }
 
@@ -6,7 +7,7 @@ const eastern = Conventions { ..western, order: :family_first }
 
 // Each division, written with a letter for each word's part.
 fn divided(text: Str, conventions: Conventions = western) -> Text {
-  core = Vocabulary(conventions).look_up(tokens.tokenize(text))
+  core = look_up(Vocabulary(conventions), tokens.tokenize(text))
   divisions(core, conventions)
     .map(parts => parts.map(part => part.name.first_chars(1)).join(""))
     .join(" ")

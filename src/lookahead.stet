@@ -2,6 +2,7 @@
 // passages may share a long run of separators, so what's learned of it is kept.
 
 import ./asides { Survey }
+import ./closing_periods
 import ./terms { Listed, Term }
 import ./tokens { Gap, Token }
 
@@ -65,9 +66,8 @@ fn Opening.push_front(edit self, survey: Survey, at: Size) {
   // The marks at a passage's end are dropped.
   word = survey.word(at)
   lists = survey.vocabulary
-  text = lists.unlisted_terms([
-    Token { ..word, followed_by: if @near.is_empty() { :stop } else { word.followed_by } },
-  ])[0].text
+  placed = if @near.is_empty() { closing_periods.at_passage_end(word) } else { word }
+  text = closing_periods.trim(lists, placed, is_first: true).text
   @near.insert(0, Word {
     text: Frozen.of(copy text),
     key: lists.short_key_of(text),

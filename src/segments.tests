@@ -1,3 +1,4 @@
+import ./lookup { look_up }
 import ./tokens
 import ./vocabulary { Vocabulary }
 
@@ -9,7 +10,7 @@ const usual = Conventions {
 
 // The words of each segment, with bars between the segments.
 fn cut(text: Str, conventions: Conventions = usual) -> Text {
-  terms = Vocabulary(conventions).look_up(tokens.tokenize(text))
+  terms = look_up(Vocabulary(conventions), tokens.tokenize(text))
   segments(terms, conventions)
     .map(span => terms[span.start..span.end].map(term => term.text).join(" "))
     .join(" | ")

@@ -1,8 +1,9 @@
+import ./lookup { look_up }
 import ./tokens as tokenizer
 
 // The words of `text` that are on some list.
 fn found(text: Str, conventions: Conventions) -> Text {
-  terms = Vocabulary(conventions).look_up(tokenizer.tokenize(text))
+  terms = look_up(Vocabulary(conventions), tokenizer.tokenize(text))
   terms.filter(term => term.listed != Listed {}).map(term => term.text).join(" ")
 }
 
@@ -19,7 +20,7 @@ test "an entry of several words matches only as a whole, and not across a comma"
 
 test "a word can be on several lists" {
   vocabulary = Vocabulary(Conventions { titles: ["Sr."], suffixes: ["Sr."] })
-  terms = vocabulary.look_up(tokenizer.tokenize("Sr."))
+  terms = look_up(vocabulary, tokenizer.tokenize("Sr."))
   expect terms[0].listed == Listed { title: true, suffix: true, with_period: true }
 }
 
@@ -32,7 +33,7 @@ test "a word is listed with a period if it ends a matching entry that has one" {
   })
 
   text = "Lieut. Col. Col. Prof. Rev. st de. JR PhD. 1910. Co., Ltd. Co. Ltd. et al."
-  terms = vocabulary.look_up(tokenizer.tokenize(text))
+  terms = look_up(vocabulary, tokenizer.tokenize(text))
   expect terms.filter(term => term.listed.with_period).map(term => term.text).join(" ")
     == "Col. Prof. Rev. st JR Ltd."
 }
@@ -52,30 +53,6 @@ test "a separator that's written as a name needs a word after it" {
 
 test "braces hide a word from the lists, and a blank entry matches nothing" {
   expect found(`{van} {and} Gogh .`, Conventions { particles: ["van", "", " "] }) == ""
-}
-
-test "a term's text leaves out a closing period, and no other" {
-  text = "KB.; Lee KB.; Lee, KB.; Lee & KB.; Lee KB.,; Lee KB. K.; KB."
-  tokens = tokenizer.tokenize(text)
-  terms = Vocabulary(Conventions {}).look_up(tokens)
-  texts = List.filled_by(terms.size, at => (tokens[at], terms[at].text))
-  expect texts
-      .filter(((token, bare)) => bare != token.text)
-      .map(((token, bare)) => (token.start, bare))
-    == [(9, "KB")]
-}
-
-test "a name's closing period needs an entry of that one word, and none with a period" {
-  vocabulary = Vocabulary(Conventions {
-    titles: ["dean", "Lord Justice", "Lieut. Col.", "Col", "Lieut", "Gen", "Rev"],
-    particles: ["van"],
-    suffixes: ["MA", "AL", " rev., "],
-    organization_words: ["GEN."],
-  })
-
-  text = "Dean.; & Ma.; Al.; Col.; Lieut.; Lord.; Lord Justice.; Van.; Gen.; Rev.; Ma. Ma., Vega."
-  expect vocabulary.look_up(tokenizer.tokenize(text)).map(term => term.text).join(" ")
-    == "Dean & Ma Al. Col Lieut Lord. Lord Justice. Van. Gen. Rev. Ma. Ma. Vega."
 }
 
 test "several words in braces are an organization if any entry says so" {
