@@ -1,6 +1,6 @@
 // Cuts a text into credits at its roles, and leaves the passages that its names are read from.
 
-import ./asides { Aside, Passage, Survey }
+import ./asides
 import ./brackets { Bracket }
 import ./conventions { Conventions }
 import ./lookahead { Lookahead }
@@ -12,6 +12,7 @@ import ./source {
   is_role_of_each, lies_in,
 }
 import ./spelling
+import ./survey { Aside, Passage, Survey }
 import ./tokens { Token, are_excerpts, excerpt }
 import ./vocabulary { Vocabulary }
 
@@ -46,7 +47,7 @@ pub fn Credits.of(
     return Credits { source: Source.plain(text, tokens, passage.terms), passages: [passage] }
   }
 
-  survey = Survey(text, tokens, vocabulary, conventions.reads_notes)
+  survey = asides.survey_of(text, tokens, vocabulary, conventions.reads_notes)
   var passages = List<Passage>(), roles: RolesByWord = Map(), notes = List<SetAside>()
   var at = 0, first_name_word: Size? = none, ahead = Lookahead()
   while at < tokens.size {

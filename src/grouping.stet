@@ -4,7 +4,6 @@
 // The byline is read in the way that costs least in all, and each run that was passed over gives
 // another reading to the names that it overlaps.
 
-import ./asides { Passage }
 import ./conventions { Conventions }
 import ./costs { Costs, Plan, cheapest, is_allowed, is_name, is_tiling, max_segments }
 import ./credits { Credits, are_passages }
@@ -12,6 +11,7 @@ import ./labels
 import ./name { Name, OtherReading }
 import ./segments { Span }
 import ./source { Source }
+import ./survey { Passage }
 import ./terms { Term }
 import ./tokens { Token, are_excerpts }
 

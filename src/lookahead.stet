@@ -1,8 +1,8 @@
 // Finds the first word that's no separator in the passage that would start at a token. Many such
 // passages may share a long run of separators, so what's learned of it is kept.
 
-import ./asides { Survey }
 import ./closing_periods
+import ./survey { Survey }
 import ./terms { Listed, Term }
 import ./tokens { Gap, Token }
 

@@ -1,22 +1,25 @@
+import ./asides
+import ./conventions { Conventions }
 import ./tokens as tokenizer
+import ./vocabulary { Vocabulary }
 
 // The slow way, which looks the whole passage up.
-fn Survey.reread_name_word(self, start: Size, is_led: Bool) -> Size? {
+fn reread_name_word(survey: Survey, start: Size, is_led: Bool) -> Size? {
   var words = List<Token>(), at = start
-  while at < @tokens.size and not (is_led and @tokens[at].gap == :semicolon) {
-    decreases @tokens.size - at
+  while at < survey.tokens.size and not (is_led and survey.tokens[at].gap == :semicolon) {
+    decreases survey.tokens.size - at
 
-    if @asides[at] is some(aside) {
+    if survey.asides[at] is some(aside) {
       if aside.kind != :note { break }
       at = aside.end
     } else {
-      words.push(@word(at))
+      words.push(survey.word(at))
       at += 1
-      if not @vocabulary.may_separate(@tokens[at - 1].text) { break }
+      if not survey.vocabulary.may_separate(survey.tokens[at - 1].text) { break }
     }
   }
 
-  @passage(words, start, at).name_words().first()
+  survey.passage(words, start, at).name_words().first()
 }
 
 const overlapping = Conventions {
@@ -58,12 +61,12 @@ test "a passage's first name word is the one that looking it all up finds" (
   text = items.map(((scrap, joint)) => "{scrap.text}{joint.text}").join("")
   tokens = tokenizer.tokenize(text)
   lists = Vocabulary(overlapping)
-  survey = Survey(text, tokens, lists, overlapping.reads_notes)
+  survey = asides.survey_of(text, tokens, lists, overlapping.reads_notes)
   starts = List.filled_by(tokens.size + 1, at => at)
   var ahead = Lookahead()
   for start in each(starts, starts.reversed()) {
     for is_led in [false, true] {
-      expect ahead.first_name_word(survey, start, is_led) == survey.reread_name_word(start, is_led)
+      expect ahead.first_name_word(survey, start, is_led) == reread_name_word(survey, start, is_led)
     }
   }
 }
