@@ -22,7 +22,7 @@ pub fn survey_of(text: Str, tokens: [Token], vocabulary: Vocabulary, reads_notes
   var survey = Survey(text, tokens, vocabulary)
 
   // This goes backward, since a role depends on what follows it.
-  var ahead = Lookahead()
+  var ahead = Lookahead(tokens)
   for at in reverse 0..tokens.size {
     bracketed = round[at] else square[at]
     may_be_note = reads_notes and at > 0 and tokens[at].gap == :space
@@ -92,7 +92,7 @@ fn is_place_for(survey: Survey, reach: Reach, start: Size, end: Size) -> Bool {
 
 // Whether a leading role that ends here would have a name. An address there becomes one.
 fn starts_credit(survey: Survey, at: Size, edit ahead: Lookahead) -> Bool {
-  survey.kind_at(at) == :address or ahead.first_name_word(survey, at, is_led: true) is not none
+  survey.kind_at(at) == :address or ahead.next_name_word(survey, at, is_led: true) is not none
 }
 
 fn role(entry: Entry, end: Size) -> Aside {

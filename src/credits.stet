@@ -49,7 +49,7 @@ pub fn Credits.of(
 
   survey = asides.survey_of(text, tokens, vocabulary, conventions.reads_notes)
   var passages = List<Passage>(), roles: RolesByWord = Map(), notes = List<SetAside>()
-  var at = 0, first_name_word: Size? = none, ahead = Lookahead()
+  var at = 0, first_name_word: Size? = none, ahead = Lookahead(tokens)
   while at < tokens.size {
     decreases tokens.size - at
     invariant if first_name_word is some(offset) { has_name_word(passages, offset) }
@@ -134,7 +134,7 @@ fn Credit.at(survey: Survey, start: Size, earlier: Size?, edit ahead: Lookahead)
   }
 
   var words = List<Token>(), words_start = at
-  var has_name = false, first_name_word = ahead.first_name_word(survey, at, is_led)
+  var has_name = false, first_name_word = ahead.next_name_word(survey, at, is_led)
   while at < tokens.size {
     decreases tokens.size - at
     invariant start <= at <= tokens.size and (at > start or (endings == 0 and not is_led))
@@ -157,7 +157,7 @@ fn Credit.at(survey: Survey, start: Size, earlier: Size?, edit ahead: Lookahead)
         credit.add(survey.passage(replace(edit words, []), words_start, at))
         words_start = aside.end
         if not has_name {
-          first_name_word = ahead.first_name_word(survey, aside.end, is_led)
+          first_name_word = ahead.next_name_word(survey, aside.end, is_led)
         }
       }
 

@@ -63,10 +63,10 @@ test "a passage's first name word is the one that looking it all up finds" (
   lists = Vocabulary(overlapping)
   survey = asides.survey_of(text, tokens, lists, overlapping.reads_notes)
   starts = List.filled_by(tokens.size + 1, at => at)
-  var ahead = Lookahead()
+  var ahead = Lookahead(tokens)
   for start in each(starts, starts.reversed()) {
     for is_led in [false, true] {
-      expect ahead.first_name_word(survey, start, is_led) == reread_name_word(survey, start, is_led)
+      expect ahead.next_name_word(survey, start, is_led) == reread_name_word(survey, start, is_led)
     }
   }
 }

@@ -33,17 +33,17 @@ pub fn look_up(lists: Vocabulary, tokens: [Token]) -> List<Term> {
   terms
 }
 
-// For the words directly before a leading role. A separator that they end with stays one, though
-// "And" and "AND" would be part of a name at the end of a text.
-pub fn look_up_before_role(lists: Vocabulary, tokens: [Token]) -> List<Term> {
+// For tokens whose last has to be a separator, even if it could be part of a name.
+pub fn look_up_with_final_separator(lists: Vocabulary, tokens: [Token]) -> List<Term> {
+  proved require tokens.last() is some(word) and lists.is_separator(word.text)
   claim result.size == tokens.size
   claim every at, term in result {
     if term.listed.separator { is_in_phrase(tokens, at, lists.conventions.separators) }
   }
 
   terms = look_up(lists, tokens)
-  last = terms.last() else return terms
-  if last.listed.separator or not lists.is_separator(tokens[tokens.size - 1].text) { return terms }
+  last = terms[terms.size - 1]
+  if last.listed.separator { return terms }
 
   proof phrases_are_kept(tokens, lists.conventions.separators)
   look_up(lists, tokens[..tokens.size - 1]) + [Term { ..last, listed: Listed { separator: true } }]
@@ -72,6 +72,48 @@ fn with_lists(lists: Vocabulary, take terms: List<Term>) -> List<Term> {
   }
 
   terms
+}
+
+// The start of a passage that's looked up a word at a time, from its last to its first. It keeps
+// just enough to find the first word that's no separator, so it's cheap to copy.
+pub type Opening {
+  // The first few words, which an entry that starts before them may still reach.
+  terms: List<Term> = [],
+  keys: List<Text> = [],
+  offsets: List<Size> = [],
+
+  // The offset of the first word beyond those that's no separator.
+  far_name_word: Size? = none,
+}
+  claim @keys.size == @terms.size and @offsets.size == @terms.size
+
+pub fn Opening.new() -> Opening { Opening {} }
+pub fn Opening.is_empty(self) -> Bool { @terms.is_empty() }
+
+pub fn Opening.push_front(edit self, lists: Vocabulary, word: Token, must_separate: Bool) {
+  from word
+
+  var term = closing_periods.trim(lists, word, is_first: true)
+  term.listed.separator = must_separate
+  @keys.insert(0, lists.short_key_of(term.text))
+  @offsets.insert(0, word.start)
+  @terms.insert(0, term)
+  lists.add_lists_at(edit @terms, @keys, 0)
+
+  reach = lists.max_words
+  if @terms.get(reach) is some(far) and not far.listed.separator {
+    @far_name_word = @offsets[reach]
+  }
+
+  @terms.truncate(reach)
+  @keys.truncate(reach)
+  @offsets.truncate(reach)
+}
+
+// That word's offset.
+pub fn Opening.name_word(self) -> Size? {
+  near = @terms.find_where(term => not term.listed.separator) else return @far_name_word
+  @offsets[near]
 }
 
 pub proof fn closing_periods_change_no_term(lists: Vocabulary, closed: [Token], open: [Token]) {

@@ -2,7 +2,7 @@
 
 import ./closing_periods
 import ./conventions { Conventions }
-import ./lookup { look_up, look_up_before_role }
+import ./lookup { look_up, look_up_with_final_separator }
 import ./phrases { is_in_phrase }
 import ./roles { Reach }
 import ./source { Source }
@@ -65,9 +65,13 @@ pub fn Survey.kind_at(self, at: Size) -> Kind? { (try try @asides.get(at)).kind 
 // Whether there's a token here, with only whitespace before it.
 pub fn Survey.has_word_at(self, at: Size) -> Bool { @tokens.get(at)?.gap == :space }
 
-// Whether a leading role starts here, with only whitespace before it.
-pub fn Survey.has_leading_role_at(self, at: Size) -> Bool {
-  @kind_at(at) == :role(:leading) and @has_word_at(at)
+// Whether the word spells a separator, and stands directly before a leading role that starts at
+// `end`. It separates there, though "And" and "AND" would be part of a name at the end of a text.
+pub fn Survey.separates_before_role(self, word: Token, end: Size) -> Bool {
+  @kind_at(end) == :role(:leading)
+    and @has_word_at(end)
+    and @tokens.get(end - 1)?.start == word.start
+    and @vocabulary.is_separator(word.text)
 }
 
 // The token at `at`, as it would be without the notes after it.
@@ -87,10 +91,8 @@ pub fn Survey.passage(self, take words: List<Token>, start: Size, end: Size) -> 
   is_cut = start > 0 or end < @tokens.size
   if is_cut and edit words.last() is some(last) { last = closing_periods.at_passage_end(last) }
 
-  is_before_role = @has_leading_role_at(end) and words.last()?.start == @tokens.get(end - 1)?.start
-
-  terms = if is_before_role {
-    look_up_before_role(@vocabulary, words)
+  terms = if words.last() is some(last) and @separates_before_role(last, end) {
+    look_up_with_final_separator(@vocabulary, words)
   } else {
     look_up(@vocabulary, words)
   }
