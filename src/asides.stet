@@ -61,6 +61,7 @@ fn role_in_brackets(survey: Survey, start: Size, end: Size) -> Aside? {
 // The longest role without brackets that starts at `start`, and may stand there.
 fn bare_role(survey: Survey, start: Size, edit ahead: Lookahead) -> Aside? {
   require start < survey.tokens.size
+  proved require ahead.is_for(survey)
   claim if result is some(aside) { start < aside.end <= survey.tokens.size }
 
   for entry in survey.vocabulary.roles.starting_with(survey.tokens[start].text) {
@@ -92,6 +93,8 @@ fn is_place_for(survey: Survey, reach: Reach, start: Size, end: Size) -> Bool {
 
 // Whether a leading role that ends here would have a name. An address there becomes one.
 fn starts_credit(survey: Survey, at: Size, edit ahead: Lookahead) -> Bool {
+  proved require ahead.is_for(survey)
+
   survey.kind_at(at) == :address or ahead.next_name_word(survey, at, is_led: true) is not none
 }
 

@@ -3,6 +3,7 @@
 import ./asides
 import ./brackets { Bracket }
 import ./conventions { Conventions }
+import ./extents { Extent }
 import ./lookahead { Lookahead }
 import ./lookup { look_up }
 import ./phrases { is_in_phrase }
@@ -15,9 +16,6 @@ import ./spelling
 import ./survey { Aside, Passage, Survey }
 import ./tokens { Token, are_excerpts, excerpt }
 import ./vocabulary { Vocabulary }
-
-// How many single and group roles in a row may end a credit.
-const max_endings = 5
 
 pub data Credits { source: Source, passages: List<Passage> }
 
@@ -49,19 +47,20 @@ pub fn Credits.of(
 
   survey = asides.survey_of(text, tokens, vocabulary, conventions.reads_notes)
   var passages = List<Passage>(), roles: RolesByWord = Map(), notes = List<SetAside>()
-  var at = 0, first_name_word: Size? = none, ahead = Lookahead(tokens)
+  var at = 0, earliest_name_word: Size? = none, ahead = Lookahead(tokens)
   while at < tokens.size {
     decreases tokens.size - at
-    invariant if first_name_word is some(offset) { has_name_word(passages, offset) }
-    invariant are_after(notes, first_name_word)
+    invariant if earliest_name_word is some(offset) { has_name_word(passages, offset) }
+    invariant are_after(notes, earliest_name_word)
 
     // No token that has been read is lost. The notes only need a name, which they get at the end.
     invariant every i in 0..at { is_kept(tokens[i], text, passages, roles, notes) }
 
-    credit = Credit.at(survey, at, first_name_word, edit ahead)
+    extent = Extent.at(survey, at, earliest_name_word is not none, edit ahead)
+    credit = Credit.of(survey, extent, earliest_name_word)
     spec earlier_roles = roles
     credit.file_roles(edit roles)
-    prove every i in 0..credit.end {
+    prove every i in 0..extent.end {
       is_kept(tokens[i], text, passages + credit.passages, roles, notes + credit.notes)
     } by {
       if i < at {
@@ -71,8 +70,8 @@ pub fn Credits.of(
       }
     }
 
-    first_name_word = first_name_word else credit.name_words().first()
-    at = credit.end
+    earliest_name_word = earliest_name_word else credit.name_words().first()
+    at = extent.end
     passages.append(take credit.passages)
     notes.append(take credit.notes)
   }
@@ -108,78 +107,63 @@ type Credit {
   passages: List<Passage> = [],
   roles: List<(Reach, Frozen<Role>)> = [],
   notes: List<SetAside> = [],
-
-  // The index just after its last token.
-  end: Size = 0,
 }
 
-// Reads the credit that starts at `start`. A note before its first name goes to an earlier name, if
-// there is one and no leading role lies between them. `earlier` is the offset of the first of
-// those.
-fn Credit.at(survey: Survey, start: Size, earlier: Size?, edit ahead: Lookahead) -> Credit {
+// `earlier` is the offset of the first name word in the credits before this one, if they have any.
+fn Credit.of(survey: Survey, extent: Extent, earlier: Size?) -> Credit {
   from survey
-  require start < survey.tokens.size
-  claim start < result.end <= survey.tokens.size
+  require extent.start < extent.end <= survey.tokens.size
   claim are_passages(result.passages, survey.text, survey.vocabulary.conventions)
-  claim every i in start..result.end { result.has(survey.tokens[i], survey.text) }
+  claim every i in extent.start..extent.end { result.has(survey.tokens[i], survey.text) }
   claim result.roles.is_empty() or result.name_words().size > 0
   claim are_after(result.notes, earlier else result.name_words().first())
 
-  tokens = survey.tokens
-  var credit = Credit {}, at = start, endings = 0
-  is_led = survey.kind_at(start) == :role(:leading)
-  if is_led and survey.asides[start] is some(role) {
-    credit.set_aside(survey, start, role)
-    at = role.end
-  }
+  credit = Credit.with_asides(survey, extent)
+  if credit.has_owners(earlier) { return credit }
 
-  var words = List<Token>(), words_start = at
-  var has_name = false, first_name_word = ahead.next_name_word(survey, at, is_led)
-  while at < tokens.size {
+  // An extent only expects a name, and it takes the passages' terms to be sure of one. They can
+  // disagree if a note that became ordinary text spells separators, as in "by ( ; ) Smith" with "("
+  // as one. Then the whole credit is ordinary text.
+  words = survey.tokens[extent.start..extent.end]
+  Credit { passages: [survey.passage(words, extent.start, extent.end)] }
+}
+
+// Sets the roles and notes aside, and cuts the other words into passages at each role and address.
+fn Credit.with_asides(survey: Survey, extent: Extent) -> Credit {
+  from survey
+  require extent.start < extent.end <= survey.tokens.size
+  claim are_passages(result.passages, survey.text, survey.vocabulary.conventions)
+  claim every i in extent.start..extent.end { result.has(survey.tokens[i], survey.text) }
+
+  tokens = survey.tokens
+  var credit = Credit {}, at = extent.start
+  var words = List<Token>(), words_start = extent.start
+  while at < extent.end {
     decreases tokens.size - at
-    invariant start <= at <= tokens.size and (at > start or (endings == 0 and not is_led))
+    invariant extent.start <= at <= tokens.size
     invariant are_passages(credit.passages, survey.text, survey.vocabulary.conventions)
     invariant are_excerpts(survey.text, words)
     invariant every word in words { at > 0 and word.start <= tokens[at - 1].start }
-    invariant every i in start..at {
+    invariant every i in extent.start..at {
       credit.has(tokens[i], survey.text) or is_among(tokens[i], words)
     }
 
-    if survey.kind_at(at) == :role(:leading) or (is_led and tokens[at].gap == :semicolon) { break }
-
-    takes_note = has_name or (earlier is not none and not is_led)
-    takes_role = has_name and endings < max_endings
-    if survey.asides[at] is some(aside)
-        and if aside.kind is :role(_) { takes_role } else { takes_note } {
+    if extent.aside_at(survey, at) is some(aside) {
       credit.set_aside(survey, at, aside)
-      if aside.kind is :role(_) { endings += 1 }
       if aside.kind != :note {
-        credit.add(survey.passage(replace(edit words, []), words_start, at))
+        credit.add_passage(survey, replace(edit words, []), words_start, at)
         words_start = aside.end
-        if not has_name {
-          first_name_word = ahead.next_name_word(survey, aside.end, is_led)
-        }
       }
 
       at = aside.end
     } else {
-      if endings > 0 { break }
-
-      word = survey.word(at)
-      has_name =
-        has_name or first_name_word == word.start or not survey.vocabulary.may_separate(word.text)
-
-      words.push(word)
+      words.push(survey.word(at))
       at += 1
     }
   }
 
-  credit.add(survey.passage(words, words_start, at))
-  credit.end = at
-  if credit.has_owners(earlier) { return credit }
-
-  // A note that became ordinary text may hide the name that was expected, if it spells separators.
-  Credit { passages: [survey.passage(tokens[start..at], start, at)], end: at }
+  credit.add_passage(survey, words, words_start, extent.end)
+  credit
 }
 
 // Whether each role and note has a name to belong to.
@@ -189,8 +173,10 @@ fn Credit.has_owners(self, earlier: Size?) -> Bool {
     and @notes.all(each => (earlier else own) is some(first) and first < each.note.start)
 }
 
-fn Credit.add(edit self, take passage: Passage) {
-  if not passage.tokens.is_empty() { @passages.push(passage) }
+fn Credit.add_passage(edit self, survey: Survey, take words: List<Token>, start: Size, end: Size) {
+  from survey, words
+
+  if not words.is_empty() { @passages.push(survey.passage(words, start, end)) }
 }
 
 fn Credit.set_aside(edit self, survey: Survey, at: Size, aside: Aside) {

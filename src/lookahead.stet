@@ -18,9 +18,11 @@ pub fn Lookahead.new(tokens: [Token]) -> Lookahead { Lookahead { tokens, known: 
 
 // That word's offset. Notes are skipped.
 pub fn Lookahead.next_name_word(edit self, survey: Survey, start: Size, is_led: Bool) -> Size? {
+  proved require @is_for(survey)
+
   tokens = survey.tokens
   var unread = List<Size>(), opening = Opening(), at = start
-  while at < tokens.size and not (is_led and tokens[at].gap == :semicolon) {
+  while not survey.ends_credit(at, is_led) {
     decreases tokens.size - at
 
     if @known.get((at, is_led)) is some(known) {
@@ -52,3 +54,5 @@ pub fn Lookahead.next_name_word(edit self, survey: Survey, start: Size, is_led: 
 
   opening.name_word()
 }
+
+pub spec fn Lookahead.is_for(self, survey: Survey) -> Bool { @tokens == survey.tokens }

@@ -65,6 +65,14 @@ pub fn Survey.kind_at(self, at: Size) -> Kind? { (try try @asides.get(at)).kind 
 // Whether there's a token here, with only whitespace before it.
 pub fn Survey.has_word_at(self, at: Size) -> Bool { @tokens.get(at)?.gap == :space }
 
+// Whether a credit has to end before this token: at the end of the text, at the next leading role,
+// or at a semicolon if a leading role started it.
+pub fn Survey.ends_credit(self, at: Size, is_led: Bool) -> Bool {
+  at >= @tokens.size
+    or @kind_at(at) == :role(:leading)
+    or (is_led and @tokens[at].gap == :semicolon)
+}
+
 // Whether the word spells a separator, and stands directly before a leading role that starts at
 // `end`. It separates there, though "And" and "AND" would be part of a name at the end of a text.
 pub fn Survey.separates_before_role(self, word: Token, end: Size) -> Bool {
