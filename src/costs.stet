@@ -1,7 +1,7 @@
 // Gives each run of segments a cost as one name, and finds the runs that cost least.
 
 import ./conventions { Conventions }
-import ./labels { Labeling, ListedGiven }
+import ./labels { Labeling }
 import ./segments { Span }
 import ./spelling
 import ./terms { Term }
@@ -132,7 +132,7 @@ fn Facts.bond(self, run: Span) -> Bond? {
   // Any other run can only be a person with commas inside the name.
   if @conventions.commas == :between_names { return none }
   if has_two_titled(members) {
-    return if ListedGiven.of(terms) is none { none } else { :unlikely_person }
+    return if labels.may_invert_at_affix(terms) { :unlikely_person } else { none }
   }
 
   if has_organization_word { :unlikely_person } else { :name }

@@ -87,61 +87,106 @@ fn as_person(terms: [Term], conventions: Conventions) -> List<Labeling> {
   claim if has_only_trailers(terms) { result.size > 0 }
   claim if terms.size == 1 { result[0].parts[0] == :family }
 
-  head = terms[..piece_end(terms, 0)]
-  tail = terms[head.size..]
-  as_listed = if tail.find_where(term => not is_affix(term)) is some(at) {
-    given_start = tail[..at + 1].find_last_where(term => term.gap != :space)
-      else never  // The tail starts after a comma.
-    as_inverted(head, tail, given_start, piece_end(tail, given_start))
-  } else {
-    affixes = as_affixes(tail)
-    as_direct(head, conventions).map(parts => Labeling { parts: parts + affixes })
-  }
-
-  given = ListedGiven.of(terms) else return as_listed
-  if given.is_likely { given.labelings + as_listed } else { as_listed + given.labelings }
+  (head, tail) = cut_at_comma(terms)
+  found = as_listed(head, tail, conventions)
+  (inverted, given) = inverted_at_affix(head, tail) else return found
+  others = given.edges.flat_map(edges => inverted.labelings(edges))
+  if given.is_likely { others + found } else { found + others }
 }
 
-// The readings in which what's listed is a given name after the first comma, as in "Smith, M.D.",
-// "Martin, Dean Jr." and "Berg, Dean van der".
-pub type ListedGiven { labelings: List<Labeling>, is_likely: Bool }
-
-pub fn ListedGiven.of(terms: [Term]) -> ListedGiven? {
+// The first piece, and all the rest.
+fn cut_at_comma(terms: [Term]) -> ([Term], [Term]) {
   require terms.size > 0
-  claim if result is some(given) {
-    terms.size > 1 and every labeling in given.labelings {
-      labeling.parts.size == terms.size and name.is_person(labeling.parts)
-    }
+
+  end = piece_end(terms, 0)
+  (terms[..end], terms[end..])
+}
+
+// The labelings in which only a word that's no title or suffix inverts the name.
+fn as_listed(head: [Term], tail: [Term], conventions: Conventions) -> List<Labeling> {
+  require head.size > 0
+  proved require tail.is_empty() or tail[0].gap != :space
+  claim result.all(labeling => labeling.parts.size == head.size + tail.size)
+  claim every labeling in result { name.is_person(labeling.parts) }
+
+  at = tail.find_where(term => not is_affix(term)) else {
+    trailers = as_affixes(tail)
+    return as_direct(head, conventions).map(parts => Labeling { parts: parts + trailers })
   }
 
-  head = terms[..piece_end(terms, 0)]
-  tail = terms[head.size..]
-  if tail.is_empty() or not is_affix(tail[0]) { return none }
+  given_start = tail[..at + 1].find_last_where(term => term.gap != :space) else never
+  inverted = Inverted.of(head, tail, given_start) else return []
+  inverted.labelings(Edges.of(inverted.given))
+}
+
+// Whether the terms may be a person whose given name spells a title or a suffix, and directly
+// follows the first comma, as in "Berg, Dean van der".
+pub fn may_invert_at_affix(terms: [Term]) -> Bool {
+  require terms.size > 0
+
+  (head, tail) = cut_at_comma(terms)
+  inverted_at_affix(head, tail) is not none
+}
+
+fn inverted_at_affix(head: [Term], tail: [Term]) -> (Inverted, AfterComma)? {
+  require head.size > 0
+  claim if result is some((inverted, given)) {
+    inverted.size() == head.size + tail.size
+      and tail.size > 0
+      and every edges in given.edges { edges.titles + edges.suffixes < inverted.given.size }
+  }
+
+  if tail.is_empty() { return none }
+  given = try as_name_after_comma(head, tail[..piece_end(tail, 0)])
+  (try Inverted.of(head, tail, 0), given)
+}
+
+// How the piece after a name's first comma may have its given names, though it starts with a title
+// or a suffix.
+pub data AfterComma {
+  // Each way to leave some of those words in the piece's core.
+  edges: List<Edges>,
+
+  // Whether they're given names first, as in "Martin, Dean" but not "Smith, MD".
+  is_likely: Bool,
+}
+
+// `head` is what comes before that comma.
+pub fn as_name_after_comma(head: [Term], piece: [Term]) -> AfterComma? {
+  require head.size > 0, piece.size > 0
+  claim if result is some(given) {
+    every edges in given.edges { edges.titles + edges.suffixes < piece.size }
+  }
+
+  if not is_affix(piece[0]) { return none }
 
   // The words are judged without the suffixes and particles after them.
-  piece = tail[..piece_end(tail, 0)]
   last =
     piece.find_last_where(term => not (term.listed.suffix or is_lower_case_particle(term))) else 0
   words = piece[..last + 1]
   if not words.all(is_affix) { return none }
 
   word = words[0].text
-  edges = Edges.of(head)
-  lacks_given = division.is_lone_family(edges.core(head))
+  head_edges = Edges.of(head)
+  lacks_given = division.is_lone_family(head_edges.core(head))
   looks_given = words.all(term => spelling.is_initials(term.text))
     or (words.size == 1
       and spelling.is_written_as_name(word)
       and not spelling.is_abbreviation(word))
 
   if not (looks_given or (lacks_given and words.size == 1 and may_be_name(word))) { return none }
-  var found = as_inverted(head, tail, 0, words.size)
+
+  // The piece has only the titles that they have by themselves, so "Dean van der" has none.
+  var edges: List<Edges> = [Edges.with_titles(piece, Edges.of(words).titles)]
 
   // A longer row of initials may be the given names too, as "M. V." is in "Smith, M. V. Jr.".
   row = piece.find_where(term => not (is_affix(term) and spelling.is_initials(term.text)))
     else piece.size
-  if row > words.size { found.append(as_inverted(head, tail, 0, row)) }
-  if found.is_empty() { return none }
-  ListedGiven { labelings: found, is_likely: looks_given and lacks_given and edges.titles == 0 }
+  if row > words.size {
+    edges.push(Edges.with_titles(piece, Edges.of(piece[..row]).titles))
+  }
+
+  AfterComma { edges, is_likely: looks_given and lacks_given and head_edges.titles == 0 }
 }
 
 fn is_lower_case_particle(term: Term) -> Bool {
@@ -186,21 +231,35 @@ pub fn piece_end(terms: [Term], start: Size) -> Size {
   start + 1 + (after.find_where(term => term.gap != :space) else after.size)
 }
 
-// A name such as "Okoro, Ben, Jr." or "Okoro, Jr., Ben", whose given names are in the piece of the
-// tail that starts at `given_start`. The piece has the titles that it would if it ended at `end`.
-fn as_inverted(head: [Term], tail: [Term], given_start: Size, end: Size) -> List<Labeling> {
-  require head.size > 0, given_start < end <= tail.size
-  proved require every at in given_start + 1..end { tail[at].gap == :space }
-  claim result.all(labeling => labeling.parts.size == head.size + tail.size)
-  claim every labeling in result { name.is_person(labeling.parts) }
+// A name such as "Okoro, Jr., Ben, PhD". It has the parts of its first piece, the piece that has
+// its given names, and the titles and suffixes on each side of that.
+type Inverted { family: List<Part>, before: [Term], given: [Term], after: [Term] }
+  claim @given.size > 0 and name.is_person(@family)
+
+// It's none if the piece of the tail that starts at `given_start` can't invert the name.
+fn Inverted.of(head: [Term], tail: [Term], given_start: Size) -> Inverted? {
+  require head.size > 0, given_start < tail.size
+  claim if result is some(inverted) {
+    inverted.size() == head.size + tail.size
+      and inverted.given.size == piece_end(tail, given_start) - given_start
+  }
 
   given_end = piece_end(tail, given_start)
-  if not tail[given_end..].all(is_affix) { return [] }
+  after = tail[given_end..]
+  if not after.all(is_affix) { return none }
 
-  family = family_piece(head) else return []
-  titles = Edges.of(tail[given_start..end]).titles
-  given_piece(tail[given_start..given_end], titles).map(given => Labeling {
-    parts: family + as_affixes(tail[..given_start]) + given + as_affixes(tail[given_end..]),
+  family = try family_piece(head)
+  Inverted { family, before: tail[..given_start], given: tail[given_start..given_end], after }
+}
+
+// `edges` are those of the piece with the given names.
+fn Inverted.labelings(self, edges: Edges) -> List<Labeling> {
+  require edges.titles + edges.suffixes < @given.size
+  claim every labeling in result { labeling.parts.size == @size() }
+  claim every labeling in result { name.is_person(labeling.parts) }
+
+  given_piece(@given, edges).map(given => Labeling {
+    parts: @family + as_affixes(@before) + given + as_affixes(@after),
     is_inverted: true,
   })
 }
@@ -224,12 +283,12 @@ fn family_piece(terms: [Term]) -> List<Part>? {
 }
 
 // What comes after an inverting comma.
-fn given_piece(terms: [Term], titles: Size) -> List<List<Part>> {
-  require titles < terms.size
+fn given_piece(terms: [Term], edges: Edges) -> List<List<Part>> {
+  require edges.titles + edges.suffixes < terms.size
   claim result.all(parts => parts.size == terms.size)
   claim every parts in result { name.is_person(parts) }
 
-  Edges.with_titles(terms, titles).choices(terms, is_incomplete: false).flat_map(choice => {
+  edges.choices(terms, is_incomplete: false).flat_map(choice => {
     division.as_given(choice.core(terms)).map(core => choice.around(core))
   })
 }
@@ -345,6 +404,8 @@ fn Edges.around(self, core: Division) -> List<Part> {
 }
 
 // The claims are written in terms of these definitions, which are never compiled.
+
+spec fn Inverted.size(self) -> Int { @family.size + @before.size + @given.size + @after.size }
 
 pub spec fn has_labeling(terms: [Term], conventions: Conventions) -> Bool {
   terms.size > 0 and if labelings(terms, conventions) returns found { found.size > 0 }
