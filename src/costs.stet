@@ -1,5 +1,6 @@
 // Gives each run of segments a cost as one name, and finds the runs that cost least.
 
+import ./affixes { is_affix }
 import ./conventions { Conventions }
 import ./labels { Labeling }
 import ./segments { Span }
@@ -167,7 +168,7 @@ fn may_join_organization(segments: [[Term]]) -> Bool {
 fn has_two_titled(segments: [[Term]]) -> Bool {
   proved require every terms in segments { terms.size > 0 }
 
-  segments.count(terms => terms[0].listed.title and not terms.all(labels.is_affix)) > 1
+  segments.count(terms => terms[0].listed.title and not terms.all(is_affix)) > 1
 }
 
 // Whether the run has a comma that separates first, as in "Okoro JR, Ben A" and "王伟、李娜".

@@ -1,7 +1,8 @@
 // Finds each way to read some terms as one name, by giving every term a part.
 
+import ./affixes { AfterComma, Edges, is_affix }
 import ./conventions { Conventions }
-import ./division { Division }
+import ./division
 import ./name { Name, Part }
 import ./short_names { ShortName, has_initials_at, is_short_name }
 import ./spelling
@@ -64,7 +65,9 @@ pub fn labelings(terms: [Term], conventions: Conventions) -> List<Labeling> {
   people = as_person(terms, conventions)
   for labeling in people { found.push_unique(labeling) }
   for labeling in people {
-    if with_title_as_given(terms, labeling) is some(other) { found.push_unique(other) }
+    if affixes.as_name_before_initials(terms, labeling.parts) is some(parts) {
+      found.push_unique(Labeling { ..labeling, parts })
+    }
   }
 
   if conventions.double_family_names != :never and short_names.is_double_with_initials(terms) {
@@ -137,87 +140,8 @@ fn inverted_at_affix(head: [Term], tail: [Term]) -> (Inverted, AfterComma)? {
   }
 
   if tail.is_empty() { return none }
-  given = try as_name_after_comma(head, tail[..piece_end(tail, 0)])
+  given = try affixes.as_name_after_comma(head, tail[..piece_end(tail, 0)])
   (try Inverted.of(head, tail, 0), given)
-}
-
-// How the piece after a name's first comma may have its given names, though it starts with a title
-// or a suffix.
-pub data AfterComma {
-  // Each way to leave some of those words in the piece's core.
-  edges: List<Edges>,
-
-  // Whether they're given names first, as in "Martin, Dean" but not "Smith, MD".
-  is_likely: Bool,
-}
-
-// `head` is what comes before that comma.
-pub fn as_name_after_comma(head: [Term], piece: [Term]) -> AfterComma? {
-  require head.size > 0, piece.size > 0
-  claim if result is some(given) {
-    every edges in given.edges { edges.titles + edges.suffixes < piece.size }
-  }
-
-  if not is_affix(piece[0]) { return none }
-
-  // The words are judged without the suffixes and particles after them.
-  last =
-    piece.find_last_where(term => not (term.listed.suffix or is_lower_case_particle(term))) else 0
-  words = piece[..last + 1]
-  if not words.all(is_affix) { return none }
-
-  word = words[0].text
-  head_edges = Edges.of(head)
-  lacks_given = division.is_lone_family(head_edges.core(head))
-  looks_given = words.all(term => spelling.is_initials(term.text))
-    or (words.size == 1
-      and spelling.is_written_as_name(word)
-      and not spelling.is_abbreviation(word))
-
-  if not (looks_given or (lacks_given and words.size == 1 and may_be_name(word))) { return none }
-
-  // The piece has only the titles that they have by themselves, so "Dean van der" has none.
-  var edges: List<Edges> = [Edges.with_titles(piece, Edges.of(words).titles)]
-
-  // A longer row of initials may be the given names too, as "M. V." is in "Smith, M. V. Jr.".
-  row = piece.find_where(term => not (is_affix(term) and spelling.is_initials(term.text)))
-    else piece.size
-  if row > words.size {
-    edges.push(Edges.with_titles(piece, Edges.of(piece[..row]).titles))
-  }
-
-  AfterComma { edges, is_likely: looks_given and lacks_given and head_edges.titles == 0 }
-}
-
-fn is_lower_case_particle(term: Term) -> Bool {
-  term.listed.particle and spelling.is_in_lower_case(term.text)
-}
-
-// A title may be the first name if the given names after it are all initials, as in
-// "Dean R. Koontz". One that's an initial itself is left to `kept_counts`.
-fn with_title_as_given(terms: [Term], labeling: Labeling) -> Labeling? {
-  require labeling.parts.size == terms.size
-  claim if result is some(other) {
-    other.parts.size == terms.size
-      and (name.is_person(other.parts) or not name.is_person(labeling.parts))
-  }
-
-  start = try labeling.parts.find(:given)
-  if start == 0 or labeling.parts[start - 1] != :title or terms[start].gap != :space { return none }
-
-  title = terms[start - 1].text
-  if spelling.is_initials(title) or not may_be_name(title) { return none }
-
-  is_mixed_case = terms.any(term => spelling.has_lower_case(term.text))
-  for at, part in labeling.parts {
-    if part == :given and not spelling.counts_as_initials(terms[at].text, is_mixed_case) {
-      return none
-    }
-  }
-
-  var parts = labeling.parts
-  parts[start - 1] = :given
-  Labeling { ..labeling, parts }
 }
 
 // Where the piece that starts at `start` ends.
@@ -323,84 +247,6 @@ fn as_affixes(terms: [Term]) -> List<Part> {
   claim result.size == terms.size and name.is_person(result)
 
   terms.map(term => if term.listed.suffix { Part.suffix } else { Part.title })
-}
-
-// Whether a term is a title or a suffix.
-pub fn is_affix(term: Term) -> Bool { term.listed.title or term.listed.suffix }
-
-// Whether a title or a suffix could also be part of a name, as "Dean" and "MD" could.
-pub fn may_be_name(word: Str) -> Bool {
-  spelling.may_be_initials(word) or not spelling.is_abbreviation(word)
-}
-
-// How many titles a run of terms starts with, and how many suffixes it ends with.
-data Edges { titles: Size, suffixes: Size }
-
-// Takes as many as it can, but leaves at least one term for the core.
-fn Edges.of(terms: [Term]) -> Edges {
-  require terms.size > 0
-  claim result.titles + result.suffixes < terms.size
-
-  last = terms.size - 1
-  var titles = terms[..last].find_where(term => not term.listed.title) else last
-
-  // In "King Jr.", it's the title and not the suffix that has to be the name.
-  is_rest_suffixes = terms[titles..].all(term => term.listed.suffix)
-  if titles > 0 and is_rest_suffixes and not spelling.is_abbreviation(terms[titles - 1].text) {
-    titles -= 1
-  }
-
-  Edges.with_titles(terms, titles)
-}
-
-fn Edges.with_titles(terms: [Term], titles: Size) -> Edges {
-  require titles < terms.size
-  claim result.titles + result.suffixes < terms.size
-
-  var end = terms.size
-  while end > titles + 1 and terms[end - 1].listed.suffix { end -= 1 }
-  Edges { titles, suffixes: terms.size - end }
-}
-
-// These edges, and then those that give the innermost titles or suffixes back to the core.
-fn Edges.choices(self, terms: [Term], is_incomplete: Bool) -> List<Edges> {
-  require @titles + @suffixes < terms.size
-  claim result.size > 0
-  claim every edges in result { edges.titles <= @titles and edges.suffixes <= @suffixes }
-
-  titles = kept_counts(terms[..@titles].reversed(), is_incomplete)
-  kept_counts(terms.last_items(@suffixes), is_incomplete)
-    .flat_map(suffixes => { titles.map(count => Edges { titles: count, suffixes }) })
-}
-
-// How many of a run of titles or suffixes may stay so, given the innermost first. That one may be
-// an initial, and so may all the initials in a row, as in "M. M. Smith". The counts in between are
-// left out, or a long name's readings would grow faster than it does.
-fn kept_counts(affixes: [Term], is_incomplete: Bool) -> List<Size> {
-  claim result.size > 0 and result.all(count => count <= affixes.size)
-
-  var counts: List<Size> = [affixes.size]
-  initials = affixes.find_where(term => not spelling.is_initials(term.text)) else affixes.size
-  if initials > 0 { counts.push(affixes.size - 1) }
-  if initials > 1 { counts.push(affixes.size - initials) }
-
-  // The word beyond any initials may be the name that the core lacks, as in "Dean M. Smith".
-  if is_incomplete and affixes.get(initials) is some(term) and may_be_name(term.text) {
-    counts.push(affixes.size - initials - 1)
-  }
-
-  counts
-}
-
-fn Edges.core(self, terms: [Term]) -> [Term] {
-  from terms
-  require @titles + @suffixes < terms.size
-
-  terms[@titles..terms.size - @suffixes]
-}
-
-fn Edges.around(self, core: Division) -> List<Part> {
-  List.filled(@titles, Part.title) + core + List.filled(@suffixes, Part.suffix)
 }
 
 // The claims are written in terms of these definitions, which are never compiled.

@@ -3,6 +3,7 @@
 // A segment is a run of terms that has to stay in one name, and that can be a name by itself. Only
 // separators lie between two segments.
 
+import ./affixes { is_affix }
 import ./conventions { Conventions }
 import ./labels
 import ./short_names { ShortName }
@@ -101,17 +102,17 @@ fn is_next_family_name(terms: [Term], before: Span, piece: Span, after: Span) ->
   first = terms[piece.start]
   initials = terms[after.start..after.end]
   first.listed.suffix
-    and labels.may_be_name(first.text)
+    and affixes.may_be_name(first.text)
     and not spelling.is_dotted_initials(first.text)
     and is_comma_between(terms, piece, after)
     and initials.all(term => spelling.is_dotted_initials(term.text))
-    and not initials.all(labels.is_affix)
+    and not initials.all(is_affix)
     and ends_in_dotted_initials(terms[before.start..before.end])
 }
 
 // Particles, titles and suffixes may follow them, as in "A. van der, Jr.".
 fn ends_in_dotted_initials(terms: [Term]) -> Bool {
-  start = terms.find_last_where(term => not (term.listed.particle or labels.is_affix(term))) else 0
+  start = terms.find_last_where(term => not (term.listed.particle or is_affix(term))) else 0
   terms[start..].any(term => spelling.is_dotted_initials(term.text))
 }
 
@@ -216,7 +217,7 @@ fn affix_run_end(terms: [Term], spans: [Span], start: Size) -> Size {
     decreases spans.size - end
 
     words = terms[spans[end].start..spans[end].end]
-    are_affixes = words.all(term => labels.is_affix(term) and not term.listed.separator)
+    are_affixes = words.all(term => is_affix(term) and not term.listed.separator)
     is_held = end == start or is_comma_between(terms, spans[end - 1], spans[end])
     if not (are_affixes and is_held and starts_with_initials(words)) { break }
     end += 1
