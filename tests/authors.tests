@@ -1,8 +1,9 @@
 // Rule 5 in NOTES.md, on bylines that are written out from known authors. Their names and initials
 // resemble what's on the lists, and each author still has to be among the readings.
 
-import personnames { Conventions, Name, Order, Parser, Part }
+import personnames { Conventions, Order, Parser, Part }
 import unicode
+import ./helpers { Joint, in_every_reading }
 
 const conventions = Conventions {
   titles: ["Dr.", "M.", "King"],
@@ -39,12 +40,6 @@ table Initials | text: Str {
 
 type Form = inverted | particles_inside | particles_last | initials_first | initials_last
 
-table Joint   | text: Str {
-  comma       | ", "
-  conjunction | " and "
-  semicolon   | "; "
-}
-
 data Author { family: Family, initials: Initials }
 
 fn Author.text(self, form: Form) -> Text {
@@ -68,11 +63,6 @@ fn Author.may_follow_comma(self) -> Bool {
   not (@family is :suffix | :degree and @initials is :title | :titles | :suffix | :suffixes)
 }
 
-// Each of the names, and each name of their other readings.
-fn unfolded(names: [Name]) -> List<Name> {
-  names.flat_map(name => [name] + name.other_readings.flat_map(other => unfolded(other.names)))
-}
-
 fn expect_authors(parser: Parser, form: Form, joint: Joint, authors: [Author]) {
   var byline = "", starts = List<Size>()
   for at, author in authors {
@@ -84,7 +74,7 @@ fn expect_authors(parser: Parser, form: Form, joint: Joint, authors: [Author]) {
     byline.add(author.text(form))
   }
 
-  returned = unfolded(parser.parse(byline))
+  returned = in_every_reading(parser.parse(byline))
   for at, author in authors {
     text = author.text(form)
     is_returned = returned.any(name => {
@@ -129,7 +119,7 @@ test "an author whose first name is a title is among the readings, if initials f
   for family in Family.all {
     whole = "{family.particles} {family.text}".trim()
     for text in ["{given} {whole}", "{whole}, {given}", "Dr. {given} {whole}, Jr."] {
-      is_returned = unfolded([parser.parse_name(text)]).any(name => {
+      is_returned = in_every_reading([parser.parse_name(text)]).any(name => {
         name.part(:given) == given and name.part(:family) == family.text
       })
 

@@ -1,13 +1,7 @@
 // Bylines with any number of names, as a caller sees them.
 
-import personnames { Commas, Conventions, Name, Parser, UnpairedBrace }
-import ./helpers { catalog, described, usual }
-
-fn barred(names: [Name]) -> Text { names.map(name => name.text).join(" | ") }
-
-fn split(byline: Str, conventions: Conventions = usual) -> Text {
-  barred(Parser(conventions).parse(byline))
-}
+import personnames { Commas, Conventions, Parser, UnpairedBrace }
+import ./helpers { barred, catalog, described, split, usual }
 
 test "each comma separates people, inverts a name or introduces a suffix" {
   names = Parser(usual).parse("Dr. Ana de la Vega, Okoro, Ben, Jr.")
@@ -40,7 +34,7 @@ test "the usual styles of list are split into their names" {
     name.trim_suffix(" and").trim_suffix(" &").trim_suffix(",").trim_suffix(";").trim_suffix("、")
   })
 
-  expect split(names.replace(" | ", " ")) == expected.join(" | ")
+  expect split(names.replace(" | ", " "), usual) == expected.join(" | ")
 }
 
 test "a suffix between two sets of initials is the next author's family name" {
@@ -53,7 +47,7 @@ test "a suffix between two sets of initials is the next author's family name" {
 }
 
 test "a suffix stays with a name that doesn't end in initials, whatever follows it" {
-  expect split("John A. Smith, MD, F.A.C.S.") == "John A. Smith, MD | F.A.C.S."
+  expect split("John A. Smith, MD, F.A.C.S.", usual) == "John A. Smith, MD | F.A.C.S."
 }
 
 test "initials may have an accent that's a character of its own, or a typeset hyphen" {
@@ -63,13 +57,14 @@ test "initials may have an accent that's a character of its own, or a typeset hy
 }
 
 test "a byline may have no names, and stray marks belong to none" {
-  expect split(each("", " ", ",;", "et al.")) == ""
-  expect split(", Ana Vega,, Ben Okoro et al.;") == "Ana Vega | Ben Okoro"
-  expect split(each("; ", "and; ") + "Ana Vega, Ben Okoro") == "Ana Vega | Ben Okoro"
+  expect split(each("", " ", ",;", "et al."), usual) == ""
+  expect split(", Ana Vega,, Ben Okoro et al.;", usual) == "Ana Vega | Ben Okoro"
+  expect split(each("; ", "and; ") + "Ana Vega, Ben Okoro", usual) == "Ana Vega | Ben Okoro"
 }
 
 test "a separator of several words is one in any case" {
-  expect split("Ana Vega " + each("and Others", "And Others", "Et Al", "et Al")) == "Ana Vega"
+  expect split("Ana Vega " + each("and Others", "And Others", "Et Al", "et Al"), usual)
+    == "Ana Vega"
 }
 
 test "a given name that spells a separator's last word is kept" {
@@ -85,8 +80,8 @@ test "that word is a separator's unless it's written as a name, and a name's wor
 }
 
 test "a family name that spells a separator is kept before a real one" {
-  expect split("Metin And and Ana Vega") == "Metin And | Ana Vega"
-  expect split("Metin And " + each("et al.", "& Ana Vega")).starts_with("Metin And")
+  expect split("Metin And and Ana Vega", usual) == "Metin And | Ana Vega"
+  expect split("Metin And " + each("et al.", "& Ana Vega"), usual).starts_with("Metin And")
 }
 
 test "a separator that matches is never a name, unless it's in braces" {
@@ -136,14 +131,14 @@ test "an organization takes in a lone word beside it, but not a person" {
     "J. P. Morgan, Corp",
   )
 
-  expect split(organization) == organization
-  expect split("Okoro, Ben and Acme, Inc., Ana Vega") == "Okoro, Ben | Acme, Inc. | Ana Vega"
-  expect split("Dr. Okoro and Acme Corp; Plato") == "Dr. Okoro | Acme Corp | Plato"
+  expect split(organization, usual) == organization
+  expect split("Okoro, Ben and Acme, Inc., Ana Vega", usual) == "Okoro, Ben | Acme, Inc. | Ana Vega"
+  expect split("Dr. Okoro and Acme Corp; Plato", usual) == "Dr. Okoro | Acme Corp | Plato"
 }
 
 test "text in braces is never split, and no organization takes it in" {
-  expect split(`{Barnes and Noble} and Acme Corp`) == `{Barnes and Noble} | Acme Corp`
-  expect split(`{Smith, Jones; and Co.}, Plato`) == `{Smith, Jones; and Co.} | Plato`
+  expect split(`{Barnes and Noble} and Acme Corp`, usual) == `{Barnes and Noble} | Acme Corp`
+  expect split(`{Smith, Jones; and Co.}, Plato`, usual) == `{Smith, Jones; and Co.} | Plato`
   expect Parser(usual).parse(`Ana and Ben}`) fails UnpairedBrace { at: 11 }
 }
 
@@ -200,7 +195,7 @@ test "an inverted name with an organization word may be one person" {
 
 test "a person has three pieces at most, unless commas are within names" {
   byline = "Newton, Isaac, Sir, Dean"
-  expect not regrouped(byline).any(others => others.has(byline)) and split(byline) != byline
+  expect not regrouped(byline).any(others => others.has(byline)) and split(byline, usual) != byline
   expect split(byline, Conventions { ..usual, commas: :within_names }) == byline
   expect described(Parser(usual).parse_name(byline)) == "title=Sir Dean given=Isaac family=Newton"
 }

@@ -1,17 +1,9 @@
 // The period that ends a citation's authors, as in "Smith JA, Lee KB.".
 
 import personnames { Conventions, Parser }
-import ./helpers { catalog, credited, described, importer, readings_of }
-
-const medical = Conventions {
-  titles: ["Dr."],
-  particles: ["van", "der"],
-  suffixes: ["Jr.", "Sr.", "II", "MD", "PhD"],
-  organization_words: ["Co.", "Inc.", "Church"],
+import ./helpers {
+  catalog, credited, described, first_readings, importer, medical, readings, readings_of,
 }
-
-fn first_readings(byline: Str) -> List<Text> { Parser(medical).parse(byline).map(described) }
-fn readings(text: Str) -> List<Text> { readings_of(Parser(medical).parse_name(text)) }
 
 test "the last author's initials are given names, and keep their period" {
   names = Parser(medical).parse("Smith JA, Lee KB." + each("", "\n", "\r\n"))
@@ -25,33 +17,34 @@ test "a closing period doesn't join two authors" {
   names = Parser(medical).parse("Smith JR, Jones MD.")
   expect names.map(described) == ["given=JR family=Smith", "given=MD. family=Jones"]
   expect readings_of(names[1]).has("suffix? family=Jones suffix=MD.")
-  expect first_readings("Smith JR, Lee KB.") == ["given=JR family=Smith", "given=KB. family=Lee"]
-  expect first_readings("Smith JR, Garcia Marquez GA.")
+  expect first_readings("Smith JR, Lee KB.", medical)
+    == ["given=JR family=Smith", "given=KB. family=Lee"]
+  expect first_readings("Smith JR, Garcia Marquez GA.", medical)
     == ["given=JR family=Smith", "given=GA. family=Garcia Marquez"]
 }
 
 test "a closing period may come before a semicolon" {
   semicolon = each("; ", " \n;", ";, ", "\u{ff1b}", "\u{61b} ")
-  expect first_readings("Tan C, van der Berg SRK.{semicolon}Gao Y")
+  expect first_readings("Tan C, van der Berg SRK.{semicolon}Gao Y", medical)
     == ["given=C family=Tan", "given=SRK. particle=van der family=Berg", "given=Y family=Gao"]
 }
 
 test "a text that's known to be one name may have a closing period" {
-  expect readings("Lee KB.")[0] == "given=KB. family=Lee"
-  expect readings("Church GM.").first_items(2)
+  expect readings("Lee KB.", medical)[0] == "given=KB. family=Lee"
+  expect readings("Church GM.", medical).first_items(2)
     == ["organization=Church GM.", "organization? given=GM. family=Church"]
-  expect readings("Silva CO.").first_items(2)
+  expect readings("Silva CO.", medical).first_items(2)
     == ["organization=Silva CO.", "organization? given=CO. family=Silva"]
 }
 
 test "initials that spell a separator may have a closing period, or come before one" {
-  expect first_readings("Lee KB, Smith AND.")[1] == "given=AND. family=Smith"
-  expect readings("Van AND MD.").has("suffix? given=AND MD. family=Van")
-  expect first_readings("Ana Vega AND.") == ["given=Ana family=Vega"]
+  expect first_readings("Lee KB, Smith AND.", medical)[1] == "given=AND. family=Smith"
+  expect readings("Van AND MD.", medical).has("suffix? given=AND MD. family=Van")
+  expect first_readings("Ana Vega AND.", medical) == ["given=Ana family=Vega"]
 }
 
 test "a suffix with a closing period is as doubtful as it is without one" {
-  expect readings("Elizabeth II.").first_items(2)
+  expect readings("Elizabeth II.", medical).first_items(2)
     == ["family=Elizabeth suffix=II.", "suffix? given=II. family=Elizabeth"]
 
   names = Parser(medical).parse("Ana Vega MD.")
@@ -71,23 +64,23 @@ test "a period counts after a comma or a separator" {
   text = each("Acme Tools, INC.", "Smith & CO.")
   names = Parser(medical).parse(text)
   expect names.map(described) == ["organization={text}"] and not names[0].is_doubtful()
-  expect readings("Smith, MD.") == ["family=Smith suffix=MD."]
+  expect readings("Smith, MD.", medical) == ["family=Smith suffix=MD."]
 }
 
 test "a period counts before a comma or a word" {
-  expect first_readings("Okoro JR., Ben A") == ["given=Ben A family=Okoro suffix=JR."]
+  expect first_readings("Okoro JR., Ben A", medical) == ["given=Ben A family=Okoro suffix=JR."]
 
   rest = each(",", " , ", ",; Gao Y", "\u{ff0c}", ", Gao Y", " and Gao Y", " et al.")
   expect readings_of(Parser(medical).parse("Lee KB.{rest}")[0]) == ["given=Lee family=KB."]
 }
 
 test "a period counts after any other word" {
-  expect first_readings("Ana Vega and Ben Okoro.")[1] == "given=Ben family=Okoro."
-  expect readings("Okoro Jr.") == ["family=Okoro suffix=Jr."]
-  expect readings("Tan C.") == ["given=C. family=Tan"]
+  expect first_readings("Ana Vega and Ben Okoro.", medical)[1] == "given=Ben family=Okoro."
+  expect readings("Okoro Jr.", medical) == ["family=Okoro suffix=Jr."]
+  expect readings("Tan C.", medical) == ["given=C. family=Tan"]
 
   word = each("KBCD.", "Kb.", "KB..", "K2.", `{KB}.`, `{KB.}`)
-  expect readings("Lee {word}") == ["given=Lee family={word}"]
+  expect readings("Lee {word}", medical) == ["given=Lee family={word}"]
 }
 
 test "a name that spells a suffix may have a closing period" {

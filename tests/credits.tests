@@ -1,8 +1,8 @@
 // The rules in NOTES.md about roles and notes, on generated bylines.
 
-import personnames { Commas, Conventions, Name, NotOneName, Note, Order, Parser }
+import personnames { Commas, Conventions, Name, Note, Order, Parser }
 import unicode
-import ./helpers { publisher }
+import ./helpers { as_one_name, publisher }
 
 data Style { order: Order, commas: Commas }
 
@@ -25,10 +25,6 @@ fn outline(names: [Name]) -> Text {
       (words.map(word => "{word.part.name}={word.text}") + others).join(" ")
     })
     .join(" | ")
-}
-
-fn as_one_name(parser: Parser, text: Str) -> List<Name> {
-  [parser.parse_name(text)] catch NotOneName(_) { [] }
 }
 
 // These are thrown together in any order, so most bylines make no sense.

@@ -1,9 +1,8 @@
 // What may follow a name without spoiling it: organization words, suffixes, dates and particles.
 
 import personnames { Commas, Conventions, Name, Order, Parser, Part }
-import ./helpers { credited, described, importer, readings_of }
+import ./helpers { credited, first_readings, importer, readings, readings_of }
 
-fn first_readings(byline: Str) -> List<Text> { Parser(importer).parse(byline).map(described) }
 fn texts(names: [Name]) -> List<Text> { names.map(name => name.text) }
 
 test "a publisher that ends in two organization words is one name" {
@@ -14,12 +13,13 @@ test "a publisher that ends in two organization words is one name" {
     "John Wiley & Sons, Inc.",
   )
 
-  expect first_readings(text) == ["organization={text}"]
+  expect first_readings(text, importer) == ["organization={text}"]
 }
 
 test "an organization with a name of its own doesn't take in a person" {
   text = each("Acme, Inc.", "Acme Group, Inc.", "Acme Group, LLC")
-  expect first_readings("J. Smith and {text}") == ["given=J. family=Smith", "organization={text}"]
+  expect first_readings("J. Smith and {text}", importer)
+    == ["given=J. family=Smith", "organization={text}"]
 }
 
 test "two organization words don't take in the name after them" {
@@ -67,19 +67,19 @@ test "more organization words never cut an organization that ends in a lone one"
 }
 
 // The readings of a text that's one name first, whether or not it's known to be one.
-fn readings(text: Str) -> List<Text> {
-  found = readings_of(Parser(importer).parse_name(text))
+fn agreed_readings(text: Str) -> List<Text> {
+  found = readings(text, importer)
   expect Parser(importer).parse(text).map(readings_of) == [found]
   found
 }
 
 test "a title or a suffix may be a given name before suffixes or particles" {
-  expect readings("Salinger, J.D. Jr.")
+  expect agreed_readings("Salinger, J.D. Jr.")
     == ["given=J.D. family=Salinger suffix=Jr.", "suffix? family=Salinger suffix=J.D. Jr."]
-  expect readings("Berg, Dean van der")[0] == "given=Dean particle=van der family=Berg"
-  expect readings("Koontz, Dean V.").first_items(2)
+  expect agreed_readings("Berg, Dean van der")[0] == "given=Dean particle=van der family=Berg"
+  expect agreed_readings("Koontz, Dean V.").first_items(2)
     == ["given=Dean family=Koontz suffix=V.", "suffix? given=Dean V. family=Koontz"]
-  expect readings("Smith, MD PhD")
+  expect agreed_readings("Smith, MD PhD")
     == ["family=Smith suffix=MD PhD", "suffix? given=MD family=Smith suffix=PhD"]
 }
 
@@ -135,7 +135,8 @@ test "what follows an inverted name's given name never takes that reading away, 
 }
 
 test "suffixes or dates after an inverted name's initial add no author" {
-  expect first_readings("Le Guin, Ursula K., 1929-2018")[0].starts_with("given=Ursula K. ")
+  expect first_readings("Le Guin, Ursula K., 1929-2018", importer)[0]
+    .starts_with("given=Ursula K. ")
 
   (text, form) = each(
     ("Le Guin, Ursula K., 1929-2018", "Guin, Ursula K. Le, 1929-2018"),

@@ -2,7 +2,7 @@
 // "Between names" and "Organizations", and uses none of the parser's code.
 
 import personnames { Commas, Conventions, Name, Order, Parser }
-import ./helpers { readings_of, usual }
+import ./helpers { Joint, readings_of, usual }
 
 // What may stand between two marks. A piece is `personal` if it has a title, a suffix or an initial
 // with a period. It has `initials` if they keep it from being the family name of an inverted name.
@@ -29,12 +29,6 @@ table Piece   | text: Str            | personal: Bool | initials: Bool {
 
 fn Piece.is_company(self) -> Bool { self is :company | :lone_group | :short_group | :two_groups }
 fn Piece.is_affix(self) -> Bool { self is :suffix | :short_title | :whole_title }
-
-table Joint   | text: Str {
-  comma       | ", "
-  conjunction | " and "
-  semicolon   | "; "
-}
 
 // A piece, and what comes before it.
 data Item { joint: Joint, piece: Piece, start: Size }

@@ -1,14 +1,10 @@
 // The list comma "、", which separates sooner than it inverts.
 
 import personnames { Commas, Conventions, Name, Order, Parser }
-import ./helpers { credited, importer }
-
-fn read(byline: Str, conventions: Conventions = importer) -> Text {
-  credited(Parser(conventions).parse(byline))
-}
+import ./helpers { credited, importer, read }
 
 test "a list comma separates first, and may invert" {
-  expect read("王伟、李娜、张三、刘洋") == "王伟 | 李娜 | 张三 | 刘洋"
+  expect read("王伟、李娜、张三、刘洋", importer) == "王伟 | 李娜 | 张三 | 刘洋"
 
   one = Parser(importer).parse_name("王伟、李娜")
   names = Parser(importer).parse("王伟、李娜")
@@ -17,8 +13,8 @@ test "a list comma separates first, and may invert" {
 }
 
 test "any other comma inverts first" {
-  expect read("王伟，李娜") == "王伟, 李娜"
-  expect read("Okoro, Ben、Vega, Ana") == "Okoro, Ben | Vega, Ana"
+  expect read("王伟，李娜", importer) == "王伟, 李娜"
+  expect read("Okoro, Ben、Vega, Ana", importer) == "Okoro, Ben | Vega, Ana"
 }
 
 test "a list comma is like any other where it can't both separate and invert" {

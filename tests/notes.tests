@@ -1,9 +1,7 @@
 // Notes in brackets, as a caller sees them.
 
 import personnames { Conventions, NotOneName, Note, Parser, UnpairedBrace }
-import ./helpers { credited, described, publisher }
-
-fn read(byline: Str) -> Text { credited(Parser(publisher).parse(byline)) }
+import ./helpers { credited, described, publisher, read }
 
 test "a note is set aside, and nothing inside it separates names" {
   names =
@@ -13,9 +11,9 @@ test "a note is set aside, and nothing inside it separates names" {
   expect credited(names[1..]) == "Smith, Robert note=(Bob) note=[MIT]"
   expect not names.any(name => name.is_doubtful())
 
-  expect read("Tolkien, J. R. R. (John Ronald Reuel), 1892-1973")
+  expect read("Tolkien, J. R. R. (John Ronald Reuel), 1892-1973", publisher)
     == "Tolkien, J. R. R., 1892-1973 note=(John Ronald Reuel)"
-  expect read("Ana Vega (a; b and (c)).\n[]") == "Vega, Ana note=(a; b and (c)). note=[]"
+  expect read("Ana Vega (a; b and (c)).\n[]", publisher) == "Vega, Ana note=(a; b and (c)). note=[]"
 }
 
 test "notes are off by default" {
@@ -45,7 +43,7 @@ test "a brace without a partner is refused in a note too" {
 }
 
 test "a note belongs to the last name that starts before it, in each reading" {
-  expect read("Ana Vega et al. (MIT) and (UCL) Ben Okoro")
+  expect read("Ana Vega et al. (MIT) and (UCL) Ben Okoro", publisher)
     == "Vega, Ana note=(MIT) note=(UCL) | Okoro, Ben"
 
   [name] = Parser(publisher).parse("Okoro (a), Ben (b)") else panic("it's one person first")
@@ -55,16 +53,16 @@ test "a note belongs to the last name that starts before it, in each reading" {
 }
 
 test "a note that would belong to no name is ordinary text, which may have notes" {
-  expect read("et al. (MIT) (UCL)") == "(MIT) note=(UCL)"
-  expect read("and (Ana (x) Vega)") == "Vega), (Ana note=(x)"
-  expect read("And (Bob) Smith") == "Smith, (Bob)"
-  expect read("et (x) al.") == "al, et (x)"
+  expect read("et al. (MIT) (UCL)", publisher) == "(MIT) note=(UCL)"
+  expect read("and (Ana (x) Vega)", publisher) == "Vega), (Ana note=(x)"
+  expect read("And (Bob) Smith", publisher) == "Smith, (Bob)"
+  expect read("et (x) al.", publisher) == "al, et (x)"
 }
 
 test "a name that could be a separator's word keeps its note" {
-  expect read("And (x)") == "And note=(x)"
-  expect read("Al (x) Gore") == "Gore, Al note=(x)"
-  expect read("et Al (x) Gore") == "Gore, et Al note=(x)"
+  expect read("And (x)", publisher) == "And note=(x)"
+  expect read("Al (x) Gore", publisher) == "Gore, Al note=(x)"
+  expect read("et Al (x) Gore", publisher) == "Gore, et Al note=(x)"
 }
 
 test "an organization keeps what's between its words" {
@@ -101,15 +99,15 @@ test "an address ends a name" {
   expect credited(names)
     == "Ana note=<ana@example> | Okoro, Ben note=<ben@example> | <info@example>"
 
-  expect read("Ana Vega <a> (MIT) <b>. Ben Okoro")
+  expect read("Ana Vega <a> (MIT) <b>. Ben Okoro", publisher)
     == "Vega, Ana note=<a> note=(MIT) note=<b>. | Okoro, Ben"
-  expect read("Acme <a> Ltd.") == "Acme note=<a> | Ltd."
-  expect read("And <a> Ben et al. <b>") == "And note=<a> | Ben note=<b>"
-  expect read("<a> <b>") == "<a> note=<b>"
+  expect read("Acme <a> Ltd.", publisher) == "Acme note=<a> | Ltd."
+  expect read("And <a> Ben et al. <b>", publisher) == "And note=<a> | Ben note=<b>"
+  expect read("<a> <b>", publisher) == "<a> note=<b>"
 }
 
 test "each side of an address is read without the other, or the marks at its ends" {
-  expect read("Ana Vega, Ben Okoro <b>; Cy Tan; Di Ito")
+  expect read("Ana Vega, Ben Okoro <b>; Cy Tan; Di Ito", publisher)
     == "Vega, Ana | Okoro, Ben note=<b> | Tan, Cy | Ito, Di"
 
   conventions = Conventions { ..publisher, suffixes: ["JR"] }

@@ -1,11 +1,7 @@
 // Roles and credits, as a caller sees them.
 
 import personnames { Conventions, Name, NotOneName, Parser }
-import ./helpers { credited, described, publisher }
-
-fn read(byline: Str, conventions: Conventions = publisher) -> Text {
-  credited(Parser(conventions).parse(byline))
-}
+import ./helpers { credited, described, publisher, read }
 
 // The text, the offset and the entry of each of a name's roles.
 fn roles_of(name: Name) -> List<(Text, Int, Text)> {
@@ -21,8 +17,8 @@ test "a group role belongs to every name of its credit, and a single role to the
   expect cited.map(name => name.text) == ["Vega, A.", "Okoro, B."]
   expect cited.all(name => roles_of(name) == [("(Eds.).", 20, "eds.")] and name.notes.is_empty())
 
-  expect read("Vega, A., & Okoro, B. (Ed.)") == "Vega, A. | Okoro, B. role=(Ed.)"
-  expect read("Ana <a>, Ben <b> et al. [eds.] (author)")
+  expect read("Vega, A., & Okoro, B. (Ed.)", publisher) == "Vega, A. | Okoro, B. role=(Ed.)"
+  expect read("Ana <a>, Ben <b> et al. [eds.] (author)", publisher)
     == "Ana role=[eds.] note=<a> | Ben role=[eds.] role=(author) note=<b>"
 }
 
@@ -40,16 +36,16 @@ test "a role ends a credit" {
   expect credited(names) == "Vega, Ana role=editor | Okoro, Ben"
   expect not names.any(name => name.is_doubtful())
 
-  expect read("Vega (ed.) Ana, Ben (eds.)") == "Vega role=(ed.) | Ana, Ben role=(eds.)"
-  expect read("Acme (ed.) Ltd.") == "Acme role=(ed.) | Ltd."
-  expect read("Metin And, editor") == "And, Metin role=editor"
+  expect read("Vega (ed.) Ana, Ben (eds.)", publisher) == "Vega role=(ed.) | Ana, Ben role=(eds.)"
+  expect read("Acme (ed.) Ltd.", publisher) == "Acme role=(ed.) | Ltd."
+  expect read("Metin And, editor", publisher) == "And, Metin role=editor"
 }
 
 test "a credit is read without the marks at its ends" {
   conventions = Conventions { ..publisher, suffixes: ["JR"] }
   expect read("Smith JR, Lee KB., editor; Ito JR, Tan CY.,", conventions)
     == "Smith, JR | Lee, KB role=editor | Ito, JR | Tan, CY"
-  expect read("Tom Ito, editor; Ana Vega, Ben Okoro; (ed.)")
+  expect read("Tom Ito, editor; Ana Vega, Ben Okoro; (ed.)", publisher)
     == "Ito, Tom role=editor | Vega, Ana | Okoro, Ben role=(ed.)"
 }
 
@@ -61,7 +57,7 @@ test "a role stands alone in round or square brackets, whether notes are on or o
 
 test "anything else in brackets is a note, if notes are on" {
   note = each("(MIT)", "<ed.>", "(ed., author)", "(ed.,)", "(Ed)", "((ed.))", "(a, editor, b)")
-  expect read("Jane Smith {note}") == "Smith, Jane note={note}"
+  expect read("Jane Smith {note}", publisher) == "Smith, Jane note={note}"
   expect Parser(Conventions { ..publisher, reads_notes: false })
       .parse_name("Jane Smith (MIT)")
       .part(:family)
@@ -71,9 +67,9 @@ test "anything else in brackets is a note, if notes are on" {
 }
 
 test "without brackets it needs a comma before it, and no word after it but notes" {
-  expect read("Ana Vega (a), editor (b) <c>; Ben")
+  expect read("Ana Vega (a), editor (b) <c>; Ben", publisher)
     == "Vega, Ana role=editor note=(a) note=(b) note=<c> | Ben"
-  expect read("Ana Vega, editor (translator)") == "Ana Vega, editor role=(translator)"
+  expect read("Ana Vega, editor (translator)", publisher) == "Ana Vega, editor role=(translator)"
 
   text =
     each("Ana editor", "Ana; editor", "Ana;, editor", "Ana, editor and Ben", "Ana, editor (x) Ben")
@@ -88,17 +84,17 @@ test "the longest entry that may stand there wins" {
 
 test "five roles in a row may end a credit, and a sixth is ordinary text" {
   five = " role=author".repeat(5)
-  expect read("Ana" + ", author".repeat(5)) == "Ana{five}"
-  expect read("Ana" + ", author".repeat(5) + " (x), editor, translator")
+  expect read("Ana" + ", author".repeat(5), publisher) == "Ana{five}"
+  expect read("Ana" + ", author".repeat(5) + " (x), editor, translator", publisher)
     == "Ana{five} note=(x) | editor role=translator"
 }
 
 test "a role that would belong to no name is ordinary text" {
-  expect read("(ed.) Smith") == "Smith, (ed.)"
-  expect read("et al., editors") == "editors"
-  expect read("Ana (ed.) and (author) (translator)")
+  expect read("(ed.) Smith", publisher) == "Smith, (ed.)"
+  expect read("et al., editors", publisher) == "editors"
+  expect read("Ana (ed.) and (author) (translator)", publisher)
     == "Ana role=(ed.) | (author) role=(translator)"
-  expect read("Ana (ed.) et al. (MIT) <a> Al, author")
+  expect read("Ana (ed.) et al. (MIT) <a> Al, author", publisher)
     == "Ana role=(ed.) note=(MIT) note=<a> | Al role=author"
 }
 
@@ -146,20 +142,22 @@ test "a leading role belongs to every name of the credit that it starts" {
     ("Tom Ito", [("editor", 65, "editor")]),
   ]
 
-  expect read("Edited and translated by Ana Vega") == "Vega, Ana role=Edited and translated by"
-  expect read("By Ana <ana@example> and Ben <ben@example>")
+  expect read("Edited and translated by Ana Vega", publisher)
+    == "Vega, Ana role=Edited and translated by"
+  expect read("By Ana <ana@example> and Ben <ben@example>", publisher)
     == "Ana role=By note=<ana@example> | Ben role=By note=<ben@example>"
 }
 
 test "that credit ends at the next role, or at a semicolon outside its notes" {
-  expect read("By Ana (a; b) and Ben; Cy") == "Ana role=By note=(a; b) | Ben role=By | Cy"
-  expect read("By Ana & Ben (ed.) & Cy") == "Ana role=By | Ben role=By role=(ed.) | Cy"
-  expect read("By Ana illustrated by Ben") == "Ana role=By | Ben role=illustrated by"
-  expect read("By Ana; (ed.)") == "Ana role=By | (ed.)"
+  expect read("By Ana (a; b) and Ben; Cy", publisher)
+    == "Ana role=By note=(a; b) | Ben role=By | Cy"
+  expect read("By Ana & Ben (ed.) & Cy", publisher) == "Ana role=By | Ben role=By role=(ed.) | Cy"
+  expect read("By Ana illustrated by Ben", publisher) == "Ana role=By | Ben role=illustrated by"
+  expect read("By Ana; (ed.)", publisher) == "Ana role=By | (ed.)"
 }
 
 test "a leading role of one word starts the text, or follows a comma or a semicolon" {
-  expect read("Ana{each(",", ";")} by Ben") == "Ana | Ben role=by"
+  expect read("Ana{each(",", ";")} by Ben", publisher) == "Ana | Ben role=by"
   text = each("Ana by Ben", "Ana and by Ben", "By, Ana", "Ana, By", "By. Ana", "written, by")
   expect Parser(publisher).parse(text).all(name => name.roles.is_empty())
 }
@@ -179,32 +177,35 @@ test "a separator directly before a leading role stays a separator" {
   expect names.map(name => name.part(:family)) == ["Vega", "Okoro"]
 
   separator = each("and", "And", "AND", "AND.", "&", "Et Al", "And Others", ", And")
-  expect read("Smith {separator} Illustrated By Ben") == "Smith | Ben role=Illustrated By"
-  expect read("Metin And{each(" And", " and", ",")} illustrated by Ben")
+  expect read("Smith {separator} Illustrated By Ben", publisher)
+    == "Smith | Ben role=Illustrated By"
+  expect read("Metin And{each(" And", " and", ",")} illustrated by Ben", publisher)
     == "And, Metin | Ben role=illustrated by"
 }
 
 test "a leading role that would belong to no name is ordinary text" {
-  expect read("By et al.; Ana") == "By | Ana"
-  expect read("Written by And illustrated by Ana") == "by, Written | Ana role=illustrated by"
-  expect read("By And") == "And role=By"
+  expect read("By et al.; Ana", publisher) == "By | Ana"
+  expect read("Written by And illustrated by Ana", publisher)
+    == "by, Written | Ana role=illustrated by"
+  expect read("By And", publisher) == "And role=By"
 }
 
 test "a note never reaches back past a leading role, or makes one of a name" {
-  expect read("Ana; illustrated by (Bob) Smith") == "Ana | Smith, (Bob) role=illustrated by"
-  expect read("By <ana@example>") == "<ana@example> role=By"
-  expect read("By [Anonymous]") == "By note=[Anonymous]"
-  expect read("By (x); Ana") == "By note=(x) | Ana"
+  expect read("Ana; illustrated by (Bob) Smith", publisher)
+    == "Ana | Smith, (Bob) role=illustrated by"
+  expect read("By <ana@example>", publisher) == "<ana@example> role=By"
+  expect read("By [Anonymous]", publisher) == "By note=[Anonymous]"
+  expect read("By (x); Ana", publisher) == "By note=(x) | Ana"
 }
 
 test "a leading role is never a short name's family name" {
-  expect read("By KB") == "KB role=By"
+  expect read("By KB", publisher) == "KB role=By"
   expect not Parser(publisher).parse("By KB")[0].is_doubtful()
 }
 
 test "braces keep a name that spells a leading role" {
-  expect read("Lee K, By M") == "Lee, K | M role=By"
-  expect read(`Lee K, {By} M`) == "Lee, K | By, M"
+  expect read("Lee K, By M", publisher) == "Lee, K | M role=By"
+  expect read(`Lee K, {By} M`, publisher) == "Lee, K | By, M"
 }
 
 test "one name may have a leading role" {

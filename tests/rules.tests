@@ -1,10 +1,10 @@
 // The rules in NOTES.md, on generated bylines and conventions.
 
-import unicode
 import personnames {
-  Commas, Conventions, Frequency, Name, NotOneName, Order, Parser, Part, UnpairedBrace, Word,
+  Commas, Conventions, Frequency, Name, Order, Parser, Part, UnpairedBrace, Word,
 }
-import ./helpers { usual }
+import unicode
+import ./helpers { as_one_name, usual }
 
 // One word of each kind that the parser tells apart.
 table Sample       | text: Str {
@@ -256,10 +256,6 @@ fn outline(names: [Name]) -> Text {
       (words + others).join(" ")
     })
     .join(" | ")
-}
-
-fn as_one_name(parser: Parser, text: Str) -> List<Name> {
-  [parser.parse_name(text)] catch NotOneName(_) { [] }
 }
 
 fn expect_read_alike(parser: Parser, closed: Str, open: Str, sorts_under_particle: Bool = false) {

@@ -1,7 +1,7 @@
 // The period that ends a byline, as in "Ana Vega and Ben Okoro.", which no sorting form has.
 
 import personnames { Commas, Conventions, Frequency, Name, Order, Parser, Part }
-import ./helpers { credited, described, importer, publisher }
+import ./helpers { credited, described, importer, in_every_reading, publisher }
 
 const library = Conventions {
   titles: ["Dr."],
@@ -188,12 +188,6 @@ table Link    | text: Str {
   address     | " <a@b> "
   ending      | ", editor; "
   leading     | " illustrated by "
-}
-
-fn in_every_reading(names: [Name]) -> List<Name> {
-  names.flat_map(
-    name => [name] + name.other_readings.flat_map(other => in_every_reading(other.names))
-  )
 }
 
 fn placed_parts(name: Name) -> List<(Size, Part)> {

@@ -1,22 +1,7 @@
 // Names such as "Smith JR", whose initials may spell a listed word.
 
 import personnames { Conventions, Order, Parser }
-import ./helpers { catalog, described, readings_of }
-
-const medical = Conventions {
-  titles: ["Dr."],
-  particles: ["van", "der"],
-  suffixes: ["Jr.", "Sr.", "II", "MD", "PhD"],
-  organization_words: ["Co.", "Church"],
-}
-
-fn first_readings(byline: Str, conventions: Conventions = medical) -> List<Text> {
-  Parser(conventions).parse(byline).map(described)
-}
-
-fn split(byline: Str, conventions: Conventions = medical) -> Text {
-  Parser(conventions).parse(byline).map(name => name.text).join(" | ")
-}
+import ./helpers { catalog, described, first_readings, medical, readings_of, split }
 
 test "initials that spell a suffix are given names first" {
   names = Parser(Conventions { ..medical, order: each(Order.all) }).parse("Smith JR, Lee KB")
@@ -26,21 +11,22 @@ test "initials that spell a suffix are given names first" {
 }
 
 test "no author of a citation drops out" {
-  expect first_readings("Smith JR, Jones MD") == ["given=JR family=Smith", "given=MD family=Jones"]
-  expect first_readings("Okoro BC, Jones MD, van der Berg SR, Tan C") == [
+  expect first_readings("Smith JR, Jones MD", medical)
+    == ["given=JR family=Smith", "given=MD family=Jones"]
+  expect first_readings("Okoro BC, Jones MD, van der Berg SR, Tan C", medical) == [
     "given=BC family=Okoro",
     "given=MD family=Jones",
     "given=SR particle=van der family=Berg",
     "given=C family=Tan",
   ]
 
-  expect first_readings("Smith JR Jr, Lee KB; Tan C")
+  expect first_readings("Smith JR Jr, Lee KB; Tan C", medical)
     == ["given=JR family=Smith suffix=Jr", "given=KB family=Lee", "given=C family=Tan"]
 }
 
 test "a listed Roman numeral stays a suffix first" {
-  expect first_readings("Elizabeth II") == ["family=Elizabeth suffix=II"]
-  expect first_readings("Smith IV") == ["given=IV family=Smith"]
+  expect first_readings("Elizabeth II", medical) == ["family=Elizabeth suffix=II"]
+  expect first_readings("Smith IV", medical) == ["given=IV family=Smith"]
 
   names = Parser(medical).parse("Smith II, Lee KB")
   expect names.map(described) == ["family=Smith suffix=II", "given=KB family=Lee"]
@@ -49,11 +35,11 @@ test "a listed Roman numeral stays a suffix first" {
 
 test "a comma separates a short name from any name that ends in initials" {
   next = each("Lee K. B.", "Lee J-P", "LEE KB", "Ana Vega MD", "Dr. Jones MD", "Lee KB, PhD")
-  expect split("Smith JR, {next}") == "Smith JR | {next}"
-  expect split("Smith JR, {next}; Plato") == "Smith JR | {next} | Plato"
+  expect split("Smith JR, {next}", medical) == "Smith JR | {next}"
+  expect split("Smith JR, {next}; Plato", medical) == "Smith JR | {next} | Plato"
 
   // Nor does an organization reach across that comma for a lone word.
-  expect split("Church GM, Gao Y, Plato") == "Church GM | Gao Y | Plato"
+  expect split("Church GM, Gao Y, Plato", medical) == "Church GM | Gao Y | Plato"
 }
 
 test "that comma may still invert a name, and does if commas are within names" {
@@ -69,8 +55,8 @@ test "that comma may still invert a name, and does if commas are within names" {
 }
 
 test "any other comma beside such capitals inverts a name or introduces a suffix" {
-  expect first_readings("Okoro JR, Ben") == ["given=Ben family=Okoro suffix=JR"]
-  expect first_readings("Okoro Jr., Ben A") == ["given=Ben A family=Okoro suffix=Jr."]
+  expect first_readings("Okoro JR, Ben", medical) == ["given=Ben family=Okoro suffix=JR"]
+  expect first_readings("Okoro Jr., Ben A", medical) == ["given=Ben A family=Okoro suffix=Jr."]
 
   text = each(
     "Okoro JR, Ben Carl",
@@ -82,7 +68,7 @@ test "any other comma beside such capitals inverts a name or introduces a suffix
     "Smith JA, PhD MD",
   )
 
-  expect split(text) == text
+  expect split(text, medical) == text
 }
 
 test "in a name that isn't short, the capitals are a suffix first" {
@@ -92,7 +78,7 @@ test "in a name that isn't short, the capitals are a suffix first" {
 }
 
 test "a run of capitals in a name that has no lower case follows the order" {
-  expect first_readings("SMITH JA") == ["given=SMITH family=JA"]
+  expect first_readings("SMITH JA", medical) == ["given=SMITH family=JA"]
   expect first_readings("SMITH JA", Conventions { ..medical, order: :family_first })
     == ["given=JA family=SMITH"]
 }
