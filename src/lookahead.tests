@@ -30,35 +30,35 @@ const overlapping = Conventions {
   reads_notes: true,
 }
 
-table Scrap   | text: Str {
-  plain       | "Vega"
-  separator   | "and"
-  named       | "And"
-  closed      | "And."
-  initials    | "AND"
-  shared      | "with"
-  first_half  | "et"
-  second_half | "Al"
-  phrase      | "et Al"
-  bracketed   | "[et al.]"
-  note        | "(x)"
-  address     | "<a@b>"
-  role        | "(ed.)"
+table Lookalike | text: Str {
+  plain         | "Vega"
+  separator     | "and"
+  named         | "And"
+  closed        | "And."
+  initials      | "AND"
+  shared        | "with"
+  first_half    | "et"
+  second_half   | "Al"
+  phrase        | "et Al"
+  bracketed     | "[et al.]"
+  note          | "(x)"
+  address       | "<a@b>"
+  role          | "(ed.)"
 }
 
-table Joint | text: Str {
-  space     | " "
-  tab       | "\t"
-  line      | "\n"
-  comma     | ", "
-  semicolon | "; "
-  both      | ",; "
+table Interval | text: Str {
+  space        | " "
+  tab          | "\t"
+  line         | "\n"
+  comma        | ", "
+  semicolon    | "; "
+  both         | ",; "
 }
 
 test "a passage's first name word is the one that looking it all up finds" (
-  items: List<(Scrap, Joint)>,
+  items: List<(Lookalike, Interval)>,
 ) {
-  text = items.map(((scrap, joint)) => "{scrap.text}{joint.text}").join("")
+  text = items.map(((word, interval)) => "{word.text}{interval.text}").join("")
   tokens = tokenizer.tokenize(text)
   lists = Vocabulary(overlapping)
   survey = asides.survey_of(text, tokens, lists, overlapping.reads_notes)

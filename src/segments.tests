@@ -2,14 +2,14 @@ import ./lookup { look_up }
 import ./tokens
 import ./vocabulary { Vocabulary }
 
-const usual = Conventions {
+const trailers = Conventions {
   titles: ["Dr.", "King"],
   suffixes: ["Jr.", "PhD"],
   organization_words: ["Co.", "Inc."],
 }
 
 // The words of each segment, with bars between the segments.
-fn cut(text: Str, conventions: Conventions = usual) -> Text {
+fn cut(text: Str, conventions: Conventions = trailers) -> Text {
   terms = look_up(Vocabulary(conventions), tokens.tokenize(text))
   segments(terms, conventions)
     .map(span => terms[span.start..span.end].map(term => term.text).join(" "))
@@ -37,7 +37,7 @@ test "initials join the family name before them, if there is one" {
 }
 
 test "the caller may say that commas are within names" {
-  conventions = Conventions { ..usual, commas: :within_names }
+  conventions = Conventions { ..trailers, commas: :within_names }
   expect cut("Okoro, Ben and Lloyd Webber, Ana May", conventions)
     == "Okoro Ben | Lloyd Webber Ana May"
   expect cut("Ana, Ben, Cy", conventions) == "Ana | Ben | Cy"

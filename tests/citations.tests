@@ -9,27 +9,27 @@ table Particles | text: Str {
   capital       | "Van"
 }
 
-table Family | text: Str {
-  plain      | "Smith"
-  no_vowel   | "Ng"
-  particle   | "Le"
-  suffix     | "Senior"
-  company    | "Church"
-  braced     | `{García Márquez}`
+table CitedFamily | text: Str {
+  plain           | "Smith"
+  no_vowel        | "Ng"
+  particle        | "Le"
+  suffix          | "Senior"
+  company         | "Church"
+  braced          | `{García Márquez}`
 }
 
-table Initials | text: Str   | is_numeral: Bool {
-  one          | "C"         | false
-  two          | "JR"        | false
-  three        | "MBA"       | false
-  accented     | "E\u{301}M" | false
-  title        | "DR"        | false
-  particle     | "LE"        | false
-  company      | "CO"        | false
-  separator    | "AND"       | false
-  one_numeral  | "V"         | true
-  two_numerals | "II"        | true
-  part_numeral | "VM"        | false
+table CitedInitials | text: Str   | is_numeral: Bool {
+  one               | "C"         | false
+  two               | "JR"        | false
+  three             | "MBA"       | false
+  accented          | "E\u{301}M" | false
+  title             | "DR"        | false
+  particle          | "LE"        | false
+  company           | "CO"        | false
+  separator         | "AND"       | false
+  one_numeral       | "V"         | true
+  two_numerals      | "II"        | true
+  part_numeral      | "VM"        | false
 }
 
 table Suffixes | text: Str {
@@ -38,15 +38,20 @@ table Suffixes | text: Str {
   two          | "3rd PhD"
 }
 
-data Author { particles: Particles, family: Family, initials: Initials, suffixes: Suffixes }
+data CitedAuthor {
+  particles: Particles,
+  family: CitedFamily,
+  initials: CitedInitials,
+  suffixes: Suffixes,
+}
 
-fn Author.text(self) -> Text {
+fn CitedAuthor.text(self) -> Text {
   [@particles.text, @family.text, @initials.text, @suffixes.text]
     .filter(text => not text.is_empty())
     .join(" ")
 }
 
-fn Author.is_read_in(self, name: Name) -> Bool {
+fn CitedAuthor.is_read_in(self, name: Name) -> Bool {
   name.part(:particle) == @particles.text
     and name.part(:family) == @family.text
     and name.part(:given) == @initials.text
@@ -54,12 +59,12 @@ fn Author.is_read_in(self, name: Name) -> Bool {
 }
 
 // Nothing is said about commas. Any of the initials may be listed as a suffix.
-data Style { order: Order, doubles: Frequency, unlisted: List<Initials> }
+data Journal { order: Order, doubles: Frequency, unlisted: List<CitedInitials> }
 
-fn Style.lists(self, initials: Initials) -> Bool { not @unlisted.has(initials) }
+fn Journal.lists(self, initials: CitedInitials) -> Bool { not @unlisted.has(initials) }
 
-fn Style.parser(self) -> Parser {
-  listed = Initials.all.filter(initials => @lists(initials)).map(initials => "{initials.text}")
+fn Journal.parser(self) -> Parser {
+  listed = CitedInitials.all.filter(initials => @lists(initials)).map(initials => "{initials.text}")
   Parser(Conventions {
     order: @order,
     double_family_names: @doubles,
@@ -71,8 +76,8 @@ fn Style.parser(self) -> Parser {
 }
 
 test "a list of short names has the names that were written" (
-  style: Style,
-  authors: List<Author>,
+  style: Journal,
+  authors: List<CitedAuthor>,
   has_semicolon: Bool,
 ) {
   written = authors.map(author => author.text())
@@ -80,7 +85,7 @@ test "a list of short names has the names that were written" (
   expect style.parser().parse(byline).map(name => name.text) == written
 }
 
-fn expect_person(style: Style, parser: Parser, author: Author) {
+fn expect_person(style: Journal, parser: Parser, author: CitedAuthor) {
   name = parser.parse_name(author.text())
   expect parser.parse(author.text()) == [name]
 
@@ -99,18 +104,18 @@ fn expect_person(style: Style, parser: Parser, author: Author) {
 }
 
 test "every short name has the person whose initials those capitals are" {
-  style = Style {
+  style = Journal {
     order: each(Order.all),
     doubles: :possible,
-    unlisted: if each(true, false) { Initials.all } else { [] },
+    unlisted: if each(true, false) { CitedInitials.all } else { [] },
   }
 
   parser = style.parser()
   for particles in Particles.all {
-    for family in Family.all {
-      for initials in Initials.all {
+    for family in CitedFamily.all {
+      for initials in CitedInitials.all {
         for suffixes in Suffixes.all {
-          expect_person(style, parser, Author { particles, family, initials, suffixes })
+          expect_person(style, parser, CitedAuthor { particles, family, initials, suffixes })
         }
       }
     }
@@ -118,10 +123,10 @@ test "every short name has the person whose initials those capitals are" {
 }
 
 test "a cited author with a double family name is a reading, though the initials are listed" {
-  style = Style { order: each(Order.all), doubles: each(:possible, :usual), unlisted: [] }
+  style = Journal { order: each(Order.all), doubles: each(:possible, :usual), unlisted: [] }
   family = each("Martinez Gonzalez", "Ng McDonald", "Nu\u{301}ñez-Paz Жук", `{de la Vega} Ruiz`)
   (before, after) = (each("", "Lee KB, "), each("", ", Smith JR", "; Gao Y"))
-  for initials in Initials.all {
+  for initials in CitedInitials.all {
     // These separate, or are only a suffix.
     if initials is :separator | :two_numerals { continue }
 

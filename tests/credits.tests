@@ -4,9 +4,9 @@ import personnames { Commas, Conventions, Name, Note, Order, Parser }
 import unicode
 import ./helpers { as_one_name, publisher }
 
-data Style { order: Order, commas: Commas }
+data Imprint { order: Order, commas: Commas }
 
-fn Style.conventions(self) -> Conventions {
+fn Imprint.conventions(self) -> Conventions {
   Conventions {
     ..publisher,
     order: @order,
@@ -17,11 +17,13 @@ fn Style.conventions(self) -> Conventions {
 }
 
 // Each name's words and parts, and then its other readings. It leaves out the word "(new)".
-fn outline(names: [Name]) -> Text {
+fn outline_without_new_note(names: [Name]) -> Text {
   names
     .map(name => {
       words = name.words.filter(word => word.text != "(new)")
-      others = name.other_readings.map(other => "<{other.doubt.name}? {outline(other.names)}>")
+      others = name.other_readings.map(
+        other => "<{other.doubt.name}? {outline_without_new_note(other.names)}>"
+      )
       (words.map(word => "{word.part.name}={word.text}") + others).join(" ")
     })
     .join(" | ")
@@ -52,20 +54,20 @@ table Scrap   | text: Str {
   braced      | `{(r}`
 }
 
-table Joint  | text: Str {
-  space      | " "
-  wide_space | "\u{a0}\n"
-  tab        | "\t"
-  comma      | ", "
-  semicolon  | "; "
+table Spacing | text: Str {
+  space       | " "
+  wide_space  | "\u{a0}\n"
+  tab         | "\t"
+  comma       | ", "
+  semicolon   | "; "
 }
 
-fn jumbled(items: [(Scrap, Joint)]) -> Text {
-  items.map(((scrap, joint)) => "{scrap.text}{joint.text}").join("")
+fn jumbled(items: [(Scrap, Spacing)]) -> Text {
+  items.map(((scrap, spacing)) => "{scrap.text}{spacing.text}").join("")
 }
 
 // The offset and the text of each word that can't be a separator's.
-fn placed_words(text: Str, start: Int) -> List<(Int, Text)> {
+fn words_in_text(text: Str, start: Int) -> List<(Int, Text)> {
   var found = List<(Int, Text)>(), at = 0
   for word in unicode.split_where(text, char => char.is_space() or char is ',' | ';') {
     if word.is_empty() { continue }
@@ -79,13 +81,13 @@ fn placed_words(text: Str, start: Int) -> List<(Int, Text)> {
 
 // The words of the names' parts, notes and roles, in order. A role that's shared counts once.
 fn landed(names: [Name]) -> List<(Int, Text)> {
-  words = names.flat_map(name => name.words.flat_map(word => placed_words(word.text, word.start)))
-  notes = names.flat_map(name => name.notes.flat_map(note => placed_words(note.text, note.start)))
-  roles = names.flat_map(name => name.roles.flat_map(role => placed_words(role.text, role.start)))
+  words = names.flat_map(name => name.words.flat_map(word => words_in_text(word.text, word.start)))
+  notes = names.flat_map(name => name.notes.flat_map(note => words_in_text(note.text, note.start)))
+  roles = names.flat_map(name => name.roles.flat_map(role => words_in_text(role.text, role.start)))
   (words + notes + Set.of(roles).keys()).sorted()
 }
 
-fn expect_faithful(byline: Str, name: Name) {
+fn expect_asides_in_place(byline: Str, name: Name) {
   expect byline.slice(name.start, name.end()) == name.text
   last = name.words[name.words.size - 1]
   expect name.start == name.words[0].start and name.end() == last.start + last.text.size
@@ -107,39 +109,42 @@ fn expect_faithful(byline: Str, name: Name) {
   is_last = rest.is_empty()
     or ["(", "[", "<", "By", "written by", "editor", "eds."].any(aside => rest.starts_with(aside))
     or (not name.roles.is_empty() and byline[name.end()..].starts_with(";"))
-  for (_, text) in placed_words(name.sort_form, 0) {
+  for (_, text) in words_in_text(name.sort_form, 0) {
     expect name.words.any(word => word.text.trim_chars(ascii_set(`{}`)) == text)
       or (is_last and last.text == "{text}.")
   }
 
   for other in name.other_readings {
-    for each in other.names { expect_faithful(byline, each) }
+    for each in other.names { expect_asides_in_place(byline, each) }
     if other.doubt != :grouping { expect landed(other.names) == landed([name]) }
   }
 }
 
 fn expect_each_word_once(parser: Parser, byline: Str) {
   names = parser.parse(byline)
-  expect landed(names) == placed_words(byline, 0)
+  expect landed(names) == words_in_text(byline, 0)
   for name in names {
-    expect_faithful(byline, name)
+    expect_asides_in_place(byline, name)
     for other in name.other_readings {
       expect landed(other.names) == landed(names.filter(each => other.replaces(each)))
     }
   }
 
   for name in as_one_name(parser, byline) {
-    expect landed([name]) == placed_words(byline, 0)
-    expect_faithful(byline, name)
+    expect landed([name]) == words_in_text(byline, 0)
+    expect_asides_in_place(byline, name)
   }
 }
 
 test "every word but a separator lands in exactly one part, role or note" (
-  style: Style,
+  imprint: Imprint,
   reads_notes: Bool,
-  items: List<(Scrap, Joint)>,
+  items: List<(Scrap, Spacing)>,
 ) {
-  expect_each_word_once(Parser(Conventions { ..style.conventions(), reads_notes }), jumbled(items))
+  expect_each_word_once(
+    Parser(Conventions { ..imprint.conventions(), reads_notes }),
+    jumbled(items),
+  )
 }
 
 fn expect_notes_change_nothing(parser: Parser, byline: Str) {
@@ -149,27 +154,28 @@ fn expect_notes_change_nothing(parser: Parser, byline: Str) {
     for word in name.words {
       end = word.start + word.text.size
       noted = "{byline[..end]} (new){byline[end..]}"
-      expect outline(parser.parse(noted)) == outline(names)
-      expect outline(as_one_name(parser, noted)) == outline(one)
+      expect outline_without_new_note(parser.parse(noted)) == outline_without_new_note(names)
+      expect outline_without_new_note(as_one_name(parser, noted)) == outline_without_new_note(one)
     }
   }
 }
 
 test "a note after a name's word changes no other word's part or name" (
-  style: Style,
-  items: List<(Scrap, Joint)>,
+  imprint: Imprint,
+  items: List<(Scrap, Spacing)>,
 ) {
-  expect_notes_change_nothing(Parser(style.conventions()), jumbled(items.first_items(12)))
+  expect_notes_change_nothing(Parser(imprint.conventions()), jumbled(items.first_items(12)))
 }
 
 test "both hold of every three scraps" {
   set_time_limit(120s)
-  parser = Parser(Style { order: :given_first, commas: :unknown }.conventions())
-  (first_joint, second_joint) = (each(Joint.space, Joint.comma), each(Joint.space, Joint.comma))
+  parser = Parser(Imprint { order: :given_first, commas: :unknown }.conventions())
+  (first_spacing, second_spacing) =
+    (each(Spacing.space, Spacing.comma), each(Spacing.space, Spacing.comma))
   for first in Scrap.all {
     for second in Scrap.all {
       for third in Scrap.all {
-        byline = jumbled([(first, first_joint), (second, second_joint), (third, :space)])
+        byline = jumbled([(first, first_spacing), (second, second_spacing), (third, :space)])
         expect_each_word_once(parser, byline)
         expect_notes_change_nothing(parser, byline)
       }
@@ -178,14 +184,14 @@ test "both hold of every three scraps" {
 }
 
 test "a closing period changes nothing beside roles and notes" (
-  style: Style,
-  items: List<(Scrap, Joint)>,
+  imprint: Imprint,
+  items: List<(Scrap, Spacing)>,
 ) {
-  parser = Parser(style.conventions())
+  parser = Parser(imprint.conventions())
   open = jumbled(items) + each("Lee MD", "Dean", "by KB")
   ending = each("", " (x)", " (ed.)", "; Ana")
-  expect outline(parser.parse("{open}.{ending}")).replace(".", "")
-    == outline(parser.parse("{open}{ending}")).replace(".", "")
+  expect outline_without_new_note(parser.parse("{open}.{ending}")).replace(".", "")
+    == outline_without_new_note(parser.parse("{open}{ending}")).replace(".", "")
 }
 
 // What may follow a credit's last word, or one that's directly before a semicolon.
@@ -205,7 +211,7 @@ const closings: List<Text> = [
 fn expect_period_changes_nothing(parser: Parser, open: Str) {
   for closing in closings {
     outlines = ["{open}.{closing}", "{open}{closing}"].map(text => {
-      outline(parser.parse(text) + as_one_name(parser, text)).replace(".", "")
+      outline_without_new_note(parser.parse(text) + as_one_name(parser, text)).replace(".", "")
     })
 
     expect (closing, outlines[0]) == (closing, outlines[1])
@@ -213,21 +219,21 @@ fn expect_period_changes_nothing(parser: Parser, open: Str) {
 }
 
 test "nor does a period after braces, wherever a credit ends" (
-  style: Style,
-  items: List<(Scrap, Joint)>,
+  imprint: Imprint,
+  items: List<(Scrap, Spacing)>,
 ) {
-  parser = Parser(style.conventions())
+  parser = Parser(imprint.conventions())
   for word in [`{Open University}`, `{Acme Ltd.}`, `{Barnes and Noble}`, `Jos{\'e}`] {
     expect_period_changes_nothing(parser, jumbled(items.first_items(12)) + word)
   }
 }
 
 test "nor does one after any name that spells a separator" (
-  style: Style,
-  items: List<(Scrap, Joint)>,
+  imprint: Imprint,
+  items: List<(Scrap, Spacing)>,
 ) {
   separators = publisher.separators + ["with", "UND", "Ve", "és", "al"]
-  parser = Parser(Conventions { ..style.conventions(), separators })
+  parser = Parser(Conventions { ..imprint.conventions(), separators })
   for word in ["And", "With", "Und", "Ve", "E\u{301}s", "Al"] {
     expect_period_changes_nothing(parser, jumbled(items.first_items(12)) + word)
   }
@@ -266,8 +272,8 @@ table Ending | text: Str  | is_shared: Bool {
 
 type Endings = List<Ending> where 1 <= it.size <= 5
 
-data Item { word: Written, has_note: Bool, link: Link }
-data Credit { is_led: Bool, items: List<Item>, last: Written, endings: Endings }
+data CreditWord { word: Written, has_note: Bool, link: Link }
+data Credit { is_led: Bool, items: List<CreditWord>, last: Written, endings: Endings }
 
 const note_text = "(a, by b; and c)"
 
@@ -334,7 +340,7 @@ fn sort_forms(names: [Name]) -> List<Text> {
 }
 
 test "each credit is read and sorted as it is alone, with its own roles and notes" (
-  style: Style,
+  imprint: Imprint,
   credits: List<(Credit, Bool)>,
 ) {
   var byline = "", drafts = List<(Credit, Draft, Int, Int)>()
@@ -350,9 +356,9 @@ test "each credit is read and sorted as it is alone, with its own roles and note
     byline.add(if has_semicolon { "; " } else { ", " })
   }
 
-  names = Parser(style.conventions()).parse(byline)
+  names = Parser(imprint.conventions()).parse(byline)
   alone = Parser(Conventions {
-    ..style.conventions(),
+    ..imprint.conventions(),
     leading_roles: [],
     single_roles: [],
     group_roles: [],
@@ -361,13 +367,14 @@ test "each credit is read and sorted as it is alone, with its own roles and note
 
   for (credit, draft, start, end) in drafts {
     own = names.filter(name => start <= name.start < end)
-    expect outline(checked(own, credit, draft, end)) == outline(alone.parse(draft.bare))
+    expect outline_without_new_note(checked(own, credit, draft, end))
+      == outline_without_new_note(alone.parse(draft.bare))
     expect sort_forms(own) == sort_forms(alone.parse(draft.bare))
   }
 }
 
-test "each side of an address sorts as it does alone" (style: Style, sides: List<Credit>) {
-  parser = Parser(style.conventions())
+test "each side of an address sorts as it does alone" (imprint: Imprint, sides: List<Credit>) {
+  parser = Parser(imprint.conventions())
   drafts = sides.map(side => Credit { ..side, is_led: false }.draft(0))
   expect sort_forms(parser.parse(drafts.map(draft => draft.text).join(" <a@b> ")))
     == drafts.flat_map(draft => sort_forms(parser.parse(draft.bare)))

@@ -125,7 +125,7 @@ fn allowed(items: [Item], commas: Commas) -> Set<(Int, Int)> {
   found
 }
 
-fn expect_model(parser: Parser, commas: Commas, pieces: [(Joint, Piece)]) {
+fn expect_groupings(parser: Parser, commas: Commas, pieces: [(Joint, Piece)]) {
   var byline = "", items = List<Item>()
   for (joint, piece) in pieces {
     if not items.is_empty() { byline.add(joint.text) }
@@ -154,11 +154,11 @@ test "every grouping that the conventions allow is returned, and no other" (
   commas: Commas,
   pieces: List<(Joint, Piece)>,
 ) {
-  expect_model(Parser(Conventions { ..usual, order, commas }), commas, pieces)
+  expect_groupings(Parser(Conventions { ..usual, order, commas }), commas, pieces)
 }
 
 test "that holds of long lists with only commas" (commas: Commas, pieces: List<Piece>) {
-  expect_model(
+  expect_groupings(
     Parser(Conventions { ..usual, commas }),
     commas,
     pieces.map(piece => (Joint.comma, piece)),
@@ -173,7 +173,7 @@ test "that holds of every three pieces" {
   for first in Piece.all {
     for second in Piece.all {
       for third in Piece.all {
-        expect_model(parser, commas, [(:comma, first), (one, second), (two, third)])
+        expect_groupings(parser, commas, [(:comma, first), (one, second), (two, third)])
       }
     }
   }

@@ -4,10 +4,10 @@
 import personnames { Conventions, Frequency, NotOneName, Order, Parser, Part }
 import ./helpers { usual }
 
-type Form = name | lower_case | no_lower_case | capitals | letter | dotted | abbreviated
+type Spelling = name | lower_case | no_lower_case | capitals | letter | dotted | abbreviated
 
 // `listed` is the part that the usual lists give a word.
-table Word         | text: Str | form: Form     | listed: Part? {
+table Word         | text: Str | form: Spelling | listed: Part? {
   plain            | "Vega"    | :name          | none
   caseless         | "王"      | :no_lower_case | none
   capitals         | "KB"      | :capitals      | none
@@ -136,9 +136,10 @@ fn initials_start(written: [Word]) -> Size? {
   if start > 0 and words[start..].all(word => word.may_be_initials()) { start } else { none }
 }
 
-data Style { order: Order, doubles: Frequency }
+// The conventions that the model follows, besides the usual lists.
+data Model { order: Order, doubles: Frequency }
 
-fn Style.is_in_order(self, words: [Word], parts: [Part]) -> Bool {
+fn Model.is_in_order(self, words: [Word], parts: [Part]) -> Bool {
   if words.size == 1 { return parts == [:family] }
 
   given_first = is_given_first(words, parts, @doubles)
@@ -154,7 +155,7 @@ fn Style.is_in_order(self, words: [Word], parts: [Part]) -> Bool {
 }
 
 // A family name starts with an initial that has a period only if there's no other way.
-fn Style.is_core(self, words: [Word], parts: [Part]) -> Bool {
+fn Model.is_core(self, words: [Word], parts: [Part]) -> Bool {
   @is_in_order(words, parts)
     and (not starts_dotted(words, parts) or candidates(words).all(other => {
       not @is_in_order(words, other) or starts_dotted(words, other)
@@ -219,7 +220,7 @@ fn are_affixes(words: [Word], parts: [Part]) -> Bool {
   every at, word in words { word.is_affix() and word.listed == parts[at] }
 }
 
-fn Style.is_direct(self, words: [Word], parts: [Part]) -> Bool {
+fn Model.is_direct(self, words: [Word], parts: [Part]) -> Bool {
   if not is_incomplete(words) and parts[core_of(words).1..].has(:family) { return false }
 
   are_affixes(words, parts)
@@ -262,7 +263,7 @@ fn is_before_comma(words: [Word], parts: [Part]) -> Bool {
 }
 
 // `starts` has the start of each piece between commas, and then the end of the last.
-fn Style.is_person(self, words: [Word], parts: [Part], starts: [Int]) -> Bool {
+fn Model.is_person(self, words: [Word], parts: [Part], starts: [Int]) -> Bool {
   head = words[..starts[1]]
   if are_affixes(words[head.size..], parts[head.size..]) {
     return @is_direct(head, parts[..head.size])
@@ -281,7 +282,7 @@ fn Style.is_person(self, words: [Word], parts: [Part], starts: [Int]) -> Bool {
 
 // Whether the given names are a spelled-out title and then initials, as in "Dean J.R. Vega", and
 // the name may be read with that word as its title.
-fn Style.has_title_as_given(self, words: [Word], parts: [Part], starts: [Int]) -> Bool {
+fn Model.has_title_as_given(self, words: [Word], parts: [Part], starts: [Int]) -> Bool {
   at = parts.find(:given) else return false
   initials = words[at + 1..][..leading(parts[at + 1..], :given)]
   words[at] == :whole_title
@@ -302,7 +303,7 @@ fn is_short(words: [Word], parts: [Part]) -> Bool {
     and (words[0].listed != :title or words[1].listed == :suffix)
 }
 
-fn Style.allowed(self, words: [Word], starts: [Int]) -> Set<List<Part>> {
+fn Model.allowed(self, words: [Word], starts: [Int]) -> Set<List<Part>> {
   all = candidates(words)
   var found = Set.of(all.filter(parts => starts.size == 2 and is_short(words, parts)))
   if starts.size == 2 and words == [:plain, :plain, :capitals_suffix] and @doubles != :never {
@@ -319,12 +320,12 @@ fn Style.allowed(self, words: [Word], starts: [Int]) -> Set<List<Part>> {
   found
 }
 
-fn Style.parser(self) -> Parser {
+fn Model.parser(self) -> Parser {
   Parser(Conventions { ..usual, order: @order, double_family_names: @doubles })
 }
 
 // Each item is a word, and whether a comma comes before it.
-fn expect_model(style: Style, parser: Parser, items: [(Bool, Word)]) {
+fn expect_labelings(model: Model, parser: Parser, items: [(Bool, Word)]) {
   var text = "", starts = List<Int>()
   for at, (has_comma, word) in items {
     if at > 0 {
@@ -335,7 +336,7 @@ fn expect_model(style: Style, parser: Parser, items: [(Bool, Word)]) {
     text.add(word.text)
   }
 
-  allowed = style.allowed(items.map(item => item.1), starts + [items.size])
+  allowed = model.allowed(items.map(item => item.1), starts + [items.size])
   if allowed.is_empty() {
     expect parser.parse_name(text) fails NotOneName {}
     return
@@ -351,25 +352,29 @@ type Items = List<(Bool, Word)> where 1 <= it.size <= 7
 type Words = List<Word> where 1 <= it.size <= 7
 
 test "every labeling that the conventions allow is returned, and no other" (
-  style: Style,
+  model: Model,
   items: Items,
 ) {
-  expect_model(style, style.parser(), items)
+  expect_labelings(model, model.parser(), items)
 }
 
-test "that holds of long names with one comma at most" (style: Style, words: Words, comma: u8) {
-  expect_model(style, style.parser(), List.filled_by(words.size, at => (at == comma, words[at])))
+test "that holds of long names with one comma at most" (model: Model, words: Words, comma: u8) {
+  expect_labelings(
+    model,
+    model.parser(),
+    List.filled_by(words.size, at => (at == comma, words[at])),
+  )
 }
 
 test "that holds of every three words" {
   set_time_limit(120s)
-  style = Style { order: each(Order.all), doubles: :possible }
-  parser = style.parser()
+  model = Model { order: each(Order.all), doubles: :possible }
+  parser = model.parser()
   (one, two) = (each(false, true), each(false, true))
   for first in Word.all {
     for second in Word.all {
       for third in Word.all {
-        expect_model(style, parser, [(false, first), (one, second), (two, third)])
+        expect_labelings(model, parser, [(false, first), (one, second), (two, third)])
       }
     }
   }
@@ -377,8 +382,8 @@ test "that holds of every three words" {
 
 test "that holds of every five names, particles and initials" {
   set_time_limit(120s)
-  style = Style { order: each(Order.all), doubles: each(Frequency.all) }
-  parser = style.parser()
+  model = Model { order: each(Order.all), doubles: each(Frequency.all) }
+  parser = model.parser()
   var names: List<List<(Bool, Word)>> = [[]]
   for _ in 0..5 {
     names = names.flat_map(
@@ -386,6 +391,6 @@ test "that holds of every five names, particles and initials" {
         word => items + [(false, word)]
       )
     )
-    for items in names { expect_model(style, parser, items) }
+    for items in names { expect_labelings(model, parser, items) }
   }
 }

@@ -28,22 +28,22 @@ test "so is one where the caller says what commas do" {
   expect read(text, conventions) == read(text.replace("、", ","), conventions)
 }
 
-table Author | text: Str {
-  caseless   | "王伟"
-  spaced     | "李 娜"
-  particle   | "van Gogh"
-  suffixed   | "Okoro、Jr."
-  initial    | "Andrew J."
-  dated      | "Andrew J.、1948-"
-  braced     | `{欧阳 修}`
+table ListedAuthor | text: Str {
+  caseless         | "王伟"
+  spaced           | "李 娜"
+  particle         | "van Gogh"
+  suffixed         | "Okoro、Jr."
+  initial          | "Andrew J."
+  dated            | "Andrew J.、1948-"
+  braced           | `{欧阳 修}`
 }
 
-table Joint | text: Str {
-  tight     | "、"
-  spaced    | " 、 "
-  doubled   | ",、"
-  noted     | " (MIT)、"
-  semicolon | "；"
+table ListMark | text: Str {
+  tight        | "、"
+  spaced       | " 、 "
+  doubled      | ",、"
+  noted        | " (MIT)、"
+  semicolon    | "；"
 }
 
 // Where each name starts and ends, in any reading.
@@ -54,10 +54,10 @@ fn extents(names: [Name]) -> Set<(Int, Int)> {
 
 test "list commas pair up no authors first, and lose no grouping" (
   order: Order,
-  items: List<(Author, Joint)>,
+  items: List<(ListedAuthor, ListMark)>,
 ) {
   parser = Parser(Conventions { ..importer, order })
-  byline = items.map(((author, joint)) => "{author.text}{joint.text}").join("")
+  byline = items.map(((author, mark)) => "{author.text}{mark.text}").join("")
   names = parser.parse(byline)
   expect names.map(name => name.text) == items.map(((author, _)) => "{author.text}")
   expect extents(names) == extents(parser.parse(byline.replace("、", "，")))

@@ -29,7 +29,7 @@ table Sample       | text: Str {
   braced_company   | `{Acme Corp}`
 }
 
-table Joint    | text: Str {
+table Divider  | text: Str {
   space        | " "
   wide_space   | "\u{a0}\n"
   comma        | ", "
@@ -54,7 +54,7 @@ fn Style.parser(self) -> Parser {
 fn is_separator(word: Str) -> Bool { word == "and" or word == "&" }
 
 // The offset and text of each word that isn't a separator.
-fn placed_words(names: [Name]) -> List<(Int, Text)> {
+fn words_in_names(names: [Name]) -> List<(Int, Text)> {
   names
     .flat_map(name => name.words.map(word => (Int(word.start), word.text)))
     .filter(((_, text)) => not is_separator(text))
@@ -136,7 +136,7 @@ fn expect_sort_forms(byline: Str, names: [Name], sorts_under_particle: Bool) {
   }
 }
 
-fn expect_faithful(byline: Str, name: Name) {
+fn expect_words_in_place(byline: Str, name: Name) {
   expect byline.slice(name.start, name.end()) == name.text
   expect name.start == name.words[0].start
     and name.text.ends_with(name.words[name.words.size - 1].text)
@@ -149,33 +149,33 @@ fn expect_faithful(byline: Str, name: Name) {
   expect Part.all.map(part => name.part(part)) == expected_parts(name)
 
   for other in name.other_readings {
-    for each in other.names { expect_faithful(byline, each) }
+    for each in other.names { expect_words_in_place(byline, each) }
     if other.doubt != :grouping {
-      expect other.names.size == 1 and placed_words(other.names) == placed_words([name])
+      expect other.names.size == 1 and words_in_names(other.names) == words_in_names([name])
       expect other.names[0].words != name.words
     }
   }
 }
 
-fn expect_rules(parser: Parser, items: [(Joint, Sample)], sorts_under_particle: Bool = false) {
+fn expect_rules(parser: Parser, items: [(Divider, Sample)], sorts_under_particle: Bool = false) {
   var byline = "", expected = List<(Int, Text)>()
-  for (joint, sample) in items {
-    byline.add(joint.text)
+  for (divider, sample) in items {
+    byline.add(divider.text)
     expected.push((byline.size, sample.text))
     byline.add(sample.text)
   }
 
   names = parser.parse(byline)
-  expect placed_words(names) == expected
+  expect words_in_names(names) == expected
   expect_sort_forms(byline, names, sorts_under_particle)
   for name in names {
-    expect_faithful(byline, name)
+    expect_words_in_place(byline, name)
     expect name.is_organization() or name.words.any(word => word.part == :family)
     expect name.is_organization() or not name.words.any(word => is_separator(word.text))
     for other in name.other_readings {
       // Taking another reading loses no word and repeats none, and all that it replaces are marked.
       replaced = names.filter(each => other.replaces(each))
-      expect placed_words(other.names) == placed_words(replaced)
+      expect words_in_names(other.names) == words_in_names(replaced)
       expect replaced.all(each => each.is_doubtful())
       expect name.other_readings.count(each => each == other) == 1
     }
@@ -184,7 +184,7 @@ fn expect_rules(parser: Parser, items: [(Joint, Sample)], sorts_under_particle: 
 
 test "every word comes back once, unchanged and unsplit" (
   style: Style,
-  items: List<(Joint, Sample)>,
+  items: List<(Divider, Sample)>,
 ) {
   expect_rules(style.parser(), items, style.sorts_under_particle)
 }
@@ -193,7 +193,7 @@ test "that holds of long names too" (style: Style, items: List<(Bool, Sample)>) 
   expect_rules(
     style.parser(),
     items.map(((is_comma, sample)) => {
-      (if is_comma { Joint.comma } else { Joint.space }, sample)
+      (if is_comma { Divider.comma } else { Divider.space }, sample)
     }),
     style.sorts_under_particle,
   )
@@ -202,11 +202,12 @@ test "that holds of long names too" (style: Style, items: List<(Bool, Sample)>) 
 test "that holds of every three words with spaces or commas between them" {
   set_time_limit(120s)
   parser = Parser(Conventions { ..usual, order: each(Order.all) })
-  (second_joint, third_joint) = (each(Joint.space, Joint.comma), each(Joint.space, Joint.comma))
+  (second_divider, third_divider) =
+    (each(Divider.space, Divider.comma), each(Divider.space, Divider.comma))
   for first in Sample.all {
     for second in Sample.all {
       for third in Sample.all {
-        expect_rules(parser, [(:space, first), (second_joint, second), (third_joint, third)])
+        expect_rules(parser, [(:space, first), (second_divider, second), (third_divider, third)])
       }
     }
   }
@@ -227,7 +228,7 @@ test "a byline is refused only for its braces" (style: Style, byline: Text) {
 
   if is_paired and depth == 0 {
     names = style.parser().parse(byline)
-    for name in names { expect_faithful(byline, name) }
+    for name in names { expect_words_in_place(byline, name) }
     expect_sort_forms(byline, names, style.sorts_under_particle)
   } else {
     expect style.parser().parse(byline) fails UnpairedBrace { .. }
@@ -248,11 +249,13 @@ table Capitals | text: Str {
 }
 
 // Each name's words and parts and then its other readings, leaving out the words' final periods.
-fn outline(names: [Name]) -> Text {
+fn outline_without_periods(names: [Name]) -> Text {
   names
     .map(name => {
       words = name.words.map(word => "{word.part.name}={word.text.trim_suffix(".")}")
-      others = name.other_readings.map(other => "({other.doubt.name}? {outline(other.names)})")
+      others = name.other_readings.map(
+        other => "({other.doubt.name}? {outline_without_periods(other.names)})"
+      )
       (words + others).join(" ")
     })
     .join(" | ")
@@ -260,21 +263,21 @@ fn outline(names: [Name]) -> Text {
 
 fn expect_read_alike(parser: Parser, closed: Str, open: Str, sorts_under_particle: Bool = false) {
   names = parser.parse(closed)
-  expect outline(names) == outline(parser.parse(open))
+  expect outline_without_periods(names) == outline_without_periods(parser.parse(open))
 
   one = as_one_name(parser, closed)
-  expect outline(one) == outline(as_one_name(parser, open))
-  for name in names + one { expect_faithful(closed, name) }
+  expect outline_without_periods(one) == outline_without_periods(as_one_name(parser, open))
+  for name in names + one { expect_words_in_place(closed, name) }
   expect_sort_forms(closed, names + one, sorts_under_particle)
 }
 
 // What ends at a semicolon or the end of a byline. Its last two words are `word` and `capitals`.
-data Clause { items: List<(Sample, Joint)>, word: Sample, capitals: Capitals, has_period: Bool }
+data Clause { items: List<(Sample, Divider)>, word: Sample, capitals: Capitals, has_period: Bool }
 
 test "closing periods never change how a byline is read" (style: Style, clauses: List<Clause>) {
   var closed = List<Text>(), open = List<Text>()
   for clause in clauses {
-    opening = clause.items.map(((sample, joint)) => "{sample.text}{joint.text}").join("")
+    opening = clause.items.map(((sample, divider)) => "{sample.text}{divider.text}").join("")
     text = "{opening}{clause.word.text} {clause.capitals.text}"
     closed.push(text + if clause.has_period { "." } else { "" })
     open.push(text)
@@ -318,7 +321,7 @@ const closing_lists = Conventions {
 }
 
 // What ends at a semicolon or the end of a byline, with anything or nothing before `word`.
-data Sentence { items: List<(Sample, Joint)>, word: Spelled, has_period: Bool }
+data Sentence { items: List<(Sample, Divider)>, word: Spelled, has_period: Bool }
 
 test "nor do closing periods after titles and suffixes that are spelled out" (
   order: Order,
@@ -327,7 +330,7 @@ test "nor do closing periods after titles and suffixes that are spelled out" (
 ) {
   var closed = List<Text>(), open = List<Text>()
   for sentence in sentences {
-    opening = sentence.items.map(((sample, joint)) => "{sample.text}{joint.text}").join("")
+    opening = sentence.items.map(((sample, divider)) => "{sample.text}{divider.text}").join("")
     text = opening + sentence.word.text
     closed.push(text + if sentence.has_period { "." } else { "" })
     open.push(text)
@@ -340,7 +343,7 @@ test "nor do closing periods after titles and suffixes that are spelled out" (
 test "that holds of every such word, after every word and mark" {
   set_time_limit(120s)
   parser = Parser(Conventions { ..closing_lists, order: each(Order.all), commas: each(Commas.all) })
-  words = Sample.all.flat_map(sample => Joint.all.map(joint => "{sample.text}{joint.text}"))
+  words = Sample.all.flat_map(sample => Divider.all.map(divider => "{sample.text}{divider.text}"))
   for opening in words + ["", "Ana Vega, Jack ", "Smith AND "] {
     for word in Spelled.all {
       for ending in ["", " ; Gao Y"] {
@@ -352,12 +355,13 @@ test "that holds of every such word, after every word and mark" {
 
 test "marks and separators before the first name never change how a byline is read" (
   style: Style,
-  strays: List<Joint>,
-  items: List<(Sample, Joint)>,
+  strays: List<Divider>,
+  items: List<(Sample, Divider)>,
 ) {
-  byline = items.map(((sample, joint)) => "{sample.text}{joint.text}").join("")
-  opening = strays.map(joint => joint.text).join("")
-  expect outline(style.parser().parse(opening + byline)) == outline(style.parser().parse(byline))
+  byline = items.map(((sample, divider)) => "{sample.text}{divider.text}").join("")
+  opening = strays.map(divider => divider.text).join("")
+  expect outline_without_periods(style.parser().parse(opening + byline))
+    == outline_without_periods(style.parser().parse(byline))
 }
 
 table Opening | text: Str {
@@ -375,18 +379,19 @@ table Unlisted | text: Str {
 }
 
 // What follows a mark or a separator. It starts with `opening` and a family name in capitals.
-data Stretch { opening: Opening, rest: List<(Joint, Sample)>, has_comma: Bool }
+data Stretch { opening: Opening, rest: List<(Divider, Sample)>, has_comma: Bool }
 
 fn Stretch.text(self) -> Text {
-  rest = @rest.map(((joint, sample)) => "{joint.text}{sample.text}").join("")
+  rest = @rest.map(((divider, sample)) => "{divider.text}{sample.text}").join("")
   "{@opening.text} VOSS{rest}{if @has_comma { ", " } else { " and " }}"
 }
 
 fn expect_read_as_longer(parser: Parser, text: Str, capitals: Unlisted) {
   short = text.replace("VOSS", capitals.text)
-  expect outline(parser.parse(short)) == outline(parser.parse(text)).replace("VOSS", capitals.text)
-  expect outline(as_one_name(parser, short))
-    == outline(as_one_name(parser, text)).replace("VOSS", capitals.text)
+  expect outline_without_periods(parser.parse(short))
+    == outline_without_periods(parser.parse(text)).replace("VOSS", capitals.text)
+  expect outline_without_periods(as_one_name(parser, short))
+    == outline_without_periods(as_one_name(parser, text)).replace("VOSS", capitals.text)
 }
 
 test "after particles that start a name, the number of capitals changes nothing" (
@@ -431,13 +436,13 @@ table Encoded | text: Str {
 
 test "the encoding of accents and hyphens never changes how a byline is read" (
   style: Style,
-  items: List<(Sample, Joint, Encoded, Joint)>,
+  items: List<(Sample, Divider, Encoded, Divider)>,
 ) {
   hyphen = each("-", "\u{2010}", "\u{2011}")
   byline = items.map(((a, b, c, d)) => "{a.text}{b.text}{c.text}{d.text}").join("")
   recoded = style.parser().parse(unicode.nfd(byline).replace("-", hyphen))
-  expect unicode.nfc(outline(recoded)).replace(hyphen, "-")
-    == outline(style.parser().parse(unicode.nfc(byline)))
+  expect unicode.nfc(outline_without_periods(recoded)).replace(hyphen, "-")
+    == outline_without_periods(style.parser().parse(unicode.nfc(byline)))
 }
 
 // In this model, a name is a piece by itself or two pieces with a comma between them. A piece that

@@ -164,20 +164,20 @@ test "before a note, a listed period stays, and so does one that doesn't end the
 }
 
 // A period after any of these is a sentence's, and no list has one with it.
-table Sample | text: Str {
-  plain      | "Vega"
-  accented   | "Jose\u{301}"
-  caseless   | "王伟"
-  capitals   | "OKORO"
-  particle   | "de"
-  suffix     | "PhD"
-  dates      | "1835-1910"
-  company    | "Organization"
-  braced     | `{St. John}`
-  spaced     | `{St. John }`
+table LastWord | text: Str {
+  plain        | "Vega"
+  accented     | "Jose\u{301}"
+  caseless     | "王伟"
+  capitals     | "OKORO"
+  particle     | "de"
+  suffix       | "PhD"
+  dates        | "1835-1910"
+  company      | "Organization"
+  braced       | `{St. John}`
+  spaced       | `{St. John }`
 }
 
-table Link    | text: Str {
+table Filler  | text: Str {
   space       | " "
   comma       | ", "
   semicolon   | "; "
@@ -199,8 +199,8 @@ test "nobody is filed apart for ending a sentence" (
   commas: Commas,
   double_family_names: Frequency,
   sorts_under_particle: Bool,
-  items: List<(Sample, Link)>,
-  last: Sample,
+  items: List<(LastWord, Filler)>,
+  last: LastWord,
 ) {
   parser = Parser(Conventions {
     ..publisher,
@@ -212,7 +212,7 @@ test "nobody is filed apart for ending a sentence" (
     sorts_under_particle,
   })
 
-  byline = items.map(((sample, link)) => "{sample.text}{link.text}").join("") + last.text
+  byline = items.map(((word, filler)) => "{word.text}{filler.text}").join("") + last.text
   open =
     Map.of(in_every_reading(parser.parse(byline)), name => (placed_parts(name), name.sort_form))
 
