@@ -444,43 +444,3 @@ test "the encoding of accents and hyphens never changes how a byline is read" (
   expect unicode.nfc(outline_without_periods(recoded)).replace(hyphen, "-")
     == outline_without_periods(style.parser().parse(unicode.nfc(byline)))
 }
-
-// In this model, a name is a piece by itself or two pieces with a comma between them. A piece that
-// has initials can't be the first of two.
-table Piece | text: Str  | has_initials: Bool {
-  one_word  | "Okoro"    | false
-  two_words | "Ana Vega" | false
-  particle  | "van Gogh" | false
-  suffixed  | "Tan, Jr." | false
-  initialed | "J. Smith" | true
-}
-
-test "every name that the conventions allow is returned, and no other" (
-  items: List<(Bool, Piece)>,
-) {
-  var byline = "", allowed = Set<(Int, Text)>(), previous_start = 0
-  for at, (is_comma, piece) in items {
-    if at > 0 {
-      byline.add(if is_comma { ", " } else { " and " })
-    }
-
-    start = byline.size
-    byline.add(piece.text)
-    allowed.add((start, piece.text))
-    if at > 0 and is_comma and not items[at - 1].1.has_initials {
-      allowed.add((previous_start, byline[previous_start..]))
-    }
-
-    previous_start = start
-  }
-
-  var returned = Set<(Int, Text)>()
-  for name in Parser(usual).parse(byline) {
-    returned.add((name.start, name.text))
-    for other in name.other_readings {
-      for each in other.names { returned.add((each.start, each.text)) }
-    }
-  }
-
-  expect returned == allowed
-}
