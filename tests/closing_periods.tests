@@ -1,9 +1,14 @@
 // The period that ends a citation's authors, as in "Smith JA, Lee KB.".
 
-import personnames { Conventions, Parser }
+import personnames { Commas, Conventions, Order, Parser }
 import ./helpers {
-  catalog, credited, described, first_readings, importer, medical, readings, readings_of,
+  as_one_name, catalog, credited, described, first_readings, importer, medical, publisher, read,
+  readings, readings_of, usual,
 }
+import ./samples {
+  Divider, Sample, Style, expect_sort_forms, expect_words_in_place, outline_without_periods,
+}
+import ./scraps { Imprint, Scrap, Spacing, jumbled, outline_without_new_note }
 
 test "the last author's initials are given names, and keep their period" {
   names = Parser(medical).parse("Smith JA, Lee KB." + each("", "\n", "\r\n"))
@@ -150,6 +155,189 @@ test "any other separator with a period still separates" {
 
   parser = Parser(Conventions { separators: ["etc.", each("etc", "and")] })
   expect credited(parser.parse("Ana Vega Etc.")) == "Vega, Ana"
+}
+
+test "a note doesn't keep a period from closing" {
+  conventions = Conventions { ..publisher, suffixes: ["JR"] }
+  expect credited(Parser(conventions).parse("Smith JR, Lee (x) KB. (y); Ito T"))
+    == "Smith, JR | Lee, KB. note=(x) note=(y) | Ito, T"
+}
+
+test "a closing period never makes a role" {
+  conventions = Conventions { titles: ["Dean"], single_roles: ["series ED.", "vice dean."] }
+  role = each("series ED.", "Vice Dean.")
+  expect read("Ana, {role}, Ben", conventions) == "Ana role={role} | Ben"
+  expect Parser(Conventions { ..conventions, reads_notes: true })
+    .parse("Ana, {role}" + each("", "; Ben", " (x)"))
+    .all(name => name.roles.is_empty())
+}
+
+test "a role may add one, and a period that a role of one word is listed with isn't one" {
+  conventions = Conventions { titles: ["Dean"], single_roles: [each("dean", "dean.")] }
+  expect read("Ana, Dean.", conventions) == "Ana role=Dean."
+}
+
+// The rest is rule 9 in NOTES.md, on generated bylines.
+
+// Capitals that may take a closing period. Between them, they're on each of the usual lists.
+table Capitals | text: Str {
+  two          | "KB"
+  three        | "SRK"
+  accented     | "E\u{301}ØM"
+  title        | "DR"
+  particle     | "LE"
+  suffix       | "MD"
+  numeral      | "III"
+  company      | "CO"
+  separator    | "AND"
+}
+
+fn expect_read_alike(parser: Parser, closed: Str, open: Str, sorts_under_particle: Bool = false) {
+  names = parser.parse(closed)
+  expect outline_without_periods(names) == outline_without_periods(parser.parse(open))
+
+  one = as_one_name(parser, closed)
+  expect outline_without_periods(one) == outline_without_periods(as_one_name(parser, open))
+  for name in names + one { expect_words_in_place(closed, name) }
+  expect_sort_forms(closed, names + one, sorts_under_particle)
+}
+
+// What ends at a semicolon or the end of a byline. Its last two words are `word` and `capitals`.
+data Clause { items: List<(Sample, Divider)>, word: Sample, capitals: Capitals, has_period: Bool }
+
+test "closing periods never change how a byline is read" (style: Style, clauses: List<Clause>) {
+  var closed = List<Text>(), open = List<Text>()
+  for clause in clauses {
+    opening = clause.items.map(((sample, divider)) => "{sample.text}{divider.text}").join("")
+    text = "{opening}{clause.word.text} {clause.capitals.text}"
+    closed.push(text + if clause.has_period { "." } else { "" })
+    open.push(text)
+  }
+
+  expect_read_alike(style.parser(), closed.join("; "), open.join("; "), style.sorts_under_particle)
+}
+
+test "that holds of every word and capitals, in each place that they may close" {
+  set_time_limit(120s)
+  parser = Parser(Conventions { ..usual, order: each(Order.all), commas: each(Commas.all) })
+  opening = each("", "Dr. ", "van ", "Ana ", "Okoro, ", "Smith JR, ", "Acme Corp and ")
+  for ending in ["", " ; Gao Y"] {
+    for word in Sample.all {
+      for capitals in Capitals.all {
+        text = "{opening}{word.text} {capitals.text}"
+        expect_read_alike(parser, "{text}.{ending}", "{text}{ending}")
+      }
+    }
+  }
+}
+
+// The other words that may take one. Each spells a title or a suffix of `closing_lists`.
+table Spelled | text: Str {
+  title       | "Dean"
+  suffix      | "Junior"
+  capitals    | "Ma"
+  lower_case  | "Lady"
+  accented    | "Sen\u{303}or"
+  particle    | "Van"
+  company     | "Church"
+  separator   | "With"
+  phrase_end  | "Others"
+}
+
+const closing_lists = Conventions {
+  ..usual,
+  titles: usual.titles + ["lady", "Señor", "Van", "Church"],
+  suffixes: usual.suffixes + ["WITH", "OTHERS"],
+  separators: usual.separators + ["with"],
+}
+
+// What ends at a semicolon or the end of a byline, with anything or nothing before `word`.
+data Sentence { items: List<(Sample, Divider)>, word: Spelled, has_period: Bool }
+
+test "nor do closing periods after titles and suffixes that are spelled out" (
+  order: Order,
+  commas: Commas,
+  sentences: List<Sentence>,
+) {
+  var closed = List<Text>(), open = List<Text>()
+  for sentence in sentences {
+    opening = sentence.items.map(((sample, divider)) => "{sample.text}{divider.text}").join("")
+    text = opening + sentence.word.text
+    closed.push(text + if sentence.has_period { "." } else { "" })
+    open.push(text)
+  }
+
+  parser = Parser(Conventions { ..closing_lists, order, commas })
+  expect_read_alike(parser, closed.join("; "), open.join("; "))
+}
+
+test "that holds of every such word, after every word and mark" {
+  set_time_limit(120s)
+  parser = Parser(Conventions { ..closing_lists, order: each(Order.all), commas: each(Commas.all) })
+  words = Sample.all.flat_map(sample => Divider.all.map(divider => "{sample.text}{divider.text}"))
+  for opening in words + ["", "Ana Vega, Jack ", "Smith AND "] {
+    for word in Spelled.all {
+      for ending in ["", " ; Gao Y"] {
+        expect_read_alike(parser, "{opening}{word.text}.{ending}", "{opening}{word.text}{ending}")
+      }
+    }
+  }
+}
+
+test "a closing period changes nothing beside roles and notes" (
+  imprint: Imprint,
+  items: List<(Scrap, Spacing)>,
+) {
+  parser = Parser(imprint.conventions())
+  open = jumbled(items) + each("Lee MD", "Dean", "by KB")
+  ending = each("", " (x)", " (ed.)", "; Ana")
+  expect outline_without_new_note(parser.parse("{open}.{ending}")).replace(".", "")
+    == outline_without_new_note(parser.parse("{open}{ending}")).replace(".", "")
+}
+
+// What may follow a credit's last word, or one that's directly before a semicolon.
+const closings: List<Text> = [
+  "",
+  ",",
+  " ; Ana",
+  " (x)",
+  " (x),",
+  " (x); Ana",
+  " (ed.) Ana",
+  ", editor",
+  " <a@b> Ana",
+  " written by Ana",
+]
+
+fn expect_period_changes_nothing(parser: Parser, open: Str) {
+  for closing in closings {
+    outlines = ["{open}.{closing}", "{open}{closing}"].map(text => {
+      outline_without_new_note(parser.parse(text) + as_one_name(parser, text)).replace(".", "")
+    })
+
+    expect (closing, outlines[0]) == (closing, outlines[1])
+  }
+}
+
+test "nor does a period after braces, wherever a credit ends" (
+  imprint: Imprint,
+  items: List<(Scrap, Spacing)>,
+) {
+  parser = Parser(imprint.conventions())
+  for word in [`{Open University}`, `{Acme Ltd.}`, `{Barnes and Noble}`, `Jos{\'e}`] {
+    expect_period_changes_nothing(parser, jumbled(items.first_items(12)) + word)
+  }
+}
+
+test "nor does one after any name that spells a separator" (
+  imprint: Imprint,
+  items: List<(Scrap, Spacing)>,
+) {
+  separators = publisher.separators + ["with", "UND", "Ve", "és", "al"]
+  parser = Parser(Conventions { ..imprint.conventions(), separators })
+  for word in ["And", "With", "Und", "Ve", "E\u{301}s", "Al"] {
+    expect_period_changes_nothing(parser, jumbled(items.first_items(12)) + word)
+  }
 }
 
 // These would run out of time if the work grew faster than the text does.

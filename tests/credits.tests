@@ -122,62 +122,6 @@ test "both hold of every three scraps" {
   }
 }
 
-test "a closing period changes nothing beside roles and notes" (
-  imprint: Imprint,
-  items: List<(Scrap, Spacing)>,
-) {
-  parser = Parser(imprint.conventions())
-  open = jumbled(items) + each("Lee MD", "Dean", "by KB")
-  ending = each("", " (x)", " (ed.)", "; Ana")
-  expect outline_without_new_note(parser.parse("{open}.{ending}")).replace(".", "")
-    == outline_without_new_note(parser.parse("{open}{ending}")).replace(".", "")
-}
-
-// What may follow a credit's last word, or one that's directly before a semicolon.
-const closings: List<Text> = [
-  "",
-  ",",
-  " ; Ana",
-  " (x)",
-  " (x),",
-  " (x); Ana",
-  " (ed.) Ana",
-  ", editor",
-  " <a@b> Ana",
-  " written by Ana",
-]
-
-fn expect_period_changes_nothing(parser: Parser, open: Str) {
-  for closing in closings {
-    outlines = ["{open}.{closing}", "{open}{closing}"].map(text => {
-      outline_without_new_note(parser.parse(text) + as_one_name(parser, text)).replace(".", "")
-    })
-
-    expect (closing, outlines[0]) == (closing, outlines[1])
-  }
-}
-
-test "nor does a period after braces, wherever a credit ends" (
-  imprint: Imprint,
-  items: List<(Scrap, Spacing)>,
-) {
-  parser = Parser(imprint.conventions())
-  for word in [`{Open University}`, `{Acme Ltd.}`, `{Barnes and Noble}`, `Jos{\'e}`] {
-    expect_period_changes_nothing(parser, jumbled(items.first_items(12)) + word)
-  }
-}
-
-test "nor does one after any name that spells a separator" (
-  imprint: Imprint,
-  items: List<(Scrap, Spacing)>,
-) {
-  separators = publisher.separators + ["with", "UND", "Ve", "és", "al"]
-  parser = Parser(Conventions { ..imprint.conventions(), separators })
-  for word in ["And", "With", "Und", "Ve", "E\u{301}s", "Al"] {
-    expect_period_changes_nothing(parser, jumbled(items.first_items(12)) + word)
-  }
-}
-
 // In this model, a byline is written out from its credits. Each has to be read as its words are by
 // a parser that knows of no roles or notes.
 table Written | text: Str {

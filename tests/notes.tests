@@ -88,12 +88,6 @@ test "a reading that has no family name sorts without its notes" {
   expect credited(name.other_readings[0].names) == "Dr., Jr. note=(x) note=[y] note=(z)"
 }
 
-test "a note doesn't keep a period from closing" {
-  conventions = Conventions { ..publisher, suffixes: ["JR"] }
-  expect credited(Parser(conventions).parse("Smith JR, Lee (x) KB. (y); Ito T"))
-    == "Smith, JR | Lee, KB. note=(x) note=(y) | Ito, T"
-}
-
 test "an address ends a name" {
   names = Parser(publisher).parse("Ana <ana@example>, Okoro, Ben <ben@example>, <info@example>")
   expect credited(names)

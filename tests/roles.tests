@@ -216,20 +216,6 @@ test "one name may have a leading role" {
   ) fails NotOneName {}
 }
 
-test "a closing period never makes a role" {
-  conventions = Conventions { titles: ["Dean"], single_roles: ["series ED.", "vice dean."] }
-  role = each("series ED.", "Vice Dean.")
-  expect read("Ana, {role}, Ben", conventions) == "Ana role={role} | Ben"
-  expect Parser(Conventions { ..conventions, reads_notes: true })
-    .parse("Ana, {role}" + each("", "; Ben", " (x)"))
-    .all(name => name.roles.is_empty())
-}
-
-test "a role may add one, and a period that a role of one word is listed with isn't one" {
-  conventions = Conventions { titles: ["Dean"], single_roles: [each("dean", "dean.")] }
-  expect read("Ana, Dean.", conventions) == "Ana role=Dean."
-}
-
 test "a role is ordinary text if its credit turns out to have only separators" {
   conventions = Conventions { ..publisher, separators: ["(", ")"] }
   expect read("by ( ; ) Smith", conventions) == "by | Smith"

@@ -86,111 +86,6 @@ test "a byline is refused only for its braces" (style: Style, byline: Text) {
   }
 }
 
-// Capitals that may take a closing period. Between them, they're on each of the usual lists.
-table Capitals | text: Str {
-  two          | "KB"
-  three        | "SRK"
-  accented     | "E\u{301}ØM"
-  title        | "DR"
-  particle     | "LE"
-  suffix       | "MD"
-  numeral      | "III"
-  company      | "CO"
-  separator    | "AND"
-}
-
-fn expect_read_alike(parser: Parser, closed: Str, open: Str, sorts_under_particle: Bool = false) {
-  names = parser.parse(closed)
-  expect outline_without_periods(names) == outline_without_periods(parser.parse(open))
-
-  one = as_one_name(parser, closed)
-  expect outline_without_periods(one) == outline_without_periods(as_one_name(parser, open))
-  for name in names + one { expect_words_in_place(closed, name) }
-  expect_sort_forms(closed, names + one, sorts_under_particle)
-}
-
-// What ends at a semicolon or the end of a byline. Its last two words are `word` and `capitals`.
-data Clause { items: List<(Sample, Divider)>, word: Sample, capitals: Capitals, has_period: Bool }
-
-test "closing periods never change how a byline is read" (style: Style, clauses: List<Clause>) {
-  var closed = List<Text>(), open = List<Text>()
-  for clause in clauses {
-    opening = clause.items.map(((sample, divider)) => "{sample.text}{divider.text}").join("")
-    text = "{opening}{clause.word.text} {clause.capitals.text}"
-    closed.push(text + if clause.has_period { "." } else { "" })
-    open.push(text)
-  }
-
-  expect_read_alike(style.parser(), closed.join("; "), open.join("; "), style.sorts_under_particle)
-}
-
-test "that holds of every word and capitals, in each place that they may close" {
-  set_time_limit(120s)
-  parser = Parser(Conventions { ..usual, order: each(Order.all), commas: each(Commas.all) })
-  opening = each("", "Dr. ", "van ", "Ana ", "Okoro, ", "Smith JR, ", "Acme Corp and ")
-  for ending in ["", " ; Gao Y"] {
-    for word in Sample.all {
-      for capitals in Capitals.all {
-        text = "{opening}{word.text} {capitals.text}"
-        expect_read_alike(parser, "{text}.{ending}", "{text}{ending}")
-      }
-    }
-  }
-}
-
-// The other words that may take one. Each spells a title or a suffix of `closing_lists`.
-table Spelled | text: Str {
-  title       | "Dean"
-  suffix      | "Junior"
-  capitals    | "Ma"
-  lower_case  | "Lady"
-  accented    | "Sen\u{303}or"
-  particle    | "Van"
-  company     | "Church"
-  separator   | "With"
-  phrase_end  | "Others"
-}
-
-const closing_lists = Conventions {
-  ..usual,
-  titles: usual.titles + ["lady", "Señor", "Van", "Church"],
-  suffixes: usual.suffixes + ["WITH", "OTHERS"],
-  separators: usual.separators + ["with"],
-}
-
-// What ends at a semicolon or the end of a byline, with anything or nothing before `word`.
-data Sentence { items: List<(Sample, Divider)>, word: Spelled, has_period: Bool }
-
-test "nor do closing periods after titles and suffixes that are spelled out" (
-  order: Order,
-  commas: Commas,
-  sentences: List<Sentence>,
-) {
-  var closed = List<Text>(), open = List<Text>()
-  for sentence in sentences {
-    opening = sentence.items.map(((sample, divider)) => "{sample.text}{divider.text}").join("")
-    text = opening + sentence.word.text
-    closed.push(text + if sentence.has_period { "." } else { "" })
-    open.push(text)
-  }
-
-  parser = Parser(Conventions { ..closing_lists, order, commas })
-  expect_read_alike(parser, closed.join("; "), open.join("; "))
-}
-
-test "that holds of every such word, after every word and mark" {
-  set_time_limit(120s)
-  parser = Parser(Conventions { ..closing_lists, order: each(Order.all), commas: each(Commas.all) })
-  words = Sample.all.flat_map(sample => Divider.all.map(divider => "{sample.text}{divider.text}"))
-  for opening in words + ["", "Ana Vega, Jack ", "Smith AND "] {
-    for word in Spelled.all {
-      for ending in ["", " ; Gao Y"] {
-        expect_read_alike(parser, "{opening}{word.text}.{ending}", "{opening}{word.text}{ending}")
-      }
-    }
-  }
-}
-
 test "marks and separators before the first name never change how a byline is read" (
   style: Style,
   strays: List<Divider>,
