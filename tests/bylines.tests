@@ -215,11 +215,3 @@ test "what the caller says about commas removes a doubt" {
   expect regrouped("Okoro, Ben", Conventions { ..usual, commas: :within_names }) == [[]]
   expect regrouped("Okoro, Ben", Conventions { ..usual, commas: :between_names }) == [[], []]
 }
-
-// These would run out of time if the work grew faster than the text does.
-test "a very long byline or name is parsed" {
-  set_time_limit(120s)
-  parser = Parser(Conventions { ..usual, commas: each(Commas.unknown, Commas.within_names) })
-  expect parser.parse("Okoro, Ben, ".repeat(10_000)).size == 10_000
-  expect parser.parse("Okoro" + each(", Jr.", " de Vega", " and Co.").repeat(20_000)).size == 1
-}

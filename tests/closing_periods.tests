@@ -339,12 +339,3 @@ test "nor does one after any name that spells a separator" (
     expect_period_changes_nothing(parser, jumbled(items.first_items(12)) + word)
   }
 }
-
-// These would run out of time if the work grew faster than the text does.
-test "a very long text with closing periods is parsed" {
-  set_time_limit(120s)
-  parser = Parser(medical)
-  expect parser.parse("Smith JR, Lee KB.; ".repeat(5_000)).size == 10_000
-  expect parser.parse("Lee KB." + " ".repeat(200_000) + ";").map(name => name.sort_form)
-    == ["Lee, KB"]
-}

@@ -2,7 +2,7 @@
 
 import personnames { Conventions, Name, Note, Parser }
 import unicode
-import ./helpers { as_one_name, publisher }
+import ./helpers { as_one_name }
 import ./scraps { Imprint, Scrap, Spacing, jumbled, outline_without_new_note }
 
 // The offset and the text of each word that can't be a separator's.
@@ -261,26 +261,4 @@ test "each side of an address sorts as it does alone" (imprint: Imprint, sides: 
   drafts = sides.map(side => Credit { ..side, is_led: false }.draft(0))
   expect sort_forms(parser.parse(drafts.map(draft => draft.text).join(" <a@b> ")))
     == drafts.flat_map(draft => sort_forms(parser.parse(draft.bare)))
-}
-
-// These would run out of time if the work grew faster than the text does.
-test "a very long byline with roles and notes is parsed" {
-  set_time_limit(120s)
-  parser = Parser(Conventions { ..publisher, separators: ["and", "[et al.]"] })
-  count = 10_000
-  expect parser.parse("By Ana (a) <b>, editor; ".repeat(count)).size == count
-  expect parser.parse("Ana" + each(" (a)", " <a>", " and (a)").repeat(count))[0].notes.size == count
-  expect parser.parse("Acme" + " (a) Ltd.".repeat(count))[0].words.size == 2 * count + 1
-  expect parser.parse("Ana" + ", editor".repeat(6 * count)).size == count + 1
-  expect parser.parse("by (a; ".repeat(count) + "b) ".repeat(count) + "Ana").size == count + 1
-  expect parser.parse("[et al.] ".repeat(count) + "and ".repeat(count)).is_empty()
-}
-
-test "so is one with many brackets, or with a long role that many names share" {
-  set_time_limit(120s)
-  parser = Parser(Conventions { ..publisher, reads_notes: false })
-  expect parser.parse_name("( ".repeat(20_000) + each("", ") ").repeat(20_000)).roles.is_empty()
-
-  names = parser.parse("Written" + " ".repeat(1_000_000) + "by " + "Ana and ".repeat(20_000))
-  expect names.size == 20_000 and names.all(name => name.roles.size == 1)
 }

@@ -49,6 +49,14 @@ pub const medical = Conventions {
   organization_words: ["Co.", "Inc.", "Church"],
 }
 
+// A library's lists, with entries that have a period and entries that don't.
+pub const library = Conventions {
+  titles: ["Dr."],
+  particles: ["de", "la"],
+  suffixes: ["Jr.", "PhD"],
+  organization_words: ["Ltd.", "Organization"],
+}
+
 // The usual ways to join two names.
 pub table Joint | text: Str {
   comma         | ", "
@@ -113,4 +121,11 @@ pub fn first_readings(byline: Str, conventions: Conventions) -> List<Text> {
 // The readings of a text that's given as one name.
 pub fn readings(text: Str, conventions: Conventions) -> List<Text> {
   readings_of(Parser(conventions).parse_name(text))
+}
+
+pub fn forms_of(names: [Name]) -> List<Text> { names.map(name => name.sort_form) }
+
+// The sorting form of each of a byline's names.
+pub fn forms(byline: Str, conventions: Conventions) -> List<Text> {
+  forms_of(Parser(conventions).parse(byline))
 }

@@ -1,8 +1,57 @@
-// Rule 13 in NOTES.md, under odd conventions. These would run out of time if the work grew faster
-// than the text does.
+// Rule 13 in NOTES.md. These would run out of time if the work grew faster than the text does.
 
-import personnames { Conventions, Parser }
-import ./helpers { credited }
+import personnames { Commas, Conventions, Parser }
+import ./helpers { credited, forms, library, medical, publisher, usual }
+
+test "a very long byline or name is parsed" {
+  set_time_limit(120s)
+  parser = Parser(Conventions { ..usual, commas: each(Commas.unknown, Commas.within_names) })
+  expect parser.parse("Okoro, Ben, ".repeat(10_000)).size == 10_000
+  expect parser.parse("Okoro" + each(", Jr.", " de Vega", " and Co.").repeat(20_000)).size == 1
+}
+
+test "a very long citation or short name is parsed" {
+  set_time_limit(120s)
+  parser = Parser(medical)
+  expect parser.parse("Smith JR, Lee AND, ".repeat(5_000)).size == 10_000
+  expect parser.parse("Smith JR" + " Jr".repeat(20_000) + ", Jr".repeat(20_000)).size == 1
+}
+
+test "a very long text with closing periods is parsed" {
+  set_time_limit(120s)
+  parser = Parser(medical)
+  expect parser.parse("Smith JR, Lee KB.; ".repeat(5_000)).size == 10_000
+  expect parser.parse("Lee KB." + " ".repeat(200_000) + ";").map(name => name.sort_form)
+    == ["Lee, KB"]
+}
+
+test "a very long text with a sentence's period is parsed" {
+  set_time_limit(120s)
+  word = each("Ab".repeat(100_000), "Ab" + "\u{301}".repeat(100_000))
+  expect forms("Ana {word}." + ", ".repeat(100_000), library) == ["{word}, Ana"]
+  expect forms("Okoro, Ben.; ".repeat(5_000), library).count(form => form == "Okoro, Ben.") == 4_999
+}
+
+test "a very long byline with roles and notes is parsed" {
+  set_time_limit(120s)
+  parser = Parser(Conventions { ..publisher, separators: ["and", "[et al.]"] })
+  count = 10_000
+  expect parser.parse("By Ana (a) <b>, editor; ".repeat(count)).size == count
+  expect parser.parse("Ana" + each(" (a)", " <a>", " and (a)").repeat(count))[0].notes.size == count
+  expect parser.parse("Acme" + " (a) Ltd.".repeat(count))[0].words.size == 2 * count + 1
+  expect parser.parse("Ana" + ", editor".repeat(6 * count)).size == count + 1
+  expect parser.parse("by (a; ".repeat(count) + "b) ".repeat(count) + "Ana").size == count + 1
+  expect parser.parse("[et al.] ".repeat(count) + "and ".repeat(count)).is_empty()
+}
+
+test "so is one with many brackets, or with a long role that many names share" {
+  set_time_limit(120s)
+  parser = Parser(Conventions { ..publisher, reads_notes: false })
+  expect parser.parse_name("( ".repeat(20_000) + each("", ") ").repeat(20_000)).roles.is_empty()
+
+  names = parser.parse("Written" + " ".repeat(1_000_000) + "by " + "Ana and ".repeat(20_000))
+  expect names.size == 20_000 and names.all(name => name.roles.size == 1)
+}
 
 test "a very long byline is parsed, though a separator is a leading role too" {
   set_time_limit(60s)

@@ -1,19 +1,8 @@
 // The period that ends a byline, as in "Ana Vega and Ben Okoro.", which no sorting form has.
 
 import personnames { Commas, Conventions, Frequency, Name, Order, Parser, Part }
-import ./helpers { credited, described, importer, in_every_reading, publisher }
-
-const library = Conventions {
-  titles: ["Dr."],
-  particles: ["de", "la"],
-  suffixes: ["Jr.", "PhD"],
-  organization_words: ["Ltd.", "Organization"],
-}
-
-fn forms_of(names: [Name]) -> List<Text> { names.map(name => name.sort_form) }
-
-fn forms(byline: Str, conventions: Conventions = library) -> List<Text> {
-  forms_of(Parser(conventions).parse(byline))
+import ./helpers {
+  credited, described, forms, forms_of, importer, in_every_reading, library, publisher,
 }
 
 // The sorting forms in each of a name's other readings.
@@ -26,7 +15,7 @@ test "the last author sorts without the period, but keeps it everywhere else" {
   expect forms_of(names) == ["Vega, Ana", "Okoro, Ben"]
   expect names[1].text == "Ben Okoro." and names[1].part(:family) == "Okoro."
   expect names[1].words.map(word => word.text) == ["Ben", "Okoro."]
-  expect forms("Plato.") == ["Plato"]
+  expect forms("Plato.", library) == ["Plato"]
 }
 
 test "it's left out in every reading" {
@@ -46,7 +35,7 @@ test "it's left out of a text that's given as one name" {
 }
 
 test "initials lose it, even where the suffix that they spell keeps it" {
-  expect forms("Smith JA, Lee KB.") == ["Smith, JA", "Lee, KB"]
+  expect forms("Smith JA, Lee KB.", library) == ["Smith, JA", "Lee, KB"]
 
   smith = Parser(library).parse("Lee KB, Smith JR.")[1]
   expect smith.sort_form == "Smith, JR"
@@ -58,9 +47,9 @@ test "initials lose it, even where the suffix that they spell keeps it" {
 }
 
 test "dates lose it, and so do words that are listed without a period" {
-  expect forms("Twain, Mark, 1835-1910.") == ["Twain, Mark, 1835-1910"]
-  expect forms("Ana Vega, PhD.") == ["Vega, Ana, PhD"]
-  expect forms("World Health Organization.") == ["World Health Organization"]
+  expect forms("Twain, Mark, 1835-1910.", library) == ["Twain, Mark, 1835-1910"]
+  expect forms("Ana Vega, PhD.", library) == ["Vega, Ana, PhD"]
+  expect forms("World Health Organization.", library) == ["World Health Organization"]
 }
 
 test "an initial keeps its period, and so does a word that's listed with one" {
@@ -74,31 +63,31 @@ test "an initial keeps its period, and so does a word that's listed with one" {
     "Zola, E\u{301}.",
   )
 
-  expect forms(text) == [text]
+  expect forms(text, library) == [text]
 }
 
 test "a period after braces is left out, and one inside them stays" {
-  expect forms(`Gabriel {García Márquez}.`) == ["García Márquez, Gabriel"]
-  expect forms("Okoro, Chas.") == ["Okoro, Chas"]
-  expect forms(each(`Okoro, {Chas.}`, `Okoro, {Chas.}.`)) == ["Okoro, Chas."]
+  expect forms(`Gabriel {García Márquez}.`, library) == ["García Márquez, Gabriel"]
+  expect forms("Okoro, Chas.", library) == ["Okoro, Chas"]
+  expect forms(each(`Okoro, {Chas.}`, `Okoro, {Chas.}.`), library) == ["Okoro, Chas."]
 }
 
 test "only the byline's last word loses a period" {
-  expect forms("Okoro, Chas.; Vega, Ana.") == ["Okoro, Chas.", "Vega, Ana"]
-  expect forms("Chas. Chas. Chas.") == ["Chas, Chas. Chas."]
-  expect forms("Ben Okoro. et al.") == ["Okoro., Ben"]
+  expect forms("Okoro, Chas.; Vega, Ana.", library) == ["Okoro, Chas.", "Vega, Ana"]
+  expect forms("Chas. Chas. Chas.", library) == ["Chas, Chas. Chas."]
+  expect forms("Ben Okoro. et al.", library) == ["Okoro., Ben"]
 }
 
 test "whitespace, commas and semicolons after that word don't matter" {
   text = "Ben Okoro." + each("\r\n", ",", " ;", ",;, ", "\u{a0}\u{ff0c}\u{61b}")
-  expect forms(text) == ["Okoro, Ben"]
+  expect forms(text, library) == ["Okoro, Ben"]
   expect Parser(library).parse_name(text).sort_form == "Okoro, Ben"
 }
 
 test "it's left out wherever its word stands in the form" {
   under_particle = Conventions { ..library, sorts_under_particle: true }
-  expect forms("de la Vega, Jr., Ana.") == ["Vega, Ana de la, Jr."]
-  expect forms("Vega, Jr., Ana de la.") == ["Vega, Ana de la, Jr."]
+  expect forms("de la Vega, Jr., Ana.", library) == ["Vega, Ana de la, Jr."]
+  expect forms("Vega, Jr., Ana de la.", library) == ["Vega, Ana de la, Jr."]
   expect forms("Vega, Jr., Ana de la.", under_particle) == ["de la Vega, Ana, Jr."]
   expect forms("Okoro Ben.", Conventions { order: :family_first }) == ["Okoro, Ben"]
 }
@@ -131,9 +120,9 @@ test "a separator's entry keeps no period in an organization that's given as one
 }
 
 test "a name sorts as it does without the period, even after a space in braces" {
-  expect forms(`Gabriel {García Márquez }.`) == ["García Márquez, Gabriel"]
-  expect forms(`{World Health Organization }.`) == ["World Health Organization"]
-  expect forms(`Ana {}.`) == ["Ana"]
+  expect forms(`Gabriel {García Márquez }.`, library) == ["García Márquez, Gabriel"]
+  expect forms(`{World Health Organization }.`, library) == ["World Health Organization"]
+  expect forms(`Ana {}.`, library) == ["Ana"]
 }
 
 test "each credit, and each side of an address, may end in one" {
@@ -221,12 +210,4 @@ test "nobody is filed apart for ending a sentence" (
     expect not name.sort_form.contains("{last.text.trim_chars(ascii_set(`{}`))}.")
     if open.get(placed_parts(name)) is some(form) { expect name.sort_form == form }
   }
-}
-
-// These would run out of time if the work grew faster than the text does.
-test "a very long text with a sentence's period is parsed" {
-  set_time_limit(120s)
-  word = each("Ab".repeat(100_000), "Ab" + "\u{301}".repeat(100_000))
-  expect forms("Ana {word}." + ", ".repeat(100_000)) == ["{word}, Ana"]
-  expect forms("Okoro, Ben.; ".repeat(5_000)).count(form => form == "Okoro, Ben.") == 4_999
 }

@@ -172,11 +172,3 @@ test "any other suffix after two words is only that" {
   never_double = Parser(Conventions { ..catalog, double_family_names: :never })
   expect not never_double.parse_name("Ana Vega MD").is_doubtful()
 }
-
-// These would run out of time if the work grew faster than the text does.
-test "a very long citation or short name is parsed" {
-  set_time_limit(120s)
-  parser = Parser(medical)
-  expect parser.parse("Smith JR, Lee AND, ".repeat(5_000)).size == 10_000
-  expect parser.parse("Smith JR" + " Jr".repeat(20_000) + ", Jr".repeat(20_000)).size == 1
-}
