@@ -30,7 +30,7 @@ test "a sentence may end with a period after two letters, two digits or a closin
   expect not may_end_sentence(each("B.", "J.-P.", "Ph.D.", "8.", "K2.", "2K.", "(1947-).", `{A}b.`))
 }
 
-test "an accent is part of its letter there" {
+test "an accent is part of its letter before a sentence's period" {
   expect may_end_sentence(each("José.", "Jose\u{301}.", "E\u{301}M.", "Le\u{323}\u{302}."))
   expect not may_end_sentence(each("É.", "E\u{301}.", "J.-E\u{323}\u{302}.", "\u{301}E."))
   expect not may_end_sentence(each("김.", unicode.nfd("김.")))

@@ -97,7 +97,7 @@ test "each author of a byline is among its readings" (
   expect_authors(Parser(Conventions { ..conventions, order }), form, joint, authors)
 }
 
-test "that holds of every two authors with a comma between them" {
+test "every two authors with a comma between them are among the readings" {
   set_time_limit(120s)
   parser = Parser(Conventions { ..conventions, order: each(Order.all) })
   form = each(Form.all)

@@ -72,7 +72,7 @@ test "a given name that spells a separator's last word is kept" {
     == ["given=Bill family=Clinton", "given=Al family=Gore"]
 }
 
-test "that word is a separator's unless it's written as a name, and a name's word follows it" {
+test "a separator keeps its last word, unless that's written as a name and a name follows" {
   ending = each("Et Al;", "Et Al,", "et al", "et Al.", "ET AL", "Et Al And", "et Al &")
   expect split("Ana Vega {ending} Ben Okoro", catalog) == "Ana Vega | Ben Okoro"
   expect split("Smith et Al", catalog) == "Smith"

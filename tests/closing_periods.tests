@@ -65,21 +65,21 @@ test "a closing period doesn't make an organization word abbreviated" {
     == [["organization=Acme Tools, Co. INC."]]
 }
 
-test "a period counts after a comma or a separator" {
+test "capitals after a comma or a separator have no closing period" {
   text = each("Acme Tools, INC.", "Smith & CO.")
   names = Parser(medical).parse(text)
   expect names.map(described) == ["organization={text}"] and not names[0].is_doubtful()
   expect readings("Smith, MD.", medical) == ["family=Smith suffix=MD."]
 }
 
-test "a period counts before a comma or a word" {
+test "capitals before a comma or a word have no closing period" {
   expect first_readings("Okoro JR., Ben A", medical) == ["given=Ben A family=Okoro suffix=JR."]
 
   rest = each(",", " , ", ",; Gao Y", "\u{ff0c}", ", Gao Y", " and Gao Y", " et al.")
   expect readings_of(Parser(medical).parse("Lee KB.{rest}")[0]) == ["given=Lee family=KB."]
 }
 
-test "a period counts after any other word" {
+test "a final period after a word that isn't two or three capitals makes no short name" {
   expect first_readings("Ana Vega and Ben Okoro.", medical)[1] == "given=Ben family=Okoro."
   expect readings("Okoro Jr.", medical) == ["family=Okoro suffix=Jr."]
   expect readings("Tan C.", medical) == ["given=C. family=Tan"]
@@ -97,7 +97,7 @@ test "a name that spells a suffix may have a closing period" {
   expect not regrouped.flat_map(readings_of).any(reading => reading.contains("suffix="))
 }
 
-test "so may one that spells a title" {
+test "a name that spells a title may have a closing period" {
   names = Parser(catalog).parse("Martin, Dean.; Lee, Ann")
   expect readings_of(names[0]) == ["given=Dean. family=Martin", "title? title=Dean. family=Martin"]
   expect names.map(name => name.sort_form) == ["Martin, Dean.", "Lee, Ann"]
@@ -112,7 +112,7 @@ test "a title's period is its own if a list has it, or if the title has no vowel
   expect parser.parse("Smith, {title}.").map(readings_of) == [["title={title}. family=Smith"]]
 }
 
-test "such a name's period counts before a comma or a word" {
+test "a name that spells a suffix has no closing period before a comma or a word" {
   names = Parser(catalog).parse("Jack Ma." + each(",", ", Ana Vega", " and Ana Vega", " et al."))
   expect names[0].part(:suffix) == "Ma."
 }
@@ -148,7 +148,7 @@ test "a family name that spells a separator may have a closing period" {
   expect parser.parse("Metin And.; Ana Vega").map(described) == [metin, vega]
 }
 
-test "any other separator with a period still separates" {
+test "a separator whose period isn't a closing one still separates" {
   expect credited(Parser(importer).parse("Ana Vega " + each("and.", "AND.", "Et Al.")))
     == "Vega, Ana"
   expect credited(Parser(importer).parse("Ana Vega And. Ben Okoro")) == "Vega, Ana | Okoro, Ben"
@@ -172,7 +172,7 @@ test "a closing period never makes a role" {
     .all(name => name.roles.is_empty())
 }
 
-test "a role may add one, and a period that a role of one word is listed with isn't one" {
+test "a role of one word matches with a final period, whether or not it's listed with one" {
   conventions = Conventions { titles: ["Dean"], single_roles: [each("dean", "dean.")] }
   expect read("Ana, Dean.", conventions) == "Ana role=Dean."
 }
@@ -217,7 +217,7 @@ test "closing periods never change how a byline is read" (style: Style, clauses:
   expect_read_alike(style.parser(), closed.join("; "), open.join("; "), style.sorts_under_particle)
 }
 
-test "that holds of every word and capitals, in each place that they may close" {
+test "a closing period changes nothing after every word and capitals, wherever they close" {
   set_time_limit(120s)
   parser = Parser(Conventions { ..usual, order: each(Order.all), commas: each(Commas.all) })
   opening = each("", "Dr. ", "van ", "Ana ", "Okoro, ", "Smith JR, ", "Acme Corp and ")
@@ -254,7 +254,7 @@ const closing_lists = Conventions {
 // What ends at a semicolon or the end of a byline, with anything or nothing before `word`.
 data Sentence { items: List<(Sample, Divider)>, word: Spelled, has_period: Bool }
 
-test "nor do closing periods after titles and suffixes that are spelled out" (
+test "closing periods after spelled-out titles and suffixes never change a reading" (
   order: Order,
   commas: Commas,
   sentences: List<Sentence>,
@@ -271,7 +271,7 @@ test "nor do closing periods after titles and suffixes that are spelled out" (
   expect_read_alike(parser, closed.join("; "), open.join("; "))
 }
 
-test "that holds of every such word, after every word and mark" {
+test "a spelled-out title or suffix may have a closing period after every word and mark" {
   set_time_limit(120s)
   parser = Parser(Conventions { ..closing_lists, order: each(Order.all), commas: each(Commas.all) })
   words = Sample.all.flat_map(sample => Divider.all.map(divider => "{sample.text}{divider.text}"))
@@ -319,7 +319,7 @@ fn expect_period_changes_nothing(parser: Parser, open: Str) {
   }
 }
 
-test "nor does a period after braces, wherever a credit ends" (
+test "a closing period after braces changes nothing, wherever a credit ends" (
   imprint: Imprint,
   items: List<(Scrap, Spacing)>,
 ) {
@@ -329,7 +329,7 @@ test "nor does a period after braces, wherever a credit ends" (
   }
 }
 
-test "nor does one after any name that spells a separator" (
+test "a closing period changes nothing after any name that spells a separator" (
   imprint: Imprint,
   items: List<(Scrap, Spacing)>,
 ) {

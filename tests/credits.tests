@@ -106,7 +106,7 @@ test "a note after a name's word changes no other word's part or name" (
   expect_notes_change_nothing(Parser(imprint.conventions()), jumbled(items.first_items(12)))
 }
 
-test "both hold of every three scraps" {
+test "in every three scraps, each word lands once and an added note changes nothing" {
   set_time_limit(120s)
   parser = Parser(Imprint { order: :given_first, commas: :unknown }.conventions())
   (first_spacing, second_spacing) =

@@ -83,7 +83,7 @@ test "a title or a suffix may be a given name before suffixes or particles" {
     == ["family=Smith suffix=MD PhD", "suffix? given=MD family=Smith suffix=PhD"]
 }
 
-test "such a name sorts with its given name, and doesn't take in the next author" {
+test "a given name that spells a title or a suffix sorts as one, and takes in no author" {
   parser = Parser(importer)
   expect credited(parser.parse("Martin, Dean Jr.")) == "Martin, Dean, Jr."
   expect credited(parser.parse("Salinger, J.D. Jr., K. Lee, and A. Vega"))
@@ -149,7 +149,7 @@ test "suffixes or dates after an inverted name's initial add no author" {
   expect names[0].other_readings.map(other => other.names.size) == [2]
 }
 
-test "they don't join two people either" {
+test "a suffix after a comma doesn't join the two people before it" {
   names =
     each(["Smith JA", "Lee K., Jr."], ["Ana Vega", "Ben Okoro, Jr."], ["anh le, phd", "ben okoro"])
 

@@ -157,7 +157,10 @@ test "every grouping that the conventions allow is returned, and no other" (
   expect_groupings(Parser(Conventions { ..usual, order, commas }), commas, pieces)
 }
 
-test "that holds of long lists with only commas" (commas: Commas, pieces: List<Piece>) {
+test "a long list with only commas has just the groupings that the conventions allow" (
+  commas: Commas,
+  pieces: List<Piece>,
+) {
   expect_groupings(
     Parser(Conventions { ..usual, commas }),
     commas,
@@ -165,7 +168,7 @@ test "that holds of long lists with only commas" (commas: Commas, pieces: List<P
   )
 }
 
-test "that holds of every three pieces" {
+test "every three pieces have just the groupings that the conventions allow" {
   set_time_limit(120s)
   commas = each(Commas.all)
   parser = Parser(Conventions { ..usual, commas })

@@ -358,7 +358,11 @@ test "every labeling that the conventions allow is returned, and no other" (
   expect_labelings(model, model.parser(), items)
 }
 
-test "that holds of long names with one comma at most" (model: Model, words: Words, comma: u8) {
+test "a long name with one comma at most has just the labelings that are allowed" (
+  model: Model,
+  words: Words,
+  comma: u8,
+) {
   expect_labelings(
     model,
     model.parser(),
@@ -366,7 +370,7 @@ test "that holds of long names with one comma at most" (model: Model, words: Wor
   )
 }
 
-test "that holds of every three words" {
+test "every three words have just the labelings that the conventions allow" {
   set_time_limit(120s)
   model = Model { order: each(Order.all), doubles: :possible }
   parser = model.parser()
@@ -380,7 +384,7 @@ test "that holds of every three words" {
   }
 }
 
-test "that holds of every five names, particles and initials" {
+test "every five names, particles and initials have just the labelings that are allowed" {
   set_time_limit(120s)
   model = Model { order: each(Order.all), doubles: each(Frequency.all) }
   parser = model.parser()

@@ -12,7 +12,7 @@ test "a list comma separates first, and may invert" {
   expect names.all(name => name.other_readings.map(other => other.names) == [[one]])
 }
 
-test "any other comma inverts first" {
+test "a comma that isn't a list comma inverts first" {
   expect read("王伟，李娜", importer) == "王伟, 李娜"
   expect read("Okoro, Ben、Vega, Ana", importer) == "Okoro, Ben | Vega, Ana"
 }
@@ -22,7 +22,7 @@ test "a list comma is like any other where it can't both separate and invert" {
   expect Parser(importer).parse(text).map(name => name.text) == [text]
 }
 
-test "so is one where the caller says what commas do" {
+test "a list comma is like any other where the caller says what commas do" {
   conventions = Conventions { ..importer, commas: each(Commas.within_names, Commas.between_names) }
   text = each("王伟、李娜", "王伟、李娜、张三、刘洋")
   expect read(text, conventions) == read(text.replace("、", ","), conventions)

@@ -44,7 +44,7 @@ test "a very long byline with roles and notes is parsed" {
   expect parser.parse("[et al.] ".repeat(count) + "and ".repeat(count)).is_empty()
 }
 
-test "so is one with many brackets, or with a long role that many names share" {
+test "a very long byline with many brackets, or a long role that many names share, is parsed" {
   set_time_limit(120s)
   parser = Parser(Conventions { ..publisher, reads_notes: false })
   expect parser.parse_name("( ".repeat(20_000) + each("", ") ").repeat(20_000)).roles.is_empty()
@@ -79,7 +79,7 @@ fn listing(word: Str, kinds: [Kind]) -> Conventions {
   conventions
 }
 
-test "so is one that repeats a word, whichever two lists share it" {
+test "a very long byline that repeats a word is parsed, whichever two lists share it" {
   (first, second) = (each(Kind.all), each(Kind.all))
   if Int(first) > Int(second) { return }
 
@@ -88,7 +88,7 @@ test "so is one that repeats a word, whichever two lists share it" {
   expect parser.parse(byline)[0].text == "Ana Vega"
 }
 
-test "so is one with leading roles in notes that end in a separator's word" {
+test "a very long byline is parsed, with leading roles in notes that end in a separator's word" {
   parser =
     Parser(Conventions { ..listing("by", [:leading]), separators: ["and", "[et al.]", "(", ")"] })
   expect parser.parse("Ana" + " [a, by al.] and".repeat(40_000) + " Ben").size == 2
@@ -96,6 +96,6 @@ test "so is one with leading roles in notes that end in a separator's word" {
   expect parser.parse("by" + " ( , by ) and".repeat(40_000) + " Ben").size == 40_001
 }
 
-test "so is one with many titles that are written as initials" {
+test "a very long byline with many titles that are written as initials is parsed" {
   expect Parser(listing("H.E.", [:title])).parse("Vega" + ", H.E".repeat(150_000)).size == 1
 }

@@ -31,7 +31,7 @@ test "a title or a suffix that leaves no given name may be part of the name" {
   expect readings("Jack Ma", usual) == ["given=Jack family=Ma"]
 }
 
-test "so may one that leaves only initials, or has only initials between it and one name" {
+test "a title or a suffix may be a name if only initials, or initials and one name, are left" {
   expect readings("K. B. Junior", usual).has("suffix? given=K. B. family=Junior")
   expect readings("King J. A.", usual).has("title? given=J. A. family=King")
   expect readings("Dean M. Smith", usual).has("title? given=Dean M. family=Smith")
@@ -50,7 +50,7 @@ test "a title before given names that are all initials may be a given name" {
     == "title? title=Dr. given=Dean R. family=García Márquez"
 }
 
-test "an abbreviated title may not, nor one before a spelled-out name or a comma" {
+test "a title is no given name if it's abbreviated, or is before a spelled-out name or a comma" {
   text = each(
     "Dr. R. Koontz",
     "Sir Isaac Newton",
@@ -185,7 +185,7 @@ test "an organization with a title or an initial may be a person" {
     == "organization? title=Dr. given=Charlotte family=Church"
 }
 
-test "so may one whose organization word is those initials or that suffix" {
+test "an organization whose listed word is also initials or a suffix may be a person" {
   conventions = Conventions { suffixes: ["PA"], organization_words: ["S.A.", "PA"] }
   expect readings("Smith, S.A.", conventions)
     == ["organization=Smith, S.A.", "organization? given=S.A. family=Smith"]

@@ -21,7 +21,7 @@ test "notes are off by default" {
     == "given=Jane Smith family=(MIT)"
 }
 
-test "other brackets are ordinary characters" {
+test "brackets that lack a note's form or place are ordinary characters" {
   text = each(
     "Ana (Vega",
     `{Ana (Vega)}`,
@@ -77,7 +77,7 @@ test "an organization keeps what's between its words" {
   expect credited(whole.other_readings[0].names) == "Food note=(a, b) note=[c] | Drug Institute"
 }
 
-test "it's a note where the organization is read as a person" {
+test "brackets inside an organization are a note where it's read as a person" {
   name = Parser(publisher).parse_name("Dr. Ana (Annie) Institute")
   expect credited([name]) == "Dr. Ana (Annie) Institute"
   expect credited(name.other_readings[0].names) == "Institute, Ana note=(Annie)"

@@ -55,7 +55,7 @@ test "a role stands alone in round or square brackets, whether notes are on or o
   expect read("Jane Smith{each(" ", ", ")}{role}", conventions) == "Smith, Jane role={role}"
 }
 
-test "anything else in brackets is a note, if notes are on" {
+test "text in brackets that isn't just a role is a note, if notes are on" {
   note = each("(MIT)", "<ed.>", "(ed., author)", "(ed.,)", "(Ed)", "((ed.))", "(a, editor, b)")
   expect read("Jane Smith {note}", publisher) == "Smith, Jane note={note}"
   expect Parser(Conventions { ..publisher, reads_notes: false })
@@ -66,7 +66,7 @@ test "anything else in brackets is a note, if notes are on" {
   expect read("Jane Smith (ed.)", Conventions { reads_notes: true }) == "Smith, Jane note=(ed.)"
 }
 
-test "without brackets it needs a comma before it, and no word after it but notes" {
+test "a role without brackets needs a comma before it, and no word after it but notes" {
   expect read("Ana Vega (a), editor (b) <c>; Ben", publisher)
     == "Vega, Ana role=editor note=(a) note=(b) note=<c> | Ben"
   expect read("Ana Vega, editor (translator)", publisher) == "Ana Vega, editor role=(translator)"
@@ -76,7 +76,7 @@ test "without brackets it needs a comma before it, and no word after it but note
   expect Parser(publisher).parse(text).all(name => name.roles.is_empty())
 }
 
-test "the longest entry that may stand there wins" {
+test "the longest role that may stand after a comma wins" {
   conventions = Conventions { single_roles: ["editor", "editor, translator"] }
   expect read("Ana, editor, translator", conventions) == "Ana role=editor, translator"
   expect read("Ana, editor, translator Ben", conventions) == "Ana role=editor | Ben, translator"
@@ -98,7 +98,7 @@ test "a role that would belong to no name is ordinary text" {
     == "Ana role=(ed.) note=(MIT) note=<a> | Al role=author"
 }
 
-test "a role that matches is never offered as a name, and other texts are read as before" {
+test "a role that matches is never offered as a name, and one that doesn't changes nothing" {
   [name] = Parser(publisher).parse("Smith, Ed.") else panic("it's one person")
   expect credited([name]) == "Smith role=Ed." and not name.is_doubtful()
 
@@ -148,7 +148,7 @@ test "a leading role belongs to every name of the credit that it starts" {
     == "Ana role=By note=<ana@example> | Ben role=By note=<ben@example>"
 }
 
-test "that credit ends at the next role, or at a semicolon outside its notes" {
+test "a leading role's credit ends at the next role, or at a semicolon outside its notes" {
   expect read("By Ana (a; b) and Ben; Cy", publisher)
     == "Ana role=By note=(a; b) | Ben role=By | Cy"
   expect read("By Ana & Ben (ed.) & Cy", publisher) == "Ana role=By | Ben role=By role=(ed.) | Cy"

@@ -40,7 +40,10 @@ test "every word comes back once, unchanged and unsplit" (
   expect_rules(style.parser(), items, style.sorts_under_particle)
 }
 
-test "that holds of long names too" (style: Style, items: List<(Bool, Sample)>) {
+test "every word of a long name comes back once, unchanged and unsplit" (
+  style: Style,
+  items: List<(Bool, Sample)>,
+) {
   expect_rules(
     style.parser(),
     items.map(((is_comma, sample)) => {
@@ -50,7 +53,7 @@ test "that holds of long names too" (style: Style, items: List<(Bool, Sample)>) 
   )
 }
 
-test "that holds of every three words with spaces or commas between them" {
+test "every three words with spaces or commas between them come back once and unchanged" {
   set_time_limit(120s)
   parser = Parser(Conventions { ..usual, order: each(Order.all) })
   (second_divider, third_divider) =
@@ -136,7 +139,7 @@ test "after particles that start a name, the number of capitals changes nothing"
   expect_read_as_longer(style.parser(), text, capitals)
 }
 
-test "that holds beside a short name, and before every word" {
+test "capitals after particles are read as longer ones, beside a short name or any word" {
   set_time_limit(120s)
   parser = Parser(Conventions { ..usual, order: each(Order.all), commas: each(Commas.all) })
   before = each("", "Smith JR, ", "Jones MD, ", "Okoro, ", "Lee KB and ")

@@ -18,7 +18,7 @@ test "the last author sorts without the period, but keeps it everywhere else" {
   expect forms("Plato.", library) == ["Plato"]
 }
 
-test "it's left out in every reading" {
+test "a sentence's period is left out of the sorting form in every reading" {
   names = Parser(library).parse("Vega, Ana.")
   expect forms_of(names) == ["Vega, Ana"] and other_forms(names[0]) == [["Vega", "Ana"]]
 
@@ -27,14 +27,14 @@ test "it's left out in every reading" {
   expect other_forms(millay[0]) == [["Vincent Millay, Edna St."]]
 }
 
-test "it's left out of a text that's given as one name" {
+test "a text that's given as one name sorts without its sentence's period" {
   text = "Dr. Ana de la Vega."
   expect Parser(library).parse_name(text).sort_form == "Vega, Ana de la"
   expect Parser(Conventions { ..library, sorts_under_particle: true }).parse_name(text).sort_form
     == "de la Vega, Ana"
 }
 
-test "initials lose it, even where the suffix that they spell keeps it" {
+test "initials sort without a sentence's period, even where the suffix they spell keeps it" {
   expect forms("Smith JA, Lee KB.", library) == ["Smith, JA", "Lee, KB"]
 
   smith = Parser(library).parse("Lee KB, Smith JR.")[1]
@@ -46,7 +46,7 @@ test "initials lose it, even where the suffix that they spell keeps it" {
   expect forms_of(suffixed) == ["Smith, JR."]
 }
 
-test "dates lose it, and so do words that are listed without a period" {
+test "dates sort without a sentence's period, as do words that are listed without one" {
   expect forms("Twain, Mark, 1835-1910.", library) == ["Twain, Mark, 1835-1910"]
   expect forms("Ana Vega, PhD.", library) == ["Vega, Ana, PhD"]
   expect forms("World Health Organization.", library) == ["World Health Organization"]
@@ -78,13 +78,13 @@ test "only the byline's last word loses a period" {
   expect forms("Ben Okoro. et al.", library) == ["Okoro., Ben"]
 }
 
-test "whitespace, commas and semicolons after that word don't matter" {
+test "whitespace, commas and semicolons after a sentence's period don't matter" {
   text = "Ben Okoro." + each("\r\n", ",", " ;", ",;, ", "\u{a0}\u{ff0c}\u{61b}")
   expect forms(text, library) == ["Okoro, Ben"]
   expect Parser(library).parse_name(text).sort_form == "Okoro, Ben"
 }
 
-test "it's left out wherever its word stands in the form" {
+test "a sentence's period is left out wherever its word stands in the sorting form" {
   under_particle = Conventions { ..library, sorts_under_particle: true }
   expect forms("de la Vega, Jr., Ana.", library) == ["Vega, Ana de la, Jr."]
   expect forms("Vega, Jr., Ana de la.", library) == ["Vega, Ana de la, Jr."]

@@ -42,7 +42,7 @@ test "a comma separates a short name from any name that ends in initials" {
   expect split("Church GM, Gao Y, Plato", medical) == "Church GM | Gao Y | Plato"
 }
 
-test "that comma may still invert a name, and does if commas are within names" {
+test "a comma after a short name may still invert it, and does if commas are within names" {
   text = "Okoro JR, Ben A"
   inverted = "given=Ben A family=Okoro suffix=JR"
   names = Parser(medical).parse(text)
@@ -54,7 +54,7 @@ test "that comma may still invert a name, and does if commas are within names" {
   expect first_readings(text, Conventions { ..medical, commas: :within_names }) == [inverted]
 }
 
-test "any other comma beside such capitals inverts a name or introduces a suffix" {
+test "a comma beside capitals that spell a suffix stays in the name, if no cited name follows" {
   expect first_readings("Okoro JR, Ben", medical) == ["given=Ben family=Okoro suffix=JR"]
   expect first_readings("Okoro Jr., Ben A", medical) == ["given=Ben A family=Okoro suffix=Jr."]
 
@@ -128,7 +128,7 @@ test "unlisted capitals after particles in lower case are a family name" {
   expect readings_of(parser.parse_name("Dr. de VOS")) == ["title=Dr. particle=de family=VOS"]
 }
 
-test "other capitals after a particle are initials first" {
+test "capitals after a particle are initials first, wherever they aren't a family name" {
   expect first_readings("Le KB, van Berg JA", catalog)
     == ["given=KB family=Le", "given=JA particle=van family=Berg"]
   expect first_readings("de Le KB, Van der JA, le MD, de J.", catalog) == [
@@ -156,7 +156,7 @@ test "capitals that spell a suffix may be the initials of a double family name" 
   expect name.other_readings[0].names[0].sort_form == "Martinez Gonzalez, MA"
 }
 
-test "any other suffix after two words is only that" {
+test "a suffix that can't be a double family name's initials isn't doubted" {
   text = each(
     "Ana Vega III",
     "Ana Vega PhD",
