@@ -204,7 +204,7 @@ An organization takes in a lone word across a comma or a separator ("Food and Ag
 
 It doesn't take in a neighbor that's in braces, or has a title, a suffix or an initial with a period, unless a lone organization word ends the name ("J. P. Morgan, Corp"). But where the two could be one inverted person, as in "Church, George M.", that name is another reading.
 
-An organization word is *abbreviated* if it's written with a period that isn't a closing period. A piece of just such words always belongs to the name before its comma or separator ("Acme, Inc.", "Smith & Co.").
+An organization word is *abbreviated* if it's written with a period that isn't a closing period. A piece of just such words always belongs to the name before its comma or separator ("Acme, Inc.", "Smith & Co."). "Acme Tools, Co. INC." ends in a closing period, so it's two names first, with one as another reading.
 
 An organization that's one name first, and ends in a lone organization word, stays so if an abbreviated one follows ("John Wiley & Sons Inc."), or a comma and any lone one ("W. W. Norton & Company, LLC"). "W. W. Norton & Company LLC" has neither, and nor does "W. W. NORTON & COMPANY INC.", whose last period is a closing one. A lone word that isn't abbreviated counts toward the three pieces, so "Smith, Jones & Company, LLC" needs braces.
 

@@ -1,5 +1,5 @@
 // Rule 5 in NOTES.md, for where names begin and end. The model here is written from README.md's
-// "Between names" and "Organizations", and uses none of the parser's code.
+// "Where names end" and "Organizations", and uses none of the parser's code.
 
 import personnames { Commas, Conventions, Name, Order, Parser }
 import ./helpers { Joint, readings_of, usual }
