@@ -1,10 +1,10 @@
-fn texts(text: Str) -> List<Str> { tokenize(text).map(token => token.text) }
+fn token_texts(text: Str) -> List<Str> { tokenize(text).map(token => token.text) }
 fn gaps(text: Str) -> List<Gap> { tokenize(text).map(token => token.gap) }
 
 test "tokens end at whitespace, commas and semicolons" {
-  expect texts(" Okoro,Ben;\tDr.\u{a0}Ana\n") == ["Okoro", "Ben", "Dr.", "Ana"]
-  expect texts("O'Neil-Díaz J.R.") == ["O'Neil-Díaz", "J.R."]
-  expect texts(each("", " ", ", ;")).is_empty()
+  expect token_texts(" Okoro,Ben;\tDr.\u{a0}Ana\n") == ["Okoro", "Ben", "Dr.", "Ana"]
+  expect token_texts("O'Neil-Díaz J.R.") == ["O'Neil-Díaz", "J.R."]
+  expect token_texts(each("", " ", ", ;")).is_empty()
 }
 
 test "a token knows its byte offset" {
@@ -17,8 +17,8 @@ test "the strongest mark in a gap counts" {
 }
 
 test "text in braces is never split" {
-  expect texts(`{Smith, Jones; and Co} x`) == [`{Smith, Jones; and Co}`, "x"]
-  expect texts(`M{\"u}ller {a {b c} d}e f`) == [`M{\"u}ller`, `{a {b c} d}e`, "f"]
+  expect token_texts(`{Smith, Jones; and Co} x`) == [`{Smith, Jones; and Co}`, "x"]
+  expect token_texts(`M{\"u}ller {a {b c} d}e f`) == [`M{\"u}ller`, `{a {b c} d}e`, "f"]
 }
 
 test "a brace without a partner is refused" {
