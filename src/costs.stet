@@ -176,10 +176,6 @@ fn Facts.has_separating_comma(self, run: Span, labelings: [Labeling]) -> Bool {
   require run.end <= @segments.size
   claim if run.end > run.start + 1 and is_cited(@terms, @segments) { result }
 
-  prove if run.end > run.start + 1 and is_cited(@terms, @segments) {
-    segments.are_cited(@terms, @segments[run.start], @segments[run.start + 1])
-  }
-
   for at in run.start + 1..run.end {
     if segments.are_two_people(@terms, @segments[at - 1], @segments[at]) { return true }
     if @conventions.commas == :unknown

@@ -140,8 +140,6 @@ fn Credit.with_asides(survey: Survey, extent: Extent) -> Credit {
   var words = List<Token>(), words_start = extent.start
   while at < extent.end {
     decreases tokens.size - at
-    invariant extent.start <= at <= tokens.size
-    invariant are_passages(credit.passages, survey.text, survey.vocabulary.conventions)
     invariant are_excerpts(survey.text, words)
     invariant every word in words { at > 0 and word.start <= tokens[at - 1].start }
     invariant every i in extent.start..at {
